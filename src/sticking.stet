@@ -1,0 +1,52 @@
+// Learns the smallest move that has any effect. A shorter one doesn't even turn the drive.
+import ./units { Distance, Span }
+
+pub type Sticking {
+  // The largest move that was ignored before a larger one worked.
+  confirmed: Distance = 0,
+  // The largest move that has been ignored since one last worked. It may yet turn out to be a jam.
+  suspected: Distance = 0,
+  pub readonly smallest_effective: Distance? = none,
+}
+  claim if @smallest_effective is some(size) { size > @confirmed and size > @suspected }
+
+pub fn Sticking.new() -> Sticking { Sticking {} }
+
+pub fn Sticking.largest_ignored(self) -> Distance { max(@confirmed, @suspected) }
+
+pub fn Sticking.is_known_to_work(self, size: Distance) -> Bool {
+  @smallest_effective is some(smallest) and size >= smallest
+}
+
+// How far a move turned the drive, given only that the load didn't follow.
+pub fn Sticking.turned_by(self, size: Distance) -> Span {
+  Span { least: if @is_known_to_work(size) { size } else { 0 }, most: size }
+}
+
+// A move of this size moved the load.
+pub fn Sticking.note_effective(edit self, size: Distance) {
+  require size > 0
+
+  claim @is_known_to_work(size) and @largest_ignored() < size
+
+  if size <= @confirmed { @confirmed = 0 }  // The mechanism has loosened.
+  if size > @suspected { @confirmed = max(@confirmed, @suspected) }
+  @suspected = 0
+  @smallest_effective = min(@smallest_effective else size, size)
+}
+
+// A move of this size did nothing, though it was too long for the slack to have swallowed it.
+pub fn Sticking.note_ignored(edit self, size: Distance) {
+  claim not @is_known_to_work(size)
+
+  // If such a move has worked before, the command may just have been lost. Believing it at once
+  // would rule out every shorter move for good, so it has to be ignored a second time.
+  if @is_known_to_work(size) {
+    @smallest_effective = none
+  } else {
+    @suspected = max(@suspected, size)
+  }
+}
+
+// The mechanism is jammed, so the moves that it has just ignored say nothing about sticking.
+pub fn Sticking.note_jam(edit self) { @suspected = 0 }
