@@ -1,0 +1,22 @@
+// What the user says about the mechanism, and about how to drive it.
+import ./units { Distance, Position }
+
+// The upper limit keeps the table of regions small.
+pub type RegionCount = Int where 1 <= it <= 1000
+
+pub data Settings {
+  // The travel limits, as readings. A reading at or past one is against an end stop.
+  low: Position,
+  high: Position,
+  // The travel is split into this many equal regions, each with its own estimate of the slack.
+  regions: RegionCount = 8,
+} where low < high
+
+pub fn Settings.travel(self) -> Distance { @high - @low }
+
+// A position that's outside the limits belongs to the nearest region.
+pub fn Settings.region_of(self, position: Position) -> Size {
+  claim result < @regions
+
+  min((position.clamp(@low, @high) - @low) * @regions / @travel(), @regions - 1)
+}

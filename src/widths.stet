@@ -1,0 +1,57 @@
+// Estimates the slack's width in each region, from the latest reversals there.
+import ./units { Distance, Span }
+
+// The median of three ignores one bad reading, and follows a real change after two reversals.
+const samples_kept = 3
+
+pub type Widths { regions: List<Region> }
+
+type Region { samples: List<Distance> = [] }
+
+pub fn Widths.new(region_count: Size) -> Widths {
+  claim result.region_count() == region_count
+
+  Widths { regions: List.filled(region_count, Region {}) }
+}
+
+pub fn Widths.region_count(self) -> Size { @regions.size }
+
+// Returns none if nothing has been measured in this region.
+pub fn Widths.measured_in(self, region: Size) -> Distance? {
+  require region < @region_count()
+
+  @regions[region].median()
+}
+
+// A region that has no reversals of its own borrows from the nearest one that has.
+pub fn Widths.estimate_for(self, region: Size) -> Distance? {
+  require region < @region_count()
+
+  for away in 0..@regions.size {
+    if region >= away and @measured_in(region - away) is some(width) { return width }
+    if region + away < @regions.size and @measured_in(region + away) is some(width) { return width }
+  }
+
+  none
+}
+
+// A reversal showed that the width is within `seen`. That's a single number, unless the reversal
+// took several moves and some of them may have stuck.
+pub fn Widths.note_reversal(edit self, region: Size, seen: Span) {
+  require region < @region_count()
+
+  claim @region_count() == (old self).region_count()
+
+  // If the estimate is just what it would be had they all stuck, they probably did. Otherwise the
+  // upper bound is the one to keep: too much compensation crosses the slack in one move, which
+  // measures it exactly, while too little would leave the same doubt next time.
+  width = if @estimate_for(region) == seen.least { seen.least } else { seen.most }
+  edit samples = @regions[region].samples
+  if samples.size >= samples_kept { _ = samples.remove(0) }
+  samples.push(width)
+}
+
+// Of two samples this picks the smaller, since falling short is easier to correct than going past.
+fn Region.median(self) -> Distance? {
+  if @samples.is_empty() { none } else { @samples.sorted()[(@samples.size - 1) / 2] }
+}
