@@ -10,9 +10,14 @@ pub data Settings {
   high: Position,
   // The travel is split into this many equal regions, each with its own estimate of the slack.
   regions: RegionCount = 8,
+  // A generous ceiling on the slack's width and on sticking. A mechanism that sits still for more
+  // steps than this is jammed. The default is a quarter of the travel.
+  max_lost_motion: Distance? = none,
 } where low < high
 
 pub fn Settings.travel(self) -> Distance { @high - @low }
+
+pub fn Settings.lost_motion_limit(self) -> Distance { @max_lost_motion else @travel().ceil_div(4) }
 
 // A position that's outside the limits belongs to the nearest region.
 pub fn Settings.region_of(self, position: Position) -> Size {

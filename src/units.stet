@@ -18,6 +18,10 @@ pub fn Direction.opposite(self) -> Direction {
   }
 }
 
+pub fn direction_of(steps: Steps) -> Direction {
+  if steps < 0 { :down } else { :up }
+}
+
 // Turns a length in this direction into a change of position, or the other way around.
 pub fn Direction.signed(self, steps: Steps) -> Steps {
   match self {

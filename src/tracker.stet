@@ -1,0 +1,122 @@
+// Follows the mechanism through each command and reading, and decides what they show.
+import ./play { Play }
+import ./settings { Settings }
+import ./sticking { Sticking }
+import ./units { Direction, Distance, Position, Span, Steps, direction_of }
+import ./widths { Widths }
+
+pub data Reading {
+  position: Position,
+  // The end of the travel whose switch is pressed, for a mechanism that can tell. A position at or
+  // past a travel limit is against an end stop whatever this says.
+  end_stop: Direction? = none,
+}
+
+// All that has been learned about the mechanism, as opposed to where it is now.
+pub data Estimate { widths: Widths, sticking: Sticking }
+
+pub type Tracker {
+  pub readonly settings: Settings,
+  pub readonly estimate: Estimate,
+  pub readonly reading: Reading,
+  pub readonly play: Play,
+  // The direction in which the load came to its position, unless something else put it there.
+  pub readonly arrived_by: Direction? = none,
+  // False if an end stop or a jam may have swallowed steps since then, which would pass for slack.
+  can_measure: Bool = false,
+  // Whether the latest move did nothing, though neither slack nor sticking could explain that.
+  pub readonly is_jammed: Bool = false,
+} where estimate.widths.region_count() == settings.regions
+
+pub fn Tracker.new(settings: Settings, reading: Reading) -> Tracker {
+  Tracker {
+    settings,
+    estimate: Estimate { widths: Widths.new(settings.regions), sticking: Sticking.new() },
+    reading,
+    play: Play.unknown(settings.lost_motion_limit()),
+  }
+}
+
+pub fn Tracker.slack_at(self, position: Position) -> Distance? {
+  @estimate.widths.estimate_for(@settings.region_of(position))
+}
+
+// How far the load can go in a direction from this reading without passing a limit.
+pub fn Reading.room(self, settings: Settings, direction: Direction) -> Distance {
+  if @end_stop == direction { return 0 }
+  match direction {
+    :up => max(settings.high - @position, 0)
+    :down => max(@position - settings.low, 0)
+  }
+}
+
+fn Reading.is_against_stop(self, settings: Settings) -> Bool {
+  @room(settings, :up) == 0 or @room(settings, :down) == 0
+}
+
+// Takes a reading that no known command led to, so the drive may be anywhere in the slack.
+pub fn Tracker.resync(edit self, reading: Reading) {
+  @reading = reading
+  @arrived_by = none
+  @is_jammed = false
+  @forget_play()
+}
+
+// Takes a command and the reading that followed it.
+pub fn Tracker.record(edit self, steps: Steps, reading: Reading) {
+  direction = direction_of(steps)
+  size = steps.abs()
+  moved = direction.signed(reading.position - @reading.position)
+  if moved < 0 or (size == 0 and moved > 0) { return @resync(reading) }
+
+  // A move is measured from two readings, and an end stop at either of them spoils it.
+  is_clear = not @reading.is_against_stop(@settings) and not reading.is_against_stop(@settings)
+  @is_jammed = false
+  if moved > 0 {
+    if is_clear and moved <= size { @learn_from_movement(direction, size, size - moved) }
+    @play = @play.after_pushing(direction)
+    @arrived_by = direction
+    @can_measure = true
+  } else if size > 0 {
+    @note_standstill(direction, size, is_clear)
+  }
+
+  if reading.is_against_stop(@settings) { @can_measure = false }
+  @reading = reading
+}
+
+// The load followed a move, apart from `lost` of its steps.
+fn Tracker.learn_from_movement(edit self, direction: Direction, size: Distance, lost: Distance) {
+  require size > 0
+
+  @estimate.sticking.note_effective(size)
+
+  // The slack was crossed by the lost steps, and by whatever earlier moves had opened behind them.
+  behind = @play.gap(direction.opposite())
+  is_reversal = @can_measure and @arrived_by == direction.opposite()
+  if is_reversal and lost + behind.least <= @play.widest {
+    seen = Span { least: lost + behind.least, most: min(lost + behind.most, @play.widest) }
+    @estimate.widths.note_reversal(@settings.region_of(@reading.position), seen)
+  }
+}
+
+// The load didn't follow a move, because of slack, sticking, a jam or an end stop.
+fn Tracker.note_standstill(edit self, direction: Direction, size: Distance, is_clear: Bool) {
+  turned = @estimate.sticking.turned_by(size)
+  crossed = @play.gap(direction.opposite()).least + turned.least
+  is_pressing_stop = @reading.room(@settings, direction) == 0
+  if max(size, crossed) > @play.widest and not is_pressing_stop {
+    if is_clear { @estimate.sticking.note_jam() }
+    @is_jammed = true
+    @forget_play()
+  } else if size > @play.gap(direction).most and not is_pressing_stop {
+    if is_clear { @estimate.sticking.note_ignored(size) }
+  } else {
+    @play = @play.after_turning(direction, turned)
+  }
+}
+
+fn Tracker.forget_play(edit self) {
+  @play = Play.unknown(@play.widest)
+  @can_measure = false
+}
