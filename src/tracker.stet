@@ -104,12 +104,14 @@ fn Tracker.learn_from_movement(edit self, direction: Direction, size: Distance, 
 fn Tracker.note_standstill(edit self, direction: Direction, size: Distance, is_clear: Bool) {
   turned = @estimate.sticking.turned_by(size)
   crossed = @play.gap(direction.opposite()).least + turned.least
-  is_pressing_stop = @reading.room(@settings, direction) == 0
-  if max(size, crossed) > @play.widest and not is_pressing_stop {
+  if @reading.room(@settings, direction) == 0 {
+    // The end stop may have held the drive too, at any point in the move.
+    @play = @play.after_turning(direction, Span { least: 0, most: size })
+  } else if max(size, crossed) > @play.widest {
     if is_clear { @estimate.sticking.note_jam() }
     @is_jammed = true
     @forget_play()
-  } else if size > @play.gap(direction).most and not is_pressing_stop {
+  } else if size > @play.gap(direction).most {
     if is_clear { @estimate.sticking.note_ignored(size) }
   } else {
     @play = @play.after_turning(direction, turned)

@@ -1,0 +1,16 @@
+// A compensator that's wired to a simulated actuator.
+import backlash { Compensator, FakeActuator, Settings }
+
+pub data Rig { compensator: Compensator, actuator: FakeActuator }
+
+pub fn Rig.new(
+  take actuator: FakeActuator,
+  settings: Settings = Settings { low: 0, high: 1000 },
+) -> Rig {
+  Rig { compensator: Compensator.new(settings, actuator.read()), actuator }
+}
+
+// Sends commands of the user's own.
+pub fn Rig.jog(edit self, commands: [Int]) {
+  for steps in commands { @compensator.record(steps, @actuator.move(steps)) }
+}
