@@ -8,6 +8,8 @@ pub data Settings {
   // The travel limits, as readings. A reading at or past one is against an end stop.
   low: Position,
   high: Position,
+  // A request has landed once it's within this many steps of its target.
+  tolerance: Distance = 0,
   // The travel is split into this many equal regions, each with its own estimate of the slack.
   regions: RegionCount = 8,
   // A generous ceiling on the slack's width and on sticking. A mechanism that sits still for more

@@ -24,6 +24,8 @@ pub type Tracker {
   pub readonly arrived_by: Direction? = none,
   // False if an end stop or a jam may have swallowed steps since then, which would pass for slack.
   can_measure: Bool = false,
+  // The latest run of commands in one direction that the load hasn't followed, added up.
+  pub readonly unanswered: Steps = 0,
   // Whether the latest move did nothing, though neither slack nor sticking could explain that.
   pub readonly is_jammed: Bool = false,
 } where estimate.widths.region_count() == settings.regions
@@ -49,6 +51,8 @@ pub fn Reading.room(self, settings: Settings, direction: Direction) -> Distance 
     :down => max(@position - settings.low, 0)
   }
 }
+
+pub fn Tracker.room(self, direction: Direction) -> Distance { @reading.room(@settings, direction) }
 
 fn Reading.is_against_stop(self, settings: Settings) -> Bool {
   @room(settings, :up) == 0 or @room(settings, :down) == 0
@@ -77,6 +81,7 @@ pub fn Tracker.record(edit self, steps: Steps, reading: Reading) {
     @play = @play.after_pushing(direction)
     @arrived_by = direction
     @can_measure = true
+    @unanswered = 0
   } else if size > 0 {
     @note_standstill(direction, size, is_clear)
   }
@@ -102,9 +107,12 @@ fn Tracker.learn_from_movement(edit self, direction: Direction, size: Distance, 
 
 // The load didn't follow a move, because of slack, sticking, a jam or an end stop.
 fn Tracker.note_standstill(edit self, direction: Direction, size: Distance, is_clear: Bool) {
+  so_far = max(direction.signed(@unanswered), 0)
+  @unanswered = direction.signed(min(so_far + size, @settings.travel()))
+
   turned = @estimate.sticking.turned_by(size)
   crossed = @play.gap(direction.opposite()).least + turned.least
-  if @reading.room(@settings, direction) == 0 {
+  if @room(direction) == 0 {
     // The end stop may have held the drive too, at any point in the move.
     @play = @play.after_turning(direction, Span { least: 0, most: size })
   } else if max(size, crossed) > @play.widest {
@@ -121,4 +129,5 @@ fn Tracker.note_standstill(edit self, direction: Direction, size: Distance, is_c
 fn Tracker.forget_play(edit self) {
   @play = Play.unknown(@play.widest)
   @can_measure = false
+  @unanswered = 0
 }

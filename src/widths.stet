@@ -35,6 +35,11 @@ pub fn Widths.estimate_for(self, region: Size) -> Distance? {
   none
 }
 
+// The largest estimate of any region, or 0 if there's none.
+pub fn Widths.widest(self) -> Distance {
+  @regions.filter_map(region => region.median()).max() else 0
+}
+
 // A reversal showed that the width is within `seen`. That's a single number, unless the reversal
 // took several moves and some of them may have stuck.
 pub fn Widths.note_reversal(edit self, region: Size, seen: Span) {

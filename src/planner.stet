@@ -1,0 +1,111 @@
+// Chooses the next move toward a target, from the latest reading.
+//
+// No move relies on the estimate to stay inside the limits: each one would fit even if the slack
+// had vanished, and all of its steps moved the load.
+import ./tracker { Tracker }
+import ./units { Direction, Distance, Position, Steps, direction_of }
+
+pub type Purpose =
+  // Takes up the slack and stops short, where going all the way at once could pass a limit.
+  | take_up
+  // Goes away from the target or past it, so that the last move can be long enough.
+  | overshoot
+  // Should end on the target.
+  | arrive
+
+pub data Move {
+  purpose: Purpose,
+  // The command to send.
+  steps: Steps,
+  // How many of those steps are meant for the slack, and shouldn't move the load.
+  compensation: Distance,
+}
+
+// Returns none if there's no way to reach the target inside the limits.
+pub fn next_move(tracker: Tracker, target: Position) -> Move? {
+  direct = direction_of(target - tracker.reading.position)
+
+  // An overshoot goes toward the middle of the travel, where there's most room.
+  is_low = target - tracker.settings.low < tracker.settings.high - target
+  toward_nearer_limit: Direction = if is_low { :down } else { :up }
+  run_at(tracker, target, direct) else back_away(tracker, target, toward_nearer_limit)
+}
+
+// Heads for the target in this direction, if it's far enough ahead.
+fn run_at(tracker: Tracker, target: Position, direction: Direction) -> Move? {
+  distance = direction.signed(target - tracker.reading.position)
+  shortest = tracker.estimate.sticking.largest_ignored() + 1
+  advance = max(max(distance, 1), shortest - compensation(tracker, direction))
+  if advance - distance > tracker.settings.tolerance { return none }
+  shape(tracker, :arrive, direction, advance) else take_up(tracker, direction, distance)
+}
+
+// Heads for a place from which the target can be reached in direction `side`.
+fn back_away(tracker: Tracker, target: Position, side: Direction) -> Move? {
+  back = side.opposite()
+  start = back.signed(target - tracker.reading.position) + lead(tracker, target, side)
+  distance = min(start, tracker.room(back))
+  if distance <= 0 { return none }
+  advance = max(distance, reliable_move(tracker) - compensation(tracker, back))
+  shape(tracker, :overshoot, back, advance) else take_up(tracker, back, tracker.room(back))
+}
+
+// Crosses the slack and at most half of a distance, which leaves the rest for a move that needs no
+// compensation.
+fn take_up(tracker: Tracker, direction: Direction, distance: Int) -> Move? {
+  advance = min(distance / 2, tracker.room(direction) - compensation(tracker, direction))
+  if advance < 1 or distance / 2 < reliable_move(tracker) { return none }
+  shape(tracker, :take_up, direction, advance)
+}
+
+// Every move is made here. Returns none if it could pass a limit.
+fn shape(tracker: Tracker, purpose: Purpose, direction: Direction, advance: Int) -> Move? {
+  require advance > 0
+
+  extra = compensation(tracker, direction)
+  if advance > tracker.room(direction) - extra { return none }
+  Move { purpose, steps: direction.signed(advance + extra), compensation: extra }
+}
+
+// How many steps to add for the slack, in a move in this direction.
+fn compensation(tracker: Tracker, direction: Direction) -> Distance {
+  width = tracker.slack_at(tracker.reading.position) else 0
+  expected = tracker.play.expected_gap(direction, width)
+  unanswered = direction.signed(tracker.unanswered)
+
+  // In doubt, the first try adds the least, since falling short is the easier miss to correct.
+  if unanswered <= 0 { return expected.least }
+
+  // The slack is wider than expected by some unknown amount. Tripling the excess on each try
+  // crosses it in a few, and that measures it.
+  min(max(expected.most, 2 * (unanswered - width)), tracker.play.gap(direction).most)
+}
+
+// How far before the target a run at it should start.
+fn lead(tracker: Tracker, target: Position, side: Direction) -> Int {
+  beyond = match side {
+    :up => tracker.settings.high - target
+    :down => target - tracker.settings.low
+  }
+
+  max(reliable_move(tracker), room_to_take_up(tracker, side, beyond))
+}
+
+// The distance that `take_up` needs before a point that has `beyond` steps of travel after it, or 0
+// if the slack fits in those.
+fn room_to_take_up(tracker: Tracker, direction: Direction, beyond: Steps) -> Int {
+  // If moves are going unanswered, the slack may be much wider than any estimate.
+  is_searching = direction.signed(tracker.unanswered) > 0
+  searched = if is_searching { 2 * compensation(tracker, direction) } else { 0 }
+  slack = max(tracker.estimate.widths.widest(), searched)
+  if slack <= beyond { 0 } else { max(2 * reliable_move(tracker), slack + 1 - beyond) }
+}
+
+// A length of move that should be well clear of sticking, without being a long detour.
+fn reliable_move(tracker: Tracker) -> Int {
+  claim 1 <= result <= tracker.play.widest + 1
+
+  sticking = tracker.estimate.sticking
+  guess = min(4 * sticking.largest_ignored(), tracker.play.widest) + 1
+  min(guess, sticking.smallest_effective else guess)
+}
