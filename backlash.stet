@@ -6,11 +6,11 @@
 
 pub module
 
+import ./src/planner
+import ./src/requests
 import ./src/settings
 import ./src/tracker { Tracker }
 import ./src/units
-
-pub type RegionCount = settings.RegionCount
 
 pub type Position = units.Position
 pub type Distance = units.Distance
@@ -18,27 +18,71 @@ pub type Steps = units.Steps
 pub type Direction = units.Direction
 pub type Span = units.Span
 pub type Settings = settings.Settings
+pub type RegionCount = settings.RegionCount
 pub type Reading = tracker.Reading
+pub type Move = planner.Move
+pub type Purpose = planner.Purpose
+pub type Request = requests.Request
+pub type Problem = requests.Problem
 
 // The smallest move that has any effect is more than the first of these, and at most the second.
 pub data Threshold { largest_ignored: Distance, smallest_effective: Distance? }
 
-pub type Compensator { tracker: Tracker }
+pub type Compensator {
+  tracker: Tracker,
+  // A move has been handed out and not reported, so the latest reading can't be trusted.
+  is_reading_due: Bool = false,
+}
 
 // Starts from where the mechanism is now, with nothing learned.
 pub fn Compensator.new(settings: Settings, reading: Reading) -> Compensator {
   Compensator { tracker: Tracker.new(settings, reading) }
 }
 
+// Carries out a whole request. `drive` sends one command, waits for the mechanism to settle and
+// returns the reading. If it fails, call `resync` before the next request.
+pub fn Compensator.move_to<E>(
+  edit self,
+  target: Position,
+  drive: fn(Steps) -> Reading fails E,
+) -> Request fails Problem | E {
+  var request = @request(target)
+  while @next_move(edit request) is some(move) {
+    decreases request.moves_left()
+
+    @record(move.steps, drive(move.steps))
+  }
+
+  request
+}
+
+// Begins a request, for a caller that sends the moves itself.
+pub fn Compensator.request(self, target: Position) -> Request fails Problem {
+  requests.begin(@tracker.settings, target)
+}
+
+// Returns the move to send now, or none if the request has landed. Pass the move's steps and the
+// reading after it to `record` before asking for another.
+pub fn Compensator.next_move(edit self, edit request: Request) -> Move? fails Problem {
+  if @is_reading_due { fail :reading_due }
+  move = try requests.next_move(edit request, @tracker)
+  @is_reading_due = true
+  move
+}
+
 // Reports a command that was sent, and the reading once the mechanism had settled. Every command
 // has to be reported, including those that didn't come from this package.
 pub fn Compensator.record(edit self, steps: Steps, reading: Reading) {
   @tracker.record(steps, reading)
+  @is_reading_due = false
 }
 
 // Reports a reading after something unknown happened, such as a turn by hand or a command that may
 // not have arrived. What has been learned is kept, but not the place within the slack.
-pub fn Compensator.resync(edit self, reading: Reading) { @tracker.resync(reading) }
+pub fn Compensator.resync(edit self, reading: Reading) {
+  @tracker.resync(reading)
+  @is_reading_due = false
+}
 
 pub fn Compensator.position(self) -> Position { @tracker.reading.position }
 

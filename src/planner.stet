@@ -21,6 +21,10 @@ pub data Move {
   compensation: Distance,
 }
 
+pub fn has_landed(tracker: Tracker, target: Position) -> Bool {
+  (target - tracker.reading.position).abs() <= tracker.settings.tolerance
+}
+
 // Returns none if there's no way to reach the target inside the limits.
 pub fn next_move(tracker: Tracker, target: Position) -> Move? {
   direct = direction_of(target - tracker.reading.position)

@@ -14,3 +14,15 @@ pub fn Rig.new(
 pub fn Rig.jog(edit self, commands: [Int]) {
   for steps in commands { @compensator.record(steps, @actuator.move(steps)) }
 }
+
+// Carries out a request, and returns the commands that were sent.
+pub fn Rig.go(edit self, target: Int) -> List<Int> {
+  var sent = List<Int>()
+  edit actuator = @actuator
+  _ = @compensator.move_to(target, steps => {
+    sent.push(steps)
+    actuator.move(steps)
+  })
+
+  sent
+}

@@ -1,0 +1,64 @@
+// One requested position, and the limit on the attempts to reach it.
+import ./planner { Move }
+import ./settings { Settings }
+import ./tracker { Tracker }
+import ./units { Position, direction_of }
+
+// With a good estimate, the longest attempt takes up the slack and overshoots, and then takes it up
+// again and arrives.
+const moves_per_attempt = 4
+
+pub type Problem = outside_limits | no_room | end_stop | jammed | out_of_corrections | reading_due
+
+Problem is Shown {
+  fn text(self) -> Text {
+    match self {
+      :outside_limits => "the target is outside the travel limits"
+      :no_room => "there's no room to approach the target inside the travel limits"
+      :end_stop => "an end stop is in the way of the target"
+      :jammed => "the mechanism is jammed, or its slack or sticking is more than max_lost_motion"
+      :out_of_corrections => "the target was still missed after max_corrections corrections"
+      :reading_due => "the last move hasn't been reported, by record or resync"
+    }
+  }
+}
+
+// Users see this type and its methods, so what needs a Tracker is a plain function instead.
+pub type Request {
+  pub readonly target: Position,
+  // How many attempts have begun after the first.
+  pub readonly corrections: Size = 0,
+  max_corrections: Size,
+  // An attempt ends with a move that should arrive, or when it has used all of its moves.
+  left_in_attempt: Size = moves_per_attempt,
+} where corrections <= max_corrections and left_in_attempt <= moves_per_attempt
+
+pub fn begin(settings: Settings, target: Position) -> Request fails Problem {
+  if not (settings.low <= target <= settings.high) { fail :outside_limits }
+  Request { target, max_corrections: settings.max_corrections }
+}
+
+// The most moves that this request could still ask for.
+pub fn Request.moves_left(self) -> Int {
+  (@max_corrections - @corrections) * moves_per_attempt + @left_in_attempt
+}
+
+pub fn next_move(edit request: Request, tracker: Tracker) -> Move? fails Problem {
+  reading = tracker.reading
+  if planner.has_landed(tracker, request.target) { return none }
+  if reading.end_stop == direction_of(request.target - reading.position) { fail :end_stop }
+
+  // A jam from before this request may have been cleared, so the first move is always tried.
+  has_begun = request.corrections > 0 or request.left_in_attempt < moves_per_attempt
+  if tracker.is_jammed and has_begun { fail :jammed }
+
+  move = planner.next_move(tracker, request.target) else fail :no_room
+  if request.left_in_attempt == 0 {
+    if request.corrections == request.max_corrections { fail :out_of_corrections }
+    request.corrections += 1
+    request.left_in_attempt = moves_per_attempt
+  }
+
+  request.left_in_attempt = if move.purpose is :arrive { 0 } else { request.left_in_attempt - 1 }
+  move
+}
