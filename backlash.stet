@@ -18,6 +18,7 @@ pub type Steps = units.Steps
 pub type Direction = units.Direction
 pub type Span = units.Span
 pub type Settings = settings.Settings
+pub type Approach = settings.Approach
 pub type RegionCount = settings.RegionCount
 pub type Reading = tracker.Reading
 pub type Move = planner.Move
@@ -45,8 +46,9 @@ pub fn Compensator.move_to<E>(
   edit self,
   target: Position,
   drive: fn(Steps) -> Reading fails E,
+  approach: Approach? = none,
 ) -> Request fails Problem | E {
-  var request = @request(target)
+  var request = @request(target, approach)
   while @next_move(edit request) is some(move) {
     decreases request.moves_left()
 
@@ -56,9 +58,11 @@ pub fn Compensator.move_to<E>(
   request
 }
 
-// Begins a request, for a caller that sends the moves itself.
-pub fn Compensator.request(self, target: Position) -> Request fails Problem {
-  requests.begin(@tracker.settings, target)
+// Begins a request, for a caller that sends the moves itself. An `approach` overrides the one in
+// the settings.
+pub fn Compensator.request(self, target: Position, approach: Approach? = none) -> Request
+    fails Problem {
+  requests.begin(@tracker.settings, target, approach else @tracker.settings.approach)
 }
 
 // Returns the move to send now, or none if the request has landed. Pass the move's steps and the

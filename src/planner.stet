@@ -2,13 +2,17 @@
 //
 // No move relies on the estimate to stay inside the limits: each one would fit even if the slack
 // had vanished, and all of its steps moved the load.
+import ./settings { Approach }
 import ./tracker { Tracker }
 import ./units { Direction, Distance, Position, Steps, direction_of }
 
 pub type Purpose =
+  // Leaves a limit that's too near to overshoot toward.
+  | make_room
   // Takes up the slack and stops short, where going all the way at once could pass a limit.
   | take_up
-  // Goes away from the target or past it, so that the last move can be long enough.
+  // Goes away from the target or past it, so that the last move is long enough and on the right
+  // side.
   | overshoot
   // Should end on the target.
   | arrive
@@ -21,12 +25,17 @@ pub data Move {
   compensation: Distance,
 }
 
-pub fn has_landed(tracker: Tracker, target: Position) -> Bool {
+pub fn has_landed(tracker: Tracker, target: Position, approach: Approach) -> Bool {
   (target - tracker.reading.position).abs() <= tracker.settings.tolerance
+    and (approach is :either or tracker.arrived_by == approach.direction())
 }
 
 // Returns none if there's no way to reach the target inside the limits.
-pub fn next_move(tracker: Tracker, target: Position) -> Move? {
+pub fn next_move(tracker: Tracker, target: Position, approach: Approach) -> Move? {
+  if approach.direction() is some(side) {
+    return run_at(tracker, target, side) else back_away(tracker, target, side)
+  }
+
   direct = direction_of(target - tracker.reading.position)
 
   // An overshoot goes toward the middle of the travel, where there's most room.
@@ -51,7 +60,17 @@ fn back_away(tracker: Tracker, target: Position, side: Direction) -> Move? {
   distance = min(start, tracker.room(back))
   if distance <= 0 { return none }
   advance = max(distance, reliable_move(tracker) - compensation(tracker, back))
-  shape(tracker, :overshoot, back, advance) else take_up(tracker, back, tracker.room(back))
+  shape(tracker, :overshoot, back, advance)
+    else take_up(tracker, back, tracker.room(back))
+    else make_room(tracker, back)
+}
+
+// Moves away from the limit in this direction, far enough to take up the slack on the way back.
+fn make_room(tracker: Tracker, cramped: Direction) -> Move? {
+  away = cramped.opposite()
+  wanted = max(room_to_take_up(tracker, cramped, 0), 2 * reliable_move(tracker))
+  shortest = max(reliable_move(tracker) - compensation(tracker, away), 1)
+  shape(tracker, :make_room, away, max(wanted - tracker.room(cramped), shortest))
 }
 
 // Crosses the slack and at most half of a distance, which leaves the rest for a move that needs no
@@ -92,7 +111,8 @@ fn lead(tracker: Tracker, target: Position, side: Direction) -> Int {
     :down => target - tracker.settings.low
   }
 
-  max(reliable_move(tracker), room_to_take_up(tracker, side, beyond))
+  least = max(tracker.settings.overshoot, reliable_move(tracker))
+  max(least, room_to_take_up(tracker, side, beyond))
 }
 
 // The distance that `take_up` needs before a point that has `beyond` steps of travel after it, or 0

@@ -1,12 +1,12 @@
 // One requested position, and the limit on the attempts to reach it.
 import ./planner { Move }
-import ./settings { Settings }
+import ./settings { Approach, Settings }
 import ./tracker { Tracker }
 import ./units { Position, direction_of }
 
-// With a good estimate, the longest attempt takes up the slack and overshoots, and then takes it up
-// again and arrives.
-const moves_per_attempt = 4
+// With a good estimate, the longest attempt makes room, takes up the slack and overshoots, and then
+// takes it up again and arrives.
+const moves_per_attempt = 5
 
 pub type Problem = outside_limits | no_room | end_stop | jammed | out_of_corrections | reading_due
 
@@ -26,6 +26,7 @@ Problem is Shown {
 // Users see this type and its methods, so what needs a Tracker is a plain function instead.
 pub type Request {
   pub readonly target: Position,
+  pub readonly approach: Approach,
   // How many attempts have begun after the first.
   pub readonly corrections: Size = 0,
   max_corrections: Size,
@@ -33,9 +34,18 @@ pub type Request {
   left_in_attempt: Size = moves_per_attempt,
 } where corrections <= max_corrections and left_in_attempt <= moves_per_attempt
 
-pub fn begin(settings: Settings, target: Position) -> Request fails Problem {
+pub fn begin(settings: Settings, target: Position, approach: Approach) -> Request fails Problem {
   if not (settings.low <= target <= settings.high) { fail :outside_limits }
-  Request { target, max_corrections: settings.max_corrections }
+
+  // Nothing lies below the low limit to come up from, or above the high one.
+  is_cornered = match approach {
+    :either => false
+    :from_below => target + settings.tolerance == settings.low
+    :from_above => target - settings.tolerance == settings.high
+  }
+
+  if is_cornered { fail :no_room }
+  Request { target, approach, max_corrections: settings.max_corrections }
 }
 
 // The most moves that this request could still ask for.
@@ -45,14 +55,16 @@ pub fn Request.moves_left(self) -> Int {
 
 pub fn next_move(edit request: Request, tracker: Tracker) -> Move? fails Problem {
   reading = tracker.reading
-  if planner.has_landed(tracker, request.target) { return none }
-  if reading.end_stop == direction_of(request.target - reading.position) { fail :end_stop }
+  if planner.has_landed(tracker, request.target, request.approach) { return none }
+  offset = request.target - reading.position
+  is_far = offset.abs() > tracker.settings.tolerance
+  if is_far and reading.end_stop == direction_of(offset) { fail :end_stop }
 
   // A jam from before this request may have been cleared, so the first move is always tried.
   has_begun = request.corrections > 0 or request.left_in_attempt < moves_per_attempt
   if tracker.is_jammed and has_begun { fail :jammed }
 
-  move = planner.next_move(tracker, request.target) else fail :no_room
+  move = planner.next_move(tracker, request.target, request.approach) else fail :no_room
   if request.left_in_attempt == 0 {
     if request.corrections == request.max_corrections { fail :out_of_corrections }
     request.corrections += 1

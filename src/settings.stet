@@ -1,13 +1,26 @@
 // What the user says about the mechanism, and about how to drive it.
-import ./units { Distance, Position }
+import ./units { Direction, Distance, Position }
 
 // The upper limit keeps the table of regions small.
 pub type RegionCount = Int where 1 <= it <= 1000
+
+// The side that a target is reached from.
+pub type Approach = either | from_below | from_above
+
+// The direction that the load has to be going in as it lands, if it matters.
+pub table Approach.direction(self) -> Direction? {
+  :either     => none
+  :from_below => :up
+  :from_above => :down
+}
 
 pub data Settings {
   // The travel limits, as readings. A reading at or past one is against an end stop.
   low: Position,
   high: Position,
+  approach: Approach = :either,
+  // The least distance from the target at which an overshoot turns back, if the limits allow it.
+  overshoot: Distance = 2,
   // A request has landed once it's within this many steps of its target.
   tolerance: Distance = 0,
   // How many more attempts a request may make after its first one misses.

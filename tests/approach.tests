@@ -1,0 +1,56 @@
+import backlash { Approach, FakeActuator, Settings }
+import ./rig { Rig }
+
+// The slack of 20 has been learned, and the load has just come up to this position.
+fn came_up_to(position: Int, approach: Approach, tolerance: Int = 0) -> Rig {
+  var rig = Rig.new(
+    FakeActuator { slacks: [20], position: 500 },
+    Settings { low: 0, high: 1000, approach, overshoot: 5, tolerance },
+  )
+
+  rig.jog([-499 - 20, position - 1 + 20])
+  rig
+}
+
+test "a target that's ahead is reached in one move" {
+  var rig = came_up_to(500, :from_below)
+  expect rig.go(600) == [100]
+  expect rig.go(600) == []
+}
+
+test "a target that's behind is overshot, and reached on the way back" {
+  var below = came_up_to(500, :from_below), above = came_up_to(500, :from_above)
+  expect below.go(400) == [-125, 25]
+  expect above.go(600) == [105, -25]
+}
+
+test "being on the target isn't enough after coming from the wrong side" {
+  var rig = came_up_to(500, :from_above)
+  expect rig.go(500) == [5, -25]
+}
+
+test "an overshoot is cut short at a limit" {
+  var rig = came_up_to(500, :from_above)
+  expect rig.go(998) == [500, -22]
+}
+
+test "an overshoot toward a limit that's nearer than the slack is wide first makes room" {
+  var rig = came_up_to(10, :from_below)
+  _ = rig.go(3)
+  expect rig.actuator.position == 3 and rig.actuator.gap(:up) == 0
+}
+
+test "a limit can't be approached from outside, unless the request says otherwise" {
+  var rig = came_up_to(500, :from_below)
+  expect rig.go(0) fails :no_room
+  expect rig.actuator.position == 500
+  edit actuator = rig.actuator
+  _ = rig.compensator.move_to(0, steps => actuator.move(steps), approach: :either)
+  expect rig.actuator.position == 0
+}
+
+test "with a tolerance, it lands just inside such a limit" {
+  var rig = came_up_to(500, :from_below, tolerance: 1)
+  _ = rig.go(0)
+  expect rig.actuator.position == 1
+}
