@@ -47,7 +47,7 @@ pub fn next_move(tracker: Tracker, target: Position, approach: Approach) -> Move
 // Heads for the target in this direction, if it's far enough ahead.
 fn run_at(tracker: Tracker, target: Position, direction: Direction) -> Move? {
   distance = direction.signed(target - tracker.reading.position)
-  shortest = tracker.estimate.sticking.largest_ignored() + 1
+  shortest = shortest_worth_trying(tracker, direction)
   advance = max(max(distance, 1), shortest - compensation(tracker, direction))
   if advance - distance > tracker.settings.tolerance { return none }
   shape(tracker, :arrive, direction, advance) else take_up(tracker, direction, distance)
@@ -92,7 +92,7 @@ fn shape(tracker: Tracker, purpose: Purpose, direction: Direction, advance: Int)
 
 // How many steps to add for the slack, in a move in this direction.
 fn compensation(tracker: Tracker, direction: Direction) -> Distance {
-  width = tracker.slack_at(tracker.reading.position) else 0
+  width = tracker.width_here()
   expected = tracker.play.expected_gap(direction, width)
   unanswered = direction.signed(tracker.unanswered)
 
@@ -118,11 +118,15 @@ fn lead(tracker: Tracker, target: Position, side: Direction) -> Int {
 // The distance that `take_up` needs before a point that has `beyond` steps of travel after it, or 0
 // if the slack fits in those.
 fn room_to_take_up(tracker: Tracker, direction: Direction, beyond: Steps) -> Int {
-  // If moves are going unanswered, the slack may be much wider than any estimate.
-  is_searching = direction.signed(tracker.unanswered) > 0
-  searched = if is_searching { 2 * compensation(tracker, direction) } else { 0 }
-  slack = max(tracker.estimate.widths.widest(), searched)
+  slack = max(tracker.estimate.widths.widest(), compensation(tracker, direction))
   if slack <= beyond { 0 } else { max(2 * reliable_move(tracker), slack + 1 - beyond) }
+}
+
+// A move that's only in doubt is still tried when the slack is taken up, since that settles it.
+fn shortest_worth_trying(tracker: Tracker, direction: Direction) -> Int {
+  sticking = tracker.estimate.sticking
+  is_taken_up = tracker.play.is_taken_up(direction)
+  1 + if is_taken_up { sticking.largest_ignored() } else { sticking.largest_doubted() }
 }
 
 // A length of move that should be well clear of sticking, without being a long detour.
@@ -130,6 +134,6 @@ fn reliable_move(tracker: Tracker) -> Int {
   claim 1 <= result <= tracker.play.widest + 1
 
   sticking = tracker.estimate.sticking
-  guess = min(4 * sticking.largest_ignored(), tracker.play.widest) + 1
+  guess = min(4 * sticking.largest_doubted(), tracker.play.widest) + 1
   min(guess, sticking.smallest_effective else guess)
 }

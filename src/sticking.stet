@@ -6,6 +6,9 @@ pub type Sticking {
   confirmed: Distance = 0,
   // The largest move that has been ignored since one last worked. It may yet turn out to be a jam.
   suspected: Distance = 0,
+  // The largest move that should have crossed the slack and did nothing. Either it stuck, or the
+  // slack is wider than was thought.
+  doubted: Distance = 0,
   pub readonly smallest_effective: Distance? = none,
 }
   claim if @smallest_effective is some(size) { size > @confirmed and size > @suspected }
@@ -13,6 +16,8 @@ pub type Sticking {
 pub fn Sticking.new() -> Sticking { Sticking {} }
 
 pub fn Sticking.largest_ignored(self) -> Distance { max(@confirmed, @suspected) }
+
+pub fn Sticking.largest_doubted(self) -> Distance { max(@largest_ignored(), @doubted) }
 
 pub fn Sticking.is_known_to_work(self, size: Distance) -> Bool {
   @smallest_effective is some(smallest) and size >= smallest
@@ -31,6 +36,7 @@ pub fn Sticking.note_effective(edit self, size: Distance) {
 
   if size <= @confirmed { @confirmed = 0 }  // The mechanism has loosened.
   if size > @suspected { @confirmed = max(@confirmed, @suspected) }
+  if size <= @doubted { @doubted = 0 }
   @suspected = 0
   @smallest_effective = min(@smallest_effective else size, size)
 }
@@ -48,5 +54,18 @@ pub fn Sticking.note_ignored(edit self, size: Distance) {
   }
 }
 
+// A move of this size did nothing, though the estimated slack shouldn't have swallowed it.
+pub fn Sticking.note_doubt(edit self, size: Distance) {
+  if not @is_known_to_work(size) { @doubted = max(@doubted, size) }
+}
+
+// The slack has turned out to be this wide, which may account for the moves that were in doubt.
+pub fn Sticking.note_slack(edit self, width: Distance) {
+  if @doubted <= width { @doubted = 0 }
+}
+
 // The mechanism is jammed, so the moves that it has just ignored say nothing about sticking.
-pub fn Sticking.note_jam(edit self) { @suspected = 0 }
+pub fn Sticking.note_jam(edit self) {
+  @suspected = 0
+  @doubted = 0
+}

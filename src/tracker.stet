@@ -43,6 +43,9 @@ pub fn Tracker.slack_at(self, position: Position) -> Distance? {
   @estimate.widths.estimate_for(@settings.region_of(position))
 }
 
+// The width to plan with, which is 0 until there's an estimate.
+pub fn Tracker.width_here(self) -> Distance { @slack_at(@reading.position) else 0 }
+
 // How far the load can go in a direction from this reading without passing a limit.
 pub fn Reading.room(self, settings: Settings, direction: Direction) -> Distance {
   if @end_stop == direction { return 0 }
@@ -102,6 +105,7 @@ fn Tracker.learn_from_movement(edit self, direction: Direction, size: Distance, 
   if is_reversal and lost + behind.least <= @play.widest {
     seen = Span { least: lost + behind.least, most: min(lost + behind.most, @play.widest) }
     @estimate.widths.note_reversal(@settings.region_of(@reading.position), seen)
+    @estimate.sticking.note_slack(@width_here())
   }
 }
 
@@ -122,6 +126,8 @@ fn Tracker.note_standstill(edit self, direction: Direction, size: Distance, is_c
   } else if size > @play.gap(direction).most {
     if is_clear { @estimate.sticking.note_ignored(size) }
   } else {
+    expected = @play.expected_gap(direction, @width_here())
+    if is_clear and size > expected.least { @estimate.sticking.note_doubt(size) }
     @play = @play.after_turning(direction, turned)
   }
 }

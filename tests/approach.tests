@@ -54,3 +54,14 @@ test "with a tolerance, it lands just inside such a limit" {
   _ = rig.go(0)
   expect rig.actuator.position == 1
 }
+
+test "a final approach that keeps sticking is started from further back" {
+  var rig = Rig.new(
+    FakeActuator { slacks: [0], smallest_move: 12, position: 100 },
+    Settings { low: 0, high: 1000, approach: :from_above },
+  )
+
+  _ = rig.go(589)
+  expect rig.actuator.position == 589
+  expect rig.go(700).size == 2 and rig.actuator.position == 700
+}

@@ -83,3 +83,9 @@ test "a caller can send the moves itself" {
 
   expect rig.actuator.position == 400 and request.corrections == 1
 }
+
+test "moves that stick on both sides of a reversal aren't repeated" {
+  var rig = Rig.new(FakeActuator { slacks: [1], smallest_move: 40, position: 3 })
+  _ = rig.go(0)
+  expect rig.actuator.position == 0
+}
