@@ -56,8 +56,12 @@ fn run_at(tracker: Tracker, target: Position, direction: Direction) -> Move? {
 // Heads for a place from which the target can be reached in direction `side`.
 fn back_away(tracker: Tracker, target: Position, side: Direction) -> Move? {
   back = side.opposite()
-  start = back.signed(target - tracker.reading.position) + lead(tracker, target, side)
-  distance = min(start, tracker.room(back))
+  to_target = back.signed(target - tracker.reading.position)
+
+  // A run from an end stop doesn't measure the slack, so it starts a step inside if it can.
+  can_spare_step = tracker.room(back) - to_target > tracker.estimate.sticking.largest_doubted() + 1
+  furthest = tracker.room(back) - if can_spare_step { 1 } else { 0 }
+  distance = min(to_target + lead(tracker, target, side), furthest)
   if distance <= 0 { return none }
   advance = max(distance, reliable_move(tracker) - compensation(tracker, back))
   shape(tracker, :overshoot, back, advance)
@@ -76,7 +80,7 @@ fn make_room(tracker: Tracker, cramped: Direction) -> Move? {
 // Crosses the slack and at most half of a distance, which leaves the rest for a move that needs no
 // compensation.
 fn take_up(tracker: Tracker, direction: Direction, distance: Int) -> Move? {
-  advance = min(distance / 2, tracker.room(direction) - compensation(tracker, direction))
+  advance = min(distance / 2, longest_advance(tracker, direction))
   if advance < 1 or distance / 2 < reliable_move(tracker) { return none }
   shape(tracker, :take_up, direction, advance)
 }
@@ -85,9 +89,16 @@ fn take_up(tracker: Tracker, direction: Direction, distance: Int) -> Move? {
 fn shape(tracker: Tracker, purpose: Purpose, direction: Direction, advance: Int) -> Move? {
   require advance > 0
 
+  if advance > longest_advance(tracker, direction) { return none }
   extra = compensation(tracker, direction)
-  if advance > tracker.room(direction) - extra { return none }
   Move { purpose, steps: direction.signed(advance + extra), compensation: extra }
+}
+
+// A compensated move has to stay off the limit too. Its reading there would teach nothing, so an
+// estimate that's too wide would cause the same miss every time.
+fn longest_advance(tracker: Tracker, direction: Direction) -> Int {
+  extra = compensation(tracker, direction)
+  tracker.room(direction) - if extra > 0 { extra + 1 } else { 0 }
 }
 
 // How many steps to add for the slack, in a move in this direction.
@@ -118,8 +129,11 @@ fn lead(tracker: Tracker, target: Position, side: Direction) -> Int {
 // The distance that `take_up` needs before a point that has `beyond` steps of travel after it, or 0
 // if the slack fits in those.
 fn room_to_take_up(tracker: Tracker, direction: Direction, beyond: Steps) -> Int {
-  slack = max(tracker.estimate.widths.widest(), compensation(tracker, direction))
-  if slack <= beyond { 0 } else { max(2 * reliable_move(tracker), slack + 1 - beyond) }
+  // If moves are going unanswered, the slack may be much wider than any estimate.
+  searched = max(compensation(tracker, direction), 2 * direction.signed(tracker.unanswered))
+  slack = max(tracker.estimate.widths.widest(), searched)
+  if slack == 0 or slack < beyond { return 0 }
+  max(2 * reliable_move(tracker), slack + 2 - beyond)
 }
 
 // A move that's only in doubt is still tried when the slack is taken up, since that settles it.

@@ -46,14 +46,14 @@ test "a move that would stick is lengthened if the tolerance allows" {
   expect next_move(tracker, 303, :either) == Move { purpose: :arrive, steps: 5, compensation: 0 }
 }
 
-test "compensation that could pass a limit gets a move of its own" {
+test "compensation that could reach a limit gets a move of its own" {
+  expect next_move(came_up_to(100), 21, :either)
+    == Move { purpose: :arrive, steps: -99, compensation: 20 }
   expect next_move(came_up_to(100), 20, :either)
-    == Move { purpose: :arrive, steps: -100, compensation: 20 }
-  expect next_move(came_up_to(100), 19, :either)
     == Move { purpose: :take_up, steps: -60, compensation: 20 }
 }
 
 test "it backs away from a limit that's nearer than the slack is wide" {
   expect next_move(came_up_to(10), 2, :either)
-    == Move { purpose: :overshoot, steps: 11, compensation: 0 }
+    == Move { purpose: :overshoot, steps: 12, compensation: 0 }
 }

@@ -24,7 +24,7 @@ pub data Settings {
   // A request has landed once it's within this many steps of its target.
   tolerance: Distance = 0,
   // How many more attempts a request may make after its first one misses.
-  max_corrections: Size = 8,
+  max_corrections: Size = 10,
   // The travel is split into this many equal regions, each with its own estimate of the slack.
   regions: RegionCount = 8,
   // A generous ceiling on the slack's width and on sticking. A mechanism that sits still for more

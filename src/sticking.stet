@@ -59,7 +59,7 @@ pub fn Sticking.note_doubt(edit self, size: Distance) {
   if not @is_known_to_work(size) { @doubted = max(@doubted, size) }
 }
 
-// The slack has turned out to be this wide, which may account for the moves that were in doubt.
+// The slack has turned out to be at least this wide, which may account for the moves in doubt.
 pub fn Sticking.note_slack(edit self, width: Distance) {
   if @doubted <= width { @doubted = 0 }
 }

@@ -105,7 +105,7 @@ fn Tracker.learn_from_movement(edit self, direction: Direction, size: Distance, 
   if is_reversal and lost + behind.least <= @play.widest {
     seen = Span { least: lost + behind.least, most: min(lost + behind.most, @play.widest) }
     @estimate.widths.note_reversal(@settings.region_of(@reading.position), seen)
-    @estimate.sticking.note_slack(@width_here())
+    @estimate.sticking.note_slack(seen.least)
   }
 }
 

@@ -31,7 +31,7 @@ test "being on the target isn't enough after coming from the wrong side" {
 
 test "an overshoot is cut short at a limit" {
   var rig = came_up_to(500, :from_above)
-  expect rig.go(998) == [500, -22]
+  expect rig.go(998) == [499, -21]
 }
 
 test "an overshoot toward a limit that's nearer than the slack is wide first makes room" {
@@ -64,4 +64,15 @@ test "a final approach that keeps sticking is started from further back" {
   _ = rig.go(589)
   expect rig.actuator.position == 589
   expect rig.go(700).size == 2 and rig.actuator.position == 700
+}
+
+test "an estimate that's too wide is put right even next to an end stop" {
+  var rig = Rig.new(
+    FakeActuator { slacks: [6, 0], position: 300 },
+    Settings { low: 0, high: 1000, approach: :from_above },
+  )
+
+  rig.jog([-50, 50, 700, -10])
+  _ = rig.go(999)
+  expect rig.actuator.position == 999 and rig.compensator.slack_at(999) == 0
 }
