@@ -48,7 +48,7 @@ pub fn next_move(tracker: Tracker, target: Position, approach: Approach) -> Move
 fn run_at(tracker: Tracker, target: Position, direction: Direction) -> Move? {
   distance = direction.signed(target - tracker.reading.position)
   shortest = shortest_worth_trying(tracker, direction)
-  advance = max(max(distance, 1), shortest - compensation(tracker, direction))
+  advance = max(max(distance, visible_move(tracker)), shortest - compensation(tracker, direction))
   if advance - distance > tracker.settings.tolerance { return none }
   shape(tracker, :arrive, direction, advance) else take_up(tracker, direction, distance)
 }
@@ -81,7 +81,7 @@ fn make_room(tracker: Tracker, cramped: Direction) -> Move? {
 // compensation.
 fn take_up(tracker: Tracker, direction: Direction, distance: Int) -> Move? {
   advance = min(distance / 2, longest_advance(tracker, direction))
-  if advance < 1 or distance / 2 < reliable_move(tracker) { return none }
+  if advance < visible_move(tracker) or distance / 2 < reliable_move(tracker) { return none }
   shape(tracker, :take_up, direction, advance)
 }
 
@@ -133,7 +133,7 @@ fn room_to_take_up(tracker: Tracker, direction: Direction, beyond: Steps) -> Int
   searched = max(compensation(tracker, direction), 2 * direction.signed(tracker.unanswered))
   slack = max(tracker.estimate.widths.widest(), searched)
   if slack == 0 or slack < beyond { return 0 }
-  max(2 * reliable_move(tracker), slack + 2 - beyond)
+  max(2 * reliable_move(tracker), slack + 1 + visible_move(tracker) - beyond)
 }
 
 // A move that's only in doubt is still tried when the slack is taken up, since that settles it.
@@ -145,9 +145,10 @@ fn shortest_worth_trying(tracker: Tracker, direction: Direction) -> Int {
 
 // A length of move that should be well clear of sticking, without being a long detour.
 fn reliable_move(tracker: Tracker) -> Int {
-  claim 1 <= result <= tracker.play.widest + 1
-
   sticking = tracker.estimate.sticking
   guess = min(4 * sticking.largest_doubted(), tracker.play.widest) + 1
-  min(guess, sticking.smallest_effective else guess)
+  max(min(guess, sticking.smallest_effective else guess), visible_move(tracker))
 }
+
+// The least movement that can be told from noise.
+fn visible_move(tracker: Tracker) -> Int { tracker.settings.noise + 1 }

@@ -23,6 +23,9 @@ pub data Settings {
   overshoot: Distance = 2,
   // A request has landed once it's within this many steps of its target.
   tolerance: Distance = 0,
+  // The most that two readings differ by while the mechanism is still. The tolerance should be at
+  // least this.
+  noise: Distance = 0,
   // How many more attempts a request may make after its first one misses.
   max_corrections: Size = 10,
   // The travel is split into this many equal regions, each with its own estimate of the slack.

@@ -74,13 +74,17 @@ pub fn Tracker.record(edit self, steps: Steps, reading: Reading) {
   direction = direction_of(steps)
   size = steps.abs()
   moved = direction.signed(reading.position - @reading.position)
-  if moved < 0 or (size == 0 and moved > 0) { return @resync(reading) }
+  noise = @settings.noise
+  if moved < -noise or (size == 0 and moved > noise) { return @resync(reading) }
 
   // A move is measured from two readings, and an end stop at either of them spoils it.
   is_clear = not @reading.is_against_stop(@settings) and not reading.is_against_stop(@settings)
   @is_jammed = false
-  if moved > 0 {
-    if is_clear and moved <= size { @learn_from_movement(direction, size, size - moved) }
+  if moved > noise {
+    if is_clear and moved <= size + noise {
+      @learn_from_movement(direction, size, max(size - moved, 0))
+    }
+
     @play = @play.after_pushing(direction)
     @arrived_by = direction
     @can_measure = true
@@ -104,7 +108,7 @@ fn Tracker.learn_from_movement(edit self, direction: Direction, size: Distance, 
   is_reversal = @can_measure and @arrived_by == direction.opposite()
   if is_reversal and lost + behind.least <= @play.widest {
     seen = Span { least: lost + behind.least, most: min(lost + behind.most, @play.widest) }
-    @estimate.widths.note_reversal(@settings.region_of(@reading.position), seen)
+    @estimate.widths.note_reversal(@settings.region_of(@reading.position), seen, @settings.noise)
     @estimate.sticking.note_slack(seen.least)
   }
 }

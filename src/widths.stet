@@ -42,7 +42,7 @@ pub fn Widths.widest(self) -> Distance {
 
 // A reversal showed that the width is within `seen`. That's a single number, unless the reversal
 // took several moves and some of them may have stuck.
-pub fn Widths.note_reversal(edit self, region: Size, seen: Span) {
+pub fn Widths.note_reversal(edit self, region: Size, seen: Span, noise: Distance = 0) {
   require region < @region_count()
 
   claim @region_count() == (old self).region_count()
@@ -50,7 +50,8 @@ pub fn Widths.note_reversal(edit self, region: Size, seen: Span) {
   // If the estimate is just what it would be had they all stuck, they probably did. Otherwise the
   // upper bound is the one to keep: too much compensation crosses the slack in one move, which
   // measures it exactly, while too little would leave the same doubt next time.
-  width = if @estimate_for(region) == seen.least { seen.least } else { seen.most }
+  have_stuck = @estimate_for(region) is some(known) and (known - seen.least).abs() <= 2 * noise
+  width = if have_stuck { seen.least } else { seen.most }
   edit samples = @regions[region].samples
   if samples.size >= samples_kept { _ = samples.remove(0) }
   samples.push(width)
