@@ -33,7 +33,9 @@ pub fn has_landed(tracker: Tracker, target: Position, approach: Approach) -> Boo
 // Returns none if there's no way to reach the target inside the limits.
 pub fn next_move(tracker: Tracker, target: Position, approach: Approach) -> Move? {
   if approach.direction() is some(side) {
-    return run_at(tracker, target, side) else back_away(tracker, target, side)
+    return run_at(tracker, target, side)
+      else back_away(tracker, target, side)
+      else creep_at(tracker, target, side)
   }
 
   direct = direction_of(target - tracker.reading.position)
@@ -47,10 +49,21 @@ pub fn next_move(tracker: Tracker, target: Position, approach: Approach) -> Move
 // Heads for the target in this direction, if it's far enough ahead.
 fn run_at(tracker: Tracker, target: Position, direction: Direction) -> Move? {
   distance = direction.signed(target - tracker.reading.position)
-  shortest = shortest_worth_trying(tracker, direction)
-  advance = max(max(distance, visible_move(tracker)), shortest - compensation(tracker, direction))
+  extra = compensation(tracker, direction)
+  var advance = max(distance, visible_move(tracker))
+  if advance + extra < shortest_worth_trying(tracker, direction) {
+    advance = max(advance, reliable_move(tracker) - extra)
+  }
+
   if advance - distance > tracker.settings.tolerance { return none }
   shape(tracker, :arrive, direction, advance) else take_up(tracker, direction, distance)
+}
+
+// With no room for a longer run, a move that's expected to stick is still worth a try, since the
+// mechanism may have loosened.
+fn creep_at(tracker: Tracker, target: Position, direction: Direction) -> Move? {
+  distance = direction.signed(target - tracker.reading.position)
+  if distance < 1 { none } else { shape(tracker, :arrive, direction, distance) }
 }
 
 // Heads for a place from which the target can be reached in direction `side`.

@@ -76,3 +76,16 @@ test "an estimate that's too wide is put right even next to an end stop" {
   _ = rig.go(999)
   expect rig.actuator.position == 999 and rig.compensator.slack_at(999) == 0
 }
+
+test "a target beside a limit is reached once the mechanism has loosened" {
+  var rig = Rig.new(
+    FakeActuator { slacks: [0], smallest_move: 10, position: 100 },
+    Settings { low: 0, high: 1000, approach: :from_below },
+  )
+
+  rig.jog([50, 9, 10])
+  expect rig.go(3) fails :out_of_corrections
+  rig.actuator.smallest_move = 1
+  _ = rig.go(3)
+  expect rig.actuator.position == 3
+}

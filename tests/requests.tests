@@ -89,3 +89,13 @@ test "moves that stick on both sides of a reversal aren't repeated" {
   _ = rig.go(0)
   expect rig.actuator.position == 0
 }
+
+test "a wide tolerance doesn't make it lengthen a stuck move one step at a time" {
+  var rig = Rig.new(
+    FakeActuator { slacks: [0], smallest_move: 40, position: 400 },
+    Settings { low: 0, high: 1000, tolerance: 15 },
+  )
+
+  rig.jog([100])
+  expect rig.go(520).size <= 3
+}
