@@ -58,6 +58,15 @@ pub fn Compensator.move_to<E>(
   request
 }
 
+// Returns the moves that should reach a target, without beginning a request. They're safe to send
+// as they stand, so near a limit they may stop before the one that arrives, whose length then
+// depends on a fresh reading.
+pub fn Compensator.plan(self, target: Position, approach: Approach? = none) -> List<Move>
+    fails Problem {
+  if @is_reading_due { fail :reading_due }
+  requests.forecast(@request(target, approach), @tracker)
+}
+
 // Begins a request, for a caller that sends the moves itself. An `approach` overrides the one in
 // the settings.
 pub fn Compensator.request(self, target: Position, approach: Approach? = none) -> Request

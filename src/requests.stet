@@ -1,7 +1,7 @@
 // One requested position, and the limit on the attempts to reach it.
 import ./planner { Move }
 import ./settings { Approach, Settings }
-import ./tracker { Tracker }
+import ./tracker { Reading, Tracker }
 import ./units { Position, direction_of }
 
 // With a good estimate, the longest attempt makes room, takes up the slack and overshoots, and then
@@ -73,4 +73,23 @@ pub fn next_move(edit request: Request, tracker: Tracker) -> Move? fails Problem
 
   request.left_in_attempt = if move.purpose is :arrive { 0 } else { request.left_in_attempt - 1 }
   move
+}
+
+// The moves of a request's next attempt, supposing that each goes as expected. They stop short of
+// one that could pass a limit if the earlier ones didn't.
+pub fn forecast(take request: Request, take tracker: Tracker) -> List<Move> fails Problem {
+  var moves = List<Move>(), room_up = tracker.room(:up), room_down = tracker.room(:down)
+  while request.left_in_attempt > 0 {
+    decreases request.left_in_attempt
+
+    move = next_move(edit request, tracker) else break
+    if move.steps > room_up or -move.steps > room_down { break }
+    if move.steps > 0 { room_up -= move.steps } else { room_down += move.steps }
+    moves.push(move)
+
+    advance = move.steps - direction_of(move.steps).signed(move.compensation)
+    tracker.record(move.steps, Reading { position: tracker.reading.position + advance })
+  }
+
+  moves
 }

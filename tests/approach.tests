@@ -1,4 +1,4 @@
-import backlash { Approach, FakeActuator, Settings }
+import backlash { Approach, FakeActuator, Move, Settings }
 import ./rig { Rig }
 
 // The slack of 20 has been learned, and the load has just come up to this position.
@@ -88,4 +88,19 @@ test "a target beside a limit is reached once the mechanism has loosened" {
   rig.actuator.smallest_move = 1
   _ = rig.go(3)
   expect rig.actuator.position == 3
+}
+
+test "a plan lists the moves without making them" {
+  rig = came_up_to(500, :from_below)
+  expect rig.compensator.plan(500) == []
+  expect rig.compensator.plan(1001) fails :outside_limits
+  expect rig.compensator.plan(400) == [
+    Move { purpose: :overshoot, steps: -125, compensation: 20 },
+    Move { purpose: :arrive, steps: 25, compensation: 20 },
+  ]
+}
+
+test "a plan stops before a move that's only safe if the one before it worked" {
+  rig = came_up_to(990, :from_below)
+  expect rig.compensator.plan(400) == [Move { purpose: :overshoot, steps: -615, compensation: 20 }]
 }
