@@ -64,7 +64,7 @@ pub fn Compensator.move_to<E>(
 pub fn Compensator.plan(self, target: Position, approach: Approach? = none) -> List<Move>
     fails Problem {
   if @is_reading_due { fail :reading_due }
-  requests.forecast(@request(target, approach), @tracker)
+  requests.forecast(@tracker, target, approach else @tracker.settings.approach)
 }
 
 // Begins a request, for a caller that sends the moves itself. An `approach` overrides the one in

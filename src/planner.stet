@@ -75,7 +75,13 @@ fn back_away(tracker: Tracker, target: Position, side: Direction) -> Move? {
   can_spare_step = tracker.room(back) - to_target > tracker.estimate.sticking.largest_doubted() + 1
   furthest = tracker.room(back) - if can_spare_step { 1 } else { 0 }
   distance = min(to_target + lead(tracker, target, side), furthest)
-  if distance <= 0 { return none }
+  if distance <= 0 {
+    // It's already at the limit. Leaving and returning only lengthens the run if that reopens
+    // slack.
+    is_open = compensation(tracker, side) >= tracker.width_here()
+    return if is_open { none } else { make_room(tracker, back) }
+  }
+
   advance = max(distance, reliable_move(tracker) - compensation(tracker, back))
   shape(tracker, :overshoot, back, advance)
     else take_up(tracker, back, tracker.room(back))

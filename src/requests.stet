@@ -77,7 +77,8 @@ pub fn next_move(edit request: Request, tracker: Tracker) -> Move? fails Problem
 
 // The moves of a request's next attempt, supposing that each goes as expected. They stop short of
 // one that could pass a limit if the earlier ones didn't.
-pub fn forecast(take request: Request, take tracker: Tracker) -> List<Move> fails Problem {
+pub fn forecast(start: Tracker, target: Position, approach: Approach) -> List<Move> fails Problem {
+  var tracker = copy start, request = begin(start.settings, target, approach)
   var moves = List<Move>(), room_up = tracker.room(:up), room_down = tracker.room(:down)
   while request.left_in_attempt > 0 {
     decreases request.left_in_attempt

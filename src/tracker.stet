@@ -115,6 +115,9 @@ fn Tracker.learn_from_movement(edit self, direction: Direction, size: Distance, 
 
 // The load didn't follow a move, because of slack, sticking, a jam or an end stop.
 fn Tracker.note_standstill(edit self, direction: Direction, size: Distance, is_clear: Bool) {
+  // A move that's known to stick didn't turn the drive, so it says nothing about the slack.
+  if size <= @estimate.sticking.largest_ignored() { return }
+
   so_far = max(direction.signed(@unanswered), 0)
   @unanswered = direction.signed(min(so_far + size, @settings.travel()))
 

@@ -90,6 +90,17 @@ test "a target beside a limit is reached once the mechanism has loosened" {
   expect rig.actuator.position == 3
 }
 
+test "at a limit, the slack is reopened to lengthen a run that would stick" {
+  var rig = Rig.new(
+    FakeActuator { slacks: [9], smallest_move: 4, position: 100 },
+    Settings { low: 0, high: 1000, approach: :from_below },
+  )
+
+  rig.jog([20, 3, 4, -30, -200, 9])
+  _ = rig.go(1)
+  expect rig.actuator.position == 1
+}
+
 test "a plan lists the moves without making them" {
   rig = came_up_to(500, :from_below)
   expect rig.compensator.plan(500) == []

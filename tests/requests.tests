@@ -99,3 +99,11 @@ test "a wide tolerance doesn't make it lengthen a stuck move one step at a time"
   rig.jog([100])
   expect rig.go(520).size <= 3
 }
+
+test "commands that are known to stick don't change the compensation" {
+  var rig = Rig.new(FakeActuator { slacks: [2], smallest_move: 7, position: 500 })
+  rig.jog([-52, 52, 6, 7, -6, -6, 6])
+  expect rig.go(rig.actuator.position + 30) == [30]
+  rig.jog([-6, -6])
+  expect rig.go(rig.actuator.position - 30) == [-32]
+}
