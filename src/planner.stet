@@ -48,14 +48,17 @@ pub fn next_move(tracker: Tracker, target: Position, approach: Approach) -> Move
 
 // Heads for the target in this direction, if it's far enough ahead.
 fn run_at(tracker: Tracker, target: Position, direction: Direction) -> Move? {
-  distance = direction.signed(target - tracker.reading.position)
+  to_target = direction.signed(target - tracker.reading.position)
+
+  // With noise, a move can't go all the way to a limit, and the tolerance has to cover the rest.
+  distance = min(to_target, tracker.room(direction))
   extra = compensation(tracker, direction)
   var advance = max(distance, visible_move(tracker))
   if advance + extra < shortest_worth_trying(tracker, direction) {
     advance = max(advance, reliable_move(tracker) - extra)
   }
 
-  if advance - distance > tracker.settings.tolerance { return none }
+  if (advance - to_target).abs() > tracker.settings.tolerance { return none }
   shape(tracker, :arrive, direction, advance) else take_up(tracker, direction, distance)
 }
 
@@ -63,7 +66,7 @@ fn run_at(tracker: Tracker, target: Position, direction: Direction) -> Move? {
 // mechanism may have loosened.
 fn creep_at(tracker: Tracker, target: Position, direction: Direction) -> Move? {
   distance = direction.signed(target - tracker.reading.position)
-  if distance < 1 { none } else { shape(tracker, :arrive, direction, distance) }
+  if distance < visible_move(tracker) { none } else { shape(tracker, :arrive, direction, distance) }
 }
 
 // Heads for a place from which the target can be reached in direction `side`.
@@ -72,7 +75,8 @@ fn back_away(tracker: Tracker, target: Position, side: Direction) -> Move? {
   to_target = back.signed(target - tracker.reading.position)
 
   // A run from an end stop doesn't measure the slack, so it starts a step inside if it can.
-  can_spare_step = tracker.room(back) - to_target > tracker.estimate.sticking.largest_doubted() + 1
+  shortest_run = max(tracker.estimate.sticking.largest_doubted() + 1, visible_move(tracker))
+  can_spare_step = tracker.room(back) - to_target > shortest_run
   furthest = tracker.room(back) - if can_spare_step { 1 } else { 0 }
   distance = min(to_target + lead(tracker, target, side), furthest)
   if distance <= 0 {
@@ -142,12 +146,12 @@ fn lead(tracker: Tracker, target: Position, side: Direction) -> Int {
   }
 
   least = max(tracker.settings.overshoot, reliable_move(tracker))
-  max(least, room_to_take_up(tracker, side, beyond))
+  max(least, room_to_take_up(tracker, side, max(beyond - tracker.settings.noise, 0)))
 }
 
 // The distance that `take_up` needs before a point that has `beyond` steps of travel after it, or 0
 // if the slack fits in those.
-fn room_to_take_up(tracker: Tracker, direction: Direction, beyond: Steps) -> Int {
+fn room_to_take_up(tracker: Tracker, direction: Direction, beyond: Distance) -> Int {
   // If moves are going unanswered, the slack may be much wider than any estimate.
   searched = max(compensation(tracker, direction), 2 * direction.signed(tracker.unanswered))
   slack = max(tracker.estimate.widths.widest(), searched)

@@ -37,14 +37,11 @@ pub type Request {
 pub fn begin(settings: Settings, target: Position, approach: Approach) -> Request fails Problem {
   if not (settings.low <= target <= settings.high) { fail :outside_limits }
 
-  // Nothing lies below the low limit to come up from, or above the high one.
-  is_cornered = match approach {
-    :either => false
-    :from_below => target + settings.tolerance == settings.low
-    :from_above => target - settings.tolerance == settings.high
-  }
-
-  if is_cornered { fail :no_room }
+  // A run from a limit has to be long enough to tell from noise.
+  run = settings.noise + 1
+  lowest = settings.low + settings.noise + if approach is :from_below { run } else { 0 }
+  highest = settings.high - settings.noise - if approach is :from_above { run } else { 0 }
+  if target + settings.tolerance < lowest or target - settings.tolerance > highest { fail :no_room }
   Request { target, approach, max_corrections: settings.max_corrections }
 }
 

@@ -23,8 +23,9 @@ pub data Settings {
   overshoot: Distance = 2,
   // A request has landed once it's within this many steps of its target.
   tolerance: Distance = 0,
-  // The most that two readings differ by while the mechanism is still. The tolerance should be at
-  // least this.
+  // The most that two readings differ by while the mechanism is still. Moves stay this far
+  // inside the limits, and a reading this near one is against an end stop. The tolerance should be
+  // at least this.
   noise: Distance = 0,
   // How many more attempts a request may make after its first one misses.
   max_corrections: Size = 10,

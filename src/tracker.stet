@@ -46,12 +46,13 @@ pub fn Tracker.slack_at(self, position: Position) -> Distance? {
 // The width to plan with, which is 0 until there's an estimate.
 pub fn Tracker.width_here(self) -> Distance { @slack_at(@reading.position) else 0 }
 
-// How far the load can go in a direction from this reading without passing a limit.
+// How far the load can go in a direction without passing a limit, even if this reading is off by
+// all of the noise.
 pub fn Reading.room(self, settings: Settings, direction: Direction) -> Distance {
   if @end_stop == direction { return 0 }
   match direction {
-    :up => max(settings.high - @position, 0)
-    :down => max(@position - settings.low, 0)
+    :up => max(settings.high - @position - settings.noise, 0)
+    :down => max(@position - settings.low - settings.noise, 0)
   }
 }
 

@@ -33,3 +33,45 @@ test "it lands, and learns the slack, through a noisy sensor" {
 
   expect rig.compensator.slack_at(500) is some(width) and 27 <= width <= 33
 }
+
+test "a reading that flickers off an end stop teaches nothing" {
+  var rig = Rig.new(
+    FakeActuator { slacks: [20], position: 500 },
+    Settings { low: 0, high: 1000, noise: 2, tolerance: 2 },
+  )
+
+  rig.jog([-50])
+  rig.compensator.record(600, Reading { position: each(998..=1002) })
+  expect rig.compensator.slack_at(500) is none
+}
+
+// The travel limits are well inside the end stops, so that passing one would show.
+test "a reading that's off doesn't lead a move past a limit" {
+  var rng = random.new(each(0..20))
+  var rig = Rig.new(
+    FakeActuator { slacks: [each(0, 30)], position: 500 },
+    Settings { low: 100, high: 900, noise: 2, tolerance: 4 },
+  )
+
+  edit actuator = rig.actuator
+  for target in [900, 100, 899, 101] {
+    _ = rig.compensator.move_to(target, steps => {
+      position = actuator.move(steps).position
+      expect 100 <= position <= 900
+      Reading { position: position + rng.below(3) - 1 }
+    })
+
+    expect (actuator.position - target).abs() <= 5
+  }
+}
+
+test "a target that noise leaves no room for is refused before anything moves" {
+  var rig = Rig.new(
+    FakeActuator { slacks: [20], position: 500 },
+    Settings { low: 0, high: 1000, approach: :from_below, noise: 2, tolerance: 1 },
+  )
+
+  expect rig.go(each(3, 1000)) fails :no_room
+  expect rig.actuator.position == 500
+  expect rig.go(each(4, 999)) succeeds
+}
