@@ -34,9 +34,12 @@ pub type Compensator {
   // A move has been handed out and not reported, so the latest reading can't be trusted.
   is_reading_due: Bool = false,
 }
+  claim every pub method { @tracker.settings == old @tracker.settings }
 
 // Starts from where the mechanism is now, with nothing learned.
 pub fn Compensator.new(settings: Settings, reading: Reading) -> Compensator {
+  claim result.tracker.settings == settings and result.tracker.reading == reading
+
   Compensator { tracker: Tracker.new(settings, reading) }
 }
 
@@ -63,6 +66,9 @@ pub fn Compensator.move_to<E>(
 // depends on a fresh reading.
 pub fn Compensator.plan(self, target: Position, approach: Approach? = none) -> List<Move>
     fails Problem {
+  // They fit even if all of the moves one way work in full, and those the other way do nothing.
+  claim if succeeds { @has_room_for(requests.rise(result), requests.fall(result)) }
+
   if @is_reading_due { fail :reading_due }
   requests.forecast(@tracker, target, approach else @tracker.settings.approach)
 }
@@ -77,6 +83,11 @@ pub fn Compensator.request(self, target: Position, approach: Approach? = none) -
 // Returns the move to send now, or none if the request has landed. Pass the move's steps and the
 // reading after it to `record` before asking for another.
 pub fn Compensator.next_move(edit self, edit request: Request) -> Move? fails Problem {
+  // The move fits inside the limits even if every step moves the load, and the reading is off.
+  claim if succeeds and result is some(move) {
+    move.steps != 0 and @has_room_for(max(move.steps, 0), max(-move.steps, 0))
+  }
+
   if @is_reading_due { fail :reading_due }
   move = try requests.next_move(edit request, @tracker)
   @is_reading_due = true
@@ -86,6 +97,13 @@ pub fn Compensator.next_move(edit self, edit request: Request) -> Move? fails Pr
 // Reports a command that was sent, and the reading once the mechanism had settled. Every command
 // has to be reported, including those that didn't come from this package.
 pub fn Compensator.record(edit self, steps: Steps, reading: Reading) {
+  claim @tracker.reading == reading
+
+  // Nothing is learned from a move that starts or ends against an end stop.
+  claim if @is_against_stop(old @tracker.reading) or @is_against_stop(reading) {
+    identical(@tracker.estimate, old @tracker.estimate)
+  }
+
   @tracker.record(steps, reading)
   @is_reading_due = false
 }
@@ -93,6 +111,8 @@ pub fn Compensator.record(edit self, steps: Steps, reading: Reading) {
 // Reports a reading after something unknown happened, such as a turn by hand or a command that may
 // not have arrived. What has been learned is kept, but not the place within the slack.
 pub fn Compensator.resync(edit self, reading: Reading) {
+  claim @tracker.reading == reading and identical(@tracker.estimate, old @tracker.estimate)
+
   @tracker.resync(reading)
   @is_reading_due = false
 }
@@ -115,4 +135,17 @@ pub fn Compensator.threshold(self) -> Threshold {
     largest_ignored: sticking.largest_ignored(),
     smallest_effective: sticking.smallest_effective,
   }
+}
+
+// Whether the load could go this far up, or this far down, from the latest reading.
+spec fn Compensator.has_room_for(self, rise: Int, fall: Int) -> Bool {
+  Settings { low, high, noise, .. } = @tracker.settings
+  Reading { position, end_stop } = @tracker.reading
+  (rise == 0 or (end_stop != :up and position + noise + rise <= high))
+    and (fall == 0 or (end_stop != :down and position - noise - fall >= low))
+}
+
+spec fn Compensator.is_against_stop(self, reading: Reading) -> Bool {
+  Settings { low, high, noise, .. } = @tracker.settings
+  reading.end_stop is not none or not (low + noise < reading.position < high - noise)
 }

@@ -75,9 +75,15 @@ pub fn next_move(edit request: Request, tracker: Tracker) -> Move? fails Problem
 // The moves of a request's next attempt, supposing that each goes as expected. They stop short of
 // one that could pass a limit if the earlier ones didn't.
 pub fn forecast(start: Tracker, target: Position, approach: Approach) -> List<Move> fails Problem {
+  claim if succeeds {
+    rise(result) <= start.room(:up) and fall(result) <= start.room(:down)
+  }
+
   var tracker = copy start, request = begin(start.settings, target, approach)
   var moves = List<Move>(), room_up = tracker.room(:up), room_down = tracker.room(:down)
   while request.left_in_attempt > 0 {
+    invariant 0 <= room_up and room_up + rise(moves) == start.room(:up)
+    invariant 0 <= room_down and room_down + fall(moves) == start.room(:down)
     decreases request.left_in_attempt
 
     move = next_move(edit request, tracker) else break
@@ -91,3 +97,7 @@ pub fn forecast(start: Tracker, target: Position, approach: Approach) -> List<Mo
 
   moves
 }
+
+// The steps of all the upward moves, and of all the downward ones.
+pub spec fn rise(moves: [Move]) -> Int { moves.sum(move => max(move.steps, 0)) }
+pub spec fn fall(moves: [Move]) -> Int { moves.sum(move => max(-move.steps, 0)) }
