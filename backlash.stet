@@ -88,6 +88,19 @@ pub fn Compensator.next_move(edit self, edit request: Request) -> Move? fails Pr
     move.steps != 0 and @has_room_for(max(move.steps, 0), max(-move.steps, 0))
   }
 
+  // It adds no more than the slack that may be open, so nothing once that's taken up.
+  claim if succeeds and result is some(move) {
+    move.compensation <= @tracker.play.gap(units.direction_of(move.steps)).most
+  }
+
+  // No other steps are hidden in a last move: without its compensation, it ends on the target.
+  claim if succeeds and result is some(move) and move.purpose is :arrive {
+    advance = move.steps - move.steps.sign() * move.compensation
+    (@position() + advance - request.target).abs() <= @tracker.settings.tolerance
+  }
+
+  claim identical(@tracker, old @tracker)
+
   if @is_reading_due { fail :reading_due }
   move = try requests.next_move(edit request, @tracker)
   @is_reading_due = true
@@ -102,6 +115,11 @@ pub fn Compensator.record(edit self, steps: Steps, reading: Reading) {
   // Nothing is learned from a move that starts or ends against an end stop.
   claim if @is_against_stop(old @tracker.reading) or @is_against_stop(reading) {
     identical(@tracker.estimate, old @tracker.estimate)
+  }
+
+  // The slack is taken up once the load has followed a command.
+  claim if steps.sign() * (reading.position - (old self).position()) > @tracker.settings.noise {
+    @tracker.play.gap(units.direction_of(steps)).most == 0
   }
 
   @tracker.record(steps, reading)
