@@ -39,6 +39,7 @@ pub type Compensator {
 // Starts from where the mechanism is now, with nothing learned.
 pub fn Compensator.new(settings: Settings, reading: Reading) -> Compensator {
   claim result.tracker.settings == settings and result.tracker.reading == reading
+  claim result.tracker.arrived_by is none
 
   Compensator { tracker: Tracker.new(settings, reading) }
 }
@@ -77,6 +78,10 @@ pub fn Compensator.plan(self, target: Position, approach: Approach? = none) -> L
 // the settings.
 pub fn Compensator.request(self, target: Position, approach: Approach? = none) -> Request
     fails Problem {
+  claim if succeeds {
+    result.target == target and result.approach == (approach else @tracker.settings.approach)
+  }
+
   requests.begin(@tracker.settings, target, approach else @tracker.settings.approach)
 }
 
@@ -99,6 +104,13 @@ pub fn Compensator.next_move(edit self, edit request: Request) -> Move? fails Pr
     (@position() + advance - request.target).abs() <= @tracker.settings.tolerance
   }
 
+  claim if old @is_reading_due {
+    fails
+  } else {
+    (succeeds and result is none) == @has_landed(request)
+  }
+
+  claim request.target == old request.target and request.approach == old request.approach
   claim identical(@tracker, old @tracker)
 
   if @is_reading_due { fail :reading_due }
@@ -117,9 +129,19 @@ pub fn Compensator.record(edit self, steps: Steps, reading: Reading) {
     identical(@tracker.estimate, old @tracker.estimate)
   }
 
+  spec moved = reading.position - (old self).position()
+  spec noise = old @tracker.settings.noise
+
   // The slack is taken up once the load has followed a command.
-  claim if steps.sign() * (reading.position - (old self).position()) > @tracker.settings.noise {
-    @tracker.play.gap(units.direction_of(steps)).most == 0
+  claim if steps.sign() * moved > noise { @tracker.play.gap(units.direction_of(steps)).most == 0 }
+
+  // The side that it came from is that of its latest movement that wasn't noise.
+  claim if @tracker.arrived_by is some(direction) {
+    if moved.abs() > noise {
+      (direction is :up) == (moved > 0)
+    } else {
+      old @tracker.arrived_by == direction
+    }
   }
 
   @tracker.record(steps, reading)
@@ -130,6 +152,7 @@ pub fn Compensator.record(edit self, steps: Steps, reading: Reading) {
 // not have arrived. What has been learned is kept, but not the place within the slack.
 pub fn Compensator.resync(edit self, reading: Reading) {
   claim @tracker.reading == reading and identical(@tracker.estimate, old @tracker.estimate)
+  claim @tracker.arrived_by is none
 
   @tracker.resync(reading)
   @is_reading_due = false
@@ -166,4 +189,10 @@ spec fn Compensator.has_room_for(self, rise: Int, fall: Int) -> Bool {
 spec fn Compensator.is_against_stop(self, reading: Reading) -> Bool {
   Settings { low, high, noise, .. } = @tracker.settings
   reading.end_stop is not none or not (low + noise < reading.position < high - noise)
+}
+
+spec fn Compensator.has_landed(self, request: Request) -> Bool {
+  (@position() - request.target).abs() <= @tracker.settings.tolerance
+    and (request.approach is not :from_below or @tracker.arrived_by == :up)
+    and (request.approach is not :from_above or @tracker.arrived_by == :down)
 }
