@@ -158,6 +158,8 @@ pub fn Compensator.resync(edit self, reading: Reading) {
   @is_reading_due = false
 }
 
+pub fn Compensator.settings(self) -> Settings { @tracker.settings }
+
 pub fn Compensator.position(self) -> Position { @tracker.reading.position }
 
 // The estimated width of the slack at a position, or none before the first reversal.

@@ -50,6 +50,11 @@ pub fn Request.moves_left(self) -> Int {
   (@max_corrections - @corrections) * moves_per_attempt + @left_in_attempt
 }
 
+// How many more times it could try to land.
+pub spec fn Request.arrivals_left(self) -> Int {
+  @max_corrections - @corrections + if @left_in_attempt > 0 { 1 } else { 0 }
+}
+
 pub fn next_move(edit request: Request, tracker: Tracker) -> Move? fails Problem {
   reading = tracker.reading
   if planner.has_landed(tracker, request.target, request.approach) { return none }
