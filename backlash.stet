@@ -6,6 +6,9 @@
 
 pub module
 
+// A panic could leave a mechanism in the middle of an overshoot.
+must not panic
+
 import ./src/planner
 import ./src/requests
 import ./src/settings
