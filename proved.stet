@@ -1,5 +1,5 @@
 // A rule about several calls is proved of a function that makes them. Users can't import this file.
-import ./backlash { Approach, Compensator, Position, Reading }
+import ./backlash { Approach, Compensator, Position, Reading, Request, Steps }
 
 pub data Effort { moves: Int = 0, arrivals: Int = 0 }
 
@@ -29,4 +29,23 @@ pub fn effort_of_request(
   }
 
   effort
+}
+
+// Once the load has followed a command, the next move in that direction gets no compensation. This
+// is stated in commands and readings alone, so it doesn't rely on how the slack is tracked.
+pub fn compensates_needlessly(
+  edit compensator: Compensator,
+  edit request: Request,
+  steps: Steps,
+  reading: Reading,
+) -> Bool {
+  claim not result
+
+  followed = steps.sign() * (reading.position - compensator.position())
+  compensator.record(steps, reading)
+  next = compensator.next_move(edit request) catch _ { return false }
+  move = next else return false
+  followed > compensator.settings().noise
+    and move.steps.sign() == steps.sign()
+    and move.compensation > 0
 }
