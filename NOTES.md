@@ -12,3 +12,16 @@
 4. A request always ends, after no more corrections than I allowed.
 5. If I'm told that it landed, it's within my tolerance, and it came from the side that I chose.
 6. Once it has learned a steady mechanism, it lands without corrections.
+
+## Other rules
+- An attempt ends with a move that should arrive, or after five moves. Each attempt after the first is a correction.
+- A reading is against an end stop if it says so, or if it's past a limit or within `noise` of one. Moves stay `noise` inside the limits, and a target whose tolerance doesn't reach that far is refused.
+- Leaving an end stop teaches nothing either, since that move is measured from a reading against it.
+- A region's slack is the median of its last three reversals. A region with none borrows from the nearest that has some.
+- Where the place within the slack is in doubt, the first try adds the least compensation, and later tries triple the excess.
+- A move that's shorter than the smallest effective one is taken not to turn the drive at all. A target that near is reached by going away and coming back.
+- A length of move that has worked before has to be ignored twice before it counts as sticking.
+- Movement against the command, or without one, is taken for a turn by hand: the place within the slack is forgotten, and the estimates are kept.
+- A mechanism that starts outside the limits is only moved back toward them.
+- Once a move has been handed out, no other is until `record` or `resync` is called.
+- What's learned lasts as long as the Compensator, and isn't saved.

@@ -107,3 +107,14 @@ test "commands that are known to stick don't change the compensation" {
   rig.jog([-6, -6])
   expect rig.go(rig.actuator.position - 30) == [-32]
 }
+
+test "a request that runs out of corrections keeps what it learned for the next" {
+  var rig = Rig.new(
+    FakeActuator { high: 100_000, slacks: [6265], smallest_move: 284, position: 4540 },
+    Settings { low: 0, high: 100_000 },
+  )
+
+  expect rig.go(4543) fails :out_of_corrections
+  _ = rig.go(4543)
+  expect rig.actuator.position == 4543
+}
