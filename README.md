@@ -55,7 +55,7 @@ These hold for any settings, commands and readings, however wrong the estimate i
 - A move that starts or ends against an end stop changes neither the slack's estimate nor the smallest move's.
 - A request makes at most `max_corrections + 1` attempts to land, and at most five times that many moves.
 - `next_move` says that a request has landed only when the reading is within the tolerance, and its last movement beyond the noise came from the chosen side.
-- No call panics, given arguments that fit their types.
+- No call in the table panics, given arguments that fit their types. That leaves out `move_to`, which runs your code.
 
 ## What's only tested
 The tests use a simulated actuator, and no real hardware.

@@ -6,9 +6,6 @@
 
 pub module
 
-// A panic could leave a mechanism in the middle of an overshoot.
-must not panic
-
 import ./src/planner
 import ./src/requests
 import ./src/settings
@@ -41,6 +38,7 @@ pub type Compensator {
 
 // Starts from where the mechanism is now, with nothing learned.
 pub fn Compensator.new(settings: Settings, reading: Reading) -> Compensator {
+  claim never panics
   claim result.tracker.settings == settings and result.tracker.reading == reading
   claim result.tracker.arrived_by is none
 
@@ -49,6 +47,7 @@ pub fn Compensator.new(settings: Settings, reading: Reading) -> Compensator {
 
 // Carries out a whole request. `drive` sends one command, waits for the mechanism to settle and
 // returns the reading. If it fails, call `resync` before the next request.
+// It has no claim against panics, since that would have to be proved of every `drive` too.
 pub fn Compensator.move_to<E>(
   edit self,
   target: Position,
@@ -70,6 +69,8 @@ pub fn Compensator.move_to<E>(
 // depends on a fresh reading.
 pub fn Compensator.plan(self, target: Position, approach: Approach? = none) -> List<Move>
     fails Problem {
+  claim never panics
+
   // They fit even if all of the moves one way work in full, and those the other way do nothing.
   claim if succeeds { @has_room_for(requests.rise(result), requests.fall(result)) }
 
@@ -81,6 +82,7 @@ pub fn Compensator.plan(self, target: Position, approach: Approach? = none) -> L
 // the settings.
 pub fn Compensator.request(self, target: Position, approach: Approach? = none) -> Request
     fails Problem {
+  claim never panics
   claim if succeeds {
     result.target == target and result.approach == (approach else @tracker.settings.approach)
   }
@@ -91,6 +93,8 @@ pub fn Compensator.request(self, target: Position, approach: Approach? = none) -
 // Returns the move to send now, or none if the request has landed. Pass the move's steps and the
 // reading after it to `record` before asking for another.
 pub fn Compensator.next_move(edit self, edit request: Request) -> Move? fails Problem {
+  claim never panics
+
   // The move fits inside the limits even if every step moves the load, and the reading is off.
   claim if succeeds and result is some(move) {
     move.steps != 0 and @has_room_for(max(move.steps, 0), max(-move.steps, 0))
@@ -125,6 +129,7 @@ pub fn Compensator.next_move(edit self, edit request: Request) -> Move? fails Pr
 // Reports a command that was sent, and the reading once the mechanism had settled. Every command
 // has to be reported, including those that didn't come from this package.
 pub fn Compensator.record(edit self, steps: Steps, reading: Reading) {
+  claim never panics
   claim @tracker.reading == reading
 
   // Nothing is learned from a move that starts or ends against an end stop.
@@ -154,6 +159,7 @@ pub fn Compensator.record(edit self, steps: Steps, reading: Reading) {
 // Reports a reading after something unknown happened, such as a turn by hand or a command that may
 // not have arrived. What has been learned is kept, but not the place within the slack.
 pub fn Compensator.resync(edit self, reading: Reading) {
+  claim never panics
   claim @tracker.reading == reading and identical(@tracker.estimate, old @tracker.estimate)
   claim @tracker.arrived_by is none
 
@@ -166,16 +172,24 @@ pub fn Compensator.settings(self) -> Settings { @tracker.settings }
 pub fn Compensator.position(self) -> Position { @tracker.reading.position }
 
 // The estimated width of the slack at a position, or none before the first reversal.
-pub fn Compensator.slack_at(self, position: Position) -> Distance? { @tracker.slack_at(position) }
+pub fn Compensator.slack_at(self, position: Position) -> Distance? {
+  claim never panics
+
+  @tracker.slack_at(position)
+}
 
 // Where the mechanism may be within its slack: how many steps it should swallow in this direction
 // before it moves. Until a width is known, the upper bound comes from `max_lost_motion`.
 pub fn Compensator.slack_ahead(self, direction: Direction) -> Span {
+  claim never panics
+
   width = @slack_at(@position()) else return @tracker.play.gap(direction)
   @tracker.play.expected_gap(direction, width)
 }
 
 pub fn Compensator.threshold(self) -> Threshold {
+  claim never panics
+
   sticking = @tracker.estimate.sticking
   Threshold {
     largest_ignored: sticking.largest_ignored(),
