@@ -1,10 +1,5 @@
 # Notes
 
-## Open questions about the spec
-- **Is a command a distance or a position?** It's taken to be a signed number of steps, in the same unit as the readings. The travel limits are readings.
-- **May compensation be counted on to vanish into the slack near a limit?** No, since the estimate may be wrong. A move has to fit inside the limits even if every one of its steps moves the mechanism. That costs extra moves near a limit.
-- **What if the chosen side can't be approached from, as with the low limit from below?** The request is refused, since the spec says "always". A request can name another side for itself.
-
 ## Rules that must always hold
 1. No move takes my mechanism past a travel limit, even an overshoot, and even if what was learned is wrong.
 2. A move gets no compensation when the slack is already taken up in its direction.
@@ -14,6 +9,9 @@
 6. Once it has learned a steady mechanism, it lands without corrections.
 
 ## Other rules
+- A command is a signed distance, in the same unit as the readings. The travel limits are readings.
+- Compensation is never counted on to vanish into the slack near a limit. A move has to fit even if every one of its steps moves the mechanism, which costs extra moves there.
+- A side that can't be approached from, as with the low limit from below, is refused. A request can name another side for itself.
 - An attempt ends with a move that should arrive, or after five moves. Each attempt after the first is a correction.
 - A reading is against an end stop if it says so, or if it's past a limit or within `noise` of one. Moves stay `noise` inside the limits, and a target whose tolerance doesn't reach that far is refused.
 - Leaving an end stop teaches nothing either, since that move is measured from a reading against it.
