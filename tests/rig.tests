@@ -1,5 +1,5 @@
 // A compensator that's wired to a simulated actuator.
-import backlash { Compensator, FakeActuator, Settings }
+import backlash { Approach, Compensator, FakeActuator, Settings }
 
 pub data Rig { compensator: Compensator, actuator: FakeActuator }
 
@@ -16,13 +16,13 @@ pub fn Rig.jog(edit self, commands: [Int]) {
 }
 
 // Carries out a request, and returns the commands that were sent.
-pub fn Rig.go(edit self, target: Int) -> List<Int> {
+pub fn Rig.go(edit self, target: Int, approach: Approach? = none) -> List<Int> {
   var sent = List<Int>()
   edit actuator = @actuator
   _ = @compensator.move_to(target, steps => {
     sent.push(steps)
     actuator.move(steps)
-  })
+  }, approach)
 
   sent
 }

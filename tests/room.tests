@@ -1,0 +1,53 @@
+// When a request may be told that there's no room, and when it has to land.
+import backlash { Approach, FakeActuator, Settings }
+import ./rig { Rig }
+
+fn valve(noise: Int = 2, tolerance: Int = 3, slack: Int = 20, smallest_move: Int = 1) -> Rig {
+  Rig.new(
+    FakeActuator { slacks: [slack], smallest_move, position: 500 },
+    Settings { low: 0, high: 1000, noise, tolerance },
+  )
+}
+
+test "a valve that's slightly open can be shut" {
+  var rig = valve()
+  for target in [600, 400, 600, 0, each(6..=99)] { _ = rig.go(target) }
+  _ = rig.go(0, each(Approach.either, Approach.from_above))
+  expect rig.actuator.position is 2 | 3
+  expect rig.actuator.gap(:down) == 0
+}
+
+test "a valve that's nearly open can be opened fully" {
+  var rig = valve()
+  for target in [600, 400, 600, 1000, 975, 1000] { _ = rig.go(target) }
+  expect rig.actuator.position is 997 | 998
+}
+
+test "a valve can be shut with a tolerance that only just covers the noise" {
+  var rig = valve(noise: 5, tolerance: 5)
+  for target in [600, 400, 600, 0, each(11..=99), 0] { _ = rig.go(target) }
+  expect rig.actuator.position == 5
+}
+
+test "a valve that sticks is shut after backing away" {
+  var rig = valve(slack: 5, smallest_move: 6)
+  for target in [400, 0, 15, 0] { _ = rig.go(target) }
+  expect rig.actuator.position is 2 | 3
+}
+
+test "a valve that rests on a switch inside its limits can be reseated" {
+  var rig = Rig.new(
+    FakeActuator { low: 6, slacks: [12], position: 6 },
+    Settings { low: 0, high: 1000, noise: each(0, 2), tolerance: 10 },
+  )
+
+  _ = rig.go(0, :from_above)
+  expect rig.actuator.position <= 10 and rig.actuator.gap(:down) == 0
+}
+
+test "shutting is refused before anything moves if the tolerance or the side rules it out" {
+  var exacting = valve(tolerance: 1), one_sided = valve()
+  expect exacting.go(0) fails :no_room
+  expect one_sided.go(0, :from_below) fails :no_room
+  expect exacting.actuator == valve().actuator and one_sided.actuator == valve().actuator
+}
