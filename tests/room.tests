@@ -1,5 +1,5 @@
 // When a request may be told that there's no room, and when it has to land.
-import backlash { Approach, FakeActuator, Settings }
+import backlash { Approach, Direction, FakeActuator, Settings }
 import ./rig { Rig }
 
 fn valve(noise: Int = 2, tolerance: Int = 3, slack: Int = 20, smallest_move: Int = 1) -> Rig {
@@ -50,4 +50,55 @@ test "shutting is refused before anything moves if the tolerance or the side rul
   expect exacting.go(0) fails :no_room
   expect one_sided.go(0, :from_below) fails :no_room
   expect exacting.actuator == valve().actuator and one_sided.actuator == valve().actuator
+}
+
+type Noise = Int where 0 <= it <= 8
+type Slack = Int where 0 <= it <= 60
+type SmallestMove = Int where 1 <= it <= 20
+
+test "near a limit, a learned mechanism lands at once, and backs away only for a run-up" (
+  limit: Direction,
+  noise: Noise,
+  spare_tolerance: Noise,
+  slack: Slack,
+  smallest_move: SmallestMove,
+  is_one_sided: Bool,
+) {
+  tolerance = noise + spare_tolerance
+  var trained = valve(noise, tolerance, slack, smallest_move)
+  shortest = max(smallest_move, noise + 1)
+  trained.jog([100, shortest - 1, shortest, -100 - slack])
+
+  (end, inward) = if limit is :down { (0, 1) } else { (1000, -1) }
+  open_side: Approach = if limit is :down { :from_above } else { :from_below }
+  run_up = slack + 2 * shortest + noise
+  for start in 0..=run_up + 10 {
+    from_near_end = [-1100 * inward, (slack + start) * inward]
+    from_far_end = [1100 * inward, (start - 1000 - slack) * inward]
+    for commands in [from_near_end, from_far_end] {
+      // A last movement that's lost in the noise hides the place within the slack.
+      is_place_hidden = commands == from_near_end and 0 < start <= noise
+      for depth in 0..=noise + 2 {
+        target = end + depth * inward
+        var rig = copy trained
+        rig.jog(commands)
+        edit actuator = rig.actuator
+        request = rig.compensator.move_to(
+          target,
+          steps => {
+            reading = actuator.move(steps)
+            expect (reading.position - end).abs() <= max(start, depth) + run_up
+            reading
+          },
+          if is_one_sided { open_side } else { :either },
+        )
+
+        if not is_place_hidden {
+          expect (start, depth, request.corrections) == (start, depth, 0)
+        }
+
+        expect (actuator.position - target).abs() <= tolerance
+      }
+    }
+  }
 }
