@@ -2,8 +2,8 @@
 //
 // No move relies on the estimate to stay inside the limits: each one would fit even if the slack
 // had vanished, and all of its steps moved the load.
-import ./settings { Approach }
-import ./tracker { Tracker }
+import ./settings { Approach, Settings }
+import ./tracker { Reading, Tracker }
 import ./units { Direction, Distance, Position, Steps, direction_of }
 
 pub type Purpose =
@@ -72,13 +72,14 @@ fn creep_at(tracker: Tracker, target: Position, direction: Direction) -> Move? {
 // Heads for a place from which the target can be reached in direction `side`.
 fn back_away(tracker: Tracker, target: Position, side: Direction) -> Move? {
   back = side.opposite()
-  to_target = back.signed(target - tracker.reading.position)
+  aim = end_of_run(tracker, target, side)
+  to_aim = back.signed(aim - tracker.reading.position)
 
   // A run from an end stop doesn't measure the slack, so it starts a step inside if it can.
   shortest_run = max(tracker.estimate.sticking.largest_doubted() + 1, visible_move(tracker))
-  can_spare_step = tracker.room(back) - to_target > shortest_run
+  can_spare_step = tracker.room(back) - to_aim > shortest_run
   furthest = tracker.room(back) - if can_spare_step { 1 } else { 0 }
-  distance = min(to_target + lead(tracker, target, side), furthest)
+  distance = min(to_aim + lead(tracker, aim, side), furthest)
   if distance <= 0 {
     // It's already at the limit. Leaving and returning only lengthens the run if that reopens
     // slack.
@@ -90,6 +91,17 @@ fn back_away(tracker: Tracker, target: Position, side: Direction) -> Move? {
   shape(tracker, :overshoot, back, advance)
     else take_up(tracker, back, tracker.room(back))
     else make_room(tracker, back)
+}
+
+// Where a run at the target has to stop. That's short of a target in the noise margin or behind an
+// end stop, and the steps in between are no use as a run-up.
+fn end_of_run(tracker: Tracker, target: Position, side: Direction) -> Position {
+  Settings { low, high, noise, .. } = tracker.settings
+  Reading { position, end_stop } = tracker.reading
+  match side {
+    :up => min(target, if end_stop == side { position } else { max(high - noise, low) })
+    :down => max(target, if end_stop == side { position } else { min(low + noise, high) })
+  }
 }
 
 // Moves away from the limit in this direction, far enough to take up the slack on the way back.
