@@ -45,6 +45,13 @@ test "a valve that rests on a switch inside its limits can be reseated" {
   expect rig.actuator.position <= 10 and rig.actuator.gap(:down) == 0
 }
 
+test "a target that the tolerance leaves room for is reached from the limit's side" {
+  var rig = valve(noise: 1, tolerance: 6, slack: 1, smallest_move: 6)
+  for target in [600, 400, 600, 0, each(500, 8)] { _ = rig.go(target) }
+  _ = rig.go(0, :from_below)
+  expect rig.actuator.position <= 6 and rig.actuator.gap(:up) == 0
+}
+
 test "shutting is refused before anything moves if the tolerance or the side rules it out" {
   var exacting = valve(tolerance: 1), one_sided = valve()
   expect exacting.go(0) fails :no_room
