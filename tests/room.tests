@@ -109,3 +109,33 @@ test "near a limit, a learned mechanism lands at once, and backs away only for a
     }
   }
 }
+
+// Nothing has been learned at first, and the slack is taken up one way or the other.
+fn expect_room_from(starts: [Int], middle: FakeActuator, settings: Settings, target: Int) {
+  var from_middle = Rig.new(middle, settings)
+  _ = from_middle.go(target) catch _ { return }
+  for position in starts {
+    for backed_off in [0, middle.slack()] {
+      var rig = Rig.new(FakeActuator { ..middle, position, backed_off }, settings)
+      _ = rig.go(target) catch problem {
+        expect (position, backed_off, target, problem) != (position, backed_off, target, :no_room)
+      }
+    }
+  }
+}
+
+test "a target by a limit that's reached from the middle has room from nearer too" (
+  noise: Noise,
+  spare_tolerance: Noise,
+  slack: Slack,
+  smallest_move: SmallestMove,
+) {
+  middle = FakeActuator { slacks: [slack], smallest_move, position: 500 }
+  for approach in Approach.all {
+    settings = Settings { low: 0, high: 1000, approach, noise, tolerance: noise + spare_tolerance }
+    for depth in 0..=2 * noise + 2 {
+      expect_room_from(List.filled_by(40, i => i), middle, settings, depth)
+      expect_room_from(List.filled_by(40, i => 1000 - i), middle, settings, 1000 - depth)
+    }
+  }
+}
