@@ -66,7 +66,12 @@ fn run_at(tracker: Tracker, target: Position, direction: Direction) -> Move? {
 // mechanism may have loosened.
 fn creep_at(tracker: Tracker, target: Position, direction: Direction) -> Move? {
   distance = direction.signed(target - tracker.reading.position)
-  if distance < visible_move(tracker) { none } else { shape(tracker, :arrive, direction, distance) }
+
+  // A run that would be lost in the noise goes on as far as the tolerance allows, which gives it
+  // the best chance against sticking.
+  advance = distance + if distance < visible_move(tracker) { tracker.settings.tolerance } else { 0 }
+  if advance < visible_move(tracker) { return none }
+  shape(tracker, :arrive, direction, advance)
 }
 
 // Heads for a place from which the target can be reached in direction `side`.
