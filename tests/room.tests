@@ -52,6 +52,27 @@ test "a target that the tolerance leaves room for is reached from the limit's si
   expect rig.actuator.position <= 6 and rig.actuator.gap(:up) == 0
 }
 
+test "slack that fills much of the travel is crossed from near the target too" {
+  (slack, nearer, target) = each((261, 989, 994), (451, 861, 700))
+  var rig = Rig.new(
+    FakeActuator { slacks: [slack], smallest_move: 20, position: each(500, nearer) },
+    Settings { low: 0, high: 1000, max_lost_motion: 700 },
+  )
+
+  _ = rig.go(target)
+  expect rig.actuator.position == target
+}
+
+test "a travel that's short beside the noise has room from near the target too" {
+  var rig = Rig.new(
+    FakeActuator { high: 30, slacks: [3], position: each(15, 4), backed_off: each(0, 3) },
+    Settings { low: 0, high: 30, approach: :from_below, noise: 2, tolerance: 4 },
+  )
+
+  _ = rig.go(1)
+  expect rig.actuator.position <= 5
+}
+
 test "shutting is refused before anything moves if the tolerance or the side rules it out" {
   var exacting = valve(tolerance: 1), one_sided = valve()
   expect exacting.go(0) fails :no_room
