@@ -87,6 +87,15 @@ pub fn Compensator.request(self, target: Position, approach: Approach? = none) -
     result.target == target and result.approach == (approach else @tracker.settings.approach)
   }
 
+  // A refusal doesn't depend on where the mechanism is, or on what has been learned.
+  claim if not (@tracker.settings.low <= target <= @tracker.settings.high) {
+    fails :outside_limits
+  } else if @is_in_reach(target, approach else @tracker.settings.approach) {
+    succeeds
+  } else {
+    fails :no_room
+  }
+
   requests.begin(@tracker.settings, target, approach else @tracker.settings.approach)
 }
 
@@ -115,6 +124,15 @@ pub fn Compensator.next_move(edit self, edit request: Request) -> Move? fails Pr
     fails
   } else {
     (succeeds and result is none) == @has_landed(request)
+  }
+
+  // It never gives up for want of room while there's travel left to use.
+  claim if fails :no_room { @is_boxed_in(request) }
+
+  // For a request that it accepted, that takes a pressed end stop, or noise margins that meet.
+  claim if fails :no_room and @is_in_reach(request.target, request.approach) {
+    Settings { low, high, noise, .. } = @tracker.settings
+    @tracker.reading.end_stop is not none or low + noise >= high - noise
   }
 
   claim request.target == old request.target and request.approach == old request.approach
@@ -203,6 +221,26 @@ spec fn Compensator.has_room_for(self, rise: Int, fall: Int) -> Bool {
   Reading { position, end_stop } = @tracker.reading
   (rise == 0 or (end_stop != :up and position + noise + rise <= high))
     and (fall == 0 or (end_stop != :down and position - noise - fall >= low))
+}
+
+// Whether the tolerance reaches the noise margin, and on a chosen side a visible run beyond it.
+spec fn Compensator.is_in_reach(self, target: Position, approach: Approach) -> Bool {
+  Settings { low, high, noise, tolerance, .. } = @tracker.settings
+  run_up = target + tolerance - (low + noise)
+  run_down = high - noise - (target - tolerance)
+  (if approach is :from_below { run_up > noise } else { run_up >= 0 })
+    and (if approach is :from_above { run_down > noise } else { run_down >= 0 })
+}
+
+// It can't move at all, or it can't back away and any visible run would go past the tolerance.
+spec fn Compensator.is_boxed_in(self, request: Request) -> Bool {
+  Settings { noise, tolerance, .. } = @tracker.settings
+  offset = request.target - @position()
+  can_rise = @has_room_for(1, 0)
+  can_fall = @has_room_for(0, 1)
+  (not can_rise and not can_fall)
+    or (request.approach is :from_below and not can_fall and tolerance + offset <= noise)
+    or (request.approach is :from_above and not can_rise and tolerance - offset <= noise)
 }
 
 spec fn Compensator.is_against_stop(self, reading: Reading) -> Bool {
