@@ -7,7 +7,7 @@ import ./tracker { Reading, Tracker }
 import ./units { Direction, Distance, Position, Steps, direction_of }
 
 pub type Purpose =
-  // Leaves a limit that's too near to overshoot toward.
+  // Leaves a limit that's too near for the move that's wanted.
   | make_room
   // Takes up the slack and stops short, where going all the way at once could pass a limit.
   | take_up
@@ -36,6 +36,7 @@ pub fn next_move(tracker: Tracker, target: Position, approach: Approach) -> Move
     return run_at(tracker, target, side)
       else back_away(tracker, target, side)
       else creep_at(tracker, target, side)
+      else if is_cornered(tracker, target, side) { none } else { head_for_middle(tracker) }
   }
 
   direct = direction_of(target - tracker.reading.position)
@@ -43,7 +44,9 @@ pub fn next_move(tracker: Tracker, target: Position, approach: Approach) -> Move
   // An overshoot goes toward the middle of the travel, where there's most room.
   is_low = target - tracker.settings.low < tracker.settings.high - target
   toward_nearer_limit: Direction = if is_low { :down } else { :up }
-  run_at(tracker, target, direct) else back_away(tracker, target, toward_nearer_limit)
+  run_at(tracker, target, direct)
+    else back_away(tracker, target, toward_nearer_limit)
+    else head_for_middle(tracker)
 }
 
 // Heads for the target in this direction, if it's far enough ahead.
@@ -117,6 +120,23 @@ fn make_room(tracker: Tracker, cramped: Direction) -> Move? {
   shape(tracker, :make_room, away, max(wanted - tracker.room(cramped), shortest))
 }
 
+// The last resort, when the moves that are wanted have outgrown the travel. It crosses as much of
+// the slack as fits, and stays off the limit if it can, so that the reading teaches something.
+fn head_for_middle(tracker: Tracker) -> Move? {
+  direction: Direction = if tracker.room(:up) > tracker.room(:down) { :up } else { :down }
+  room = tracker.room(direction)
+  if room == 0 { return none }
+  extra = min(compensation(tracker, direction), room - 1)
+  size = max(min(extra + room / 2, room - 1), 1)
+  Move { purpose: :make_room, steps: direction.signed(size), compensation: extra }
+}
+
+// It can't back away, and the shortest run that could be seen would go past the tolerance.
+fn is_cornered(tracker: Tracker, target: Position, side: Direction) -> Bool {
+  longest_run = side.signed(target - tracker.reading.position) + tracker.settings.tolerance
+  tracker.room(side.opposite()) == 0 and longest_run < visible_move(tracker)
+}
+
 // Crosses the slack and at most half of a distance, which leaves the rest for a move that needs no
 // compensation.
 fn take_up(tracker: Tracker, direction: Direction, distance: Int) -> Move? {
@@ -125,7 +145,7 @@ fn take_up(tracker: Tracker, direction: Direction, distance: Int) -> Move? {
   shape(tracker, :take_up, direction, advance)
 }
 
-// Every move is made here. Returns none if it could pass a limit.
+// Adds the compensation to an advance. Returns none if the move could pass a limit.
 fn shape(tracker: Tracker, purpose: Purpose, direction: Direction, advance: Int) -> Move? {
   require advance > 0
 

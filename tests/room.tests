@@ -80,6 +80,17 @@ test "shutting is refused before anything moves if the tolerance or the side rul
   expect exacting.actuator == valve().actuator and one_sided.actuator == valve().actuator
 }
 
+test "a switch inside the limits can still leave a side no room" {
+  var rig = Rig.new(FakeActuator { low: 6, slacks: [0], position: each(6, 20, 500) })
+  expect rig.go(6, :from_below) fails :no_room
+  expect rig.actuator.position == 6
+}
+
+test "a run from a limit that sticks every time uses up the corrections" {
+  var rig = valve(noise: 0, tolerance: 1, slack: 0, smallest_move: 10)
+  expect rig.go(each(0, 1), :from_below) fails :out_of_corrections
+}
+
 type Noise = Int where 0 <= it <= 8
 type Slack = Int where 0 <= it <= 60
 type SmallestMove = Int where 1 <= it <= 20
