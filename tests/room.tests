@@ -17,6 +17,24 @@ test "a valve that's slightly open can be shut" {
   expect rig.actuator.gap(:down) == 0
 }
 
+test "a plan to shut a valve that's slightly open begins with a run-up" {
+  var rig = valve()
+  for target in [600, 400, 600, 0, 25] { _ = rig.go(target) }
+  expect rig.compensator.plan(0).first()?.purpose == :overshoot
+}
+
+test "a valve with the longest travel can be shut from nearby" {
+  end = 1_000_000_000_000_000
+  noise = end / 1000
+  var rig = Rig.new(
+    FakeActuator { low: -end, high: end, slacks: [10 * noise], position: 0 },
+    Settings { low: -end, high: end, noise, tolerance: noise, regions: 1000 },
+  )
+
+  for target in [end / 5, -end / 5, -end, 12 * noise - end, -end] { _ = rig.go(target) }
+  expect rig.actuator.position == noise - end
+}
+
 test "a valve that's nearly open can be opened fully" {
   var rig = valve()
   for target in [600, 400, 600, 1000, 975, 1000] { _ = rig.go(target) }
