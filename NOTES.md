@@ -1,12 +1,13 @@
 # Notes
 
 ## Rules that must always hold
-1. No move takes my mechanism past a travel limit, even an overshoot, and even if what was learned is wrong.
+1. Every move fits inside the travel limits with the noise to spare, even an overshoot, and even if what was learned is wrong.
 2. A move gets no compensation when the slack is already taken up in its direction.
 3. Running into an end stop never changes what has been learned.
 4. A request always ends, after no more corrections than I allowed.
 5. If I'm told that it landed, it's within my tolerance, and it came from the side that I chose.
 6. Once it has learned a steady mechanism, it lands without corrections.
+7. If my mechanism can land on a target from the middle of its travel, I'm never told that there's no room just because it starts nearer.
 
 ## Other rules
 - A command is a signed distance, in the same unit as the readings. The travel limits are readings.
@@ -14,6 +15,9 @@
 - A side that can't be approached from, as with the low limit from below, is refused. A request can name another side for itself.
 - An attempt ends with a move that should arrive, or after five moves. Each attempt after the first is a correction.
 - A reading is against an end stop if it says so, or if it's past a limit or within `noise` of one. Moves stay `noise` inside the limits, and a target whose tolerance doesn't reach that far is refused.
+- A run-up is measured from where the run has to stop, which is short of a target in the noise margin or behind a pressed end stop.
+- Where a limit leaves the chosen side only a short run, that's tried even if it's expected to stick. If it always does, the request runs out of corrections.
+- When no move that's wanted fits in the travel, the mechanism is sent toward the middle, and the request goes on from there.
 - Leaving an end stop teaches nothing either, since that move is measured from a reading against it.
 - A region's slack is the median of its last three reversals. A region with none borrows from the nearest that has some.
 - Where the place within the slack is in doubt, the first try adds the least compensation, and later tries triple the excess.

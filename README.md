@@ -46,7 +46,7 @@ That prints `at 300, with 12 steps of slack`. demo/main.stet is a longer program
 | `regions` | 8 | How many equal parts of the travel get their own estimate, up to 1,000. |
 | `max_lost_motion` | A quarter of the travel | Sitting still for more steps than this is a jam. |
 
-A request that doesn't land fails with `:outside_limits`, `:no_room`, `:end_stop`, `:jammed`, `:out_of_corrections` or `:reading_due`, and keeps what it learned. Finding a slack of thousands of steps can use up the default corrections, so allow more for such a mechanism, or ask again.
+A request that doesn't land fails with `:outside_limits`, `:no_room`, `:end_stop`, `:jammed`, `:out_of_corrections` or `:reading_due`, and keeps what it learned. Finding a slack of thousands of steps can use up the default corrections, so allow more for such a mechanism, or ask again. A request can also run out of them if it has to come from the side of a nearby limit, or if slack, sticking and noise take up much of the travel.
 
 ## What's proved
 These hold for any settings, commands and readings, however wrong the estimate is.
@@ -55,11 +55,14 @@ These hold for any settings, commands and readings, however wrong the estimate i
 - A move that starts or ends against an end stop changes neither the slack's estimate nor the smallest move's.
 - A request makes at most `max_corrections + 1` attempts to land, and at most five times that many moves.
 - `next_move` says that a request has landed only when the reading is within the tolerance, and its last movement beyond the noise came from the chosen side.
+- `request` refuses a target inside the limits just when its tolerance doesn't reach the noise margin, or the chosen side leaves no room for a run longer than the noise. Where the mechanism starts makes no difference.
+- After that, `next_move` doesn't say `:no_room` unless an end stop's switch is pressed and leaves no room for such a run, or the noise margins take up the whole travel. That the request then lands is only tested.
 - No call in the table panics, given arguments that fit their types. That leaves out `move_to`, which runs your code.
 
 ## What's only tested
 The tests use a simulated actuator, and no real hardware.
 - The estimates, and the tracked place within the slack, agree with the mechanism.
 - Requests do land: from a cold start, through noise, and with no corrections once a steady mechanism has been learned.
+- From near a limit, a learned mechanism lands on a target at or beside it, and backs away only for a run-up.
 - `move_to` sends just the moves that `next_move` chooses, and a plan's moves reach the target.
 - A jam is reported, and isn't taken for slack or sticking.
