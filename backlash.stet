@@ -54,14 +54,59 @@ pub fn Compensator.move_to<E>(
   drive: fn(Steps) -> Reading fails E,
   approach: Approach? = none,
 ) -> Request fails Problem | E {
+  spec side = approach else old @tracker.settings.approach
+  spec attempts = 1 + old @tracker.settings.max_corrections
+
+  // If it succeeds it has landed, by the last reading that `drive` gave.
+  claim if succeeds {
+    result.target == target and result.approach == side and @has_landed(result)
+  }
+
+  claim if succeeds {
+    not @is_reading_due and is_last_reading(@tracker.reading, old @tracker.reading)
+  }
+
+  // It keeps to the corrections allowed, and reports no fewer than it made.
+  claim arrivals_sent() <= attempts and send.calls.size <= 5 * attempts
+  claim if succeeds {
+    arrivals_sent() <= 1 + result.corrections <= attempts
+      and send.calls.size <= 5 * (1 + result.corrections)
+  }
+
+  // It sends only the move that `next_move` has just chosen, and records just what happened.
+  claim before send(steps, purpose) {
+    last Compensator.next_move returned some(move)
+      and move.steps == steps
+      and move.purpose == purpose
+  }
+
+  claim before Compensator.record(_, steps, reading) {
+    last send(steps) returned answer and answer == reading
+  }
+
+  // After a command that may not have arrived, the old reading isn't trusted.
+  claim if send failed _ { fails and @is_reading_due }
+
   var request = @request(target, approach)
   while @next_move(edit request) is some(move) {
+    invariant request.target == target and request.approach == side
+    invariant request.attempts_allowed() == attempts
+    invariant arrivals_sent() + request.arrivals_left() <= attempts
+    invariant send.calls.size + request.moves_left() <= 5 * attempts
+    invariant is_last_reading(@tracker.reading, old @tracker.reading)
     decreases request.moves_left()
 
-    @record(move.steps, drive(move.steps))
+    @record(move.steps, send(move.steps, move.purpose, drive))
   }
 
   request
+}
+
+// A claim can't name the calls of `drive`, so they all go through here, where it can count them by
+// their purpose.
+fn send<E>(steps: Steps, _purpose: Purpose, drive: fn(Steps) -> Reading fails E) -> Reading
+    fails E {
+  drive(steps)
 }
 
 // Returns the moves that should reach a target, without beginning a request. They're safe to send
@@ -252,4 +297,11 @@ spec fn Compensator.has_landed(self, request: Request) -> Bool {
   (@position() - request.target).abs() <= @tracker.settings.tolerance
     and (request.approach is not :from_below or @tracker.arrived_by == :up)
     and (request.approach is not :from_above or @tracker.arrived_by == :down)
+}
+
+spec fn arrivals_sent() -> Int { send(_, Purpose.arrive).calls.size }
+
+// Whether this is the latest reading from `drive`, or the first if it hasn't given any.
+spec fn is_last_reading(reading: Reading, first: Reading) -> Bool {
+  (send never called and reading == first) or (last send returned latest and reading == latest)
 }

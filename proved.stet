@@ -49,3 +49,16 @@ pub fn compensates_needlessly(
     and move.steps.sign() == steps.sign()
     and move.compensation > 0
 }
+
+pub data NoAnswer {}
+
+// `move_to` is only proved for the closures that it's given. This one stands for any mechanism,
+// since it can give any readings, and fail at any point.
+pub fn move_any_mechanism(
+  edit compensator: Compensator,
+  target: Position,
+  approach: Approach?,
+  edit answers: List<Reading>,
+) -> Request {
+  compensator.move_to(target, _ => answers.pop() else fail NoAnswer {}, approach)
+}

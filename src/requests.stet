@@ -50,6 +50,8 @@ pub fn Request.moves_left(self) -> Int {
   (@max_corrections - @corrections) * moves_per_attempt + @left_in_attempt
 }
 
+pub spec fn Request.attempts_allowed(self) -> Int { 1 + @max_corrections }
+
 // How many more times it could try to land.
 pub spec fn Request.arrivals_left(self) -> Int {
   @max_corrections - @corrections + if @left_in_attempt > 0 { 1 } else { 0 }
