@@ -62,8 +62,9 @@ pub fn Compensator.move_to<E>(
     result.target == target and result.approach == side and @has_landed(result)
   }
 
-  claim if succeeds {
-    not @is_reading_due and is_last_reading(@tracker.reading, old @tracker.reading)
+  claim if send never failed _ {
+    @is_reading_due == old @is_reading_due
+      and is_last_reading(@tracker.reading, old @tracker.reading)
   }
 
   // It keeps to the corrections allowed, and reports no fewer than it made.
@@ -71,6 +72,16 @@ pub fn Compensator.move_to<E>(
   claim if succeeds {
     arrivals_sent() <= 1 + result.corrections <= attempts
       and send.calls.size <= 5 * (1 + result.corrections)
+  }
+
+  // It never gives up early, or for a reason that isn't so. An attempt that's used up has had a
+  // move that should arrive, or five others.
+  claim if send never failed _ and fails Problem(problem) {
+    match problem {
+      :out_of_corrections => arrivals_sent() + (send.calls.size - arrivals_sent()) / 5 >= attempts
+      :jammed => send called and @tracker.is_jammed
+      else => @explains(problem, target, side)
+    }
   }
 
   // It sends only the move that `next_move` has just chosen, and records just what happened.
@@ -93,6 +104,8 @@ pub fn Compensator.move_to<E>(
     invariant request.attempts_allowed() == attempts
     invariant arrivals_sent() + request.arrivals_left() <= attempts
     invariant send.calls.size + request.moves_left() <= 5 * attempts
+    invariant 4 * arrivals_sent() + send.calls.size + request.moves_left() >= 5 * attempts
+    invariant @is_reading_due == old @is_reading_due
     invariant is_last_reading(@tracker.reading, old @tracker.reading)
     decreases request.moves_left()
 
@@ -171,8 +184,24 @@ pub fn Compensator.next_move(edit self, edit request: Request) -> Move? fails Pr
     (succeeds and result is none) == @has_landed(request)
   }
 
+  // It never gives up early, or for a reason that isn't so. A jam from an earlier request doesn't
+  // count.
+  claim if fails Problem(problem) {
+    match problem {
+      :out_of_corrections => (old request).moves_left() == 0
+      :jammed => @tracker.is_jammed and (old request).has_begun()
+      :outside_limits => false
+      else => @explains(problem, request.target, request.approach)
+    }
+  }
+
+  // Nor does it push on against an end stop or a jam.
+  claim if succeeds and result is not none {
+    not @is_blocked(request.target) and not (@tracker.is_jammed and (old request).has_begun())
+  }
+
   // It never gives up for want of room while there's travel left to use.
-  claim if fails :no_room { @is_boxed_in(request) }
+  claim if fails :no_room { @is_boxed_in(request.target, request.approach) }
 
   // For a request that it accepted, that takes a pressed end stop, or noise margins that meet.
   claim if fails :no_room and @is_in_reach(request.target, request.approach) {
@@ -182,6 +211,7 @@ pub fn Compensator.next_move(edit self, edit request: Request) -> Move? fails Pr
 
   claim request.target == old request.target and request.approach == old request.approach
   claim identical(@tracker, old @tracker)
+  claim @is_reading_due == (old @is_reading_due or (succeeds and result is not none))
 
   if @is_reading_due { fail :reading_due }
   move = try requests.next_move(edit request, @tracker)
@@ -277,15 +307,35 @@ spec fn Compensator.is_in_reach(self, target: Position, approach: Approach) -> B
     and (if approach is :from_above { run_down > noise } else { run_down >= 0 })
 }
 
+// Whether the settings and the latest reading are grounds for this problem.
+spec fn Compensator.explains(self, problem: Problem, target: Position, approach: Approach) -> Bool {
+  match problem {
+    :outside_limits => not (@tracker.settings.low <= target <= @tracker.settings.high)
+    :no_room => not @is_in_reach(target, approach) or @is_boxed_in(target, approach)
+    :end_stop => @is_blocked(target)
+    :reading_due => @is_reading_due
+    // Only moves that have been sent can show these.
+    :jammed | :out_of_corrections => false
+  }
+}
+
+// A switch is pressed, and the target is behind it by more than the tolerance.
+spec fn Compensator.is_blocked(self, target: Position) -> Bool {
+  Reading { position, end_stop } = @tracker.reading
+  tolerance = @tracker.settings.tolerance
+  (end_stop == :up and target > position + tolerance)
+    or (end_stop == :down and target < position - tolerance)
+}
+
 // It can't move at all, or it can't back away and any visible run would go past the tolerance.
-spec fn Compensator.is_boxed_in(self, request: Request) -> Bool {
+spec fn Compensator.is_boxed_in(self, target: Position, approach: Approach) -> Bool {
   Settings { noise, tolerance, .. } = @tracker.settings
-  offset = request.target - @position()
+  offset = target - @position()
   can_rise = @has_room_for(1, 0)
   can_fall = @has_room_for(0, 1)
   (not can_rise and not can_fall)
-    or (request.approach is :from_below and not can_fall and tolerance + offset <= noise)
-    or (request.approach is :from_above and not can_rise and tolerance - offset <= noise)
+    or (approach is :from_below and not can_fall and tolerance + offset <= noise)
+    or (approach is :from_above and not can_rise and tolerance - offset <= noise)
 }
 
 spec fn Compensator.is_against_stop(self, reading: Reading) -> Bool {

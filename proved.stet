@@ -62,3 +62,40 @@ pub fn move_any_mechanism(
 ) -> Request {
   compensator.move_to(target, _ => answers.pop() else fail NoAnswer {}, approach)
 }
+
+// This counts a request's attempts from its moves alone: one ends with a move that should arrive,
+// or after five. The request counts the same, and runs out just when the last one allowed has
+// ended.
+pub fn miscounts_corrections(
+  edit compensator: Compensator,
+  target: Position,
+  approach: Approach?,
+  answers: [Reading],
+) -> Bool {
+  claim not result
+
+  allowed = compensator.settings().max_corrections
+  var request = compensator.request(target, approach) catch _ { return false }
+  var ended = 0, moves_since = 0
+  for reading in answers {
+    invariant request.attempts_allowed() == 1 + allowed
+    invariant 0 <= ended and 0 <= moves_since < 5
+    invariant request.moves_left() == 5 * (1 + allowed - ended) - moves_since
+
+    next = compensator.next_move(edit request) catch problem {
+      return problem is :out_of_corrections and ended != 1 + allowed
+    }
+
+    move = next else break
+    if request.corrections != ended or ended > allowed { return true }
+    moves_since += 1
+    if move.purpose is :arrive or moves_since == 5 {
+      ended += 1
+      moves_since = 0
+    }
+
+    compensator.record(move.steps, reading)
+  }
+
+  false
+}

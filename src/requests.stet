@@ -52,6 +52,8 @@ pub fn Request.moves_left(self) -> Int {
 
 pub spec fn Request.attempts_allowed(self) -> Int { 1 + @max_corrections }
 
+pub spec fn Request.has_begun(self) -> Bool { @moves_left() < 5 * @attempts_allowed() }
+
 // How many more times it could try to land.
 pub spec fn Request.arrivals_left(self) -> Int {
   @max_corrections - @corrections + if @left_in_attempt > 0 { 1 } else { 0 }
