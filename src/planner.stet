@@ -106,9 +106,10 @@ fn back_away(tracker: Tracker, target: Position, side: Direction) -> Move? {
 fn end_of_run(tracker: Tracker, target: Position, side: Direction) -> Position {
   Settings { low, high, noise, .. } = tracker.settings
   Reading { position, end_stop } = tracker.reading
+  stop = if end_stop == side { position } else { target }
   match side {
-    :up => min(target, if end_stop == side { position } else { max(high - noise, low) })
-    :down => max(target, if end_stop == side { position } else { min(low + noise, high) })
+    :up => min(min(target, stop), max(high - noise, low))
+    :down => max(max(target, stop), min(low + noise, high))
   }
 }
 

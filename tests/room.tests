@@ -63,6 +63,13 @@ test "a valve that rests on a switch inside its limits can be reseated" {
   expect rig.actuator.position <= 10 and rig.actuator.gap(:down) == 0
 }
 
+test "a run-up from a switch in the noise margin is measured from the margin" {
+  var rig = valve(noise: 5, tolerance: 5, slack: 2, smallest_move: 9)
+  rig.jog([100, 8, 9, -102, -1100])
+  rig.compensator.resync(rig.actuator.read())
+  expect rig.compensator.plan(0, :from_above).first()?.steps == 5 + 2 * 9
+}
+
 test "a target that the tolerance leaves room for is reached from the limit's side" {
   var rig = valve(noise: 1, tolerance: 6, slack: 1, smallest_move: 6)
   for target in [600, 400, 600, 0, each(500, 8)] { _ = rig.go(target) }
