@@ -91,7 +91,7 @@ pub fn Tracker.record(edit self, steps: Steps, reading: Reading) {
     @can_measure = true
     @unanswered = 0
   } else if size > 0 {
-    @note_standstill(direction, size, is_clear)
+    @note_standstill(direction, size, moved, is_clear)
   }
 
   if reading.is_against_stop(@settings) { @can_measure = false }
@@ -115,12 +115,19 @@ fn Tracker.learn_from_movement(edit self, direction: Direction, size: Distance, 
 }
 
 // The load didn't follow a move, because of slack, sticking, a jam or an end stop.
-fn Tracker.note_standstill(edit self, direction: Direction, size: Distance, is_clear: Bool) {
+fn Tracker.note_standstill(
+  edit self,
+  direction: Direction,
+  size: Distance,
+  moved: Steps,
+  is_clear: Bool,
+) {
   // A move that's known to stick didn't turn the drive, so it says nothing about the slack.
   if size <= @estimate.sticking.largest_ignored() { return }
 
+  // A change within the noise may be real, and then those steps didn't go into the slack.
   so_far = max(direction.signed(@unanswered), 0)
-  @unanswered = direction.signed(min(so_far + size, @settings.travel()))
+  @unanswered = direction.signed((so_far + size - moved).clamp(0, @settings.travel()))
 
   turned = @estimate.sticking.turned_by(size)
   crossed = @play.gap(direction.opposite()).least + turned.least

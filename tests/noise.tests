@@ -14,6 +14,16 @@ test "a reading that flickers isn't taken for movement" {
   expect rig.compensator.slack_ahead(:up).least == 12
 }
 
+test "steps that moved the load by less than the noise don't start a search for wider slack" {
+  var rig = Rig.new(
+    FakeActuator { slacks: [20], position: 500 },
+    Settings { low: 0, high: 1000, noise: 5, tolerance: 5 },
+  )
+
+  rig.jog([10, -30, 25])
+  expect rig.go(600) == [95]
+}
+
 test "it lands, and learns the slack, through a noisy sensor" {
   var rng = random.new(each(0..20))
   var rig = Rig.new(
