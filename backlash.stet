@@ -345,8 +345,13 @@ spec fn Compensator.is_against_stop(self, reading: Reading) -> Bool {
 
 spec fn Compensator.has_landed(self, request: Request) -> Bool {
   (@position() - request.target).abs() <= @tracker.settings.tolerance
-    and (request.approach is not :from_below or @tracker.arrived_by == :up)
-    and (request.approach is not :from_above or @tracker.arrived_by == :down)
+    and (request.approach is not :from_below or @surely_came(:up))
+    and (request.approach is not :from_above or @surely_came(:down))
+}
+
+// proved.stet shows that this is only true if the load really did last move this way.
+internal spec fn Compensator.surely_came(self, direction: Direction) -> Bool {
+  @tracker.arrived_by == direction and not @tracker.is_side_in_doubt
 }
 
 spec fn arrivals_sent() -> Int { send(_, Purpose.arrive).calls.size }

@@ -1,5 +1,5 @@
 // A rule about several calls is proved of a function that makes them. Users can't import this file.
-import ./backlash { Approach, Compensator, Position, Reading, Request, Steps }
+import ./backlash { Approach, Compensator, Position, Reading, Request, Settings, Steps }
 
 pub data Effort { moves: Int = 0, arrivals: Int = 0 }
 
@@ -98,4 +98,38 @@ pub fn miscounts_corrections(
   }
 
   false
+}
+
+// A command, how far the load really went, and the reading after it.
+pub data Event { steps: Steps, moved: Steps, reading: Reading }
+
+// A landing is from the side that was chosen, by what the load really did, even if the noise hid
+// that. The history ends where the load moves of itself, or a reading is off by more than the
+// noise.
+pub fn lands_from_wrong_side(
+  settings: Settings,
+  first: Reading,
+  history: [Event],
+  edit request: Request,
+) -> Bool {
+  claim not result
+
+  var compensator = Compensator.new(settings, first), last_moved = 0
+  for Event { steps, moved, reading } in history {
+    invariant compensator.settings() == settings
+    invariant if compensator.surely_came(:up) { last_moved > 0 }
+    invariant if compensator.surely_came(:down) { last_moved < 0 }
+
+    if moved != 0 and moved.sign() != steps.sign() { break }
+    if (reading.position - compensator.position() - moved).abs() > settings.noise { break }
+    if moved != 0 { last_moved = moved }
+    compensator.record(steps, reading)
+  }
+
+  next = compensator.next_move(edit request) catch _ { return false }
+  next is none and match request.approach {
+    :either => false
+    :from_below => last_moved <= 0
+    :from_above => last_moved >= 0
+  }
 }

@@ -26,8 +26,9 @@ pub data Move {
 }
 
 pub fn has_landed(tracker: Tracker, target: Position, approach: Approach) -> Bool {
+  is_from_side = tracker.arrived_by == approach.direction() and not tracker.is_side_in_doubt
   (target - tracker.reading.position).abs() <= tracker.settings.tolerance
-    and (approach is :either or tracker.arrived_by == approach.direction())
+    and (approach is :either or is_from_side)
 }
 
 // Returns none if there's no way to reach the target inside the limits.

@@ -22,6 +22,8 @@ pub type Tracker {
   pub readonly play: Play,
   // The direction in which the load came to its position, unless something else put it there.
   pub readonly arrived_by: Direction? = none,
+  // Whether a command since then may have pushed the load back, by too little to tell from noise.
+  pub readonly is_side_in_doubt: Bool = false,
   // False if an end stop or a jam may have swallowed steps since then, which would pass for slack.
   can_measure: Bool = false,
   // The latest run of commands in one direction that the load hasn't followed, added up.
@@ -88,9 +90,11 @@ pub fn Tracker.record(edit self, steps: Steps, reading: Reading) {
 
     @play = @play.after_pushing(direction)
     @arrived_by = direction
+    @is_side_in_doubt = false
     @can_measure = true
     @unanswered = 0
   } else if size > 0 {
+    if noise > 0 and @arrived_by == direction.opposite() { @is_side_in_doubt = true }
     @note_standstill(direction, size, moved, is_clear)
   }
 

@@ -115,3 +115,9 @@ test "a plan stops before a move that's only safe if the one before it worked" {
   rig = came_up_to(990, :from_below)
   expect rig.compensator.plan(400) == [Move { purpose: :overshoot, steps: -615, compensation: 20 }]
 }
+
+test "with exact readings, turning back within the slack doesn't undo a landing" {
+  var rig = came_up_to(500, :from_below)
+  rig.jog([-20])
+  expect rig.go(500) == []
+}

@@ -85,3 +85,27 @@ test "a target that noise leaves no room for is refused before anything moves" {
   expect rig.actuator.position == 500
   expect rig.go(each(4, 999)) succeeds
 }
+
+test "an overshoot that's lost in the noise isn't a landing from the chosen side" {
+  var rig = Rig.new(
+    FakeActuator { slacks: [11], position: 500 },
+    Settings { low: 0, high: 1000, approach: :from_below, noise: 5, tolerance: 9 },
+  )
+
+  // The overshoot of 16 steps brings the load down by 5, which is within the tolerance.
+  rig.jog([100])
+  expect rig.go(590).first() == -16
+  expect (rig.actuator.position - 590).abs() <= 9 and rig.actuator.gap(:up) == 0
+}
+
+test "a load that was inched back through the noise has come from the wrong side" {
+  var rig = Rig.new(
+    FakeActuator { slacks: [20], position: 500 },
+    Settings { low: 0, high: 1000, approach: :from_below, noise: 2, tolerance: 2 },
+  )
+
+  rig.jog([100])
+  rig.jog(List.filled(each(21, 100), -1))
+  _ = rig.go(rig.actuator.position)
+  expect rig.actuator.gap(:up) == 0
+}
