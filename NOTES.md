@@ -14,6 +14,7 @@
 - Compensation is never counted on to vanish into the slack near a limit. A move has to fit even if every one of its steps moves the mechanism, which costs extra moves there.
 - A side that can't be approached from, as with the low limit from below, is refused. A request can name another side for itself.
 - With noise set, any command against the side that it came from may have pushed the load back unseen, so it has to come from that side again before it has landed.
+- Commands one way whose readings add up to more than the noise have taken up the slack, but don't measure it.
 - An attempt ends with a move that should arrive, or after five moves. Each attempt after the first is a correction.
 - A reading is against an end stop if it says so, or if it's past a limit or within `noise` of one. Moves stay `noise` inside the limits, and a target whose tolerance doesn't reach that far is refused.
 - A run-up is measured from where the run has to stop, which is short of a target in the noise margin or behind a pressed end stop.

@@ -360,3 +360,9 @@ spec fn arrivals_sent() -> Int { send(_, Purpose.arrive).calls.size }
 spec fn is_last_reading(reading: Reading, first: Reading) -> Bool {
   (send never called and reading == first) or (last send returned latest and reading == latest)
 }
+
+// Whether the drive is known to be pushing the load this way, or the readings have crept this far.
+internal spec fn Compensator.has_followed(self, direction: Direction, distance: Int) -> Bool {
+  (@tracker.play.is_taken_up(direction) and @tracker.play.gap(direction.opposite()).least == 0)
+    or distance <= min(max(direction.signed(@tracker.crept), 0), @tracker.settings.noise)
+}

@@ -1,5 +1,7 @@
 // A rule about several calls is proved of a function that makes them. Users can't import this file.
-import ./backlash { Approach, Compensator, Position, Reading, Request, Settings, Steps }
+import ./backlash {
+  Approach, Compensator, Direction, Distance, Position, Reading, Request, Settings, Steps,
+}
 
 pub data Effort { moves: Int = 0, arrivals: Int = 0 }
 
@@ -47,6 +49,34 @@ pub fn compensates_needlessly(
   move = next else return false
   followed > compensator.settings().noise
     and move.steps.sign() == steps.sign()
+    and move.compensation > 0
+}
+
+// The same goes for a run of commands one way, though none of them moved the load by more than the
+// noise. The run ends at a turn by hand, or at a command that's long enough to show a jam.
+pub fn compensates_after_inching(
+  edit compensator: Compensator,
+  edit request: Request,
+  direction: Direction,
+  run: [(Distance, Reading)],
+) -> Bool {
+  claim not result
+
+  settings = compensator.settings()
+  start = compensator.position()
+  for (size, reading) in run {
+    invariant compensator.settings() == settings
+    invariant compensator.has_followed(direction, direction.signed(compensator.position() - start))
+
+    if size == 0 or size > settings.lost_motion_limit() { break }
+    if direction.signed(reading.position - compensator.position()) < -settings.noise { break }
+    compensator.record(direction.signed(size), reading)
+  }
+
+  next = compensator.next_move(edit request) catch _ { return false }
+  move = next else return false
+  direction.signed(compensator.position() - start) > settings.noise
+    and direction.signed(move.steps) > 0
     and move.compensation > 0
 }
 

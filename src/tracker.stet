@@ -24,13 +24,17 @@ pub type Tracker {
   pub readonly arrived_by: Direction? = none,
   // Whether a command since then may have pushed the load back, by too little to tell from noise.
   pub readonly is_side_in_doubt: Bool = false,
-  // False if an end stop or a jam may have swallowed steps since then, which would pass for slack.
+  // False if an end stop, a jam or creeping may have taken steps since then, which would pass for
+  // slack.
   can_measure: Bool = false,
   // The latest run of commands in one direction that the load hasn't followed, added up.
   pub readonly unanswered: Steps = 0,
+  // How far the readings have gone with the latest run of commands, while that's within the noise.
+  pub readonly crept: Steps = 0,
   // Whether the latest move did nothing, though neither slack nor sticking could explain that.
   pub readonly is_jammed: Bool = false,
 } where estimate.widths.region_count() == settings.regions
+  claim @play.widest == @settings.lost_motion_limit()
 
 pub fn Tracker.new(settings: Settings, reading: Reading) -> Tracker {
   Tracker {
@@ -68,6 +72,7 @@ fn Reading.is_against_stop(self, settings: Settings) -> Bool {
 pub fn Tracker.resync(edit self, reading: Reading) {
   @reading = reading
   @arrived_by = none
+  @crept = 0
   @is_jammed = false
   @forget_play()
 }
@@ -88,14 +93,14 @@ pub fn Tracker.record(edit self, steps: Steps, reading: Reading) {
       @learn_from_movement(direction, size, max(size - moved, 0))
     }
 
-    @play = @play.after_pushing(direction)
+    @note_push(direction)
     @arrived_by = direction
     @is_side_in_doubt = false
     @can_measure = true
-    @unanswered = 0
-  } else if size > 0 {
-    if noise > 0 and @arrived_by == direction.opposite() { @is_side_in_doubt = true }
-    @note_standstill(direction, size, moved, is_clear)
+  } else {
+    if size > 0 and noise > 0 and @arrived_by == direction.opposite() { @is_side_in_doubt = true }
+    has_followed = @note_creep(steps, reading.position - @reading.position)
+    if size > 0 and not has_followed { @note_standstill(direction, size, moved, is_clear) }
   }
 
   if reading.is_against_stop(@settings) { @can_measure = false }
@@ -116,6 +121,21 @@ fn Tracker.learn_from_movement(edit self, direction: Direction, size: Distance, 
     @estimate.widths.note_reversal(@settings.region_of(@reading.position), seen, @settings.noise)
     @estimate.sticking.note_slack(seen.least)
   }
+}
+
+// Adds up changes that are each within the noise. Returns true once they come to more, which shows
+// that the load is following. A reading with no command belongs to the run before it.
+fn Tracker.note_creep(edit self, steps: Steps, change: Steps) -> Bool {
+  direction = direction_of(if steps == 0 { @crept } else { steps })
+  so_far = max(direction.signed(@crept), 0) + direction.signed(change)
+  if so_far <= @settings.noise {
+    @crept = direction.signed(max(so_far, 0))
+    return false
+  }
+
+  @note_push(direction)
+  @can_measure = false
+  true
 }
 
 // The load didn't follow a move, because of slack, sticking, a jam or an end stop.
@@ -149,6 +169,12 @@ fn Tracker.note_standstill(
     if is_clear and size > expected.least { @estimate.sticking.note_doubt(size) }
     @play = @play.after_turning(direction, turned)
   }
+}
+
+fn Tracker.note_push(edit self, direction: Direction) {
+  @play = @play.after_pushing(direction)
+  @unanswered = 0
+  @crept = 0
 }
 
 fn Tracker.forget_play(edit self) {

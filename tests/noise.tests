@@ -109,3 +109,33 @@ test "a load that was inched back through the noise has come from the wrong side
   _ = rig.go(rig.actuator.position)
   expect rig.actuator.gap(:up) == 0
 }
+
+test "slack that was taken up by inching gets no compensation, and the way back does" {
+  var rig = Rig.new(
+    FakeActuator { slacks: [20], position: 500 },
+    Settings { low: 0, high: 1000, noise: 2, tolerance: 2 },
+  )
+
+  rig.jog([-50, 50, 100])
+  for _ in 0..70 { rig.jog([-1, 0]) }
+  expect rig.actuator.position == 550
+  (target, steps) = each((400, -150), (700, 170))
+  expect rig.go(target) == [steps]
+  expect rig.compensator.slack_at(550) == 20
+}
+
+test "flicker doesn't add up to movement" {
+  var rig = Rig.new(
+    FakeActuator { slacks: [200], position: 500 },
+    Settings { low: 0, high: 1000, noise: 2, tolerance: 2 },
+  )
+
+  rig.jog([10, -250, 250])
+  between = each(0, -10)
+  for _ in 0..5 {
+    rig.compensator.record(-10, Reading { position: 509 })
+    rig.compensator.record(between, Reading { position: 511 })
+  }
+
+  expect rig.compensator.slack_ahead(:down).least == 150 + 5 * between
+}
