@@ -44,7 +44,7 @@ That prints `at 300, with 12 steps of slack`. demo/main.stet is a longer program
 | `noise` | 0 | The most that two readings differ by while the mechanism is still. Make the tolerance at least this. |
 | `max_corrections` | 10 | How many more attempts a request may make after its first. |
 | `regions` | 8 | How many equal parts of the travel get their own estimate, up to 1,000. |
-| `max_lost_motion` | A quarter of the travel | Sitting still for more steps than this is a jam. |
+| `max_lost_motion` | A quarter of the travel | Sitting still for more steps than this, plus twice the noise, is a jam. |
 
 A request that doesn't land fails with `:outside_limits`, `:no_room`, `:end_stop`, `:jammed`, `:out_of_corrections` or `:reading_due`, and keeps what it learned. Finding a slack of thousands of steps can use up the default corrections, so allow more for such a mechanism, or ask again. A request can also run out of them if it has to come from the side of a nearby limit, or if slack, sticking and noise take up much of the travel.
 

@@ -1,5 +1,5 @@
 // What the user says about the mechanism, and about how to drive it.
-import ./units { Direction, Distance, Position }
+import ./units { Direction, Distance, Position, max_position }
 
 // The upper limit keeps the table of regions small.
 pub type RegionCount = Int where 1 <= it <= 1000
@@ -32,13 +32,17 @@ pub data Settings {
   // The travel is split into this many equal regions, each with its own estimate of the slack.
   regions: RegionCount = 8,
   // A generous ceiling on the slack's width and on sticking. A mechanism that sits still for more
-  // steps than this is jammed. The default is a quarter of the travel.
+  // steps than this, plus twice the noise, is jammed. The default is a quarter of the travel.
   max_lost_motion: Distance? = none,
 } where low < high
 
 pub fn Settings.travel(self) -> Distance { @high - @low }
 
-pub fn Settings.lost_motion_limit(self) -> Distance { @max_lost_motion else @travel().ceil_div(4) }
+// The most steps that can seem to be lost without a jam. A change within the noise isn't taken for
+// movement, and the readings may understate it by as much again.
+pub fn Settings.lost_motion_limit(self) -> Distance {
+  min((@max_lost_motion else @travel().ceil_div(4)) + 2 * @noise, 2 * max_position)
+}
 
 // A position that's outside the limits belongs to the nearest region.
 pub fn Settings.region_of(self, position: Position) -> Size {

@@ -1,5 +1,6 @@
 // A compensator that's wired to a simulated actuator.
 import backlash { Approach, Compensator, FakeActuator, Settings }
+import random
 
 pub data Rig { compensator: Compensator, actuator: FakeActuator }
 
@@ -25,4 +26,10 @@ pub fn Rig.go(edit self, target: Int, approach: Approach? = none) -> List<Int> {
   }, approach)
 
   sent
+}
+
+// A target that's as likely to be a few steps away as to be across the travel.
+pub fn next_target(edit rng: random.Rng, actuator: FakeActuator) -> Int {
+  reach = [10, 100, actuator.high - actuator.low][rng.below(3)]
+  (actuator.position - reach + rng.below(2 * reach + 1)).clamp(actuator.low, actuator.high)
 }

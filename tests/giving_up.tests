@@ -1,0 +1,66 @@
+// A request only gives up for a reason that the mechanism has given it.
+import backlash { Approach, FakeActuator, Reading, Settings }
+import random
+import ./rig { Rig, next_target }
+
+type Noise = Int where 0 <= it <= 8
+type Slack = Int where 0 <= it <= 60
+type SmallestMove = Int where 1 <= it <= 20
+
+test "a move that crosses the slack by less than the noise isn't a jam" {
+  var rig = Rig.new(
+    FakeActuator { slacks: [20], position: 500 },
+    Settings { low: 0, high: 1000, noise: 5, tolerance: 5, max_lost_motion: 22 },
+  )
+
+  _ = rig.go(476)
+  expect (rig.actuator.position - 476).abs() <= 5
+}
+
+test "a mechanism that keeps within max_lost_motion is never called jammed" (
+  approach: Approach,
+  noise: Noise,
+  slack: Slack,
+  smallest_move: SmallestMove,
+  seed: u32,
+) {
+  var rng = random.new(seed)
+  max_lost_motion = max(slack, smallest_move - 1)
+  var rig = Rig.new(
+    FakeActuator { slacks: [slack], smallest_move, position: rng.below(1001) },
+    Settings { low: 0, high: 1000, approach, noise, tolerance: noise, max_lost_motion },
+  )
+
+  edit actuator = rig.actuator
+  for _ in 0..40 {
+    _ = rig.compensator.move_to(next_target(edit rng, actuator), steps => {
+      reading = actuator.move(steps)
+      Reading { ..reading, position: reading.position + rng.below(noise + 1) - noise / 2 }
+    }) catch problem {
+      expect problem != :jammed
+    }
+  }
+}
+
+test "a mechanism that seizes is called jammed, however its readings flicker" (
+  approach: Approach,
+  noise: Noise,
+  slack: Slack,
+  is_trained: Bool,
+  seed: u32,
+) {
+  var rng = random.new(seed)
+  var working = Rig.new(
+    FakeActuator { slacks: [slack], position: 500 },
+    Settings { low: 0, high: 1000, approach, noise, tolerance: noise },
+  )
+
+  if is_trained { working.jog([100, -200, 100]) }
+  for target in 100..=900 by 7 {
+    if (target - 500).abs() <= 2 * noise { continue }
+    var rig = copy working
+    expect rig.compensator.move_to(target, _ => Reading {
+      position: 500 + rng.below(noise + 1),
+    }) fails :jammed
+  }
+}
