@@ -245,6 +245,13 @@ pub fn Compensator.record(edit self, steps: Steps, reading: Reading) {
     }
   }
 
+  // Only a command that did nothing shows a jam, and not one that a limit may have stopped.
+  claim if @tracker.is_jammed {
+    steps != 0
+      and moved.abs() <= noise
+      and (old self).has_room_for(max(steps.sign(), 0), max(-steps.sign(), 0))
+  }
+
   @tracker.record(steps, reading)
   @is_reading_due = false
 }
@@ -254,7 +261,7 @@ pub fn Compensator.record(edit self, steps: Steps, reading: Reading) {
 pub fn Compensator.resync(edit self, reading: Reading) {
   claim never panics
   claim @tracker.reading == reading and identical(@tracker.estimate, old @tracker.estimate)
-  claim @tracker.arrived_by is none
+  claim @tracker.arrived_by is none and not @tracker.is_jammed
 
   @tracker.resync(reading)
   @is_reading_due = false
@@ -366,3 +373,10 @@ internal spec fn Compensator.has_followed(self, direction: Direction, distance: 
   (@tracker.play.is_taken_up(direction) and @tracker.play.gap(direction.opposite()).least == 0)
     or distance <= min(max(direction.signed(@tracker.crept), 0), @tracker.settings.noise)
 }
+
+// How far the drive is sure to have turned this way without the load following.
+internal spec fn Compensator.turned_in_vain(self, direction: Direction) -> Int {
+  @tracker.play.gap(direction.opposite()).least
+}
+
+internal spec fn Compensator.is_jammed(self) -> Bool { @tracker.is_jammed }
