@@ -132,6 +132,17 @@ pub fn Compensator.plan(self, target: Position, approach: Approach? = none) -> L
   // They fit even if all of the moves one way work in full, and those the other way do nothing.
   claim if succeeds { @has_room_for(requests.rise(result), requests.fall(result)) }
 
+  spec side = approach else @tracker.settings.approach
+
+  // It's refused only for what's so now, and never for how it supposes that a move would go.
+  claim if fails Problem(problem) { @explains(problem, target, side) }
+  claim if succeeds {
+    not @is_reading_due
+      and @tracker.settings.low <= target <= @tracker.settings.high
+      and @is_in_reach(target, side)
+      and not @is_blocked(target)
+  }
+
   if @is_reading_due { fail :reading_due }
   requests.forecast(@tracker, target, approach else @tracker.settings.approach)
 }

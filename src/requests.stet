@@ -60,11 +60,8 @@ pub spec fn Request.arrivals_left(self) -> Int {
 }
 
 pub fn next_move(edit request: Request, tracker: Tracker) -> Move? fails Problem {
-  reading = tracker.reading
   if planner.has_landed(tracker, request.target, request.approach) { return none }
-  offset = request.target - reading.position
-  is_far = offset.abs() > tracker.settings.tolerance
-  if is_far and reading.end_stop == direction_of(offset) { fail :end_stop }
+  if is_blocked(tracker, request.target) { fail :end_stop }
 
   // A jam from before this request may have been cleared, so the first move is always tried.
   has_begun = request.corrections > 0 or request.left_in_attempt < moves_per_attempt
@@ -81,6 +78,11 @@ pub fn next_move(edit request: Request, tracker: Tracker) -> Move? fails Problem
   move
 }
 
+fn is_blocked(tracker: Tracker, target: Position) -> Bool {
+  offset = target - tracker.reading.position
+  offset.abs() > tracker.settings.tolerance and tracker.reading.end_stop == direction_of(offset)
+}
+
 // The moves of a request's next attempt, supposing that each goes as expected. They stop short of
 // one that could pass a limit if the earlier ones didn't.
 pub fn forecast(start: Tracker, target: Position, approach: Approach) -> List<Move> fails Problem {
@@ -93,9 +95,18 @@ pub fn forecast(start: Tracker, target: Position, approach: Approach) -> List<Mo
   while request.left_in_attempt > 0 {
     invariant 0 <= room_up and room_up + rise(moves) == start.room(:up)
     invariant 0 <= room_down and room_down + fall(moves) == start.room(:down)
+    invariant request.target == target and request.approach == approach
+    invariant if moves.is_empty() { identical(tracker, start) and not request.has_begun() }
+    invariant moves.is_empty() or not is_blocked(start, target)
     decreases request.left_in_attempt
 
-    move = next_move(edit request, tracker) else break
+    // After the first move the readings are made up, so a problem with them only ends the plan.
+    next = next_move(edit request, tracker) catch problem {
+      if moves.is_empty() { fail problem }
+      break
+    }
+
+    move = next else break
     if move.steps > room_up or -move.steps > room_down { break }
     if move.steps > 0 { room_up -= move.steps } else { room_down += move.steps }
     moves.push(move)
