@@ -7,6 +7,7 @@
 pub module
 
 import ./src/planner
+import ./src/purposes
 import ./src/requests
 import ./src/settings
 import ./src/tracker { Tracker }
@@ -187,6 +188,11 @@ pub fn Compensator.next_move(edit self, edit request: Request) -> Move? fails Pr
   claim if succeeds and result is some(move) and move.purpose is :arrive {
     advance = move.steps - move.steps.sign() * move.compensation
     (@position() + advance - request.target).abs() <= @tracker.settings.tolerance
+  }
+
+  // Nor in any other move, which goes no further than its purpose calls for.
+  claim if succeeds and result is some(move) {
+    purposes.is_accounted_for(move, @tracker, request.target)
   }
 
   claim if old @is_reading_due {

@@ -2,6 +2,7 @@
 //
 // No move relies on the estimate to stay inside the limits: each one would fit even if the slack
 // had vanished, and all of its steps moved the load.
+import ./purposes { is_accounted_for }
 import ./settings { Approach, Settings }
 import ./tracker { Reading, Tracker }
 import ./units { Direction, Distance, Position, Steps, direction_of }
@@ -33,6 +34,12 @@ pub fn has_landed(tracker: Tracker, target: Position, approach: Approach) -> Boo
 
 // Returns none if there's no way to reach the target inside the limits.
 pub fn next_move(tracker: Tracker, target: Position, approach: Approach) -> Move? {
+  claim if result is some(move) {
+    move.compensation <= tracker.play.gap(purposes.heading(move)).most
+  }
+
+  claim if result is some(move) { is_accounted_for(move, tracker, target) }
+
   if approach.direction() is some(side) {
     return run_at(tracker, target, side)
       else back_away(tracker, target, side)
@@ -52,6 +59,8 @@ pub fn next_move(tracker: Tracker, target: Position, approach: Approach) -> Move
 
 // Heads for the target in this direction, if it's far enough ahead.
 fn run_at(tracker: Tracker, target: Position, direction: Direction) -> Move? {
+  claim if result is some(move) { is_accounted_for(move, tracker, target) }
+
   to_target = direction.signed(target - tracker.reading.position)
 
   // With noise, a move can't go all the way to a limit, and the tolerance has to cover the rest.
@@ -69,6 +78,8 @@ fn run_at(tracker: Tracker, target: Position, direction: Direction) -> Move? {
 // With no room for a longer run, a move that's expected to stick is still worth a try, since the
 // mechanism may have loosened.
 fn creep_at(tracker: Tracker, target: Position, direction: Direction) -> Move? {
+  claim if result is some(move) { is_accounted_for(move, tracker, target) }
+
   distance = direction.signed(target - tracker.reading.position)
 
   // A run that would be lost in the noise goes on as far as the tolerance allows, which gives it
@@ -80,6 +91,8 @@ fn creep_at(tracker: Tracker, target: Position, direction: Direction) -> Move? {
 
 // Heads for a place from which the target can be reached in direction `side`.
 fn back_away(tracker: Tracker, target: Position, side: Direction) -> Move? {
+  claim if result is some(move) { is_accounted_for(move, tracker, target) }
+
   back = side.opposite()
   aim = end_of_run(tracker, target, side)
   to_aim = back.signed(aim - tracker.reading.position)
@@ -116,6 +129,10 @@ fn end_of_run(tracker: Tracker, target: Position, side: Direction) -> Position {
 
 // Moves away from the limit in this direction, far enough to take up the slack on the way back.
 fn make_room(tracker: Tracker, cramped: Direction) -> Move? {
+  claim if result is some(move) {
+    every target: Position { is_accounted_for(move, tracker, target) }
+  }
+
   away = cramped.opposite()
   wanted = max(room_to_take_up(tracker, cramped, 0), 2 * reliable_move(tracker))
   shortest = max(reliable_move(tracker) - compensation(tracker, away), 1)
@@ -165,6 +182,9 @@ fn longest_advance(tracker: Tracker, direction: Direction) -> Int {
 
 // How many steps to add for the slack, in a move in this direction.
 fn compensation(tracker: Tracker, direction: Direction) -> Distance {
+  claim result <= tracker.play.gap(direction).most
+  claim result <= purposes.suspected_slack(tracker, direction)
+
   width = tracker.width_here()
   expected = tracker.play.expected_gap(direction, width)
   unanswered = direction.signed(tracker.unanswered)
@@ -191,6 +211,9 @@ fn lead(tracker: Tracker, target: Position, side: Direction) -> Int {
 // The distance that `take_up` needs before a point that has `beyond` steps of travel after it, or 0
 // if the slack fits in those.
 fn room_to_take_up(tracker: Tracker, direction: Direction, beyond: Distance) -> Int {
+  claim result <= purposes.run_up_to_limit(tracker, direction, beyond)
+  claim if purposes.suspected_slack(tracker, direction) < beyond { result == 0 }
+
   // If moves are going unanswered, the slack may be much wider than any estimate.
   searched = max(compensation(tracker, direction), 2 * direction.signed(tracker.unanswered))
   slack = max(tracker.estimate.widths.widest(), searched)
@@ -207,6 +230,8 @@ fn shortest_worth_trying(tracker: Tracker, direction: Direction) -> Int {
 
 // A length of move that should be well clear of sticking, without being a long detour.
 fn reliable_move(tracker: Tracker) -> Int {
+  claim result <= purposes.sure_move(tracker)
+
   sticking = tracker.estimate.sticking
   guess = min(4 * sticking.largest_doubted(), tracker.play.widest) + 1
   max(min(guess, sticking.smallest_effective else guess), visible_move(tracker))

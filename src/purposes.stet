@@ -1,0 +1,78 @@
+// How far each kind of move may send the load, for the claims that no compensation is hidden in a
+// move's other steps. It shares no helper with the planner, so that one slip can't change both.
+import ./planner { Move }
+import ./settings { Settings }
+import ./tracker { Reading, Tracker }
+import ./units { Direction, Position }
+
+pub spec fn heading(move: Move) -> Direction {
+  if move.steps > 0 { :up } else { :down }
+}
+
+// Whether every step that isn't reported as compensation is called for by the move's purpose.
+pub spec fn is_accounted_for(move: Move, tracker: Tracker, target: Position) -> Bool {
+  Settings { tolerance, overshoot, .. } = tracker.settings
+  length = move.steps.abs() - move.compensation
+  offset = target - tracker.reading.position
+  to_target = if move.steps > 0 { offset } else { -offset }
+  to_limit = tracker.room(heading(move))
+  back = heading(move).opposite()
+  is_shortest = length == 1 or move.steps.abs() <= sure_move(tracker)
+  length >= 0 and match move.purpose {
+    :arrive => (length - to_target).abs() <= tolerance
+    :take_up => goes_halfway(move, to_target, to_limit) or goes_halfway(move, to_limit, to_limit)
+    :overshoot => length >= min(to_target + overshoot, to_limit - 1)
+      and (is_shortest or length <= to_target + longest_overshoot(tracker, target, back))
+    :make_room => is_shortest
+      or tracker.room(back) + length <= run_up_to_limit(tracker, back, 0)
+      or goes_halfway(move, to_limit, to_limit)
+  }
+}
+
+// It goes half of a distance, or less if its steps would otherwise reach the limit.
+spec fn goes_halfway(move: Move, distance: Int, to_limit: Int) -> Bool {
+  move.steps.abs() == max(min(move.compensation + distance / 2, to_limit - 1), 1)
+}
+
+// How far from the target an overshoot may turn back. The slack only comes into it if a limit is
+// nearer to the target than the slack may be wide.
+spec fn longest_overshoot(tracker: Tracker, target: Position, back: Direction) -> Int {
+  Settings { low, high, noise, overshoot, .. } = tracker.settings
+  Reading { position, end_stop } = tracker.reading
+  to_margin = if back is :up { high - noise - target } else { target - low - noise }
+  behind_switch = if end_stop == back {
+    if back is :up { target - position } else { position - target }
+  } else {
+    0
+  }
+
+  out_of_reach = max(max(-to_margin, behind_switch), 0)
+  run_up = if suspected_slack(tracker, back) < to_margin {
+    sure_move(tracker)
+  } else {
+    run_up_to_limit(tracker, back, max(to_margin, 0))
+  }
+
+  out_of_reach + max(overshoot, run_up)
+}
+
+// A run at a limit is two moves, and the first has to fit with all of its compensation.
+pub spec fn run_up_to_limit(tracker: Tracker, direction: Direction, to_spare: Int) -> Int {
+  max(
+    2 * sure_move(tracker),
+    suspected_slack(tracker, direction) + tracker.settings.noise + 2 - to_spare,
+  )
+}
+
+// The widest slack that any estimate, or any command that went unanswered, gives reason to expect.
+pub spec fn suspected_slack(tracker: Tracker, direction: Direction) -> Int {
+  estimated = max(tracker.estimate.widths.widest(), tracker.width_here())
+  max(max(estimated, tracker.play.gap(direction).least), 2 * direction.signed(tracker.unanswered))
+}
+
+// A length that shows above the noise, and that has worked or is well clear of any that didn't.
+pub spec fn sure_move(tracker: Tracker) -> Int {
+  sticking = tracker.estimate.sticking
+  well_clear = 4 * sticking.largest_doubted() + 1
+  max(min(sticking.smallest_effective else well_clear, well_clear), tracker.settings.noise + 1)
+}
