@@ -27,6 +27,6 @@
 - A length of move that has worked before has to be ignored twice before it counts as sticking.
 - Movement against the command, or without one, is taken for a turn by hand: the place within the slack is forgotten, and the estimates are kept.
 - A mechanism that starts outside the limits is only moved back toward them.
-- A plan is refused just when a request's first move would be. A problem that it only foresees ends it early.
+- A plan is refused only for what's so now. A problem that it only foresees ends it early.
 - Once a move has been handed out, no other is until `record` or `resync` is called.
 - What's learned lasts as long as the Compensator, and isn't saved.

@@ -60,7 +60,7 @@ pub fn Compensator.move_to<E>(
 
   // If it succeeds it has landed, by the last reading that `drive` gave.
   claim if succeeds {
-    result.target == target and result.approach == side and @has_landed(result)
+    result.target == target and result.approach == side and @has_landed(target, side)
   }
 
   claim if send never failed _ {
@@ -144,6 +144,26 @@ pub fn Compensator.plan(self, target: Position, approach: Approach? = none) -> L
       and not @is_blocked(target)
   }
 
+  // It's empty just when it has landed. If it ends with a move that arrives, then all the moves,
+  // without their compensation, end on the target, and the last comes visibly from the chosen side.
+  claim if succeeds { result.is_empty() == @has_landed(target, side) }
+  claim if succeeds and result.last() is some(move) and move.purpose is :arrive {
+    (@position() + requests.net_advance(result) - target).abs() <= @tracker.settings.tolerance
+      and requests.comes_from(move, side, @tracker.settings.noise)
+  }
+
+  // No move gets compensation for slack that's taken up now, or that the move before it takes up.
+  claim if succeeds and result.first() is some(move) {
+    move.compensation <= @tracker.play.gap(purposes.heading(move)).most
+      and purposes.is_accounted_for(move, @tracker, target)
+  }
+
+  claim if succeeds {
+    every i in 1..result.size {
+      requests.may_follow(result[i - 1], result[i], @tracker.settings.noise)
+    }
+  }
+
   if @is_reading_due { fail :reading_due }
   requests.forecast(@tracker, target, approach else @tracker.settings.approach)
 }
@@ -198,7 +218,7 @@ pub fn Compensator.next_move(edit self, edit request: Request) -> Move? fails Pr
   claim if old @is_reading_due {
     fails
   } else {
-    (succeeds and result is none) == @has_landed(request)
+    (succeeds and result is none) == @has_landed(request.target, request.approach)
   }
 
   // It never gives up early, or for a reason that isn't so. A jam from an earlier request doesn't
@@ -367,10 +387,10 @@ spec fn Compensator.is_against_stop(self, reading: Reading) -> Bool {
   reading.end_stop is not none or not (low + noise < reading.position < high - noise)
 }
 
-spec fn Compensator.has_landed(self, request: Request) -> Bool {
-  (@position() - request.target).abs() <= @tracker.settings.tolerance
-    and (request.approach is not :from_below or @surely_came(:up))
-    and (request.approach is not :from_above or @surely_came(:down))
+spec fn Compensator.has_landed(self, target: Position, approach: Approach) -> Bool {
+  (@position() - target).abs() <= @tracker.settings.tolerance
+    and (approach is not :from_below or @surely_came(:up))
+    and (approach is not :from_above or @surely_came(:down))
 }
 
 // proved.stet shows that this is only true if the load really did last move this way.

@@ -35,7 +35,8 @@ pub fn has_landed(tracker: Tracker, target: Position, approach: Approach) -> Boo
 // Returns none if there's no way to reach the target inside the limits.
 pub fn next_move(tracker: Tracker, target: Position, approach: Approach) -> Move? {
   claim if result is some(move) {
-    move.compensation <= tracker.play.gap(purposes.heading(move)).most
+    0 < move.steps.abs() <= tracker.room(purposes.heading(move))
+      and move.compensation <= tracker.play.gap(purposes.heading(move)).most
   }
 
   claim if result is some(move) { is_accounted_for(move, tracker, target) }

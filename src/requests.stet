@@ -1,5 +1,6 @@
 // One requested position, and the limit on the attempts to reach it.
 import ./planner { Move }
+import ./purposes { heading }
 import ./settings { Approach, Settings }
 import ./tracker { Reading, Tracker }
 import ./units { Position, direction_of }
@@ -90,6 +91,10 @@ pub fn forecast(start: Tracker, target: Position, approach: Approach) -> List<Mo
     rise(result) <= start.room(:up) and fall(result) <= start.room(:down)
   }
 
+  claim if succeeds {
+    result.is_empty() == planner.has_landed(start, target, approach)
+  }
+
   var tracker = copy start, request = begin(start.settings, target, approach)
   var moves = List<Move>(), room_up = tracker.room(:up), room_down = tracker.room(:down)
   while request.left_in_attempt > 0 {
@@ -98,6 +103,25 @@ pub fn forecast(start: Tracker, target: Position, approach: Approach) -> List<Mo
     invariant request.target == target and request.approach == approach
     invariant if moves.is_empty() { identical(tracker, start) and not request.has_begun() }
     invariant moves.is_empty() or not is_blocked(start, target)
+    invariant tracker.settings == start.settings
+    invariant tracker.reading.position == start.reading.position + net_advance(moves)
+    invariant if moves.first() is some(first) {
+      not planner.has_landed(start, target, approach)
+        and first.compensation <= start.play.gap(heading(first)).most
+        and purposes.is_accounted_for(first, start, target)
+    }
+
+    invariant if moves.last() is some(last) and comes_from(last, :either, start.settings.noise) {
+      tracker.play.is_taken_up(heading(last))
+    }
+
+    invariant if moves.last() is some(last) and last.purpose is :arrive {
+      request.left_in_attempt == 0
+        and (tracker.reading.position - target).abs() <= start.settings.tolerance
+        and comes_from(last, approach, start.settings.noise)
+    }
+
+    invariant every i in 1..moves.size { may_follow(moves[i - 1], moves[i], start.settings.noise) }
     decreases request.left_in_attempt
 
     // After the first move the readings are made up, so a problem with them only ends the plan.
@@ -121,3 +145,25 @@ pub fn forecast(start: Tracker, target: Position, approach: Approach) -> List<Mo
 // The steps of all the upward moves, and of all the downward ones.
 pub spec fn rise(moves: [Move]) -> Int { moves.sum(move => max(move.steps, 0)) }
 pub spec fn fall(moves: [Move]) -> Int { moves.sum(move => max(-move.steps, 0)) }
+
+// The change of position that a move makes if just its compensation goes into the slack.
+spec fn advance_of(move: Move) -> Int {
+  if move.steps > 0 { move.steps - move.compensation } else { move.steps + move.compensation }
+}
+
+pub spec fn net_advance(moves: [Move]) -> Int { moves.sum(move => advance_of(move)) }
+
+// Whether a move goes further than the noise, from this side.
+pub spec fn comes_from(move: Move, approach: Approach, noise: Int) -> Bool {
+  match approach {
+    :either => advance_of(move).abs() > noise
+    :from_below => advance_of(move) > noise
+    :from_above => advance_of(move) < -noise
+  }
+}
+
+// Nothing follows a move that arrives, and one that visibly moves the load takes up the slack.
+pub spec fn may_follow(earlier: Move, later: Move, noise: Int) -> Bool {
+  is_taken_up = heading(earlier) == heading(later) and comes_from(earlier, :either, noise)
+  earlier.purpose is not :arrive and (not is_taken_up or later.compensation == 0)
+}
