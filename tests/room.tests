@@ -169,14 +169,33 @@ test "near a limit, a learned mechanism lands at once, and backs away only for a
 
 // Nothing has been learned at first, and the slack is taken up one way or the other.
 fn expect_room_from(starts: [Int], middle: FakeActuator, settings: Settings, target: Int) {
-  var from_middle = Rig.new(middle, settings)
-  _ = from_middle.go(target) catch _ { return }
-  for position in starts {
+  _ = Rig.new(middle, settings).compensator.request(target) catch _ { return }
+
+  // The only excuse for a miss is a last run from a limit that's too short to get past the
+  // sticking.
+  run = match settings.approach {
+    :either => settings.travel()
+    :from_below => target - settings.low - settings.noise
+    :from_above => settings.high - settings.noise - target
+  }
+
+  is_cramped = run < middle.smallest_move
+  for position in starts + [middle.position] {
     for backed_off in [0, middle.slack()] {
       var rig = Rig.new(FakeActuator { ..middle, position, backed_off }, settings)
-      _ = rig.go(target) catch problem {
-        expect (position, backed_off, target, problem) != (position, backed_off, target, :no_room)
+      var stuck = 0
+      edit actuator = rig.actuator
+      _ = rig.compensator.move_to(target, steps => {
+        if steps.abs() < actuator.smallest_move { stuck += 1 }
+        actuator.move(steps)
+      }) catch problem {
+        is_excused = is_cramped and stuck > 0
+        expect (position, backed_off, target, problem, is_excused)
+          == (position, backed_off, target, :out_of_corrections, true)
+        continue
       }
+
+      expect (rig.actuator.position - target).abs() <= settings.tolerance
     }
   }
 }
