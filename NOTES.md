@@ -1,12 +1,15 @@
 # Notes
 
+## Open question
+- Should a move be tried when its length is between the bounds of `threshold()`? Today it is, since that's how the smallest move gets learned, and if it sticks that costs a correction. After 100 random requests, about one in 1,000 still does. Going away and coming back instead would avoid those, but would make every such request a detour for good.
+
 ## Rules that must always hold
 1. Every move fits inside the travel limits with the noise to spare, even an overshoot, and even if what was learned is wrong.
 2. A move gets no compensation when the slack is already taken up in its direction.
 3. Running into an end stop never changes what has been learned.
 4. A request always ends, after no more corrections than I allowed.
 5. If I'm told that it landed, it's within my tolerance, and it came from the side that I chose.
-6. Once it has learned a steady mechanism, it lands without corrections.
+6. Once it has learned a steady mechanism, it lands without corrections, on any target that the mechanism can reach from my side. It has learned one when `slack_at` and `slack_ahead` give its slack and the place within it, and the bounds of `threshold()` are a step apart.
 7. If my mechanism can land on a target from the middle of its travel, I'm never told that there's no room just because it starts nearer.
 
 ## Other rules

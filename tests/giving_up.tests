@@ -1,10 +1,9 @@
 // A request only gives up for a reason that the mechanism has given it.
 import backlash { Approach, FakeActuator, Reading, Settings }
 import random
-import ./rig { Rig, next_target }
+import ./rig { Rig, Slack, next_target }
 
 type Noise = Int where 0 <= it <= 8
-type Slack = Int where 0 <= it <= 60
 type SmallestMove = Int where 1 <= it <= 20
 
 test "a move that crosses the slack by less than the noise isn't a jam" {
