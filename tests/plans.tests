@@ -1,5 +1,10 @@
 // What a plan promises.
-import backlash { Compensator, Reading, Settings }
+import backlash { Approach, Compensator, Direction, Move, Reading, Settings }
+import random
+import ./rig { Rig, Slack, next_target }
+
+type Noise = Int where 0 <= it <= 8
+type SmallestMove = Int where 1 <= it <= 30
 
 test "a plan isn't refused for a problem that it only foresees" {
   var compensator = Compensator.new(
@@ -11,4 +16,52 @@ test "a plan isn't refused for a problem that it only foresees" {
   var request = compensator.request(0)
   expect plan.first() == compensator.next_move(edit request)
   expect plan.last() is some(move) and move.purpose is not :arrive
+}
+
+test "a learned mechanism that's sent each plan lands, by the moves that a request would send" (
+  approach: Approach,
+  slacks: [Slack; 4],
+  smallest_move: SmallestMove,
+  noise: Noise,
+  spare_tolerance: Noise,
+  seed: u32,
+) {
+  tolerance = noise + spare_tolerance
+  settings = Settings { low: 0, high: 1000, approach, noise, tolerance }
+  var rig = Rig.learned(slacks, smallest_move, settings), rng = random.new(seed)
+  for _ in 0..100 {
+    target = next_target(edit rng, rig.actuator)
+    if not rig.can_land_on(target) { continue }
+    var by_request = copy rig
+    expect follow_plans(edit rig, target).map(move => Int(move.steps)) == by_request.go(target)
+    expect (rig.actuator.position - target).abs() <= tolerance
+    if approach is :from_below { expect rig.actuator.gap(:up) == 0 }
+    if approach is :from_above { expect rig.actuator.gap(:down) == 0 }
+  }
+}
+
+// Sends plans until one is the whole way, and returns all of their moves.
+fn follow_plans(edit rig: Rig, target: Int) -> List<Move> {
+  var sent = List<Move>()
+  loop {
+    plan = rig.compensator.plan(target)
+    for move in plan {
+      direction: Direction = if move.steps > 0 { :up } else { :down }
+      expect move.compensation == rig.actuator.gap(direction)
+      rig.jog([move.steps])
+    }
+
+    sent.extend(plan)
+    expect sent.size <= 5
+    if plan.last()?.purpose is none | some(:arrive) { return sent }
+  }
+}
+
+test "away from the limits, one plan is the whole way, from the side that it's given" {
+  var rig = Rig.learned([10, 20, 30, 40], 5, Settings { low: 0, high: 1000, approach: :from_below })
+  _ = rig.go(500, each(Approach.all))
+  target = each(400, 498, 502, 600)
+  (approach, direction) = each((Approach.from_below, Direction.up), (:from_above, :down))
+  rig.jog(rig.compensator.plan(target, approach).map(move => Int(move.steps)))
+  expect rig.actuator.position == target and rig.actuator.gap(direction) == 0
 }
