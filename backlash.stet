@@ -405,15 +405,5 @@ spec fn is_last_reading(reading: Reading, first: Reading) -> Bool {
   (send never called and reading == first) or (last send returned latest and reading == latest)
 }
 
-// Whether the drive is known to be pushing the load this way, or the readings have crept this far.
-internal spec fn Compensator.has_followed(self, direction: Direction, distance: Int) -> Bool {
-  (@tracker.play.is_taken_up(direction) and @tracker.play.gap(direction.opposite()).least == 0)
-    or distance <= min(max(direction.signed(@tracker.crept), 0), @tracker.settings.noise)
-}
-
-// How far the drive is sure to have turned this way without the load following.
-internal spec fn Compensator.turned_in_vain(self, direction: Direction) -> Int {
-  @tracker.play.gap(direction.opposite()).least
-}
-
-internal spec fn Compensator.is_jammed(self) -> Bool { @tracker.is_jammed }
+// This lets proved.stet say what stays true from one call to the next.
+internal spec fn Compensator.tracked(self) -> Tracker { @tracker }

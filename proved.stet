@@ -1,4 +1,7 @@
 // A rule about several calls is proved of a function that makes them. Users can't import this file.
+part proofs/steady
+
+import ./src/tracker { Tracker }
 import ./backlash {
   Approach, Compensator, Direction, Distance, Position, Reading, Request, Settings, Steps,
 }
@@ -66,7 +69,11 @@ pub fn compensates_after_inching(
   start = compensator.position()
   for (size, reading) in run {
     invariant compensator.settings() == settings
-    invariant compensator.has_followed(direction, direction.signed(compensator.position() - start))
+    invariant has_followed(
+      compensator.tracked(),
+      direction,
+      direction.signed(compensator.position() - start),
+    )
 
     if size == 0 or size > settings.lost_motion_limit() { break }
     if direction.signed(reading.position - compensator.position()) < -settings.noise { break }
@@ -78,6 +85,12 @@ pub fn compensates_after_inching(
   direction.signed(compensator.position() - start) > settings.noise
     and direction.signed(move.steps) > 0
     and move.compensation > 0
+}
+
+// Whether the drive is known to be pushing the load this way, or the readings have crept this far.
+spec fn has_followed(tracker: Tracker, direction: Direction, distance: Int) -> Bool {
+  (tracker.play.is_taken_up(direction) and tracker.play.gap(direction.opposite()).least == 0)
+    or distance <= min(max(direction.signed(tracker.crept), 0), tracker.settings.noise)
 }
 
 pub data NoAnswer {}
@@ -182,9 +195,9 @@ pub fn reports_jam_early(
   var compensator = Compensator.new(settings, first)
   for (steps, reading) in history {
     invariant compensator.settings() == settings
-    invariant spare_up < 0 or spare_up + compensator.turned_in_vain(:up) <= allowance
-    invariant spare_down < 0 or spare_down + compensator.turned_in_vain(:down) <= allowance
-    invariant if compensator.is_jammed() { spare_up < 0 or spare_down < 0 }
+    invariant spare_up < 0 or spare_up + compensator.tracked().play.gap(:down).least <= allowance
+    invariant spare_down < 0 or spare_down + compensator.tracked().play.gap(:up).least <= allowance
+    invariant if compensator.tracked().is_jammed { spare_up < 0 or spare_down < 0 }
 
     has_moved = (reading.position - compensator.position()).abs() > settings.noise
     spare_up = if has_moved { allowance } else { max(spare_up - max(steps, 0), -1) }
