@@ -204,10 +204,16 @@ pub fn Compensator.next_move(edit self, edit request: Request) -> Move? fails Pr
     move.compensation <= @tracker.play.gap(units.direction_of(move.steps)).most
   }
 
+  // Nor does it add less than the estimate says is open, unless it's only making room.
+  claim if succeeds and result is some(move) and move.purpose is not :make_room {
+    purposes.covers_slack(move, @tracker)
+  }
+
   // No other steps are hidden in a last move: without its compensation, it ends on the target.
   claim if succeeds and result is some(move) and move.purpose is :arrive {
     advance = move.steps - move.steps.sign() * move.compensation
     (@position() + advance - request.target).abs() <= @tracker.settings.tolerance
+      and requests.comes_from(move, request.approach, @tracker.settings.noise)
   }
 
   // Nor in any other move, which goes no further than its purpose calls for.

@@ -57,3 +57,67 @@ pub fn tracks_truly(settings: Settings, start: Mechanism, commands: [Steps]) -> 
 
   proof_only(holds_truth(compensator.tracked(), mechanism))
 }
+
+// It has the slack's width everywhere, the place within it, and the smallest move.
+spec fn has_learned(tracker: Tracker, mechanism: Mechanism) -> Bool {
+  sticking = tracker.estimate.sticking
+  holds_truth(tracker, mechanism)
+    and tracker.estimate.widths.is_everywhere(mechanism.slack)
+    and sticking.largest_ignored() == mechanism.sticking
+    and sticking.smallest_effective is some(smallest)
+    and smallest == mechanism.sticking + 1
+    and tracker.arrived_by is some(direction)
+    and tracker.play.gap(direction).least == tracker.play.gap(direction).most
+    and -mechanism.gap(:up) <= tracker.unanswered <= mechanism.gap(:down)
+}
+
+// The claims below would say nothing if no commands could lead there.
+pub fn can_be_learned() -> ProofOnly<Bool> {
+  claim result
+
+  var compensator =
+    Compensator.new(Settings { low: 0, high: 1000, regions: 1 }, Reading { position: 500 })
+  compensator.record(5, Reading { position: 505 })
+  compensator.record(4, Reading { position: 505 })
+  compensator.record(-100, Reading { position: 425 })
+  mechanism = Mechanism { slack: 20, sticking: 4, position: 425, backed_off: 20 }
+  proof_only(has_learned(compensator.tracked(), mechanism))
+}
+
+// A mechanism stays learned through any command that doesn't push on from a limit.
+pub fn stays_learned(
+  edit compensator: Compensator,
+  before: Mechanism,
+  steps: Steps,
+) -> ProofOnly<Bool> {
+  claim if has_learned((old compensator).tracked(), before) { result }
+
+  Settings { low, high, .. } = compensator.settings()
+  if (steps > 0 and before.position >= high) or (steps < 0 and before.position <= low) {
+    return proof_only(true)
+  }
+
+  after = before.after(steps) else return proof_only(true)
+  compensator.record(steps, after.read())
+  proof_only(has_learned(compensator.tracked(), after))
+}
+
+// Once it's learned, a move that should arrive gets just the slack that's really open, and lands
+// unless it sticks. That takes a chosen side with too short a run.
+pub fn misses_once_learned(
+  edit compensator: Compensator,
+  edit request: Request,
+  before: Mechanism,
+) -> Bool {
+  claim if has_learned((old compensator).tracked(), before) { not result }
+
+  next = compensator.next_move(edit request) catch _ { return false }
+  move = next else return false
+  if move.purpose is not :arrive { return false }
+  if move.compensation != before.gap(if move.steps > 0 { :up } else { :down }) { return true }
+  if move.steps.abs() <= before.sticking { return request.approach is :either }
+  after = before.after(move.steps) else return true
+  compensator.record(move.steps, after.read())
+  further = compensator.next_move(edit request) catch _ { return true }
+  further is not none
+}

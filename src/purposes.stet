@@ -1,5 +1,5 @@
 // How far each kind of move may send the load, for the claims that no compensation is hidden in a
-// move's other steps. It shares no helper with the planner, so that one slip can't change both.
+// move's other steps. It calls none of the planner's helpers, so that one slip can't change both.
 import ./planner { Move }
 import ./settings { Settings }
 import ./tracker { Reading, Tracker }
@@ -7,6 +7,15 @@ import ./units { Direction, Position }
 
 pub spec fn heading(move: Move) -> Direction {
   if move.steps > 0 { :up } else { :down }
+}
+
+// Whether the compensation is within the gap that's expected. It may only be more once the load has
+// sat still for longer than the slack should be wide.
+pub spec fn covers_slack(move: Move, tracker: Tracker) -> Bool {
+  width = tracker.width_here()
+  expected = tracker.play.expected_gap(heading(move), width)
+  expected.least <= move.compensation
+    and (move.compensation <= expected.most or heading(move).signed(tracker.unanswered) > width)
 }
 
 // Whether every step that isn't reported as compensation is called for by the move's purpose.

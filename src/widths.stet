@@ -6,7 +6,7 @@ const samples_kept = 3
 
 pub type Widths { regions: List<Region> }
 
-type Region { samples: List<Distance> = [] }
+type Region { samples: List<Distance> = [] } where samples.size <= samples_kept
 
 pub fn Widths.new(region_count: Size) -> Widths {
   claim result.region_count() == region_count
@@ -27,12 +27,26 @@ pub fn Widths.measured_in(self, region: Size) -> Distance? {
 pub fn Widths.estimate_for(self, region: Size) -> Distance? {
   require region < @region_count()
 
+  claim every width: Distance {
+    if @is_everywhere(width) { result == width }
+  }
+
   for away in 0..@regions.size {
+    invariant every i in 0..@regions.size {
+      if (i - region).abs() < away { @regions[i].median() is none }
+    }
+
     if region >= away and @measured_in(region - away) is some(width) { return width }
     if region + away < @regions.size and @measured_in(region + away) is some(width) { return width }
   }
 
   none
+}
+
+// Whether some region has measured this width, and none has an estimate of its own that differs.
+pub spec fn Widths.is_everywhere(self, width: Distance) -> Bool {
+  (any i in 0..@regions.size { @regions[i].median() == width })
+    and every i in 0..@regions.size { (@regions[i].median() else width) == width }
 }
 
 // The largest estimate of any region, or 0 if there's none.
@@ -47,17 +61,35 @@ pub fn Widths.note_reversal(edit self, region: Size, seen: Span, noise: Distance
 
   claim @region_count() == (old self).region_count()
 
+  // A reversal that agrees with the estimate never changes it.
+  claim if seen.least == seen.most and (old self).is_everywhere(seen.most) {
+    @is_everywhere(seen.most)
+  }
+
   // If the estimate is just what it would be had they all stuck, they probably did. Otherwise the
   // upper bound is the one to keep: too much compensation crosses the slack in one move, which
   // measures it exactly, while too little would leave the same doubt next time.
   have_stuck = @estimate_for(region) is some(known) and (known - seen.least).abs() <= 2 * noise
   width = if have_stuck { seen.least } else { seen.most }
-  edit samples = @regions[region].samples
-  if samples.size >= samples_kept { _ = samples.remove(0) }
-  samples.push(width)
+  @regions[region].add(width)
+  prove if seen.least == seen.most and (old self).is_everywhere(width) {
+    @regions[region].median() == width
+  }
+}
+
+fn Region.add(edit self, width: Distance) {
+  claim if ((old self).median() else width) == width { @median() == width }
+
+  if @samples.size >= samples_kept { _ = @samples.remove(0) }
+  @samples.push(width)
 }
 
 // Of two samples this picks the smaller, since falling short is easier to correct than going past.
 fn Region.median(self) -> Distance? {
-  if @samples.is_empty() { none } else { @samples.sorted()[(@samples.size - 1) / 2] }
+  match @samples {
+    [] => none
+    [a] => a
+    [a, b] => min(a, b)
+    [a, b, c, ..] => c.clamp(min(a, b), max(a, b))
+  }
 }
