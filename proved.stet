@@ -103,6 +103,9 @@ pub fn move_any_mechanism(
   approach: Approach?,
   edit answers: List<Reading>,
 ) -> Request {
+  claim never panics
+  claim terminates
+
   compensator.move_to(target, _ => answers.pop() else fail NoAnswer {}, approach)
 }
 
