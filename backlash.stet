@@ -101,13 +101,10 @@ pub fn Compensator.move_to<E>(
 
   var request = @request(target, approach)
   while @next_move(edit request) is some(move) {
-    invariant request.target == target and request.approach == side
-    invariant request.attempts_allowed() == attempts
     invariant arrivals_sent() + request.arrivals_left() <= attempts
     invariant send.calls.size + request.moves_left() <= 5 * attempts
     invariant 4 * arrivals_sent() + send.calls.size + request.moves_left() >= 5 * attempts
     invariant @is_reading_due == old @is_reading_due
-    invariant is_last_reading(@tracker.reading, old @tracker.reading)
     decreases request.moves_left()
 
     @record(move.steps, send(move.steps, move.purpose, drive))

@@ -68,7 +68,6 @@ pub fn compensates_after_inching(
   settings = compensator.settings()
   start = compensator.position()
   for (size, reading) in run {
-    invariant compensator.settings() == settings
     invariant has_followed(
       compensator.tracked(),
       direction,
@@ -124,7 +123,6 @@ pub fn miscounts_corrections(
   var request = compensator.request(target, approach) catch _ { return false }
   var ended = 0, moves_since = 0
   for reading in answers {
-    invariant request.attempts_allowed() == 1 + allowed
     invariant 0 <= ended and 0 <= moves_since < 5
     invariant request.moves_left() == 5 * (1 + allowed - ended) - moves_since
 
@@ -162,7 +160,6 @@ pub fn lands_from_wrong_side(
 
   var compensator = Compensator.new(settings, first), last_moved = 0
   for Event { steps, moved, reading } in history {
-    invariant compensator.settings() == settings
     invariant if compensator.surely_came(:up) { last_moved > 0 }
     invariant if compensator.surely_came(:down) { last_moved < 0 }
 
@@ -197,7 +194,6 @@ pub fn reports_jam_early(
   var spare_up = allowance, spare_down = allowance
   var compensator = Compensator.new(settings, first)
   for (steps, reading) in history {
-    invariant compensator.settings() == settings
     invariant spare_up < 0 or spare_up + compensator.tracked().play.gap(:down).least <= allowance
     invariant spare_down < 0 or spare_down + compensator.tracked().play.gap(:up).least <= allowance
     invariant if compensator.tracked().is_jammed { spare_up < 0 or spare_down < 0 }

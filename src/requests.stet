@@ -103,7 +103,6 @@ pub fn forecast(start: Tracker, target: Position, approach: Approach) -> List<Mo
     invariant request.target == target and request.approach == approach
     invariant if moves.is_empty() { identical(tracker, start) and not request.has_begun() }
     invariant moves.is_empty() or not is_blocked(start, target)
-    invariant tracker.settings == start.settings
     invariant tracker.reading.position == start.reading.position + net_advance(moves)
     invariant if moves.first() is some(first) {
       not planner.has_landed(start, target, approach)

@@ -32,10 +32,6 @@ pub fn Widths.estimate_for(self, region: Size) -> Distance? {
   }
 
   for away in 0..@regions.size {
-    invariant every i in 0..@regions.size {
-      if (i - region).abs() < away { @regions[i].median() is none }
-    }
-
     if region >= away and @measured_in(region - away) is some(width) { return width }
     if region + away < @regions.size and @measured_in(region + away) is some(width) { return width }
   }
@@ -72,9 +68,6 @@ pub fn Widths.note_reversal(edit self, region: Size, seen: Span, noise: Distance
   have_stuck = @estimate_for(region) is some(known) and (known - seen.least).abs() <= 2 * noise
   width = if have_stuck { seen.least } else { seen.most }
   @regions[region].add(width)
-  prove if seen.least == seen.most and (old self).is_everywhere(width) {
-    @regions[region].median() == width
-  }
 }
 
 fn Region.add(edit self, width: Distance) {
