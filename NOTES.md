@@ -25,6 +25,7 @@
 - When no move that's wanted fits in the travel, the mechanism is sent toward the middle, and the request goes on from there.
 - Leaving an end stop teaches nothing either, since that move is measured from a reading against it.
 - A region's slack is the median of its last three reversals. A region with none borrows from the nearest that has some.
+- A change of reading within the noise isn't counted as steps that went into the slack, when deciding whether the slack is wider than estimated.
 - Where the place within the slack is in doubt, the first try adds the least compensation, and later tries triple the excess.
 - A move that's shorter than the smallest effective one is taken not to turn the drive at all. A target that near is reached by going away and coming back.
 - A length of move that has worked before has to be ignored twice before it counts as sticking.

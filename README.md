@@ -48,21 +48,49 @@ That prints `at 300, with 12 steps of slack`. demo/main.stet is a longer program
 
 A request that doesn't land fails with `:outside_limits`, `:no_room`, `:end_stop`, `:jammed`, `:out_of_corrections` or `:reading_due`, and keeps what it learned. Finding a slack of thousands of steps can use up the default corrections, so allow more for such a mechanism, or ask again. A request can also run out of them if it has to come from the side of a nearby limit, or if slack, sticking and noise take up much of the travel.
 
+A steady mechanism is *learned* when `slack_at` and `slack_ahead` give its slack and the place within it, and the bounds of `threshold()` are a step apart. Ordinary requests soon teach the slack, but those bounds only close as you ask for short moves. Until they have, a move whose length is between them may stick, and cost corrections.
+
 ## What's proved
 These hold for any settings, commands and readings, however wrong the estimate is.
+
+**Limits**
 - Each move from `next_move`, and each list from `plan`, fits between the latest reading and the limit that it heads for, with the noise to spare, even if none of it goes into the slack. That includes overshoots.
-- Right after the load has followed a command, a move in the same direction gets no compensation. At other times it gets no more than the slack that's tracked as possibly open.
 - A move that starts or ends against an end stop changes neither the slack's estimate nor the smallest move's.
-- A request makes at most `max_corrections + 1` attempts to land, and at most five times that many moves.
-- `next_move` says that a request has landed only when the reading is within the tolerance, and its last movement beyond the noise came from the chosen side.
+
+**Compensation**
+- Right after the load has followed a command, a move in the same direction gets no compensation. The same goes for a run of short commands whose readings add up to more than the noise. At other times it gets no more than the slack that's tracked as possibly open.
+- Unless it's only making room, it gets at least what the estimate says is open.
+- The rest of a move's steps are limited by its purpose. An arrival ends within the tolerance, and a take-up goes halfway, or as far as fits. An overshoot, or a move that makes room, goes no further than a run-up needs, or halfway to a limit. The slack only comes into a run-up near a limit.
+- A plan's first move keeps to those upper bounds too. A later one gets no compensation if the move before it should visibly move the load the same way. The lengths of the later ones are only proved as a total.
+
+**Landing**
+- `next_move` says that a request has landed, `move_to` succeeds, and a plan is empty, only when the reading is within the tolerance and the load came from the chosen side. That's the side of its real last movement, even one that the noise hid, as long as it only moves when and where it's sent, every command is recorded, and the readings keep to `noise`.
+- If a plan ends with `:arrive`, its moves without their compensation add up to the target, within the tolerance, and the last comes from the chosen side.
+- `move_to` sends just the moves that `next_move` chooses, and records just the readings that come back. The proof stops at the one line that calls your `drive`.
+
+**Giving up**
+- A request makes at most `max_corrections + 1` attempts to land, and at most five times that many moves. It says `:out_of_corrections` only when all those attempts have ended.
+- It says `:end_stop` only if a switch is pressed, with the target behind it by more than the tolerance.
+- It says `:jammed` only after a move of its own, and only once the load has sat still through more steps one way than `max_lost_motion` plus twice the noise, or than the whole travel.
 - `request` refuses a target inside the limits just when its tolerance doesn't reach the noise margin, or the chosen side leaves no room for a run longer than the noise. Where the mechanism starts makes no difference.
-- After that, `next_move` doesn't say `:no_room` unless an end stop's switch is pressed and leaves no room for such a run, or the noise margins take up the whole travel. That the request then lands is only tested.
-- No call in the table panics, given arguments that fit their types. That leaves out `move_to`, which runs your code.
+- After that, it doesn't say `:no_room` unless an end stop's switch is pressed and leaves no room for such a run, or the noise margins take up the whole travel. That the request then lands is only tested.
+- `plan` refuses whatever `request` does. Beyond that it fails only for `:end_stop` or `:no_room` as above, or because a reading is due.
+- No call in the table panics, given arguments that fit their types, and `move_to` always ends. What's said of `move_to` is proved for a `drive` that gives any readings or fails at any point, and does nothing else.
+
+These hold for a steady mechanism with one width of slack, exact readings, `noise` at 0 and no end stop in its way, whose slack and sticking are within `max_lost_motion`.
+- Whatever is sent, the truth is between the bounds of `threshold()`, and between the tracked bounds on the place within the slack. It's never called jammed.
+- Once it's learned, and the commands since the load last moved leave no doubt of its place, it stays so through any command that doesn't push on from a limit.
+- Each move that should arrive then gets just the slack that's really open, and lands. The exception is a move from a chosen side that sticks. That this only happens where a limit leaves too short a run, and that a request gets to its arrival within its first attempt, are only tested.
 
 ## What's only tested
 The tests use a simulated actuator, and no real hardware.
-- The estimates, and the tracked place within the slack, agree with the mechanism.
-- Requests do land: from a cold start, through noise, and with no corrections once a steady mechanism has been learned.
+- The slack's estimate comes to agree with the mechanism, and requests alone are enough to learn one.
+- A learned mechanism lands with no corrections on every target that it can reach, also with `noise` set and a different slack in each region. With readings that flicker, it's only tested to land.
+- Once just the slack is learned, a request away from the limits takes a correction only if a move sticks at a length that wasn't known to, and no length sticks more than twice.
+- Requests land from a cold start, and from any start near a limit, unless the last run is from that limit and is shorter than the smallest move.
 - From near a limit, a learned mechanism lands on a target at or beside it, and backs away only for a run-up.
-- `move_to` sends just the moves that `next_move` chooses, and a plan's moves reach the target.
+- A learned mechanism that's sent each plan lands, by the same moves as `move_to`.
 - A jam is reported, and isn't taken for slack or sticking.
+
+## What's checked at run time
+A position, command or setting outside its type's range panics where you pass it, and so does a `low` that isn't below `high`.

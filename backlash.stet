@@ -48,7 +48,7 @@ pub fn Compensator.new(settings: Settings, reading: Reading) -> Compensator {
 
 // Carries out a whole request. `drive` sends one command, waits for the mechanism to settle and
 // returns the reading. If it fails, call `resync` before the next request.
-// It has no claim against panics, since that would have to be proved of every `drive` too.
+// Its claim against panics is in proved.stet, since here it would be owed of every `drive` too.
 pub fn Compensator.move_to<E>(
   edit self,
   target: Position,

@@ -103,7 +103,7 @@ pub fn stays_learned(
 }
 
 // Once it's learned, a move that should arrive gets just the slack that's really open, and lands
-// unless it sticks. That takes a chosen side with too short a run.
+// unless it's from a chosen side and sticks.
 pub fn misses_once_learned(
   edit compensator: Compensator,
   edit request: Request,
