@@ -63,3 +63,11 @@ test "a mechanism that seizes is called jammed, however its readings flicker" (
     }) fails :jammed
   }
 }
+
+test "a jam is reported though the position is read again after each move" {
+  var rig = Rig.new(FakeActuator { slacks: [20], position: 500 })
+  var request = rig.compensator.request(900)
+  move = rig.compensator.next_move(edit request) else panic("it hasn't landed")
+  for steps in [move.steps, 0] { rig.compensator.record(steps, Reading { position: 500 }) }
+  expect rig.compensator.next_move(edit request) fails :jammed
+}
