@@ -292,6 +292,15 @@ pub fn Compensator.record(edit self, steps: Steps, reading: Reading) {
       and (old self).has_room_for(max(steps.sign(), 0), max(-steps.sign(), 0))
   }
 
+  // Reading the same position again, with no command, changes nothing that's known.
+  claim if steps == 0 and moved == 0 {
+    @tracker.is_jammed == old @tracker.is_jammed
+      and identical(@tracker.estimate, old @tracker.estimate)
+      and identical(@tracker.play, old @tracker.play)
+      and @tracker.arrived_by == old @tracker.arrived_by
+      and @tracker.is_side_in_doubt == old @tracker.is_side_in_doubt
+  }
+
   @tracker.record(steps, reading)
   @is_reading_due = false
 }

@@ -35,6 +35,7 @@ pub type Tracker {
   pub readonly is_jammed: Bool = false,
 } where estimate.widths.region_count() == settings.regions
   claim @play.widest == @settings.lost_motion_limit()
+  claim @crept.abs() <= @settings.noise
 
 pub fn Tracker.new(settings: Settings, reading: Reading) -> Tracker {
   Tracker {

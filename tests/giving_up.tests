@@ -1,10 +1,11 @@
 // A request only gives up for a reason that the mechanism has given it.
-import backlash { Approach, FakeActuator, Reading, Settings }
+import backlash { Approach, Compensator, FakeActuator, Reading, Settings }
 import random
 import ./rig { Rig, Slack, next_target }
 
 type Noise = Int where 0 <= it <= 8
 type SmallestMove = Int where 1 <= it <= 20
+type Polls = Int where 1 <= it <= 5
 
 test "a move that crosses the slack by less than the noise isn't a jam" {
   var rig = Rig.new(
@@ -70,4 +71,31 @@ test "a jam is reported though the position is read again after each move" {
   move = rig.compensator.next_move(edit request) else panic("it hasn't landed")
   for steps in [move.steps, 0] { rig.compensator.record(steps, Reading { position: 500 }) }
   expect rig.compensator.next_move(edit request) fails :jammed
+}
+
+test "a jam is reported however often the flickering position is read between moves" (
+  approach: Approach,
+  noise: Noise,
+  polls: Polls,
+  seed: u32,
+) {
+  var rng = random.new(seed)
+  var compensator = Compensator.new(
+    Settings { low: 0, high: 1000, approach, noise, tolerance: noise },
+    Reading { position: 500 },
+  )
+
+  var request = compensator.request(each(100, 480, 530, 900))
+  loop {
+    next = compensator.next_move(edit request) catch problem {
+      expect problem == :jammed
+      return
+    }
+
+    move = next else panic("a seized mechanism can't land")
+    compensator.record(move.steps, Reading { position: 500 + rng.below(noise + 1) })
+    for _ in 0..polls {
+      compensator.record(0, Reading { position: 500 + rng.below(noise + 1) })
+    }
+  }
 }
