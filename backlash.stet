@@ -287,7 +287,7 @@ pub fn Compensator.record(edit self, steps: Steps, reading: Reading) {
 
   // Only a command that did nothing shows a jam, and not one that a limit may have stopped.
   claim if @tracker.is_jammed {
-    steps != 0
+    (steps != 0 or old @tracker.is_jammed)
       and moved.abs() <= noise
       and (old self).has_room_for(max(steps.sign(), 0), max(-steps.sign(), 0))
   }

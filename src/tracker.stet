@@ -88,7 +88,7 @@ pub fn Tracker.record(edit self, steps: Steps, reading: Reading) {
 
   // A move is measured from two readings, and an end stop at either of them spoils it.
   is_clear = not @reading.is_against_stop(@settings) and not reading.is_against_stop(@settings)
-  @is_jammed = false
+  if size > 0 { @is_jammed = false }
   if moved > noise {
     if is_clear and moved <= size + noise {
       @learn_from_movement(direction, size, max(size - moved, 0))
@@ -174,6 +174,7 @@ fn Tracker.note_standstill(
 
 fn Tracker.note_push(edit self, direction: Direction) {
   @play = @play.after_pushing(direction)
+  @is_jammed = false
   @unanswered = 0
   @crept = 0
 }
