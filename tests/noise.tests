@@ -1,4 +1,4 @@
-import backlash { Approach, FakeActuator, Reading, Settings }
+import backlash { Approach, Compensator, Direction, FakeActuator, Reading, Settings, Span }
 import random
 import ./rig { Rig }
 
@@ -138,4 +138,29 @@ test "flicker doesn't add up to movement" {
   }
 
   expect rig.compensator.slack_ahead(:down).least == 150 + 5 * between
+}
+
+// The load has come in this direction, and is then turned back by hand, a step between readings.
+fn turned_back_slowly(came: Direction) -> Compensator {
+  var rig = Rig.new(
+    FakeActuator { slacks: [20], position: 500 },
+    Settings { low: 0, high: 1000, noise: 2, tolerance: 2 },
+  )
+
+  rig.jog([came.signed(-50), came.signed(100)])
+  for back in 1..=30 {
+    rig.compensator.record(0, Reading { position: rig.actuator.position - came.signed(back) })
+  }
+
+  rig.compensator
+}
+
+test "a load that was slowly turned down by hand hasn't come from below" {
+  compensator = turned_back_slowly(:up)
+  expect compensator.plan(compensator.position(), :from_below) != []
+}
+
+test "a slow turn by hand hides the place within the slack" {
+  compensator = turned_back_slowly(each(Direction.all))
+  expect compensator.slack_ahead(each(Direction.all)) == Span { least: 0, most: 20 }
 }
