@@ -177,6 +177,31 @@ pub fn lands_from_wrong_side(
   }
 }
 
+// Once the readings have gone more than the noise in a direction that no command went, however
+// slowly, the load hasn't come from either side.
+pub fn lands_after_turn_by_hand(
+  edit compensator: Compensator,
+  edit request: Request,
+  direction: Direction,
+  history: [(Steps, Reading)],
+) -> Bool {
+  claim not result
+
+  start = compensator.position()
+  for (steps, reading) in history {
+    invariant direction.signed(compensator.position() - start) <= compensator.settings().noise
+
+    if direction.signed(steps) > 0 { break }
+    compensator.record(steps, reading)
+    if direction.signed(reading.position - start) > compensator.settings().noise {
+      next = compensator.next_move(edit request) catch _ { return false }
+      return next is none and request.approach is not :either
+    }
+  }
+
+  false
+}
+
 // A jam is only reported once the load has sat still through more steps, all one way, than
 // `max_lost_motion` and the noise could account for.
 pub fn reports_jam_early(
