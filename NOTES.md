@@ -29,7 +29,7 @@
 - Where the place within the slack is in doubt, the first try adds the least compensation, and later tries triple the excess.
 - A move that's shorter than the smallest effective one is taken not to turn the drive at all. A target that near is reached by going away and coming back.
 - A length of move that has worked before has to be ignored twice before it counts as sticking.
-- Movement against the command, or without one, is taken for a turn by hand: the place within the slack is forgotten, and the estimates are kept.
+- Movement against the command, or without one, is taken for a turn by hand: the place within the slack is forgotten, and the estimates are kept. That includes movement that only adds up to more than the noise over several readings.
 - A mechanism that starts outside the limits is only moved back toward them.
 - A plan is refused only for what's so now. A problem that it only foresees ends it early.
 - Once a move has been handed out, no other is until `record` or `resync` is called.

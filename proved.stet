@@ -56,7 +56,8 @@ pub fn compensates_needlessly(
 }
 
 // The same goes for a run of commands one way, though none of them moved the load by more than the
-// noise. The run ends at a turn by hand, or at a command that's long enough to show a jam.
+// noise. The run ends at a command that's long enough to show a jam, or at a turn by hand, which
+// is a reading that has fallen back from the furthest by more than the noise.
 pub fn compensates_after_inching(
   edit compensator: Compensator,
   edit request: Request,
@@ -67,15 +68,19 @@ pub fn compensates_after_inching(
 
   settings = compensator.settings()
   start = compensator.position()
+  var furthest = 0
   for (size, reading) in run {
-    invariant has_followed(
-      compensator.tracked(),
-      direction,
-      direction.signed(compensator.position() - start),
-    )
+    spec so_far = direction.signed(compensator.position() - start)
 
+    invariant has_followed(compensator.tracked(), direction, so_far)
+    invariant so_far <= furthest
+    invariant compensator.tracked().drift.toward(direction.opposite())
+      <= max(furthest, settings.noise) - so_far
+
+    distance = direction.signed(reading.position - start)
     if size == 0 or size > settings.lost_motion_limit() { break }
-    if direction.signed(reading.position - compensator.position()) < -settings.noise { break }
+    if distance < furthest - settings.noise { break }
+    furthest = max(furthest, distance)
     compensator.record(direction.signed(size), reading)
   }
 
@@ -190,6 +195,9 @@ pub fn lands_after_turn_by_hand(
   start = compensator.position()
   for (steps, reading) in history {
     invariant direction.signed(compensator.position() - start) <= compensator.settings().noise
+    invariant compensator.tracked().arrived_by is none
+      or direction.signed(compensator.position() - start)
+        <= compensator.tracked().drift.toward(direction)
 
     if direction.signed(steps) > 0 { break }
     compensator.record(steps, reading)

@@ -1,4 +1,5 @@
 // Follows the mechanism through each command and reading, and decides what they show.
+import ./drift { Drift }
 import ./play { Play }
 import ./settings { Settings }
 import ./sticking { Sticking }
@@ -31,11 +32,13 @@ pub type Tracker {
   pub readonly unanswered: Steps = 0,
   // How far the readings have gone with the latest run of commands, while that's within the noise.
   pub readonly crept: Steps = 0,
+  pub readonly drift: Drift = Drift {},
   // Whether the latest move did nothing, though neither slack nor sticking could explain that.
   pub readonly is_jammed: Bool = false,
 } where estimate.widths.region_count() == settings.regions
   claim @play.widest == @settings.lost_motion_limit()
   claim @crept.abs() <= @settings.noise
+  claim max(@drift.up, @drift.down) <= @settings.noise
 
 pub fn Tracker.new(settings: Settings, reading: Reading) -> Tracker {
   Tracker {
@@ -74,6 +77,7 @@ pub fn Tracker.resync(edit self, reading: Reading) {
   @reading = reading
   @arrived_by = none
   @crept = 0
+  @drift = Drift {}
   @is_jammed = false
   @forget_play()
 }
@@ -82,9 +86,10 @@ pub fn Tracker.resync(edit self, reading: Reading) {
 pub fn Tracker.record(edit self, steps: Steps, reading: Reading) {
   direction = direction_of(steps)
   size = steps.abs()
-  moved = direction.signed(reading.position - @reading.position)
+  change = reading.position - @reading.position
+  moved = direction.signed(change)
   noise = @settings.noise
-  if moved < -noise or (size == 0 and moved > noise) { return @resync(reading) }
+  @drift = @drift.after(steps, change, noise) else return @resync(reading)
 
   // A move is measured from two readings, and an end stop at either of them spoils it.
   is_clear = not @reading.is_against_stop(@settings) and not reading.is_against_stop(@settings)
@@ -100,7 +105,7 @@ pub fn Tracker.record(edit self, steps: Steps, reading: Reading) {
     @can_measure = true
   } else {
     if size > 0 and noise > 0 and @arrived_by == direction.opposite() { @is_side_in_doubt = true }
-    has_followed = @note_creep(steps, reading.position - @reading.position)
+    has_followed = @note_creep(steps, change)
     if size > 0 and not has_followed { @note_standstill(direction, size, moved, is_clear) }
   }
 
