@@ -1,5 +1,5 @@
 // A request only gives up for a reason that the mechanism has given it.
-import backlash { Approach, Compensator, FakeActuator, Reading, Settings }
+import backlash { Approach, Compensator, FakeActuator, Reading, Settings, Threshold }
 import random
 import ./rig { Rig, Slack, next_target }
 
@@ -98,4 +98,11 @@ test "a jam is reported however often the flickering position is read between mo
       compensator.record(0, Reading { position: 500 + rng.below(noise + 1) })
     }
   }
+}
+
+test "a jam doesn't make it forget the smallest move" {
+  var rig = Rig.new(FakeActuator { slacks: [20], smallest_move: 5, position: 500 })
+  rig.jog([50, 4, 5])
+  expect rig.compensator.move_to(600, _ => Reading { position: 555 }) fails :jammed
+  expect rig.compensator.threshold() == Threshold { largest_ignored: 4, smallest_effective: 5 }
 }
