@@ -106,3 +106,27 @@ test "a jam doesn't make it forget the smallest move" {
   expect rig.compensator.move_to(600, _ => Reading { position: 555 }) fails :jammed
   expect rig.compensator.threshold() == Threshold { largest_ignored: 4, smallest_effective: 5 }
 }
+
+test "a learned mechanism is still learned after a jam has been reported and cleared" (
+  approach: Approach,
+  slacks: [Slack; 4],
+  smallest_move: SmallestMove,
+  noise: Noise,
+  seed: u32,
+) {
+  settings = Settings { low: 0, high: 1000, approach, noise, tolerance: noise }
+  var rig = Rig.learned(slacks, smallest_move, settings), rng = random.new(seed)
+  learned = rig.compensator.threshold()
+  for _ in 0..20 {
+    _ = rig.go(100 + rng.below(801))
+    seized = rig.actuator.read()
+    target = next_target(edit rng, rig.actuator).clamp(50, 950)
+    if (target - seized.position).abs() <= noise { continue }
+    expect rig.compensator.move_to(target, _ => seized) fails :jammed
+    expect rig.compensator.threshold() == learned
+
+    // The place within the slack is found again by the first move that the load follows.
+    rig.jog([if seized.position < 500 { 200 } else { -200 }])
+    expect rig.has_learned()
+  }
+}
