@@ -10,8 +10,11 @@ pub type Sticking {
   // slack is wider than was thought.
   doubted: Distance = 0,
   pub readonly smallest_effective: Distance? = none,
+  // What that was until a longer move was ignored, in case that turns out to be a jam.
+  withdrawn: Distance? = none,
 }
   claim if @smallest_effective is some(size) { size > @confirmed and size > @suspected }
+  claim if @withdrawn is some(size) { size > @confirmed }
 
 pub fn Sticking.new() -> Sticking { Sticking {} }
 
@@ -34,6 +37,7 @@ pub fn Sticking.note_effective(edit self, size: Distance) {
 
   claim @is_known_to_work(size) and @largest_ignored() < size
 
+  @withdrawn = none
   if size <= @confirmed { @confirmed = 0 }  // The mechanism has loosened.
   if size > @suspected { @confirmed = max(@confirmed, @suspected) }
   if size <= @doubted { @doubted = 0 }
@@ -48,7 +52,7 @@ pub fn Sticking.note_ignored(edit self, size: Distance) {
   // If such a move has worked before, the command may just have been lost. Believing it at once
   // would rule out every shorter move for good, so it has to be ignored a second time.
   if @is_known_to_work(size) {
-    @smallest_effective = none
+    @withdrawn = @smallest_effective.take()
   } else {
     @suspected = max(@suspected, size)
   }
@@ -68,4 +72,5 @@ pub fn Sticking.note_slack(edit self, width: Distance) {
 pub fn Sticking.note_jam(edit self) {
   @suspected = 0
   @doubted = 0
+  @smallest_effective = @withdrawn.take() else @smallest_effective
 }

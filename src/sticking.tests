@@ -54,5 +54,5 @@ test "what was ignored during a jam is forgotten" {
   for size in [10, 10, 30] { sticking.note_ignored(size) }
   sticking.note_jam()
   sticking.note_effective(100)
-  expect sticking.bounds() == (4, 100)
+  expect sticking.bounds() == (4, 5)
 }
