@@ -1,6 +1,9 @@
 // A request that has missed doesn't go on missing in the same way.
-import backlash { FakeActuator, Settings }
-import ./rig { Rig }
+import backlash { Approach, FakeActuator, Settings }
+import random
+import ./rig { Rig, Slack }
+
+type SmallestMove = Int where 1 <= it <= 20
 
 test "it lands beside a change of slack that's in the middle of a region" {
   var rig = Rig.new(
@@ -32,4 +35,31 @@ test "it lands beside a limit where the first reversal measured the slack too wi
 
   _ = rig.go(998)
   expect rig.actuator.position == 998
+}
+
+// The seven zones of slack don't line up with the regions, and all of them change halfway through.
+test "whatever the estimate gets wrong, a request's corrections get there" (
+  approach: Approach,
+  before: [Slack; 7],
+  after: [Slack; 7],
+  smallest_move: SmallestMove,
+  seed: u32,
+) {
+  var rng = random.new(seed)
+  var rig = Rig.new(
+    FakeActuator { slacks: [0], smallest_move, position: 500 },
+    Settings { low: 0, high: 1000, approach, regions: each(1, 8, 100), max_corrections: 40 },
+  )
+
+  for slacks in [before, after] {
+    rig.actuator.slacks = slacks.map(slack => Int(slack))
+    rig.actuator.backed_off = min(rig.actuator.backed_off, rig.actuator.slack())
+    rig.compensator.resync(rig.actuator.read())
+    for _ in 0..20 {
+      border = rng.below(8) * 1000 / 7
+      target = (border - 15 + rng.below(31)).clamp(smallest_move, 1000 - smallest_move)
+      _ = rig.go(target)
+      expect rig.actuator.position == target
+    }
+  }
 }
