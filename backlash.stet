@@ -201,9 +201,10 @@ pub fn Compensator.next_move(edit self, edit request: Request) -> Move? fails Pr
     move.compensation <= @tracker.play.gap(units.direction_of(move.steps)).most
   }
 
-  // Nor does it add less than the estimate says is open, unless it's only making room.
+  // Nor does it add less than the estimate says is open, unless it's only making room. For a
+  // correction, what the request has run into overrides the estimate.
   claim if succeeds and result is some(move) and move.purpose is not :make_room {
-    purposes.covers_slack(move, @tracker)
+    purposes.covers_slack(move, requests.planned_with(request, @tracker))
   }
 
   // No other steps are hidden in a last move: without its compensation, it ends on the target.
@@ -215,7 +216,7 @@ pub fn Compensator.next_move(edit self, edit request: Request) -> Move? fails Pr
 
   // Nor in any other move, which goes no further than its purpose calls for.
   claim if succeeds and result is some(move) {
-    purposes.is_accounted_for(move, @tracker, request.target)
+    purposes.is_accounted_for(move, requests.planned_with(request, @tracker), request.target)
   }
 
   claim if old @is_reading_due {

@@ -102,8 +102,8 @@ pub fn stays_learned(
   proof_only(has_learned(compensator.tracked(), after))
 }
 
-// Once it's learned, a move that should arrive gets just the slack that's really open, and lands
-// unless it's from a chosen side and sticks.
+// Once it's learned, a move that should arrive in a request's first attempt gets just the slack
+// that's really open, and lands unless it's from a chosen side and sticks.
 pub fn misses_once_learned(
   edit compensator: Compensator,
   edit request: Request,
@@ -113,7 +113,7 @@ pub fn misses_once_learned(
 
   next = compensator.next_move(edit request) catch _ { return false }
   move = next else return false
-  if move.purpose is not :arrive { return false }
+  if move.purpose is not :arrive or request.corrections > 0 { return false }
   if move.compensation != before.gap(if move.steps > 0 { :up } else { :down }) { return true }
   if move.steps.abs() <= before.sticking { return request.approach is :either }
   after = before.after(move.steps) else return true

@@ -1,4 +1,5 @@
 // One requested position, and the limit on the attempts to reach it.
+import ./hindsight { Hindsight }
 import ./planner { Move }
 import ./purposes { heading }
 import ./settings { Approach, Settings }
@@ -33,6 +34,7 @@ pub type Request {
   max_corrections: Size,
   // An attempt ends with a move that should arrive, or when it has used all of its moves.
   left_in_attempt: Size = moves_per_attempt,
+  hindsight: Hindsight = Hindsight.new(),
 } where corrections <= max_corrections and left_in_attempt <= moves_per_attempt
 
 pub fn begin(settings: Settings, target: Position, approach: Approach) -> Request fails Problem {
@@ -60,6 +62,11 @@ pub spec fn Request.arrivals_left(self) -> Int {
   @max_corrections - @corrections + if @left_in_attempt > 0 { 1 } else { 0 }
 }
 
+// What a request's latest move was planned with. In its first attempt, that's just the tracker.
+pub spec fn planned_with(request: Request, tracker: Tracker) -> Tracker {
+  if request.corrections == 0 { tracker } else { request.hindsight.applied_to(tracker) }
+}
+
 pub fn next_move(edit request: Request, tracker: Tracker) -> Move? fails Problem {
   if planner.has_landed(tracker, request.target, request.approach) { return none }
   if is_blocked(tracker, request.target) { fail :end_stop }
@@ -68,7 +75,15 @@ pub fn next_move(edit request: Request, tracker: Tracker) -> Move? fails Problem
   has_begun = request.corrections > 0 or request.left_in_attempt < moves_per_attempt
   if tracker.is_jammed and has_begun { fail :jammed }
 
-  move = planner.next_move(tracker, request.target, request.approach) else fail :no_room
+  if has_begun { request.hindsight.note(tracker) }
+  is_correction = request.corrections > 0 or request.left_in_attempt == 0
+  planned = if is_correction {
+    planner.next_move(request.hindsight.applied_to(tracker), request.target, request.approach)
+  } else {
+    planner.next_move(tracker, request.target, request.approach)
+  }
+
+  move = planned else fail :no_room
   if request.left_in_attempt == 0 {
     if request.corrections == request.max_corrections { fail :out_of_corrections }
     request.corrections += 1
@@ -100,7 +115,7 @@ pub fn forecast(start: Tracker, target: Position, approach: Approach) -> List<Mo
   while request.left_in_attempt > 0 {
     invariant 0 <= room_up and room_up + rise(moves) == start.room(:up)
     invariant 0 <= room_down and room_down + fall(moves) == start.room(:down)
-    invariant request.target == target and request.approach == approach
+    invariant request.target == target and request.approach == approach and request.corrections == 0
     invariant if moves.is_empty() { identical(tracker, start) and not request.has_begun() }
     invariant moves.is_empty() or not is_blocked(start, target)
     invariant tracker.reading.position == start.reading.position + net_advance(moves)

@@ -16,6 +16,9 @@ pub data Reading {
 // All that has been learned about the mechanism, as opposed to where it is now.
 pub data Estimate { widths: Widths, sticking: Sticking }
 
+// The load turned around at a position, where the slack was at most this wide.
+pub data Reversal { position: Position, width: Distance }
+
 pub type Tracker {
   pub readonly settings: Settings,
   pub readonly estimate: Estimate,
@@ -33,6 +36,8 @@ pub type Tracker {
   // How far the readings have gone with the latest run of commands, while that's within the noise.
   pub readonly crept: Steps = 0,
   pub readonly drift: Drift = Drift {},
+  // The reversal that the latest move completed, even if it began against an end stop.
+  pub readonly reversal: Reversal? = none,
   // Whether the latest move did nothing, though neither slack nor sticking could explain that.
   pub readonly is_jammed: Bool = false,
 } where estimate.widths.region_count() == settings.regions
@@ -56,6 +61,18 @@ pub fn Tracker.slack_at(self, position: Position) -> Distance? {
 // The width to plan with, which is 0 until there's an estimate.
 pub fn Tracker.width_here(self) -> Distance { @slack_at(@reading.position) else 0 }
 
+// Overrides the estimate of the slack here, in a copy that's only for planning.
+pub fn Tracker.suppose_width(edit self, width: Distance) {
+  @estimate.widths.set(@settings.region_of(@reading.position), width)
+}
+
+pub spec fn Tracker.differs_only_in_estimate(self, other: Tracker) -> Bool {
+  @settings == other.settings
+    and @reading == other.reading
+    and identical(@play, other.play)
+    and @unanswered == other.unanswered
+}
+
 // How far the load can go in a direction without passing a limit, even if this reading is off by
 // all of the noise.
 pub fn Reading.room(self, settings: Settings, direction: Direction) -> Distance {
@@ -78,6 +95,7 @@ pub fn Tracker.resync(edit self, reading: Reading) {
   @arrived_by = none
   @crept = 0
   @drift = Drift {}
+  @reversal = none
   @is_jammed = false
   @forget_play()
 }
@@ -93,10 +111,16 @@ pub fn Tracker.record(edit self, steps: Steps, reading: Reading) {
 
   // A move is measured from two readings, and an end stop at either of them spoils it.
   is_clear = not @reading.is_against_stop(@settings) and not reading.is_against_stop(@settings)
-  if size > 0 { @is_jammed = false }
+  if size > 0 {
+    @reversal = none
+    @is_jammed = false
+  }
+
   if moved > noise {
-    if is_clear and moved <= size + noise {
-      @learn_from_movement(direction, size, max(size - moved, 0))
+    if moved <= size + noise and not reading.is_against_stop(@settings) {
+      lost = max(size - moved, 0)
+      @reversal = @reversal_after(direction, lost)
+      if is_clear { @learn_from_movement(direction, size, lost) }
     }
 
     @note_push(direction)
@@ -111,6 +135,13 @@ pub fn Tracker.record(edit self, steps: Steps, reading: Reading) {
 
   if reading.is_against_stop(@settings) { @can_measure = false }
   @reading = reading
+}
+
+// Returns none unless a movement in this direction, after `lost` steps, turned the load around.
+fn Tracker.reversal_after(self, direction: Direction, lost: Distance) -> Reversal? {
+  width = lost + @play.gap(direction.opposite()).most
+  if @arrived_by != direction.opposite() or width > @play.widest { return none }
+  Reversal { position: @reading.position, width }
 }
 
 // The load followed a move, apart from `lost` of its steps.

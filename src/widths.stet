@@ -70,6 +70,15 @@ pub fn Widths.note_reversal(edit self, region: Size, seen: Span, noise: Distance
   @regions[region].add(width)
 }
 
+// Replaces whatever has been measured in a region.
+pub fn Widths.set(edit self, region: Size, width: Distance) {
+  require region < @region_count()
+
+  claim @region_count() == (old self).region_count()
+
+  @regions[region] = Region { samples: [width] }
+}
+
 fn Region.add(edit self, width: Distance) {
   claim if ((old self).median() else width) == width { @median() == width }
 

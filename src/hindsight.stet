@@ -1,0 +1,27 @@
+// What one request has run into, which its corrections go by so as not to repeat a miss.
+//
+// The estimate alone can't see to that. It has one width for a whole region, and takes nothing from
+// a move that starts at a limit.
+import ./tracker { Tracker }
+import ./units { Distance, Position }
+
+pub type Hindsight {
+  // How wide the slack was at each position where the load turned around.
+  widths: Map<Position, Distance> = Map(),
+}
+
+pub fn Hindsight.new() -> Hindsight { Hindsight {} }
+
+// Takes in what the latest move ran into.
+pub fn Hindsight.note(edit self, tracker: Tracker) {
+  if tracker.reversal is some(reversal) { @widths[reversal.position] = reversal.width }
+}
+
+// A copy of the tracker to plan a correction with.
+pub fn Hindsight.applied_to(self, tracker: Tracker) -> Tracker {
+  claim result.differs_only_in_estimate(tracker)
+
+  var revised = copy tracker
+  if @widths.get(tracker.reading.position) is some(width) { revised.suppose_width(width) }
+  revised
+}
