@@ -63,3 +63,22 @@ test "whatever the estimate gets wrong, a request's corrections get there" (
     }
   }
 }
+
+test "a run that stuck isn't tried again because the slack is wider next to it" {
+  var rig = Rig.new(
+    FakeActuator { slacks: [44, 5], smallest_move: 14, position: 300 },
+    Settings { low: 0, high: 1000, approach: :from_above, regions: 1 },
+  )
+
+  _ = rig.go(each(499..=502))
+}
+
+test "a move that sticks outside the limits is lengthened" {
+  var rig = Rig.new(
+    FakeActuator { slacks: [20], smallest_move: 25, position: 70, backed_off: 20 },
+    Settings { low: 100, high: 900 },
+  )
+
+  _ = rig.go(105)
+  expect rig.actuator.position == 105
+}

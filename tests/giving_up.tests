@@ -130,3 +130,10 @@ test "a learned mechanism is still learned after a jam has been reported and cle
     expect rig.has_learned()
   }
 }
+
+test "a valve that has seized shut is called jammed, though it's only asked to open a little" {
+  var rig = Rig.new(FakeActuator { slacks: [24], smallest_move: 17, position: 500 })
+  rig.jog([24, -500, -48, 48, -100])
+  shut = rig.actuator.read()
+  expect rig.compensator.move_to(6, _ => shut) fails :jammed
+}
