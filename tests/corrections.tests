@@ -82,3 +82,24 @@ test "a move that sticks outside the limits is lengthened" {
   _ = rig.go(105)
   expect rig.actuator.position == 105
 }
+
+test "a mechanism that sticks is brought back from anywhere outside the limits" (
+  slack: Slack,
+  smallest_move: SmallestMove,
+) {
+  (limit, inward) = each((100, 1), (900, -1))
+  target = limit + inward * each(0, 1, 5)
+  for outside in 0..30 {
+    for backed_off in [0, slack] {
+      position = limit - inward * outside
+      var rig = Rig.new(
+        FakeActuator { slacks: [slack], smallest_move, position, backed_off },
+        Settings { low: 100, high: 900 },
+      )
+
+      rig.jog([inward * smallest_move])
+      _ = rig.go(target)
+      expect rig.actuator.position == target
+    }
+  }
+}

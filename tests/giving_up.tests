@@ -137,3 +137,20 @@ test "a valve that has seized shut is called jammed, though it's only asked to o
   shut = rig.actuator.read()
   expect rig.compensator.move_to(6, _ => shut) fails :jammed
 }
+
+test "a mechanism that seizes at a limit is called jammed, whatever it's asked for" (
+  slack: Slack,
+  smallest_move: SmallestMove,
+  seed: u32,
+) {
+  var rng = random.new(seed)
+  var used = Rig.new(FakeActuator { slacks: [slack], smallest_move, position: 500 })
+  for _ in 0..5 { _ = used.go(next_target(edit rng, used.actuator)) }
+  (limit, inward) = each((0, 1), (1000, -1))
+  _ = used.go(limit)
+  seized = used.actuator.read()
+  for distance in 1..=100 {
+    var rig = copy used
+    expect rig.compensator.move_to(limit + inward * distance, _ => seized) fails :jammed
+  }
+}
