@@ -8,13 +8,18 @@ import ./units { Distance, Position }
 pub type Hindsight {
   // How wide the slack was at each position where the load turned around.
   widths: Map<Position, Distance> = Map(),
+  // The longest move that ended an attempt by doing nothing, and so may have stuck.
+  doubted: Distance = 0,
 }
 
 pub fn Hindsight.new() -> Hindsight { Hindsight {} }
 
 // Takes in what the latest move ran into.
-pub fn Hindsight.note(edit self, tracker: Tracker) {
+pub fn Hindsight.note(edit self, tracker: Tracker, has_ended_attempt: Bool) {
   if tracker.reversal is some(reversal) { @widths[reversal.position] = reversal.width }
+  if has_ended_attempt and not tracker.estimate.sticking.is_known_to_work(tracker.ignored) {
+    @doubted = max(@doubted, tracker.ignored)
+  }
 }
 
 // A copy of the tracker to plan a correction with.
@@ -23,5 +28,6 @@ pub fn Hindsight.applied_to(self, tracker: Tracker) -> Tracker {
 
   var revised = copy tracker
   if @widths.get(tracker.reading.position) is some(width) { revised.suppose_width(width) }
+  revised.suppose_doubt(@doubted)
   revised
 }

@@ -222,11 +222,12 @@ fn room_to_take_up(tracker: Tracker, direction: Direction, beyond: Distance) -> 
   max(2 * reliable_move(tracker), slack + 1 + visible_move(tracker) - beyond)
 }
 
-// A move that's only in doubt is still tried when the slack is taken up, since that settles it.
+// A move that's only in doubt is still tried when the slack is taken up, since that settles it. At
+// a limit it wouldn't.
 fn shortest_worth_trying(tracker: Tracker, direction: Direction) -> Int {
   sticking = tracker.estimate.sticking
-  is_taken_up = tracker.play.is_taken_up(direction)
-  1 + if is_taken_up { sticking.largest_ignored() } else { sticking.largest_doubted() }
+  would_settle = tracker.play.is_taken_up(direction) and tracker.room(direction.opposite()) > 0
+  1 + if would_settle { sticking.largest_ignored() } else { sticking.largest_doubted() }
 }
 
 // A length of move that should be well clear of sticking, without being a long detour.

@@ -75,7 +75,10 @@ pub fn next_move(edit request: Request, tracker: Tracker) -> Move? fails Problem
   has_begun = request.corrections > 0 or request.left_in_attempt < moves_per_attempt
   if tracker.is_jammed and has_begun { fail :jammed }
 
-  if has_begun { request.hindsight.note(tracker) }
+  if has_begun {
+    request.hindsight.note(tracker, request.left_in_attempt == 0)
+  }
+
   is_correction = request.corrections > 0 or request.left_in_attempt == 0
   planned = if is_correction {
     planner.next_move(request.hindsight.applied_to(tracker), request.target, request.approach)

@@ -38,6 +38,8 @@ pub type Tracker {
   pub readonly drift: Drift = Drift {},
   // The reversal that the latest move completed, even if it began against an end stop.
   pub readonly reversal: Reversal? = none,
+  // The latest move's length if the load didn't follow it, or else 0.
+  pub readonly ignored: Distance = 0,
   // Whether the latest move did nothing, though neither slack nor sticking could explain that.
   pub readonly is_jammed: Bool = false,
 } where estimate.widths.region_count() == settings.regions
@@ -65,6 +67,9 @@ pub fn Tracker.width_here(self) -> Distance { @slack_at(@reading.position) else 
 pub fn Tracker.suppose_width(edit self, width: Distance) {
   @estimate.widths.set(@settings.region_of(@reading.position), width)
 }
+
+// Has such a copy keep clear of a length of move that may stick.
+pub fn Tracker.suppose_doubt(edit self, size: Distance) { @estimate.sticking.note_doubt(size) }
 
 pub spec fn Tracker.differs_only_in_estimate(self, other: Tracker) -> Bool {
   @settings == other.settings
@@ -96,6 +101,7 @@ pub fn Tracker.resync(edit self, reading: Reading) {
   @crept = 0
   @drift = Drift {}
   @reversal = none
+  @ignored = 0
   @is_jammed = false
   @forget_play()
 }
@@ -113,6 +119,7 @@ pub fn Tracker.record(edit self, steps: Steps, reading: Reading) {
   is_clear = not @reading.is_against_stop(@settings) and not reading.is_against_stop(@settings)
   if size > 0 {
     @reversal = none
+    @ignored = 0
     @is_jammed = false
   }
 
@@ -183,6 +190,8 @@ fn Tracker.note_standstill(
   moved: Steps,
   is_clear: Bool,
 ) {
+  @ignored = size
+
   // A move that's known to stick didn't turn the drive, so it says nothing about the slack.
   if size <= @estimate.sticking.largest_ignored() { return }
 
