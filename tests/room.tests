@@ -215,3 +215,10 @@ test "a target by a limit that's reached from the middle has room from nearer to
     }
   }
 }
+
+test "a run from a limit that sticks is lengthened as far as the tolerance allows" {
+  var rig = valve(noise: 0, tolerance: 2, slack: 0, smallest_move: 14)
+  if each(false, true) { rig.jog([50, 13]) }
+  _ = rig.go(13, :from_below)
+  expect rig.actuator.position is 14 | 15
+}
