@@ -172,14 +172,14 @@ fn expect_room_from(starts: [Int], middle: FakeActuator, settings: Settings, tar
   _ = Rig.new(middle, settings).compensator.request(target) catch _ { return }
 
   // The only excuse for a miss is a last run from a limit that's too short to get past the
-  // sticking.
+  // sticking, even with all of the slack and the tolerance.
   run = match settings.approach {
     :either => settings.travel()
     :from_below => target - settings.low - settings.noise
     :from_above => settings.high - settings.noise - target
   }
 
-  is_cramped = run < middle.smallest_move
+  is_cramped = run + middle.slack() + settings.tolerance < middle.smallest_move
   for position in starts + [middle.position] {
     for backed_off in [0, middle.slack()] {
       var rig = Rig.new(FakeActuator { ..middle, position, backed_off }, settings)
