@@ -42,7 +42,8 @@ pub fn next_move(tracker: Tracker, target: Position, approach: Approach) -> Move
   claim if result is some(move) { is_accounted_for(move, tracker, target) }
 
   if approach.direction() is some(side) {
-    return run_at(tracker, target, side)
+    return retry_from_limit(tracker, target, side)
+      else run_at(tracker, target, side)
       else back_away(tracker, target, side)
       else creep_at(tracker, target, side)
       else if is_cornered(tracker, target, side) { none } else { head_for_middle(tracker) }
@@ -81,13 +82,27 @@ fn run_at(tracker: Tracker, target: Position, direction: Direction) -> Move? {
 fn creep_at(tracker: Tracker, target: Position, direction: Direction) -> Move? {
   claim if result is some(move) { is_accounted_for(move, tracker, target) }
 
-  distance = direction.signed(target - tracker.reading.position)
-
-  // A run that would be lost in the noise goes on as far as the tolerance allows, which gives it
-  // the best chance against sticking.
-  advance = distance + if distance < visible_move(tracker) { tracker.settings.tolerance } else { 0 }
+  advance = longest_run(tracker, target, direction)
   if advance < visible_move(tracker) { return none }
   shape(tracker, :arrive, direction, advance)
+}
+
+// A run from a limit that did nothing can't start further back. So it's tried at its longest before
+// the slack is taken to be wider, since a search for that would go past the target.
+fn retry_from_limit(tracker: Tracker, target: Position, side: Direction) -> Move? {
+  claim if result is some(move) { is_accounted_for(move, tracker, target) }
+
+  advance = longest_run(tracker, target, side)
+  if tracker.room(side.opposite()) > 0 or advance < visible_move(tracker) { return none }
+  extra = tracker.play.expected_gap(side, tracker.width_here()).most
+  size = advance + extra
+  if not (0 < side.signed(tracker.unanswered) < size < tracker.room(side)) { return none }
+  Move { purpose: :arrive, steps: side.signed(size), compensation: extra }
+}
+
+// Going as far as the tolerance allows has the best chance against sticking and noise.
+fn longest_run(tracker: Tracker, target: Position, side: Direction) -> Int {
+  side.signed(target - tracker.reading.position) + tracker.settings.tolerance
 }
 
 // Heads for a place from which the target can be reached in direction `side`.
@@ -153,8 +168,7 @@ fn head_for_middle(tracker: Tracker) -> Move? {
 
 // It can't back away, and the shortest run that could be seen would go past the tolerance.
 fn is_cornered(tracker: Tracker, target: Position, side: Direction) -> Bool {
-  longest_run = side.signed(target - tracker.reading.position) + tracker.settings.tolerance
-  tracker.room(side.opposite()) == 0 and longest_run < visible_move(tracker)
+  tracker.room(side.opposite()) == 0 and longest_run(tracker, target, side) < visible_move(tracker)
 }
 
 // Crosses the slack and at most half of a distance, which leaves the rest for a move that needs no
