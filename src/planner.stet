@@ -120,9 +120,10 @@ fn back_away(tracker: Tracker, target: Position, side: Direction) -> Move? {
   distance = min(to_aim + lead(tracker, aim, side), furthest)
   if distance <= 0 {
     // It's already at the limit. Leaving and returning only lengthens the run if that reopens
-    // slack.
+    // slack, or shows that there's more of it, which a run that's known to stick never would.
     is_open = compensation(tracker, side) >= tracker.width_here()
-    return if is_open { none } else { make_room(tracker, back) }
+    has_stuck = 0 < tracker.ignored <= tracker.estimate.sticking.largest_ignored()
+    return if is_open and not has_stuck { none } else { make_room(tracker, back) }
   }
 
   advance = max(distance, reliable_move(tracker) - compensation(tracker, back))

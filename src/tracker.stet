@@ -63,9 +63,11 @@ pub fn Tracker.slack_at(self, position: Position) -> Distance? {
 // The width to plan with, which is 0 until there's an estimate.
 pub fn Tracker.width_here(self) -> Distance { @slack_at(@reading.position) else 0 }
 
-// Overrides the estimate of the slack here, in a copy that's only for planning.
+// Overrides the estimate of the slack here, in a copy that's only for planning. A move that did
+// nothing is then no reason to measure it again.
 pub fn Tracker.suppose_width(edit self, width: Distance) {
   @estimate.widths.set(@settings.region_of(@reading.position), width)
+  @ignored = 0
 }
 
 // Has such a copy keep clear of a length of move that may stick.

@@ -222,3 +222,24 @@ test "a run from a limit that sticks is lengthened as far as the tolerance allow
   _ = rig.go(13, :from_below)
   expect rig.actuator.position is 14 | 15
 }
+
+test "a run from a limit that's known to stick is lengthened by slack that isn't known yet" {
+  var rig = Rig.new(FakeActuator { slacks: [2], smallest_move: 3, position: 4 })
+  _ = rig.go(2, :from_below)
+  expect rig.actuator.position == 2
+}
+
+test "it leaves a limit just once to look for more slack" {
+  var rig = Rig.learned([5, 5, 5, 5], 10, Settings { low: 0, high: 1000, approach: :from_below })
+  _ = rig.go(0, :either)
+  var departures = 0
+  edit actuator = rig.actuator
+  expect rig.compensator.move_to(2, steps => {
+    was_shut = actuator.position == 0
+    reading = actuator.move(steps)
+    if was_shut and reading.position > 0 { departures += 1 }
+    reading
+  }) fails :out_of_corrections
+
+  expect departures == 1
+}
