@@ -3,6 +3,7 @@
 // No move relies on the estimate to stay inside the limits: each one would fit even if the slack
 // had vanished, and all of its steps moved the load.
 import ./purposes { is_accounted_for }
+import ./requests
 import ./settings { Approach, Settings }
 import ./tracker { Reading, Tracker }
 import ./units { Direction, Distance, Position, Steps, direction_of }
@@ -40,6 +41,15 @@ pub fn next_move(tracker: Tracker, target: Position, approach: Approach) -> Move
   }
 
   claim if result is some(move) { is_accounted_for(move, tracker, target) }
+  claim if result is some(move) and move.purpose is not :make_room {
+    purposes.covers_slack(move, tracker)
+  }
+
+  claim if result is some(move) and move.purpose is :arrive {
+    requests.comes_from(move, approach, tracker.settings.noise)
+  }
+
+  claim if result is none { is_stranded(tracker, target, approach) }
 
   if approach.direction() is some(side) {
     return retry_from_limit(tracker, target, side)
@@ -57,6 +67,12 @@ pub fn next_move(tracker: Tracker, target: Position, approach: Approach) -> Move
   run_at(tracker, target, direct)
     else back_away(tracker, target, toward_nearer_limit)
     else head_for_middle(tracker)
+}
+
+// It can't move at all, or it's cornered on the side that it has to come from.
+pub spec fn is_stranded(tracker: Tracker, target: Position, approach: Approach) -> Bool {
+  (tracker.room(:up) == 0 and tracker.room(:down) == 0)
+    or (approach.direction() is some(side) and is_cornered(tracker, target, side))
 }
 
 // Heads for the target in this direction, if it's far enough ahead.

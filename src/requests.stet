@@ -38,14 +38,20 @@ pub type Request {
 } where corrections <= max_corrections and left_in_attempt <= moves_per_attempt
 
 pub fn begin(settings: Settings, target: Position, approach: Approach) -> Request fails Problem {
-  if not (settings.low <= target <= settings.high) { fail :outside_limits }
+  if refusal(settings, target, approach) is some(problem) { fail problem }
+  Request { target, approach, max_corrections: settings.max_corrections }
+}
+
+// Why the settings alone rule out a target, if they do.
+fn refusal(settings: Settings, target: Position, approach: Approach) -> Problem? {
+  if not (settings.low <= target <= settings.high) { return :outside_limits }
 
   // A run from a limit has to be long enough to tell from noise.
   run = settings.noise + 1
   lowest = settings.low + settings.noise + if approach is :from_below { run } else { 0 }
   highest = settings.high - settings.noise - if approach is :from_above { run } else { 0 }
-  if target + settings.tolerance < lowest or target - settings.tolerance > highest { fail :no_room }
-  Request { target, approach, max_corrections: settings.max_corrections }
+  is_out_of_reach = target + settings.tolerance < lowest or target - settings.tolerance > highest
+  if is_out_of_reach { :no_room } else { none }
 }
 
 // The most moves that this request could still ask for.
@@ -75,11 +81,9 @@ pub fn next_move(edit request: Request, tracker: Tracker) -> Move? fails Problem
   has_begun = request.corrections > 0 or request.left_in_attempt < moves_per_attempt
   if tracker.is_jammed and has_begun { fail :jammed }
 
-  if has_begun {
-    request.hindsight.note(tracker, request.left_in_attempt == 0)
-  }
-
-  is_correction = request.corrections > 0 or request.left_in_attempt == 0
+  has_ended_attempt = request.left_in_attempt == 0
+  if has_begun { request.hindsight.note(tracker, has_ended_attempt) }
+  is_correction = request.corrections > 0 or has_ended_attempt
   planned = if is_correction {
     planner.next_move(request.hindsight.applied_to(tracker), request.target, request.approach)
   } else {
@@ -87,7 +91,7 @@ pub fn next_move(edit request: Request, tracker: Tracker) -> Move? fails Problem
   }
 
   move = planned else fail :no_room
-  if request.left_in_attempt == 0 {
+  if has_ended_attempt {
     if request.corrections == request.max_corrections { fail :out_of_corrections }
     request.corrections += 1
     request.left_in_attempt = moves_per_attempt
@@ -111,6 +115,28 @@ pub fn forecast(start: Tracker, target: Position, approach: Approach) -> List<Mo
 
   claim if succeeds {
     result.is_empty() == planner.has_landed(start, target, approach)
+      and refusal(start.settings, target, approach) is none
+      and not is_blocked(start, target)
+  }
+
+  claim if fails Problem(problem) {
+    refusal(start.settings, target, approach) == problem
+      or (problem is :end_stop and is_blocked(start, target))
+      or (problem is :no_room and planner.is_stranded(start, target, approach))
+  }
+
+  claim if succeeds and result.first() is some(first) {
+    first.compensation <= start.play.gap(heading(first)).most
+      and purposes.is_accounted_for(first, start, target)
+  }
+
+  claim if succeeds and result.last() is some(last) and last.purpose is :arrive {
+    (start.reading.position + net_advance(result) - target).abs() <= start.settings.tolerance
+      and comes_from(last, approach, start.settings.noise)
+  }
+
+  claim if succeeds {
+    every i in 1..result.size { may_follow(result[i - 1], result[i], start.settings.noise) }
   }
 
   var tracker = copy start, request = begin(start.settings, target, approach)
