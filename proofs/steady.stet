@@ -55,7 +55,12 @@ pub fn tracks_truly(settings: Settings, start: Mechanism, commands: [Steps]) -> 
     compensator.record(steps, mechanism.read())
   }
 
-  proof_only(holds_truth(compensator.tracked(), mechanism))
+  reported = compensator.threshold()
+  proof_only(
+    holds_truth(compensator.tracked(), mechanism)
+      and reported.largest_ignored <= mechanism.sticking
+      and not (reported.smallest_effective is some(size) and size <= mechanism.sticking)
+  )
 }
 
 // It has the slack's width everywhere, the place within it, and the smallest move.
