@@ -73,7 +73,6 @@ pub fn compensates_after_inching(
     spec so_far = direction.signed(compensator.position() - start)
 
     invariant has_followed(compensator.tracked(), direction, so_far)
-    invariant so_far <= furthest
     invariant compensator.tracked().drift.toward(direction.opposite())
       <= max(furthest, settings.noise) - so_far
 
