@@ -2,7 +2,7 @@
 //
 // The estimate alone can't see to that. It has one width for a whole region, and takes nothing from
 // a move that starts at a limit.
-import ./tracker { Tracker }
+import ./tracker { Reversal, Tracker }
 import ./units { Distance, Position }
 
 pub type Hindsight {
@@ -16,7 +16,12 @@ pub fn Hindsight.new() -> Hindsight { Hindsight {} }
 
 // Takes in what the latest move ran into.
 pub fn Hindsight.note(edit self, tracker: Tracker, has_ended_attempt: Bool) {
-  if tracker.reversal is some(reversal) { @widths[reversal.position] = reversal.width }
+  // The narrowest is kept. A run into an obstruction loses more steps the longer it is, so going by
+  // the latest would push harder each time.
+  if tracker.reversal is some(Reversal { position, width }) {
+    @widths[position] = min(@widths.get(position) else width, width)
+  }
+
   if has_ended_attempt and not tracker.estimate.sticking.is_known_to_work(tracker.ignored) {
     @doubted = max(@doubted, tracker.ignored)
   }

@@ -1,5 +1,5 @@
 // A request that has missed doesn't go on missing in the same way.
-import backlash { Approach, FakeActuator, Settings }
+import backlash { Approach, FakeActuator, Reading, Settings }
 import random
 import ./rig { Rig, Slack }
 
@@ -102,4 +102,21 @@ test "a mechanism that sticks is brought back from anywhere outside the limits" 
       expect rig.actuator.position == target
     }
   }
+}
+
+test "corrections don't push ever harder into an obstruction" {
+  var rig = Rig.new(
+    FakeActuator { high: 580, slacks: [20], position: 500 },
+    Settings { low: 0, high: 1000, max_corrections: 30 },
+  )
+
+  rig.jog([50, -50, 50, 1])
+  var pushes = List<Int>()
+  edit actuator = rig.actuator
+  expect rig.compensator.move_to(600, steps => {
+    if steps > 0 { pushes.push(steps) }
+    Reading { position: actuator.move(steps).position }
+  }) fails :out_of_corrections
+
+  expect pushes.max() == pushes.first_items(5).max()
 }
