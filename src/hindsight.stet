@@ -29,7 +29,7 @@ pub fn Hindsight.note(edit self, tracker: Tracker, has_ended_attempt: Bool) {
 
 // A copy of the tracker to plan a correction with.
 pub fn Hindsight.applied_to(self, tracker: Tracker) -> Tracker {
-  claim result.differs_only_in_estimate(tracker)
+  claim result.has_same_bounds(tracker)
 
   var revised = copy tracker
   if @widths.get(tracker.reading.position) is some(width) { revised.suppose_width(width) }

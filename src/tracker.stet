@@ -73,7 +73,8 @@ pub fn Tracker.suppose_width(edit self, width: Distance) {
 // Has such a copy keep clear of a length of move that may stick.
 pub fn Tracker.suppose_doubt(edit self, size: Distance) { @estimate.sticking.note_doubt(size) }
 
-pub spec fn Tracker.differs_only_in_estimate(self, other: Tracker) -> Bool {
+// Whether the limits on a move, and on its compensation, are the same for both.
+pub spec fn Tracker.has_same_bounds(self, other: Tracker) -> Bool {
   @settings == other.settings
     and @reading == other.reading
     and identical(@play, other.play)
