@@ -28,8 +28,8 @@ That prints `at 300, with 12 steps of slack`. demo/main.stet is a longer program
 |-|-|
 | `move_to(target, drive)` | Carries out a whole request, with its corrections. |
 | `request(target)`, `next_move(edit request)` | The same, one move at a time. `record` each move before asking for the next. |
-| `plan(target)` | Lists the moves that are safe to send without a reading between them. It's the whole way only if the last one's purpose is `:arrive`, or it's empty. |
-| `record(steps, reading)` | Reports a command and the reading after it. Report your own commands too. |
+| `plan(target)` | Lists the moves that are safe to send without a reading between them. It's the whole way only if the last one's purpose is `:arrive`, or it's empty. `record` each move that you send, or else `resync` after the last. |
+| `record(steps, reading)` | Reports a command and the reading after it. Report your own commands too, and a reading with no command as 0 steps. |
 | `resync(reading)` | Reports a reading after a turn by hand, or a command that may not have arrived. |
 | `slack_at(position)` | The estimated width of the slack in that region. |
 | `slack_ahead(direction)` | How many steps the slack may swallow before the load moves that way. |
@@ -46,7 +46,11 @@ That prints `at 300, with 12 steps of slack`. demo/main.stet is a longer program
 | `regions` | 8 | How many equal parts of the travel get their own estimate, up to 1,000. |
 | `max_lost_motion` | A quarter of the travel | Sitting still for more steps than this, plus twice the noise, is a jam. |
 
-A request that doesn't land fails with `:outside_limits`, `:no_room`, `:end_stop`, `:jammed`, `:out_of_corrections` or `:reading_due`, and keeps what it learned. Finding a slack of thousands of steps can use up the default corrections, so allow more for such a mechanism, or ask again. A request can also run out of them if it has to come from the side of a nearby limit, or if slack, sticking and noise take up much of the travel.
+A request that doesn't land fails with `:outside_limits`, `:no_room`, `:end_stop`, `:jammed`, `:out_of_corrections` or `:reading_due`, and keeps what it learned. Finding a slack of thousands of steps can use up the default corrections, so allow more for such a mechanism, or ask again. So can finding a jam, unless `max_lost_motion` is set well below a long travel. Now and then a request runs out of them beside a limit or a sharp change of slack, and lands if you ask again. It may never land if slack, sticking and noise take up much of the travel.
+
+Two things can teach it wrongly: an obstruction or end stop inside the limits that no switch reports, and a jam or lost command that clears before it's reported. They pass for slack, which later reversals put right, and for sticking, which makes every shorter move a detour until you `record` a short one that works.
+
+`resync` forgets the place within the slack. So if you send a plan without readings, the next plan can miss by the width of the slack.
 
 A steady mechanism is *learned* when `slack_at` and `slack_ahead` give its slack and the place within it, and the bounds of `threshold()` are a step apart. Ordinary requests soon teach the slack, but those bounds only close as you ask for short moves. Until they have, a move whose length is between them may stick, and cost corrections.
 
@@ -59,19 +63,20 @@ These hold for any settings, commands and readings, however wrong the estimate i
 
 **Compensation**
 - Right after the load has followed a command, a move in the same direction gets no compensation. The same goes for a run of short commands whose readings add up to more than the noise. At other times it gets no more than the slack that's tracked as possibly open.
-- Unless it's only making room, it gets at least what the estimate says is open.
+- Unless it's only making room, it gets at least what the estimate says is open. A correction goes by what its own request has run into, where that differs, and working that out is only tested.
 - The rest of a move's steps are limited by its purpose. An arrival ends within the tolerance, and a take-up goes halfway, or as far as fits. An overshoot, or a move that makes room, goes no further than a run-up needs, or halfway to a limit. The slack only comes into a run-up near a limit.
 - A plan's first move keeps to those upper bounds too. A later one gets no compensation if the move before it should visibly move the load the same way. The lengths of the later ones are only proved as a total.
 
 **Landing**
 - `next_move` says that a request has landed, `move_to` succeeds, and a plan is empty, only when the reading is within the tolerance and the load came from the chosen side. That's the side of its real last movement, even one that the noise hid, as long as it only moves when and where it's sent, every command is recorded, and the readings keep to `noise`.
+- Once the readings have gone more than the noise in a direction that no command went, however slowly, it hasn't landed from either side.
 - If a plan ends with `:arrive`, its moves without their compensation add up to the target, within the tolerance, and the last comes from the chosen side.
 - `move_to` sends just the moves that `next_move` chooses, and records just the readings that come back. The proof stops at the one line that calls your `drive`.
 
 **Giving up**
 - A request makes at most `max_corrections + 1` attempts to land, and at most five times that many moves. It says `:out_of_corrections` only when all those attempts have ended.
 - It says `:end_stop` only if a switch is pressed, with the target behind it by more than the tolerance.
-- It says `:jammed` only after a move of its own, and only once the load has sat still through more steps one way than `max_lost_motion` plus twice the noise, or than the whole travel.
+- It says `:jammed` only after a move of its own, and only once the load has sat still through more steps one way than `max_lost_motion` plus twice the noise, or than the whole travel. Reading the same position again doesn't clear a jam.
 - `request` refuses a target inside the limits just when its tolerance doesn't reach the noise margin, or the chosen side leaves no room for a run longer than the noise. Where the mechanism starts makes no difference.
 - After that, it doesn't say `:no_room` unless an end stop's switch is pressed and leaves no room for such a run, or the noise margins take up the whole travel. That the request then lands is only tested.
 - `plan` refuses whatever `request` does. Beyond that it fails only for `:end_stop` or `:no_room` as above, or because a reading is due.
@@ -80,17 +85,18 @@ These hold for any settings, commands and readings, however wrong the estimate i
 These hold for a steady mechanism with one width of slack, exact readings, `noise` at 0 and no end stop in its way, whose slack and sticking are within `max_lost_motion`.
 - Whatever is sent, the truth is between the bounds of `threshold()`, and between the tracked bounds on the place within the slack. It's never called jammed.
 - Once it's learned, and the commands since the load last moved leave no doubt of its place, it stays so through any command that doesn't push on from a limit.
-- Each move that should arrive then gets just the slack that's really open, and lands. The exception is a move from a chosen side that sticks. That this only happens where a limit leaves too short a run, and that a request gets to its arrival within its first attempt, are only tested.
+- In a request's first attempt, the move that should arrive then gets just the slack that's really open, and lands. The exception is a move from a chosen side that sticks. That this only happens where a limit leaves too short a run, and that a request gets to its arrival within its first attempt, are only tested.
 
 ## What's only tested
 The tests use a simulated actuator, and no real hardware.
 - The slack's estimate comes to agree with the mechanism, and requests alone are enough to learn one.
 - A learned mechanism lands with no corrections on every target that it can reach, also with `noise` set and a different slack in each region. With readings that flicker, it's only tested to land.
 - Once just the slack is learned, a request away from the limits takes a correction only if a move sticks at a length that wasn't known to, and no length sticks more than twice.
-- Requests land from a cold start, and from any start near a limit, unless the last run is from that limit and is shorter than the smallest move.
+- Requests land from a cold start, and from any start near a limit, unless the longest run from that limit, with its slack and the tolerance, is shorter than the smallest move.
+- Given 40 corrections, requests land where the slack changes within a region, or has changed since it was learned.
 - From near a limit, a learned mechanism lands on a target at or beside it, and backs away only for a run-up.
 - A learned mechanism that's sent each plan lands, by the same moves as `move_to`.
-- A jam is reported, and isn't taken for slack or sticking.
+- A jam is reported, in the middle of the travel or at a limit, and leaves a learned mechanism's estimates as they were.
 
 ## What's checked at run time
 A position, command or setting outside its type's range panics where you pass it, and so does a `low` that isn't below `high`.
