@@ -1,0 +1,73 @@
+// A compensator that's wired to an actuator with no switches, by a line that can lose commands.
+import backlash { Compensator, FakeActuator, Reading, Settings, Threshold }
+import random
+
+// A command, and the readings before and after it.
+pub data Sent { steps: Int, from: Int, to: Int }
+
+// What the user can see of the estimate.
+pub data Learned { slacks: List<Int?>, threshold: Threshold }
+
+pub data Bench {
+  compensator: Compensator,
+  actuator: FakeActuator,
+  // The readings flicker by all of the noise in the settings.
+  flicker: random.Rng,
+  // How many of the next commands will turn nothing.
+  to_lose: Int = 0,
+  // What has been sent since the latest request began.
+  log: List<Sent> = [],
+}
+
+pub fn Bench.new(
+  take actuator: FakeActuator,
+  settings: Settings = Settings { low: 0, high: 1000 },
+  seed: u32 = 0,
+) -> Bench {
+  compensator = Compensator.new(settings, Reading { position: actuator.position })
+  Bench { compensator, actuator, flicker: random.new(seed) }
+}
+
+// It has learned a slack of 20 and no sticking, and has come up to 550.
+pub fn Bench.trained() -> Bench {
+  var bench = Bench.new(FakeActuator { slacks: [20], position: 500 })
+  for target in [600, 400, 600, 400, 549, 550] { _ = bench.go(target) }
+  expect bench.has_true_estimates()
+  bench
+}
+
+pub fn Bench.has_true_estimates(self) -> Bool {
+  @learned().slacks.all(slack => slack == 20)
+    and @learned().threshold == Threshold { largest_ignored: 0, smallest_effective: 1 }
+}
+
+pub fn Bench.learned(self) -> Learned {
+  Learned {
+    slacks: List<Int?>.filled_by(21, i => @compensator.slack_at(i * 50)),
+    threshold: @compensator.threshold(),
+  }
+}
+
+// Sends commands, and records each of them.
+pub fn Bench.jog(edit self, commands: [Int]) {
+  for steps in commands {
+    if steps != 0 and @to_lose > 0 { @to_lose -= 1 } else { _ = @actuator.move(steps) }
+    position = @actuator.position + @flicker.below(@compensator.settings().noise + 1)
+    @log.push(Sent { steps, from: @compensator.position(), to: position })
+    @compensator.record(steps, Reading { position })
+  }
+}
+
+// Carries out a request, and returns how many corrections it took.
+pub fn Bench.land(edit self, target: Int) -> Int {
+  @log.clear()
+  var request = @compensator.request(target)
+  while @compensator.next_move(edit request) is some(move) { @jog([move.steps]) }
+  request.corrections
+}
+
+// Carries out a request, and returns the commands that were sent.
+pub fn Bench.go(edit self, target: Int) -> List<Int> {
+  _ = @land(target)
+  @log.map(sent => sent.steps)
+}
