@@ -3,7 +3,15 @@ import backlash { Compensator, FakeActuator, Reading, Settings, Threshold }
 import random
 
 // A command, and the readings before and after it.
-pub data Sent { steps: Int, from: Int, to: Int }
+pub data Sent {
+  steps: Int,
+  from: Int,
+  to: Int,
+  // The load had been seen to move this way, and no command had gone the other way since.
+  was_taken_up: Bool,
+  // `threshold()` had said, at some time, that a move this short works.
+  had_worked: Bool,
+}
 
 // What the user can see of the estimate.
 pub data Learned { slacks: List<Int?>, threshold: Threshold }
@@ -17,6 +25,9 @@ pub data Bench {
   to_lose: Int = 0,
   // What has been sent since the latest request began.
   log: List<Sent> = [],
+  // The sign of the commands for which the slack is surely taken up, or 0.
+  pushing: Int = 0,
+  shortest_worked: Int = Int.max_value(),
 }
 
 pub fn Bench.new(
@@ -50,11 +61,20 @@ pub fn Bench.learned(self) -> Learned {
 
 // Sends commands, and records each of them.
 pub fn Bench.jog(edit self, commands: [Int]) {
+  noise = @compensator.settings().noise
   for steps in commands {
     if steps != 0 and @to_lose > 0 { @to_lose -= 1 } else { _ = @actuator.move(steps) }
-    position = @actuator.position + @flicker.below(@compensator.settings().noise + 1)
-    @log.push(Sent { steps, from: @compensator.position(), to: position })
-    @compensator.record(steps, Reading { position })
+    from = @compensator.position()
+    to = @actuator.position + @flicker.below(noise + 1)
+    had_worked = steps.abs() >= @shortest_worked
+    @log.push(Sent { steps, from, to, was_taken_up: steps * @pushing > 0, had_worked })
+    @compensator.record(steps, Reading { position: to })
+
+    if steps * @pushing < 0 { @pushing = 0 }
+    if (to - from).abs() > noise { @pushing = steps.sign() }
+    if @compensator.threshold().smallest_effective is some(size) {
+      @shortest_worked = min(@shortest_worked, size)
+    }
   }
 }
 
