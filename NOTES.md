@@ -3,18 +3,19 @@
 ## Open questions
 - Should a move be tried when its length is between the bounds of `threshold()`? Today it is, since that's how the smallest move gets learned, and if it sticks that costs a correction. After 100 random requests, about one in 1,000 still does. Going away and coming back instead would avoid those, but would make every such request a detour for good.
 - Should a length that's known to stick ever be tried again? Today it isn't, away from the limits. So if a passing jam swallows two moves of 49 steps and clears before it's reported, a request for 3 steps takes a detour of 200 from then on. Trying again now and then would cure that, but would cost a sticky mechanism a correction each time, against rule 6.
-- Should an obstruction that only blocks one way count as an end stop, when no switch reports it? Today it doesn't: the request pushes into it on every correction and fails with `:out_of_corrections`, and a slack of 20 can be learned as 60. Guessing at one from the readings could mistake a change of slack for it.
 - Should there be a way to report a whole plan with one reading? Today there's only `resync`, which forgets the place within the slack, so the next plan can end with `:arrive` and still miss by the slack's width.
 - Does a travel that's mostly slack, sticking and noise have to work? With a travel of 30, noise up to 2, and slack and sticking up to 7 each, about one request in 3,000 never lands, though its last run would be long enough.
 
 ## Rules that must always hold
 1. Every move fits inside the travel limits with the noise to spare, even an overshoot, and even if what was learned is wrong.
 2. A move gets no compensation when the slack is already taken up in its direction.
-3. Running into an end stop never changes what has been learned.
+3. Running into a limit, or an end stop whose switch reports it, never changes what has been learned.
 4. A request always ends, after no more corrections than I allowed.
 5. If I'm told that it landed, it's within my tolerance, and it came from the side that I chose.
 6. Once it has learned a steady mechanism, it lands without corrections, on any target that the mechanism can reach from my side. It has learned one when `slack_at` and `slack_ahead` give its slack and the place within it, and the bounds of `threshold()` are a step apart.
 7. If my mechanism can land on a target from the middle of its travel, I'm never told that there's no room just because it starts nearer.
+8. A request that finds an end stop with no switch leaves what was learned as it was.
+9. A steady mechanism with nothing in its way is never told `:end_stop`, even if its readings flicker within the noise.
 
 ## Other rules
 - A command is a signed distance, in the same unit as the readings. The travel limits are readings.
@@ -28,6 +29,8 @@
 - Where a limit leaves the chosen side only a short run, that's tried even if it's expected to stick, and then goes as far past the target as the tolerance allows. So does a run from a limit after a shorter one did nothing. If the longest is known to stick, the mechanism leaves the limit to see whether the slack there is wider. If it always sticks, the request runs out of corrections.
 - When no move that's wanted fits in the travel, the mechanism is sent toward the middle, and the request goes on from there.
 - Leaving an end stop teaches nothing either, since that move is measured from a reading against it.
+- A push only suggests an end stop if the load was last seen to move that way. With noise set, no command may have gone the other way since, as flicker can hide what that did to the slack.
+- A request that finds an end stop goes back to what was learned before its first move, which also drops what my own commands taught since. It never hands out another move.
 - A region's slack is the median of its last three reversals. A region with none borrows from the nearest that has some.
 - A correction that turns around where its request has turned before goes by the narrowest slack that it met there, even at a limit. It also avoids any length of move that the request may have seen stick. Neither outlasts the request.
 - A change of reading within the noise isn't counted as steps that went into the slack, when deciding whether the slack is wider than estimated.

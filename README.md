@@ -46,9 +46,11 @@ That prints `at 300, with 12 steps of slack`. demo/main.stet is a longer program
 | `regions` | 8 | How many equal parts of the travel get their own estimate, up to 1,000. |
 | `max_lost_motion` | A quarter of the travel | Sitting still for more steps than this, plus twice the noise, is a jam. |
 
-A request that doesn't land fails with `:outside_limits`, `:no_room`, `:end_stop`, `:jammed`, `:out_of_corrections` or `:reading_due`, and keeps what it learned. Finding a slack of thousands of steps can use up the default corrections, so allow more for such a mechanism, or ask again. So can finding a jam, unless `max_lost_motion` is set well below a long travel. Now and then a request runs out of them beside a limit or a sharp change of slack, and lands if you ask again. It may never land if slack, sticking and noise take up much of the travel.
+A request that doesn't land fails with `:outside_limits`, `:no_room`, `:end_stop`, `:jammed`, `:out_of_corrections` or `:reading_due`, and keeps what it learned, unless it found an end stop with no switch. Finding a slack of thousands of steps can use up the default corrections, so allow more for such a mechanism, or ask again. So can finding a jam, unless `max_lost_motion` is set well below a long travel. Now and then a request runs out of them beside a limit or a sharp change of slack, and lands if you ask again. It may never land if slack, sticking and noise take up much of the travel.
 
-Two things can teach it wrongly: an obstruction or end stop inside the limits that no switch reports, and a jam or lost command that clears before it's reported. They pass for slack, which later reversals put right, and for sticking, which makes every shorter move a detour until you `record` a short one that works.
+**An end stop with no switch** is found by one rule. A push toward the target does nothing, though the slack is taken up, and its length has worked before and is more than twice the noise. Then two later runs that way in the same request each move the load and stop at that reading, within the noise, short of the tolerance, and the load hasn't passed it in between. The request then fails with `:end_stop`, and `slack_at` and `threshold()` are as when it began. The stop isn't remembered, so the next request may try again.
+
+A jam or lost command that clears before it's reported can teach it wrongly. It passes for slack, which later reversals put right, and for sticking, which makes every shorter move a detour until you `record` a short one that works.
 
 `resync` forgets the place within the slack. So if you send a plan without readings, the next plan can miss by the width of the slack.
 
@@ -59,7 +61,8 @@ These hold for any settings, commands and readings, however wrong the estimate i
 
 **Limits**
 - Each move from `next_move`, and each list from `plan`, fits between the latest reading and the limit that it heads for, with the noise to spare, even if none of it goes into the slack. That includes overshoots.
-- A move that starts or ends against an end stop changes neither the slack's estimate nor the smallest move's.
+- A move that starts or ends against an end stop changes neither the slack's estimate nor the smallest move's. That's a limit, or a stop whose switch is pressed.
+- A `move_to` that fails with `:end_stop`, and has no switch to show for it, leaves both estimates as they were.
 
 **Compensation**
 - Right after the load has followed a command, a move in the same direction gets no compensation. The same goes for a run of short commands whose readings add up to more than the noise. At other times it gets no more than the slack that's tracked as possibly open.
@@ -75,15 +78,16 @@ These hold for any settings, commands and readings, however wrong the estimate i
 
 **Giving up**
 - A request makes at most `max_corrections + 1` attempts to land, and at most five times that many moves. It says `:out_of_corrections` only when all those attempts have ended.
-- It says `:end_stop` only if a switch is pressed, with the target behind it by more than the tolerance.
+- It says `:end_stop` only if a switch is pressed, with the target behind it by more than the tolerance, or the request has found a stop that has none. It hands out no move after finding one. That it finds them by the rule above is only tested.
 - It says `:jammed` only after a move of its own, and only once the load has sat still through more steps one way than `max_lost_motion` plus twice the noise, or than the whole travel. Reading the same position again doesn't clear a jam.
 - `request` refuses a target inside the limits just when its tolerance doesn't reach the noise margin, or the chosen side leaves no room for a run longer than the noise. Where the mechanism starts makes no difference.
 - After that, it doesn't say `:no_room` unless an end stop's switch is pressed and leaves no room for such a run, or the noise margins take up the whole travel. That the request then lands is only tested.
-- `plan` refuses whatever `request` does. Beyond that it fails only for `:end_stop` or `:no_room` as above, or because a reading is due.
+- `plan` refuses whatever `request` does. Beyond that it fails only for a pressed switch or `:no_room` as above, or because a reading is due.
 - No call in the table panics, given arguments that fit their types, and `move_to` always ends. What's said of `move_to` is proved for a `drive` that gives any readings or fails at any point, and does nothing else.
 
 These hold for a steady mechanism with one width of slack, exact readings, `noise` at 0 and no end stop in its way, whose slack and sticking are within `max_lost_motion`.
 - Whatever is sent, the truth is between the bounds of `threshold()`, and between the tracked bounds on the place within the slack. It's never called jammed.
+- It's never told `:end_stop`. This one also holds with `noise` set, however the readings flicker within it.
 - Once it's learned, and the commands since the load last moved leave no doubt of its place, it stays so through any command that doesn't push on from a limit.
 - In a request's first attempt, the move that should arrive then gets just the slack that's really open, and lands. The exception is a move from a chosen side that sticks. That this only happens where a limit leaves too short a run, and that a request gets to its arrival within its first attempt, are only tested.
 
@@ -97,6 +101,7 @@ The tests use a simulated actuator, and no real hardware.
 - From near a limit, a learned mechanism lands on a target at or beside it, and backs away only for a run-up.
 - A learned mechanism that's sent each plan lands, by the same moves as `move_to`.
 - A jam is reported, in the middle of the travel or at a limit, and leaves a learned mechanism's estimates as they were.
+- A request finds an end stop with no switch just when a slow model of the rule does, and by `next_move` too it has then learned nothing.
 
 ## What's checked at run time
 A position, command or setting outside its type's range panics where you pass it, and so does a `low` that isn't below `high`.

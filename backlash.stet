@@ -10,6 +10,7 @@ import ./src/planner
 import ./src/purposes
 import ./src/requests
 import ./src/settings
+import ./src/stops { Trail }
 import ./src/tracker { Tracker }
 import ./src/units
 
@@ -32,6 +33,7 @@ pub data Threshold { largest_ignored: Distance, smallest_effective: Distance? }
 
 pub type Compensator {
   tracker: Tracker,
+  trail: Trail,
   // A move has been handed out and not reported, so the latest reading can't be trusted.
   is_reading_due: Bool = false,
 }
@@ -43,7 +45,7 @@ pub fn Compensator.new(settings: Settings, reading: Reading) -> Compensator {
   claim result.tracker.settings == settings and result.tracker.reading == reading
   claim result.tracker.arrived_by is none
 
-  Compensator { tracker: Tracker.new(settings, reading) }
+  Compensator { tracker: Tracker.new(settings, reading), trail: Trail.new(reading.position) }
 }
 
 // Carries out a whole request. `drive` sends one command, waits for the mechanism to settle and
@@ -81,6 +83,9 @@ pub fn Compensator.move_to<E>(
     match problem {
       :out_of_corrections => arrivals_sent() + (send.calls.size - arrivals_sent()) / 5 >= attempts
       :jammed => send called and @tracker.is_jammed
+      // An end stop with no switch leaves what was learned as it was.
+      :end_stop =>
+        @is_blocked(target) or (send called and identical(@tracker.estimate, old @tracker.estimate))
       else => @explains(problem, target, side)
     }
   }
@@ -105,6 +110,13 @@ pub fn Compensator.move_to<E>(
     invariant send.calls.size + request.moves_left() <= 5 * attempts
     invariant 4 * arrivals_sent() + send.calls.size + request.moves_left() >= 5 * attempts
     invariant @is_reading_due == old @is_reading_due
+    invariant not requests.has_found_stop(request)
+    invariant if request.has_begun() {
+      identical(requests.first_estimate(request), some(old @tracker.estimate))
+    } else {
+      identical(@tracker.estimate, old @tracker.estimate)
+    }
+
     decreases request.moves_left()
 
     @record(move.steps, send(move.steps, move.purpose, drive))
@@ -231,6 +243,7 @@ pub fn Compensator.next_move(edit self, edit request: Request) -> Move? fails Pr
     match problem {
       :out_of_corrections => (old request).moves_left() == 0
       :jammed => @tracker.is_jammed and (old request).has_begun()
+      :end_stop => @is_blocked(request.target) or requests.has_found_stop(request)
       :outside_limits => false
       else => @explains(problem, request.target, request.approach)
     }
@@ -238,7 +251,9 @@ pub fn Compensator.next_move(edit self, edit request: Request) -> Move? fails Pr
 
   // Nor does it push on against an end stop or a jam.
   claim if succeeds and result is not none {
-    not @is_blocked(request.target) and not (@tracker.is_jammed and (old request).has_begun())
+    not @is_blocked(request.target)
+      and not requests.has_found_stop(request)
+      and not (@tracker.is_jammed and (old request).has_begun())
   }
 
   // It never gives up for want of room while there's travel left to use.
@@ -251,10 +266,14 @@ pub fn Compensator.next_move(edit self, edit request: Request) -> Move? fails Pr
   }
 
   claim request.target == old request.target and request.approach == old request.approach
+  claim if requests.has_found_stop(old request) { requests.has_found_stop(request) }
   claim identical(@tracker, old @tracker)
+    or (requests.has_found_stop(request) and @tracker.differs_only_in_learning(old @tracker))
   claim @is_reading_due == (old @is_reading_due or (succeeds and result is not none))
 
   if @is_reading_due { fail :reading_due }
+  requests.look_for_stop(edit request, edit @tracker, @trail)
+  @trail = Trail.new(@position())
   move = try requests.next_move(edit request, @tracker)
   @is_reading_due = true
   move
@@ -302,6 +321,7 @@ pub fn Compensator.record(edit self, steps: Steps, reading: Reading) {
       and @tracker.is_side_in_doubt == old @tracker.is_side_in_doubt
   }
 
+  @trail.note_move(@tracker, steps, reading.position)
   @tracker.record(steps, reading)
   @is_reading_due = false
 }
@@ -313,6 +333,7 @@ pub fn Compensator.resync(edit self, reading: Reading) {
   claim @tracker.reading == reading and identical(@tracker.estimate, old @tracker.estimate)
   claim @tracker.arrived_by is none and not @tracker.is_jammed
 
+  @trail.note_reading(reading.position)
   @tracker.resync(reading)
   @is_reading_due = false
 }
@@ -420,3 +441,5 @@ spec fn is_last_reading(reading: Reading, first: Reading) -> Bool {
 
 // This lets proved.stet say what stays true from one call to the next.
 internal spec fn Compensator.tracked(self) -> Tracker { @tracker }
+
+internal spec fn Compensator.has_stalled(self) -> Bool { @trail.stall is not none }

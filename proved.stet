@@ -1,6 +1,7 @@
 // A rule about several calls is proved of a function that makes them. Users can't import this file.
 part proofs/steady
 
+import ./src/requests
 import ./src/tracker { Tracker }
 import ./backlash {
   Approach, Compensator, Direction, Distance, Position, Reading, Request, Settings, Steps,

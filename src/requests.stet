@@ -3,7 +3,8 @@ import ./hindsight { Hindsight }
 import ./planner { Move }
 import ./purposes { heading }
 import ./settings { Approach, Settings }
-import ./tracker { Reading, Tracker }
+import ./stops { StopSearch, Trail }
+import ./tracker { Estimate, Reading, Tracker }
 import ./units { Position, direction_of }
 
 // With a good estimate, the longest attempt makes room, takes up the slack and overshoots, and then
@@ -35,6 +36,9 @@ pub type Request {
   // An attempt ends with a move that should arrive, or when it has used all of its moves.
   left_in_attempt: Size = moves_per_attempt,
   hindsight: Hindsight = Hindsight.new(),
+  stop_search: StopSearch = StopSearch.new(),
+  // What had been learned before its first move, until an end stop has that put back.
+  first_estimate: Estimate? = none,
 } where corrections <= max_corrections and left_in_attempt <= moves_per_attempt
 
 pub fn begin(settings: Settings, target: Position, approach: Approach) -> Request fails Problem {
@@ -73,12 +77,36 @@ pub spec fn planned_with(request: Request, tracker: Tracker) -> Tracker {
   if request.corrections == 0 { tracker } else { request.hindsight.applied_to(tracker) }
 }
 
+fn Request.has_made_move(self) -> Bool { @corrections > 0 or @left_in_attempt < moves_per_attempt }
+
+// Takes in what the load has done since the last call. If that shows an end stop, all that the
+// request has taught is taken back, since the stop passed for slack and sticking.
+pub fn look_for_stop(edit request: Request, edit tracker: Tracker, trail: Trail) {
+  if not request.has_made_move() {
+    request.first_estimate = tracker.estimate
+    return
+  }
+
+  request.stop_search.note(trail, request.target, tracker.settings)
+  if request.stop_search.is_found and request.first_estimate.take() is some(estimate) {
+    tracker.restore(estimate)
+  }
+}
+
+pub spec fn has_found_stop(request: Request) -> Bool { request.stop_search.is_found }
+
+pub spec fn suspects_stop(request: Request) -> Bool {
+  request.stop_search.is_found or not request.stop_search.suspects.is_empty()
+}
+
+pub spec fn first_estimate(request: Request) -> Estimate? { request.first_estimate }
+
 pub fn next_move(edit request: Request, tracker: Tracker) -> Move? fails Problem {
   if planner.has_landed(tracker, request.target, request.approach) { return none }
-  if is_blocked(tracker, request.target) { fail :end_stop }
+  if is_blocked(tracker, request.target) or request.stop_search.is_found { fail :end_stop }
 
   // A jam from before this request may have been cleared, so the first move is always tried.
-  has_begun = request.corrections > 0 or request.left_in_attempt < moves_per_attempt
+  has_begun = request.has_made_move()
   if tracker.is_jammed and has_begun { fail :jammed }
 
   has_ended_attempt = request.left_in_attempt == 0
@@ -146,6 +174,7 @@ pub fn forecast(start: Tracker, target: Position, approach: Approach) -> List<Mo
     invariant 0 <= room_down and room_down + fall(moves) == start.room(:down)
     invariant request.target == target and request.approach == approach and request.corrections == 0
     invariant if moves.is_empty() { identical(tracker, start) and not request.has_begun() }
+    invariant not has_found_stop(request)
     invariant moves.is_empty() or not is_blocked(start, target)
     invariant tracker.reading.position == start.reading.position + net_advance(moves)
     invariant if moves.first() is some(first) {

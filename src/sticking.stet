@@ -12,6 +12,8 @@ pub type Sticking {
   pub readonly smallest_effective: Distance? = none,
   // What that was until a longer move was ignored, in case that turns out to be a jam.
   withdrawn: Distance? = none,
+  // The shortest move that has ever worked, even if the mechanism has stiffened since.
+  shortest_ever: Distance? = none,
 }
   claim if @smallest_effective is some(size) { size > @confirmed and size > @suspected }
   claim if @withdrawn is some(size) { size > @confirmed }
@@ -24,6 +26,10 @@ pub fn Sticking.largest_doubted(self) -> Distance { max(@largest_ignored(), @dou
 
 pub fn Sticking.is_known_to_work(self, size: Distance) -> Bool {
   @smallest_effective is some(smallest) and size >= smallest
+}
+
+pub fn Sticking.has_worked(self, size: Distance) -> Bool {
+  @shortest_ever is some(shortest) and size >= shortest
 }
 
 // How far a move turned the drive, given only that the load didn't follow.
@@ -43,6 +49,7 @@ pub fn Sticking.note_effective(edit self, size: Distance) {
   if size <= @doubted { @doubted = 0 }
   @suspected = 0
   @smallest_effective = min(@smallest_effective else size, size)
+  @shortest_ever = min(@shortest_ever else size, size)
 }
 
 // A move of this size did nothing, though it was too long for the slack to have swallowed it.

@@ -73,6 +73,15 @@ pub fn Tracker.suppose_width(edit self, width: Distance) {
 // Has such a copy keep clear of a length of move that may stick.
 pub fn Tracker.suppose_doubt(edit self, size: Distance) { @estimate.sticking.note_doubt(size) }
 
+// Goes back to an earlier estimate. One that has other regions isn't this mechanism's.
+pub fn Tracker.restore(edit self, take estimate: Estimate) {
+  if estimate.widths.region_count() == @settings.regions { @estimate = estimate }
+}
+
+pub spec fn Tracker.differs_only_in_learning(self, other: Tracker) -> Bool {
+  @settings == other.settings and identical(self, Tracker { ..other, estimate: @estimate })
+}
+
 // Whether the limits on a move, and on its compensation, are the same for both.
 pub spec fn Tracker.has_same_bounds(self, other: Tracker) -> Bool {
   @settings == other.settings

@@ -1,5 +1,5 @@
 // A request that has missed doesn't go on missing in the same way.
-import backlash { Approach, FakeActuator, Reading, Settings }
+import backlash { Approach, FakeActuator, Problem, Reading, Settings }
 import random
 import ./rig { Rig, Slack }
 
@@ -110,13 +110,19 @@ test "corrections don't push ever harder into an obstruction" {
     Settings { low: 0, high: 1000, max_corrections: 30 },
   )
 
-  rig.jog([50, -50, 50, 1])
+  // It's only found to be an end stop if a push as short as 20 has worked before.
+  (shortest, expected) = each((1, Problem.end_stop), (25, :out_of_corrections))
+  rig.jog([50, -50, 50, shortest])
   var pushes = List<Int>()
   edit actuator = rig.actuator
-  expect rig.compensator.move_to(600, steps => {
+  _ = rig.compensator.move_to(600, steps => {
     if steps > 0 { pushes.push(steps) }
     Reading { position: actuator.move(steps).position }
-  }) fails :out_of_corrections
+  }) catch problem {
+    expect problem == expected
+    expect pushes.max() == pushes.first_items(5).max()
+    return
+  }
 
-  expect pushes.max() == pushes.first_items(5).max()
+  panic("it can't land behind the obstruction")
 }
