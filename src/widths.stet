@@ -1,17 +1,20 @@
 // Estimates the slack's width in each region, from the latest reversals there.
 import ./units { Distance, Span }
 
-// The median of three ignores one bad reading, and follows a real change after two reversals.
-const samples_kept = 3
-
 pub type Widths { regions: List<Region> }
 
-type Region { samples: List<Distance> = [] } where samples.size <= samples_kept
+// The latest samples, oldest first. The median of three ignores one bad reading, and follows a real
+// change after two reversals. They aren't a List, since every request copies every region.
+type Region =
+  | unmeasured
+  | one(Distance)
+  | two(Distance, Distance)
+  | three(Distance, Distance, Distance)
 
 pub fn Widths.new(region_count: Size) -> Widths {
   claim result.region_count() == region_count
 
-  Widths { regions: List.filled(region_count, Region {}) }
+  Widths { regions: List.filled(region_count, Region.unmeasured) }
 }
 
 pub fn Widths.region_count(self) -> Size { @regions.size }
@@ -76,22 +79,25 @@ pub fn Widths.set(edit self, region: Size, width: Distance) {
 
   claim @region_count() == (old self).region_count()
 
-  @regions[region] = Region { samples: [width] }
+  @regions[region] = :one(width)
 }
 
 fn Region.add(edit self, width: Distance) {
   claim if ((old self).median() else width) == width { @median() == width }
 
-  if @samples.size >= samples_kept { _ = @samples.remove(0) }
-  @samples.push(width)
+  self = match self {
+    :unmeasured => :one(width)
+    :one(a) => :two(a, width)
+    :two(a, b) | :three(_, a, b) => :three(a, b, width)
+  }
 }
 
 // Of two samples this picks the smaller, since falling short is easier to correct than going past.
 fn Region.median(self) -> Distance? {
-  match @samples {
-    [] => none
-    [a] => a
-    [a, b] => min(a, b)
-    [a, b, c, ..] => c.clamp(min(a, b), max(a, b))
+  match self {
+    :unmeasured => none
+    :one(a) => a
+    :two(a, b) => min(a, b)
+    :three(a, b, c) => c.clamp(min(a, b), max(a, b))
   }
 }
