@@ -4,7 +4,7 @@ part proofs/steady
 import ./src/requests
 import ./src/tracker { Tracker }
 import ./backlash {
-  Approach, Compensator, Direction, Distance, Position, Reading, Request, Settings, Steps,
+  Approach, Compensator, Direction, Distance, Position, Reading, Request, Settings, Steps, Threshold,
 }
 
 pub data Effort { moves: Int = 0, arrivals: Int = 0 }
@@ -239,6 +239,39 @@ pub fn reports_jam_early(
 
   _ = compensator.next_move(edit request) catch problem {
     return problem is :jammed and spare_up >= 0 and spare_down >= 0
+  }
+
+  false
+}
+
+// A length that has worked doesn't count as sticking until two spells have each ignored a move at
+// least that long, with no move that short working between them. The history ends when they have.
+pub fn sticks_after_one_spell(
+  settings: Settings,
+  first: Reading,
+  history: [(Steps, Reading)],
+  length: Distance,
+) -> Bool {
+  claim not result
+
+  var compensator = Compensator.new(settings, first)
+  var has_worked = false, in_this_spell = false, in_earlier_spell = false
+  for (steps, reading) in history {
+    change = reading.position - compensator.position()
+    if change.abs() > settings.noise {
+      has_short_worked = steps.sign() == change.sign() and steps.abs() <= length
+      in_earlier_spell = (in_earlier_spell or in_this_spell) and not has_short_worked
+      in_this_spell = false
+    } else if steps.abs() >= length {
+      if in_earlier_spell { break }
+      in_this_spell = true
+    }
+
+    compensator.record(steps, reading)
+    Threshold { largest_ignored, smallest_effective } = compensator.threshold()
+    works = largest_ignored < length and smallest_effective is some(size) and size <= length
+    if has_worked and not works { return true }
+    has_worked = works
   }
 
   false

@@ -1,6 +1,10 @@
 // Commands that are lost for a while, and a mechanism that has really stiffened.
-import backlash { FakeActuator, Settings }
+import backlash { Approach, FakeActuator, Settings }
+import random
 import ./bench { Bench }
+import ./rig { Slack, next_target }
+
+type SmallestMove = Int where 1 <= it <= 20
 
 test "a spell of lost commands isn't taken for sticking" {
   var bench = Bench.trained()
@@ -42,4 +46,79 @@ test "a mechanism that has really stiffened is soon believed" {
 
   expect corrected <= 3
   expect 5 <= bench.compensator.threshold().largest_ignored <= 9
+}
+
+fn learned(slack: Int, smallest_move: Int, settings: Settings) -> Bench {
+  var bench = Bench.new(FakeActuator { slacks: [slack], smallest_move, position: 500 }, settings)
+  bench.jog([100, -200, 100, smallest_move - 1, smallest_move])
+  bench
+}
+
+test "wherever one spell of lost commands falls, the threshold stays as it was" (
+  approach: Approach,
+  slack: Slack,
+  smallest_move: SmallestMove,
+  seed: u32,
+) {
+  settings = Settings { low: 0, high: 1000, approach, max_corrections: each(1, 10) }
+  trained = learned(slack, smallest_move, settings)
+  var rng = random.new(seed)
+  for lost in 1..=6 {
+    var bench = copy trained
+    _ = bench.go(100 + rng.below(801))
+    bench.to_lose = lost
+    for _ in 0..10 {
+      _ = bench.go(next_target(edit rng, bench.actuator).clamp(100, 900)) catch problem {
+        expect problem is :jammed | :out_of_corrections
+      }
+
+      expect bench.compensator.threshold() == trained.compensator.threshold()
+    }
+  }
+}
+
+test "a shorter request takes no detour for lost commands, though the load hasn't moved since" (
+  approach: Approach,
+  slack: Slack,
+  smallest_move: SmallestMove,
+) {
+  trained = learned(slack, smallest_move, Settings { low: 0, high: 1000, approach })
+  for offset in -30..=30 {
+    var lucky = copy trained, unlucky = copy trained
+    unlucky.to_lose = 2
+    unlucky.jog([150, 150])
+    target = trained.actuator.position + offset
+    expect unlucky.compensator.plan(target) == lucky.compensator.plan(target)
+    expect unlucky.go(target) == lucky.go(target)
+  }
+}
+
+test "however much it has stiffened, requests land, and no length is ignored in three spells" (
+  approach: Approach,
+  slack: Slack,
+  smallest_move: SmallestMove,
+  length: SmallestMove,
+) {
+  var bench = learned(slack, 1, Settings { low: 0, high: 1000, approach }), spells = 0
+  bench.actuator.smallest_move = smallest_move
+  steps = if approach is :from_above { -length } else { length }
+  for _ in 0..10 {
+    _ = bench.go(bench.actuator.position + steps)
+    if bench.log.any(sent => sent.steps == steps and sent.was_taken_up and sent.to == sent.from) {
+      spells += 1
+    }
+
+    expect bench.compensator.threshold().largest_ignored < smallest_move
+  }
+
+  expect spells <= 2
+}
+
+test "with no corrections, asking again still gets past new sticking, or reports a jam" {
+  var bench = learned(20, 1, Settings { low: 0, high: 1000, max_corrections: 0 })
+  target = bench.actuator.position + 5
+  is_jammed = each(false, true)
+  bench.actuator.smallest_move = if is_jammed { 2000 } else { 10 }
+  for _ in 0..2 { expect bench.go(target) fails :out_of_corrections }
+  if is_jammed { expect bench.go(target) fails :jammed } else { expect bench.go(target) succeeds }
 }
