@@ -2,7 +2,6 @@
 
 ## Open questions
 - Should a move be tried when its length is between the bounds of `threshold()`? Today it is, since that's how the smallest move gets learned, and if it sticks that costs a correction. After 100 random requests, about one in 1,000 still does. Going away and coming back instead would avoid those, but would make every such request a detour for good.
-- Should a length that's known to stick ever be tried again? Today it isn't, away from the limits. So if a passing jam swallows two moves of 49 steps and clears before it's reported, a request for 3 steps takes a detour of 200 from then on. Trying again now and then would cure that, but would cost a sticky mechanism a correction each time, against rule 6.
 - Should there be a way to report a whole plan with one reading? Today there's only `resync`, which forgets the place within the slack, so the next plan can end with `:arrive` and still miss by the slack's width.
 - Does a travel that's mostly slack, sticking and noise have to work? With a travel of 30, noise up to 2, and slack and sticking up to 7 each, about one request in 3,000 never lands, though its last run would be long enough.
 
@@ -16,6 +15,7 @@
 7. If my mechanism can land on a target from the middle of its travel, I'm never told that there's no room just because it starts nearer.
 8. A request that finds an end stop with no switch leaves what was learned as it was.
 9. A steady mechanism with nothing in its way is never told `:end_stop`, even if its readings flicker within the noise.
+10. One spell of lost commands alone never makes a length that has worked count as sticking.
 
 ## Other rules
 - A command is a signed distance, in the same unit as the readings. The travel limits are readings.
@@ -36,7 +36,10 @@
 - A change of reading within the noise isn't counted as steps that went into the slack, when deciding whether the slack is wider than estimated.
 - Where the place within the slack is in doubt, the first try adds the least compensation, and later tries triple the excess.
 - A move that's shorter than the smallest effective one is taken not to turn the drive at all. A target that near is reached by going away and coming back.
-- A length of move that has worked before has to be ignored twice before it counts as sticking.
+- A length has worked if a move that short has ever moved the load, clear of the limits, even if the mechanism has stiffened since.
+- A spell is counted when the load next moves, by a command or by hand. It's forgotten if it's reported as a jam, if a move as short as its longest works, if the load creeps, or if a request finds an end stop.
+- Until the load moves, a spell's first move is sent once more, and later ones get longer, which is how a jam is found. That goes on into the next request or plan, whose first move takes no detour unless its length is within those that the spell has tried.
+- While one spell stands, a correction doesn't trust a length that its own request saw do nothing, unless a move that short has worked since the spell.
 - Movement against the command, or without one, is taken for a turn by hand: the place within the slack is forgotten, and the estimates are kept. That includes movement that only adds up to more than the noise over several readings.
 - A mechanism that starts outside the limits is only moved back toward them.
 - A plan is refused only for what's so now. A problem that it only foresees ends it early.

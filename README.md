@@ -50,7 +50,7 @@ A request that doesn't land fails with `:outside_limits`, `:no_room`, `:end_stop
 
 **An end stop with no switch** is found by one rule. A push toward the target does nothing, though the slack is taken up, and its length has worked before and is more than twice the noise. Then two later runs that way in the same request each move the load and stop at that reading, within the noise, short of the tolerance, and the load hasn't passed it in between. The request then fails with `:end_stop`, and `slack_at` and `threshold()` are as when it began. The stop isn't remembered, so the next request may try again.
 
-A jam or lost command that clears before it's reported can teach it wrongly. It passes for slack, which later reversals put right, and for sticking, which makes every shorter move a detour until you `record` a short one that works.
+**A passing jam** is told from sticking by another. The moves that are ignored between one movement of the load and the next are a *spell*. A length that has worked counts as sticking only once two spells have each ignored a move at least that long, beyond what slack explains, with no move that short working between them. After just one, `threshold()` is as before, though that request's corrections may still avoid the length.
 
 `resync` forgets the place within the slack. So if you send a plan without readings, the next plan can miss by the width of the slack.
 
@@ -75,6 +75,9 @@ These hold for any settings, commands and readings, however wrong the estimate i
 - Once the readings have gone more than the noise in a direction that no command went, however slowly, it hasn't landed from either side.
 - If a plan ends with `:arrive`, its moves without their compensation add up to the target, within the tolerance, and the last comes from the chosen side.
 - `move_to` sends just the moves that `next_move` chooses, and records just the readings that come back. The proof stops at the one line that calls your `drive`.
+
+**Sticking**
+- A length that `threshold()` has said works isn't reported as sticking until two spells have each ignored a move at least that long, with no move that short working between them. Nor does the upper bound rise from that length sooner. That a move which slack explains isn't counted is only tested.
 
 **Giving up**
 - A request makes at most `max_corrections + 1` attempts to land, and at most five times that many moves. It says `:out_of_corrections` only when all those attempts have ended.
@@ -102,6 +105,7 @@ The tests use a simulated actuator, and no real hardware.
 - A learned mechanism that's sent each plan lands, by the same moves as `move_to`.
 - A jam is reported, in the middle of the travel or at a limit, and leaves a learned mechanism's estimates as they were.
 - A request finds an end stop with no switch just when a slow model of the rule does, and by `next_move` too it has then learned nothing.
+- Shorter requests take no detour after one spell, and a mechanism that has stiffened is believed after two.
 
 ## What's checked at run time
 A position, command or setting outside its type's range panics where you pass it, and so does a `low` that isn't below `high`.

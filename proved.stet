@@ -4,7 +4,8 @@ part proofs/steady
 import ./src/requests
 import ./src/tracker { Tracker }
 import ./backlash {
-  Approach, Compensator, Direction, Distance, Position, Reading, Request, Settings, Steps, Threshold,
+  Approach, Compensator, Direction, Distance, Position, Reading, Request, Settings, Steps,
+  Threshold,
 }
 
 pub data Effort { moves: Int = 0, arrivals: Int = 0 }
@@ -245,7 +246,8 @@ pub fn reports_jam_early(
 }
 
 // A length that has worked doesn't count as sticking until two spells have each ignored a move at
-// least that long, with no move that short working between them. The history ends when they have.
+// least that long, with no move that short working between them. Nor does the upper bound of
+// `threshold()` rise from it. The history ends when there have been two such spells.
 pub fn sticks_after_one_spell(
   settings: Settings,
   first: Reading,
@@ -257,6 +259,17 @@ pub fn sticks_after_one_spell(
   var compensator = Compensator.new(settings, first)
   var has_worked = false, in_this_spell = false, in_earlier_spell = false
   for (steps, reading) in history {
+    spec spells = compensator.tracked().spells
+    spec sticking = compensator.tracked().estimate.sticking
+
+    invariant if has_worked {
+      sticking.has_worked(length) and sticking.largest_ignored() < length
+    }
+
+    invariant not (in_earlier_spell and in_this_spell)
+    invariant in_earlier_spell or not (spells.earlier is some(earlier) and earlier.least >= length)
+    invariant in_this_spell or not (spells.current is some(spell) and spell.longest() >= length)
+
     change = reading.position - compensator.position()
     if change.abs() > settings.noise {
       has_short_worked = steps.sign() == change.sign() and steps.abs() <= length
@@ -267,11 +280,12 @@ pub fn sticks_after_one_spell(
       in_this_spell = true
     }
 
+    was_smallest = compensator.threshold().smallest_effective == length
     compensator.record(steps, reading)
     Threshold { largest_ignored, smallest_effective } = compensator.threshold()
-    works = largest_ignored < length and smallest_effective is some(size) and size <= length
-    if has_worked and not works { return true }
-    has_worked = works
+    works = smallest_effective is some(size) and size <= length
+    if works { has_worked = true }
+    if (has_worked and largest_ignored >= length) or (was_smallest and not works) { return true }
   }
 
   false

@@ -39,7 +39,8 @@ spec fn holds_truth(tracker: Tracker, mechanism: Mechanism) -> Bool {
     and tracker.play.gap(:up).has(mechanism.gap(:up))
     and tracker.play.gap(:down).has(mechanism.gap(:down))
     and sticking.largest_ignored() <= mechanism.sticking
-    and not sticking.is_known_to_work(mechanism.sticking)
+    and not sticking.has_worked(mechanism.sticking)
+    and tracker.spells.current is none
 }
 
 // That's so from the start, whatever commands are sent.

@@ -22,7 +22,7 @@ pub fn Hindsight.note(edit self, tracker: Tracker, has_ended_attempt: Bool) {
     @widths[position] = min(@widths.get(position) else width, width)
   }
 
-  if has_ended_attempt and not tracker.estimate.sticking.is_known_to_work(tracker.ignored) {
+  if has_ended_attempt and tracker.may_stick(tracker.ignored) {
     @doubted = max(@doubted, tracker.ignored)
   }
 }

@@ -130,7 +130,7 @@ fn back_away(tracker: Tracker, target: Position, side: Direction) -> Move? {
   to_aim = back.signed(aim - tracker.reading.position)
 
   // A run from an end stop doesn't measure the slack, so it starts a step inside if it can.
-  shortest_run = max(tracker.estimate.sticking.largest_doubted() + 1, visible_move(tracker))
+  shortest_run = max(tracker.sticking().largest_doubted() + 1, visible_move(tracker))
   can_spare_step = tracker.room(back) - to_aim > shortest_run
   furthest = tracker.room(back) - if can_spare_step { 1 } else { 0 }
   distance = min(to_aim + lead(tracker, aim, side), furthest)
@@ -138,7 +138,7 @@ fn back_away(tracker: Tracker, target: Position, side: Direction) -> Move? {
     // It's already at the limit. Leaving and returning only lengthens the run if that reopens
     // slack, or shows that there's more of it, which a run that's known to stick never would.
     is_open = compensation(tracker, side) >= tracker.width_here()
-    has_stuck = 0 < tracker.ignored <= tracker.estimate.sticking.largest_ignored()
+    has_stuck = 0 < tracker.ignored <= tracker.sticking().largest_ignored()
     return if is_open and not has_stuck { none } else { make_room(tracker, back) }
   }
 
@@ -256,7 +256,7 @@ fn room_to_take_up(tracker: Tracker, direction: Direction, beyond: Distance) -> 
 // A move that's only in doubt is still tried when the slack is taken up, since that settles it. At
 // a limit it wouldn't.
 fn shortest_worth_trying(tracker: Tracker, direction: Direction) -> Int {
-  sticking = tracker.estimate.sticking
+  sticking = tracker.sticking()
   would_settle = tracker.play.is_taken_up(direction) and tracker.room(direction.opposite()) > 0
   1 + if would_settle { sticking.largest_ignored() } else { sticking.largest_doubted() }
 }
@@ -265,7 +265,7 @@ fn shortest_worth_trying(tracker: Tracker, direction: Direction) -> Int {
 fn reliable_move(tracker: Tracker) -> Int {
   claim result <= purposes.sure_move(tracker)
 
-  sticking = tracker.estimate.sticking
+  sticking = tracker.sticking()
   guess = min(4 * sticking.largest_doubted(), tracker.play.widest) + 1
   max(min(guess, sticking.smallest_effective else guess), visible_move(tracker))
 }

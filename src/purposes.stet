@@ -81,7 +81,7 @@ pub spec fn suspected_slack(tracker: Tracker, direction: Direction) -> Int {
 
 // A length that shows above the noise, and that has worked or is well clear of any that didn't.
 pub spec fn sure_move(tracker: Tracker) -> Int {
-  sticking = tracker.estimate.sticking
+  sticking = tracker.sticking()
   well_clear = 4 * sticking.largest_doubted() + 1
   max(min(sticking.smallest_effective else well_clear, well_clear), tracker.settings.noise + 1)
 }

@@ -5,7 +5,7 @@ import ./purposes { heading }
 import ./settings { Approach, Settings }
 import ./stops { StopSearch, Trail }
 import ./tracker { Estimate, Reading, Tracker }
-import ./units { Position, direction_of }
+import ./units { Position, Span, direction_of }
 
 // With a good estimate, the longest attempt makes room, takes up the slack and overshoots, and then
 // takes it up again and arrives.
@@ -115,7 +115,8 @@ pub fn next_move(edit request: Request, tracker: Tracker) -> Move? fails Problem
   planned = if is_correction {
     planner.next_move(request.hindsight.applied_to(tracker), request.target, request.approach)
   } else {
-    planner.next_move(tracker, request.target, request.approach)
+    hopeful = if has_begun { none } else { hopeful_move(request, tracker) }
+    hopeful else planner.next_move(tracker, request.target, request.approach)
   }
 
   move = planned else fail :no_room
@@ -127,6 +128,17 @@ pub fn next_move(edit request: Request, tracker: Tracker) -> Move? fails Problem
 
   request.left_in_attempt = if move.purpose is :arrive { 0 } else { request.left_in_attempt - 1 }
   move
+}
+
+// A spell from before a request may have passed, so its first move takes no detour for one. Returns
+// none if the spell has ignored just such a move, or else asking again would repeat it for ever.
+fn hopeful_move(request: Request, tracker: Tracker) -> Move? {
+  Span { least, most } = try tracker.spells.current?.tried
+  var cleared = copy tracker
+  cleared.suppose_cleared()
+  move = try planner.next_move(cleared, request.target, request.approach)
+  noise = tracker.settings.noise
+  if least - noise <= move.steps.abs() <= most + noise { none } else { move }
 }
 
 fn is_blocked(tracker: Tracker, target: Position) -> Bool {

@@ -10,13 +10,11 @@ pub type Sticking {
   // slack is wider than was thought.
   doubted: Distance = 0,
   pub readonly smallest_effective: Distance? = none,
-  // What that was until a longer move was ignored, in case that turns out to be a jam.
-  withdrawn: Distance? = none,
   // The shortest move that has ever worked, even if the mechanism has stiffened since.
   shortest_ever: Distance? = none,
 }
   claim if @smallest_effective is some(size) { size > @confirmed and size > @suspected }
-  claim if @withdrawn is some(size) { size > @confirmed }
+  claim if @smallest_effective is some(size) { @shortest_ever is some(least) and least <= size }
 
 pub fn Sticking.new() -> Sticking { Sticking {} }
 
@@ -43,7 +41,6 @@ pub fn Sticking.note_effective(edit self, size: Distance) {
 
   claim @is_known_to_work(size) and @largest_ignored() < size
 
-  @withdrawn = none
   if size <= @confirmed { @confirmed = 0 }  // The mechanism has loosened.
   if size > @suspected { @confirmed = max(@confirmed, @suspected) }
   if size <= @doubted { @doubted = 0 }
@@ -54,14 +51,26 @@ pub fn Sticking.note_effective(edit self, size: Distance) {
 
 // A move of this size did nothing, though it was too long for the slack to have swallowed it.
 pub fn Sticking.note_ignored(edit self, size: Distance) {
+  require not @has_worked(size)
+
   claim not @is_known_to_work(size)
 
-  // If such a move has worked before, the command may just have been lost. Believing it at once
-  // would rule out every shorter move for good, so it has to be ignored a second time.
-  if @is_known_to_work(size) {
-    @withdrawn = @smallest_effective.take()
-  } else {
-    @suspected = max(@suspected, size)
+  @suspected = max(@suspected, size)
+}
+
+// Moves up to this size stick now, even if they have worked before.
+pub fn Sticking.note_stiffening(edit self, size: Distance) {
+  if @is_known_to_work(size) { @smallest_effective = none }
+  @confirmed = max(@confirmed, size)
+}
+
+// What would be known had these moves been ignored and doubted, with none still trusted to work.
+pub fn Sticking.stiffened(self, ignored: Distance, doubted: Distance) -> Sticking {
+  Sticking {
+    ..self,
+    suspected: max(@suspected, ignored),
+    doubted: max(@doubted, doubted),
+    smallest_effective: none,
   }
 }
 
@@ -79,5 +88,4 @@ pub fn Sticking.note_slack(edit self, width: Distance) {
 pub fn Sticking.note_jam(edit self) {
   @suspected = 0
   @doubted = 0
-  @smallest_effective = @withdrawn.take() else @smallest_effective
 }

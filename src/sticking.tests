@@ -27,20 +27,11 @@ test "only a move that's known to work surely turned the drive" {
   expect learned().turned_by(4) == Span { least: 0, most: 4 }
 }
 
-test "one lost command isn't taken for sticking" {
+test "a length that has stiffened still counts as having worked" {
   var sticking = learned()
-  sticking.note_ignored(90)
-  expect sticking.bounds() == (4, none)
-  sticking.note_effective(90)
-  expect sticking.bounds() == (4, 90)
-}
-
-test "a mechanism that has stiffened is believed the second time" {
-  var sticking = learned()
-  sticking.note_ignored(7)
-  sticking.note_ignored(7)
+  sticking.note_stiffening(7)
   sticking.note_effective(8)
-  expect sticking.bounds() == (7, 8)
+  expect sticking.bounds() == (7, 8) and sticking.has_worked(5) and not sticking.has_worked(4)
 }
 
 test "a mechanism that has loosened is believed at once" {
@@ -50,9 +41,11 @@ test "a mechanism that has loosened is believed at once" {
 }
 
 test "what was ignored during a jam is forgotten" {
-  var sticking = learned()
+  var sticking = Sticking.new()
+  sticking.note_ignored(4)
+  sticking.note_effective(50)
   for size in [10, 10, 30] { sticking.note_ignored(size) }
   sticking.note_jam()
   sticking.note_effective(100)
-  expect sticking.bounds() == (4, 5)
+  expect sticking.bounds() == (4, 50)
 }

@@ -2,6 +2,7 @@
 import ./drift { Drift }
 import ./play { Play }
 import ./settings { Settings }
+import ./spells { Spells }
 import ./sticking { Sticking }
 import ./units { Direction, Distance, Position, Span, Steps, direction_of }
 import ./widths { Widths }
@@ -24,6 +25,7 @@ pub type Tracker {
   pub readonly estimate: Estimate,
   pub readonly reading: Reading,
   pub readonly play: Play,
+  pub readonly spells: Spells = Spells.new(),
   // The direction in which the load came to its position, unless something else put it there.
   pub readonly arrived_by: Direction? = none,
   // Whether a command since then may have pushed the load back, by too little to tell from noise.
@@ -63,6 +65,13 @@ pub fn Tracker.slack_at(self, position: Position) -> Distance? {
 // The width to plan with, which is 0 until there's an estimate.
 pub fn Tracker.width_here(self) -> Distance { @slack_at(@reading.position) else 0 }
 
+// The sticking to plan with, which is worse than the estimate while a spell goes on.
+pub fn Tracker.sticking(self) -> Sticking { @spells.at_worst(@estimate.sticking) }
+
+pub fn Tracker.may_stick(self, size: Distance) -> Bool {
+  not @sticking().is_known_to_work(size) or @spells.casts_doubt_on(size)
+}
+
 // Overrides the estimate of the slack here, in a copy that's only for planning. A move that did
 // nothing is then no reason to measure it again.
 pub fn Tracker.suppose_width(edit self, width: Distance) {
@@ -71,15 +80,29 @@ pub fn Tracker.suppose_width(edit self, width: Distance) {
 }
 
 // Has such a copy keep clear of a length of move that may stick.
-pub fn Tracker.suppose_doubt(edit self, size: Distance) { @estimate.sticking.note_doubt(size) }
+pub fn Tracker.suppose_doubt(edit self, size: Distance) {
+  if @may_stick(size) and @sticking().is_known_to_work(size) {
+    @estimate.sticking = @estimate.sticking.stiffened(0, size)
+  }
+
+  @note_doubt(size)
+}
+
+// Has such a copy take the current spell for a jam that has cleared.
+pub fn Tracker.suppose_cleared(edit self) {
+  @spells.dismiss()
+  @unanswered = 0
+}
 
 // Goes back to an earlier estimate. One that has other regions isn't this mechanism's.
 pub fn Tracker.restore(edit self, take estimate: Estimate) {
   if estimate.widths.region_count() == @settings.regions { @estimate = estimate }
+  @spells = Spells.new()
 }
 
 pub spec fn Tracker.differs_only_in_learning(self, other: Tracker) -> Bool {
-  @settings == other.settings and identical(self, Tracker { ..other, estimate: @estimate })
+  @settings == other.settings
+    and identical(self, Tracker { ..other, estimate: @estimate, spells: @spells })
 }
 
 // Whether the limits on a move, and on its compensation, are the same for both.
@@ -108,6 +131,7 @@ fn Reading.is_against_stop(self, settings: Settings) -> Bool {
 
 // Takes a reading that no known command led to, so the drive may be anywhere in the slack.
 pub fn Tracker.resync(edit self, reading: Reading) {
+  if (reading.position - @reading.position).abs() > @settings.noise { _ = @spells.end(none) }
   @reading = reading
   @arrived_by = none
   @crept = 0
@@ -136,10 +160,14 @@ pub fn Tracker.record(edit self, steps: Steps, reading: Reading) {
   }
 
   if moved > noise {
+    stiffened_to = @spells.end(size)
     if moved <= size + noise and not reading.is_against_stop(@settings) {
       lost = max(size - moved, 0)
       @reversal = @reversal_after(direction, lost)
-      if is_clear { @learn_from_movement(direction, size, lost) }
+      if is_clear {
+        @estimate.sticking.note_stiffening(stiffened_to)
+        @learn_from_movement(direction, size, lost)
+      }
     }
 
     @note_push(direction)
@@ -191,6 +219,9 @@ fn Tracker.note_creep(edit self, steps: Steps, change: Steps) -> Bool {
 
   @note_push(direction)
   @can_measure = false
+
+  // There's no telling which of the moves worked, so any spell may have been a jam.
+  @spells = Spells.new()
   true
 }
 
@@ -211,22 +242,36 @@ fn Tracker.note_standstill(
   so_far = max(direction.signed(@unanswered), 0)
   @unanswered = direction.signed((so_far + size - moved).clamp(0, @settings.travel()))
 
-  turned = @estimate.sticking.turned_by(size)
+  turned = @sticking().turned_by(size)
   crossed = @play.gap(direction.opposite()).least + turned.least
   if @room(direction) == 0 {
     // The end stop may have held the drive too, at any point in the move.
     @play = @play.after_turning(direction, Span { least: 0, most: size })
   } else if max(size, crossed) > @play.widest {
     if is_clear { @estimate.sticking.note_jam() }
+    @spells.dismiss()
     @is_jammed = true
     @forget_play()
   } else if size > @play.gap(direction).most {
-    if is_clear { @estimate.sticking.note_ignored(size) }
+    if is_clear { @note_ignored(size) }
   } else {
     expected = @play.expected_gap(direction, @width_here())
-    if is_clear and size > expected.least { @estimate.sticking.note_doubt(size) }
+    if is_clear and size > expected.least { @note_doubt(size) }
     @play = @play.after_turning(direction, turned)
   }
+}
+
+fn Tracker.note_ignored(edit self, size: Distance) {
+  if @estimate.sticking.has_worked(size) {
+    @spells.note_ignored(size)
+  } else {
+    @estimate.sticking.note_ignored(size)
+  }
+}
+
+fn Tracker.note_doubt(edit self, size: Distance) {
+  @estimate.sticking.note_doubt(size)
+  @spells.note_doubt(size)
 }
 
 fn Tracker.note_push(edit self, direction: Direction) {

@@ -86,3 +86,54 @@ test "a jam is taken for neither slack nor sticking" {
   tracker.follow([(-60, 450)])
   expect tracker.estimate == going_up().estimate and not tracker.is_jammed
 }
+
+fn Tracker.bounds(self) -> (Int, Int?) {
+  (@estimate.sticking.largest_ignored(), @estimate.sticking.smallest_effective)
+}
+
+test "one lost command isn't taken for sticking" {
+  var tracker = going_up()
+  tracker.follow([(90, 500)])
+  expect tracker.bounds() == (0, 10)
+  tracker.follow([(90, 590)])
+  expect tracker.bounds() == (0, 10)
+}
+
+test "a length that has never worked is learned from one spell, and the rest of it isn't" {
+  var tracker = going_up()
+  tracker.follow([(30, 500), (30, 500), (4, 500), (50, 550)])
+  expect tracker.bounds() == (4, 10)
+}
+
+test "a mechanism that has stiffened is believed as far as two spells agree" {
+  var tracker = going_up()
+  (first, second) = each((15, 30), (30, 15))
+  tracker.follow([(first, 500), (50, 550), (40, 590), (second, 590), (50, 640)])
+  expect tracker.bounds() == (15, 50)
+
+  // The lengths between the new bounds have worked too.
+  tracker.follow([(45, 640), (45, 640), (50, 690)])
+  expect tracker.bounds() == (30, 50)
+}
+
+test "a spell is forgotten once a move that short works, even at a limit" {
+  var tracker = going_up()
+  tracker.follow([(30, 500), (470, 970), (30, 1000), (-100, 920), (-30, 920), (-50, 870)])
+  expect tracker.bounds() == (0, 10)
+}
+
+test "a jam that's reported isn't one of the two spells" {
+  var tracker = going_up()
+  tracker.follow([(30, 500), (300, 500), (50, 550), (30, 550), (50, 600)])
+  expect tracker.bounds() == (0, 10)
+}
+
+test "a resync only ends a spell if the load has moved" {
+  var tracker = going_up()
+  position = each(500, 520)
+  tracker.follow([(30, 500)])
+  tracker.resync(Reading { position })
+  expect (tracker.spells.current is none) == (position != 500)
+  tracker.follow([(50, position + 50), (30, position + 50), (50, position + 100)])
+  expect tracker.bounds() == (30, 50)
+}

@@ -34,3 +34,7 @@ pub fn Direction.signed(self, steps: Steps) -> Steps {
 pub data Span { least: Distance, most: Distance } where least <= most
 
 pub fn Span.has(self, distance: Int) -> Bool { @least <= distance <= @most }
+
+pub fn Span.including(self, distance: Distance) -> Span {
+  Span { least: min(@least, distance), most: max(@most, distance) }
+}

@@ -113,14 +113,15 @@ test "corrections don't push ever harder into an obstruction" {
   // It's only found to be an end stop if a push as short as 20 has worked before.
   (shortest, expected) = each((1, Problem.end_stop), (25, :out_of_corrections))
   rig.jog([50, -50, 50, shortest])
-  var pushes = List<Int>()
+  var pushes = List<Int>(), runs = List<Int>()
   edit actuator = rig.actuator
   _ = rig.compensator.move_to(600, steps => {
     if steps > 0 { pushes.push(steps) }
+    if steps > 0 and actuator.position < 580 { runs.push(steps) }
     Reading { position: actuator.move(steps).position }
   }) catch problem {
     expect problem == expected
-    expect pushes.max() == pushes.first_items(5).max()
+    expect pushes.max() == runs.first_items(3).max()
     return
   }
 

@@ -102,6 +102,7 @@ test "however much it has stiffened, requests land, and no length is ignored in 
   var bench = learned(slack, 1, Settings { low: 0, high: 1000, approach }), spells = 0
   bench.actuator.smallest_move = smallest_move
   steps = if approach is :from_above { -length } else { length }
+  bench.jog([100 * steps.sign()])
   for _ in 0..10 {
     _ = bench.go(bench.actuator.position + steps)
     if bench.log.any(sent => sent.steps == steps and sent.was_taken_up and sent.to == sent.from) {
@@ -112,6 +113,13 @@ test "however much it has stiffened, requests land, and no length is ignored in 
   }
 
   expect spells <= 2
+}
+
+test "after one spell, a correction avoids a run-up that its own request saw do nothing" {
+  var bench = learned(5, 1, Settings { low: 0, high: 1000, approach: :from_above })
+  bench.actuator.smallest_move = 10
+  _ = bench.go(506)
+  expect bench.land(511) == 1
 }
 
 test "with no corrections, asking again still gets past new sticking, or reports a jam" {
