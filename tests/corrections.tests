@@ -127,3 +127,10 @@ test "corrections don't push ever harder into an obstruction" {
 
   panic("it can't land behind the obstruction")
 }
+
+test "it lands from one side though its run-up has begun to stick" {
+  var rig = Rig.learned([5, 5, 5, 5], 1, Settings { low: 0, high: 1000, approach: :from_below })
+  rig.actuator.smallest_move = 10
+  _ = rig.go(600)
+  expect rig.actuator.position == 600
+}
