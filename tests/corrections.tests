@@ -1,7 +1,7 @@
 // A request that has missed doesn't go on missing in the same way.
 import backlash { Approach, FakeActuator, Problem, Reading, Settings }
 import random
-import ./rig { Rig, Slack }
+import ./rig { Rig, Slack, next_target }
 
 type SmallestMove = Int where 1 <= it <= 20
 
@@ -133,4 +133,20 @@ test "it lands from one side though its run-up has begun to stick" {
   rig.actuator.smallest_move = 10
   _ = rig.go(600)
   expect rig.actuator.position == 600
+}
+
+test "however much a mechanism has stiffened, a request's corrections get there" (
+  approach: Approach,
+  slacks: [Slack; 4],
+  smallest_move: SmallestMove,
+  seed: u32,
+) {
+  var rng = random.new(seed)
+  var rig = Rig.learned(slacks, 1, Settings { low: 0, high: 1000, approach, max_corrections: 40 })
+  rig.actuator.smallest_move = smallest_move
+  for _ in 0..20 {
+    target = next_target(edit rng, rig.actuator).clamp(smallest_move, 1000 - smallest_move)
+    _ = rig.go(target)
+    expect rig.actuator.position == target
+  }
 }
