@@ -100,7 +100,7 @@ The tests use a simulated actuator, and no real hardware.
 - A learned mechanism lands with no corrections on every target that it can reach, also with `noise` set and a different slack in each region. With readings that flicker, it's only tested to land.
 - Once just the slack is learned, a request away from the limits takes a correction only if a move sticks at a length that wasn't known to, and no length sticks more than twice.
 - Requests land from a cold start, and from any start near a limit, unless the longest run from that limit, with its slack and the tolerance, is shorter than the smallest move.
-- Given 40 corrections, requests land where the slack changes within a region, or has changed since it was learned.
+- Given 40 corrections, requests land where the slack changes within a region, or where the slack or the sticking has changed since it was learned.
 - From near a limit, a learned mechanism lands on a target at or beside it, and backs away only for a run-up.
 - A learned mechanism that's sent each plan lands, by the same moves as `move_to`.
 - A jam is reported, in the middle of the travel or at a limit, and leaves a learned mechanism's estimates as they were.

@@ -10,6 +10,10 @@ pub type Hindsight {
   widths: Map<Position, Distance> = Map(),
   // The longest move that ended an attempt by doing nothing, and so may have stuck.
   doubted: Distance = 0,
+  // The longest of those that was too long for the slack that the request had met there. It's
+  // avoided even if it has worked, since a stiffened run-up always passes for slack in the
+  // estimate.
+  stuck: Distance = 0,
 }
 
 pub fn Hindsight.new() -> Hindsight { Hindsight {} }
@@ -22,9 +26,12 @@ pub fn Hindsight.note(edit self, tracker: Tracker, has_ended_attempt: Bool) {
     @widths[position] = min(@widths.get(position) else width, width)
   }
 
-  if has_ended_attempt and tracker.may_stick(tracker.ignored) {
-    @doubted = max(@doubted, tracker.ignored)
-  }
+  if not has_ended_attempt { return }
+  if tracker.may_stick(tracker.ignored) { @doubted = max(@doubted, tracker.ignored) }
+
+  // The width may be off by the noise, and twice that much movement can go unseen.
+  width = @widths.get(tracker.reading.position) else return
+  if tracker.ignored > width + 3 * tracker.settings.noise { @stuck = max(@stuck, tracker.ignored) }
 }
 
 // A copy of the tracker to plan a correction with.
@@ -33,6 +40,7 @@ pub fn Hindsight.applied_to(self, tracker: Tracker) -> Tracker {
 
   var revised = copy tracker
   if @widths.get(tracker.reading.position) is some(width) { revised.suppose_width(width) }
-  revised.suppose_doubt(@doubted)
+  if tracker.may_stick(@doubted) { revised.suppose_doubt(@doubted) }
+  revised.suppose_doubt(@stuck)
   revised
 }

@@ -79,9 +79,9 @@ pub fn Tracker.suppose_width(edit self, width: Distance) {
   @ignored = 0
 }
 
-// Has such a copy keep clear of a length of move that may stick.
+// Has such a copy keep clear of a length of move, even one that has worked.
 pub fn Tracker.suppose_doubt(edit self, size: Distance) {
-  if @may_stick(size) and @sticking().is_known_to_work(size) {
+  if @sticking().is_known_to_work(size) {
     @estimate.sticking = @estimate.sticking.stiffened(0, size)
   }
 

@@ -99,10 +99,10 @@ test "however much it has stiffened, requests land, and no length is ignored in 
   smallest_move: SmallestMove,
   length: SmallestMove,
 ) {
-  var bench = learned(slack, 1, Settings { low: 0, high: 1000, approach }), spells = 0
+  settings = Settings { low: 0, high: 1000, approach, max_corrections: 20 }
+  var bench = learned(slack, 1, settings), spells = 0
   bench.actuator.smallest_move = smallest_move
   steps = if approach is :from_above { -length } else { length }
-  bench.jog([100 * steps.sign()])
   for _ in 0..10 {
     _ = bench.go(bench.actuator.position + steps)
     if bench.log.any(sent => sent.steps == steps and sent.was_taken_up and sent.to == sent.from) {
