@@ -1,0 +1,17 @@
+// A correction goes only by what its request has really run into.
+import backlash { FakeActuator, Settings }
+import ./bench { Bench }
+
+const from_below = Settings { low: 0, high: 1000, approach: :from_below }
+
+test "a first movement isn't taken for a turn" {
+  var bench = Bench.new(FakeActuator { slacks: [20], position: 500, backed_off: 10 }, from_below)
+  expect bench.land(510) <= 2 and bench.actuator.position == 510
+  expect bench.log.map(sent => sent.to).max() == 530
+}
+
+test "an overshoot that went into the slack doesn't lengthen the run-up" {
+  var bench = Bench.new(FakeActuator { slacks: [200], position: 500 }, from_below)
+  expect bench.land(470) <= 2 and bench.actuator.position == 470
+  expect bench.log.last_where(sent => sent.steps < 0)?.to == 468
+}
