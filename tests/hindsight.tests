@@ -15,3 +15,15 @@ test "an overshoot that went into the slack doesn't lengthen the run-up" {
   expect bench.land(470) <= 2 and bench.actuator.position == 470
   expect bench.log.last_where(sent => sent.steps < 0)?.to == 468
 }
+
+test "the first movement after a jam doesn't measure the slack" {
+  var bench = Bench.new(FakeActuator { slacks: [20], position: 510 }, from_below)
+  bench.jog([-30])
+
+  // The drive seizes halfway across the slack.
+  bench.to_lose = 1
+  bench.jog([300])
+  bench.actuator.backed_off = 10
+  _ = bench.go(510)
+  expect bench.log.map(sent => sent.to).max() == 530
+}
