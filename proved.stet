@@ -1,5 +1,5 @@
 // A rule about several calls is proved of a function that makes them. Users can't import this file.
-part proofs/steady
+part proofs/corrections, proofs/steady
 
 import ./src/requests
 import ./src/tracker { Tracker }

@@ -18,6 +18,10 @@ pub type Hindsight {
 
 pub fn Hindsight.new() -> Hindsight { Hindsight {} }
 
+pub spec fn Hindsight.width_at(self, position: Position) -> Distance? { @widths.get(position) }
+
+pub spec fn Hindsight.longest_avoided(self) -> Distance { max(@doubted, @stuck) }
+
 // Takes in what the latest move ran into.
 pub fn Hindsight.note(edit self, tracker: Tracker, has_ended_attempt: Bool) {
   // The narrowest is kept. A run into an obstruction loses more steps the longer it is, so going by

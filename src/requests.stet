@@ -93,6 +93,8 @@ pub fn look_for_stop(edit request: Request, edit tracker: Tracker, trail: Trail)
   }
 }
 
+pub spec fn hindsight_of(request: Request) -> Hindsight { request.hindsight }
+
 pub spec fn has_found_stop(request: Request) -> Bool { request.stop_search.is_found }
 
 pub spec fn suspects_stop(request: Request) -> Bool {
