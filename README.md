@@ -66,7 +66,8 @@ These hold for any settings, commands and readings, however wrong the estimate i
 
 **Compensation**
 - Right after the load has followed a command, a move in the same direction gets no compensation. The same goes for a run of short commands whose readings add up to more than the noise. At other times it gets no more than the slack that's tracked as possibly open.
-- Unless it's only making room, it gets at least what the estimate says is open. A correction goes by what its own request has run into, where that differs, and working that out is only tested.
+- Unless it's only making room, it gets at least what the estimate says is open. A correction goes by what its own request has run into, where that differs.
+- A correction only departs from the estimated slack at a reading where its request has turned the load around, and then goes by no more than the steps lost in such a turn. Beyond what any request would avoid, it avoids no length longer than a move that ended one of its attempts by doing nothing.
 - The rest of a move's steps are limited by its purpose. An arrival ends within the tolerance, and a take-up goes halfway, or as far as fits. An overshoot, or a move that makes room, goes no further than a run-up needs, or halfway to a limit. The slack only comes into a run-up near a limit.
 - A plan's first move keeps to those upper bounds too. A later one gets no compensation if the move before it should visibly move the load the same way. The lengths of the later ones are only proved as a total.
 

@@ -41,6 +41,11 @@ pub fn Hindsight.note(edit self, tracker: Tracker, has_ended_attempt: Bool) {
 // A copy of the tracker to plan a correction with.
 pub fn Hindsight.applied_to(self, tracker: Tracker) -> Tracker {
   claim result.has_same_bounds(tracker)
+  claim if @width_at(tracker.reading.position) is some(width) {
+    result.width_here() == width
+  } else {
+    identical(result.estimate.widths, tracker.estimate.widths)
+  }
 
   var revised = copy tracker
   if @widths.get(tracker.reading.position) is some(width) { revised.suppose_width(width) }

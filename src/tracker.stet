@@ -33,6 +33,8 @@ pub type Tracker {
   // False if an end stop, a jam or creeping may have taken steps since then, which would pass for
   // slack.
   can_measure: Bool = false,
+  // Whether a jam, or creeping back, has since lost count of the steps that opened the slack.
+  pub readonly has_lost_count: Bool = false,
   // The latest run of commands in one direction that the load hasn't followed, added up.
   pub readonly unanswered: Steps = 0,
   // How far the readings have gone with the latest run of commands, while that's within the noise.
@@ -174,6 +176,7 @@ pub fn Tracker.record(edit self, steps: Steps, reading: Reading) {
     @arrived_by = direction
     @is_side_in_doubt = false
     @can_measure = true
+    @has_lost_count = false
   } else {
     if size > 0 and noise > 0 and @arrived_by == direction.opposite() { @is_side_in_doubt = true }
     has_followed = @note_creep(steps, change)
@@ -186,6 +189,7 @@ pub fn Tracker.record(edit self, steps: Steps, reading: Reading) {
 
 // Returns none unless a movement in this direction, after `lost` steps, turned the load around.
 fn Tracker.reversal_after(self, direction: Direction, lost: Distance) -> Reversal? {
+  if @has_lost_count { return none }
   width = lost + @play.gap(direction.opposite()).most
   if @arrived_by != direction.opposite() or width > @play.widest { return none }
   Reversal { position: @reading.position, width }
@@ -219,6 +223,7 @@ fn Tracker.note_creep(edit self, steps: Steps, change: Steps) -> Bool {
 
   @note_push(direction)
   @can_measure = false
+  if @arrived_by != direction { @has_lost_count = true }
 
   // There's no telling which of the moves worked, so any spell may have been a jam.
   @spells = Spells.new()
@@ -251,6 +256,7 @@ fn Tracker.note_standstill(
     if is_clear { @estimate.sticking.note_jam() }
     @spells.dismiss()
     @is_jammed = true
+    @has_lost_count = true
     @forget_play()
   } else if size > @play.gap(direction).most {
     if is_clear { @note_ignored(size) }

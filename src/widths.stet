@@ -30,6 +30,7 @@ pub fn Widths.measured_in(self, region: Size) -> Distance? {
 pub fn Widths.estimate_for(self, region: Size) -> Distance? {
   require region < @region_count()
 
+  claim if @measured_in(region) is some(width) { result == width }
   claim every width: Distance {
     if @is_everywhere(width) { result == width }
   }
@@ -78,6 +79,7 @@ pub fn Widths.set(edit self, region: Size, width: Distance) {
   require region < @region_count()
 
   claim @region_count() == (old self).region_count()
+  claim @measured_in(region) == width
 
   @regions[region] = :one(width)
 }
