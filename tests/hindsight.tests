@@ -27,3 +27,11 @@ test "the first movement after a jam doesn't measure the slack" {
   _ = bench.go(510)
   expect bench.log.map(sent => sent.to).max() == 530
 }
+
+test "a mechanism that's learned partway through a request lands with its next attempt" {
+  var bench = Bench.new(FakeActuator { slacks: [5], smallest_move: 6, position: 20 }, from_below)
+  bench.jog([-6, -30, 5])
+
+  // The first move loses 5 steps, after 5 that may have stuck. The next two teach it the rest.
+  expect bench.go(5) == [15, -7, -5, -8, 10]
+}
