@@ -108,24 +108,54 @@ pub fn stays_learned(
   proof_only(has_learned(compensator.tracked(), after))
 }
 
-// Once it's learned, a move that should arrive in a request's first attempt gets just the slack
-// that's really open, and lands unless it's from a chosen side and sticks.
+// Once it's learned, a move that should arrive gets just the slack that's really open, and lands
+// unless it's from a chosen side and sticks. The next function covers corrections.
 pub fn misses_once_learned(
   edit compensator: Compensator,
   edit request: Request,
   before: Mechanism,
 ) -> Bool {
-  claim if has_learned((old compensator).tracked(), before) { not result }
+  claim if has_learned((old compensator).tracked(), before)
+      and (old request).moves_left() > 5 * ((old request).attempts_allowed() - 1) {
+    not result
+  }
 
   next = compensator.next_move(edit request) catch _ { return false }
   move = next else return false
-  if move.purpose is not :arrive or request.corrections > 0 { return false }
+  if move.purpose is not :arrive { return false }
   if move.compensation != before.gap(if move.steps > 0 { :up } else { :down }) { return true }
   if move.steps.abs() <= before.sticking { return request.approach is :either }
   after = before.after(move.steps) else return true
   compensator.record(move.steps, after.read())
   further = compensator.next_move(edit request) catch _ { return true }
   further is not none
+}
+
+// That goes for any correction too, whatever the request had met before the mechanism was learned.
+pub fn misses_when_learned_partway(
+  edit compensator: Compensator,
+  start: Mechanism,
+  target: Position,
+  approach: Approach?,
+  commands: [Steps],
+) -> ProofOnly<Bool> {
+  spec is_steady = holds_truth((old compensator).tracked(), start)
+
+  claim if is_steady { not result }
+
+  var request = compensator.request(target, approach) catch _ { return proof_only(false) }
+  var mechanism = start
+  for steps in commands {
+    invariant if is_steady { holds_truth(compensator.tracked(), mechanism) }
+
+    _ = compensator.next_move(edit request) catch _ {}
+    mechanism = mechanism.after(steps) else break
+    compensator.record(steps, mechanism.read())
+  }
+
+  spec is_learned = has_learned(compensator.tracked(), mechanism)
+  has_missed = misses_once_learned(edit compensator, edit request, mechanism)
+  proof_only(is_learned and has_missed)
 }
 
 // The user may begin a new request, and then asks for a move, but may send any command. The reading

@@ -6,6 +6,7 @@ import ./rig { Rig, Slack, next_target }
 type Noise = Int where 0 <= it <= 8
 type WideSlack = Int where 0 <= it <= 120
 type SmallestMove = Int where 1 <= it <= 30
+type Narrow = Int where 1 <= it <= 8
 type Overshoot = Int where 0 <= it <= 100
 
 // `stuck` has the length of each command that was too short to have any effect.
@@ -102,6 +103,32 @@ test "a learned mechanism whose slack varies along the travel takes no correctio
   settings = Settings { low: 0, high: 1000, approach, overshoot, noise, tolerance }
   var rig = Rig.learned(slacks, smallest_move, settings), rng = random.new(seed)
   expect_no_corrections(edit rig, edit rng)
+}
+
+test "once it's learned, even partway through a request, an arrival gets just the open slack" (
+  approach: Approach,
+  slack: Narrow,
+  smallest_move: Narrow,
+) {
+  actuator = FakeActuator { slacks: [slack], smallest_move, position: each(20, 560) }
+  for last in -8..=8 {
+    for offset in -12..=12 {
+      var rig = Rig.new(actuator, Settings { low: 0, high: 1000, approach })
+      rig.jog([-smallest_move, -30, last])
+      target = max(rig.actuator.position + offset, 1)
+      var request = rig.compensator.request(target)
+      loop {
+        next = rig.compensator.next_move(edit request) catch :out_of_corrections { break }
+        move = next else break
+        should_land = move.purpose is :arrive and rig.has_learned()
+        gap = rig.actuator.gap(if move.steps > 0 { :up } else { :down })
+        rig.jog([move.steps])
+        if not should_land { continue }
+        expect move.compensation == gap
+        expect rig.actuator.position == target or move.steps.abs() < smallest_move
+      }
+    }
+  }
 }
 
 // It has to stay learned too, even through requests that no command could carry out.
