@@ -93,7 +93,7 @@ These hold for a steady mechanism with one width of slack, exact readings, `nois
 - Whatever is sent, the truth is between the bounds of `threshold()`, and between the tracked bounds on the place within the slack. It's never called jammed.
 - It's never told `:end_stop`. This one also holds with `noise` set, however the readings flicker within it.
 - Once it's learned, and the commands since the load last moved leave no doubt of its place, it stays so through any command that doesn't push on from a limit.
-- In a request's first attempt, the move that should arrive then gets just the slack that's really open, and lands. The exception is a move from a chosen side that sticks. That this only happens where a limit leaves too short a run, and that a request gets to its arrival within its first attempt, are only tested.
+- The move that should arrive then gets just the slack that's really open, and lands, even in a request that began before it was learned. The exception is a move from a chosen side that sticks. That this only happens where a limit leaves too short a run, and that a request gets to its arrival within its first attempt, are only tested.
 
 ## What's only tested
 The tests use a simulated actuator, and no real hardware.

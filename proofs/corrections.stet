@@ -34,9 +34,9 @@ pub fn goes_by_unmet_slack(
       came == way.signed(1) and tracker.play.gap(way).most <= sent_back
     }
 
-    invariant if requests.hindsight_of(request).width_at(place) is some(width) { width <= met }
+    invariant if requests.hindsight_of(request).width_at(place) is some(width) { width.most <= met }
     invariant if request.has_begun() and tracker.reversal is some(turn) and turn.position == place {
-      turn.width <= met
+      turn.width.most <= met
     }
 
     steps = own_steps else {

@@ -108,15 +108,23 @@ pub fn stays_learned(
   proof_only(has_learned(compensator.tracked(), after))
 }
 
+spec fn has_turned_truly(tracker: Tracker, mechanism: Mechanism) -> Bool {
+  not (tracker.reversal is some(turn) and not turn.width.has(mechanism.slack))
+}
+
 // Once it's learned, a move that should arrive gets just the slack that's really open, and lands
-// unless it's from a chosen side and sticks. The next function covers corrections.
+// unless it's from a chosen side and sticks.
 pub fn misses_once_learned(
   edit compensator: Compensator,
   edit request: Request,
   before: Mechanism,
 ) -> Bool {
+  spec is_first_attempt = (old request).moves_left() > 5 * ((old request).attempts_allowed() - 1)
+  spec has_met_truth = requests.hindsight_of(old request).agrees_with(before.slack)
+    and has_turned_truly((old compensator).tracked(), before)
+
   claim if has_learned((old compensator).tracked(), before)
-      and (old request).moves_left() > 5 * ((old request).attempts_allowed() - 1) {
+      and (is_first_attempt or has_met_truth) {
     not result
   }
 
@@ -131,36 +139,46 @@ pub fn misses_once_learned(
   further is not none
 }
 
-// That goes for any correction too, whatever the request had met before the mechanism was learned.
+// The user may begin a new request, and then asks for a move, but may send any command. The reading
+// after it is too high by `flicker`.
+pub data Turn { target: Position?, approach: Approach?, steps: Steps, flicker: Distance }
+
+// That goes for every correction, whatever its request had met before the mechanism was learned.
 pub fn misses_when_learned_partway(
-  edit compensator: Compensator,
+  settings: Settings,
   start: Mechanism,
-  target: Position,
-  approach: Approach?,
-  commands: [Steps],
+  turns: [Turn],
 ) -> ProofOnly<Bool> {
-  spec is_steady = holds_truth((old compensator).tracked(), start)
+  claim not result
 
-  claim if is_steady { not result }
+  if not start.suits(settings) { return proof_only(false) }
+  var compensator = Compensator.new(settings, start.read()), mechanism = start
+  var current: Request? = none
+  for Turn { target, approach, steps, .. } in turns {
+    invariant holds_truth(compensator.tracked(), mechanism) and not compensator.has_stalled()
+    invariant has_turned_truly(compensator.tracked(), mechanism)
+    invariant if current is some(request) {
+      requests.hindsight_of(request).agrees_with(mechanism.slack)
+        and not requests.suspects_stop(request)
+    }
 
-  var request = compensator.request(target, approach) catch _ { return proof_only(false) }
-  var mechanism = start
-  for steps in commands {
-    invariant if is_steady { holds_truth(compensator.tracked(), mechanism) }
+    if target is some(position) {
+      current = compensator.request(position, approach) catch _ { continue }
+    }
 
-    _ = compensator.next_move(edit request) catch _ {}
+    if edit current is some(request) {
+      _ = compensator.next_move(edit request) catch _ {}
+    }
+
     mechanism = mechanism.after(steps) else break
     compensator.record(steps, mechanism.read())
   }
 
+  var last = current else return proof_only(false)
   spec is_learned = has_learned(compensator.tracked(), mechanism)
-  has_missed = misses_once_learned(edit compensator, edit request, mechanism)
+  has_missed = misses_once_learned(edit compensator, edit last, mechanism)
   proof_only(is_learned and has_missed)
 }
-
-// The user may begin a new request, and then asks for a move, but may send any command. The reading
-// after it is too high by `flicker`.
-pub data Turn { target: Position?, steps: Steps, flicker: Distance }
 
 // With nothing in its way it's never told of an end stop. This one holds for any noise too,
 // however the readings flicker within it.
@@ -176,12 +194,12 @@ pub fn imagines_end_stop(
   if not (0 <= first - start.position <= settings.noise) { return false }
   var compensator = Compensator.new(settings, Reading { position: first }), mechanism = start
   var current: Request? = none
-  for Turn { target, steps, flicker } in turns {
+  for Turn { target, approach, steps, flicker } in turns {
     invariant is_not_misled(compensator.tracked(), mechanism) and not compensator.has_stalled()
     invariant if current is some(request) { not requests.suspects_stop(request) }
 
     if target is some(position) {
-      current = compensator.request(position) catch _ { continue }
+      current = compensator.request(position, approach) catch _ { continue }
     }
 
     if edit current is some(request) {

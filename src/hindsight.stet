@@ -3,11 +3,11 @@
 // The estimate alone can't see to that. It has one width for a whole region, and takes nothing from
 // a move that starts at a limit.
 import ./tracker { Reversal, Tracker }
-import ./units { Distance, Position }
+import ./units { Distance, Position, Span }
 
 pub type Hindsight {
   // How wide the slack was at each position where the load turned around.
-  widths: Map<Position, Distance> = Map(),
+  widths: Map<Position, Span> = Map(),
   // The longest move that ended an attempt by doing nothing, and so may have stuck.
   doubted: Distance = 0,
   // The longest of those that was too long for the slack that the request had met there. It's
@@ -18,37 +18,50 @@ pub type Hindsight {
 
 pub fn Hindsight.new() -> Hindsight { Hindsight {} }
 
-pub spec fn Hindsight.width_at(self, position: Position) -> Distance? { @widths.get(position) }
+pub spec fn Hindsight.width_at(self, position: Position) -> Span? { @widths.get(position) }
 
 pub spec fn Hindsight.longest_avoided(self) -> Distance { max(@doubted, @stuck) }
+
+pub spec fn Hindsight.agrees_with(self, slack: Distance) -> Bool {
+  every _, width in @widths { width.has(slack) }
+}
 
 // Takes in what the latest move ran into.
 pub fn Hindsight.note(edit self, tracker: Tracker, has_ended_attempt: Bool) {
   // The narrowest is kept. A run into an obstruction loses more steps the longer it is, so going by
   // the latest would push harder each time.
   if tracker.reversal is some(Reversal { position, width }) {
-    @widths[position] = min(@widths.get(position) else width, width)
+    is_wider = @widths.get(position) is some(known) and width.most > known.most
+    if not is_wider { @widths[position] = width }
   }
 
   if not has_ended_attempt { return }
   if tracker.may_stick(tracker.ignored) { @doubted = max(@doubted, tracker.ignored) }
 
   // The width may be off by the noise, and twice that much movement can go unseen.
-  width = @widths.get(tracker.reading.position) else return
+  width = @widths.get(tracker.reading.position)?.most else return
   if tracker.ignored > width + 3 * tracker.settings.noise { @stuck = max(@stuck, tracker.ignored) }
 }
 
 // A copy of the tracker to plan a correction with.
 pub fn Hindsight.applied_to(self, tracker: Tracker) -> Tracker {
   claim result.has_same_bounds(tracker)
+  claim result.sticking().largest_ignored() == tracker.sticking().largest_ignored()
   claim if @width_at(tracker.reading.position) is some(width) {
-    result.width_here() == width
+    can_keep = tracker.sticking().is_exact() and width.has(tracker.width_here())
+    result.width_here() == if can_keep { tracker.width_here() } else { width.most }
   } else {
     identical(result.estimate.widths, tracker.estimate.widths)
   }
 
   var revised = copy tracker
-  if @widths.get(tracker.reading.position) is some(width) { revised.suppose_width(width) }
+  if @widths.get(tracker.reading.position) is some(width) {
+    // A width that was only bounded is taken at its widest, so that the next turn measures it. Once
+    // the sticking is known any turn does that, so an estimate within the bounds stands.
+    can_keep = tracker.sticking().is_exact() and width.has(tracker.width_here())
+    revised.suppose_width(if can_keep { tracker.width_here() } else { width.most })
+  }
+
   if tracker.may_stick(@doubted) { revised.suppose_doubt(@doubted) }
   revised.suppose_doubt(@stuck)
   revised

@@ -49,6 +49,11 @@ pub fn next_move(tracker: Tracker, target: Position, approach: Approach) -> Move
     requests.comes_from(move, approach, tracker.settings.noise)
   }
 
+  // Only a chosen side can make it try an arrival that's known to stick.
+  claim if result is some(move) and move.purpose is :arrive and approach is :either {
+    move.steps.abs() > min(tracker.sticking().largest_ignored(), tracker.play.widest)
+  }
+
   claim if result is none { is_stranded(tracker, target, approach) }
 
   if approach.direction() is some(side) {

@@ -26,6 +26,11 @@ pub fn Sticking.is_known_to_work(self, size: Distance) -> Bool {
   @smallest_effective is some(smallest) and size >= smallest
 }
 
+// Whether it's known of every length if it works.
+pub fn Sticking.is_exact(self) -> Bool {
+  @smallest_effective is some(size) and size == @largest_ignored() + 1
+}
+
 pub fn Sticking.has_worked(self, size: Distance) -> Bool {
   @shortest_ever is some(shortest) and size >= shortest
 }

@@ -17,8 +17,9 @@ pub data Reading {
 // All that has been learned about the mechanism, as opposed to where it is now.
 pub data Estimate { widths: Widths, sticking: Sticking }
 
-// The load turned around at a position, where the slack was at most this wide.
-pub data Reversal { position: Position, width: Distance }
+// The load turned around at a position, where the slack's width was within these bounds. They
+// differ if some of the moves may have stuck.
+pub data Reversal { position: Position, width: Span }
 
 pub type Tracker {
   pub readonly settings: Settings,
@@ -190,8 +191,9 @@ pub fn Tracker.record(edit self, steps: Steps, reading: Reading) {
 // Returns none unless a movement in this direction, after `lost` steps, turned the load around.
 fn Tracker.reversal_after(self, direction: Direction, lost: Distance) -> Reversal? {
   if @has_lost_count { return none }
-  width = lost + @play.gap(direction.opposite()).most
-  if @arrived_by != direction.opposite() or width > @play.widest { return none }
+  behind = @play.gap(direction.opposite())
+  if @arrived_by != direction.opposite() or lost + behind.most > @play.widest { return none }
+  width = Span { least: lost + behind.least, most: lost + behind.most }
   Reversal { position: @reading.position, width }
 }
 
