@@ -1,5 +1,5 @@
 // An end stop that no switch reports.
-import backlash { Approach, Direction, FakeActuator, Settings }
+import backlash { Approach, Compensator, Direction, FakeActuator, Reading, Settings }
 import random
 import ./bench { Bench, Sent }
 import ./rig { Slack, next_target }
@@ -43,6 +43,103 @@ test "a valve that seats short of its limit is at an end stop" {
   expect bench.go(50) == [65]
   expect bench.go(40) == [-30]
   expect bench.go(38) == [-2]
+}
+
+test "an end stop is found by move_to, and on the last correction that's allowed" {
+  for max_corrections in 0..=10 {
+    var bench = Bench.new(
+      FakeActuator { high: 700, slacks: [20], position: 500 },
+      Settings { low: 0, high: 1000, max_corrections },
+    )
+
+    bench.jog([100, -200, 100, 1])
+    var runs = 0
+    edit actuator = bench.actuator
+    _ = bench.compensator.move_to(750, steps => {
+      if steps > 0 and actuator.position < 700 { runs += 1 }
+      Reading { position: actuator.move(steps).position }
+    }) catch problem {
+      expect problem == if runs == 3 { :end_stop } else { :out_of_corrections }
+    }
+
+    expect (runs == 3) == (max_corrections >= 6)
+  }
+}
+
+test "an end stop is found on the longest travel" {
+  end = 1_000_000_000_000_000
+  var bench = Bench.new(
+    FakeActuator { low: -end, high: end / 2, slacks: [end / 100], position: 0 },
+    Settings { low: -end, high: end, regions: 1000 },
+  )
+
+  bench.jog([1, -end / 10])
+  expect bench.go(end / 2 + end / 10) fails :end_stop
+  expect bench.compensator.slack_at(0) == end / 100
+}
+
+test "a request that has found an end stop sends nothing more, and takes back nothing more" {
+  var bench = stopped_at_700()
+  var request = bench.compensator.request(750)
+  while (bench.compensator.next_move(edit request) catch :end_stop { none }) is some(move) {
+    bench.jog([move.steps, 0, 0])
+  }
+
+  expect bench.has_true_estimates()
+  bench.actuator.slacks = [30]
+  bench.jog([-50, 50, -50])
+  expect bench.compensator.next_move(edit request) fails :end_stop
+  expect bench.compensator.slack_at(700) == 30
+}
+
+test "asking a request that's out of corrections doesn't count its last run again" {
+  var bench = Bench.new(
+    FakeActuator { high: 700, slacks: [20], position: 500 },
+    Settings { low: 0, high: 1000, max_corrections: each(0..6) },
+  )
+
+  bench.jog([100, -200, 100, 1])
+  var request = bench.compensator.request(750)
+  for _ in 0..20 {
+    next = bench.compensator.next_move(edit request) catch :out_of_corrections { continue }
+    if next is some(move) { bench.jog([move.steps]) }
+  }
+
+  expect bench.compensator.next_move(edit request) fails :out_of_corrections
+}
+
+test "pushes into an end stop don't count as a spell afterward" {
+  var bench = stopped_at_700()
+  expect bench.go(750) fails :end_stop
+  bench.jog([-300])
+  bench.to_lose = 2
+  _ = bench.go(400)
+  expect bench.has_true_estimates()
+}
+
+test "the search starts again if the load is seen past the place between two moves" {
+  var bench = stopped_at_700(), runs = 0
+  var request = bench.compensator.request(750)
+  is_by_hand = each(false, true)
+  while (bench.compensator.next_move(edit request) catch _ { none }) is some(move) {
+    bench.jog([move.steps])
+    if bench.log.last() is some(sent) and sent.from < 700 and sent.to == 700 { runs += 1 }
+    if runs == 2 and move.steps < 0 { visit(edit bench.compensator, 701, is_by_hand) }
+  }
+
+  expect runs > 3
+}
+
+// Reports that the load went to a position and came back.
+fn visit(edit compensator: Compensator, far: Int, is_by_hand: Bool) {
+  for position in [far, compensator.position()] {
+    distance = position - compensator.position()
+    if is_by_hand {
+      compensator.resync(Reading { position })
+    } else {
+      compensator.record(distance + 20 * distance.sign(), Reading { position })
+    }
+  }
 }
 
 // The rule in README.md, applied to all the moves of a request.
