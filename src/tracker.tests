@@ -137,3 +137,15 @@ test "a resync only ends a spell if the load has moved" {
   tracker.follow([(50, position + 50), (30, position + 50), (50, position + 100)])
   expect tracker.bounds() == (30, 50)
 }
+
+test "a turn isn't kept if it ends at a limit, or loses more steps than any slack could" {
+  var tracker = going_up()
+  tracker.follow([each((-550, 0), (-300, 451))])
+  expect tracker.reversal is none
+}
+
+test "a spell is forgotten once shorter moves have made the load creep" {
+  var tracker = Tracker.new(Settings { low: 0, high: 1000, noise: 2 }, Reading { position: 490 })
+  tracker.follow([(10, 500), (30, 500), (50, 550), (2, 552), (2, 554), (30, 554), (50, 604)])
+  expect tracker.estimate.sticking.is_known_to_work(10)
+}

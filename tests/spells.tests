@@ -4,6 +4,7 @@ import random
 import ./bench { Bench }
 import ./rig { Slack, next_target }
 
+type Noise = Int where 0 <= it <= 4
 type SmallestMove = Int where 1 <= it <= 20
 
 test "a spell of lost commands isn't taken for sticking" {
@@ -129,4 +130,27 @@ test "with no corrections, asking again still gets past new sticking, or reports
   bench.actuator.smallest_move = if is_jammed { 2000 } else { 10 }
   for _ in 0..2 { expect bench.go(target) fails :out_of_corrections }
   if is_jammed { expect bench.go(target) fails :jammed } else { expect bench.go(target) succeeds }
+}
+
+test "a new request only tries a length that's clear of those that the spell has tried" (
+  noise: Noise,
+) {
+  var bench = learned(20, 10, Settings { low: 0, high: 1000, noise })
+  (first, second) = each((40, 60), (60, 40))
+  bench.to_lose = 3
+  bench.jog([first, second, 60])
+  for length in 30..=60 {
+    plan = bench.compensator.plan(bench.compensator.position() + length)
+    expect (length, plan.first()?.steps == length) == (length, length < 40 - noise)
+  }
+}
+
+test "a plan doesn't keep turning around by a move that did nothing during a spell" {
+  var bench = learned(20, 1, Settings { low: 0, high: 1000 })
+  bench.actuator.smallest_move = 30
+  bench.jog([5, 5])
+  target = bench.actuator.position - 5
+  expect bench.compensator.plan(target).first()?.steps == -25
+  bench.jog([-25])
+  expect bench.compensator.plan(target).first()?.steps != -25
 }
