@@ -149,8 +149,10 @@ test "a plan doesn't keep turning around by a move that did nothing during a spe
   var bench = learned(20, 1, Settings { low: 0, high: 1000 })
   bench.actuator.smallest_move = 30
   bench.jog([5, 5])
-  target = bench.actuator.position - 5
-  expect bench.compensator.plan(target).first()?.steps == -25
-  bench.jog([-25])
-  expect bench.compensator.plan(target).first()?.steps != -25
+  target = bench.actuator.position - each(1..10)
+  for _ in 0..6 {
+    bench.jog(bench.compensator.plan(target).map(move => Int(move.steps)))
+  }
+
+  expect bench.actuator.position == target
 }
