@@ -1,14 +1,13 @@
 # Notes
 
 ## Open questions
-- Should a move be tried when its length is between the bounds of `threshold()`? Today it is, since that's how the smallest move gets learned, and if it sticks that costs a correction. After 100 random requests, about one in 1,000 still does. Going away and coming back instead would avoid those, but would make every such request a detour for good.
-- Should there be a way to report a whole plan with one reading? Today there's only `resync`, which forgets the place within the slack, so the next plan can end with `:arrive` and still miss by the slack's width.
-- Does a travel that's mostly slack, sticking and noise have to work? With a travel of 30, noise up to 2, and slack and sticking up to 7 each, about one request in 3,000 never lands, though its last run would be long enough.
+- Should asking again retry a length that a spell has ignored, while the load still hasn't moved? Today it doesn't. After two lost commands of 49, a request for 3 steps is one move, but one for 49 takes a detour, once. Retrying would keep a jam from ever being reported when `max_corrections` is 0.
+- Should sticking that's only met in turning around be learned? Today slack explains it, so it's no spell. A mechanism that has stiffened beyond its run-up then costs several corrections on each one-sided request that has to overshoot.
 
 ## Rules that must always hold
 1. Every move fits inside the travel limits with the noise to spare, even an overshoot, and even if what was learned is wrong.
 2. A move gets no compensation when the slack is already taken up in its direction.
-3. Running into a limit, or an end stop whose switch reports it, never changes what has been learned.
+3. Running into an end stop never changes what has been learned.
 4. A request always ends, after no more corrections than I allowed.
 5. If I'm told that it landed, it's within my tolerance, and it came from the side that I chose.
 6. Once it has learned a steady mechanism, it lands without corrections, on any target that the mechanism can reach from my side. It has learned one when `slack_at` and `slack_ahead` give its slack and the place within it, and the bounds of `threshold()` are a step apart.
@@ -37,6 +36,7 @@
 - A change of reading within the noise isn't counted as steps that went into the slack, when deciding whether the slack is wider than estimated.
 - Where the place within the slack is in doubt, the first try adds the least compensation, and later tries triple the excess.
 - A move that's shorter than the smallest effective one is taken not to turn the drive at all. A target that near is reached by going away and coming back.
+- A length between the bounds of `threshold()` is still tried, since that's how the smallest move is learned. If it sticks, that costs a correction.
 - A length has worked if a move that short has ever moved the load, clear of the limits, even if the mechanism has stiffened since.
 - A spell is counted when the load next moves, by a command or by hand. It's forgotten if it's reported as a jam, if a move as short as its longest works, if the load creeps, or if a request finds an end stop.
 - Until the load moves, a spell's first move is sent once more, and later ones get longer, which is how a jam is found. That goes on into the next request or plan, whose first move takes no detour unless its length is within those that the spell has tried.
@@ -44,5 +44,7 @@
 - Movement against the command, or without one, is taken for a turn by hand: the place within the slack is forgotten, and the estimates are kept. That includes movement that only adds up to more than the noise over several readings.
 - A mechanism that starts outside the limits is only moved back toward them.
 - A plan is refused only for what's so now. A problem that it only foresees ends it early.
+- A plan that was sent without readings is reported by `resync`, which forgets the place within the slack.
+- A travel that's mostly slack, sticking and noise needn't always land.
 - Once a move has been handed out, no other is until `record` or `resync` is called.
 - What's learned lasts as long as the Compensator, and isn't saved.

@@ -52,6 +52,14 @@ A request that doesn't land fails with `:outside_limits`, `:no_room`, `:end_stop
 
 **A passing jam** is told from sticking by another. The moves that are ignored between one movement of the load and the next are a *spell*. A length that has worked counts as sticking only once two spells have each ignored a move at least that long, beyond what slack explains, with no move that short working between them. After just one, `threshold()` is as before, though that request's corrections may still avoid the length.
 
+These two rules can't catch everything:
+- An end stop isn't found if the push into it is of a length that has never worked, as after a cold start, or is within twice the noise. Nor is it if the request runs out of corrections first, and finding one usually takes six. The stop then passes for slack and sticking.
+- A request may say `:jammed` first. It does if the target is more than `max_lost_motion` behind the stop, and can if its overshoot heads into the stop.
+- A stop that's only hit by your own commands, or by a request that lands all the same, can pass for slack and sticking too.
+- A jam that keeps coming back at one place is taken for an end stop.
+- Two spells of lost commands pass for sticking, if no move that short works between them. So does one, for a length that has never worked. Every shorter move is then a detour, until you `record` a short one that works.
+- A command that's lost in turning around passes for slack, which later reversals put right. So does new sticking that's only met in turning around, which keeps costing corrections.
+
 `resync` forgets the place within the slack. So if you send a plan without readings, the next plan can miss by the width of the slack.
 
 A steady mechanism is *learned* when `slack_at` and `slack_ahead` give its slack and the place within it, and the bounds of `threshold()` are a step apart. Ordinary requests soon teach the slack, but those bounds only close as you ask for short moves. Until they have, a move whose length is between them may stick, and cost corrections.
@@ -67,7 +75,7 @@ These hold for any settings, commands and readings, however wrong the estimate i
 **Compensation**
 - Right after the load has followed a command, a move in the same direction gets no compensation. The same goes for a run of short commands whose readings add up to more than the noise. At other times it gets no more than the slack that's tracked as possibly open.
 - Unless it's only making room, it gets at least what the estimate says is open. A correction goes by what its own request has run into, where that differs.
-- A correction only departs from the estimated slack at a reading where its request has turned the load around, and then goes by no more than the steps lost in such a turn. Beyond what any request would avoid, it avoids no length longer than a move that ended one of its attempts by doing nothing.
+- A correction only departs from the estimated slack at a reading where its request has turned the load around, and then goes by no more than the steps lost in such a turn. Beyond what any request would avoid, it avoids no length longer than a move that ended one of its attempts by doing nothing. Both are proved for a request with no other commands or readings among its moves.
 - The rest of a move's steps are limited by its purpose. An arrival ends within the tolerance, and a take-up goes halfway, or as far as fits. An overshoot, or a move that makes room, goes no further than a run-up needs, or halfway to a limit. The slack only comes into a run-up near a limit.
 - A plan's first move keeps to those upper bounds too. A later one gets no compensation if the move before it should visibly move the load the same way. The lengths of the later ones are only proved as a total.
 
