@@ -109,7 +109,6 @@ pub fn Compensator.move_to<E>(
     invariant arrivals_sent() + request.arrivals_left() <= attempts
     invariant send.calls.size + request.moves_left() <= 5 * attempts
     invariant 4 * arrivals_sent() + send.calls.size + request.moves_left() >= 5 * attempts
-    invariant @is_reading_due == old @is_reading_due
     invariant not requests.has_found_stop(request)
     invariant if request.has_begun() {
       identical(requests.first_estimate(request), some(old @tracker.estimate))
