@@ -29,7 +29,7 @@
 - When no move that's wanted fits in the travel, the mechanism is sent toward the middle, and the request goes on from there.
 - Leaving an end stop teaches nothing either, since that move is measured from a reading against it.
 - A push only suggests an end stop if the load was last seen to move that way. With noise set, no command may have gone the other way since, as flicker can hide what that did to the slack.
-- A request that finds an end stop goes back to what was learned before its first move, which also drops what my own commands taught since. It never hands out another move.
+- A request that finds an end stop goes back to what was learned before its first move, which also drops any lengths that have worked since, and what my own commands taught. It never hands out another move.
 - A region's slack is the median of its last three reversals. A region with none borrows from the nearest that has some.
 - A correction that turns around where its request has turned before goes by the narrowest slack that it met there, even at a limit. The first turn after a jam, or after creeping back, doesn't count. Once the bounds of `threshold()` are a step apart, the estimate stands if that turn agrees with it.
 - A correction also avoids any length of move that the request may have seen stick, and one that did nothing though it was longer than that slack. None of this outlasts the request.

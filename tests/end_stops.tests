@@ -166,6 +166,7 @@ fn shows_end_stop(log: [Sent], target: Int, settings: Settings) -> Bool {
 // Carries out a request, which has to end with `:end_stop` just when the rule says.
 fn expect_rule(edit bench: Bench, target: Int) {
   before = bench.learned()
+  shortest_before = bench.shortest_worked
   bench.log.clear()
   var request = bench.compensator.request(target) catch _ { return }
   while not shows_end_stop(bench.log, target, bench.compensator.settings()) {
@@ -180,6 +181,9 @@ fn expect_rule(edit bench: Bench, target: Int) {
 
   expect bench.compensator.next_move(edit request) fails :end_stop
   expect bench.learned() == before
+
+  // Which lengths have worked is part of what's taken back.
+  bench.shortest_worked = shortest_before
 }
 
 test "a request finds an end stop just when the rule says, and then has learned nothing" (
