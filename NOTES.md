@@ -1,8 +1,7 @@
 # Notes
 
 ## Open questions
-- Should asking again retry a length that a spell has ignored, while the load still hasn't moved? Today it doesn't. After two lost commands of 49, a request for 3 steps is one move, but one for 49 takes a detour, once. Retrying would keep a jam from ever being reported when `max_corrections` is 0.
-- Should sticking that's only met in turning around be learned? Today slack explains it, so it's no spell. A mechanism that has stiffened beyond its run-up then costs several corrections on each one-sided request that has to overshoot.
+None.
 
 ## Rules that must always hold
 1. Every move fits inside the travel limits with the noise to spare, even an overshoot, and even if what was learned is wrong.
@@ -12,9 +11,12 @@
 5. If I'm told that it landed, it's within my tolerance, and it came from the side that I chose.
 6. Once it has learned a steady mechanism, it lands without corrections, on any target that the mechanism can reach from my side. It has learned one when `slack_at` and `slack_ahead` give its slack and the place within it, and the bounds of `threshold()` are a step apart.
 7. If my mechanism can land on a target from the middle of its travel, I'm never told that there's no room just because it starts nearer.
-8. A request that finds an end stop with no switch leaves what was learned as it was.
+8. A request that finds an end stop with no switch leaves what was learned as it was, or as forgetting has since left it.
 9. A steady mechanism with nothing in its way is never told `:end_stop`, even if its readings flicker within the noise.
 10. One spell of lost commands alone never makes a length that has worked count as sticking.
+11. With the same settings, and without my word that it's untouched, a restored compensator does just what the saved one would, had it been told of a turn by hand to that reading.
+12. However wrong a figure or stale a save, no move passes the limits, and a request that's said to have landed has landed.
+13. What I had it forget never comes back, unless it's learned afresh.
 
 ## Other rules
 - A command is a signed distance, in the same unit as the readings. The travel limits are readings.
@@ -40,6 +42,8 @@
 - A length has worked if a move that short has ever moved the load, clear of the limits, even if the mechanism has stiffened since.
 - A spell is counted when the load next moves, by a command or by hand. It's forgotten if it's reported as a jam, if a move as short as its longest works, if the load creeps, or if a request finds an end stop.
 - Until the load moves, a spell's first move is sent once more, and later ones get longer, which is how a jam is found. That goes on into the next request or plan, whose first move takes no detour unless its length is within those that the spell has tried.
+- Until the load moves, asking again doesn't retry a length that a spell has ignored. After two lost commands of 49, a request for 3 steps is one move, but one for 49 takes a detour, once. Retrying would keep a jam from ever being reported when `max_corrections` is 0.
+- Sticking that's only met in turning around isn't learned, since slack explains it. A mechanism that has stiffened beyond its run-up then costs several corrections on each one-sided request that has to overshoot. Giving the smallest move is the cure.
 - While one spell stands, a correction doesn't trust a length that its own request saw do nothing, unless a move that short has worked since the spell.
 - Movement against the command, or without one, is taken for a turn by hand: the place within the slack is forgotten, and the estimates are kept. That includes movement that only adds up to more than the noise over several readings.
 - A mechanism that starts outside the limits is only moved back toward them.
@@ -47,4 +51,10 @@
 - A plan that was sent without readings is reported by `resync`, which forgets the place within the slack.
 - A travel that's mostly slack, sticking and noise needn't always land.
 - Once a move has been handed out, no other is until `record` or `resync` is called.
-- What's learned lasts as long as the Compensator, and isn't saved.
+- Forgetting a part also drops what any request that's under way has met of it, so its corrections don't go by that. The request keeps its count of corrections, and its evidence of an end stop.
+- Forgetting drops any figure that I gave for that part before.
+- A smallest move that I gave is dropped whole once a shorter move works, clear of the limits. Until then it outlasts any sticking that's learned and unlearned above it.
+- A restore is judged unsuited by what `slack_at` and `threshold()` would then report. One odd reversal, a saved region that no new one draws on, or a spell that hasn't been counted doesn't make it so.
+- My word that the drive is untouched keeps slack that `slack_ahead` gave as taken up at the save. A place partway across the slack isn't kept.
+- A line that names another version of the format is refused as damaged.
+- A request is only for the compensator that began it, and not for one that's restored from that.
