@@ -31,6 +31,17 @@ pub type Problem = requests.Problem
 // The smallest move that has any effect is more than the first of these, and at most the second.
 pub data Threshold { largest_ignored: Distance, smallest_effective: Distance? }
 
+// Why a figure wasn't accepted.
+pub type Refusal = | unsuited
+
+Refusal is Shown {
+  fn text(self) -> Text {
+    match self {
+      :unsuited => "the slack or the sticking is more than max_lost_motion allows"
+    }
+  }
+}
+
 pub type Compensator {
   tracker: Tracker,
   trail: Trail,
@@ -337,11 +348,18 @@ pub fn Compensator.resync(edit self, reading: Reading) {
   @is_reading_due = false
 }
 
+// Forgets every reversal, as after a repair. A `width` is then the estimate everywhere, until a
+// reversal is measured.
+pub fn Compensator.forget_slack(edit self, width: Distance? = none) fails Refusal {
+  if width is some(given) and given > @tracker.settings.lost_motion_limit() { fail :unsuited }
+  @tracker.forget_slack(width)
+}
+
 pub fn Compensator.settings(self) -> Settings { @tracker.settings }
 
 pub fn Compensator.position(self) -> Position { @tracker.reading.position }
 
-// The estimated width of the slack at a position, or none before the first reversal.
+// The estimated width of the slack at a position, or none until one is measured or given.
 pub fn Compensator.slack_at(self, position: Position) -> Distance? {
   claim never panics
 

@@ -103,6 +103,11 @@ pub fn Tracker.restore(edit self, take estimate: Estimate) {
   @spells = Spells.new()
 }
 
+pub fn Tracker.forget_slack(edit self, width: Distance?) {
+  @estimate.widths = Widths.new(@settings.regions, width)
+  @reversal = none
+}
+
 pub spec fn Tracker.differs_only_in_learning(self, other: Tracker) -> Bool {
   @settings == other.settings
     and identical(self, Tracker { ..other, estimate: @estimate, spells: @spells })

@@ -1,7 +1,11 @@
 // Estimates the slack's width in each region, from the latest reversals there.
 import ./units { Distance, Span }
 
-pub type Widths { regions: List<Region> }
+pub type Widths {
+  regions: List<Region>,
+  // The user's figure, which is the estimate everywhere until a reversal is measured.
+  given: Distance?,
+}
 
 // The latest samples, oldest first. The median of three ignores one bad reading, and follows a real
 // change after two reversals. They aren't a List, since every request copies every region.
@@ -11,10 +15,10 @@ type Region =
   | two(Distance, Distance)
   | three(Distance, Distance, Distance)
 
-pub fn Widths.new(region_count: Size) -> Widths {
+pub fn Widths.new(region_count: Size, given: Distance? = none) -> Widths {
   claim result.region_count() == region_count
 
-  Widths { regions: List.filled(region_count, Region.unmeasured) }
+  Widths { regions: List.filled(region_count, Region.unmeasured), given }
 }
 
 pub fn Widths.region_count(self) -> Size { @regions.size }
@@ -40,18 +44,18 @@ pub fn Widths.estimate_for(self, region: Size) -> Distance? {
     if region + away < @regions.size and @measured_in(region + away) is some(width) { return width }
   }
 
-  none
+  @given
 }
 
-// Whether some region has measured this width, and none has an estimate of its own that differs.
+// Whether this width was given or measured, and no region has an estimate of its own that differs.
 pub spec fn Widths.is_everywhere(self, width: Distance) -> Bool {
-  (any i in 0..@regions.size { @regions[i].median() == width })
+  (@given == width or any i in 0..@regions.size { @regions[i].median() == width })
     and every i in 0..@regions.size { (@regions[i].median() else width) == width }
 }
 
 // The largest estimate of any region, or 0 if there's none.
 pub fn Widths.widest(self) -> Distance {
-  @regions.filter_map(region => region.median()).max() else 0
+  @regions.filter_map(region => region.median()).max() else @given else 0
 }
 
 // A reversal showed that the width is within `seen`. That's a single number, unless the reversal
@@ -72,6 +76,7 @@ pub fn Widths.note_reversal(edit self, region: Size, seen: Span, noise: Distance
   have_stuck = @estimate_for(region) is some(known) and (known - seen.least).abs() <= 2 * noise
   width = if have_stuck { seen.least } else { seen.most }
   @regions[region].add(width)
+  @given = none
 }
 
 // Replaces whatever has been measured in a region.

@@ -1,5 +1,5 @@
 // A compensator that's wired to an actuator with no switches, by a line that can lose commands.
-import backlash { Compensator, FakeActuator, Reading, Settings, Threshold }
+import backlash { Compensator, Distance, FakeActuator, Reading, Settings, Threshold }
 import random
 
 // A command, and the readings before and after it.
@@ -47,9 +47,13 @@ pub fn Bench.trained() -> Bench {
   bench
 }
 
-pub fn Bench.has_true_estimates(self) -> Bool {
-  @learned().slacks.all(slack => slack == 20)
-    and @learned().threshold == Threshold { largest_ignored: 0, smallest_effective: 1 }
+pub fn Bench.has_true_estimates(self) -> Bool { @has_slack(20) and @has_bounds(0, 1) }
+
+// Whether this is the estimate everywhere.
+pub fn Bench.has_slack(self, width: Int?) -> Bool { @learned().slacks.all(slack => slack == width) }
+
+pub fn Bench.has_bounds(self, largest_ignored: Distance, smallest_effective: Distance?) -> Bool {
+  @compensator.threshold() == Threshold { largest_ignored, smallest_effective }
 }
 
 pub fn Bench.learned(self) -> Learned {
