@@ -17,6 +17,7 @@ import ./src/units
 pub type Position = units.Position
 pub type Distance = units.Distance
 pub type Steps = units.Steps
+pub type Length = units.Length
 pub type Direction = units.Direction
 pub type Span = units.Span
 pub type Settings = settings.Settings
@@ -353,6 +354,13 @@ pub fn Compensator.resync(edit self, reading: Reading) {
 pub fn Compensator.forget_slack(edit self, width: Distance? = none) fails Refusal {
   if width is some(given) and given > @tracker.settings.lost_motion_limit() { fail :unsuited }
   @tracker.forget_slack(width)
+}
+
+// Forgets the bounds on the smallest move, which lengths have worked, and any spells. Moves shorter
+// than `smallest_move` then count as sticking, until one is seen to work.
+pub fn Compensator.forget_sticking(edit self, smallest_move: Length = 1) fails Refusal {
+  if smallest_move - 1 > @tracker.settings.lost_motion_limit() { fail :unsuited }
+  @tracker.forget_sticking(smallest_move)
 }
 
 pub fn Compensator.settings(self) -> Settings { @tracker.settings }

@@ -1,7 +1,9 @@
 // Learns the smallest move that has any effect. A shorter one doesn't even turn the drive.
-import ./units { Distance, Span }
+import ./units { Distance, Length, Span }
 
 pub type Sticking {
+  // The largest move that sticks by the user's figure, until one that short works.
+  given: Distance = 0,
   // The largest move that was ignored before a larger one worked.
   confirmed: Distance = 0,
   // The largest move that has been ignored since one last worked. It may yet turn out to be a jam.
@@ -13,12 +15,12 @@ pub type Sticking {
   // The shortest move that has ever worked, even if the mechanism has stiffened since.
   shortest_ever: Distance? = none,
 }
-  claim if @smallest_effective is some(size) { size > @confirmed and size > @suspected }
+  claim if @smallest_effective is some(size) { size > max(@given, max(@confirmed, @suspected)) }
   claim if @smallest_effective is some(size) { @shortest_ever is some(least) and least <= size }
 
-pub fn Sticking.new() -> Sticking { Sticking {} }
+pub fn Sticking.new(smallest_move: Length = 1) -> Sticking { Sticking { given: smallest_move - 1 } }
 
-pub fn Sticking.largest_ignored(self) -> Distance { max(@confirmed, @suspected) }
+pub fn Sticking.largest_ignored(self) -> Distance { max(@given, max(@confirmed, @suspected)) }
 
 pub fn Sticking.largest_doubted(self) -> Distance { max(@largest_ignored(), @doubted) }
 
@@ -46,6 +48,7 @@ pub fn Sticking.note_effective(edit self, size: Distance) {
 
   claim @is_known_to_work(size) and @largest_ignored() < size
 
+  if size <= @given { @given = 0 }
   if size <= @confirmed { @confirmed = 0 }  // The mechanism has loosened.
   if size > @suspected { @confirmed = max(@confirmed, @suspected) }
   if size <= @doubted { @doubted = 0 }

@@ -4,7 +4,7 @@ import ./play { Play }
 import ./settings { Settings }
 import ./spells { Spells }
 import ./sticking { Sticking }
-import ./units { Direction, Distance, Position, Span, Steps, direction_of }
+import ./units { Direction, Distance, Length, Position, Span, Steps, direction_of }
 import ./widths { Widths }
 
 pub data Reading {
@@ -106,6 +106,12 @@ pub fn Tracker.restore(edit self, take estimate: Estimate) {
 pub fn Tracker.forget_slack(edit self, width: Distance?) {
   @estimate.widths = Widths.new(@settings.regions, width)
   @reversal = none
+}
+
+pub fn Tracker.forget_sticking(edit self, smallest_move: Length) {
+  @estimate.sticking = Sticking.new(smallest_move)
+  @spells = Spells.new()
+  @ignored = 0
 }
 
 pub spec fn Tracker.differs_only_in_learning(self, other: Tracker) -> Bool {

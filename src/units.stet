@@ -9,6 +9,9 @@ pub type Distance = Int where 0 <= it <= 2 * max_position
 // A command. Positive steps go up, which is toward higher readings.
 pub type Steps = Int where -2 * max_position <= it <= 2 * max_position
 
+// The length of a command that isn't empty.
+pub type Length = Int where 1 <= it <= 2 * max_position
+
 pub type Direction = up | down
 
 pub fn Direction.opposite(self) -> Direction {

@@ -1,5 +1,5 @@
 // A compensator that's wired to an actuator with no switches, by a line that can lose commands.
-import backlash { Compensator, Distance, FakeActuator, Reading, Settings, Threshold }
+import backlash { Approach, Compensator, Distance, FakeActuator, Reading, Settings, Threshold }
 import random
 
 // A command, and the readings before and after it.
@@ -83,9 +83,9 @@ pub fn Bench.jog(edit self, commands: [Int]) {
 }
 
 // Carries out a request, and returns how many corrections it took.
-pub fn Bench.land(edit self, target: Int) -> Int {
+pub fn Bench.land(edit self, target: Int, approach: Approach? = none) -> Int {
   @log.clear()
-  var request = @compensator.request(target)
+  var request = @compensator.request(target, approach)
   while @compensator.next_move(edit request) is some(move) { @jog([move.steps]) }
   request.corrections
 }

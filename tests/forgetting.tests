@@ -40,12 +40,97 @@ test "a width that's given is planned with as one that's measured, near the limi
   }
 }
 
-test "a width beyond max_lost_motion and twice the noise is refused, and changes nothing" {
+test "a figure beyond max_lost_motion and twice the noise is refused, and changes nothing" {
   noise = each(0, 3)
   var bench = Bench.new(cold().actuator, Settings { low: 0, high: 1000, noise })
   bench.jog([100, -100])
   before = copy bench.compensator
   expect bench.compensator.forget_slack(251 + 2 * noise) fails :unsuited
+  expect bench.compensator.forget_sticking(252 + 2 * noise) fails :unsuited
   expect bench.compensator == before
   expect bench.compensator.forget_slack(250 + 2 * noise) succeeds
+  expect bench.compensator.forget_sticking(251 + 2 * noise) succeeds
+}
+
+test "forgetting the sticking ends the detours that a lost command caused" {
+  var bench = cold()
+  for target in [600, 400, 600] { _ = bench.go(target) }
+  bench.to_lose = 1
+  bench.jog([15])
+  _ = bench.go(700)
+  expect bench.has_bounds(15, 20)
+
+  var remembering = copy bench
+  _ = remembering.go(703)
+  expect remembering.log.map(sent => sent.to) == [683, 703]
+
+  bench.compensator.forget_sticking()
+  expect bench.has_bounds(0, none) and bench.has_slack(20)
+  expect bench.compensator.plan(700, :from_below).is_empty()
+  expect bench.go(703) == [3]
+}
+
+test "once the sticking is forgotten, no length has worked" {
+  var bench = Bench.trained()
+  bench.compensator.forget_sticking(each(1, 10))
+  bench.to_lose = 1
+  bench.jog([15])
+  expect bench.has_bounds(15, none)
+}
+
+test "a spell that's forgotten isn't one of the two, whether or not it had ended" {
+  var bench = Bench.trained()
+  bench.to_lose = 1
+  bench.jog([30, each(0, 50)])
+  bench.compensator.forget_sticking()
+  bench.jog([40])
+  bench.to_lose = 1
+  bench.jog([40, 50])
+  expect bench.has_bounds(0, 40)
+}
+
+test "a cold start that's given both figures needs no correction" {
+  var bench = cold()
+  bench.actuator.smallest_move = 10
+  bench.compensator.forget_slack(20)
+  bench.compensator.forget_sticking(10)
+  expect bench.has_bounds(9, none)
+  for target in [600, 400, 397] {
+    expect bench.land(target) == 0 and bench.actuator.position == target
+    expect bench.log.all(sent => sent.steps.abs() >= 10)
+  }
+}
+
+test "giving the smallest move cures sticking that's only met in turning around" {
+  var bench = Bench.trained()
+  bench.actuator.smallest_move = 23
+  _ = bench.go(900)
+  is_given = each(false, true)
+  if is_given { bench.compensator.forget_sticking(23) }
+  for down in 50..=650 by 50 {
+    expect bench.land(900 - down, :from_below) == if is_given { 0 } else { 6 }
+    expect bench.actuator.position == 900 - down
+  }
+}
+
+test "a smallest move stands until a shorter one works, whatever is unlearned above it" {
+  var bench = cold()
+  bench.compensator.forget_sticking(10)
+  bench.jog([100])
+  bench.to_lose = 1
+  bench.jog([15, 20])
+  expect bench.has_bounds(15, 20)
+  bench.jog([10])
+  expect bench.has_bounds(9, 10)
+  bench.jog([9])
+  expect bench.has_bounds(0, 9)
+}
+
+test "a reading that's due is still due after forgetting" {
+  var bench = Bench.trained()
+  var request = bench.compensator.request(600)
+  _ = bench.compensator.next_move(edit request)
+  bench.compensator.forget_slack()
+  bench.compensator.forget_sticking()
+  expect bench.compensator.next_move(edit request) fails :reading_due
 }
