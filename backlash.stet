@@ -6,6 +6,7 @@
 
 pub module
 
+import ./src/forgotten { Forgotten }
 import ./src/planner
 import ./src/purposes
 import ./src/requests
@@ -46,6 +47,7 @@ Refusal is Shown {
 pub type Compensator {
   tracker: Tracker,
   trail: Trail,
+  forgotten: Forgotten = Forgotten {},
   // A move has been handed out and not reported, so the latest reading can't be trusted.
   is_reading_due: Bool = false,
 }
@@ -283,6 +285,7 @@ pub fn Compensator.next_move(edit self, edit request: Request) -> Move? fails Pr
   claim @is_reading_due == (old @is_reading_due or (succeeds and result is not none))
 
   if @is_reading_due { fail :reading_due }
+  requests.catch_up(edit request, @forgotten)
   requests.look_for_stop(edit request, edit @tracker, @trail)
   @trail = Trail.new(@position())
   move = try requests.next_move(edit request, @tracker)
@@ -353,6 +356,7 @@ pub fn Compensator.resync(edit self, reading: Reading) {
 // reversal is measured.
 pub fn Compensator.forget_slack(edit self, width: Distance? = none) fails Refusal {
   if width is some(given) and given > @tracker.settings.lost_motion_limit() { fail :unsuited }
+  @forgotten.note_slack(width)
   @tracker.forget_slack(width)
 }
 
@@ -360,6 +364,7 @@ pub fn Compensator.forget_slack(edit self, width: Distance? = none) fails Refusa
 // than `smallest_move` then count as sticking, until one is seen to work.
 pub fn Compensator.forget_sticking(edit self, smallest_move: Length = 1) fails Refusal {
   if smallest_move - 1 > @tracker.settings.lost_motion_limit() { fail :unsuited }
+  @forgotten.note_sticking(smallest_move)
   @tracker.forget_sticking(smallest_move)
 }
 

@@ -43,6 +43,13 @@ pub fn Hindsight.note(edit self, tracker: Tracker, has_ended_attempt: Bool) {
   if tracker.ignored > width + 3 * tracker.settings.noise { @stuck = max(@stuck, tracker.ignored) }
 }
 
+pub fn Hindsight.forget_slack(edit self) { @widths = Map() }
+
+pub fn Hindsight.forget_sticking(edit self) {
+  @doubted = 0
+  @stuck = 0
+}
+
 // A copy of the tracker to plan a correction with.
 pub fn Hindsight.applied_to(self, tracker: Tracker) -> Tracker {
   claim result.has_same_bounds(tracker)

@@ -1,11 +1,14 @@
 // One requested position, and the limit on the attempts to reach it.
+import ./forgotten { Forgotten }
 import ./hindsight { Hindsight }
 import ./planner { Move }
 import ./purposes { heading }
 import ./settings { Approach, Settings }
+import ./sticking { Sticking }
 import ./stops { StopSearch, Trail }
 import ./tracker { Estimate, Reading, Tracker }
 import ./units { Position, Span, direction_of }
+import ./widths { Widths }
 
 // With a good estimate, the longest attempt makes room, takes up the slack and overshoots, and then
 // takes it up again and arrives.
@@ -39,6 +42,8 @@ pub type Request {
   stop_search: StopSearch = StopSearch.new(),
   // What had been learned before its first move, until an end stop has that put back.
   first_estimate: Estimate? = none,
+  // The forgetting that it has caught up with.
+  forgotten: Forgotten = Forgotten {},
 } where corrections <= max_corrections and left_in_attempt <= moves_per_attempt
 
 pub fn begin(settings: Settings, target: Position, approach: Approach) -> Request fails Problem {
@@ -78,6 +83,25 @@ pub spec fn planned_with(request: Request, tracker: Tracker) -> Tracker {
 }
 
 fn Request.has_made_move(self) -> Bool { @corrections > 0 or @left_in_attempt < moves_per_attempt }
+
+// Drops what a request holds of any part that has been forgotten since the last call.
+pub fn catch_up(edit request: Request, latest: Forgotten) {
+  if request.forgotten.slack_count != latest.slack_count {
+    request.hindsight.forget_slack()
+    if edit request.first_estimate is some(estimate) {
+      estimate.widths = Widths.new(estimate.widths.region_count(), latest.width)
+    }
+  }
+
+  if request.forgotten.sticking_count != latest.sticking_count {
+    request.hindsight.forget_sticking()
+    if edit request.first_estimate is some(estimate) {
+      estimate.sticking = Sticking.new(latest.smallest_move)
+    }
+  }
+
+  request.forgotten = latest
+}
 
 // Takes in what the load has done since the last call. If that shows an end stop, all that the
 // request has taught is taken back, since the stop passed for slack and sticking.

@@ -1,5 +1,7 @@
 // A compensator that's wired to an actuator with no switches, by a line that can lose commands.
-import backlash { Approach, Compensator, Distance, FakeActuator, Reading, Settings, Threshold }
+import backlash {
+  Approach, Compensator, Distance, FakeActuator, Reading, Request, Settings, Threshold,
+}
 import random
 
 // A command, and the readings before and after it.
@@ -86,8 +88,19 @@ pub fn Bench.jog(edit self, commands: [Int]) {
 pub fn Bench.land(edit self, target: Int, approach: Approach? = none) -> Int {
   @log.clear()
   var request = @compensator.request(target, approach)
-  while @compensator.next_move(edit request) is some(move) { @jog([move.steps]) }
+  @finish(edit request)
   request.corrections
+}
+
+// Sends a request's next move. Returns false if it has landed instead.
+pub fn Bench.advance(edit self, edit request: Request) -> Bool {
+  move = @compensator.next_move(edit request) else return false
+  @jog([move.steps])
+  true
+}
+
+pub fn Bench.finish(edit self, edit request: Request) {
+  while @advance(edit request) {}
 }
 
 // Carries out a request, and returns the commands that were sent.
