@@ -30,7 +30,7 @@ None.
 - Where a limit leaves the chosen side only a short run, that's tried even if it's expected to stick, and then goes as far past the target as the tolerance allows. So does a run from a limit after a shorter one did nothing. If the longest is known to stick, the mechanism leaves the limit to see whether the slack there is wider. If it always sticks, the request runs out of corrections.
 - When no move that's wanted fits in the travel, the mechanism is sent toward the middle, and the request goes on from there.
 - Leaving an end stop teaches nothing either, since that move is measured from a reading against it.
-- A push only suggests an end stop if the load was last seen to move that way. With noise set, no command may have gone the other way since, as flicker can hide what that did to the slack.
+- A push only suggests an end stop if the load was last seen to move that way. With noise set, no command may have gone the other way since, as flicker can hide what that did to the slack. Once I've given a smallest move, nor may one that was taken to stick, as my figure may be too high.
 - A request that finds an end stop goes back to what was learned before its first move, which also drops any lengths that have worked since, and what my own commands taught. It never hands out another move.
 - A region's slack is the median of its last three reversals. A region with none borrows from the nearest that has some.
 - A correction that turns around where its request has turned before goes by the narrowest slack that it met there, even at a limit. The first turn after a jam, or after creeping back, doesn't count. Once the bounds of `threshold()` are a step apart, the estimate stands if that turn agrees with it.

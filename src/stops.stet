@@ -49,6 +49,7 @@ fn should_show(tracker: Tracker, steps: Steps) -> Bool {
   is_taken_up = tracker.play.is_taken_up(direction)
     and tracker.arrived_by == direction
     and not tracker.is_side_in_doubt
+    and not tracker.is_play_assumed
 
   is_taken_up
     and tracker.estimate.sticking.has_worked(steps.abs())

@@ -47,6 +47,10 @@ pub type Tracker {
   pub readonly ignored: Distance = 0,
   // Whether the latest move did nothing, though neither slack nor sticking could explain that.
   pub readonly is_jammed: Bool = false,
+  // Whether the sticking rests on a figure of the user's, which may be too high.
+  pub readonly is_sticking_assumed: Bool = false,
+  // Whether `play` does too, since a command that was taken to stick may have turned the drive.
+  pub readonly is_play_assumed: Bool = false,
 } where estimate.widths.region_count() == settings.regions
   claim @play.widest == @settings.lost_motion_limit()
   claim @crept.abs() <= @settings.noise
@@ -110,6 +114,7 @@ pub fn Tracker.forget_slack(edit self, width: Distance?) {
 
 pub fn Tracker.forget_sticking(edit self, smallest_move: Length) {
   @estimate.sticking = Sticking.new(smallest_move)
+  @is_sticking_assumed = smallest_move > 1 or @is_play_assumed
   @spells = Spells.new()
   @ignored = 0
 }
@@ -254,7 +259,10 @@ fn Tracker.note_standstill(
   @ignored = size
 
   // A move that's known to stick didn't turn the drive, so it says nothing about the slack.
-  if size <= @estimate.sticking.largest_ignored() { return }
+  if size <= @estimate.sticking.largest_ignored() {
+    if @is_sticking_assumed and not @play.is_taken_up(direction) { @is_play_assumed = true }
+    return
+  }
 
   // A change within the noise may be real, and then those steps didn't go into the slack.
   so_far = max(direction.signed(@unanswered), 0)
@@ -295,6 +303,7 @@ fn Tracker.note_doubt(edit self, size: Distance) {
 
 fn Tracker.note_push(edit self, direction: Direction) {
   @play = @play.after_pushing(direction)
+  @is_play_assumed = false
   @is_jammed = false
   @unanswered = 0
   @crept = 0
@@ -302,6 +311,7 @@ fn Tracker.note_push(edit self, direction: Direction) {
 
 fn Tracker.forget_play(edit self) {
   @play = Play.unknown(@play.widest)
+  @is_play_assumed = false
   @can_measure = false
   @unanswered = 0
 }

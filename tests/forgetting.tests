@@ -134,3 +134,21 @@ test "a reading that's due is still due after forgetting" {
   bench.compensator.forget_sticking()
   expect bench.compensator.next_move(edit request) fails :reading_due
 }
+
+test "a smallest move that's too long doesn't make slack pass for an end stop" {
+  var bench = Bench.new(FakeActuator { slacks: [60], position: 500 })
+  bench.compensator.forget_sticking(30)
+
+  // The last two are taken to stick, but open the slack.
+  bench.jog([70, 30, -25, -25])
+  var request = bench.compensator.request(640)
+  expect bench.advance(edit request) and bench.actuator.position == 600
+  for _ in 0..2 {
+    _ = bench.compensator.next_move(edit request)
+    bench.jog([-100])
+    bench.jog([660 - bench.actuator.position])
+  }
+
+  bench.finish(edit request)
+  expect bench.actuator.position == 640
+}
