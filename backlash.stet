@@ -62,6 +62,10 @@ pub fn Compensator.new(settings: Settings, reading: Reading) -> Compensator {
   Compensator { tracker: Tracker.new(settings, reading), trail: Trail.new(reading.position) }
 }
 
+// Returns what has been learned, as one line of printable ASCII. Save between requests, since an
+// end stop can't take back what a line already holds.
+pub fn Compensator.save(self) -> Text { @tracker.save().line() }
+
 // Carries out a whole request. `drive` sends one command, waits for the mechanism to settle and
 // returns the reading. If it fails, call `resync` before the next request.
 // Its claim against panics is in proved.stet, since here it would be owed of every `drive` too.

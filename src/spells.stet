@@ -2,6 +2,7 @@
 //
 // A spell is the moves that are ignored between one movement of the load and the next. One may be a
 // passing jam, so it takes two to make a length that has worked count as sticking.
+import json { Json }
 import ./sticking { Sticking }
 import ./units { Distance, Span, max_position }
 
@@ -12,6 +13,8 @@ pub type Spells {
   // length, and nothing as short as the second has worked since.
   pub readonly earlier: Span? = none,
 }
+
+pub Spells is Json
 
 pub data Spell {
   // The move that began it, which is simply sent again.

@@ -1,4 +1,5 @@
 // Learns the smallest move that has any effect. A shorter one doesn't even turn the drive.
+import json { Json }
 import ./units { Distance, Length, Span }
 
 pub type Sticking {
@@ -17,6 +18,8 @@ pub type Sticking {
 }
   claim if @smallest_effective is some(size) { size > max(@given, max(@confirmed, @suspected)) }
   claim if @smallest_effective is some(size) { @shortest_ever is some(least) and least <= size }
+
+pub Sticking is Json
 
 pub fn Sticking.new(smallest_move: Length = 1) -> Sticking { Sticking { given: smallest_move - 1 } }
 

@@ -1,6 +1,7 @@
 // Follows the mechanism through each command and reading, and decides what they show.
 import ./drift { Drift }
 import ./play { Play }
+import ./saves { Save }
 import ./settings { Settings }
 import ./spells { Spells }
 import ./sticking { Sticking }
@@ -62,6 +63,17 @@ pub fn Tracker.new(settings: Settings, reading: Reading) -> Tracker {
     estimate: Estimate { widths: Widths.new(settings.regions), sticking: Sticking.new() },
     reading,
     play: Play.unknown(settings.lost_motion_limit()),
+  }
+}
+
+pub fn Tracker.save(self) -> Save {
+  Save {
+    low: @settings.low,
+    high: @settings.high,
+    position: @reading.position,
+    estimate: @estimate,
+    spells: @spells,
+    is_sticking_assumed: @is_sticking_assumed,
   }
 }
 

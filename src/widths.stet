@@ -1,4 +1,5 @@
 // Estimates the slack's width in each region, from the latest reversals there.
+import json { Json }
 import ./units { Distance, Span }
 
 pub type Widths {
@@ -6,6 +7,8 @@ pub type Widths {
   // The user's figure, which is the estimate everywhere until a reversal is measured.
   given: Distance?,
 }
+
+pub Widths is Json
 
 // The latest samples, oldest first. The median of three ignores one bad reading, and follows a real
 // change after two reversals. They aren't a List, since every request copies every region.
