@@ -10,9 +10,10 @@ import ./src/forgotten { Forgotten }
 import ./src/planner
 import ./src/purposes
 import ./src/requests
+import ./src/saves { Save }
 import ./src/settings
 import ./src/stops { Trail }
-import ./src/tracker { Tracker }
+import ./src/tracker { Estimate, Tracker }
 import ./src/units
 
 pub type Position = units.Position
@@ -33,12 +34,13 @@ pub type Problem = requests.Problem
 // The smallest move that has any effect is more than the first of these, and at most the second.
 pub data Threshold { largest_ignored: Distance, smallest_effective: Distance? }
 
-// Why a figure wasn't accepted.
-pub type Refusal = | unsuited
+// Why a saved line or a figure wasn't accepted.
+pub type Refusal = damaged | unsuited
 
 Refusal is Shown {
   fn text(self) -> Text {
     match self {
+      :damaged => "the line is damaged, or isn't a save"
       :unsuited => "the slack or the sticking is more than max_lost_motion allows"
     }
   }
@@ -65,6 +67,20 @@ pub fn Compensator.new(settings: Settings, reading: Reading) -> Compensator {
 // Returns what has been learned, as one line of printable ASCII. Save between requests, since an
 // end stop can't take back what a line already holds.
 pub fn Compensator.save(self) -> Text { @tracker.save().line() }
+
+// Starts from where the mechanism is now, with what was learned before `save` gave this line. Any
+// setting may have changed since.
+pub fn Compensator.restore(settings: Settings, reading: Reading, line: Str) -> Compensator
+    fails Refusal {
+  save = Save.read(line) else fail :damaged
+  resumed = Tracker.resume(settings, reading, save)
+  Estimate { widths, sticking } = resumed.estimate
+  if max(widths.widest(), sticking.largest_ignored()) > settings.lost_motion_limit() {
+    fail :unsuited
+  }
+
+  Compensator { tracker: resumed, trail: Trail.new(reading.position) }
+}
 
 // Carries out a whole request. `drive` sends one command, waits for the mechanism to settle and
 // returns the reading. If it fails, call `resync` before the next request.

@@ -5,10 +5,11 @@
 import crc
 import json { Json }
 import unicode
-import ./settings { RegionCount }
+import ./settings { RegionCount, Settings }
 import ./spells { Spells }
 import ./tracker { Estimate }
 import ./units { Position }
+import ./widths { Widths }
 
 const heading = "backlash-v1:"
 
@@ -24,6 +25,25 @@ pub data Save {
 } where low < high and RegionCount.of(estimate.widths.region_count()) is not none
 
 Save is Json { is_saved = true }
+
+// The saved slack, in the regions that these settings have.
+pub fn Save.widths_for(self, settings: Settings) -> Widths {
+  claim result.region_count() == settings.regions
+
+  saved = @estimate.widths
+  before = Settings { ..settings, low: @low, high: @high, regions: saved.region_count() }
+  if before == settings { return saved }
+  if saved.given is not none { return Widths.new(settings.regions, saved.given) }
+
+  var widths = Widths.new(settings.regions)
+  for region in 0..settings.regions {
+    // One region only lacks an estimate if they all do.
+    width = saved.estimate_for(before.region_of(settings.middle_of(region))) else break
+    widths.set(region, width)
+  }
+
+  widths
+}
 
 pub fn Save.line(self) -> Text {
   body = json.encode(self)

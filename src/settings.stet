@@ -44,6 +44,13 @@ pub fn Settings.lost_motion_limit(self) -> Distance {
   min((@max_lost_motion else @travel().ceil_div(4)) + 2 * @noise, 2 * max_position)
 }
 
+// This is rounded down.
+pub fn Settings.middle_of(self, region: Size) -> Position {
+  require region < @regions
+
+  @low + (2 * region + 1) * @travel() / (2 * @regions)
+}
+
 // A position that's outside the limits belongs to the nearest region.
 pub fn Settings.region_of(self, position: Position) -> Size {
   claim result < @regions

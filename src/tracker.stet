@@ -77,6 +77,21 @@ pub fn Tracker.save(self) -> Save {
   }
 }
 
+// Goes on from a save as after a turn by hand, which counts any spell if the load has moved.
+pub fn Tracker.resume(settings: Settings, reading: Reading, save: Save) -> Tracker {
+  var tracker = Tracker {
+    settings,
+    estimate: Estimate { ..save.estimate, widths: save.widths_for(settings) },
+    reading: Reading { position: save.position },
+    play: Play.unknown(settings.lost_motion_limit()),
+    spells: save.spells,
+    is_sticking_assumed: save.is_sticking_assumed,
+  }
+
+  tracker.resync(reading)
+  tracker
+}
+
 pub fn Tracker.slack_at(self, position: Position) -> Distance? {
   @estimate.widths.estimate_for(@settings.region_of(position))
 }

@@ -5,7 +5,7 @@ import ./units { Distance, Span }
 pub type Widths {
   regions: List<Region>,
   // The user's figure, which is the estimate everywhere until a reversal is measured.
-  given: Distance?,
+  pub readonly given: Distance?,
 }
 
 pub Widths is Json

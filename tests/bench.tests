@@ -65,6 +65,15 @@ pub fn Bench.learned(self) -> Learned {
   }
 }
 
+// Replaces the compensator with one that's restored from its save, and from a fresh reading.
+pub fn Bench.restart(edit self, settings: Settings? = none) {
+  @compensator = Compensator.restore(
+    settings else @compensator.settings(),
+    Reading { position: @actuator.position },
+    @compensator.save(),
+  )
+}
+
 // Sends commands, and records each of them.
 pub fn Bench.jog(edit self, commands: [Int]) {
   noise = @compensator.settings().noise
