@@ -66,14 +66,19 @@ pub fn Compensator.new(settings: Settings, reading: Reading) -> Compensator {
 
 // Returns what has been learned, as one line of printable ASCII. Save between requests, since an
 // end stop can't take back what a line already holds.
-pub fn Compensator.save(self) -> Text { @tracker.save().line() }
+pub fn Compensator.save(self) -> Text { @tracker.save(@is_reading_due).line() }
 
 // Starts from where the mechanism is now, with what was learned before `save` gave this line. Any
-// setting may have changed since.
-pub fn Compensator.restore(settings: Settings, reading: Reading, line: Str) -> Compensator
-    fails Refusal {
+// setting may have changed since. If the drive `is_untouched`, slack that was taken up still is,
+// unless a reading was due at the save, or this one differs from it by more than the noise.
+pub fn Compensator.restore(
+  settings: Settings,
+  reading: Reading,
+  line: Str,
+  is_untouched: Bool = false,
+) -> Compensator fails Refusal {
   save = Save.read(line) else fail :damaged
-  resumed = Tracker.resume(settings, reading, save)
+  resumed = Tracker.resume(settings, reading, save, is_untouched)
   Estimate { widths, sticking } = resumed.estimate
   if max(widths.widest(), sticking.largest_ignored()) > settings.lost_motion_limit() {
     fail :unsuited

@@ -8,7 +8,7 @@ import unicode
 import ./settings { RegionCount, Settings }
 import ./spells { Spells }
 import ./tracker { Estimate }
-import ./units { Position }
+import ./units { Direction, Distance, Position }
 import ./widths { Widths }
 
 const heading = "backlash-v1:"
@@ -22,9 +22,20 @@ pub data Save {
   estimate: Estimate,
   spells: Spells,
   is_sticking_assumed: Bool,
+  contact: Contact?,
 } where low < high and RegionCount.of(estimate.widths.region_count()) is not none
 
 Save is Json { is_saved = true }
+
+// The slack is taken up in a direction.
+pub data Contact {
+  direction: Direction,
+  // How far the drive has turned that way, if the load hasn't been seen to follow. That this took
+  // up the slack rests on the estimate or on `max_lost_motion`, which a restore may change.
+  crossed: Distance?,
+  // Whether it rests on the user's figure for the smallest move.
+  is_assumed: Bool,
+}
 
 // The saved slack, in the regions that these settings have.
 pub fn Save.widths_for(self, settings: Settings) -> Widths {

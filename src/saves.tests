@@ -7,7 +7,7 @@ fn sample() -> Save {
     tracker.record(steps, Reading { position })
   }
 
-  tracker.save()
+  tracker.save(false)
 }
 
 test "a save is a line of printable ASCII that names its version, and reads back" (save: Save) {

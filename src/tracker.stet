@@ -1,7 +1,7 @@
 // Follows the mechanism through each command and reading, and decides what they show.
 import ./drift { Drift }
 import ./play { Play }
-import ./saves { Save }
+import ./saves { Contact, Save }
 import ./settings { Settings }
 import ./spells { Spells }
 import ./sticking { Sticking }
@@ -66,7 +66,7 @@ pub fn Tracker.new(settings: Settings, reading: Reading) -> Tracker {
   }
 }
 
-pub fn Tracker.save(self) -> Save {
+pub fn Tracker.save(self, is_reading_due: Bool) -> Save {
   Save {
     low: @settings.low,
     high: @settings.high,
@@ -74,11 +74,30 @@ pub fn Tracker.save(self) -> Save {
     estimate: @estimate,
     spells: @spells,
     is_sticking_assumed: @is_sticking_assumed,
+    contact: if is_reading_due { none } else { @contact(:up) else @contact(:down) },
   }
 }
 
-// Goes on from a save as after a turn by hand, which counts any spell if the load has moved.
-pub fn Tracker.resume(settings: Settings, reading: Reading, save: Save) -> Tracker {
+// Returns none unless the slack is taken up this way.
+fn Tracker.contact(self, direction: Direction) -> Contact? {
+  crossed = @play.gap(direction.opposite()).least
+  has_followed = crossed < @play.widest or (@arrived_by == direction and not @has_lost_count)
+  if @play.is_taken_up(direction) and has_followed {
+    return Contact { direction, crossed: none, is_assumed: @is_play_assumed }
+  }
+
+  if crossed == 0 or crossed < (@slack_at(@reading.position) else @play.widest) { return none }
+  Contact { direction, crossed, is_assumed: @is_play_assumed }
+}
+
+// Goes on from a save as after a turn by hand, which counts any spell if the load has moved. If it
+// hasn't, and the drive is untouched, slack that was taken up still is.
+pub fn Tracker.resume(
+  settings: Settings,
+  reading: Reading,
+  save: Save,
+  is_untouched: Bool,
+) -> Tracker {
   var tracker = Tracker {
     settings,
     estimate: Estimate { ..save.estimate, widths: save.widths_for(settings) },
@@ -89,7 +108,18 @@ pub fn Tracker.resume(settings: Settings, reading: Reading, save: Save) -> Track
   }
 
   tracker.resync(reading)
+  has_stayed = is_untouched and (reading.position - save.position).abs() <= settings.noise
+  if has_stayed and save.contact is some(contact) { tracker.note_contact(contact) }
   tracker
+}
+
+fn Tracker.note_contact(edit self, contact: Contact) {
+  @is_play_assumed = contact.is_assumed
+  @play = if contact.crossed is some(steps) {
+    @play.after_turning(contact.direction, Span { least: steps, most: steps })
+  } else {
+    @play.after_pushing(contact.direction)
+  }
 }
 
 pub fn Tracker.slack_at(self, position: Position) -> Distance? {

@@ -66,11 +66,12 @@ pub fn Bench.learned(self) -> Learned {
 }
 
 // Replaces the compensator with one that's restored from its save, and from a fresh reading.
-pub fn Bench.restart(edit self, settings: Settings? = none) {
+pub fn Bench.restart(edit self, settings: Settings? = none, is_untouched: Bool = false) {
   @compensator = Compensator.restore(
     settings else @compensator.settings(),
     Reading { position: @actuator.position },
     @compensator.save(),
+    is_untouched,
   )
 }
 

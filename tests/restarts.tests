@@ -1,5 +1,5 @@
 // Saving what was learned, and starting again from it.
-import backlash { Compensator, Direction, FakeActuator, Reading, Settings, Span }
+import backlash { Approach, Compensator, Direction, FakeActuator, Reading, Settings, Span }
 import ./bench { Bench }
 
 const usual = Settings { low: 0, high: 1000 }
@@ -148,4 +148,57 @@ test "one odd reversal, or one spell, doesn't make a restore unsuited" {
   bench.jog([way * 100, way * 150])
   bench.restart(Settings { ..usual, max_lost_motion: 20 })
   expect bench.has_true_estimates()
+}
+
+test "if the drive is untouched, slack that was taken up still is" {
+  (target, approach, moves) = each<(Int, Approach, List<Int>)>(
+    (545, :either, [-25]),
+    (560, :either, [10]),
+    (550, :from_below, [-22, 22]),
+  )
+
+  var bench = Bench.trained()
+  bench.restart(Settings { ..usual, approach }, is_untouched: true)
+  expect bench.go(target) == moves
+}
+
+test "my word is ignored if the reading has changed by more than the new noise" {
+  var bench = Bench.trained()
+  noise = each(0, 2)
+  change = each(-3..=3)
+  bench.actuator.position += change
+  bench.restart(Settings { ..usual, noise }, is_untouched: true)
+  expect is_place_unknown(bench) == (change.abs() > noise)
+}
+
+test "my word is ignored if a reading was due, and none is due afterward" {
+  var bench = Bench.trained()
+  var request = bench.compensator.request(600)
+  _ = bench.compensator.next_move(edit request)
+  bench.restart(is_untouched: true)
+  expect is_place_unknown(bench)
+  expect bench.go(545) == [-5, -20]
+}
+
+test "slack that was crossed without moving the load is taken up, but not if it was only partway" {
+  var bench = Bench.trained()
+  steps = each(1..=21)
+  bench.jog([-steps])
+  for _ in 0..each(1, 2) { bench.restart(is_untouched: true) }
+  expect is_place_unknown(bench) == (steps < 20)
+  expect (bench.compensator.slack_ahead(:down).most == 0) == (steps >= 20)
+}
+
+test "slack that only seemed taken up, as max_lost_motion was too low, isn't once that's raised" {
+  ceiling = each(0, 10)
+  var bench = Bench.new(
+    FakeActuator { slacks: [20], position: 500 },
+    Settings { ..usual, max_lost_motion: ceiling },
+  )
+
+  bench.jog([-100, -10, ceiling])
+  expect bench.compensator.slack_ahead(:up).most == 0
+  bench.restart(usual, is_untouched: true)
+  expect bench.compensator.slack_ahead(:up) == Span { least: 0, most: 250 - ceiling }
+  expect (bench.compensator.slack_ahead(:down).most == 0) == (ceiling == 0)
 }
