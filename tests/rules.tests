@@ -7,7 +7,18 @@ type Slack = Int where 0 <= it <= 60
 type SmallestMove = Int where 1 <= it <= 20
 type Place = Int where 0 <= it <= 1000
 type Command = Int where -1200 <= it <= 1200
-type Event = go(Place) | jog(Command) | wear(Slack) | stiffen(SmallestMove) | nudge(Place)
+type Figure = Int where 1 <= it <= 200
+
+type Event =
+  | go(Place)
+  | jog(Command)
+  | wear(Slack)
+  | stiffen(SmallestMove)
+  | nudge(Place)
+  | forget_slack(Figure?)
+  | forget_sticking(Figure)
+  | save
+  | restore(is_untouched: Bool)
 
 // What the user can see of the estimate.
 fn learned(compensator: Compensator) -> (List<Int?>, Int, Int?) {
@@ -29,6 +40,7 @@ test "the rules hold while the mechanism changes under it" (
 
   // The direction in which the load last moved, and whether the drive has stayed against it.
   var came_by: Direction? = none, is_engaged = false
+  var line = rig.compensator.save()
   for event in events {
     match event {
       :go(target) => {
@@ -74,6 +86,15 @@ test "the rules hold while the mechanism changes under it" (
         rig.actuator.backed_off = min(rig.actuator.backed_off, width)
       }
       :stiffen(size) => rig.actuator.smallest_move = size
+      :forget_slack(width) => rig.compensator.forget_slack(width)
+      :forget_sticking(size) => rig.compensator.forget_sticking(size)
+      :save => line = rig.compensator.save()
+      // The line may be stale, and the user's word wrong.
+      :restore(is_untouched) => {
+        settings = rig.compensator.settings()
+        rig.compensator = Compensator.restore(settings, rig.actuator.read(), line, is_untouched)
+        is_engaged = false
+      }
       :nudge(position) => {
         rig.actuator.position = position
         rig.compensator.resync(rig.actuator.read())

@@ -1,0 +1,69 @@
+// Restarts and figures on generated mechanisms.
+import backlash { Approach, FakeActuator, Reading, Settings }
+import random
+import ./bench { Bench }
+import ./rig { Slack, next_target }
+
+type Noise = Int where 0 <= it <= 4
+type SmallestMove = Int where 1 <= it <= 20
+
+// Does one of the things that a user or a mechanism might.
+fn disturb(edit bench: Bench, seed: Int) {
+  var rng = random.new(seed)
+  match rng.below(12) {
+    0 => bench.compensator.forget_slack(rng.below(60))
+    1 => bench.compensator.forget_sticking(1 + rng.below(30))
+    2 => bench.actuator.smallest_move = 1 + rng.below(30)
+    3 | 4 => bench.to_lose = rng.below(4)
+    5..=8 => bench.jog(List.filled(2, rng.below(121) - 60))
+    else => _ = bench.go(next_target(edit rng, bench.actuator)) catch _ {}
+  }
+}
+
+test "a restored compensator does just what the saved one would after a turn by hand" (
+  approach: Approach,
+  slacks: [Slack; 3],
+  noise: Noise,
+  seed: u32,
+) {
+  var rng = random.new(seed)
+  var bench = Bench.new(
+    FakeActuator { slacks: slacks.map(slack => Int(slack)), position: 500 },
+    Settings { low: 0, high: 1000, approach, noise, tolerance: noise },
+    seed,
+  )
+
+  for _ in 0..20 {
+    disturb(edit bench, rng.below(1_000_000))
+    var saved = copy bench
+    saved.actuator.position = (saved.actuator.position + rng.below(7) - 3).clamp(0, 1000)
+    var restored = copy saved
+    restored.restart()
+    saved.compensator.resync(Reading { position: saved.actuator.position })
+    for _ in 0..8 {
+      event = rng.below(1_000_000)
+      disturb(edit saved, event)
+      disturb(edit restored, event)
+      expect restored.log == saved.log and restored.learned() == saved.learned()
+    }
+  }
+}
+
+test "the longest travel, with the most regions, is restored to any others" {
+  end = 1_000_000_000_000_000
+  var bench = Bench.new(
+    FakeActuator { low: -end, high: end, slacks: [end / 10], position: -end },
+    Settings { low: -end, high: end, regions: 1000 },
+  )
+
+  turn = end / 10 + 1
+  for _ in 0..1000 {
+    bench.jog([end / 1000, -turn, turn, -turn, turn, end / 1000])
+  }
+
+  line = bench.compensator.save()
+  bench.restart(is_untouched: true)
+  expect bench.compensator.save() == line and line.size < 62_000
+  bench.restart(Settings { low: 1 - end, high: end, regions: 1000 })
+  expect [-end, 0, end].all(position => bench.compensator.slack_at(position) == end / 10)
+}
