@@ -49,6 +49,42 @@ test "a restored compensator does just what the saved one would after a turn by 
   }
 }
 
+type Figure = Int where 1 <= it <= 250
+
+test "however wrong the figures, a request lands if they leave room for its run" (
+  approach: Approach,
+  slack: Slack,
+  smallest_move: SmallestMove,
+  figures: (Figure, Figure),
+  seed: u32,
+) {
+  var rng = random.new(seed)
+  var bench = Bench.new(
+    FakeActuator { slacks: [slack], smallest_move, position: 500 },
+    Settings { low: 0, high: 1000, approach, max_corrections: 40 },
+  )
+
+  bench.compensator.forget_slack(figures.0)
+  bench.compensator.forget_sticking(figures.1)
+  run = if approach is :either { 0 } else { max(figures.1, smallest_move) }
+  for _ in 0..10 {
+    target = next_target(edit rng, bench.actuator).clamp(run, 1000 - run)
+    _ = bench.go(target)
+    expect bench.actuator.position == target
+  }
+}
+
+// A move from a limit teaches nothing, so the short ones that work there can't drop the figure.
+test "a smallest move that's too long for a run from a limit can miss, until it's forgotten" {
+  var bench = Bench.new(FakeActuator { slacks: [16], position: 500 })
+  bench.compensator.forget_slack(0)
+  bench.compensator.forget_sticking(24)
+  expect bench.land(990, :from_above) fails :out_of_corrections
+  bench.compensator.forget_sticking()
+  _ = bench.land(990, :from_above)
+  expect bench.actuator.position == 990
+}
+
 test "the longest travel, with the most regions, is restored to any others" {
   end = 1_000_000_000_000_000
   var bench = Bench.new(
