@@ -6,7 +6,7 @@
 
 pub module
 
-import ./src/forgotten { Forgotten }
+import ./src/forgotten { Forgotten, count_is_full }
 import ./src/planner
 import ./src/purposes
 import ./src/requests
@@ -54,6 +54,10 @@ pub type Compensator {
   is_reading_due: Bool = false,
 }
   claim every pub method { @tracker.settings == old @tracker.settings }
+  claim every pub method {
+    @forgotten.slack_count >= old @forgotten.slack_count
+      and @forgotten.sticking_count >= old @forgotten.sticking_count
+  }
 
 // Starts from where the mechanism is now, with nothing learned.
 pub fn Compensator.new(settings: Settings, reading: Reading) -> Compensator {
@@ -151,6 +155,7 @@ pub fn Compensator.move_to<E>(
     invariant not requests.has_found_stop(request)
     invariant if request.has_begun() {
       identical(requests.first_estimate(request), some(old @tracker.estimate))
+        and requests.forgotten_by(request) == @forgotten
     } else {
       identical(@tracker.estimate, old @tracker.estimate)
     }
@@ -223,6 +228,8 @@ pub fn Compensator.request(self, target: Position, approach: Approach? = none) -
   claim if succeeds {
     result.target == target and result.approach == (approach else @tracker.settings.approach)
   }
+
+  claim if succeeds { @may_own(result) }
 
   // A refusal doesn't depend on where the mechanism is, or on what has been learned.
   claim if not (@tracker.settings.low <= target <= @tracker.settings.high) {
@@ -304,6 +311,7 @@ pub fn Compensator.next_move(edit self, edit request: Request) -> Move? fails Pr
   }
 
   claim request.target == old request.target and request.approach == old request.approach
+  claim if @may_own(old request) { @may_own(request) }
   claim if requests.has_found_stop(old request) { requests.has_found_stop(request) }
   claim identical(@tracker, old @tracker)
     or (requests.has_found_stop(request) and @tracker.differs_only_in_learning(old @tracker))
@@ -380,6 +388,17 @@ pub fn Compensator.resync(edit self, reading: Reading) {
 // Forgets every reversal, as after a repair. A `width` is then the estimate everywhere, until a
 // reversal is measured.
 pub fn Compensator.forget_slack(edit self, width: Distance? = none) fails Refusal {
+  claim never panics except [count_is_full]
+  claim if is_suited(width else 0, @tracker.settings) { succeeds } else { fails :unsuited }
+  claim if fails { identical(self, old self) }
+  claim if succeeds {
+    every position: Position { @slack_at(position) == width }
+  }
+
+  claim @is_placed_as(old self)
+    and identical(@tracker.estimate.sticking, old @tracker.estimate.sticking)
+    and identical(@tracker.spells, old @tracker.spells)
+
   if width is some(given) and given > @tracker.settings.lost_motion_limit() { fail :unsuited }
   @forgotten.note_slack(width)
   @tracker.forget_slack(width)
@@ -388,6 +407,19 @@ pub fn Compensator.forget_slack(edit self, width: Distance? = none) fails Refusa
 // Forgets the bounds on the smallest move, which lengths have worked, and any spells. Moves shorter
 // than `smallest_move` then count as sticking, until one is seen to work.
 pub fn Compensator.forget_sticking(edit self, smallest_move: Length = 1) fails Refusal {
+  claim never panics except [count_is_full]
+  claim if is_suited(smallest_move - 1, @tracker.settings) { succeeds } else { fails :unsuited }
+  claim if fails { identical(self, old self) }
+  claim if succeeds {
+    @threshold() == Threshold { largest_ignored: smallest_move - 1, smallest_effective: none }
+      and @tracker.spells.current is none
+      and @tracker.spells.earlier is none
+      and every size: Distance { not @tracker.estimate.sticking.has_worked(size) }
+  }
+
+  claim @is_placed_as(old self)
+    and identical(@tracker.estimate.widths, old @tracker.estimate.widths)
+
   if smallest_move - 1 > @tracker.settings.lost_motion_limit() { fail :unsuited }
   @forgotten.note_sticking(smallest_move)
   @tracker.forget_sticking(smallest_move)
@@ -487,6 +519,20 @@ internal spec fn Compensator.surely_came(self, direction: Direction) -> Bool {
   @tracker.arrived_by == direction and not @tracker.is_side_in_doubt
 }
 
+// Whether the settings allow a slack this wide, or a length this long to stick.
+spec fn is_suited(lost: Int, settings: Settings) -> Bool {
+  ceiling = settings.max_lost_motion else (settings.high - settings.low + 3) / 4
+  lost <= ceiling + 2 * settings.noise
+}
+
+// Whether both have the same reading, place within the slack and side, and the same reading due.
+spec fn Compensator.is_placed_as(self, other: Compensator) -> Bool {
+  @tracker.has_same_bounds(other.tracker)
+    and @tracker.arrived_by == other.tracker.arrived_by
+    and @tracker.is_side_in_doubt == other.tracker.is_side_in_doubt
+    and @is_reading_due == other.is_reading_due
+}
+
 spec fn arrivals_sent() -> Int { send(_, Purpose.arrive).calls.size }
 
 // Whether this is the latest reading from `drive`, or the first if it hasn't given any.
@@ -496,5 +542,11 @@ spec fn is_last_reading(reading: Reading, first: Reading) -> Bool {
 
 // This lets proved.stet say what stays true from one call to the next.
 internal spec fn Compensator.tracked(self) -> Tracker { @tracker }
+
+// Whether a request could be this one's own, and so has seen no forgetting that it hasn't.
+internal spec fn Compensator.may_own(self, request: Request) -> Bool {
+  seen = requests.forgotten_by(request)
+  seen.slack_count <= @forgotten.slack_count and seen.sticking_count <= @forgotten.sticking_count
+}
 
 internal spec fn Compensator.has_stalled(self) -> Bool { @trail.stall is not none }

@@ -1,10 +1,10 @@
 // A rule about several calls is proved of a function that makes them. Users can't import this file.
-part proofs/corrections, proofs/steady
+part proofs/corrections, proofs/forgetting, proofs/steady
 
 import ./src/requests
 import ./src/tracker { Tracker }
 import ./backlash {
-  Approach, Compensator, Direction, Distance, Position, Reading, Request, Settings, Steps,
+  Approach, Compensator, Direction, Distance, Length, Position, Reading, Request, Settings, Steps,
   Threshold,
 }
 

@@ -6,9 +6,9 @@ import ./units { Distance, Length }
 
 // How many times each part has been forgotten, and the figure that was given the last time.
 pub data Forgotten {
-  slack_count: Int = 0,
+  slack_count: u64 = 0,
   width: Distance? = none,
-  sticking_count: Int = 0,
+  sticking_count: u64 = 0,
   smallest_move: Length = 1,
 }
 
@@ -22,4 +22,4 @@ pub fn Forgotten.note_sticking(edit self, smallest_move: Length) {
   @smallest_move = smallest_move
 }
 
-pub fn count_is_full() -> never { panic("a part can't be forgotten 2^63 times") }
+pub fn count_is_full() -> never { panic("a part can't be forgotten 2^64 times") }

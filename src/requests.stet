@@ -125,6 +125,8 @@ pub spec fn suspects_stop(request: Request) -> Bool {
   request.stop_search.is_found or not request.stop_search.suspects.is_empty()
 }
 
+pub spec fn forgotten_by(request: Request) -> Forgotten { request.forgotten }
+
 pub spec fn first_estimate(request: Request) -> Estimate? { request.first_estimate }
 
 pub fn next_move(edit request: Request, tracker: Tracker) -> Move? fails Problem {

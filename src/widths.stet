@@ -42,6 +42,8 @@ pub fn Widths.estimate_for(self, region: Size) -> Distance? {
     if @is_everywhere(width) { result == width }
   }
 
+  claim if @has_only(@given) { result == @given }
+
   for away in 0..@regions.size {
     if region >= away and @measured_in(region - away) is some(width) { return width }
     if region + away < @regions.size and @measured_in(region + away) is some(width) { return width }
@@ -54,6 +56,11 @@ pub fn Widths.estimate_for(self, region: Size) -> Distance? {
 pub spec fn Widths.is_everywhere(self, width: Distance) -> Bool {
   (@given == width or any i in 0..@regions.size { @regions[i].median() == width })
     and every i in 0..@regions.size { (@regions[i].median() else width) == width }
+}
+
+// Whether it has this figure, and no reversal.
+pub spec fn Widths.has_only(self, given: Distance?) -> Bool {
+  @given == given and every i in 0..@regions.size { @regions[i] is :unmeasured }
 }
 
 // The largest estimate of any region, or 0 if there's none.
