@@ -70,7 +70,11 @@ pub fn Compensator.new(settings: Settings, reading: Reading) -> Compensator {
 
 // Returns what has been learned, as one line of printable ASCII. Save between requests, since an
 // end stop can't take back what a line already holds.
-pub fn Compensator.save(self) -> Text { @tracker.save(@is_reading_due).line() }
+pub fn Compensator.save(self) -> Text {
+  claim never panics
+
+  @tracker.save(@is_reading_due).line()
+}
 
 // Starts from where the mechanism is now, with what was learned before `save` gave this line. Any
 // setting may have changed since. If the drive `is_untouched`, slack that was taken up still is,
@@ -81,6 +85,19 @@ pub fn Compensator.restore(
   line: Str,
   is_untouched: Bool = false,
 ) -> Compensator fails Refusal {
+  claim never panics
+  claim if succeeds {
+    result.tracker.settings == settings
+      and result.tracker.reading == reading
+      and result.tracker.arrived_by is none
+      and not result.is_reading_due
+  }
+
+  claim if succeeds {
+    is_suited(result.threshold().largest_ignored, settings)
+      and every position: Position { is_suited(result.slack_at(position) else 0, settings) }
+  }
+
   save = Save.read(line) else fail :damaged
   resumed = Tracker.resume(settings, reading, save, is_untouched)
   Estimate { widths, sticking } = resumed.estimate

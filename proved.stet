@@ -1,5 +1,5 @@
 // A rule about several calls is proved of a function that makes them. Users can't import this file.
-part proofs/corrections, proofs/forgetting, proofs/steady
+part proofs/corrections, proofs/forgetting, proofs/restarts, proofs/steady
 
 import ./src/requests
 import ./src/tracker { Tracker }
@@ -150,28 +150,46 @@ pub fn miscounts_corrections(
   false
 }
 
-// A command, how far the load really went, and the reading after it.
-pub data Event { steps: Steps, moved: Steps, reading: Reading }
+// The figure may be wrong.
+pub type Forgetting = nothing | slack(Distance?) | sticking(Length)
+
+fn forget(edit compensator: Compensator, forgetting: Forgetting) {
+  match forgetting {
+    :nothing => {}
+    :slack(width) => compensator.forget_slack(width) catch _ {}
+    :sticking(smallest_move) => compensator.forget_sticking(smallest_move) catch _ {}
+  }
+}
+
+// What's forgotten before a command, how far the load really went, and the reading after it.
+pub data Event { forgetting: Forgetting, steps: Steps, moved: Steps, reading: Reading }
 
 // A landing is from the side that was chosen, by what the load really did, even if the noise hid
 // that. The history ends where the load moves of itself, or a reading is off by more than the
-// noise.
+// noise. It begins with a cold start, or with any line that's accepted.
 pub fn lands_from_wrong_side(
   settings: Settings,
   first: Reading,
+  line: Str?,
+  is_untouched: Bool,
   history: [Event],
   edit request: Request,
 ) -> Bool {
   claim not result
 
   var compensator = Compensator.new(settings, first), last_moved = 0
-  for Event { steps, moved, reading } in history {
+  if line is some(saved) {
+    compensator = Compensator.restore(settings, first, saved, is_untouched) catch _ { return false }
+  }
+
+  for Event { forgetting, steps, moved, reading } in history {
     invariant if compensator.surely_came(:up) { last_moved > 0 }
     invariant if compensator.surely_came(:down) { last_moved < 0 }
 
     if moved != 0 and moved.sign() != steps.sign() { break }
     if (reading.position - compensator.position() - moved).abs() > settings.noise { break }
     if moved != 0 { last_moved = moved }
+    forget(edit compensator, forgetting)
     compensator.record(steps, reading)
   }
 

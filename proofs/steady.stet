@@ -31,14 +31,22 @@ fn Mechanism.suits(self, settings: Settings) -> Bool {
 
 // The tracker's bounds on the place within the slack, and on sticking, have the truth between them.
 spec fn holds_truth(tracker: Tracker, mechanism: Mechanism) -> Bool {
-  sticking = tracker.estimate.sticking
   mechanism.suits(tracker.settings)
     and tracker.reading == mechanism.read()
     and not tracker.is_jammed
     and tracker.crept == 0
-    and tracker.play.gap(:up).has(mechanism.gap(:up))
+    and bounds_place(tracker, mechanism)
+    and bounds_sticking(tracker, mechanism)
+}
+
+spec fn bounds_place(tracker: Tracker, mechanism: Mechanism) -> Bool {
+  tracker.play.gap(:up).has(mechanism.gap(:up))
     and tracker.play.gap(:down).has(mechanism.gap(:down))
-    and sticking.largest_ignored() <= mechanism.sticking
+}
+
+spec fn bounds_sticking(tracker: Tracker, mechanism: Mechanism) -> Bool {
+  sticking = tracker.estimate.sticking
+  sticking.largest_ignored() <= mechanism.sticking
     and not sticking.has_worked(mechanism.sticking)
     and tracker.spells.current is none
 }
@@ -122,15 +130,24 @@ pub fn misses_once_learned(
   spec is_first_attempt = (old request).moves_left() > 5 * ((old request).attempts_allowed() - 1)
   spec has_met_truth = requests.hindsight_of(old request).agrees_with(before.slack)
     and has_turned_truly((old compensator).tracked(), before)
+  spec applies =
+    has_learned((old compensator).tracked(), before) and (is_first_attempt or has_met_truth)
 
-  claim if has_learned((old compensator).tracked(), before)
-      and (is_first_attempt or has_met_truth) {
-    not result
-  }
+  claim if applies { not result }
 
   next = compensator.next_move(edit request) catch _ { return false }
   move = next else return false
   if move.purpose is not :arrive { return false }
+  prove identical(compensator.tracked(), (old compensator).tracked())
+  prove if applies { compensator.tracked().width_here() == before.slack }
+  prove if applies and request.corrections > 0 {
+    requests.hindsight_of(request).agrees_with(before.slack)
+  }
+
+  prove if applies {
+    requests.planned_with(request, compensator.tracked()).width_here() == before.slack
+  }
+
   if move.compensation != before.gap(if move.steps > 0 { :up } else { :down }) { return true }
   if move.steps.abs() <= before.sticking { return request.approach is :either }
   after = before.after(move.steps) else return true
@@ -181,12 +198,12 @@ pub fn misses_when_learned_partway(
 }
 
 // With nothing in its way it's never told of an end stop. This one holds for any noise too,
-// however the readings flicker within it.
+// however the readings flicker within it, and whatever is forgotten or given.
 pub fn imagines_end_stop(
   settings: Settings,
   start: Mechanism,
   first: Position,
-  turns: [Turn],
+  turns: [(Forgetting, Turn)],
 ) -> Bool {
   claim not result
 
@@ -194,10 +211,11 @@ pub fn imagines_end_stop(
   if not (0 <= first - start.position <= settings.noise) { return false }
   var compensator = Compensator.new(settings, Reading { position: first }), mechanism = start
   var current: Request? = none
-  for Turn { target, approach, steps, flicker } in turns {
+  for (forgetting, Turn { target, approach, steps, flicker }) in turns {
     invariant is_not_misled(compensator.tracked(), mechanism) and not compensator.has_stalled()
     invariant if current is some(request) { not requests.suspects_stop(request) }
 
+    forget(edit compensator, forgetting)
     if target is some(position) {
       current = compensator.request(position, approach) catch _ { continue }
     }
@@ -222,9 +240,13 @@ spec fn is_not_misled(tracker: Tracker, mechanism: Mechanism) -> Bool {
   0 <= tracker.reading.position - mechanism.position <= tracker.settings.noise
     and tracker.reading.end_stop is none
     and not tracker.estimate.sticking.has_worked(mechanism.sticking)
-    and if tracker.settings.noise == 0 {
-      holds_truth(tracker, mechanism)
-    } else {
+    and if tracker.settings.noise > 0 {
       tracker.is_side_in_doubt or not (tracker.arrived_by is some(way) and mechanism.gap(way) > 0)
+    } else if tracker.is_play_assumed {
+      tracker.is_sticking_assumed
+    } else {
+      tracker.crept == 0
+        and bounds_place(tracker, mechanism)
+        and (tracker.is_sticking_assumed or bounds_sticking(tracker, mechanism))
     }
 }

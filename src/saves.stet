@@ -57,12 +57,16 @@ pub fn Save.widths_for(self, settings: Settings) -> Widths {
 }
 
 pub fn Save.line(self) -> Text {
+  claim never panics
+
   body = json.encode(self)
   "{heading}{body}:{checksum(body)}"
 }
 
 // Returns none if the line is damaged.
 pub fn Save.read(line: Str) -> Save? {
+  claim never panics
+
   (body, sum) = (try unicode.trim(line).strip_prefix(heading)).cut_last(':')
 
   // A CRC is sure to notice one changed byte, but a character that isn't ASCII takes several.

@@ -210,6 +210,8 @@ pub fn Tracker.resync(edit self, reading: Reading) {
   if (reading.position - @reading.position).abs() > @settings.noise { _ = @spells.end(none) }
   @reading = reading
   @arrived_by = none
+  @is_side_in_doubt = false
+  @has_lost_count = false
   @crept = 0
   @drift = Drift {}
   @reversal = none

@@ -43,8 +43,13 @@ pub fn Widths.estimate_for(self, region: Size) -> Distance? {
   }
 
   claim if @has_only(@given) { result == @given }
+  claim (result else 0) <= @widest()
 
   for away in 0..@regions.size {
+    invariant every i in 0..@regions.size {
+      if (i - region).abs() < away { @regions[i] is :unmeasured }
+    }
+
     if region >= away and @measured_in(region - away) is some(width) { return width }
     if region + away < @regions.size and @measured_in(region + away) is some(width) { return width }
   }
@@ -65,6 +70,9 @@ pub spec fn Widths.has_only(self, given: Distance?) -> Bool {
 
 // The largest estimate of any region, or 0 if there's none.
 pub fn Widths.widest(self) -> Distance {
+  claim every i in 0..@regions.size { (@regions[i].median() else 0) <= result }
+  claim if @has_only(@given) { result == (@given else 0) }
+
   @regions.filter_map(region => region.median()).max() else @given else 0
 }
 
