@@ -54,7 +54,7 @@ None.
 - Forgetting a part also drops what any request that's under way has met of it, so its corrections don't go by that. The request keeps its count of corrections, and its evidence of an end stop.
 - Forgetting drops any figure that I gave for that part before.
 - A smallest move that I gave is dropped whole once a shorter move works, clear of the limits. Until then it outlasts any sticking that's learned and unlearned above it. So if it's too long, a target that's nearer than that to the limit that I approach from may never land.
-- A restore is judged unsuited by what `slack_at` and `threshold()` would then report. One odd reversal, a saved region that no new one draws on, or a spell that hasn't been counted doesn't make it so.
+- A restore is judged unsuited by what `slack_at` and `threshold()` would then report, and by any length that two spells agree on, though the second hasn't ended. One odd reversal, one spell, or a saved region that no new one draws on doesn't make it so.
 - My word that the drive is untouched keeps slack that `slack_ahead` gave as taken up at the save. A place partway across the slack isn't kept.
 - A line that names another version of the format is refused as damaged.
 - A request is only for the compensator that began it, and not for one that's restored from that.

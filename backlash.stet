@@ -101,10 +101,8 @@ pub fn Compensator.restore(
   save = Save.read(line) else fail :damaged
   resumed = Tracker.resume(settings, reading, save, is_untouched)
   Estimate { widths, sticking } = resumed.estimate
-  if max(widths.widest(), sticking.largest_ignored()) > settings.lost_motion_limit() {
-    fail :unsuited
-  }
-
+  longest_stuck = max(sticking.largest_ignored(), resumed.spells.longest_agreed())
+  if max(widths.widest(), longest_stuck) > settings.lost_motion_limit() { fail :unsuited }
   Compensator { tracker: resumed, trail: Trail.new(reading.position) }
 }
 

@@ -67,6 +67,11 @@ pub fn Spells.end(edit self, worked: Distance?) -> Distance {
   0
 }
 
+// The longest length that may count as sticking once the current spell ends, or 0.
+pub fn Spells.longest_agreed(self) -> Distance {
+  min(@earlier?.least else 0, @current?.longest() else 0)
+}
+
 // Whether an earlier spell leaves it open that a move of this length sticks now.
 pub fn Spells.casts_doubt_on(self, size: Distance) -> Bool {
   @earlier is some(earlier) and size <= earlier.most

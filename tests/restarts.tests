@@ -150,6 +150,21 @@ test "one odd reversal, or one spell, doesn't make a restore unsuited" {
   expect bench.has_true_estimates()
 }
 
+// They would count at the next movement, and the next save would be refused with the same settings.
+test "two spells that agree do" {
+  var bench = Bench.trained()
+  for moves in [[100, 150], [110, 0]] {
+    bench.to_lose = 1
+    bench.jog(moves)
+  }
+
+  expect bench.restart(Settings { ..usual, max_lost_motion: 99 }) fails :unsuited
+  bench.restart(Settings { ..usual, max_lost_motion: 100 })
+  bench.jog([150])
+  bench.restart()
+  expect bench.has_bounds(100, 150)
+}
+
 test "if the drive is untouched, slack that was taken up still is" {
   (target, approach, moves) = each<(Int, Approach, List<Int>)>(
     (545, :either, [-25]),
