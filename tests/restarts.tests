@@ -43,6 +43,19 @@ test "a spell is kept, and so are the lengths that have worked" {
   expect bench.has_bounds(30, 50)
 }
 
+// Users have stored lines like this one, so every later version has to accept it.
+test "a line of version 1 is restored" {
+  line = `backlash-v1:{"low":0,"high":1000,"position":550,"estimate":{"widths":{"regions":[`
+    + `"unmeasured","unmeasured","unmeasured",{"two":[20,20]},{"two":[20,20]},"unmeasured",`
+    + `"unmeasured","unmeasured"]},"sticking":{"given":0,"confirmed":0,"suspected":0,"doubted":0,`
+    + `"smallest_effective":1,"shortest_ever":1}},"spells":{},"is_sticking_assumed":false,`
+    + `"contact":{"direction":"up","is_assumed":false}}:43f634ce`
+
+  var bench = Bench.trained()
+  bench.restart(is_untouched: true)
+  expect Compensator.restore(usual, Reading { position: 550 }, line, true) == bench.compensator
+}
+
 test "a line may end with a line break, but not be cut short" {
   line = Bench.trained().compensator.save()
   expect restore("{line}\n") == restore(line)
