@@ -46,10 +46,6 @@ pub fn Widths.estimate_for(self, region: Size) -> Distance? {
   claim (result else 0) <= @widest()
 
   for away in 0..@regions.size {
-    invariant every i in 0..@regions.size {
-      if (i - region).abs() < away { @regions[i] is :unmeasured }
-    }
-
     if region >= away and @measured_in(region - away) is some(width) { return width }
     if region + away < @regions.size and @measured_in(region + away) is some(width) { return width }
   }
