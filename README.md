@@ -31,6 +31,9 @@ That prints `at 300, with 12 steps of slack`. demo/main.stet is a longer program
 | `plan(target)` | Lists the moves that are safe to send without a reading between them. It's the whole way only if the last one's purpose is `:arrive`, or it's empty. `record` each move that you send, or else `resync` after the last. |
 | `record(steps, reading)` | Reports a command and the reading after it. Report your own commands too, and a reading with no command as 0 steps. |
 | `resync(reading)` | Reports a reading after a turn by hand, or a command that may not have arrived. |
+| `save()` | What has been learned, as one line of printable ASCII. |
+| `Compensator.restore(settings, reading, line)` | Starts from such a line. |
+| `forget_slack(width)`, `forget_sticking(smallest_move)` | Forgets that part. Leave out the figure if you don't know it. |
 | `slack_at(position)` | The estimated width of the slack in that region. |
 | `slack_ahead(direction)` | How many steps the slack may swallow before the load moves that way. |
 | `threshold()` | Bounds on the smallest move that has any effect. |
@@ -57,15 +60,51 @@ These two rules can't catch everything:
 - A request may say `:jammed` first. It does if the target is more than `max_lost_motion` behind the stop, and can if its overshoot heads into the stop.
 - A stop that's only hit by your own commands, or by a request that lands all the same, can pass for slack and sticking too.
 - A jam that keeps coming back at one place is taken for an end stop.
-- Two spells of lost commands pass for sticking, if no move that short works between them. So does one, for a length that has never worked. Every shorter move is then a detour, until you `record` a short one that works.
-- A command that's lost in turning around passes for slack, which later reversals put right. So does new sticking that's only met in turning around, which keeps costing corrections.
+- Two spells of lost commands pass for sticking, if no move that short works between them. So does one, for a length that has never worked. Every shorter move is then a detour, until you `record` a short one that works, or call `forget_sticking`.
+- A command that's lost in turning around passes for slack, which later reversals put right. So does new sticking that's only met in turning around, which keeps costing corrections until you give the smallest move.
 
 `resync` forgets the place within the slack. So if you send a plan without readings, the next plan can miss by the width of the slack.
 
 A steady mechanism is *learned* when `slack_at` and `slack_ahead` give its slack and the place within it, and the bounds of `threshold()` are a step apart. Ordinary requests soon teach the slack, but those bounds only close as you ask for short moves. Until they have, a move whose length is between them may stick, and cost corrections.
 
+## Restarting
+Storing the line is your job. **Save between requests,** since an end stop can't take back what a line already holds.
+
+```stet
+import io
+import local/backlash { Compensator, Reading, Settings }
+
+fn start(settings: Settings, reading: Reading) -> Compensator {
+  line = io.read_text("focuser.save") catch io.Error { reason: :missing, .. } {
+    return Compensator.new(settings, reading)
+  }
+
+  Compensator.restore(settings, reading, line) catch refusal {
+    Log.line("starting cold, since {refusal}")
+    Compensator.new(settings, reading)
+  }
+}
+
+// Call this after a request has ended.
+fn store(compensator: Compensator) { io.save("focuser.save", compensator.save()) }
+```
+The restored compensator has each region's latest reversals, any figures that you gave, and all that was known about sticking. No request carries over, no reading is due, and it hasn't come from either side. A line begins with `backlash-v1:`, and has about 400 characters, or up to 65,000 with 1,000 regions.
+
+- **The place within the slack** is unknown, unless you pass `is_untouched: true`, to say that the drive hasn't been turned since the save. Slack that was taken up one way then still is. That's ignored if a reading was due at the save, or the fresh reading differs from the saved one by more than the new `noise`.
+- **Any setting may differ.** If the limits or `regions` do, each new region starts with one reversal, which is the slack that was estimated at its middle. If none had been measured, no region gets one.
+- **It fails with `:damaged`** if the line is cut short, has a character changed or isn't a save. White space around it is ignored.
+- **It fails with `:unsuited`** if some region's slack, or a length that sticks, would exceed `max_lost_motion` plus twice the noise.
+
+## Forgetting, and known figures
+`forget_slack()` and `forget_sticking()` put that part back as at a cold start, at any time. The other part stays, as do the place within the slack, the side that it came from and any reading that's due. So if a repair has turned the drive, `resync` too. If a request that's under way then finds an end stop, the forgotten part goes back to how forgetting left it.
+
+- `forget_slack(20)` makes 20 the estimate everywhere, until any reversal is measured.
+- `forget_sticking(10)` makes moves under 10 count as sticking, until one is seen to work. Requests avoid such moves, so a figure that's too high tends to stay. It costs detours, and a one-sided target that's nearer than that to the limit behind it may never land.
+
+A figure fails with `:unsuited` by the same rule as a restore, and then changes nothing.
+
 ## What's proved
-These hold for any settings, commands and readings, however wrong the estimate is.
+These hold for any settings, commands and readings, however wrong the estimate or a figure is, and however stale a save. Those marked † are proved from a cold start, with nothing forgotten or given.
 
 **Limits**
 - Each move from `next_move`, and each list from `plan`, fits between the latest reading and the limit that it heads for, with the noise to spare, even if none of it goes into the slack. That includes overshoots.
@@ -75,7 +114,7 @@ These hold for any settings, commands and readings, however wrong the estimate i
 **Compensation**
 - Right after the load has followed a command, a move in the same direction gets no compensation. The same goes for a run of short commands whose readings add up to more than the noise. At other times it gets no more than the slack that's tracked as possibly open.
 - Unless it's only making room, it gets at least what the estimate says is open. A correction goes by what its own request has run into, where that differs.
-- A correction only departs from the estimated slack at a reading where its request has turned the load around, and then goes by no more than the steps lost in such a turn. Beyond what any request would avoid, it avoids no length longer than a move that ended one of its attempts by doing nothing. Both are proved for a request with no other commands or readings among its moves.
+- A correction only departs from the estimated slack at a reading where its request has turned the load around, and then goes by no more than the steps lost in such a turn.† Beyond what any request would avoid, it avoids no length longer than a move that ended one of its attempts by doing nothing. Both are proved for a request with no other commands or readings among its moves.
 - The rest of a move's steps are limited by its purpose. An arrival ends within the tolerance, and a take-up goes halfway, or as far as fits. An overshoot, or a move that makes room, goes no further than a run-up needs, or halfway to a limit. The slack only comes into a run-up near a limit.
 - A plan's first move keeps to those upper bounds too. A later one gets no compensation if the move before it should visibly move the load the same way. The lengths of the later ones are only proved as a total.
 
@@ -86,22 +125,28 @@ These hold for any settings, commands and readings, however wrong the estimate i
 - `move_to` sends just the moves that `next_move` chooses, and records just the readings that come back. The proof stops at the one line that calls your `drive`.
 
 **Sticking**
-- A length that `threshold()` has said works isn't reported as sticking until two spells have each ignored a move at least that long, with no move that short working between them. Nor does the upper bound rise from that length sooner. That a move which slack explains isn't counted is only tested.
+- A length that `threshold()` has said works isn't reported as sticking until two spells have each ignored a move at least that long, with no move that short working between them. Nor does the upper bound rise from that length sooner.† That a move which slack explains isn't counted is only tested.
+
+**Restarting and forgetting**
+- With the same settings, and without `is_untouched`, what's saved gives just the estimates, spells and place that `resync` would have left. That it comes through the line intact and is accepted, and that the same moves follow, are only tested.
+- A restored compensator has no reading due, hasn't come from either side, and reports no slack or sticking that's unsuited. No text makes `restore` panic.
+- A figure is refused just when it's unsuited, and then nothing changes. Otherwise `slack_at` or `threshold()` reports just that figure, or nothing learned if you gave none. The other part, the place, the side and any reading that's due are unchanged.
+- A request that's asked for a move straight after forgetting holds nothing of that part, either for its corrections or for an end stop to put back. With other calls in between, that's only tested.
 
 **Giving up**
 - A request makes at most `max_corrections + 1` attempts to land, and at most five times that many moves. It says `:out_of_corrections` only when all those attempts have ended.
 - It says `:end_stop` only if a switch is pressed, with the target behind it by more than the tolerance, or the request has found a stop that has none. It hands out no move after finding one. That it finds them by the rule above is only tested.
-- It says `:jammed` only after a move of its own, and only once the load has sat still through more steps one way than `max_lost_motion` plus twice the noise, or than the whole travel. Reading the same position again doesn't clear a jam.
+- It says `:jammed` only after a move of its own, and only once the load has sat still through more steps one way than `max_lost_motion` plus twice the noise, or than the whole travel.† Reading the same position again doesn't clear a jam.
 - `request` refuses a target inside the limits just when its tolerance doesn't reach the noise margin, or the chosen side leaves no room for a run longer than the noise. Where the mechanism starts makes no difference.
 - After that, it doesn't say `:no_room` unless an end stop's switch is pressed and leaves no room for such a run, or the noise margins take up the whole travel. That the request then lands is only tested.
 - `plan` refuses whatever `request` does. Beyond that it fails only for a pressed switch or `:no_room` as above, or because a reading is due.
-- No call in the table panics, given arguments that fit their types, and `move_to` always ends. What's said of `move_to` is proved for a `drive` that gives any readings or fails at any point, and does nothing else.
+- No call in the table panics, given arguments that fit their types and fewer than 2^64 forgettings, and `move_to` always ends. What's said of `move_to` is proved for a `drive` that gives any readings or fails at any point, and does nothing else.
 
 These hold for a steady mechanism with one width of slack, exact readings, `noise` at 0 and no end stop in its way, whose slack and sticking are within `max_lost_motion`.
-- Whatever is sent, the truth is between the bounds of `threshold()`, and between the tracked bounds on the place within the slack. It's never called jammed.
-- It's never told `:end_stop`. This one also holds with `noise` set, however the readings flicker within it.
+- Whatever is sent, the truth is between the bounds of `threshold()`, and between the tracked bounds on the place within the slack. It's never called jammed.†
+- It's never told `:end_stop`. This one also holds with `noise` set, however the readings flicker within it, and whatever you forget or give. It isn't proved across a restart.
 - Once it's learned, and the commands since the load last moved leave no doubt of its place, it stays so through any command that doesn't push on from a limit.
-- The move that should arrive then gets just the slack that's really open, and lands, even in a request that began before it was learned. The exception is a move from a chosen side that sticks. That this only happens where a limit leaves too short a run, and that a request gets to its arrival within its first attempt, are only tested.
+- The move that should arrive then gets just the slack that's really open, and lands, even in a request that began before it was learned.† The exception is a move from a chosen side that sticks. That this only happens where a limit leaves too short a run, and that a request gets to its arrival within its first attempt, are only tested.
 
 ## What's only tested
 The tests use a simulated actuator, and no real hardware.
@@ -115,6 +160,9 @@ The tests use a simulated actuator, and no real hardware.
 - A jam is reported, in the middle of the travel or at a limit, and leaves a learned mechanism's estimates as they were.
 - A request finds an end stop with no switch just when a slow model of the rule does, and by `next_move` too it has then learned nothing.
 - Shorter requests take no detour after one spell, and a mechanism that has stiffened is believed after two.
+- A sample line is refused wherever it's cut, and whichever character is changed. A CRC-32 sees to the second, and is no defense against forgery.
+- What `is_untouched` keeps, what new regions start with, and that a restore is only refused as unsuited when it is.
+- Given 40 corrections, requests land however wrong the figures are, if those leave room for the run.
 
 ## What's checked at run time
 A position, command or setting outside its type's range panics where you pass it, and so does a `low` that isn't below `high`.
