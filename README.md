@@ -56,7 +56,7 @@ A request that doesn't land fails with `:outside_limits`, `:no_room`, `:end_stop
 **A passing jam** is told from sticking by another. The moves that are ignored between one movement of the load and the next are a *spell*. A length that has worked counts as sticking only once two spells have each ignored a move at least that long, beyond what slack explains, with no move that short working between them. After just one, `threshold()` is as before, though that request's corrections may still avoid the length.
 
 These two rules can't catch everything:
-- An end stop isn't found if the push into it is of a length that has never worked, as after a cold start, or is within twice the noise. Nor is it if the request runs out of corrections first, and finding one usually takes six. The stop then passes for slack and sticking.
+- An end stop isn't found if the push into it is of a length that has never worked, as after a cold start or `forget_sticking`, or is within twice the noise. Nor is it if the request runs out of corrections first, and finding one usually takes six. The stop then passes for slack and sticking.
 - A request may say `:jammed` first. It does if the target is more than `max_lost_motion` behind the stop, and can if its overshoot heads into the stop.
 - A stop that's only hit by your own commands, or by a request that lands all the same, can pass for slack and sticking too.
 - A jam that keeps coming back at one place is taken for an end stop.

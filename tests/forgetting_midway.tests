@@ -24,6 +24,15 @@ test "an end stop puts the sticking back to how forgetting left it" {
   expect bench.has_slack(20) and bench.has_bounds(smallest_move - 1, none)
 }
 
+test "if the sticking is forgotten before the push, its length hasn't worked, so no stop is found" {
+  var bench = Bench.trained()
+  bench.actuator.high = 700
+  var request = bench.compensator.request(750)
+  expect bench.advance(edit request) and bench.actuator.position == 700
+  bench.compensator.forget_sticking()
+  expect bench.finish(edit request) fails :out_of_corrections
+}
+
 test "each request that was under way goes back to the latest forgetting, and a later one doesn't" {
   var bench = Bench.trained()
   bench.actuator.high = 700
