@@ -9,7 +9,7 @@ None.
 3. Running into an end stop never changes what has been learned.
 4. A request always ends, after no more corrections than I allowed.
 5. If I'm told that it landed, it's within my tolerance, and it came from the side that I chose.
-6. Once it has learned a steady mechanism, it lands without corrections, on any target that the mechanism can reach from my side. It has learned one when `slack_at` and `slack_ahead` give its slack and the place within it, and the bounds of `threshold()` are a step apart.
+6. Once it has learned a steady mechanism, it lands without corrections, on any target that the mechanism can reach from my side, unless my longest command is as low as README.md warns of. It has learned one when `slack_at` and `slack_ahead` give its slack and the place within it, and the bounds of `threshold()` are a step apart.
 7. If my mechanism can land on a target from the middle of its travel, I'm never told that there's no room just because it starts nearer.
 8. A request that finds an end stop with no switch leaves what was learned as it was, or as forgetting has since left it.
 9. A steady mechanism with nothing in its way is never told `:end_stop`, even if its readings flicker within the noise.
@@ -17,6 +17,8 @@ None.
 11. With the same settings, and without my word that it's untouched, a restored compensator does just what the saved one would, had it been told of a turn by hand to that reading.
 12. However wrong a figure or stale a save, no move passes the limits, and a request that's said to have landed has landed.
 13. What I had it forget never comes back, unless it's learned afresh.
+14. I'm never given a command that's longer than my `longest_command`.
+15. Without that setting, no move is cut or changed for it.
 
 ## Other rules
 - A command is a signed distance, in the same unit as the readings. The travel limits are readings.
@@ -25,6 +27,11 @@ None.
 - With noise set, any command against the side that it came from may have pushed the load back unseen, so it has to come from that side again before it has landed.
 - Commands one way whose readings add up to more than the noise have taken up the slack, but don't measure it.
 - An attempt ends with a move that should arrive, or after five moves. Each attempt after the first is a correction.
+- A move is chosen as if there were no longest command, and then cut. Its pieces are as long as they may be, except that the last two share what's left, so that neither is a scrap that sticks.
+- What's left of a move heads for where the whole move was to end, and goes on though the load is already within the tolerance.
+- A move is given up, with no last piece, if a reading leaves too little of it to send or no room for it, or once the load has sat through as many steps as were left of it. It still counts as one of the five.
+- The pieces of one move that the load sits through add up, to show a jam and to make later moves longer. Only a piece's own length is learned as working or sticking. My own commands don't add up in that way.
+- A piece teaches like any command, even if a later piece of its move presses an end stop's switch.
 - A reading is against an end stop if it says so, or if it's past a limit or within `noise` of one. Moves stay `noise` inside the limits, and a target whose tolerance doesn't reach that far is refused.
 - A run-up is measured from where the run has to stop, which is short of a target in the noise margin or behind a pressed end stop.
 - Where a limit leaves the chosen side only a short run, that's tried even if it's expected to stick, and then goes as far past the target as the tolerance allows. So does a run from a limit after a shorter one did nothing. If the longest is known to stick, the mechanism leaves the limit to see whether the slack there is wider. If it always sticks, the request runs out of corrections.
@@ -48,6 +55,7 @@ None.
 - Movement against the command, or without one, is taken for a turn by hand: the place within the slack is forgotten, and the estimates are kept. That includes movement that only adds up to more than the noise over several readings.
 - A mechanism that starts outside the limits is only moved back toward them.
 - A plan is refused only for what's so now. A problem that it only foresees ends it early.
+- A plan lists all of a move's pieces, or none if the whole move might not fit.
 - A plan that was sent without readings is reported by `resync`, which forgets the place within the slack.
 - A travel that's mostly slack, sticking and noise needn't always land.
 - Once a move has been handed out, no other is until `record` or `resync` is called.
