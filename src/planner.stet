@@ -18,6 +18,8 @@ pub type Purpose =
   | overshoot
   // Should end on the target.
   | arrive
+  // A piece of a move that's longer than the longest command. Only the last has the move's purpose.
+  | more_to_come
 
 pub data Move {
   purpose: Purpose,
@@ -232,6 +234,13 @@ fn compensation(tracker: Tracker, direction: Direction) -> Distance {
   // The slack is wider than expected by some unknown amount. Tripling the excess on each try
   // crosses it in a few, and that measures it.
   min(max(expected.most, 2 * (unanswered - width)), tracker.play.gap(direction).most)
+}
+
+// The compensation for the rest of a move. The tracker can't be sure that the earlier pieces turned
+// the drive, so what's `unsent` stands unless the tracker rules it out.
+pub fn compensation_left(tracker: Tracker, direction: Direction, unsent: Distance) -> Distance {
+  least = tracker.play.expected_gap(direction, tracker.width_here()).least
+  min(max(unsent, least), compensation(tracker, direction))
 }
 
 // How far before the target a run at it should start.

@@ -35,6 +35,7 @@ pub spec fn is_accounted_for(move: Move, tracker: Tracker, target: Position) -> 
     :make_room => is_shortest
       or tracker.room(back) + length <= run_up_to_limit(tracker, back, 0)
       or goes_halfway(move, to_limit, to_limit)
+    :more_to_come => false
   }
 }
 

@@ -1,6 +1,7 @@
 // One requested position, and the limit on the attempts to reach it.
 import ./forgotten { Forgotten }
 import ./hindsight { Hindsight }
+import ./pieces { Piece, Unfinished }
 import ./planner { Move }
 import ./purposes { heading }
 import ./settings { Approach, Settings }
@@ -36,8 +37,10 @@ pub type Request {
   // How many attempts have begun after the first.
   pub readonly corrections: Size = 0,
   max_corrections: Size,
-  // An attempt ends with a move that should arrive, or when it has used all of its moves.
+  // An attempt ends with a move that should arrive, or when it has used all of its moves. One
+  // that's in pieces is used once it's over.
   left_in_attempt: Size = moves_per_attempt,
+  unfinished: Unfinished? = none,
   hindsight: Hindsight = Hindsight.new(),
   stop_search: StopSearch = StopSearch.new(),
   // What had been learned before its first move, until an end stop has that put back.
@@ -45,6 +48,7 @@ pub type Request {
   // The forgetting that it has caught up with.
   forgotten: Forgotten = Forgotten {},
 } where corrections <= max_corrections and left_in_attempt <= moves_per_attempt
+  claim @unfinished is none or @left_in_attempt > 0
 
 pub fn begin(settings: Settings, target: Position, approach: Approach) -> Request fails Problem {
   if refusal(settings, target, approach) is some(problem) { fail problem }
@@ -63,14 +67,16 @@ fn refusal(settings: Settings, target: Position, approach: Approach) -> Problem?
   if is_out_of_reach { :no_room } else { none }
 }
 
-// The most moves that this request could still ask for.
+// The most moves that this request could still ask for. A move's pieces count as one.
 pub fn Request.moves_left(self) -> Int {
   (@max_corrections - @corrections) * moves_per_attempt + @left_in_attempt
 }
 
 pub spec fn Request.attempts_allowed(self) -> Int { 1 + @max_corrections }
 
-pub spec fn Request.has_begun(self) -> Bool { @moves_left() < 5 * @attempts_allowed() }
+pub spec fn Request.has_begun(self) -> Bool {
+  @moves_left() < 5 * @attempts_allowed() or @unfinished is not none
+}
 
 // How many more times it could try to land.
 pub spec fn Request.arrivals_left(self) -> Int {
@@ -82,7 +88,9 @@ pub spec fn planned_with(request: Request, tracker: Tracker) -> Tracker {
   if request.corrections == 0 { tracker } else { request.hindsight.applied_to(tracker) }
 }
 
-fn Request.has_made_move(self) -> Bool { @corrections > 0 or @left_in_attempt < moves_per_attempt }
+fn Request.has_made_move(self) -> Bool {
+  @corrections > 0 or @left_in_attempt < moves_per_attempt or @unfinished is not none
+}
 
 // Drops what a request holds of any part that has been forgotten since the last call.
 pub fn catch_up(edit request: Request, latest: Forgotten) {
@@ -130,8 +138,19 @@ pub spec fn forgotten_by(request: Request) -> Forgotten { request.forgotten }
 pub spec fn first_estimate(request: Request) -> Estimate? { request.first_estimate }
 
 pub fn next_move(edit request: Request, tracker: Tracker) -> Move? fails Problem {
+  is_stopped = is_blocked(tracker, request.target) or request.stop_search.is_found
+  if request.unfinished is some(unfinished) {
+    can_go_on = not is_stopped and not tracker.is_jammed
+    if can_go_on and next_piece(edit request, unfinished, tracker) is some(piece) {
+      return hand_out(edit request, piece)
+    }
+
+    request.unfinished = none
+    request.left_in_attempt -= 1
+  }
+
   if planner.has_landed(tracker, request.target, request.approach) { return none }
-  if is_blocked(tracker, request.target) or request.stop_search.is_found { fail :end_stop }
+  if is_stopped { fail :end_stop }
 
   // A jam from before this request may have been cleared, so the first move is always tried.
   has_begun = request.has_made_move()
@@ -154,8 +173,24 @@ pub fn next_move(edit request: Request, tracker: Tracker) -> Move? fails Problem
     request.left_in_attempt = moves_per_attempt
   }
 
-  request.left_in_attempt = if move.purpose is :arrive { 0 } else { request.left_in_attempt - 1 }
-  move
+  hand_out(edit request, pieces.first(move, tracker))
+}
+
+fn next_piece(edit request: Request, unfinished: Unfinished, tracker: Tracker) -> Piece? {
+  request.hindsight.note(tracker, false)
+  if request.corrections == 0 { return pieces.next(unfinished, tracker, request.target) }
+  pieces.next(unfinished, request.hindsight.applied_to(tracker), request.target)
+}
+
+fn hand_out(edit request: Request, piece: Piece) -> Move {
+  request.unfinished = piece.unfinished
+  match piece.move.purpose {
+    :arrive => request.left_in_attempt = 0
+    :make_room | :take_up | :overshoot => request.left_in_attempt -= 1
+    :more_to_come => {}
+  }
+
+  piece.move
 }
 
 // A spell from before a request may have passed, so its first move takes no detour for one. Returns
@@ -243,7 +278,8 @@ pub fn forecast(start: Tracker, target: Position, approach: Approach) -> List<Mo
     }
 
     move = next else break
-    if move.steps > room_up or -move.steps > room_down { break }
+    with_rest = move.steps.abs() + (request.unfinished?.steps_left else 0)
+    if with_rest > (if move.steps > 0 { room_up } else { room_down }) { break }
     if move.steps > 0 { room_up -= move.steps } else { room_down += move.steps }
     moves.push(move)
 

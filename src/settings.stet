@@ -1,5 +1,5 @@
 // What the user says about the mechanism, and about how to drive it.
-import ./units { Direction, Distance, Position, max_position }
+import ./units { Direction, Distance, Length, Position, max_position }
 
 // The upper limit keeps the table of regions small.
 pub type RegionCount = Int where 1 <= it <= 1000
@@ -34,6 +34,8 @@ pub data Settings {
   // A generous ceiling on the slack's width and on sticking. A mechanism that sits still for more
   // steps than this, plus twice the noise, is jammed. The default is a quarter of the travel.
   max_lost_motion: Distance? = none,
+  // The most steps that the driver accepts in one command. A longer move goes out in pieces.
+  longest_command: Length? = none,
 } where low < high
 
 pub fn Settings.travel(self) -> Distance { @high - @low }

@@ -1,0 +1,135 @@
+// A move that's longer than the longest command.
+import backlash { Approach, FakeActuator, Move, Purpose, Reading, Settings }
+import ./bench { Bench }
+
+const usual = Settings { low: 0, high: 1000, longest_command: 100 }
+
+// It has learned a slack of 20 and no sticking, and has come up to 550.
+fn trained(settings: Settings = usual) -> Bench {
+  var bench = Bench.new(FakeActuator { slacks: [20], position: 500 }, settings)
+  bench.jog([100, -220, 169, 1])
+  expect bench.actuator.position == 550 and bench.has_true_estimates()
+  bench
+}
+
+fn piece(steps: Int, compensation: Int = 0, purpose: Purpose = :more_to_come) -> Move {
+  Move { purpose, steps, compensation }
+}
+
+fn arrival(steps: Int, compensation: Int = 0) -> Move { piece(steps, compensation, :arrive) }
+
+// Carries out a request that has to end on its target with no correction, and returns its moves.
+fn moves_to(edit bench: Bench, target: Int, approach: Approach? = none) -> List<Move> {
+  var request = bench.compensator.request(target, approach), moves = List<Move>()
+  while bench.compensator.next_move(edit request) is some(move) {
+    bench.jog([move.steps])
+    moves.push(move)
+  }
+
+  expect bench.actuator.position == target and request.corrections == 0
+  moves
+}
+
+test "a move that fits isn't cut" {
+  var bench = trained()
+  (target, move) = each((650, arrival(100)), (470, arrival(-100, 20)))
+  expect moves_to(edit bench, target) == [move]
+}
+
+test "only the last piece has the move's purpose" {
+  var bench = trained()
+  expect moves_to(edit bench, 850) == [piece(100), piece(100), arrival(100)]
+}
+
+test "compensation counts toward a piece's length, in a plan too" {
+  var bench = trained()
+  expect bench.compensator.plan(370) == [piece(-100, 20), arrival(-100)]
+  expect moves_to(edit bench, 370) == [piece(-100, 20), arrival(-100)]
+}
+
+test "an overshoot is cut too" {
+  var bench = trained()
+  expect moves_to(edit bench, 372, :from_below)
+    == [piece(-100, 20), piece(-100, 0, :overshoot), arrival(22, 20)]
+}
+
+test "an overshoot doesn't turn back as soon as a piece has passed the target" {
+  var bench = trained(Settings { ..usual, overshoot: 50, longest_command: 10 })
+  _ = moves_to(edit bench, 500, :from_below)
+  expect bench.log.last_where(sent => sent.steps < 0)?.to == 450
+}
+
+test "the pieces count as one move" {
+  var bench = trained(Settings { ..usual, longest_command: 10, max_corrections: 0 })
+  expect moves_to(edit bench, 950) == List.filled(39, piece(10)) + [arrival(10)]
+}
+
+test "the slack may take several pieces" {
+  var bench = trained(Settings { ..usual, longest_command: 10, max_corrections: 0 })
+  expect moves_to(edit bench, 500)
+    == List.filled(2, piece(-10, 10)) + List.filled(4, piece(-10)) + [arrival(-10)]
+  expect bench.has_slack(20)
+}
+
+test "slack isn't crossed twice because the pieces aren't known to work" {
+  var bench = trained(Settings { ..usual, longest_command: 10 })
+  bench.compensator.forget_sticking()
+  expect moves_to(edit bench, 547) == [piece(-10, 10), piece(-7, 7), arrival(-6, 3)]
+  expect bench.has_slack(20)
+}
+
+test "a cold start lands by pieces" {
+  var bench = Bench.new(FakeActuator { slacks: [20], position: 500 }, usual)
+  expect moves_to(edit bench, 800) == [piece(100), piece(100), arrival(100)]
+}
+
+test "the last piece isn't a scrap that would stick" {
+  var bench = trained()
+  bench.actuator.smallest_move = 50
+  expect moves_to(edit bench, 751) == [piece(100), piece(51), arrival(50)]
+}
+
+test "a move goes on to its last piece, though an earlier one ends within the tolerance" {
+  var bench = trained(Settings { ..usual, tolerance: 80 })
+  expect bench.compensator.plan(700) == [piece(75), arrival(75)]
+  expect moves_to(edit bench, 700) == [piece(75), arrival(75)]
+}
+
+test "what's left is worked out from the reading, if the slack has changed" {
+  var bench = trained()
+  slack = each(0, 40)
+  bench.actuator.slacks = [slack]
+  expect moves_to(edit bench, 420) == [piece(-75, 20), arrival(-55 - slack)]
+}
+
+test "a move is given up once a piece has gone past its end" {
+  var bench = trained()
+  bench.compensator.forget_slack(200)
+  expect bench.go(520).first_items(2) == [-100, 70]
+  expect bench.actuator.position == 520
+}
+
+test "slack that's opened between two pieces is taken up again" {
+  var bench = trained()
+  var request = bench.compensator.request(700)
+  _ = bench.advance(edit request)
+  bench.jog([-8])
+  expect bench.compensator.next_move(edit request) == arrival(83, 8)
+}
+
+test "a piece may be reported by resync" {
+  var bench = trained(Settings { ..usual, longest_command: 10, max_corrections: 0 })
+  var request = bench.compensator.request(950)
+  while bench.compensator.next_move(edit request) is some(move) {
+    bench.compensator.resync(Reading { position: bench.actuator.move(move.steps).position })
+  }
+
+  expect bench.actuator.position == 950
+}
+
+test "the longest command may differ at a restore" {
+  var bench = trained(Settings { ..usual, longest_command: none }), restored = copy bench
+  restored.restart(usual, is_untouched: true)
+  expect bench.go(370) == [-200]
+  expect restored.go(370) == [-100, -100]
+}
