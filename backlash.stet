@@ -13,7 +13,7 @@ import ./src/requests
 import ./src/saves { Save }
 import ./src/settings
 import ./src/stops { Trail }
-import ./src/tracker { Estimate, Tracker }
+import ./src/tracker { Estimate, Portion, Tracker }
 import ./src/units
 
 pub type Position = units.Position
@@ -46,12 +46,14 @@ Refusal is Shown {
   }
 }
 
+data HandedOut { steps: Steps, portion: Portion }
+
 pub type Compensator {
   tracker: Tracker,
   trail: Trail,
   forgotten: Forgotten = Forgotten {},
-  // A move has been handed out and not reported, so the latest reading can't be trusted.
-  is_reading_due: Bool = false,
+  // A move that has been handed out and not reported, so the latest reading can't be trusted.
+  due: HandedOut? = none,
 }
   claim every pub method { @tracker.settings == old @tracker.settings }
   claim every pub method {
@@ -73,7 +75,7 @@ pub fn Compensator.new(settings: Settings, reading: Reading) -> Compensator {
 pub fn Compensator.save(self) -> Text {
   claim never panics
 
-  @tracker.save(@is_reading_due).line()
+  @tracker.save(@is_reading_due()).line()
 }
 
 // Starts from where the mechanism is now, with what was learned before `save` gave this line. Any
@@ -90,7 +92,7 @@ pub fn Compensator.restore(
     result.tracker.settings == settings
       and result.tracker.reading == reading
       and result.tracker.arrived_by is none
-      and not result.is_reading_due
+      and not result.is_reading_due()
   }
 
   claim if succeeds {
@@ -124,7 +126,7 @@ pub fn Compensator.move_to<E>(
   }
 
   claim if send never failed _ {
-    @is_reading_due == old @is_reading_due
+    @is_reading_due() == (old self).is_reading_due()
       and is_last_reading(@tracker.reading, old @tracker.reading)
   }
 
@@ -160,7 +162,7 @@ pub fn Compensator.move_to<E>(
   }
 
   // After a command that may not have arrived, the old reading isn't trusted.
-  claim if send failed _ { fails and @is_reading_due }
+  claim if send failed _ { fails and @is_reading_due() }
 
   var request = @request(target, approach)
   while @next_move(edit request) is some(move) {
@@ -205,7 +207,7 @@ pub fn Compensator.plan(self, target: Position, approach: Approach? = none) -> L
   // It's refused only for what's so now, and never for how it supposes that a move would go.
   claim if fails Problem(problem) { @explains(problem, target, side) }
   claim if succeeds {
-    not @is_reading_due
+    not @is_reading_due()
       and @tracker.settings.low <= target <= @tracker.settings.high
       and @is_in_reach(target, side)
       and not @is_blocked(target)
@@ -231,7 +233,7 @@ pub fn Compensator.plan(self, target: Position, approach: Approach? = none) -> L
     }
   }
 
-  if @is_reading_due { fail :reading_due }
+  if @is_reading_due() { fail :reading_due }
   requests.forecast(@tracker, target, approach else @tracker.settings.approach)
 }
 
@@ -291,7 +293,7 @@ pub fn Compensator.next_move(edit self, edit request: Request) -> Move? fails Pr
     purposes.is_accounted_for(move, requests.planned_with(request, @tracker), request.target)
   }
 
-  claim if old @is_reading_due {
+  claim if (old self).is_reading_due() {
     fails
   } else {
     (succeeds and result is none) == @has_landed(request.target, request.approach)
@@ -330,14 +332,14 @@ pub fn Compensator.next_move(edit self, edit request: Request) -> Move? fails Pr
   claim if requests.has_found_stop(old request) { requests.has_found_stop(request) }
   claim identical(@tracker, old @tracker)
     or (requests.has_found_stop(request) and @tracker.differs_only_in_learning(old @tracker))
-  claim @is_reading_due == (old @is_reading_due or (succeeds and result is not none))
+  claim @is_reading_due() == ((old self).is_reading_due() or (succeeds and result is not none))
 
-  if @is_reading_due { fail :reading_due }
+  if @is_reading_due() { fail :reading_due }
   requests.catch_up(edit request, @forgotten)
   requests.look_for_stop(edit request, edit @tracker, @trail)
   @trail = Trail.new(@position())
   move = try requests.next_move(edit request, @tracker)
-  @is_reading_due = true
+  @due = HandedOut { steps: move.steps, portion: requests.latest_portion(request) }
   move
 }
 
@@ -384,8 +386,9 @@ pub fn Compensator.record(edit self, steps: Steps, reading: Reading) {
   }
 
   @trail.note_move(@tracker, steps, reading.position)
-  @tracker.record(steps, reading)
-  @is_reading_due = false
+  portion: Portion = if @due is some(due) and due.steps == steps { due.portion } else { :whole }
+  @tracker.record(steps, reading, portion)
+  @due = none
 }
 
 // Reports a reading after something unknown happened, such as a turn by hand or a command that may
@@ -397,7 +400,7 @@ pub fn Compensator.resync(edit self, reading: Reading) {
 
   @trail.note_reading(reading.position)
   @tracker.resync(reading)
-  @is_reading_due = false
+  @due = none
 }
 
 // Forgets every reversal, as after a repair. A `width` is then the estimate everywhere, until a
@@ -470,6 +473,8 @@ pub fn Compensator.threshold(self) -> Threshold {
   }
 }
 
+fn Compensator.is_reading_due(self) -> Bool { @due is not none }
+
 // Whether the load could go this far up, or this far down, from the latest reading.
 spec fn Compensator.has_room_for(self, rise: Int, fall: Int) -> Bool {
   Settings { low, high, noise, .. } = @tracker.settings
@@ -493,7 +498,7 @@ spec fn Compensator.explains(self, problem: Problem, target: Position, approach:
     :outside_limits => not (@tracker.settings.low <= target <= @tracker.settings.high)
     :no_room => not @is_in_reach(target, approach) or @is_boxed_in(target, approach)
     :end_stop => @is_blocked(target)
-    :reading_due => @is_reading_due
+    :reading_due => @is_reading_due()
     // Only moves that have been sent can show these.
     :jammed | :out_of_corrections => false
   }
@@ -545,7 +550,7 @@ spec fn Compensator.is_placed_as(self, other: Compensator) -> Bool {
   @tracker.has_same_bounds(other.tracker)
     and @tracker.arrived_by == other.tracker.arrived_by
     and @tracker.is_side_in_doubt == other.tracker.is_side_in_doubt
-    and @is_reading_due == other.is_reading_due
+    and @is_reading_due() == other.is_reading_due()
 }
 
 spec fn arrivals_sent() -> Int { send(_, Purpose.arrive).calls.size }

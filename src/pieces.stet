@@ -3,7 +3,7 @@
 // Planning afresh after each piece wouldn't do. An overshoot would turn back as soon as it had
 // passed the target, and a push that the load doesn't follow would never end.
 import ./planner { Move, Purpose }
-import ./tracker { Tracker }
+import ./tracker { Portion, Tracker }
 import ./units { Direction, Distance, Length, Position, direction_of }
 
 // A move that has more pieces to come.
@@ -21,12 +21,14 @@ pub data Unfinished {
 } where purpose is not :more_to_come
 
 // A command, and what's left of its move unless it's the last.
-pub data Piece { move: Move, unfinished: Unfinished? = none }
+pub data Piece { move: Move, portion: Portion, unfinished: Unfinished? = none }
 
 // A move that fits is its own only piece.
 pub fn first(move: Move, tracker: Tracker) -> Piece {
-  direction = direction_of(move.steps)
   size = move.steps.abs()
+  if size <= (tracker.settings.longest_command else size) { return Piece { move, portion: :whole } }
+
+  direction = direction_of(move.steps)
   advance = size - move.compensation
   whole = Unfinished {
     purpose: move.purpose,
@@ -37,7 +39,7 @@ pub fn first(move: Move, tracker: Tracker) -> Piece {
     steps_left: size,
   }
 
-  cut(whole, size, tracker)
+  cut(whole, size, :first_piece, tracker)
 }
 
 // Works out what's left from the latest reading. Returns none if the move has to be given up.
@@ -64,21 +66,28 @@ pub fn next(unfinished: Unfinished, tracker: Tracker, target: Position) -> Piece
     rest.steps_left = size
   }
 
-  if rest.steps_left == 0 { none } else { cut(rest, size, tracker) }
+  if rest.steps_left == 0 { none } else { cut(rest, size, :later_piece, tracker) }
 }
 
 // Takes the next piece from a move that has `size` steps to go.
-fn cut(rest: Unfinished, size: Length, tracker: Tracker) -> Piece {
+fn cut(rest: Unfinished, size: Length, portion: Portion, tracker: Tracker) -> Piece {
   Unfinished { purpose, direction, compensation, steps_left, .. } = rest
   longest = tracker.settings.longest_command else size
   if size <= longest {
-    return Piece { move: Move { purpose, steps: direction.signed(size), compensation } }
+    return Piece { move: Move { purpose, steps: direction.signed(size), compensation }, portion }
   }
 
-  length = share(size, longest)
+  // A push that does nothing adds up to just its own length, since more could pass for a jam.
+  var length = min(share(size, longest), max(share(steps_left, longest), longest.ceil_div(2)))
+
+  // If just lengths that have never worked are being ignored, a longer one may show an end stop.
+  is_sticking = tracker.ignored > 0 and length <= tracker.estimate.sticking.largest_ignored()
+  if is_sticking and tracker.spells.current is none { length = longest }
+
   for_slack = min(compensation, length)
   Piece {
     move: Move { purpose: :more_to_come, steps: direction.signed(length), compensation: for_slack },
+    portion,
     unfinished: Unfinished {
       ..rest,
       compensation: compensation - for_slack,

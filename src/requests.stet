@@ -7,7 +7,7 @@ import ./purposes { heading }
 import ./settings { Approach, Settings }
 import ./sticking { Sticking }
 import ./stops { StopSearch, Trail }
-import ./tracker { Estimate, Reading, Tracker }
+import ./tracker { Estimate, Portion, Reading, Tracker }
 import ./units { Position, Span, direction_of }
 import ./widths { Widths }
 
@@ -41,6 +41,7 @@ pub type Request {
   // that's in pieces is used once it's over.
   left_in_attempt: Size = moves_per_attempt,
   unfinished: Unfinished? = none,
+  latest_portion: Portion = :whole,
   hindsight: Hindsight = Hindsight.new(),
   stop_search: StopSearch = StopSearch.new(),
   // What had been learned before its first move, until an end stop has that put back.
@@ -125,6 +126,8 @@ pub fn look_for_stop(edit request: Request, edit tracker: Tracker, trail: Trail)
   }
 }
 
+pub fn latest_portion(request: Request) -> Portion { request.latest_portion }
+
 pub spec fn hindsight_of(request: Request) -> Hindsight { request.hindsight }
 
 pub spec fn has_found_stop(request: Request) -> Bool { request.stop_search.is_found }
@@ -184,6 +187,7 @@ fn next_piece(edit request: Request, unfinished: Unfinished, tracker: Tracker) -
 
 fn hand_out(edit request: Request, piece: Piece) -> Move {
   request.unfinished = piece.unfinished
+  request.latest_portion = piece.portion
   match piece.move.purpose {
     :arrive => request.left_in_attempt = 0
     :make_room | :take_up | :overshoot => request.left_in_attempt -= 1
@@ -284,7 +288,8 @@ pub fn forecast(start: Tracker, target: Position, approach: Approach) -> List<Mo
     moves.push(move)
 
     advance = move.steps - direction_of(move.steps).signed(move.compensation)
-    tracker.record(move.steps, Reading { position: tracker.reading.position + advance })
+    expected = Reading { position: tracker.reading.position + advance }
+    tracker.record(move.steps, expected, request.latest_portion)
   }
 
   moves

@@ -1,5 +1,6 @@
 // Follows the mechanism through each command and reading, and decides what they show.
 import ./drift { Drift }
+import ./idling { Idling }
 import ./play { Play }
 import ./saves { Contact, Save }
 import ./settings { Settings }
@@ -22,6 +23,9 @@ pub data Estimate { widths: Widths, sticking: Sticking }
 // differ if some of the moves may have stuck.
 pub data Reversal { position: Position, width: Span }
 
+// How much of a move a command is. The user's own commands are whole.
+pub type Portion = whole | first_piece | later_piece
+
 pub type Tracker {
   pub readonly settings: Settings,
   pub readonly estimate: Estimate,
@@ -39,6 +43,7 @@ pub type Tracker {
   pub readonly has_lost_count: Bool = false,
   // The latest run of commands in one direction that the load hasn't followed, added up.
   pub readonly unanswered: Steps = 0,
+  pub readonly idling: Idling = Idling {},
   // How far the readings have gone with the latest run of commands, while that's within the noise.
   pub readonly crept: Steps = 0,
   pub readonly drift: Drift = Drift {},
@@ -129,8 +134,8 @@ pub fn Tracker.slack_at(self, position: Position) -> Distance? {
 // The width to plan with, which is 0 until there's an estimate.
 pub fn Tracker.width_here(self) -> Distance { @slack_at(@reading.position) else 0 }
 
-// The sticking to plan with, which is worse than the estimate while a spell goes on.
-pub fn Tracker.sticking(self) -> Sticking { @spells.at_worst(@estimate.sticking) }
+// The sticking to plan with, which is worse than the estimate while the load sits still.
+pub fn Tracker.sticking(self) -> Sticking { @idling.at_worst(@spells.at_worst(@estimate.sticking)) }
 
 pub fn Tracker.may_stick(self, size: Distance) -> Bool {
   not @sticking().is_known_to_work(size) or @spells.casts_doubt_on(size)
@@ -156,12 +161,14 @@ pub fn Tracker.suppose_doubt(edit self, size: Distance) {
 pub fn Tracker.suppose_cleared(edit self) {
   @spells.dismiss()
   @unanswered = 0
+  @idling = Idling {}
 }
 
 // Goes back to an earlier estimate. One that has other regions isn't this mechanism's.
 pub fn Tracker.restore(edit self, take estimate: Estimate) {
   if estimate.widths.region_count() == @settings.regions { @estimate = estimate }
   @spells = Spells.new()
+  @idling = Idling {}
 }
 
 pub fn Tracker.forget_slack(edit self, width: Distance?) {
@@ -174,11 +181,12 @@ pub fn Tracker.forget_sticking(edit self, smallest_move: Length) {
   @is_sticking_assumed = smallest_move > 1 or @is_play_assumed
   @spells = Spells.new()
   @ignored = 0
+  @idling = Idling {}
 }
 
 pub spec fn Tracker.differs_only_in_learning(self, other: Tracker) -> Bool {
   @settings == other.settings
-    and identical(self, Tracker { ..other, estimate: @estimate, spells: @spells })
+    and identical(self, Tracker { ..other, estimate: @estimate, spells: @spells, idling: @idling })
 }
 
 // Whether the limits on a move, and on its compensation, are the same for both.
@@ -221,7 +229,7 @@ pub fn Tracker.resync(edit self, reading: Reading) {
 }
 
 // Takes a command and the reading that followed it.
-pub fn Tracker.record(edit self, steps: Steps, reading: Reading) {
+pub fn Tracker.record(edit self, steps: Steps, reading: Reading, portion: Portion = :whole) {
   direction = direction_of(steps)
   size = steps.abs()
   change = reading.position - @reading.position
@@ -235,6 +243,7 @@ pub fn Tracker.record(edit self, steps: Steps, reading: Reading) {
     @reversal = none
     @ignored = 0
     @is_jammed = false
+    if portion is not :later_piece { @idling.push = none }
   }
 
   if moved > noise {
@@ -256,7 +265,10 @@ pub fn Tracker.record(edit self, steps: Steps, reading: Reading) {
   } else {
     if size > 0 and noise > 0 and @arrived_by == direction.opposite() { @is_side_in_doubt = true }
     has_followed = @note_creep(steps, change)
-    if size > 0 and not has_followed { @note_standstill(direction, size, moved, is_clear) }
+    if size > 0 and not has_followed {
+      if portion is not :whole { @note_idle_piece(direction, size) }
+      @note_standstill(direction, size, moved, is_clear)
+    }
   }
 
   if reading.is_against_stop(@settings) { @can_measure = false }
@@ -307,6 +319,13 @@ fn Tracker.note_creep(edit self, steps: Steps, change: Steps) -> Bool {
   true
 }
 
+// A piece that's under half of the longest command is left out, since it may just have stuck.
+fn Tracker.note_idle_piece(edit self, direction: Direction, size: Distance) {
+  if @settings.longest_command is some(longest) and 2 * size >= longest {
+    @idling.note_piece(direction, size, @play, size <= @estimate.sticking.largest_ignored())
+  }
+}
+
 // The load didn't follow a move, because of slack, sticking, a jam or an end stop.
 fn Tracker.note_standstill(
   edit self,
@@ -318,7 +337,7 @@ fn Tracker.note_standstill(
   @ignored = size
 
   // A move that's known to stick didn't turn the drive, so it says nothing about the slack.
-  if size <= @estimate.sticking.largest_ignored() {
+  if size <= @estimate.sticking.largest_ignored() and not @idling.shows_jam() {
     if @is_sticking_assumed and not @play.is_taken_up(direction) { @is_play_assumed = true }
     return
   }
@@ -332,7 +351,7 @@ fn Tracker.note_standstill(
   if @room(direction) == 0 {
     // The end stop may have held the drive too, at any point in the move.
     @play = @play.after_turning(direction, Span { least: 0, most: size })
-  } else if max(size, crossed) > @play.widest {
+  } else if max(size, crossed) > @play.widest or @idling.shows_jam() {
     if is_clear { @estimate.sticking.note_jam() }
     @spells.dismiss()
     @is_jammed = true
@@ -366,6 +385,7 @@ fn Tracker.note_push(edit self, direction: Direction) {
   @is_jammed = false
   @unanswered = 0
   @crept = 0
+  @idling = Idling {}
 }
 
 fn Tracker.forget_play(edit self) {
@@ -373,4 +393,5 @@ fn Tracker.forget_play(edit self) {
   @is_play_assumed = false
   @can_measure = false
   @unanswered = 0
+  @idling = Idling {}
 }

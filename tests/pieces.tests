@@ -133,3 +133,96 @@ test "the longest command may differ at a restore" {
   expect bench.go(370) == [-200]
   expect restored.go(370) == [-100, -100]
 }
+
+test "a piece that presses a switch ends the request" {
+  var bench = trained(), sent = List<Int>()
+  bench.actuator.high = 750
+  edit actuator = bench.actuator
+  expect bench.compensator.move_to(950, steps => {
+    sent.push(steps)
+    actuator.move(steps)
+  }) fails :end_stop
+
+  expect sent == [100, 100] and bench.has_true_estimates()
+}
+
+test "pieces that do nothing add up to a jam" {
+  var bench = trained()
+  bench.to_lose = 1000
+  expect bench.go(950) fails :jammed
+  expect bench.log.map(sent => sent.steps) == [100, 100, 100] and bench.has_true_estimates()
+}
+
+test "my own commands are recorded as they are without the setting" {
+  var limited = trained(), unlimited = trained(Settings { ..usual, longest_command: none })
+  limited.to_lose = 4
+  unlimited.to_lose = 4
+  for steps in [100, 100, 100, 100, 400, -700] {
+    limited.jog([steps])
+    unlimited.jog([steps])
+    expect limited.compensator.save() == unlimited.compensator.save()
+  }
+}
+
+test "a jam is reported, however short the pieces and the request" {
+  longest_command = each(1, 7, 10, 100, 250)
+  var before = trained(Settings { ..usual, longest_command, approach: each(Approach.all) })
+  if each(false, true) { before.compensator.forget_sticking() }
+  if each(false, true) { before.restart() }
+  before.to_lose = 1_000_000
+  for target in [100, 400, 530, 549, 551, 565, 700, 999] {
+    var bench = copy before
+    expect bench.go(target) fails :jammed
+    expect bench.learned() == before.learned()
+  }
+}
+
+test "with no corrections, asking again still reports a jam" {
+  var bench = trained(Settings { ..usual, longest_command: 10, max_corrections: 0 })
+  bench.to_lose = 1000
+  for _ in 0..2 { expect bench.go(555) fails :out_of_corrections }
+  expect bench.go(555) fails :jammed
+}
+
+test "an end stop with no switch isn't taken for a jam, and spoils nothing" {
+  before = trained(Settings { ..usual, longest_command: each(1, 7, 10, 100, 200) })
+  for behind in [1, 15, 50, 150, 240, 250] {
+    var bench = copy before
+    bench.actuator.high = 700
+    expect bench.go(700 + behind) fails :end_stop
+    expect bench.has_true_estimates()
+  }
+}
+
+test "an end stop is found though half of the push into it has never worked" {
+  var bench = trained()
+  bench.compensator.forget_sticking()
+  bench.actuator.high = 750
+  expect bench.go(900) fails :end_stop
+}
+
+test "a lost piece is made up for, and isn't taken for sticking" {
+  var bench = trained()
+  for target in [700, 850] {
+    bench.to_lose = 1
+    expect moves_to(edit bench, target) == [piece(75), piece(75), arrival(75)]
+    expect bench.has_true_estimates()
+  }
+}
+
+test "forgetting the sticking also forgets the pieces that were ignored" {
+  var bench = trained()
+  var request = bench.compensator.request(700)
+  bench.to_lose = 2
+  for _ in 0..2 { _ = bench.advance(edit request) }
+  bench.compensator.forget_sticking()
+  expect bench.compensator.plan(553) == [arrival(3)]
+}
+
+test "a request ends though the load keeps slipping back" {
+  var bench = trained(), sent = 0
+  expect bench.compensator.move_to(950, _ => {
+    sent += 1
+    Reading { position: 550 + 50 * (sent % 2) }
+  }) fails :out_of_corrections
+}

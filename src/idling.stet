@@ -1,0 +1,46 @@
+// Adds up the pieces of a move that the load sits through.
+//
+// A jam is found by moves that get longer until neither slack nor sticking could swallow them.
+// Pieces can't get longer, so it's their total that counts. None of this is learned or saved.
+import ./play { Play }
+import ./sticking { Sticking }
+import ./units { Direction, Distance, max_position }
+
+// The latest move's pieces since the load last moved, and the place within the slack before them.
+pub data Push { direction: Direction, total: Distance, before: Play }
+
+pub data Idling {
+  push: Push? = none,
+  // The longest total since the load last moved, and the longest that slack can't explain.
+  doubted: Distance = 0,
+  ignored: Distance = 0,
+}
+
+pub fn Idling.note_piece(
+  edit self,
+  direction: Direction,
+  size: Distance,
+  play: Play,
+  is_taken_to_stick: Bool,
+) {
+  if edit @push is some(push) and push.direction == direction {
+    push.total = min(push.total + size, 2 * max_position)
+    @doubted = max(@doubted, push.total)
+    is_past_slack = push.total > push.before.gap(direction).most
+    if is_past_slack or is_taken_to_stick { @ignored = max(@ignored, push.total) }
+  } else {
+    @push = Push { direction, total: size, before: play }
+  }
+}
+
+pub fn Idling.shows_jam(self) -> Bool {
+  Push { direction, total, before } = @push else return false
+  before.gap(direction.opposite()).least + total > before.widest
+}
+
+// What the sticking would be taken for, had each of these moves been one command.
+pub fn Idling.at_worst(self, sticking: Sticking) -> Sticking {
+  var supposed = if @ignored > 0 { sticking.stiffened(@ignored, 0) } else { sticking }
+  supposed.note_doubt(@doubted)
+  supposed
+}
