@@ -239,6 +239,9 @@ fn compensation(tracker: Tracker, direction: Direction) -> Distance {
 // The compensation for the rest of a move. The tracker can't be sure that the earlier pieces turned
 // the drive, so what's `unsent` stands unless the tracker rules it out.
 pub fn compensation_left(tracker: Tracker, direction: Direction, unsent: Distance) -> Distance {
+  // A load that has crept into another region has left the slack, however wide it is there.
+  if direction.signed(tracker.crept) > 0 { return min(unsent, tracker.play.gap(direction).most) }
+
   least = tracker.play.expected_gap(direction, tracker.width_here()).least
   min(max(unsent, least), compensation(tracker, direction))
 }

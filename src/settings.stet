@@ -54,7 +54,7 @@ pub fn Settings.middle_of(self, region: Size) -> Position {
 }
 
 // A position that's outside the limits belongs to the nearest region.
-pub fn Settings.region_of(self, position: Position) -> Size {
+pub fn Settings.region_of(self, position: Int) -> Size {
   claim result < @regions
 
   min((position.clamp(@low, @high) - @low) * @regions / @travel(), @regions - 1)

@@ -249,7 +249,7 @@ pub fn Tracker.record(edit self, steps: Steps, reading: Reading, portion: Portio
   if moved > noise {
     stiffened_to = @spells.end(size)
     if moved <= size + noise and not reading.is_against_stop(@settings) {
-      lost = max(size - moved, 0)
+      lost = max(size - moved, 0) - @moved_unseen(direction)
       @reversal = @reversal_after(direction, lost)
       if is_clear {
         @estimate.sticking.note_stiffening(stiffened_to)
@@ -275,8 +275,17 @@ pub fn Tracker.record(edit self, steps: Steps, reading: Reading, portion: Portio
   @reading = reading
 }
 
+// How many of the steps that seem to have gone into the slack were really movement within the
+// noise. A whole move is made long enough to be seen, but a piece may end just past the slack.
+fn Tracker.moved_unseen(self, direction: Direction) -> Distance {
+  if @idling.push is none { return 0 }
+  direction.signed(@crept).clamp(0, @play.gap(direction.opposite()).least)
+}
+
 // Returns none unless a movement in this direction, after `lost` steps, turned the load around.
-fn Tracker.reversal_after(self, direction: Direction, lost: Distance) -> Reversal? {
+fn Tracker.reversal_after(self, direction: Direction, lost: Steps) -> Reversal? {
+  require lost + @play.gap(direction.opposite()).least >= 0
+
   if @has_lost_count { return none }
   behind = @play.gap(direction.opposite())
   if @arrived_by != direction.opposite() or lost + behind.most > @play.widest { return none }
@@ -285,8 +294,8 @@ fn Tracker.reversal_after(self, direction: Direction, lost: Distance) -> Reversa
 }
 
 // The load followed a move, apart from `lost` of its steps.
-fn Tracker.learn_from_movement(edit self, direction: Direction, size: Distance, lost: Distance) {
-  require size > 0
+fn Tracker.learn_from_movement(edit self, direction: Direction, size: Distance, lost: Steps) {
+  require size > 0 and lost + @play.gap(direction.opposite()).least >= 0
 
   @estimate.sticking.note_effective(size)
 
@@ -295,7 +304,8 @@ fn Tracker.learn_from_movement(edit self, direction: Direction, size: Distance, 
   is_reversal = @can_measure and @arrived_by == direction.opposite()
   if is_reversal and lost + behind.least <= @play.widest {
     seen = Span { least: lost + behind.least, most: min(lost + behind.most, @play.widest) }
-    @estimate.widths.note_reversal(@settings.region_of(@reading.position), seen, @settings.noise)
+    turned_at = @reading.position - direction.signed(@moved_unseen(direction))
+    @estimate.widths.note_reversal(@settings.region_of(turned_at), seen, @settings.noise)
     @estimate.sticking.note_slack(seen.least)
   }
 }
@@ -348,6 +358,9 @@ fn Tracker.note_standstill(
 
   turned = @sticking().turned_by(size)
   crossed = @play.gap(direction.opposite()).least + turned.least
+
+  // A piece may end past the slack by as much as the readings can hide.
+  hidden = if @idling.push is none { 0 } else { 2 * @settings.noise }
   if @room(direction) == 0 {
     // The end stop may have held the drive too, at any point in the move.
     @play = @play.after_turning(direction, Span { least: 0, most: size })
@@ -357,7 +370,7 @@ fn Tracker.note_standstill(
     @is_jammed = true
     @has_lost_count = true
     @forget_play()
-  } else if size > @play.gap(direction).most {
+  } else if size > @play.gap(direction).most + hidden {
     if is_clear { @note_ignored(size) }
   } else {
     expected = @play.expected_gap(direction, @width_here())

@@ -226,3 +226,27 @@ test "a request ends though the load keeps slipping back" {
     Reading { position: 550 + 50 * (sent % 2) }
   }) fails :out_of_corrections
 }
+
+test "a piece that moves the load by less than the noise doesn't widen the slack" {
+  var bench = trained()
+  bench.restart(Settings { ..usual, noise: 2, tolerance: 2, longest_command: 11 })
+  edit actuator = bench.actuator
+  for target in [600, 520, 600, 520] {
+    _ = bench.compensator.move_to(target, steps => actuator.move(steps))
+  }
+
+  expect bench.has_true_estimates()
+}
+
+test "nor is it taken to have left the slack open" {
+  var bench = trained()
+  bench.restart(Settings { ..usual, noise: 2, tolerance: 2, longest_command: 11 }, true)
+  edit actuator = bench.actuator
+  bench.compensator.record(-10, actuator.move(-10))
+  request = bench.compensator.move_to(562, steps => {
+    expect steps == 11
+    actuator.move(steps)
+  })
+
+  expect actuator.position == 562 and request.corrections == 0
+}

@@ -1,0 +1,76 @@
+// A longest command on generated mechanisms.
+import backlash { Approach, Compensator, FakeActuator, Move, Reading, Settings }
+import random
+import ./bench { Bench }
+import ./rig { Rig, Slack, next_target }
+
+type Noise = Int where 0 <= it <= 4
+type SmallestMove = Int where 1 <= it <= 20
+type Overshoot = Int where 0 <= it <= 100
+
+// A longest command that's often as low as README.md allows.
+fn drivable(edit rng: random.Rng, smallest_move: Int, noise: Int) -> Int {
+  max(2 * smallest_move - 1, 4 * noise + 1) + rng.below([1, 10, 200][rng.below(3)])
+}
+
+// Puts pieces back together, and checks that each move has as few as will do.
+fn joined(pieces: [Move], longest: Int) -> List<Move> {
+  var moves = List<Move>(), start = 0
+  for at, piece in pieces {
+    expect piece.compensation <= piece.steps.abs() <= longest
+    if piece.purpose is :more_to_come { continue }
+    run = pieces[start..at + 1]
+    steps = run.sum(part => part.steps)
+    expect run.size == steps.abs().ceil_div(longest)
+    moves.push(Move { ..piece, steps, compensation: run.sum(part => part.compensation) })
+    start = at + 1
+  }
+
+  expect start == pieces.size
+  moves
+}
+
+// Each move has to get just the slack that's open, and none may be a correction.
+fn moves_to(edit rig: Rig, target: Int) -> List<Move> {
+  var request = rig.compensator.request(target), moves = List<Move>()
+  while rig.compensator.next_move(edit request) is some(move) {
+    gap = rig.actuator.gap(if move.steps > 0 { :up } else { :down })
+    expect move.compensation == min(gap, move.steps.abs()) and request.corrections == 0
+    rig.jog([move.steps])
+    moves.push(move)
+  }
+
+  moves
+}
+
+test "a learned mechanism's pieces add up to the moves that it gets without the setting" (
+  approach: Approach,
+  slacks: [Slack; 4],
+  smallest_move: SmallestMove,
+  noise: Noise,
+  spare_tolerance: Noise,
+  overshoot: Overshoot,
+  seed: u32,
+) {
+  var rng = random.new(seed)
+  longest = drivable(edit rng, smallest_move, noise)
+  tolerance = noise + spare_tolerance
+  settings = Settings { low: 0, high: 1000, approach, overshoot, noise, tolerance }
+  var whole = Rig.learned(slacks, smallest_move, settings)
+  var cut = Rig.learned(slacks, smallest_move, Settings { ..settings, longest_command: longest })
+  for _ in 0..40 {
+    if rng.below(3) == 0 and 100 < whole.actuator.position < 900 {
+      steps = [-1, 1][rng.below(2)] * (max(smallest_move, noise + 1) + rng.below(20))
+      if steps.abs() <= whole.actuator.gap(if steps > 0 { :up } else { :down }) {
+        whole.jog([steps])
+        cut.jog([steps])
+      }
+    }
+
+    target = next_target(edit rng, whole.actuator)
+    if not whole.can_land_on(target) { continue }
+    expect joined(cut.compensator.plan(target), longest) == whole.compensator.plan(target)
+    expect joined(moves_to(edit cut, target), longest) == moves_to(edit whole, target)
+    expect cut.has_learned()
+  }
+}
