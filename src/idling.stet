@@ -33,9 +33,12 @@ pub fn Idling.note_piece(
   }
 }
 
-pub fn Idling.shows_jam(self) -> Bool {
+// The slack that was crossed earlier doesn't count during a spell, since a move that seemed to be
+// ignored may have crossed back, and moved the load by less than the noise.
+pub fn Idling.shows_jam(self, is_in_spell: Bool) -> Bool {
   Push { direction, total, before } = @push else return false
-  before.gap(direction.opposite()).least + total > before.widest
+  crossed = if is_in_spell { 0 } else { before.gap(direction.opposite()).least }
+  crossed + total > before.widest
 }
 
 // What the sticking would be taken for, had each of these moves been one command.

@@ -3,6 +3,7 @@
 // Planning afresh after each piece wouldn't do. An overshoot would turn back as soon as it had
 // passed the target, and a push that the load doesn't follow would never end.
 import ./planner { Move, Purpose }
+import ./settings { Settings }
 import ./tracker { Portion, Tracker }
 import ./units { Direction, Distance, Length, Position, direction_of }
 
@@ -45,20 +46,26 @@ pub fn first(move: Move, tracker: Tracker) -> Piece {
 // Works out what's left from the latest reading. Returns none if the move has to be given up.
 pub fn next(unfinished: Unfinished, tracker: Tracker, target: Position) -> Piece? {
   Unfinished { purpose, direction, end, .. } = unfinished
-  noise = tracker.settings.noise
+  Settings { noise, tolerance, .. } = tracker.settings
   to_end = direction.signed(end - tracker.reading.position)
   is_nearer = to_end < unfinished.nearest - noise
-  if to_end < 0 or (is_nearer and to_end <= noise) { return none }
+  if is_nearer and to_end <= noise { return none }
 
-  // An arrival has to be seen, even if flicker has made it look shorter.
-  advance = if purpose is :arrive { max(to_end, noise + 1) } else { to_end }
-  miss = advance - direction.signed(target - tracker.reading.position)
-  if purpose is :arrive and miss.abs() > tracker.settings.tolerance { return none }
+  var advance = max(to_end, 0)
+  if purpose is :arrive {
+    // It should still be long enough to see, if flicker has made the end look nearer.
+    to_target = direction.signed(target - tracker.reading.position)
+    advance = min(max(to_end, noise + 1), to_target + tolerance)
+    if advance < max(to_target - tolerance, 1) { return none }
+  }
 
   compensation = planner.compensation_left(tracker, direction, unfinished.compensation)
   size = advance + compensation
-  if size <= tracker.estimate.sticking.largest_ignored() { return none }
-  if size > tracker.room(direction) { return none }
+  if not (0 < size <= tracker.room(direction)) { return none }
+
+  // A full share is sent even if it's thought to stick, since a detour could only end in another.
+  is_scrap = size + noise < tracker.settings.shortest_piece()
+  if is_scrap and size <= tracker.estimate.sticking.largest_ignored() { return none }
 
   var rest = Unfinished { ..unfinished, compensation }
   if is_nearer {
@@ -78,11 +85,13 @@ fn cut(rest: Unfinished, size: Length, portion: Portion, tracker: Tracker) -> Pi
   }
 
   // A push that does nothing adds up to just its own length, since more could pass for a jam.
-  var length = min(share(size, longest), max(share(steps_left, longest), longest.ceil_div(2)))
+  var length =
+    min(share(size, longest), max(share(steps_left, longest), tracker.settings.shortest_piece()))
 
   // If just lengths that have never worked are being ignored, a longer one may show an end stop.
-  is_sticking = tracker.ignored > 0 and length <= tracker.estimate.sticking.largest_ignored()
-  if is_sticking and tracker.spells.current is none { length = longest }
+  is_stalled = tracker.ignored > 0 and tracker.play.is_taken_up(direction)
+  would_stick = length <= tracker.estimate.sticking.largest_ignored()
+  if is_stalled and would_stick and tracker.spells.current is none { length = longest }
 
   for_slack = min(compensation, length)
   Piece {

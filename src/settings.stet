@@ -46,6 +46,9 @@ pub fn Settings.lost_motion_limit(self) -> Distance {
   min((@max_lost_motion else @travel().ceil_div(4)) + 2 * @noise, 2 * max_position)
 }
 
+// No piece is meant to be shorter than this.
+pub fn Settings.shortest_piece(self) -> Length { (@longest_command else 1).ceil_div(2) }
+
 // This is rounded down.
 pub fn Settings.middle_of(self, region: Size) -> Position {
   require region < @regions

@@ -329,10 +329,12 @@ fn Tracker.note_creep(edit self, steps: Steps, change: Steps) -> Bool {
   true
 }
 
-// A piece that's under half of the longest command is left out, since it may just have stuck.
+// A piece that a reading has cut down to a scrap ends the count, since it may just have stuck.
 fn Tracker.note_idle_piece(edit self, direction: Direction, size: Distance) {
-  if @settings.longest_command is some(longest) and 2 * size >= longest {
+  if size >= @settings.shortest_piece() {
     @idling.note_piece(direction, size, @play, size <= @estimate.sticking.largest_ignored())
+  } else {
+    @idling.push = none
   }
 }
 
@@ -345,9 +347,10 @@ fn Tracker.note_standstill(
   is_clear: Bool,
 ) {
   @ignored = size
+  pieces_show_jam = @idling.shows_jam(@spells.current is not none)
 
   // A move that's known to stick didn't turn the drive, so it says nothing about the slack.
-  if size <= @estimate.sticking.largest_ignored() and not @idling.shows_jam() {
+  if size <= @estimate.sticking.largest_ignored() and not pieces_show_jam {
     if @is_sticking_assumed and not @play.is_taken_up(direction) { @is_play_assumed = true }
     return
   }
@@ -364,7 +367,7 @@ fn Tracker.note_standstill(
   if @room(direction) == 0 {
     // The end stop may have held the drive too, at any point in the move.
     @play = @play.after_turning(direction, Span { least: 0, most: size })
-  } else if max(size, crossed) > @play.widest or @idling.shows_jam() {
+  } else if max(size, crossed) > @play.widest or pieces_show_jam {
     if is_clear { @estimate.sticking.note_jam() }
     @spells.dismiss()
     @is_jammed = true

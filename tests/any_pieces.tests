@@ -2,16 +2,11 @@
 import backlash { Approach, Compensator, FakeActuator, Move, Reading, Settings }
 import random
 import ./bench { Bench }
-import ./rig { Rig, Slack, next_target }
+import ./rig { Rig, Slack, drivable, next_target }
 
 type Noise = Int where 0 <= it <= 4
 type SmallestMove = Int where 1 <= it <= 20
 type Overshoot = Int where 0 <= it <= 100
-
-// A longest command that's often as low as README.md allows.
-fn drivable(edit rng: random.Rng, smallest_move: Int, noise: Int) -> Int {
-  max(2 * smallest_move - 1, 4 * noise + 1) + rng.below([1, 10, 200][rng.below(3)])
-}
 
 // Puts pieces back together, and checks that each move has as few as will do.
 fn joined(pieces: [Move], longest: Int) -> List<Move> {
@@ -53,7 +48,7 @@ test "a learned mechanism's pieces add up to the moves that it gets without the 
   seed: u32,
 ) {
   var rng = random.new(seed)
-  longest = drivable(edit rng, smallest_move, noise)
+  longest = drivable(smallest_move, noise, seed)
   tolerance = noise + spare_tolerance
   settings = Settings { low: 0, high: 1000, approach, overshoot, noise, tolerance }
   var whole = Rig.learned(slacks, smallest_move, settings)
@@ -72,5 +67,55 @@ test "a learned mechanism's pieces add up to the moves that it gets without the 
     expect joined(cut.compensator.plan(target), longest) == whole.compensator.plan(target)
     expect joined(moves_to(edit cut, target), longest) == moves_to(edit whole, target)
     expect cut.has_learned()
+  }
+}
+
+test "from a cold start, pieces land and teach it the slack" (
+  approach: Approach,
+  slack: Slack,
+  smallest_move: SmallestMove,
+  seed: u32,
+) {
+  var rng = random.new(seed)
+  var rig = Rig.new(
+    FakeActuator { slacks: [slack], smallest_move, position: rng.below(1001) },
+    Settings { low: 0, high: 1000, approach, longest_command: drivable(smallest_move, 0, seed) },
+  )
+
+  for _ in 0..30 {
+    target = next_target(edit rng, rig.actuator).clamp(smallest_move, 1000 - smallest_move)
+    _ = rig.go(target)
+    expect rig.actuator.position == target
+  }
+
+  for target in [700, 300, 700, 300, 700, 300, 700] { _ = rig.go(target) }
+  expect rig.compensator.slack_at(300) == slack
+}
+
+test "pieces land though the readings flicker" (
+  approach: Approach,
+  slack: Slack,
+  smallest_move: SmallestMove,
+  noise: Noise,
+  seed: u32,
+) {
+  var rng = random.new(seed)
+  longest_command = drivable(smallest_move, noise, seed)
+  var bench = Bench.new(
+    FakeActuator { slacks: [slack], smallest_move, position: 500 },
+    Settings {
+      low: 0,
+      high: 1000,
+      approach,
+      noise,
+      tolerance: 2 * noise,
+      max_corrections: 40,
+      longest_command,
+    },
+    seed,
+  )
+
+  for _ in 0..30 {
+    _ = bench.go(next_target(edit rng, bench.actuator).clamp(50, 950))
   }
 }

@@ -1,7 +1,7 @@
 // A request that has missed doesn't go on missing in the same way.
 import backlash { Approach, FakeActuator, Problem, Reading, Settings }
 import random
-import ./rig { Rig, Slack, next_target }
+import ./rig { Rig, Slack, next_target, none_and_drivable }
 
 type SmallestMove = Int where 1 <= it <= 20
 
@@ -45,10 +45,18 @@ test "whatever the estimate gets wrong, a request's corrections get there" (
   smallest_move: SmallestMove,
   seed: u32,
 ) {
+  longest_command = none_and_drivable(smallest_move, 0, seed)
   var rng = random.new(seed)
   var rig = Rig.new(
     FakeActuator { slacks: [0], smallest_move, position: 500 },
-    Settings { low: 0, high: 1000, approach, regions: each(1, 8, 100), max_corrections: 40 },
+    Settings {
+      low: 0,
+      high: 1000,
+      approach,
+      regions: each(1, 8, 100),
+      max_corrections: 40,
+      longest_command,
+    },
   )
 
   for slacks in [before, after] {
@@ -141,8 +149,16 @@ test "however much a mechanism has stiffened, a request's corrections get there"
   smallest_move: SmallestMove,
   seed: u32,
 ) {
+  longest_command = none_and_drivable(smallest_move, 0, seed)
   var rng = random.new(seed)
-  var rig = Rig.learned(slacks, 1, Settings { low: 0, high: 1000, approach, max_corrections: 40 })
+  var rig = Rig.learned(slacks, 1, Settings {
+    low: 0,
+    high: 1000,
+    approach,
+    max_corrections: 40,
+    longest_command,
+  })
+
   rig.actuator.smallest_move = smallest_move
   for _ in 0..20 {
     target = next_target(edit rng, rig.actuator).clamp(smallest_move, 1000 - smallest_move)

@@ -2,7 +2,7 @@
 import backlash { Approach, Compensator, Direction, FakeActuator, Reading, Settings }
 import random
 import ./bench { Bench, Sent }
-import ./rig { Slack, next_target }
+import ./rig { Slack, next_target, none_and_drivable }
 
 type Noise = Int where 0 <= it <= 4
 type SmallestMove = Int where 1 <= it <= 20
@@ -194,10 +194,19 @@ test "a request finds an end stop just when the rule says, and then has learned 
   tolerance: Noise,
   seed: u32,
 ) {
+  longest_command = none_and_drivable(smallest_move, noise, seed)
   var rng = random.new(seed)
   var trained = Bench.new(
     FakeActuator { slacks: slacks.map(slack => Int(slack)), smallest_move, position: 500 },
-    Settings { low: 0, high: 1000, approach, noise, tolerance, max_corrections: each(4, 6, 20) },
+    Settings {
+      low: 0,
+      high: 1000,
+      approach,
+      noise,
+      tolerance,
+      max_corrections: each(4, 6, 20),
+      longest_command,
+    },
     seed,
   )
 
@@ -244,10 +253,19 @@ test "a steady mechanism with nothing in its way is never told of an end stop" (
   tolerance: Noise,
   seed: u32,
 ) {
+  longest_command = none_and_drivable(1, 0, seed)  // This one may be too low.
   var rng = random.new(seed)
   var bench = Bench.new(
     FakeActuator { slacks: slacks.map(slack => Int(slack)), smallest_move, position: 500 },
-    Settings { low: 0, high: 1000, approach, noise, tolerance, max_corrections: 40 },
+    Settings {
+      low: 0,
+      high: 1000,
+      approach,
+      noise,
+      tolerance,
+      max_corrections: 40,
+      longest_command,
+    },
     seed,
   )
 

@@ -1,7 +1,7 @@
 // A request only gives up for a reason that the mechanism has given it.
 import backlash { Approach, Compensator, FakeActuator, Reading, Settings, Threshold }
 import random
-import ./rig { Rig, Slack, next_target }
+import ./rig { Rig, Slack, next_target, none_and_drivable }
 
 type Noise = Int where 0 <= it <= 8
 type SmallestMove = Int where 1 <= it <= 20
@@ -24,11 +24,20 @@ test "a mechanism that keeps within max_lost_motion is never called jammed" (
   smallest_move: SmallestMove,
   seed: u32,
 ) {
+  longest_command = none_and_drivable(smallest_move, noise, seed)
   var rng = random.new(seed)
   max_lost_motion = max(slack, smallest_move - 1)
   var rig = Rig.new(
     FakeActuator { slacks: [slack], smallest_move, position: rng.below(1001) },
-    Settings { low: 0, high: 1000, approach, noise, tolerance: noise, max_lost_motion },
+    Settings {
+      low: 0,
+      high: 1000,
+      approach,
+      noise,
+      tolerance: noise,
+      max_lost_motion,
+      longest_command,
+    },
   )
 
   edit actuator = rig.actuator
@@ -49,10 +58,11 @@ test "a mechanism that seizes is called jammed, however its readings flicker" (
   is_trained: Bool,
   seed: u32,
 ) {
+  longest_command = none_and_drivable(1, noise, seed)
   var rng = random.new(seed)
   var working = Rig.new(
     FakeActuator { slacks: [slack], position: 500 },
-    Settings { low: 0, high: 1000, approach, noise, tolerance: noise },
+    Settings { low: 0, high: 1000, approach, noise, tolerance: noise, longest_command },
   )
 
   if is_trained { working.jog([100, -200, 100]) }
@@ -79,9 +89,10 @@ test "a jam is reported however often the flickering position is read between mo
   polls: Polls,
   seed: u32,
 ) {
+  longest_command = none_and_drivable(1, noise, seed)
   var rng = random.new(seed)
   var compensator = Compensator.new(
-    Settings { low: 0, high: 1000, approach, noise, tolerance: noise },
+    Settings { low: 0, high: 1000, approach, noise, tolerance: noise, longest_command },
     Reading { position: 500 },
   )
 
@@ -114,7 +125,8 @@ test "a learned mechanism is still learned after a jam has been reported and cle
   noise: Noise,
   seed: u32,
 ) {
-  settings = Settings { low: 0, high: 1000, approach, noise, tolerance: noise }
+  longest_command = none_and_drivable(smallest_move, noise, seed)
+  settings = Settings { low: 0, high: 1000, approach, noise, tolerance: noise, longest_command }
   var rig = Rig.learned(slacks, smallest_move, settings), rng = random.new(seed)
   learned = rig.compensator.threshold()
   for _ in 0..20 {

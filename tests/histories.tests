@@ -2,7 +2,7 @@
 import backlash { Approach, FakeActuator, Reading, Settings }
 import random
 import ./bench { Bench }
-import ./rig { Slack, next_target }
+import ./rig { Slack, next_target, none_and_drivable }
 
 type Noise = Int where 0 <= it <= 4
 type SmallestMove = Int where 1 <= it <= 20
@@ -26,10 +26,11 @@ test "a restored compensator does just what the saved one would after a turn by 
   noise: Noise,
   seed: u32,
 ) {
+  longest_command = none_and_drivable(1, noise, seed)
   var rng = random.new(seed)
   var bench = Bench.new(
     FakeActuator { slacks: slacks.map(slack => Int(slack)), position: 500 },
-    Settings { low: 0, high: 1000, approach, noise, tolerance: noise },
+    Settings { low: 0, high: 1000, approach, noise, tolerance: noise, longest_command },
     seed,
   )
 
@@ -58,10 +59,11 @@ test "however wrong the figures, a request lands if they leave room for its run"
   figures: (Figure, Figure),
   seed: u32,
 ) {
+  longest_command = none_and_drivable(smallest_move, 0, seed)
   var rng = random.new(seed)
   var bench = Bench.new(
     FakeActuator { slacks: [slack], smallest_move, position: 500 },
-    Settings { low: 0, high: 1000, approach, max_corrections: 40 },
+    Settings { low: 0, high: 1000, approach, max_corrections: 40, longest_command },
   )
 
   bench.compensator.forget_slack(figures.0)

@@ -250,3 +250,39 @@ test "nor is it taken to have left the slack open" {
 
   expect actuator.position == 562 and request.corrections == 0
 }
+
+test "a piece that's wrongly thought to stick is still sent" {
+  var bench = trained()
+  bench.compensator.forget_sticking(51)
+  expect moves_to(edit bench, 651) == [piece(51), arrival(50)]
+  expect bench.has_bounds(0, 50)
+}
+
+test "pieces in a jammed slack aren't lengthened, which would leave a scrap and hide the jam" {
+  var bench = Bench.new(
+    FakeActuator { slacks: [0], position: 500 },
+    Settings { ..usual, longest_command: 79 },
+  )
+
+  bench.jog([100, -200, 100])
+  bench.to_lose = 1000
+  expect bench.go(each(560..=579)) fails :jammed
+}
+
+test "flicker doesn't make an arrival turn back partway across the slack" {
+  var bench = trained()
+  bench.restart(Settings { ..usual, noise: 3, tolerance: 3, longest_command: 13 }, true)
+  var request = bench.compensator.request(549, :from_above)
+  expect bench.compensator.next_move(edit request) == piece(-12, 12)
+  bench.compensator.record(-12, Reading { position: 549 })
+  expect bench.compensator.next_move(edit request) == arrival(-11, 8)
+}
+
+test "slack that was crossed back unseen doesn't count toward a jam" {
+  var bench = trained()
+  settings = Settings { ..usual, noise: 1, tolerance: 1, max_lost_motion: 20, longest_command: 21 }
+  bench.restart(settings, true)
+  edit actuator = bench.actuator
+  for steps in [-18, 19] { bench.compensator.record(steps, actuator.move(steps)) }
+  expect bench.compensator.move_to(500, steps => actuator.move(steps)) succeeds
+}

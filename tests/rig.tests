@@ -1,5 +1,5 @@
 // A compensator that's wired to a simulated actuator.
-import backlash { Approach, Compensator, Direction, FakeActuator, Settings, Span }
+import backlash { Approach, Compensator, Direction, FakeActuator, Length, Settings, Span }
 import random
 
 pub type Slack = Int where 0 <= it <= 60
@@ -34,6 +34,17 @@ pub fn Rig.go(edit self, target: Int, approach: Approach? = none) -> List<Int> {
 pub fn next_target(edit rng: random.Rng, actuator: FakeActuator) -> Int {
   reach = [10, 100, actuator.high - actuator.low][rng.below(3)]
   (actuator.position - reach + rng.below(2 * reach + 1)).clamp(actuator.low, actuator.high)
+}
+
+// A longest command that's often as low as README.md allows.
+pub fn drivable(smallest_move: Int, noise: Int, seed: u32) -> Int {
+  var rng = random.new(seed)
+  max(2 * smallest_move - 1, 4 * noise + 1) + rng.below([1, 10, 200][rng.below(3)])
+}
+
+// Runs the test without a longest command, and then with one.
+pub fn none_and_drivable(smallest_move: Int, noise: Int, seed: u32) -> Length? {
+  if each(false, true) { drivable(smallest_move, noise, seed) } else { none }
 }
 
 // A mechanism with its own slack in each quarter of the travel, all of which has been learned.

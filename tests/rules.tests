@@ -1,7 +1,7 @@
 // The rules in NOTES.md, judged from outside by what the mechanism does.
 import backlash { Approach, Compensator, Direction, FakeActuator, Reading, Settings }
 import random
-import ./rig { Rig }
+import ./rig { Rig, none_and_drivable }
 
 type Slack = Int where 0 <= it <= 60
 type SmallestMove = Int where 1 <= it <= 20
@@ -32,10 +32,12 @@ test "the rules hold while the mechanism changes under it" (
   approach: Approach,
   slack: Slack,
   events: List<Event>,
+  seed: u32,
 ) {
+  longest_command = none_and_drivable(1, 0, seed)  // This one may be too low.
   var rig = Rig.new(
     FakeActuator { slacks: [slack], position: 500 },
-    Settings { low: 100, high: 900, approach, max_corrections: 3 },
+    Settings { low: 100, high: 900, approach, max_corrections: 3, longest_command },
   )
 
   // The direction in which the load last moved, and whether the drive has stayed against it.
@@ -55,7 +57,8 @@ test "the rules hold while the mechanism changes under it" (
             break
           }
 
-          moves += 1
+          if longest_command is some(longest) { expect move.steps.abs() <= longest }
+          if longest_command is none or move.purpose is not :more_to_come { moves += 1 }
           if move.purpose is :arrive { arrivals += 1 }
           expect arrivals <= 4 and moves <= 20
 

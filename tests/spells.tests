@@ -2,7 +2,7 @@
 import backlash { Approach, FakeActuator, Settings }
 import random
 import ./bench { Bench }
-import ./rig { Slack, next_target }
+import ./rig { Slack, next_target, none_and_drivable }
 
 type Noise = Int where 0 <= it <= 4
 type SmallestMove = Int where 1 <= it <= 20
@@ -61,7 +61,15 @@ test "wherever one spell of lost commands falls, the threshold stays as it was" 
   smallest_move: SmallestMove,
   seed: u32,
 ) {
-  settings = Settings { low: 0, high: 1000, approach, max_corrections: each(1, 10) }
+  longest_command = none_and_drivable(smallest_move, 0, seed)
+  settings = Settings {
+    low: 0,
+    high: 1000,
+    approach,
+    max_corrections: each(1, 10),
+    longest_command,
+  }
+
   trained = learned(slack, smallest_move, settings)
   var rng = random.new(seed)
   for lost in 1..=6 {
