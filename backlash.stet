@@ -7,6 +7,7 @@
 pub module
 
 import ./src/forgotten { Forgotten, count_is_full }
+import ./src/pieces
 import ./src/planner
 import ./src/purposes
 import ./src/requests
@@ -131,10 +132,10 @@ pub fn Compensator.move_to<E>(
   }
 
   // It keeps to the corrections allowed, and reports no fewer than it made.
-  claim arrivals_sent() <= attempts and send.calls.size <= 5 * attempts
+  claim arrivals_sent() <= attempts and moves_sent() <= 5 * attempts
   claim if succeeds {
     arrivals_sent() <= 1 + result.corrections <= attempts
-      and send.calls.size <= 5 * (1 + result.corrections)
+      and moves_sent() <= 5 * (1 + result.corrections)
   }
 
   // It never gives up early, or for a reason that isn't so. An attempt that's used up has had a
@@ -157,6 +158,7 @@ pub fn Compensator.move_to<E>(
       and move.purpose == purpose
   }
 
+  claim before send(steps, purpose) { pieces.is_accepted(steps, purpose, old @tracker.settings) }
   claim before Compensator.record(_, steps, reading) {
     last send(steps) returned answer and answer == reading
   }
@@ -167,8 +169,9 @@ pub fn Compensator.move_to<E>(
   var request = @request(target, approach)
   while @next_move(edit request) is some(move) {
     invariant arrivals_sent() + request.arrivals_left() <= attempts
-    invariant send.calls.size + request.moves_left() <= 5 * attempts
-    invariant 4 * arrivals_sent() + send.calls.size + request.moves_left() >= 5 * attempts
+    invariant moves_sent() + request.moves_left() <= 5 * attempts
+    invariant 4 * arrivals_sent() + send.calls.size + request.moves_left()
+      >= 5 * attempts + requests.moves_under_way(request)
     invariant not requests.has_found_stop(request)
     invariant if request.has_begun() {
       identical(requests.first_estimate(request), some(old @tracker.estimate))
@@ -177,7 +180,7 @@ pub fn Compensator.move_to<E>(
       identical(@tracker.estimate, old @tracker.estimate)
     }
 
-    decreases request.moves_left()
+    decreases (request.moves_left(), requests.distance_left(request), requests.steps_left(request))
 
     @record(move.steps, send(move.steps, move.purpose, drive))
   }
@@ -201,6 +204,7 @@ pub fn Compensator.plan(self, target: Position, approach: Approach? = none) -> L
 
   // They fit even if all of the moves one way work in full, and those the other way do nothing.
   claim if succeeds { @has_room_for(requests.rise(result), requests.fall(result)) }
+  claim if succeeds { requests.are_accepted(result, @tracker.settings) }
 
   spec side = approach else @tracker.settings.approach
 
@@ -214,18 +218,15 @@ pub fn Compensator.plan(self, target: Position, approach: Approach? = none) -> L
   }
 
   // It's empty just when it has landed. If it ends with a move that arrives, then all the moves,
-  // without their compensation, end on the target, and the last comes visibly from the chosen side.
+  // without their compensation, end on the target, and the last comes from the chosen side.
   claim if succeeds { result.is_empty() == @has_landed(target, side) }
   claim if succeeds and result.last() is some(move) and move.purpose is :arrive {
     (@position() + requests.net_advance(result) - target).abs() <= @tracker.settings.tolerance
-      and requests.comes_from(move, side, @tracker.settings.noise)
+      and requests.ends_from(move, side, @tracker.settings)
   }
 
   // No move gets compensation for slack that's taken up now, or that the move before it takes up.
-  claim if succeeds and result.first() is some(move) {
-    move.compensation <= @tracker.play.gap(purposes.heading(move)).most
-      and purposes.is_accounted_for(move, @tracker, target)
-  }
+  claim if succeeds and result.first() is some(move) { requests.may_lead(move, @tracker, target) }
 
   claim if succeeds {
     every i in 1..result.size {
@@ -270,6 +271,21 @@ pub fn Compensator.next_move(edit self, edit request: Request) -> Move? fails Pr
     move.steps != 0 and @has_room_for(max(move.steps, 0), max(-move.steps, 0))
   }
 
+  claim if succeeds and result is some(move) {
+    pieces.is_accepted(move.steps, move.purpose, @tracker.settings)
+  }
+
+  // It's the whole or the first piece of a new move, or else the next piece of the one under way.
+  claim if succeeds and result is some(move) {
+    piece = requests.as_piece(request, move)
+    if requests.begun_with(request, result) is some(whole) {
+      pieces.begins(piece, whole, @tracker)
+    } else {
+      requests.unfinished_of(old request) is some(rest)
+        and pieces.continues(piece, rest, requests.planned_with(request, @tracker))
+    }
+  }
+
   // It adds no more than the slack that may be open, so nothing once that's taken up.
   claim if succeeds and result is some(move) {
     move.compensation <= @tracker.play.gap(units.direction_of(move.steps)).most
@@ -277,25 +293,39 @@ pub fn Compensator.next_move(edit self, edit request: Request) -> Move? fails Pr
 
   // Nor does it add less than the estimate says is open, unless it's only making room. For a
   // correction, what the request has run into overrides the estimate.
-  claim if succeeds and result is some(move) and move.purpose is not :make_room {
-    purposes.covers_slack(move, requests.planned_with(request, @tracker))
+  claim if succeeds and requests.begun_with(request, result) is some(whole) {
+    whole.purpose is :make_room
+      or purposes.covers_slack(whole, requests.planned_with(request, @tracker))
   }
 
   // No other steps are hidden in a last move: without its compensation, it ends on the target.
   claim if succeeds and result is some(move) and move.purpose is :arrive {
     advance = move.steps - move.steps.sign() * move.compensation
     (@position() + advance - request.target).abs() <= @tracker.settings.tolerance
-      and requests.comes_from(move, request.approach, @tracker.settings.noise)
+      and requests.comes_from(move, request.approach, 0)
   }
 
-  // Nor in any other move, which goes no further than its purpose calls for.
-  claim if succeeds and result is some(move) {
-    purposes.is_accounted_for(move, requests.planned_with(request, @tracker), request.target)
+  // As a whole, it goes far enough to be seen.
+  claim if succeeds and requests.begun_with(request, result) is some(whole) {
+    whole.purpose is not :arrive
+      or requests.comes_from(whole, request.approach, @tracker.settings.noise)
   }
 
+  // Only a chosen side can make it begin an arrival that's known to stick.
+  claim if succeeds and requests.begun_with(request, result) is some(whole) {
+    sticks = min(@tracker.estimate.sticking.largest_ignored(), @tracker.play.widest)
+    whole.purpose is not :arrive or request.approach is not :either or whole.steps.abs() > sticks
+  }
+
+  // No move goes further than its purpose calls for.
+  claim if succeeds and requests.begun_with(request, result) is some(whole) {
+    purposes.is_accounted_for(whole, requests.planned_with(request, @tracker), request.target)
+  }
+
+  // Only the rest of a move that's under way can follow a landing.
   claim if (old self).is_reading_due() {
     fails
-  } else {
+  } else if fails or result is none or requests.begun_with(request, result) is not none {
     (succeeds and result is none) == @has_landed(request.target, request.approach)
   }
 
@@ -303,7 +333,8 @@ pub fn Compensator.next_move(edit self, edit request: Request) -> Move? fails Pr
   // count.
   claim if fails Problem(problem) {
     match problem {
-      :out_of_corrections => (old request).moves_left() == 0
+      // A move that was under way has just been given up.
+      :out_of_corrections => (old request).moves_left() == requests.moves_under_way(old request)
       :jammed => @tracker.is_jammed and (old request).has_begun()
       :end_stop => @is_blocked(request.target) or requests.has_found_stop(request)
       :outside_limits => false
@@ -327,7 +358,22 @@ pub fn Compensator.next_move(edit self, edit request: Request) -> Move? fails Pr
     @tracker.reading.end_stop is not none or low + noise >= high - noise
   }
 
+  // A move is counted at its last piece, or when it's given up.
+  claim if succeeds and result is some(move) {
+    is_new = requests.begun_with(request, result) is not none
+    given_up = if is_new { requests.moves_under_way(old request) } else { 0 }
+    ended = if move.purpose is :more_to_come { 0 } else { 1 }
+    request.moves_left() <= (old request).moves_left() - given_up - ended
+  }
+
   claim request.target == old request.target and request.approach == old request.approach
+  claim every slack: Distance {
+    if (old @tracker).turn_agrees_with(slack)
+        and requests.hindsight_of(old request).agrees_with(slack) {
+      requests.hindsight_of(request).agrees_with(slack)
+    }
+  }
+
   claim if @may_own(old request) { @may_own(request) }
   claim if requests.has_found_stop(old request) { requests.has_found_stop(request) }
   claim identical(@tracker, old @tracker)
@@ -473,7 +519,7 @@ pub fn Compensator.threshold(self) -> Threshold {
   }
 }
 
-fn Compensator.is_reading_due(self) -> Bool { @due is not none }
+internal fn Compensator.is_reading_due(self) -> Bool { @due is not none }
 
 // Whether the load could go this far up, or this far down, from the latest reading.
 spec fn Compensator.has_room_for(self, rise: Int, fall: Int) -> Bool {
@@ -554,6 +600,9 @@ spec fn Compensator.is_placed_as(self, other: Compensator) -> Bool {
 }
 
 spec fn arrivals_sent() -> Int { send(_, Purpose.arrive).calls.size }
+
+// A move's pieces count as one.
+spec fn moves_sent() -> Int { send.calls.size - send(_, Purpose.more_to_come).calls.size }
 
 // Whether this is the latest reading from `drive`, or the first if it hasn't given any.
 spec fn is_last_reading(reading: Reading, first: Reading) -> Bool {

@@ -11,7 +11,7 @@ import ./backlash {
 pub data Effort { moves: Int = 0, arrivals: Int = 0 }
 
 // However the mechanism answers, a request tries to land once and then once for each correction,
-// with at most five moves for each try.
+// with at most five moves for each try. A move's pieces count as one.
 pub fn effort_of_request(
   edit compensator: Compensator,
   target: Position,
@@ -30,7 +30,7 @@ pub fn effort_of_request(
 
     next = compensator.next_move(edit request) catch _ { break }
     move = next else break
-    effort.moves += 1
+    if move.purpose is not :more_to_come { effort.moves += 1 }
     if move.purpose is :arrive { effort.arrivals += 1 }
     compensator.record(move.steps, reading)
   }
@@ -75,6 +75,7 @@ pub fn compensates_after_inching(
     spec so_far = direction.signed(compensator.position() - start)
 
     invariant has_followed(compensator.tracked(), direction, so_far)
+    invariant so_far == 0 or not compensator.is_reading_due()
     invariant compensator.tracked().drift.toward(direction.opposite())
       <= max(furthest, settings.noise) - so_far
 
@@ -116,7 +117,7 @@ pub fn move_any_mechanism(
 
 // This counts a request's attempts from its moves alone: one ends with a move that should arrive,
 // or after five. The request counts the same, and runs out just when the last one allowed has
-// ended.
+// ended. A move in pieces counts at its last, or when it's given up.
 pub fn miscounts_corrections(
   edit compensator: Compensator,
   target: Position,
@@ -127,18 +128,26 @@ pub fn miscounts_corrections(
 
   allowed = compensator.settings().max_corrections
   var request = compensator.request(target, approach) catch _ { return false }
-  var ended = 0, moves_since = 0
+  var ended = 0, moves_since = 0, has_more = false
   for reading in answers {
     invariant 0 <= ended and 0 <= moves_since < 5
     invariant request.moves_left() == 5 * (1 + allowed - ended) - moves_since
+    invariant has_more == (requests.unfinished_of(request) is not none)
 
     next = compensator.next_move(edit request) catch problem {
+      if has_more and moves_since == 4 { ended += 1 }
       return problem is :out_of_corrections and ended != 1 + allowed
     }
 
     move = next else break
+    if has_more and requests.latest_portion(request) is not :later_piece {
+      moves_since = (moves_since + 1) % 5
+      if moves_since == 0 { ended += 1 }
+    }
+
     if request.corrections != ended or ended > allowed { return true }
-    moves_since += 1
+    has_more = move.purpose is :more_to_come
+    if not has_more { moves_since += 1 }
     if move.purpose is :arrive or moves_since == 5 {
       ended += 1
       moves_since = 0

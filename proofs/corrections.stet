@@ -82,28 +82,32 @@ pub fn avoids_untried_length(
   claim not result
 
   var request = compensator.request(target, approach) catch _ { return proof_only(false) }
-  var moves_in_attempt = 0, longest_idle = 0
+  var moves_in_attempt = 0, longest_idle = 0, has_more = false
   for reading in answers {
     invariant 0 <= moves_in_attempt < 5 and (request.moves_left() + moves_in_attempt) % 5 == 0
     invariant requests.hindsight_of(request).longest_avoided() <= longest_idle
-    invariant if request.has_begun() and moves_in_attempt == 0 {
+    invariant has_more == (requests.unfinished_of(request) is not none)
+    invariant if request.has_begun() and moves_in_attempt == (if has_more { 4 } else { 0 }) {
       compensator.tracked().ignored <= longest_idle
     }
 
     next = compensator.next_move(edit request) catch _ { return proof_only(false) }
     move = next else return proof_only(false)
-    moves_in_attempt += 1
-    if move.purpose is :arrive or moves_in_attempt == 5 {
-      moves_in_attempt = 0
-      if (reading.position - compensator.position()).abs() <= compensator.settings().noise {
-        longest_idle = max(longest_idle, move.steps.abs())
-      }
+    was_given_up = has_more and requests.latest_portion(request) is not :later_piece
+    if was_given_up { moves_in_attempt = (moves_in_attempt + 1) % 5 }
+    ends_attempt = move.purpose is :arrive or moves_in_attempt == 4
+    is_idle = (reading.position - compensator.position()).abs() <= compensator.settings().noise
+    if ends_attempt and is_idle { longest_idle = max(longest_idle, move.steps.abs()) }
+    has_more = move.purpose is :more_to_come
+    if not has_more {
+      moves_in_attempt = if ends_attempt { 0 } else { moves_in_attempt + 1 }
     }
 
     compensator.record(move.steps, reading)
   }
 
   _ = compensator.next_move(edit request) catch _ { return proof_only(false) }
+  prove requests.hindsight_of(request).longest_avoided() <= longest_idle
   spec real = compensator.tracked().sticking()
   spec supposed = requests.planned_with(request, compensator.tracked()).sticking()
   proof_only(

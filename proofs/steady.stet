@@ -29,6 +29,11 @@ fn Mechanism.suits(self, settings: Settings) -> Bool {
   settings.noise == 0 and @slack <= ceiling and @sticking <= ceiling
 }
 
+// Whether any longest command is long enough that a move just over it can be cut in two that work.
+fn Mechanism.is_drivable(self, settings: Settings) -> Bool {
+  not (settings.longest_command is some(longest) and longest <= 2 * @sticking)
+}
+
 // The tracker's bounds on the place within the slack, and on sticking, have the truth between them.
 spec fn holds_truth(tracker: Tracker, mechanism: Mechanism) -> Bool {
   mechanism.suits(tracker.settings)
@@ -37,6 +42,20 @@ spec fn holds_truth(tracker: Tracker, mechanism: Mechanism) -> Bool {
     and tracker.crept == 0
     and bounds_place(tracker, mechanism)
     and bounds_sticking(tracker, mechanism)
+    and explains_idling(tracker, mechanism)
+}
+
+// Any pieces that the load has sat through went into the slack.
+spec fn explains_idling(tracker: Tracker, mechanism: Mechanism) -> Bool {
+  tracker.idling.ignored == 0
+    and if tracker.idling.push is some(push) {
+      back = push.direction.opposite()
+      push.before.widest == tracker.play.widest
+        and push.before.gap(back).least + push.total <= mechanism.gap(back)
+        and push.before.gap(push.direction).most - push.total >= mechanism.gap(push.direction)
+    } else {
+      true
+    }
 }
 
 spec fn bounds_place(tracker: Tracker, mechanism: Mechanism) -> Bool {
@@ -58,7 +77,7 @@ pub fn tracks_truly(settings: Settings, start: Mechanism, commands: [Steps]) -> 
   if not start.suits(settings) { return proof_only(true) }
   var compensator = Compensator.new(settings, start.read()), mechanism = start
   for steps in commands {
-    invariant holds_truth(compensator.tracked(), mechanism)
+    invariant holds_truth(compensator.tracked(), mechanism) and not compensator.is_reading_due()
 
     mechanism = mechanism.after(steps) else break
     compensator.record(steps, mechanism.read())
@@ -76,6 +95,7 @@ pub fn tracks_truly(settings: Settings, start: Mechanism, commands: [Steps]) -> 
 spec fn has_learned(tracker: Tracker, mechanism: Mechanism) -> Bool {
   sticking = tracker.estimate.sticking
   holds_truth(tracker, mechanism)
+    and mechanism.is_drivable(tracker.settings)
     and tracker.estimate.widths.is_everywhere(mechanism.slack)
     and sticking.largest_ignored() == mechanism.sticking
     and sticking.smallest_effective is some(smallest)
@@ -117,7 +137,7 @@ pub fn stays_learned(
 }
 
 spec fn has_turned_truly(tracker: Tracker, mechanism: Mechanism) -> Bool {
-  not (tracker.reversal is some(turn) and not turn.width.has(mechanism.slack))
+  tracker.turn_agrees_with(mechanism.slack)
 }
 
 // Once it's learned, a move that should arrive gets just the slack that's really open, and lands
@@ -127,7 +147,8 @@ pub fn misses_once_learned(
   edit request: Request,
   before: Mechanism,
 ) -> Bool {
-  spec is_first_attempt = (old request).moves_left() > 5 * ((old request).attempts_allowed() - 1)
+  spec is_first_attempt = (old request).moves_left() - requests.moves_under_way(old request)
+    > 5 * ((old request).attempts_allowed() - 1)
   spec has_met_truth = requests.hindsight_of(old request).agrees_with(before.slack)
     and has_turned_truly((old compensator).tracked(), before)
   spec applies =
@@ -140,9 +161,8 @@ pub fn misses_once_learned(
   if move.purpose is not :arrive { return false }
   prove identical(compensator.tracked(), (old compensator).tracked())
   prove if applies { compensator.tracked().width_here() == before.slack }
-  prove if applies and request.corrections > 0 {
-    requests.hindsight_of(request).agrees_with(before.slack)
-  }
+  prove if is_first_attempt { request.corrections == 0 }
+  prove if has_met_truth { requests.hindsight_of(request).agrees_with(before.slack) }
 
   prove if applies {
     requests.planned_with(request, compensator.tracked()).width_here() == before.slack
@@ -151,7 +171,20 @@ pub fn misses_once_learned(
   if move.compensation != before.gap(if move.steps > 0 { :up } else { :down }) { return true }
   if move.steps.abs() <= before.sticking { return request.approach is :either }
   after = before.after(move.steps) else return true
+  prove requests.unfinished_of(request) is none
+  prove if applies {
+    (after.position - request.target).abs() <= compensator.settings().tolerance
+  }
+
+  prove if applies {
+    (after.position - before.position).sign() == move.steps.sign()
+  }
+
   compensator.record(move.steps, after.read())
+  prove if applies {
+    compensator.surely_came(if move.steps > 0 { :up } else { :down })
+  }
+
   further = compensator.next_move(edit request) catch _ { return true }
   further is not none
 }
@@ -161,6 +194,7 @@ pub fn misses_once_learned(
 pub data Turn { target: Position?, approach: Approach?, steps: Steps, flicker: Distance }
 
 // That goes for every correction, whatever its request had met before the mechanism was learned.
+// Nor do any pieces on the way add up to a jam.
 pub fn misses_when_learned_partway(
   settings: Settings,
   start: Mechanism,
@@ -168,7 +202,7 @@ pub fn misses_when_learned_partway(
 ) -> ProofOnly<Bool> {
   claim not result
 
-  if not start.suits(settings) { return proof_only(false) }
+  if not start.suits(settings) or not start.is_drivable(settings) { return proof_only(false) }
   var compensator = Compensator.new(settings, start.read()), mechanism = start
   var current: Request? = none
   for Turn { target, approach, steps, .. } in turns {
@@ -184,7 +218,9 @@ pub fn misses_when_learned_partway(
     }
 
     if edit current is some(request) {
-      _ = compensator.next_move(edit request) catch _ {}
+      _ = compensator.next_move(edit request) catch problem {
+        if problem is :jammed { return proof_only(true) }
+      }
     }
 
     mechanism = mechanism.after(steps) else break

@@ -28,6 +28,10 @@ pub spec fn Hindsight.agrees_with(self, slack: Distance) -> Bool {
 
 // Takes in what the latest move ran into.
 pub fn Hindsight.note(edit self, tracker: Tracker, has_ended_attempt: Bool) {
+  claim every slack: Distance {
+    if tracker.turn_agrees_with(slack) and (old self).agrees_with(slack) { @agrees_with(slack) }
+  }
+
   // The narrowest is kept. A run into an obstruction loses more steps the longer it is, so going by
   // the latest would push harder each time.
   if tracker.reversal is some(Reversal { position, width }) {
@@ -54,6 +58,7 @@ pub fn Hindsight.forget_sticking(edit self) {
 pub fn Hindsight.applied_to(self, tracker: Tracker) -> Tracker {
   claim result.has_same_bounds(tracker)
   claim result.sticking().largest_ignored() == tracker.sticking().largest_ignored()
+  claim result.estimate.sticking.largest_ignored() == tracker.estimate.sticking.largest_ignored()
   claim if @width_at(tracker.reading.position) is some(width) {
     can_keep = tracker.sticking().is_exact() and width.has(tracker.width_here())
     result.width_here() == if can_keep { tracker.width_here() } else { width.most }

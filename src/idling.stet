@@ -11,7 +11,8 @@ pub data Push { direction: Direction, total: Distance, before: Play }
 
 pub data Idling {
   push: Push? = none,
-  // The longest total since the load last moved, and the longest that slack can't explain.
+  // The longest totals since the load last moved that would have left doubt of sticking, and that
+  // would have counted as ignored.
   doubted: Distance = 0,
   ignored: Distance = 0,
 }
@@ -21,11 +22,12 @@ pub fn Idling.note_piece(
   direction: Direction,
   size: Distance,
   play: Play,
+  sticking: Sticking,
   is_taken_to_stick: Bool,
 ) {
   if edit @push is some(push) and push.direction == direction {
     push.total = min(push.total + size, 2 * max_position)
-    @doubted = max(@doubted, push.total)
+    if not sticking.is_known_to_work(push.total) { @doubted = max(@doubted, push.total) }
     is_past_slack = push.total > push.before.gap(direction).most
     if is_past_slack or is_taken_to_stick { @ignored = max(@ignored, push.total) }
   } else {
@@ -43,7 +45,5 @@ pub fn Idling.shows_jam(self, is_in_spell: Bool) -> Bool {
 
 // What the sticking would be taken for, had each of these moves been one command.
 pub fn Idling.at_worst(self, sticking: Sticking) -> Sticking {
-  var supposed = if @ignored > 0 { sticking.stiffened(@ignored, 0) } else { sticking }
-  supposed.note_doubt(@doubted)
-  supposed
+  if @ignored > 0 { sticking.stiffened(@ignored, @doubted) } else { sticking.doubting(@doubted) }
 }

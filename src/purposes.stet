@@ -10,11 +10,12 @@ pub spec fn heading(move: Move) -> Direction {
 }
 
 // Whether the compensation is within the gap that's expected. It may only be more once the load has
-// sat still for longer than the slack should be wide.
+// sat still for longer than the slack should be wide. An earlier piece may be too short for it.
 pub spec fn covers_slack(move: Move, tracker: Tracker) -> Bool {
   width = tracker.width_here()
   expected = tracker.play.expected_gap(heading(move), width)
-  expected.least <= move.compensation
+  is_all_for_slack = move.purpose is :more_to_come and move.compensation == move.steps.abs()
+  (expected.least <= move.compensation or is_all_for_slack)
     and (move.compensation <= expected.most or heading(move).signed(tracker.unanswered) > width)
 }
 

@@ -8,7 +8,7 @@ import ./settings { Approach, Settings }
 import ./sticking { Sticking }
 import ./stops { StopSearch, Trail }
 import ./tracker { Estimate, Portion, Reading, Tracker }
-import ./units { Position, Span, direction_of }
+import ./units { Distance, Position, Span, direction_of }
 import ./widths { Widths }
 
 // With a good estimate, the longest attempt makes room, takes up the slack and overshoots, and then
@@ -49,7 +49,9 @@ pub type Request {
   // The forgetting that it has caught up with.
   forgotten: Forgotten = Forgotten {},
 } where corrections <= max_corrections and left_in_attempt <= moves_per_attempt
-  claim @unfinished is none or @left_in_attempt > 0
+  claim if @unfinished is some(rest) {
+    @left_in_attempt > 0 and keeps_to_side(rest.whole, @approach)
+  }
 
 pub fn begin(settings: Settings, target: Position, approach: Approach) -> Request fails Problem {
   if refusal(settings, target, approach) is some(problem) { fail problem }
@@ -128,6 +130,23 @@ pub fn look_for_stop(edit request: Request, edit tracker: Tracker, trail: Trail)
 
 pub fn latest_portion(request: Request) -> Portion { request.latest_portion }
 
+pub spec fn unfinished_of(request: Request) -> Unfinished? { request.unfinished }
+
+pub spec fn moves_under_way(request: Request) -> Int {
+  if request.unfinished is none { 0 } else { 1 }
+}
+
+// The move that a request has just handed out, with what it knows of the rest.
+pub spec fn as_piece(request: Request, move: Move) -> Piece {
+  Piece { move, portion: request.latest_portion, unfinished: request.unfinished }
+}
+
+// The whole of the move that a request has just begun, or none if it only went on with one.
+pub spec fn begun_with(request: Request, move: Move?) -> Move? {
+  if move is none or request.latest_portion is :later_piece { return none }
+  request.unfinished?.whole else move
+}
+
 pub spec fn hindsight_of(request: Request) -> Hindsight { request.hindsight }
 
 pub spec fn has_found_stop(request: Request) -> Bool { request.stop_search.is_found }
@@ -186,6 +205,11 @@ fn next_piece(edit request: Request, unfinished: Unfinished, tracker: Tracker) -
 }
 
 fn hand_out(edit request: Request, piece: Piece) -> Move {
+  require request.left_in_attempt > 0
+  proved require if piece.unfinished is some(rest) {
+    piece.move.purpose is :more_to_come and keeps_to_side(rest.whole, request.approach)
+  }
+
   request.unfinished = piece.unfinished
   request.latest_portion = piece.portion
   match piece.move.purpose {
@@ -200,6 +224,8 @@ fn hand_out(edit request: Request, piece: Piece) -> Move {
 // A spell from before a request may have passed, so its first move takes no detour for one. Returns
 // none if the spell has ignored just such a move, or else asking again would repeat it for ever.
 fn hopeful_move(request: Request, tracker: Tracker) -> Move? {
+  claim if result is some(move) { purposes.is_accounted_for(move, tracker, request.target) }
+
   Span { least, most } = try tracker.spells.current?.tried
   var cleared = copy tracker
   cleared.suppose_cleared()
@@ -232,14 +258,12 @@ pub fn forecast(start: Tracker, target: Position, approach: Approach) -> List<Mo
       or (problem is :no_room and planner.is_stranded(start, target, approach))
   }
 
-  claim if succeeds and result.first() is some(first) {
-    first.compensation <= start.play.gap(heading(first)).most
-      and purposes.is_accounted_for(first, start, target)
-  }
+  claim if succeeds { are_accepted(result, start.settings) }
+  claim if succeeds and result.first() is some(first) { may_lead(first, start, target) }
 
   claim if succeeds and result.last() is some(last) and last.purpose is :arrive {
     (start.reading.position + net_advance(result) - target).abs() <= start.settings.tolerance
-      and comes_from(last, approach, start.settings.noise)
+      and ends_from(last, approach, start.settings)
   }
 
   claim if succeeds {
@@ -254,12 +278,12 @@ pub fn forecast(start: Tracker, target: Position, approach: Approach) -> List<Mo
     invariant request.target == target and request.approach == approach and request.corrections == 0
     invariant if moves.is_empty() { identical(tracker, start) and not request.has_begun() }
     invariant not has_found_stop(request)
+    invariant are_accepted(moves, start.settings)
+    invariant if start.settings.longest_command is none { request.unfinished is none }
     invariant moves.is_empty() or not is_blocked(start, target)
     invariant tracker.reading.position == start.reading.position + net_advance(moves)
     invariant if moves.first() is some(first) {
-      not planner.has_landed(start, target, approach)
-        and first.compensation <= start.play.gap(heading(first)).most
-        and purposes.is_accounted_for(first, start, target)
+      not planner.has_landed(start, target, approach) and may_lead(first, start, target)
     }
 
     invariant if moves.last() is some(last) and comes_from(last, :either, start.settings.noise) {
@@ -269,11 +293,11 @@ pub fn forecast(start: Tracker, target: Position, approach: Approach) -> List<Mo
     invariant if moves.last() is some(last) and last.purpose is :arrive {
       request.left_in_attempt == 0
         and (tracker.reading.position - target).abs() <= start.settings.tolerance
-        and comes_from(last, approach, start.settings.noise)
+        and ends_from(last, approach, start.settings)
     }
 
     invariant every i in 1..moves.size { may_follow(moves[i - 1], moves[i], start.settings.noise) }
-    decreases request.left_in_attempt
+    decreases (request.left_in_attempt, distance_left(request), steps_left(request))
 
     // After the first move the readings are made up, so a problem with them only ends the plan.
     next = next_move(edit request, tracker) catch problem {
@@ -282,7 +306,8 @@ pub fn forecast(start: Tracker, target: Position, approach: Approach) -> List<Mo
     }
 
     move = next else break
-    with_rest = move.steps.abs() + (request.unfinished?.steps_left else 0)
+    if request.corrections > 0 { break }  // The attempt's last move was given up.
+    with_rest = move.steps.abs() + steps_left(request)
     if with_rest > (if move.steps > 0 { room_up } else { room_down }) { break }
     if move.steps > 0 { room_up -= move.steps } else { room_down += move.steps }
     moves.push(move)
@@ -293,6 +318,17 @@ pub fn forecast(start: Tracker, target: Position, approach: Approach) -> List<Mo
   }
 
   moves
+}
+
+// A move ends, since each piece lowers the first of these, or else keeps it and lowers the second.
+pub spec fn distance_left(request: Request) -> Int {
+  if request.unfinished is some(rest) { rest.nearest } else { Int.max_value() }
+}
+
+pub fn steps_left(request: Request) -> Distance { request.unfinished?.steps_left else 0 }
+
+pub spec fn are_accepted(moves: [Move], settings: Settings) -> Bool {
+  every move in moves { pieces.is_accepted(move.steps, move.purpose, settings) }
 }
 
 // The steps of all the upward moves, and of all the downward ones.
@@ -313,6 +349,23 @@ pub spec fn comes_from(move: Move, approach: Approach, noise: Int) -> Bool {
     :from_below => advance_of(move) > noise
     :from_above => advance_of(move) < -noise
   }
+}
+
+// The same, except that a last piece may go less far, as it's the whole move that has to be seen.
+pub spec fn ends_from(move: Move, approach: Approach, settings: Settings) -> Bool {
+  comes_from(move, approach, if settings.longest_command is none { settings.noise } else { 0 })
+}
+
+spec fn keeps_to_side(move: Move, approach: Approach) -> Bool {
+  move.purpose is not :arrive
+    or approach is :either
+    or approach.direction() == direction_of(move.steps)
+}
+
+// Whether a plan's first move has no needless compensation, nor, if it's whole, any other steps.
+pub spec fn may_lead(move: Move, tracker: Tracker, target: Position) -> Bool {
+  move.compensation <= tracker.play.gap(heading(move)).most
+    and (move.purpose is :more_to_come or purposes.is_accounted_for(move, tracker, target))
 }
 
 // Nothing follows a move that arrives, and one that visibly moves the load takes up the slack.

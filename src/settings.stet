@@ -46,8 +46,10 @@ pub fn Settings.lost_motion_limit(self) -> Distance {
   min((@max_lost_motion else @travel().ceil_div(4)) + 2 * @noise, 2 * max_position)
 }
 
-// No piece is meant to be shorter than this.
-pub fn Settings.shortest_piece(self) -> Length { (@longest_command else 1).ceil_div(2) }
+// Whether a piece is as long as any that's planned, and not a scrap that a reading has left.
+pub fn Settings.is_full_share(self, size: Int) -> Bool {
+  @longest_command is some(longest) and size >= longest.ceil_div(2)
+}
 
 // This is rounded down.
 pub fn Settings.middle_of(self, region: Size) -> Position {

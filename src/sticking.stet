@@ -85,6 +85,10 @@ pub fn Sticking.stiffened(self, ignored: Distance, doubted: Distance) -> Stickin
   }
 }
 
+pub fn Sticking.doubting(self, size: Distance) -> Sticking {
+  Sticking { ..self, doubted: max(@doubted, size) }
+}
+
 // A move of this size did nothing, though the estimated slack shouldn't have swallowed it.
 pub fn Sticking.note_doubt(edit self, size: Distance) {
   if not @is_known_to_work(size) { @doubted = max(@doubted, size) }

@@ -189,6 +189,10 @@ pub spec fn Tracker.differs_only_in_learning(self, other: Tracker) -> Bool {
     and identical(self, Tracker { ..other, estimate: @estimate, spells: @spells, idling: @idling })
 }
 
+pub spec fn Tracker.turn_agrees_with(self, slack: Distance) -> Bool {
+  not (@reversal is some(turn) and not turn.width.has(slack))
+}
+
 // Whether the limits on a move, and on its compensation, are the same for both.
 pub spec fn Tracker.has_same_bounds(self, other: Tracker) -> Bool {
   @settings == other.settings
@@ -329,10 +333,11 @@ fn Tracker.note_creep(edit self, steps: Steps, change: Steps) -> Bool {
   true
 }
 
-// A piece that a reading has cut down to a scrap ends the count, since it may just have stuck.
+// A scrap ends the count, since it may just have stuck.
 fn Tracker.note_idle_piece(edit self, direction: Direction, size: Distance) {
-  if size >= @settings.shortest_piece() {
-    @idling.note_piece(direction, size, @play, size <= @estimate.sticking.largest_ignored())
+  if @settings.is_full_share(size) {
+    is_taken_to_stick = size <= @estimate.sticking.largest_ignored()
+    @idling.note_piece(direction, size, @play, @sticking(), is_taken_to_stick)
   } else {
     @idling.push = none
   }

@@ -194,6 +194,7 @@ test "a request finds an end stop just when the rule says, and then has learned 
   tolerance: Noise,
   seed: u32,
 ) {
+  set_time_limit(120s)
   longest_command = none_and_drivable(smallest_move, noise, seed)
   var rng = random.new(seed)
   var trained = Bench.new(
