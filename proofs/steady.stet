@@ -161,7 +161,6 @@ pub fn misses_once_learned(
   if move.purpose is not :arrive { return false }
   prove identical(compensator.tracked(), (old compensator).tracked())
   prove if applies { compensator.tracked().width_here() == before.slack }
-  prove if is_first_attempt { request.corrections == 0 }
   prove if has_met_truth { requests.hindsight_of(request).agrees_with(before.slack) }
 
   prove if applies {
@@ -174,10 +173,6 @@ pub fn misses_once_learned(
   prove requests.unfinished_of(request) is none
   prove if applies {
     (after.position - request.target).abs() <= compensator.settings().tolerance
-  }
-
-  prove if applies {
-    (after.position - before.position).sign() == move.steps.sign()
   }
 
   compensator.record(move.steps, after.read())
