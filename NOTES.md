@@ -9,7 +9,7 @@ None.
 3. Running into an end stop never changes what has been learned.
 4. A request always ends, after no more corrections than I allowed.
 5. If I'm told that it landed, it's within my tolerance, and it came from the side that I chose.
-6. Once it has learned a steady mechanism, it lands without corrections, on any target that the mechanism can reach from my side, unless my longest command is as low as README.md warns of. It has learned one when `slack_at` and `slack_ahead` give its slack and the place within it, and the bounds of `threshold()` are a step apart.
+6. Once it has learned a steady mechanism, it lands without corrections, on any target that the mechanism can reach from my side, unless my longest command is lower than README.md says it can go. It has learned one when `slack_at` and `slack_ahead` give its slack and the place within it, and the bounds of `threshold()` are a step apart.
 7. If my mechanism can land on a target from the middle of its travel, I'm never told that there's no room just because it starts nearer.
 8. A request that finds an end stop with no switch leaves what was learned as it was, or as forgetting has since left it.
 9. A steady mechanism with nothing in its way is never told `:end_stop`, even if its readings flicker within the noise.
@@ -30,6 +30,7 @@ None.
 - A move is chosen as if there were no longest command, and then cut. Its pieces are as long as they may be, except that the last two share what's left, so that neither is a scrap that sticks.
 - What's left of a move heads for where the whole move was to end, and goes on though the load is already within the tolerance.
 - A move is given up, with no last piece, if a reading leaves too little of it to send or no room for it, or once the load has sat through as many steps as were left of it. It still counts as one of the five.
+- A piece of at least half the longest command is sent even if its length is thought to stick. Once one that has never worked does stick, with the slack taken up, the next is as long as it may be.
 - The pieces of one move that the load sits through add up, to show a jam and to make later moves longer. Only a piece's own length is learned as working or sticking. My own commands don't add up in that way.
 - A piece teaches like any command, even if a later piece of its move presses an end stop's switch.
 - A reading is against an end stop if it says so, or if it's past a limit or within `noise` of one. Moves stay `noise` inside the limits, and a target whose tolerance doesn't reach that far is refused.

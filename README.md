@@ -48,6 +48,7 @@ That prints `at 300, with 12 steps of slack`. demo/main.stet is a longer program
 | `max_corrections` | 10 | How many more attempts a request may make after its first. |
 | `regions` | 8 | How many equal parts of the travel get their own estimate, up to 1,000. |
 | `max_lost_motion` | A quarter of the travel | Sitting still for more steps than this, plus twice the noise, is a jam. |
+| `longest_command` | None | The most steps that your driver accepts in one command. |
 
 A request that doesn't land fails with `:outside_limits`, `:no_room`, `:end_stop`, `:jammed`, `:out_of_corrections` or `:reading_due`, and keeps what it learned, unless it found an end stop with no switch. Finding a slack of thousands of steps can use up the default corrections, so allow more for such a mechanism, or ask again. So can finding a jam, unless `max_lost_motion` is set well below a long travel. Now and then a request runs out of them beside a limit or a sharp change of slack, and lands if you ask again. It may never land if slack, sticking and noise take up much of the travel.
 
@@ -66,6 +67,19 @@ These two rules can't catch everything:
 `resync` forgets the place within the slack. So if you send a plan without readings, the next plan can miss by the width of the slack.
 
 A steady mechanism is *learned* when `slack_at` and `slack_ahead` give its slack and the place within it, and the bounds of `threshold()` are a step apart. Ordinary requests soon teach the slack, but those bounds only close as you ask for short moves. Until they have, a move whose length is between them may stick, and cost corrections.
+
+## A longest command
+With `longest_command` set, no move that's handed out, sent or listed in a plan is longer, with its compensation included. A longer one goes out as the fewest pieces that will do. Report each like any move, and the rest is worked out from its reading. Only the last piece has the move's purpose, and the others have `:more_to_come`. A piece's `compensation` is how many of its own steps are meant for the slack. Your own commands may be of any length.
+
+The last two pieces share their steps, so that neither is a scrap that sticks. With a longest command of 100, a move of 201 is 100, 51 and 50.
+
+**How low it can go.** It may be less than the slack, but half of it has to move the mechanism and be seen to. So make it **at least twice the smallest move, less one, and more than four times `noise`.** With no sticking or noise, 1 will do. Any lower, and a request needn't land, or may say `:jammed`. It still ends, and keeps to the limits.
+
+- The pieces count as one of an attempt's five moves, however many there are.
+- A move is given up, with no last piece, if a reading leaves too little of it or no room for it, or the load sits through all that was left. It still counts as one, and the request goes on from there.
+- Pieces that do nothing add up, so a jam is still reported, and so is an end stop. A stop with no switch can be called a jam a little sooner, if a piece that's pushed into it is shorter than any move that has worked.
+- Keep `max_lost_motion` well above the slack. If the two are within twice the noise, flicker can very rarely pass for a jam.
+- A plan lists every piece, at 16 bytes each, so use `move_to` or `next_move` for a move of many millions of them.
 
 ## Restarting
 Storing the line is your job. **Save between requests,** since an end stop can't take back what a line already holds.
@@ -111,12 +125,16 @@ These hold for any settings, commands and readings, however wrong the estimate o
 - A move that starts or ends against an end stop changes neither the slack's estimate nor the smallest move's. That's a limit, or a stop whose switch is pressed.
 - A `move_to` that fails with `:end_stop`, and has no switch to show for it, leaves both estimates as they were.
 
+**Pieces**
+- No move from `next_move`, `move_to` or `plan` is longer than `longest_command`. Without that setting, none is `:more_to_come`.
+- `next_move` hands out a move that fits whole. A longer one's pieces all go its way, and take the compensation first. Only the last has its purpose, and that one should end where the move was to, or within the tolerance if it arrives. That they're as few as will do, and that a move is only given up for the reasons above, are only tested.
+
 **Compensation**
 - Right after the load has followed a command, a move in the same direction gets no compensation. The same goes for a run of short commands whose readings add up to more than the noise. At other times it gets no more than the slack that's tracked as possibly open.
-- Unless it's only making room, it gets at least what the estimate says is open. A correction goes by what its own request has run into, where that differs.
-- A correction only departs from the estimated slack at a reading where its request has turned the load around, and then goes by no more than the steps lost in such a turn.† Beyond what any request would avoid, it avoids no length longer than a move that ended one of its attempts by doing nothing. Both are proved for a request with no other commands or readings among its moves.
-- The rest of a move's steps are limited by its purpose. An arrival ends within the tolerance, and a take-up goes halfway, or as far as fits. An overshoot, or a move that makes room, goes no further than a run-up needs, or halfway to a limit. The slack only comes into a run-up near a limit.
-- A plan's first move keeps to those upper bounds too. A later one gets no compensation if the move before it should visibly move the load the same way. The lengths of the later ones are only proved as a total.
+- Unless it's only making room, it gets at least what the estimate says is open, or all the steps of a piece that's too short for that. A later piece needn't, once the readings have crept its way. A correction goes by what its own request has run into, where that differs.
+- A correction only departs from the estimated slack at a reading where its request has turned the load around, and then goes by no more than the steps lost in such a turn.† Beyond what any request would avoid, it avoids no length longer than a move that ended one of its attempts by doing nothing, or a piece of an attempt's fifth move that did nothing. Both are proved for a request with no other commands or readings among its moves.
+- The rest of a whole move's steps are limited by its purpose. An arrival ends within the tolerance, and a take-up goes halfway, or as far as fits. An overshoot, or a move that makes room, goes no further than a run-up needs, or halfway to a limit. The slack only comes into a run-up near a limit.
+- A plan's first move keeps to those upper bounds too, except that the bound by purpose isn't proved if it's cut. A later one gets no compensation if the move before it should visibly move the load the same way. The lengths of the later ones are only proved as a total.
 
 **Landing**
 - `next_move` says that a request has landed, `move_to` succeeds, and a plan is empty, only when the reading is within the tolerance and the load came from the chosen side. That's the side of its real last movement, even one that the noise hid, as long as it only moves when and where it's sent, every command is recorded, and the readings keep to `noise`.
@@ -134,7 +152,7 @@ These hold for any settings, commands and readings, however wrong the estimate o
 - A request that's asked for a move straight after forgetting holds nothing of that part, either for its corrections or for an end stop to put back. With other calls in between, that's only tested.
 
 **Giving up**
-- A request makes at most `max_corrections + 1` attempts to land, and at most five times that many moves. It says `:out_of_corrections` only when all those attempts have ended.
+- A request makes at most `max_corrections + 1` attempts to land, and at most five times that many moves, counting a move's pieces as one. It says `:out_of_corrections` only when all those attempts have ended.
 - It says `:end_stop` only if a switch is pressed, with the target behind it by more than the tolerance, or the request has found a stop that has none. It hands out no move after finding one. That it finds them by the rule above is only tested.
 - It says `:jammed` only after a move of its own, and only once the load has sat still through more steps one way than `max_lost_motion` plus twice the noise, or than the whole travel.† Reading the same position again doesn't clear a jam.
 - `request` refuses a target inside the limits just when its tolerance doesn't reach the noise margin, or the chosen side leaves no room for a run longer than the noise. Where the mechanism starts makes no difference.
@@ -142,7 +160,7 @@ These hold for any settings, commands and readings, however wrong the estimate o
 - `plan` refuses whatever `request` does. Beyond that it fails only for a pressed switch or `:no_room` as above, or because a reading is due.
 - No call in the table panics, given arguments that fit their types and fewer than 2^64 forgettings, and `move_to` always ends. What's said of `move_to` is proved for a `drive` that gives any readings or fails at any point, and does nothing else.
 
-These hold for a steady mechanism with one width of slack, exact readings, `noise` at 0 and no end stop in its way, whose slack and sticking are within `max_lost_motion`.
+These hold for a steady mechanism with one width of slack, exact readings, `noise` at 0 and no end stop in its way, whose slack and sticking are within `max_lost_motion`. Apart from the one about end stops, they need any longest command not to be too low.
 - Whatever is sent, the truth is between the bounds of `threshold()`, and between the tracked bounds on the place within the slack. It's never called jammed.†
 - It's never told `:end_stop`. This one also holds with `noise` set, however the readings flicker within it, and whatever you forget or give. It isn't proved across a restart.
 - Once it's learned, and the commands since the load last moved leave no doubt of its place, it stays so through any command that doesn't push on from a limit.
@@ -157,6 +175,7 @@ The tests use a simulated actuator, and no real hardware.
 - Given 40 corrections, requests land where the slack changes within a region, or where the slack or the sticking has changed since it was learned.
 - From near a limit, a learned mechanism lands on a target at or beside it, and backs away only for a run-up.
 - A learned mechanism that's sent each plan lands, by the same moves as `move_to`.
+- A learned mechanism's pieces add up to just the moves that it gets with no longest command, in requests and in plans. With one that isn't too low, requests also land from a cold start, through flicker, and after the mechanism has changed or a figure was wrong, and jams and end stops are reported.
 - A jam is reported, in the middle of the travel or at a limit, and leaves a learned mechanism's estimates as they were.
 - A request finds an end stop with no switch just when a slow model of the rule does, and by `next_move` too it has then learned nothing.
 - Shorter requests take no detour after one spell, and a mechanism that has stiffened is believed after two.
