@@ -118,32 +118,35 @@ The restored compensator has each region's latest reversals, any figures that yo
 A figure fails with `:unsuited` by the same rule as a restore, and then changes nothing.
 
 ## What's proved
-These hold for any settings, commands and readings, however wrong the estimate or a figure is, and however stale a save. Those marked † are proved from a cold start, with nothing forgotten or given.
+These hold for any settings, commands and readings, however wrong the estimate or a figure is, and however stale a save. They don't promise that a request lands, and REVIEWS.md has some that never do. Two marks narrow a proof:
+- † From a cold start, with no `resync`, and nothing forgotten or given.
+- ‡ For whole moves and your own commands, but not for the pieces that a request hands out.
 
 **Limits**
 - Each move from `next_move`, and each list from `plan`, fits between the latest reading and the limit that it heads for, with the noise to spare, even if none of it goes into the slack. That includes overshoots.
-- A move that starts or ends against an end stop changes neither the slack's estimate nor the smallest move's. That's a limit, or a stop whose switch is pressed.
+- A command that starts or ends at a limit, or with a switch pressed, changes neither the slack's estimate nor the smallest move's. The other pieces of its move still can.
 - A `move_to` that fails with `:end_stop`, and has no switch to show for it, leaves both estimates as they were.
 
 **Pieces**
 - No move from `next_move`, `move_to` or `plan` is longer than `longest_command`. Without that setting, none is `:more_to_come`.
-- `next_move` hands out a move that fits whole. A longer one's pieces all go its way, and take the compensation first. Only the last has its purpose, and that one should end where the move was to, or within the tolerance if it arrives. That they're as few as will do, and that a move is only given up for the reasons above, are only tested.
+- `next_move` only cuts a move that's too long. Its pieces all go its way, and take the compensation first. Only the last has its purpose, and that one should end where the move was to, or within the tolerance if it arrives. That they're as few as will do, and that a move is only given up for the reasons above, are only tested. None of this is proved of a plan's pieces.
 
 **Compensation**
-- Right after the load has followed a command, a move in the same direction gets no compensation. The same goes for a run of short commands whose readings add up to more than the noise. At other times it gets no more than the slack that's tracked as possibly open.
-- Unless it's only making room, it gets at least what the estimate says is open, or all the steps of a piece that's too short for that. A later piece needn't, once the readings have crept its way. A correction goes by what its own request has run into, where that differs.
-- A correction only departs from the estimated slack at a reading where its request has turned the load around, and then goes by no more than the steps lost in such a turn.† Beyond what any request would avoid, it avoids no length longer than a move that ended one of its attempts by doing nothing, or a piece of an attempt's fifth move that did nothing. Both are proved for a request with no other commands or readings among its moves.
+- Right after the load has followed a command, a move in the same direction gets no compensation. The same goes for a run of short commands whose readings add up to more than the noise.‡ At other times it gets no more than the commands and readings leave possible. In turning around that can be far more than `slack_ahead`, up to `max_lost_motion` plus twice the noise.
+- Unless it's only making room, a move gets at least what the estimate says is open, or all the steps of a piece that's too short for that. A later piece needn't, once the readings have crept its way. A correction goes by what its own request has run into, where that differs.
+- A correction only departs from the estimated slack at a reading where its request has turned the load around, and then goes by no more than the steps lost in such a turn.† It avoids a length that other requests would try only if a command at least that long did nothing, in the last move of one of its attempts. Both are proved for a request with no other commands or readings among its moves.
 - The rest of a whole move's steps are limited by its purpose. An arrival ends within the tolerance, and a take-up goes halfway, or as far as fits. An overshoot, or a move that makes room, goes no further than a run-up needs, or halfway to a limit. The slack only comes into a run-up near a limit.
 - A plan's first move keeps to those upper bounds too, except that the bound by purpose isn't proved if it's cut. A later one gets no compensation if the move before it should visibly move the load the same way. The lengths of the later ones are only proved as a total.
 
 **Landing**
-- `next_move` says that a request has landed, `move_to` succeeds, and a plan is empty, only when the reading is within the tolerance and the load came from the chosen side. That's the side of its real last movement, even one that the noise hid, as long as it only moves when and where it's sent, every command is recorded, and the readings keep to `noise`.
-- Once the readings have gone more than the noise in a direction that no command went, however slowly, it hasn't landed from either side.
+- `next_move` says that a request has landed, `move_to` succeeds, and a plan is empty, only when the reading is within the tolerance and the load came from the chosen side.
+- The side goes by its real last movement, even one that the noise hid, as long as it only moves when and where it's sent, every command is recorded, and the readings keep to `noise`.‡
+- Once the readings have gone more than the noise in a direction that no command went, however slowly, it hasn't landed from either side.‡
 - If a plan ends with `:arrive`, its moves without their compensation add up to the target, within the tolerance, and the last comes from the chosen side.
 - `move_to` sends just the moves that `next_move` chooses, and records just the readings that come back. The proof stops at the one line that calls your `drive`.
 
 **Sticking**
-- A length that `threshold()` has said works isn't reported as sticking until two spells have each ignored a move at least that long, with no move that short working between them. Nor does the upper bound rise from that length sooner.† That a move which slack explains isn't counted is only tested.
+- A length that `threshold()` has said works isn't reported as sticking until two spells have each ignored a move at least that long, with no move that short working between them. Nor does the upper bound rise from that length sooner.†‡ The exception is a request that finds an end stop with no switch, and takes back the lengths that worked during it. That a move which slack explains isn't counted is only tested.
 
 **Restarting and forgetting**
 - With the same settings, and without `is_untouched`, what's saved gives just the estimates, spells and place that `resync` would have left. That it comes through the line intact and is accepted, and that the same moves follow, are only tested.
@@ -154,7 +157,8 @@ These hold for any settings, commands and readings, however wrong the estimate o
 **Giving up**
 - A request makes at most `max_corrections + 1` attempts to land, and at most five times that many moves, counting a move's pieces as one. It says `:out_of_corrections` only when all those attempts have ended.
 - It says `:end_stop` only if a switch is pressed, with the target behind it by more than the tolerance, or the request has found a stop that has none. It hands out no move after finding one. That it finds them by the rule above is only tested.
-- It says `:jammed` only after a move of its own, and only once the load has sat still through more steps one way than `max_lost_motion` plus twice the noise, or than the whole travel.† Reading the same position again doesn't clear a jam.
+- It says `:jammed` only after a move of its own, and reading the same position again doesn't clear a jam.
+- It doesn't say `:jammed` until the commands one way, since the load was last seen to move, add up to more than `max_lost_motion` plus twice the noise, or than the whole travel.†‡
 - `request` refuses a target inside the limits just when its tolerance doesn't reach the noise margin, or the chosen side leaves no room for a run longer than the noise. Where the mechanism starts makes no difference.
 - After that, it doesn't say `:no_room` unless an end stop's switch is pressed and leaves no room for such a run, or the noise margins take up the whole travel. That the request then lands is only tested.
 - `plan` refuses whatever `request` does. Beyond that it fails only for a pressed switch or `:no_room` as above, or because a reading is due.
@@ -162,9 +166,9 @@ These hold for any settings, commands and readings, however wrong the estimate o
 
 These hold for a steady mechanism with one width of slack, exact readings, `noise` at 0 and no end stop in its way, whose slack and sticking are within `max_lost_motion`. Apart from the one about end stops, they need any longest command not to be too low.
 - Whatever is sent, the truth is between the bounds of `threshold()`, and between the tracked bounds on the place within the slack. It's never called jammed.†
-- It's never told `:end_stop`. This one also holds with `noise` set, however the readings flicker within it, and whatever you forget or give. It isn't proved across a restart.
+- It's never told `:end_stop`. This one also holds with `noise` set, however the readings flicker within it, and whatever you forget or give. It isn't proved across a restart or a `resync`.
 - Once it's learned, and the commands since the load last moved leave no doubt of its place, it stays so through any command that doesn't push on from a limit.
-- The move that should arrive then gets just the slack that's really open, and lands, even in a request that began before it was learned.† The exception is a move from a chosen side that sticks. That this only happens where a limit leaves too short a run, and that a request gets to its arrival within its first attempt, are only tested.
+- The move that should arrive, or its last piece, then gets just the slack that's really open, and lands, even in a request that began before it was learned.† The exception is a move from a chosen side that sticks. That this only happens where a limit leaves too short a run, and that a request gets to its arrival within its first attempt, are only tested.
 
 ## What's only tested
 The tests use a simulated actuator, and no real hardware.
