@@ -40,3 +40,46 @@ These have a slack of 20, unless they say otherwise.
 - **One lost command can make every shorter move a detour,** if its length has never worked. After requests for 600, 400 and 600 and a lost command of 15, 700 to 703 goes by way of 683. One push of my own into a stop with no switch gives the same bounds.
 - **Asking again beside a limit doesn't always help.** With a slack of 5, from below and a longest command of 100, ask for 600, 400, 550 and 50. Commands under 20 then stop working. Six requests for 20 all ran out of corrections at 39. Allowing more corrections lands it.
 - **With flicker, lost commands can pass for an end stop.** That was 14 of 2.4 million requests in the runs that lost commands, and 13 of those had a longest command. A piece that merely ends near where a command was lost counts as a run that stopped there.
+
+## 2027-01-08, second review, at 21b140b
+
+**Tried,** through a caller that isn't committed, what the first review doesn't list:
+- 1.5 million generated runs of up to 30 requests. They had switches inside the limits, starts outside them, slack that varies within a region, slack and sticking that change together, stale saves, right and wrong figures, `resync`, readings between moves, and extremes of `overshoot`, `tolerance`, `max_corrections` and `max_lost_motion`.
+- 200,000 runs that go on after a jam or an end stop. Every request landed once a jam had cleared.
+- 200,000 random mixes of calls on odd limits and readings, with several requests under way at once, forgetting and restores. Nothing panicked. With the same settings, every save was accepted, and gave the same moves as `resync`.
+- README.md's first example, from another project by `stet add`. It prints what it says.
+
+The defaults for the inputs are as in the first review. Each input was run by `move_to` on `FakeActuator`. Each still fails with 1,000 corrections, and on each of 100 more tries.
+
+### Bugs, worst first
+
+**1. A mechanism that has both widened and stiffened is told `:end_stop` every time, with nothing in its way.** One step of each is enough.
+- Input: a slack of 20, and requests for 600, 400, 600, 400, 549 and 550. The slack then becomes 21, and commands under 2 do nothing. Ask for 371.
+- Right: it lands, as it does after either change alone, or after `forget_sticking()`. README.md says that requests land where the slack or the sticking has changed, and that a mechanism that has stiffened is believed after two spells.
+- Seen: it sends -199, -1, -1, 24, -24, -1, -1, 25, -25, and fails with `:end_stop` at 372. Each later try sends the last eight again. The slack stays at 20, and no length counts as sticking.
+- The same happens if the change comes between a save and a restore as untouched. That compensator only ever drives a steady mechanism, which rule 9 in NOTES.md says is never told `:end_stop`.
+- How often: 2,290 of 95,190 inputs, with new slacks of 21 to 30, smallest moves of 2 to 20 and targets of 300 to 800. None of 15,030 failed where at most one of the two changed.
+- For the owner: these readings do meet the letter of the rule for an end stop with no switch, so that rule and the promises above disagree. README.md doesn't list this among what the rule gets wrong.
+
+**2. With a switch inside the limits, a cold request near it can run into the end stop for ever.** The mechanism is steady, and needs no noise, sticking or longest command.
+- Input: `FakeActuator { slacks: [10], position: 0, backed_off: 10 }`, which sits on its home switch, with `low: -100` and `approach: :from_above`. Ask for 10.
+- Right: it lands, as it does by seven moves with `low: 0`. README.md says that requests land from a cold start.
+- Seen: it sends 12, 10, -2, -6, -18, 20, 10, and then -10, -30, 30 over and over. Each -30 runs into the stop. It fails with `:out_of_corrections`, and `slack_at` stays none.
+- So does `FakeActuator { high: 700, slacks: [40], position: 500 }`, from below, with a noise and tolerance of 2. Ask for 700, and then for 630. It repeats -150, 40, 120, and lands if the `high` setting is 700.
+- How often: from the home switch as above, with slacks up to 60, smallest moves up to 20 and targets up to 60, 44 of 1,248 failed twenty tries running. It's 107 with a noise of 2, and none with `low: 0`.
+
+**3. With a generous `max_lost_motion`, a jam may never be reported.**
+- Input: a slack of 20 and `max_lost_motion: 500`. Record my own commands of 100, -220, 119 and 1, which end at 500. From then on, every command does nothing. Ask for 600.
+- Right: `:jammed`, as it says after three commands if the setting is 400. README.md says that sitting still for more steps than the setting is a jam. It warns that finding one can use up the default corrections, but here no number of them helps.
+- Seen: it sends 100, 100, 401, -270, and then -499 over and over, and fails with `:out_of_corrections`. Given 1,000 corrections, it pushed 4,997 commands into the jam.
+- How often: of 816 mixes of start, target and side, with five tries of 100 corrections, a setting of 250 or 300 missed no jam. 400 missed 8, 500 missed 200, and 1,000 missed 426.
+
+**4. With `noise` set, a one-sided request on a steady mechanism can go round for ever, clear of the limits.** Unlike the first review's bugs 1 and 2, nothing has stiffened, and the load never reaches a limit.
+- Input: a slack that grows along the travel, `slacks: List.filled_by(50, i => 10 + i)`, with `approach: :from_above`, `noise: 3` and `tolerance: 4`. Ask for 496, which lands, and then for 940.
+- Right: it lands, as it does by four moves if `noise` is 0. README.md says that given 40 corrections, requests land where the slack changes within a region.
+- Seen: it repeats -59, -36, 93, to readings of 939, 903 and 941, and fails with `:out_of_corrections`. Later tries repeat -60, -5, 64.
+- With one width of slack, it took a longest command: a slack of 20, a smallest move of 20, from below, a noise and tolerance of 2, and `longest_command: 40`, which README.md allows. Ask for 498, and then for 506. It repeats 21, 19, 38, -30, -29. It lands without the setting, or without the noise.
+- How often: 355 of 100,000 runs with a growing slack had a request that failed four tries of 40 corrections. With one width it was about 1 in 100,000.
+
+### Named gaps that could hurt, for the owner to decide
+- **Sending plans without readings can hold a one-sided target off for good.** With a slack of 20 and from below, record my own commands of 100, -220, 169 and 1. Then send each plan for 450 and `resync`, as README.md offers. The first reaches 450, but the next isn't empty: it's -2 and 22, which takes the load to 470. It's still there after 100 plans, each of -22 and 22. README.md only says that the next plan can miss.
