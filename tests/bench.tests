@@ -42,8 +42,8 @@ pub fn Bench.new(
 }
 
 // It has learned a slack of 20 and no sticking, and has come up to 550.
-pub fn Bench.trained() -> Bench {
-  var bench = Bench.new(FakeActuator { slacks: [20], position: 500 })
+pub fn Bench.trained(settings: Settings = Settings { low: 0, high: 1000 }) -> Bench {
+  var bench = Bench.new(FakeActuator { slacks: [20], position: 500 }, settings)
   for target in [600, 400, 600, 400, 549, 550] { _ = bench.go(target) }
   expect bench.has_true_estimates()
   bench
