@@ -1,6 +1,11 @@
 // A mechanism that has worn since it was learned, and is steady again.
-import backlash { Settings }
+import backlash { Approach, FakeActuator, Settings }
+import random
 import ./bench { Bench }
+import ./rig { Slack, none_and_drivable }
+
+type Noise = Int where 0 <= it <= 4
+type Wear = Int where 0 <= it <= 12
 
 const patient = Settings { low: 0, high: 1000, max_corrections: 40 }
 
@@ -26,4 +31,62 @@ test "an end stop is found whether or not the mechanism has worn" {
   expect bench.go(750) fails :end_stop
   expect bench.log.count(sent => sent.from < 700 and sent.to == 700) == 3
   expect bench.learned() == before
+}
+
+// The last command teaches it that the shortest move that can be seen works.
+fn before_wear(slacks: [Slack], settings: Settings, seed: u32) -> Bench {
+  actuator = FakeActuator { slacks: slacks.map(slack => Int(slack)), position: 500 }
+  var bench = Bench.new(actuator, settings, seed)
+  bench.jog([300, -600, 350, 2 * settings.noise + 1])
+  bench
+}
+
+// Asks for targets all along the travel, each straight after the wear or after a stale save.
+fn expect_no_end_stop(after_wear: Bench, seed: u32) {
+  var rng = random.new(seed)
+  for _ in 0..20 {
+    var bench = copy after_wear
+    if rng.below(2) == 0 { bench.restart(is_untouched: rng.below(2) == 0) }
+    target = 100 + rng.below(801)
+    _ = bench.go(target) catch problem { expect (target, problem) != (target, :end_stop) }
+  }
+}
+
+test "however it has worn, a mechanism with nothing in its way is never told of an end stop" (
+  approach: Approach,
+  slack: Slack,
+  widened: Wear,
+  stiffened: Wear,
+  noise: Noise,
+  seed: u32,
+) {
+  // The wear may leave either of these too low.
+  longest_command = none_and_drivable(1, noise, seed)
+  max_lost_motion = each(slack, 250)
+  settings = Settings {
+    ..patient,
+    approach,
+    noise,
+    tolerance: noise,
+    max_lost_motion,
+    longest_command,
+  }
+
+  var bench = before_wear([slack], settings, seed)
+  bench.actuator.slacks = [slack + widened]
+  bench.actuator.smallest_move = 1 + 2 * stiffened
+  expect_no_end_stop(bench, seed)
+}
+
+test "nor is one whose slack differs along the travel" (
+  approach: Approach,
+  slacks: [Slack; 23],
+  stiffened: Wear,
+  seed: u32,
+) {
+  longest_command = none_and_drivable(1, 0, seed)
+  var bench = before_wear([10], Settings { ..patient, approach, longest_command }, seed)
+  bench.actuator.slacks = slacks.map(slack => 10 + slack / 3)
+  bench.actuator.smallest_move = 1 + 2 * stiffened
+  expect_no_end_stop(bench, seed)
 }
