@@ -19,6 +19,7 @@ None.
 13. What I had it forget never comes back, unless it's learned afresh.
 14. I'm never given a command that's longer than my `longest_command`.
 15. Without that setting, no move is cut or changed for it.
+16. With nothing in its way, a mechanism that has worn and is steady again is never told `:end_stop`, even after a stale save.
 
 ## Other rules
 - A command is a signed distance, in the same unit as the readings. The travel limits are readings.
@@ -39,6 +40,7 @@ None.
 - When no move that's wanted fits in the travel, the mechanism is sent toward the middle, and the request goes on from there.
 - Leaving an end stop teaches nothing either, since that move is measured from a reading against it.
 - A push only suggests an end stop if the load was last seen to move that way. With noise set, no command may have gone the other way since, as flicker can hide what that did to the slack. Once I've given a smallest move, nor may one that was taken to stick, as my figure may be too high.
+- Whether slack explains a shortfall is judged only by the commands since the push, and never by the estimate. A `resync`, or a command of my own between two moves, starts that afresh.
 - A request that finds an end stop goes back to what was learned before its first move, which also drops any lengths that have worked since, and what my own commands taught. It never hands out another move.
 - A region's slack is the median of its last three reversals. A region with none borrows from the nearest that has some.
 - A correction that turns around where its request has turned before goes by the narrowest slack that it met there, even at a limit. The first turn after a jam, or after creeping back, doesn't count. Once the bounds of `threshold()` are a step apart, the estimate stands if that turn agrees with it.

@@ -52,12 +52,16 @@ That prints `at 300, with 12 steps of slack`. demo/main.stet is a longer program
 
 A request that doesn't land fails with `:outside_limits`, `:no_room`, `:end_stop`, `:jammed`, `:out_of_corrections` or `:reading_due`, and keeps what it learned, unless it found an end stop with no switch. Finding a slack of thousands of steps can use up the default corrections, so allow more for such a mechanism, or ask again. So can finding a jam, unless `max_lost_motion` is set well below a long travel. Now and then a request runs out of them beside a limit or a sharp change of slack, and lands if you ask again. It may never land if slack, sticking and noise take up much of the travel.
 
-**An end stop with no switch** is found by one rule. A push toward the target does nothing, though the slack is taken up, and its length has worked before and is more than twice the noise. Then two later runs that way in the same request each move the load and stop at that reading, within the noise, short of the tolerance, and the load hasn't passed it in between. The request then fails with `:end_stop`, and `slack_at` and `threshold()` are as when it began. The stop isn't remembered, so the next request may try again.
+**An end stop with no switch** is found by one rule. A push toward the target does nothing, though the slack is taken up, and its length has worked before and is more than twice the noise. Then two later runs that way in the same request each move the load and stop at that reading, within the noise, short of the tolerance, and the load hasn't passed it in between. **And slack doesn't explain the steps that they lost.** The request then fails with `:end_stop`, and `slack_at` and `threshold()` are as when it began. The stop isn't remembered, so the next request may try again.
+
+Slack takes the same steps from every run that starts at the same reading, and none once the load is moving. Nor does it take more than `max_lost_motion`, unless backing away lost as much. All of that is judged within the noise, and a command may just have stuck if none that short has worked since the push.
 
 **A passing jam** is told from sticking by another. The moves that are ignored between one movement of the load and the next are a *spell*. A length that has worked counts as sticking only once two spells have each ignored a move at least that long, beyond what slack explains, with no move that short working between them. After just one, `threshold()` is as before, though that request's corrections may still avoid the length.
 
 These two rules can't catch everything:
-- An end stop isn't found if the push into it is of a length that has never worked, as after a cold start or `forget_sticking`, or is within twice the noise. Nor is it if the request runs out of corrections first, and finding one usually takes six. The stop then passes for slack and sticking.
+- An end stop isn't found if the push into it is of a length that has never worked, as after a cold start or `forget_sticking`, or is within twice the noise. Nor is it if the request runs out of corrections first, and finding one usually takes six to nine, or more if the readings flicker. The stop then passes for slack and sticking.
+- Nor is it found while slack could explain its runs. That's so if no two start at the same reading, if those that do lose the same steps to within twice the noise, or if all that's lost is a piece that may have stuck.
+- With `noise` set, a sharp change of slack within the noise of where the runs start can very rarely pass for an end stop, on a mechanism that has also stiffened.
 - A request may say `:jammed` first. It does if the target is more than `max_lost_motion` behind the stop, and can if its overshoot heads into the stop.
 - A stop that's only hit by your own commands, or by a request that lands all the same, can pass for slack and sticking too.
 - A jam that keeps coming back at one place is taken for an end stop.

@@ -444,7 +444,7 @@ pub fn Compensator.resync(edit self, reading: Reading) {
   claim @tracker.reading == reading and identical(@tracker.estimate, old @tracker.estimate)
   claim @tracker.arrived_by is none and not @tracker.is_jammed
 
-  @trail.note_reading(reading.position)
+  @trail.note_resync(reading.position)
   @tracker.resync(reading)
   @due = none
 }

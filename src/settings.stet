@@ -40,10 +40,14 @@ pub data Settings {
 
 pub fn Settings.travel(self) -> Distance { @high - @low }
 
+pub fn Settings.lost_motion_allowed(self) -> Distance {
+  @max_lost_motion else @travel().ceil_div(4)
+}
+
 // The most steps that can seem to be lost without a jam. A change within the noise isn't taken for
 // movement, and the readings may understate it by as much again.
 pub fn Settings.lost_motion_limit(self) -> Distance {
-  min((@max_lost_motion else @travel().ceil_div(4)) + 2 * @noise, 2 * max_position)
+  min(@lost_motion_allowed() + 2 * @noise, 2 * max_position)
 }
 
 // Whether a piece is as long as any that's planned, and not a scrap that a reading has left.

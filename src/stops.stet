@@ -1,10 +1,11 @@
 // Finds an end stop that no switch reports.
 //
 // One push that does nothing may be a lost command, or new sticking. Neither of those would make
-// later runs stop at the same place.
+// later runs stop at the same place. Slack that has widened would, so that has to be ruled out too.
+import ./losses { Command, Losses }
 import ./settings { Settings }
 import ./tracker { Tracker }
-import ./units { Direction, Position, Steps, direction_of }
+import ./units { Direction, Distance, Position, Steps, direction_of }
 
 const runs_needed = 2
 
@@ -19,11 +20,20 @@ pub data Trail {
   run: Halt? = none,
   // The latest that it didn't, though neither slack, sticking nor noise could explain that.
   stall: Halt? = none,
+  // The latest command of all, and whether anything else may have turned the drive before it.
+  command: Command? = none,
+  is_broken: Bool = false,
 }
 
 pub fn Trail.new(position: Position) -> Trail { Trail { lowest: position, highest: position } }
 
-pub fn Trail.note_reading(edit self, position: Position) {
+pub fn Trail.note_resync(edit self, position: Position) {
+  @note_reading(position)
+  @command = none
+  @is_broken = true
+}
+
+fn Trail.note_reading(edit self, position: Position) {
   @lowest = min(@lowest, position)
   @highest = max(@highest, position)
 }
@@ -31,6 +41,11 @@ pub fn Trail.note_reading(edit self, position: Position) {
 // Takes a command and the position after it, which `before` hasn't recorded yet.
 pub fn Trail.note_move(edit self, before: Tracker, steps: Steps, position: Position) {
   @note_reading(position)
+  if steps != 0 {
+    if @command is not none { @is_broken = true }
+    @command = Command { steps, from: before.reading.position, to: position }
+  }
+
   direction = direction_of(steps)
   moved = direction.signed(position - before.reading.position)
   noise = before.settings.noise
@@ -64,15 +79,25 @@ fn Trail.has_passed(self, halt: Halt, settings: Settings) -> Bool {
 // This is negative for a position that's behind it.
 fn Halt.distance_to(self, position: Position) -> Steps { @direction.signed(position - @position) }
 
+fn Halt.is_like(self, other: Halt, noise: Distance) -> Bool {
+  @direction == other.direction and @distance_to(other.position).abs() <= noise
+}
+
 // One request's evidence of an end stop.
 pub type StopSearch {
   // Where pushes toward the target have stalled, unless the load has gone past since.
   pub readonly suspects: List<Suspect> = [],
   pub readonly is_found: Bool = false,
+  // This starts afresh at a stall, since the mechanism may have changed just before it.
+  pub readonly losses: Losses = Losses.new(),
 }
 
-// `runs` counts those that have stopped there since the stall.
-pub data Suspect { stall: Halt, runs: Int = 0 } where 0 <= runs < runs_needed
+pub data Suspect {
+  stall: Halt,
+  // How many runs have stopped there since.
+  runs: Int = 0,
+  is_slack_ruled_out: Bool = false,
+} where 0 <= runs <= runs_needed
 
 pub fn StopSearch.new() -> StopSearch { StopSearch {} }
 
@@ -83,17 +108,33 @@ pub fn StopSearch.note(edit self, trail: Trail, target: Position, settings: Sett
   }
 
   @suspects.retain(suspect => not trail.has_passed(suspect.stall, settings))
-  if trail.run is some(run) and run.distance_to(target) > settings.tolerance {
-    for edit suspect in @suspects {
-      if run.direction != suspect.stall.direction { continue }
-      if run.distance_to(suspect.stall.position).abs() > settings.noise { continue }
-      if suspect.runs + 1 == runs_needed { @is_found = true } else { suspect.runs += 1 }
-    }
-  }
+  if @suspects.is_empty() or trail.is_broken { @losses = Losses.new() }
+  if not @suspects.is_empty() { @weigh(trail, target, settings) }
 
   stall = trail.stall else return
   is_in_way = stall.distance_to(target) > 0 and not trail.has_passed(stall, settings)
   if is_in_way and not @suspects.any(suspect => suspect.stall == stall) {
     @suspects.push(Suspect { stall })
+  }
+}
+
+// Adds what the trail shows to the evidence against each suspect.
+fn StopSearch.weigh(edit self, trail: Trail, target: Position, settings: Settings) {
+  var unexplained: Halt? = none
+  if trail.command is some(command) and @losses.note(command, settings) {
+    unexplained = Halt { direction: direction_of(command.steps), position: command.to }
+  }
+
+  for edit suspect in @suspects {
+    if trail.run is some(run) and run.is_like(suspect.stall, settings.noise) {
+      is_short = run.distance_to(target) > settings.tolerance
+      if is_short and suspect.runs < runs_needed { suspect.runs += 1 }
+    }
+
+    if unexplained is some(halt) and halt.is_like(suspect.stall, settings.noise) {
+      suspect.is_slack_ruled_out = true
+    }
+
+    if suspect.runs == runs_needed and suspect.is_slack_ruled_out { @is_found = true }
   }
 }

@@ -17,10 +17,11 @@ fn shows_stop(moves: [(Steps, Position)], target: Position = 750, tolerance: Int
   search.is_found
 }
 
-// Backs away and runs at the stop, once for each reading that a run ends at.
+// Backs away and runs at the stop, once for each reading that a run ends at. Each run is longer
+// than the last, so slack doesn't explain them.
 fn runs_to(ends: [Position]) -> List<(Steps, Position)> {
   var moves = List<(Steps, Position)>()
-  for end in ends { moves.extend([(-120, 600), (170, end)]) }
+  for at, end in ends { moves.extend([(-120, 600), (170 + 50 * at, end)]) }
   moves
 }
 
@@ -60,4 +61,28 @@ test "the runs have to stop short of the tolerance" {
 
 test "a stop that isn't in the way of the target isn't found" {
   expect not shows_stop([(50, 700)] + runs_to([700, 700]), target: 650)
+}
+
+test "runs from one place have to differ in what they lose, by more than twice the noise" {
+  longer = each(-5, -4, 0, 4, 5)
+  expect shows_stop([(50, 700), (-120, 600), (170, 700), (-120, 600), (170 + longer, 700)])
+    == (longer.abs() == 5)
+}
+
+test "runs from different places may have met different slack" {
+  start = each(597, 598)
+  expect shows_stop([(50, 700), (-120, 600), (170, 700), (-120, start), (220, 700)])
+    == (start == 598)
+}
+
+test "slack explains no loss once the load is moving, unless the command may have stuck" {
+  last = each(119, 120)
+  run: List<(Steps, Position)> = [(-120, 600), (120, 700), (last, 700)]
+  expect shows_stop([(50, 700)] + run + run) == (last == 120)
+}
+
+test "slack explains no loss beyond max_lost_motion, unless backing away lost as much" {
+  back = each(120, 610)
+  run: List<(Steps, Position)> = [(-back, 600), (610, 700)]
+  expect shows_stop([(50, 700)] + run + run) == (back == 120)
 }

@@ -142,25 +142,88 @@ fn visit(edit compensator: Compensator, far: Int, is_by_hand: Bool) {
   }
 }
 
-// The rule in README.md, applied to all the moves of a request.
-fn shows_end_stop(log: [Sent], target: Int, settings: Settings) -> Bool {
+// The rule in README.md. Returns how many of a request's moves it took to show an end stop.
+fn moves_to_end_stop(log: [Sent], target: Int, settings: Settings) -> Int? {
   Settings { noise, tolerance, .. } = settings
+
+  // A push that stalls while another is suspected adds to the same evidence.
+  var is_explained = Map<Int, Bool>(), counts = List<Int>()
   for at, push in log {
     way = push.steps.sign()
     if way != (target - push.to).sign() or (push.to - push.from).abs() > noise { continue }
     if not (push.was_taken_up and push.had_worked and push.steps.abs() > 2 * noise) { continue }
-    var runs = 0
-    for later in log[at + 1..] {
+    var since = at + 1, runs = 0, is_slack_ruled_out = false
+    while is_explained.has(since - 1) { since -= 1 }
+    for index in at + 1..log.size {
+      later = log[index]
       if way * (later.to - push.to) > noise { break }
-      is_run = way * later.steps > 0 and way * (later.to - later.from) > noise
-      is_short = way * (target - later.to) > tolerance
-      if is_run and is_short and (later.to - push.to).abs() <= noise { runs += 1 }
-    }
+      if not is_explained.has(index) {
+        is_explained[index] = slack_explains_last(log[since..index + 1], settings)
+      }
 
-    if runs >= 2 { return true }
+      if way * later.steps < 0 or (later.to - push.to).abs() > noise { continue }
+      if has_moved(later, noise) and way * (target - later.to) > tolerance { runs += 1 }
+      if is_explained.get(index) == false { is_slack_ruled_out = true }
+      if runs >= 2 and is_slack_ruled_out { counts.push(index + 1) }
+    }
   }
 
-  false
+  counts.min()
+}
+
+fn has_moved(sent: Sent, noise: Int) -> Bool { (sent.to - sent.from).abs() > noise }
+
+// Where the commands that end with the last one began to go its way, or the load last moved.
+fn start_of_last(log: [Sent], noise: Int) -> Int {
+  way = log[log.size - 1].steps.sign()
+  before = log[..log.size - 1]
+  1 + (before.find_last_where(sent => sent.steps.sign() != way or has_moved(sent, noise)) else -1)
+}
+
+// Where those commands began, and the fewest and the most steps that they can have lost.
+data Lost { from: Int, least: Int, most: Int }
+
+fn lost_by_last(log: [Sent], noise: Int) -> Lost {
+  start = start_of_last(log, noise)
+  Sent { from, steps, .. } = log[start]
+  advance = steps.sign() * (log[log.size - 1].to - from)
+  var lost = Lost { from, least: -advance - noise, most: noise - advance }
+  for at in start..log.size {
+    length = log[at].steps.abs()
+    had_worked = log[..at + 1].any(sent => has_moved(sent, noise) and sent.steps.abs() <= length)
+    if had_worked { lost.least += length }
+    lost.most += length
+  }
+
+  lost
+}
+
+// Whether those commands began right after the load had moved the other way.
+fn is_last_a_turn(log: [Sent], noise: Int) -> Bool {
+  start = start_of_last(log, noise)
+  start > 0 and has_moved(log[start - 1], noise) and log[start - 1].steps * log[start].steps < 0
+}
+
+fn slack_explains_last(log: [Sent], settings: Settings) -> Bool {
+  noise = settings.noise
+  start = start_of_last(log, noise)
+  if start == 0 or not has_moved(log[start - 1], noise) { return true }
+  lost = lost_by_last(log, noise)
+  if not is_last_a_turn(log, noise) { return lost.least <= 0 }
+
+  var turns = List<Lost>()
+  for end in 1..=start {
+    if has_moved(log[end - 1], noise) and is_last_a_turn(log[..end], noise) {
+      turns.push(lost_by_last(log[..end], noise))
+    }
+  }
+
+  if turns.first_where(turn => (turn.from - lost.from).abs() <= noise) is some(earlier) {
+    is_over = has_moved(log[log.size - 1], noise)
+    if lost.least > earlier.most or (is_over and lost.most < earlier.least) { return false }
+  }
+
+  lost.least <= settings.travel() / 4 or lost.least <= (turns.last() else lost).most
 }
 
 // Carries out a request, which has to end with `:end_stop` just when the rule says.
@@ -169,15 +232,11 @@ fn expect_rule(edit bench: Bench, target: Int) {
   shortest_before = bench.shortest_worked
   bench.log.clear()
   var request = bench.compensator.request(target) catch _ { return }
-  while not shows_end_stop(bench.log, target, bench.compensator.settings()) {
-    next = bench.compensator.next_move(edit request) catch problem {
-      expect problem != :end_stop
-      return
-    }
-
-    move = next else return
-    bench.jog([move.steps])
-  }
+  var is_stopped = false
+  bench.finish(edit request) catch problem { is_stopped = problem is :end_stop }
+  needed = moves_to_end_stop(bench.log, target, bench.compensator.settings())
+  expect needed == if is_stopped { bench.log.size } else { none }
+  if not is_stopped { return }
 
   expect bench.compensator.next_move(edit request) fails :end_stop
   expect bench.learned() == before
