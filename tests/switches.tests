@@ -1,6 +1,10 @@
 // A switch that's inside the travel limits.
-import backlash { FakeActuator, Settings }
-import ./rig { Rig }
+import backlash { Approach, FakeActuator, Settings }
+import random
+import ./rig { Rig, Slack, none_and_drivable }
+
+type Noise = Int where 0 <= it <= 4
+type SmallestMove = Int where 1 <= it <= 20
 
 // Carries out a request, and returns how many times it brought the load to a switch.
 fn hits_in_landing(edit rig: Rig, target: Int) -> Int {
@@ -43,4 +47,36 @@ test "so does one with noise set, after a request that ended on the switch" {
 
   _ = rig.go(700)
   expect hits_in_landing(edit rig, 630) <= 2
+}
+
+test "a cold request near a switch lands, and meets it twice at most if it runs toward it" (
+  approach: Approach,
+  slack: Slack,
+  smallest_move: SmallestMove,
+  noise: Noise,
+  seed: u32,
+) {
+  longest_command = none_and_drivable(smallest_move, noise, seed)
+  (switch, inward, from_switch) = each((0, 1, Approach.from_below), (1000, -1, :from_above))
+  var rng = random.new(seed)
+  for depth in smallest_move..=80 {
+    beyond = 1 + rng.below(200)
+    position = switch + inward * [0, rng.below(60), 500][rng.below(3)]
+    var rig = Rig.new(
+      FakeActuator { slacks: [slack], smallest_move, position, backed_off: rng.below(slack + 1) },
+      Settings {
+        low: -beyond,
+        high: 1000 + beyond,
+        approach,
+        noise,
+        tolerance: noise,
+        max_corrections: 40,
+        longest_command,
+      },
+    )
+
+    // A run from the switch's own side may have to start on it.
+    hits = hits_in_landing(edit rig, switch + inward * depth)
+    expect hits <= 2 or approach == from_switch
+  }
 }
