@@ -52,6 +52,8 @@ That prints `at 300, with 12 steps of slack`. demo/main.stet is a longer program
 
 A request that doesn't land fails with `:outside_limits`, `:no_room`, `:end_stop`, `:jammed`, `:out_of_corrections` or `:reading_due`, and keeps what it learned, unless it found an end stop with no switch. Finding a slack of thousands of steps can use up the default corrections, so allow more for such a mechanism, or ask again. So can finding a jam, unless `max_lost_motion` is set well below a long travel. Now and then a request runs out of them beside a limit or a sharp change of slack, and lands if you ask again. It may never land if slack, sticking and noise take up much of the travel.
 
+**A switch inside the limits** counts as a limit for the corrections of a request that has seen it pressed. It isn't remembered, so the next request may run into it again. To keep every move off it, set the limit at the switch.
+
 **An end stop with no switch** is found by one rule. A push toward the target does nothing, though the slack is taken up, and its length has worked before and is more than twice the noise. Then two later runs that way in the same request each move the load and stop at that reading, within the noise, short of the tolerance, and the load hasn't passed it in between. **And slack doesn't explain the steps that they lost.** The request then fails with `:end_stop`, and `slack_at` and `threshold()` are as when it began. The stop isn't remembered, so the next request may try again.
 
 Slack takes the same steps from every run that starts at the same reading, and none once the load is moving. Nor does it take more than `max_lost_motion`, unless backing away lost as much. All of that is judged within the noise, and a command may just have stuck if none that short has worked since the push.
@@ -71,6 +73,10 @@ These two rules can't catch everything:
 `resync` forgets the place within the slack. So if you send a plan without readings, the next plan can miss by the width of the slack.
 
 A steady mechanism is *learned* when `slack_at` and `slack_ahead` give its slack and the place within it, and the bounds of `threshold()` are a step apart. Ordinary requests soon teach the slack, but those bounds only close as you ask for short moves. Until they have, a move whose length is between them may stick, and cost corrections.
+
+## Known limits
+Asking again doesn't cure these. REVIEWS.md has inputs for them.
+- With `noise` set, a one-sided request on a steady mechanism can rarely go round for ever, if there's a longest command or the slack varies within a region.
 
 ## A longest command
 With `longest_command` set, no move that's handed out, sent or listed in a plan is longer, with its compensation included. A longer one goes out as the fewest pieces that will do. Report each like any move, and the rest is worked out from its reading. Only the last piece has the move's purpose, and the others have `:more_to_come`. A piece's `compensation` is how many of its own steps are meant for the slack. Your own commands may be of any length.

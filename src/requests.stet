@@ -7,6 +7,7 @@ import ./purposes { heading }
 import ./settings { Approach, Settings }
 import ./sticking { Sticking }
 import ./stops { StopSearch, Trail }
+import ./switches { Switches }
 import ./tracker { Estimate, Portion, Reading, Tracker }
 import ./units { Distance, Position, Span, direction_of }
 import ./widths { Widths }
@@ -43,6 +44,7 @@ pub type Request {
   unfinished: Unfinished? = none,
   latest_portion: Portion = :whole,
   hindsight: Hindsight = Hindsight.new(),
+  switches: Switches = Switches {},
   stop_search: StopSearch = StopSearch.new(),
   // What had been learned before its first move, until an end stop has that put back.
   first_estimate: Estimate? = none,
@@ -61,13 +63,15 @@ pub fn begin(settings: Settings, target: Position, approach: Approach) -> Reques
 // Why the settings alone rule out a target, if they do.
 fn refusal(settings: Settings, target: Position, approach: Approach) -> Problem? {
   if not (settings.low <= target <= settings.high) { return :outside_limits }
+  if is_in_reach(settings, target, approach) { none } else { :no_room }
+}
 
+fn is_in_reach(settings: Settings, target: Position, approach: Approach) -> Bool {
   // A run from a limit has to be long enough to tell from noise.
   run = settings.noise + 1
   lowest = settings.low + settings.noise + if approach is :from_below { run } else { 0 }
   highest = settings.high - settings.noise - if approach is :from_above { run } else { 0 }
-  is_out_of_reach = target + settings.tolerance < lowest or target - settings.tolerance > highest
-  if is_out_of_reach { :no_room } else { none }
+  target + settings.tolerance >= lowest and target - settings.tolerance <= highest
 }
 
 // The most moves that this request could still ask for. A move's pieces count as one.
@@ -88,7 +92,19 @@ pub spec fn Request.arrivals_left(self) -> Int {
 
 // What a request's latest move was planned with. In its first attempt, that's just the tracker.
 pub spec fn planned_with(request: Request, tracker: Tracker) -> Tracker {
-  if request.corrections == 0 { tracker } else { request.hindsight.applied_to(tracker) }
+  if request.corrections == 0 { tracker } else { for_correction(request, tracker) }
+}
+
+fn for_correction(request: Request, tracker: Tracker) -> Tracker {
+  var revised = request.hindsight.applied_to(tracker)
+
+  // A target that such limits would refuse can only be reached, or ruled out, at the switch.
+  narrowed = request.switches.narrow(tracker.settings, request.approach)
+  if narrowed is some(settings) and is_in_reach(settings, request.target, request.approach) {
+    revised.suppose_limits(settings.low, settings.high)
+  }
+
+  revised
 }
 
 fn Request.has_made_move(self) -> Bool {
@@ -160,6 +176,7 @@ pub spec fn forgotten_by(request: Request) -> Forgotten { request.forgotten }
 pub spec fn first_estimate(request: Request) -> Estimate? { request.first_estimate }
 
 pub fn next_move(edit request: Request, tracker: Tracker) -> Move? fails Problem {
+  request.switches.note(tracker.reading)
   is_stopped = is_blocked(tracker, request.target) or request.stop_search.is_found
   if request.unfinished is some(unfinished) {
     can_go_on = not is_stopped and not tracker.is_jammed
@@ -182,7 +199,7 @@ pub fn next_move(edit request: Request, tracker: Tracker) -> Move? fails Problem
   if has_begun { request.hindsight.note(tracker, has_ended_attempt) }
   is_correction = request.corrections > 0 or has_ended_attempt
   planned = if is_correction {
-    planner.next_move(request.hindsight.applied_to(tracker), request.target, request.approach)
+    planner.next_move(for_correction(request, tracker), request.target, request.approach)
   } else {
     hopeful = if has_begun { none } else { hopeful_move(request, tracker) }
     hopeful else planner.next_move(tracker, request.target, request.approach)
@@ -201,7 +218,7 @@ pub fn next_move(edit request: Request, tracker: Tracker) -> Move? fails Problem
 fn next_piece(edit request: Request, unfinished: Unfinished, tracker: Tracker) -> Piece? {
   request.hindsight.note(tracker, false)
   if request.corrections == 0 { return pieces.next(unfinished, tracker, request.target) }
-  pieces.next(unfinished, request.hindsight.applied_to(tracker), request.target)
+  pieces.next(unfinished, for_correction(request, tracker), request.target)
 }
 
 fn hand_out(edit request: Request, piece: Piece) -> Move {

@@ -157,6 +157,15 @@ pub fn Tracker.suppose_doubt(edit self, size: Distance) {
   @note_doubt(size)
 }
 
+// Gives such a copy other limits. The slack here, and what counts as a jam, stay as they are.
+pub fn Tracker.suppose_limits(edit self, low: Position, high: Position) {
+  require low < high
+
+  width = @width_here()
+  @settings = Settings { ..@settings, low, high, max_lost_motion: @settings.lost_motion_allowed() }
+  @estimate.widths.set(@settings.region_of(@reading.position), width)
+}
+
 // Has such a copy take the current spell for a jam that has cleared.
 pub fn Tracker.suppose_cleared(edit self) {
   @spells.dismiss()

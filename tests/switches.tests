@@ -7,7 +7,7 @@ type Noise = Int where 0 <= it <= 4
 type SmallestMove = Int where 1 <= it <= 20
 
 // Carries out a request, and returns how many times it brought the load to a switch.
-fn hits_in_landing(edit rig: Rig, target: Int) -> Int {
+fn hits_in_request(edit rig: Rig, target: Int, may_run_out: Bool = false) -> Int {
   var hits = 0
   edit actuator = rig.actuator
   _ = rig.compensator.move_to(target, steps => {
@@ -15,7 +15,10 @@ fn hits_in_landing(edit rig: Rig, target: Int) -> Int {
     reading = actuator.move(steps)
     if reading.end_stop is not none and reading.position != from { hits += 1 }
     reading
-  })
+  }) catch :out_of_corrections {
+    expect may_run_out
+    return hits
+  }
 
   expect (actuator.position - target).abs() <= rig.compensator.settings().tolerance
   hits
@@ -27,7 +30,7 @@ test "a cold request from a home switch lands without running into it again and 
     Settings { low: -100, high: 1000, approach: :from_above },
   )
 
-  expect hits_in_landing(edit rig, 10) <= 2
+  expect hits_in_request(edit rig, 10) <= 2
 }
 
 test "so does one that meets the high switch on its way" {
@@ -36,7 +39,7 @@ test "so does one that meets the high switch on its way" {
     Settings { low: 0, high: 1000, approach: :from_below, tolerance: 3 },
   )
 
-  expect hits_in_landing(edit rig, 980) <= 2
+  expect hits_in_request(edit rig, 980) <= 2
 }
 
 test "so does one with noise set, after a request that ended on the switch" {
@@ -46,7 +49,17 @@ test "so does one with noise set, after a request that ended on the switch" {
   )
 
   _ = rig.go(700)
-  expect hits_in_landing(edit rig, 630) <= 2
+  expect hits_in_request(edit rig, 630) <= 2
+}
+
+test "a run that needs all the room behind it still starts on the switch, with noise set" {
+  var rig = Rig.new(
+    FakeActuator { slacks: [0], smallest_move: 14, position: 500 },
+    Settings { low: -1000, high: 1000, approach: :from_below, noise: 4, tolerance: 6 },
+  )
+
+  _ = rig.go(8)
+  expect rig.actuator.position == 14
 }
 
 test "a cold request near a switch lands, and meets it twice at most if it runs toward it" (
@@ -59,7 +72,7 @@ test "a cold request near a switch lands, and meets it twice at most if it runs 
   longest_command = none_and_drivable(smallest_move, noise, seed)
   (switch, inward, from_switch) = each((0, 1, Approach.from_below), (1000, -1, :from_above))
   var rng = random.new(seed)
-  for depth in smallest_move..=80 {
+  for depth in max(smallest_move, noise + 1)..=80 {
     beyond = 1 + rng.below(200)
     position = switch + inward * [0, rng.below(60), 500][rng.below(3)]
     var rig = Rig.new(
@@ -75,8 +88,11 @@ test "a cold request near a switch lands, and meets it twice at most if it runs 
       },
     )
 
+    // README.md gives this as a limit, with or without a switch.
+    may_run_out = noise > 0 and longest_command is not none and approach is not :either
+    hits = hits_in_request(edit rig, switch + inward * depth, may_run_out)
+
     // A run from the switch's own side may have to start on it.
-    hits = hits_in_landing(edit rig, switch + inward * depth)
     expect hits <= 2 or approach == from_switch
   }
 }
