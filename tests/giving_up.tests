@@ -166,3 +166,15 @@ test "a mechanism that seizes at a limit is called jammed, whatever it's asked f
     expect rig.compensator.move_to(limit + inward * distance, _ => seized) fails :jammed
   }
 }
+
+test "a jam is reported though no one command can be as long as max_lost_motion" {
+  var rig = Rig.new(
+    FakeActuator { slacks: [20], position: 500 },
+    Settings { low: 0, high: 1000, max_lost_motion: each(500, 1000), max_corrections: 40 },
+  )
+
+  rig.jog([100, -220, 119, 1])
+  expect rig.compensator.move_to(600, _ => Reading { position: 500 }) fails :jammed
+  expect rig.compensator.slack_at(500) == 20
+  expect rig.compensator.threshold() == Threshold { largest_ignored: 0, smallest_effective: 1 }
+}
