@@ -1,6 +1,7 @@
 // A request only gives up for a reason that the mechanism has given it.
 import backlash { Approach, Compensator, FakeActuator, Reading, Settings, Threshold }
 import random
+import ./bench { Bench }
 import ./rig { Rig, Slack, next_target, none_and_drivable }
 
 type Noise = Int where 0 <= it <= 8
@@ -177,4 +178,48 @@ test "a jam is reported though no one command can be as long as max_lost_motion"
   expect rig.compensator.move_to(600, _ => Reading { position: 500 }) fails :jammed
   expect rig.compensator.slack_at(500) == 20
   expect rig.compensator.threshold() == Threshold { largest_ignored: 0, smallest_effective: 1 }
+}
+
+test "a mechanism that seizes is called jammed, whatever lost motion is allowed" (
+  approach: Approach,
+  slack: Slack,
+  smallest_move: SmallestMove,
+  noise: Noise,
+  seed: u32,
+) {
+  longest_command = none_and_drivable(smallest_move, noise, seed)
+  var rng = random.new(seed)
+  for _ in 0..10 {
+    max_lost_motion = 60 + rng.below([500, 1000, 3000][rng.below(3)])
+    position = [500, rng.below(1001), rng.below(30), 1000 - rng.below(30)][rng.below(4)]
+    var bench = Bench.new(
+      FakeActuator { slacks: [slack], smallest_move, position },
+      Settings {
+        low: 0,
+        high: 1000,
+        approach,
+        noise,
+        tolerance: noise,
+        max_corrections: 200,
+        max_lost_motion,
+        longest_command,
+      },
+      seed,
+    )
+
+    if rng.below(2) == 0 {
+      bench.jog([500 - position, -200, 200, smallest_move + 2 * noise, position - 500])
+    }
+
+    target = next_target(edit rng, bench.actuator).clamp(noise + 1, 999 - noise)
+    if (target - bench.actuator.position).abs() <= 2 * noise { continue }
+    before = bench.learned()
+    bench.to_lose = Int.max_value()
+    expect bench.go(target) fails :jammed
+    expect bench.learned() == before
+
+    // It isn't reported until more steps than are allowed have gone one way.
+    way = bench.log[bench.log.size - 1].steps.sign()
+    expect bench.log.sum(sent => max(way * sent.steps, 0)) > max_lost_motion - slack
+  }
 }
