@@ -33,6 +33,7 @@ None.
 - A move is given up, with no last piece, if a reading leaves too little of it to send or no room for it, or once the load has sat through as many steps as were left of it. It still counts as one of the five.
 - A piece of at least half the longest command is sent even if its length is thought to stick. Once one that has never worked does stick, with the slack taken up, the next is as long as it may be.
 - The pieces of one move that the load sits through add up, to show a jam and to make later moves longer. Only a piece's own length is learned as working or sticking. My own commands don't add up in that way.
+- Commands one way that couldn't have been longer add up from one move to the next, and show a jam once they pass both the travel and `max_lost_motion` plus twice the noise. Those are pieces of at least half the longest command, and any command that would reach to a step from the further limit.
 - A piece teaches like any command, even if a later piece of its move presses an end stop's switch.
 - A reading is against an end stop if it says so, or if it's past a limit or within `noise` of one. Moves stay `noise` inside the limits, and a target whose tolerance doesn't reach that far is refused.
 - A run-up is measured from where the run has to stop, which is short of a target in the noise margin or behind a pressed end stop.

@@ -1,16 +1,22 @@
-// Adds up the pieces of a move that the load sits through.
+// Adds up the commands that the load sits through.
 //
 // A jam is found by moves that get longer until neither slack nor sticking could swallow them.
-// Pieces can't get longer, so it's their total that counts. None of this is learned or saved.
+// Pieces can't get longer, and nor can a move that fills the travel, so it's their total that
+// counts. None of this is learned or saved.
 import ./play { Play }
+import ./settings { Settings }
 import ./sticking { Sticking }
 import ./units { Direction, Distance, max_position }
 
 // The latest move's pieces since the load last moved, and the place within the slack before them.
 pub data Push { direction: Direction, total: Distance, before: Play }
 
+// The commands that couldn't have been longer, since one of any length last went the other way.
+pub data Strain { direction: Direction = :down, total: Size = 0 }
+
 pub data Idling {
   push: Push? = none,
+  strain: Strain = Strain {},
   // The longest totals since the load last moved that would have left doubt of sticking, and that
   // would have counted as ignored.
   doubted: Distance = 0,
@@ -35,9 +41,17 @@ pub fn Idling.note_piece(
   }
 }
 
-// The slack that was crossed earlier doesn't count during a spell, since a move that seemed to be
-// ignored may have crossed back, and moved the load by less than the noise.
-pub fn Idling.shows_jam(self, is_in_spell: Bool) -> Bool {
+pub fn Idling.note_strain(edit self, direction: Direction, size: Distance) {
+  so_far = if @strain.direction == direction { min(@strain.total, 2 * max_position) } else { 0 }
+  @strain = Strain { direction, total: so_far + size }
+}
+
+pub fn Idling.shows_jam(self, settings: Settings, is_in_spell: Bool) -> Bool {
+  // It has to pass the travel too, or a few pushes in pieces would make a jam of an end stop.
+  if @strain.total > max(settings.lost_motion_limit(), settings.travel()) { return true }
+
+  // The slack that was crossed earlier doesn't count during a spell, since a move that seemed to be
+  // ignored may have crossed back, and moved the load by less than the noise.
   Push { direction, total, before } = @push else return false
   crossed = if is_in_spell { 0 } else { before.gap(direction.opposite()).least }
   crossed + total > before.widest

@@ -279,6 +279,8 @@ pub fn Tracker.record(edit self, steps: Steps, reading: Reading, portion: Portio
     if size > 0 and noise > 0 and @arrived_by == direction.opposite() { @is_side_in_doubt = true }
     has_followed = @note_creep(steps, change)
     if size > 0 and not has_followed {
+      is_strained = @is_full_length(direction, size, portion)
+      @idling.note_strain(direction, if is_strained { size } else { 0 })
       if portion is not :whole { @note_idle_piece(direction, size) }
       @note_standstill(direction, size, moved, is_clear)
     }
@@ -342,6 +344,14 @@ fn Tracker.note_creep(edit self, steps: Steps, change: Steps) -> Bool {
   true
 }
 
+// Whether no longer command could be given from here, so that the load is stuck if this one sticks.
+// The longest stays a step off the limit, and flicker can change which limit is the further.
+fn Tracker.is_full_length(self, direction: Direction, size: Distance, portion: Portion) -> Bool {
+  is_full_piece = portion is not :whole and @settings.is_full_share(size)
+  longest = max(@room(:up), @room(:down)) - 1 - 2 * @settings.noise
+  @room(direction) > 0 and (is_full_piece or size >= longest)
+}
+
 // A scrap ends the count, since it may just have stuck.
 fn Tracker.note_idle_piece(edit self, direction: Direction, size: Distance) {
   if @settings.is_full_share(size) {
@@ -361,10 +371,10 @@ fn Tracker.note_standstill(
   is_clear: Bool,
 ) {
   @ignored = size
-  pieces_show_jam = @idling.shows_jam(@spells.current is not none)
+  total_shows_jam = @idling.shows_jam(@settings, @spells.current is not none)
 
   // A move that's known to stick didn't turn the drive, so it says nothing about the slack.
-  if size <= @estimate.sticking.largest_ignored() and not pieces_show_jam {
+  if size <= @estimate.sticking.largest_ignored() and not total_shows_jam {
     if @is_sticking_assumed and not @play.is_taken_up(direction) { @is_play_assumed = true }
     return
   }
@@ -381,7 +391,7 @@ fn Tracker.note_standstill(
   if @room(direction) == 0 {
     // The end stop may have held the drive too, at any point in the move.
     @play = @play.after_turning(direction, Span { least: 0, most: size })
-  } else if max(size, crossed) > @play.widest or pieces_show_jam {
+  } else if max(size, crossed) > @play.widest or total_shows_jam {
     if is_clear { @estimate.sticking.note_jam() }
     @spells.dismiss()
     @is_jammed = true
