@@ -20,6 +20,7 @@ None.
 14. I'm never given a command that's longer than my `longest_command`.
 15. Without that setting, no move is cut or changed for it.
 16. With nothing in its way, a mechanism that has worn and is steady again is never told `:end_stop`, even after a stale save.
+17. Given enough corrections, a mechanism that has seized is reported as jammed, whatever I allow for lost motion.
 
 ## Other rules
 - A command is a signed distance, in the same unit as the readings. The travel limits are readings.
@@ -39,6 +40,7 @@ None.
 - A run-up is measured from where the run has to stop, which is short of a target in the noise margin or behind a pressed end stop.
 - Where a limit leaves the chosen side only a short run, that's tried even if it's expected to stick, and then goes as far past the target as the tolerance allows. So does a run from a limit after a shorter one did nothing. If the longest is known to stick, the mechanism leaves the limit to see whether the slack there is wider. If it always sticks, the request runs out of corrections.
 - When no move that's wanted fits in the travel, the mechanism is sent toward the middle, and the request goes on from there.
+- Once the load has sat through more of a request's steps than the travel, or 20 of its attempts, its corrections only push the way that has most room. They get longer with each attempt, and ignore any switch that isn't pressed, until the load moves or a jam shows.
 - Leaving an end stop teaches nothing either, since that move is measured from a reading against it.
 - A push only suggests an end stop if the load was last seen to move that way. With noise set, no command may have gone the other way since, as flicker can hide what that did to the slack. Once I've given a smallest move, nor may one that was taken to stick, as my figure may be too high.
 - Whether slack explains a shortfall is judged only by the commands since the push, and never by the estimate. A `resync`, or a command of my own between two moves, starts that afresh.

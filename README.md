@@ -52,6 +52,8 @@ That prints `at 300, with 12 steps of slack`. demo/main.stet is a longer program
 
 A request that doesn't land fails with `:outside_limits`, `:no_room`, `:end_stop`, `:jammed`, `:out_of_corrections` or `:reading_due`, and keeps what it learned, unless it found an end stop with no switch. Finding a slack of thousands of steps can use up the default corrections, so allow more for such a mechanism, or ask again. So can finding a jam, unless `max_lost_motion` is set well below a long travel. Now and then a request runs out of them beside a limit or a sharp change of slack, and lands if you ask again. It may never land if slack, sticking and noise take up much of the travel.
 
+**A jam** is reported whatever `max_lost_motion` is, given enough corrections. If its own moves don't show one, a request keeps pushing the way that has most room, as far as fits, until those commands add up to more than both that setting and the travel. So a setting of many times the travel takes many commands. A mechanism that ignores the longest command that fits counts as jammed too.
+
 **A switch inside the limits** counts as a limit for the corrections of a request that has seen it pressed. It isn't remembered, so the next request may run into it again. To keep every move off it, set the limit at the switch.
 
 **An end stop with no switch** is found by one rule. A push toward the target does nothing, though the slack is taken up, and its length has worked before and is more than twice the noise. Then two later runs that way in the same request each move the load and stop at that reading, within the noise, short of the tolerance, and the load hasn't passed it in between. **And slack doesn't explain the steps that they lost.** The request then fails with `:end_stop`, and `slack_at` and `threshold()` are as when it began. The stop isn't remembered, so the next request may try again.

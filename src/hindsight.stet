@@ -2,8 +2,12 @@
 //
 // The estimate alone can't see to that. It has one width for a whole region, and takes nothing from
 // a move that starts at a limit.
+import ./settings { Settings }
 import ./tracker { Reversal, Tracker }
 import ./units { Distance, Position, Span }
+
+// Moves that keep getting longer soon add up to the travel. This is for short ones that don't.
+const idle_attempts_allowed = 20
 
 pub type Hindsight {
   // How wide the slack was at each position where the load turned around.
@@ -12,8 +16,11 @@ pub type Hindsight {
   doubted: Distance = 0,
   // The longest of those that was too long for the slack that the request had met there. It's
   // avoided even if it has worked, since a stiffened run-up always passes for slack in the
-  // estimate.
+  // estimate. Once a jam is suggested, they all count.
   stuck: Distance = 0,
+  // How many of the request's steps, and of its attempts, the load has sat through since it moved.
+  idle_steps: Size = 0,
+  idle_attempts: Size = 0,
 }
 
 pub fn Hindsight.new() -> Hindsight { Hindsight {} }
@@ -24,6 +31,21 @@ pub spec fn Hindsight.longest_avoided(self) -> Distance { max(@doubted, @stuck) 
 
 pub spec fn Hindsight.agrees_with(self, slack: Distance) -> Bool {
   every _, width in @widths { width.has(slack) }
+}
+
+// Takes in whether the load followed the request's latest command.
+pub fn Hindsight.note_command(edit self, tracker: Tracker) {
+  if tracker.ignored == 0 {
+    @idle_steps = 0
+    @idle_attempts = 0
+  } else if not @suggests_jam(tracker.settings) {
+    @idle_steps += tracker.ignored
+  }
+}
+
+// Whether it's time to stop heading for the target, and find out if the load can move at all.
+pub fn Hindsight.suggests_jam(self, settings: Settings) -> Bool {
+  @idle_steps > settings.travel() or @idle_attempts >= idle_attempts_allowed
 }
 
 // Takes in what the latest move ran into.
@@ -40,6 +62,12 @@ pub fn Hindsight.note(edit self, tracker: Tracker, has_ended_attempt: Bool) {
   }
 
   if not has_ended_attempt { return }
+  if @suggests_jam(tracker.settings) {
+    @stuck = max(@stuck, tracker.ignored)
+  } else if tracker.ignored > 0 {
+    @idle_attempts += 1
+  }
+
   if tracker.may_stick(tracker.ignored) { @doubted = max(@doubted, tracker.ignored) }
 
   // The width may be off by the noise, and twice that much movement can go unseen.

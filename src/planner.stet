@@ -179,14 +179,28 @@ fn make_room(tracker: Tracker, cramped: Direction) -> Move? {
   shape(tracker, :make_room, away, max(wanted - tracker.room(cramped), shortest))
 }
 
-// The last resort, when the moves that are wanted have outgrown the travel. It crosses as much of
-// the slack as fits, and stays off the limit if it can, so that the reading teaches something.
+// The last resort, when the moves that are wanted have outgrown the travel.
 fn head_for_middle(tracker: Tracker) -> Move? {
   direction: Direction = if tracker.room(:up) > tracker.room(:down) { :up } else { :down }
+  push(tracker, direction, tracker.room(direction) / 2)
+}
+
+// Moves toward the target may go back and forth, or stay short for want of room, and so never show
+// a jam. This one keeps going the way that has most room, even if flicker puts that in doubt.
+pub fn probe_for_jam(tracker: Tracker) -> Move? {
+  latest = tracker.idling.strain.direction
+  can_go_on = tracker.room(latest) + 2 * tracker.settings.noise >= tracker.room(latest.opposite())
+  direction = if can_go_on { latest } else { latest.opposite() }
+  push(tracker, direction, max(reliable_move(tracker) - compensation(tracker, direction), 1))
+}
+
+// Crosses as much of the slack and of an advance as fits. It stays off the limit if it can, so that
+// the reading teaches something.
+fn push(tracker: Tracker, direction: Direction, advance: Int) -> Move? {
   room = tracker.room(direction)
   if room == 0 { return none }
   extra = min(compensation(tracker, direction), room - 1)
-  size = max(min(extra + room / 2, room - 1), 1)
+  size = max(min(extra + advance, room - 1), 1)
   Move { purpose: :make_room, steps: direction.signed(size), compensation: extra }
 }
 

@@ -98,6 +98,9 @@ pub spec fn planned_with(request: Request, tracker: Tracker) -> Tracker {
 fn for_correction(request: Request, tracker: Tracker) -> Tracker {
   var revised = request.hindsight.applied_to(tracker)
 
+  // It's by the real limits that a command is long enough to show a jam.
+  if request.hindsight.suggests_jam(tracker.settings) { return revised }
+
   // A target that such limits would refuse can only be reached, or ruled out, at the switch.
   narrowed = request.switches.narrow(tracker.settings, request.approach)
   if narrowed is some(settings) and is_in_reach(settings, request.target, request.approach) {
@@ -177,6 +180,7 @@ pub spec fn first_estimate(request: Request) -> Estimate? { request.first_estima
 
 pub fn next_move(edit request: Request, tracker: Tracker) -> Move? fails Problem {
   request.switches.note(tracker.reading)
+  if request.has_made_move() { request.hindsight.note_command(tracker) }
   is_stopped = is_blocked(tracker, request.target) or request.stop_search.is_found
   if request.unfinished is some(unfinished) {
     can_go_on = not is_stopped and not tracker.is_jammed
@@ -199,7 +203,10 @@ pub fn next_move(edit request: Request, tracker: Tracker) -> Move? fails Problem
   if has_begun { request.hindsight.note(tracker, has_ended_attempt) }
   is_correction = request.corrections > 0 or has_ended_attempt
   planned = if is_correction {
-    planner.next_move(for_correction(request, tracker), request.target, request.approach)
+    revised = for_correction(request, tracker)
+    may_be_jammed = request.hindsight.suggests_jam(tracker.settings)
+    probe = if may_be_jammed { planner.probe_for_jam(revised) } else { none }
+    probe else planner.next_move(revised, request.target, request.approach)
   } else {
     hopeful = if has_begun { none } else { hopeful_move(request, tracker) }
     hopeful else planner.next_move(tracker, request.target, request.approach)

@@ -166,3 +166,13 @@ test "however much a mechanism has stiffened, a request's corrections get there"
     expect rig.actuator.position == target
   }
 }
+
+test "pieces that rock inside the slack beside a limit get out of it" {
+  var rig = Rig.new(
+    FakeActuator { slacks: [80], position: 0, backed_off: 80 },
+    Settings { low: 0, high: 1000, approach: :from_below, longest_command: 16 },
+  )
+
+  for target in [20, 18] { _ = rig.go(target) }
+  expect rig.actuator.position == 18
+}

@@ -213,13 +213,40 @@ test "a mechanism that seizes is called jammed, whatever lost motion is allowed"
 
     target = next_target(edit rng, bench.actuator).clamp(noise + 1, 999 - noise)
     if (target - bench.actuator.position).abs() <= 2 * noise { continue }
-    before = bench.learned()
+    var before = bench.learned()
+    had_sat_still = bench.log.last() is some(sent) and (sent.to - sent.from).abs() <= noise
     bench.to_lose = Int.max_value()
     expect bench.go(target) fails :jammed
+
+    // A command of my own that had just done nothing is taken for a part of the jam.
+    if had_sat_still and bench.learned() != before { before.threshold.largest_ignored = 0 }
     expect bench.learned() == before
 
     // It isn't reported until more steps than are allowed have gone one way.
     way = bench.log[bench.log.size - 1].steps.sign()
     expect bench.log.sum(sent => max(way * sent.steps, 0)) > max_lost_motion - slack
   }
+}
+
+test "a jam is reported on the longest travel, with all of it allowed as lost motion" {
+  end = 1_000_000_000_000_000
+  var compensator = Compensator.new(
+    Settings { low: -end, high: end, max_lost_motion: 2 * end, max_corrections: 60 },
+    Reading { position: each(0, 9 - end) },
+  )
+
+  seized = Reading { position: compensator.position() }
+  expect compensator.move_to(seized.position + 1, _ => seized, each(Approach.all)) fails :jammed
+}
+
+test "slack that's wider than any command isn't a jam, if max_lost_motion allows it" {
+  slack = each(700, 1500)
+  var rig = Rig.new(
+    FakeActuator { slacks: [slack], position: 500 },
+    Settings { low: 0, high: 1000, max_lost_motion: slack, max_corrections: 40 },
+  )
+
+  target = each(100, 490)
+  _ = rig.go(target)
+  expect rig.actuator.position == target
 }
