@@ -23,6 +23,7 @@ pub data Bench {
   actuator: FakeActuator,
   // The readings flicker by all of the noise in the settings.
   flicker: random.Rng,
+  does_flicker: Bool = true,
   // How many of the next commands will turn nothing.
   to_lose: Int = 0,
   // What has been sent since the latest request began.
@@ -81,7 +82,7 @@ pub fn Bench.jog(edit self, commands: [Int]) {
   for steps in commands {
     if steps != 0 and @to_lose > 0 { @to_lose -= 1 } else { _ = @actuator.move(steps) }
     from = @compensator.position()
-    to = @actuator.position + @flicker.below(noise + 1)
+    to = @actuator.position + if @does_flicker { @flicker.below(noise + 1) } else { 0 }
     had_worked = steps.abs() >= @shortest_worked
     @log.push(Sent { steps, from, to, was_taken_up: steps * @pushing > 0, had_worked })
     @compensator.record(steps, Reading { position: to })

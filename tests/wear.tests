@@ -90,3 +90,16 @@ test "nor is one whose slack differs along the travel" (
   bench.actuator.smallest_move = 1 + 2 * stiffened
   expect_no_end_stop(bench, seed)
 }
+
+test "with noise set, a one-sided request lands though its run-up has begun to stick" {
+  var bench = Bench.new(
+    FakeActuator { slacks: [20], position: 500 },
+    Settings { ..patient, approach: :from_below, noise: 1, tolerance: 1 },
+  )
+
+  bench.does_flicker = false
+  bench.jog([100, -220, 168, 2])
+  bench.actuator.smallest_move = 23
+  expect bench.land(500) <= 6
+  expect (bench.actuator.position - 500).abs() <= 1 and bench.actuator.gap(:up) == 0
+}
