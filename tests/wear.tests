@@ -103,3 +103,24 @@ test "with noise set, a one-sided request lands though its run-up has begun to s
   expect bench.land(500) <= 6
   expect (bench.actuator.position - 500).abs() <= 1 and bench.actuator.gap(:up) == 0
 }
+
+test "however much it has stiffened, requests land with noise set" (
+  approach: Approach,
+  slack: Slack,
+  noise: Noise,
+  seed: u32,
+) {
+  does_flicker = each(false, true)
+  var rng = random.new(seed)
+  settings = Settings { ..patient, approach, noise, tolerance: noise }
+  for smallest_move in 2..=slack + 20 {
+    var bench = before_wear([slack], settings, seed)
+    bench.does_flicker = does_flicker
+    bench.actuator.smallest_move = smallest_move
+    target = 200 + rng.below(601)
+    _ = bench.go(target)
+    expect (bench.compensator.position() - target).abs() <= noise
+    if approach is :from_below { expect bench.actuator.gap(:up) == 0 }
+    if approach is :from_above { expect bench.actuator.gap(:down) == 0 }
+  }
+}
