@@ -47,7 +47,7 @@ None.
 - A request that finds an end stop goes back to what was learned before its first move, which also drops any lengths that have worked since, and what my own commands taught. It never hands out another move.
 - A region's slack is the median of its last three reversals. A region with none borrows from the nearest that has some.
 - A correction that turns around where its request has turned before goes by the narrowest slack that it met there, even at a limit. The first turn after a jam, or after creeping back, doesn't count. Once the bounds of `threshold()` are a step apart, the estimate stands if that turn agrees with it.
-- A correction also avoids any length of move that the request may have seen stick, and one that did nothing though it was longer than that slack. None of this outlasts the request.
+- A correction also avoids any length of move that the request may have seen stick, and one that did nothing though it was longer than that slack, even by less than the noise. With noise set, it also avoids the length of the request's third turn that went unseen, and of any later one. None of this outlasts the request.
 - A correction takes a switch that its request has seen pressed for a limit, unless such a limit would refuse the target. It keeps no noise margin from the switch that it approaches from, as its run may need that room.
 - A change of reading within the noise isn't counted as steps that went into the slack, when deciding whether the slack is wider than estimated.
 - Where the place within the slack is in doubt, the first try adds the least compensation, and later tries triple the excess.

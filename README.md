@@ -68,6 +68,7 @@ These two rules can't catch everything:
 - With `noise` set, a sharp change of slack within the noise of where the runs start can very rarely pass for an end stop, on a mechanism that has also stiffened.
 - A request may say `:jammed` first. It does if the target is more than `max_lost_motion` behind the stop, and can if its overshoot heads into the stop.
 - A stop that's only hit by your own commands, or by a request that lands all the same, can pass for slack and sticking too.
+- A mechanism that has stiffened a lot can be called jammed, if the moves that now stick in one turn add up to more than `max_lost_motion`.
 - A jam that keeps coming back at one place is taken for an end stop.
 - Two spells of lost commands pass for sticking, if no move that short works between them. So does one, for a length that has never worked. Every shorter move is then a detour, until you `record` a short one that works, or call `forget_sticking`.
 - A command that's lost in turning around passes for slack, which later reversals put right. So does new sticking that's only met in turning around, which keeps costing corrections until you give the smallest move.
@@ -78,7 +79,7 @@ A steady mechanism is *learned* when `slack_at` and `slack_ahead` give its slack
 
 ## Known limits
 Asking again doesn't cure these. REVIEWS.md has inputs for them.
-- With `noise` set, a one-sided request on a steady mechanism can rarely go round for ever, if there's a longest command or the slack varies within a region.
+- With both `noise` and a longest command set, a one-sided request can rarely go round for ever, unless the mechanism is learned.
 
 ## A longest command
 With `longest_command` set, no move that's handed out, sent or listed in a plan is longer, with its compensation included. A longer one goes out as the fewest pieces that will do. Report each like any move, and the rest is worked out from its reading. Only the last piece has the move's purpose, and the others have `:more_to_come`. A piece's `compensation` is how many of its own steps are meant for the slack. Your own commands may be of any length.

@@ -9,6 +9,9 @@ import ./units { Distance, Position, Span }
 // Moves that keep getting longer soon add up to the travel. This is for short ones that don't.
 const idle_attempts_allowed = 20
 
+// One or two are usual while the slack is being learned.
+const unseen_turns_allowed = 2
+
 pub type Hindsight {
   // How wide the slack was at each position where the load turned around.
   widths: Map<Position, Span> = Map(),
@@ -18,6 +21,8 @@ pub type Hindsight {
   // avoided even if it has worked, since a stiffened run-up always passes for slack in the
   // estimate. Once a jam is suggested, they all count.
   stuck: Distance = 0,
+  // With noise set, how many attempts have ended with a turn that the load wasn't seen to follow.
+  unseen_turns: Size = 0,
   // How many of the request's steps, and of its attempts, the load has sat through since it moved.
   idle_steps: Size = 0,
   idle_attempts: Size = 0,
@@ -62,6 +67,7 @@ pub fn Hindsight.note(edit self, tracker: Tracker, has_ended_attempt: Bool) {
   }
 
   if not has_ended_attempt { return }
+  if tracker.is_side_in_doubt and @idle_attempts == 0 { @note_unseen_turn(tracker.ignored) }
   if @suggests_jam(tracker.settings) {
     @stuck = max(@stuck, tracker.ignored)
   } else if tracker.ignored > 0 {
@@ -70,9 +76,15 @@ pub fn Hindsight.note(edit self, tracker: Tracker, has_ended_attempt: Bool) {
 
   if tracker.may_stick(tracker.ignored) { @doubted = max(@doubted, tracker.ignored) }
 
-  // The width may be off by the noise, and twice that much movement can go unseen.
+  // No allowance is made for the noise, since a run-up that sticks may be only just longer.
   width = @widths.get(tracker.reading.position)?.most else return
-  if tracker.ignored > width + 3 * tracker.settings.noise { @stuck = max(@stuck, tracker.ignored) }
+  if tracker.ignored > width { @stuck = max(@stuck, tracker.ignored) }
+}
+
+// With noise, a turn's slack may be measured at another reading each time, or too wide. So the
+// widths alone won't stop a request from making the same turn again and again.
+fn Hindsight.note_unseen_turn(edit self, size: Distance) {
+  if @unseen_turns < unseen_turns_allowed { @unseen_turns += 1 } else { @stuck = max(@stuck, size) }
 }
 
 pub fn Hindsight.forget_slack(edit self) { @widths = Map() }
@@ -80,6 +92,7 @@ pub fn Hindsight.forget_slack(edit self) { @widths = Map() }
 pub fn Hindsight.forget_sticking(edit self) {
   @doubted = 0
   @stuck = 0
+  @unseen_turns = 0
 }
 
 // A copy of the tracker to plan a correction with.

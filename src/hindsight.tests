@@ -26,10 +26,10 @@ test "a length isn't avoided once a move that short has worked" {
   expect avoided([(-8, 500), (-50, 470), (-8, 462)]) == 0
 }
 
-test "a length that has worked is avoided if neither the slack met nor the noise explains it" {
+test "a length that has worked is avoided if the slack met doesn't explain it, even with noise" {
   noise = each(0, 2)
   excess = each(0, 1)
-  size = 20 + 3 * noise + excess
+  size = 20 + excess
   expect avoided([(-50, 470), (50, 500), (-size, 500)], noise: noise) == size * excess
 }
 

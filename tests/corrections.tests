@@ -176,3 +176,13 @@ test "pieces that rock inside the slack beside a limit get out of it" {
   for target in [20, 18] { _ = rig.go(target) }
   expect rig.actuator.position == 18
 }
+
+test "a turn that moves the load within the noise isn't made over and over" {
+  var rig = Rig.new(
+    FakeActuator { slacks: List.filled_by(50, i => 10 + i), position: 500 },
+    Settings { low: 0, high: 1000, approach: :from_above, noise: 3, tolerance: 4 },
+  )
+
+  for target in [496, 940] { _ = rig.go(target) }
+  expect (rig.actuator.position - 940).abs() <= 4
+}

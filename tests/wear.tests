@@ -104,6 +104,22 @@ test "with noise set, a one-sided request lands though its run-up has begun to s
   expect (bench.actuator.position - 500).abs() <= 1 and bench.actuator.gap(:up) == 0
 }
 
+test "so it does if the run-up that works is too short to be seen" {
+  var bench = Bench.new(
+    FakeActuator { slacks: [16], position: 500 },
+    Settings { ..patient, approach: :from_above, noise: 3, tolerance: 3 },
+  )
+
+  bench.does_flicker = false
+  for target in [600, 400, 600, 400] { _ = bench.go(target) }
+  bench.jog([100, 4])
+  bench.actuator.slacks = [29]
+  bench.actuator.smallest_move = 5
+  bench.restart()
+  _ = bench.go(623)
+  expect (bench.actuator.position - 623).abs() <= 3 and bench.actuator.gap(:down) == 0
+}
+
 test "however much it has stiffened, requests land with noise set" (
   approach: Approach,
   slack: Slack,
@@ -112,7 +128,9 @@ test "however much it has stiffened, requests land with noise set" (
 ) {
   does_flicker = each(false, true)
   var rng = random.new(seed)
-  settings = Settings { ..patient, approach, noise, tolerance: noise }
+
+  // The moves that stick can add up to more than the default, which would be a jam.
+  settings = Settings { ..patient, approach, noise, tolerance: noise, max_lost_motion: 1000 }
   for smallest_move in 2..=slack + 20 {
     var bench = before_wear([slack], settings, seed)
     bench.does_flicker = does_flicker
