@@ -1,9 +1,10 @@
 // What a plan promises.
 import backlash { Approach, Compensator, Direction, FakeActuator, Move, Reading, Settings }
 import random
-import ./rig { Rig, Slack, next_target }
+import ./rig { Rig, Slack, next_target, none_and_drivable }
 
 type Noise = Int where 0 <= it <= 8
+type Overshoot = Int where 0 <= it <= 50
 type SmallestMove = Int where 1 <= it <= 30
 
 test "a plan isn't refused for a problem that it only foresees" {
@@ -112,4 +113,33 @@ test "nor does a one-sided plan, once a command has shown something of that plac
   rig.compensator.resync(rig.actuator.read())
   rig.jog([-30])
   expect send_blind(edit rig, 450) == [-92, 22] and rig.actuator.position == 450
+}
+
+test "once a learned mechanism has landed from one side, each plan sent without readings does" (
+  slacks: [Slack; 4],
+  smallest_move: SmallestMove,
+  noise: Noise,
+  overshoot: Overshoot,
+  seed: u32,
+) {
+  (approach, direction) = each((Approach.from_below, Direction.up), (:from_above, :down))
+  longest_command = none_and_drivable(smallest_move, noise, seed)
+  settings = Settings {
+    low: 0,
+    high: 1000,
+    approach,
+    overshoot,
+    noise,
+    tolerance: noise,
+    longest_command,
+  }
+
+  var rig = Rig.learned(slacks, smallest_move, settings), rng = random.new(seed)
+  _ = rig.go(500)
+  for _ in 0..50 {
+    target = next_target(edit rng, rig.actuator).clamp(200, 800)
+    _ = send_blind(edit rig, target)
+    expect (rig.actuator.position - target).abs() <= noise and rig.actuator.gap(direction) == 0
+    expect not rig.compensator.plan(target).is_empty()
+  }
 }
