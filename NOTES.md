@@ -5,7 +5,7 @@ None.
 
 ## Rules that must always hold
 1. Every move fits inside the travel limits with the noise to spare, even an overshoot, and even if what was learned is wrong.
-2. A move gets no compensation when the slack is already taken up in its direction.
+2. A move gets no compensation when the slack is already taken up in its direction, except in a one-sided plan's overshoot when nothing is known of the place within the slack.
 3. Running into an end stop never changes what has been learned.
 4. A request always ends, after no more corrections than I allowed.
 5. If I'm told that it landed, it's within my tolerance, and it came from the side that I chose.
@@ -21,6 +21,7 @@ None.
 15. Without that setting, no move is cut or changed for it.
 16. With nothing in its way, a mechanism that has worn and is steady again is never told `:end_stop`, even after a stale save.
 17. Given enough corrections, a mechanism that has seized is reported as jammed, whatever I allow for lost motion.
+18. Once a learned mechanism has landed from my side, each plan from that side that I send without readings ends on its target, if its moves are clear of the limits.
 
 ## Other rules
 - A command is a signed distance, in the same unit as the readings. The travel limits are readings.
@@ -64,6 +65,7 @@ None.
 - A plan is refused only for what's so now. A problem that it only foresees ends it early.
 - A plan lists all of a move's pieces, or none if the whole move might not fit.
 - A plan that was sent without readings is reported by `resync`, which forgets the place within the slack.
+- Nothing is known of that place after a cold start, a turn by hand or a jam either, nor after a restore that doesn't keep it. A one-sided plan stops supposing once a command has been recorded, unless that was known to stick.
 - A travel that's mostly slack, sticking and noise needn't always land.
 - Once a move has been handed out, no other is until `record` or `resync` is called.
 - Forgetting a part also drops what any request that's under way has met of it, so its corrections don't go by that. The request keeps its count of corrections, and its evidence of an end stop.

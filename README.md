@@ -73,7 +73,9 @@ These two rules can't catch everything:
 - Two spells of lost commands pass for sticking, if no move that short works between them. So does one, for a length that has never worked. Every shorter move is then a detour, until you `record` a short one that works, or call `forget_sticking`.
 - A command that's lost in turning around passes for slack, which later reversals put right. So does new sticking that's only met in turning around, which keeps costing corrections until you give the smallest move.
 
-`resync` forgets the place within the slack. So if you send a plan without readings, the next plan can miss by the width of the slack.
+**Plans without readings.** `resync` forgets the place within the slack, and the side that it came from, so a one-sided plan on the target isn't empty. When nothing is known of that place, a one-sided plan supposes that the slack was last taken up from its own side. So once a learned mechanism has landed from that side, each such plan ends on its target, if its moves are clear of the limits.
+- If the supposition is wrong, as after backing the drive off by hand or sending a plan that stopped before its arrival, **the plan falls short** by up to the width of the slack. Its overshoot may then have compensation that isn't needed.
+- A request supposes nothing. Nor does a plan for `:either`, which can miss by the width of the slack.
 
 A steady mechanism is *learned* when `slack_at` and `slack_ahead` give its slack and the place within it, and the bounds of `threshold()` are a step apart. Ordinary requests soon teach the slack, but those bounds only close as you ask for short moves. Until they have, a move whose length is between them may stick, and cost corrections.
 

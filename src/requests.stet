@@ -295,12 +295,16 @@ pub fn forecast(start: Tracker, target: Position, approach: Approach) -> List<Mo
   }
 
   var tracker = copy start, request = begin(start.settings, target, approach)
+
+  // Plans that are sent without readings leave the slack taken up from their own side.
+  if approach.direction() is some(side) { tracker.suppose_contact(side) }
+  spec supposed = tracker
   var moves = List<Move>(), room_up = tracker.room(:up), room_down = tracker.room(:down)
   while request.left_in_attempt > 0 {
     invariant 0 <= room_up and room_up + rise(moves) == start.room(:up)
     invariant 0 <= room_down and room_down + fall(moves) == start.room(:down)
     invariant request.target == target and request.approach == approach and request.corrections == 0
-    invariant if moves.is_empty() { identical(tracker, start) and not request.has_begun() }
+    invariant if moves.is_empty() { identical(tracker, supposed) and not request.has_begun() }
     invariant not has_found_stop(request)
     invariant are_accepted(moves, start.settings)
     invariant if start.settings.longest_command is none { request.unfinished is none }

@@ -166,6 +166,13 @@ pub fn Tracker.suppose_limits(edit self, low: Position, high: Position) {
   @estimate.widths.set(@settings.region_of(@reading.position), width)
 }
 
+// Has such a copy take the slack to be taken up this way, if nothing is known of the place within
+// it. A command that has gone unanswered is something, though it may have stuck.
+pub fn Tracker.suppose_contact(edit self, direction: Direction) {
+  is_unknown = @play == Play.unknown(@play.widest) and @unanswered == 0
+  if is_unknown { @play = @play.after_pushing(direction) }
+}
+
 // Has such a copy take the current spell for a jam that has cleared.
 pub fn Tracker.suppose_cleared(edit self) {
   @spells.dismiss()

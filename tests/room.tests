@@ -1,5 +1,5 @@
 // When a request may be told that there's no room, and when it has to land.
-import backlash { Approach, Direction, FakeActuator, Settings }
+import backlash { Approach, Direction, FakeActuator, Move, Settings }
 import ./rig { Rig }
 
 fn valve(noise: Int = 2, tolerance: Int = 3, slack: Int = 20, smallest_move: Int = 1) -> Rig {
@@ -67,7 +67,8 @@ test "a run-up from a switch in the noise margin is measured from the margin" {
   var rig = valve(noise: 5, tolerance: 5, slack: 2, smallest_move: 9)
   rig.jog([100, 8, 9, -102, -1100])
   rig.compensator.resync(rig.actuator.read())
-  expect rig.compensator.plan(0, :from_above).first()?.steps == 5 + 2 * 9
+  expect rig.compensator.plan(0, :from_above).first()
+    == Move { purpose: :overshoot, steps: 2 + 5 + 2 * 9, compensation: 2 }
 }
 
 test "a target that the tolerance leaves room for is reached from the limit's side" {
