@@ -147,7 +147,7 @@ These hold for any settings, commands and readings, however wrong the estimate o
 - `next_move` only cuts a move that's too long. Its pieces all go its way, and take the compensation first. Only the last has its purpose, and that one should end where the move was to, or within the tolerance if it arrives. That they're as few as will do, and that a move is only given up for the reasons above, are only tested. None of this is proved of a plan's pieces.
 
 **Compensation**
-- Right after the load has followed a command, a move in the same direction gets no compensation. The same goes for a run of short commands whose readings add up to more than the noise.‡ At other times it gets no more than the commands and readings leave possible. In turning around that can be far more than `slack_ahead`, up to `max_lost_motion` plus twice the noise.
+- Right after the load has followed a command, a move in the same direction gets no compensation. The same goes for a run of short commands whose readings add up to more than the noise, unless it has shown a jam.‡ At other times it gets no more than the commands and readings leave possible. In turning around that can be far more than `slack_ahead`, up to `max_lost_motion` plus twice the noise.
 - Unless it's only making room, a move gets at least what the estimate says is open, or all the steps of a piece that's too short for that. A later piece needn't, once the readings have crept its way. A correction goes by what its own request has run into, where that differs.
 - A correction only departs from the estimated slack at a reading where its request has turned the load around, and then goes by no more than the steps lost in such a turn.† It avoids a length that other requests would try only if a command at least that long did nothing, in the last move of one of its attempts. Both are proved for a request with no other commands or readings among its moves.
 - The rest of a whole move's steps are limited by its purpose. An arrival ends within the tolerance, and a take-up goes halfway, or as far as fits. An overshoot, or a move that makes room, goes no further than a run-up needs, or halfway to a limit. The slack only comes into a run-up near a limit.
@@ -179,7 +179,7 @@ These hold for any settings, commands and readings, however wrong the estimate o
 - `plan` refuses whatever `request` does. Beyond that it fails only for a pressed switch or `:no_room` as above, or because a reading is due.
 - No call in the table panics, given arguments that fit their types and fewer than 2^64 forgettings, and `move_to` always ends. What's said of `move_to` is proved for a `drive` that gives any readings or fails at any point, and does nothing else.
 
-These hold for a steady mechanism with one width of slack, exact readings, `noise` at 0 and no end stop in its way, whose slack and sticking are within `max_lost_motion`. Apart from the one about end stops, they need any longest command not to be too low.
+These hold for a steady mechanism with one width of slack, exact readings, `noise` at 0 and no end stop in its way, whose slack and sticking are within `max_lost_motion`. Apart from the one about end stops, they need the smallest move to be under half the travel, and any longest command not to be too low.
 - Whatever is sent, the truth is between the bounds of `threshold()`, and between the tracked bounds on the place within the slack. It's never called jammed.†
 - It's never told `:end_stop`. This one also holds with `noise` set, however the readings flicker within it, and whatever you forget or give. It isn't proved across a restart or a `resync`.
 - Once it's learned, and the commands since the load last moved leave no doubt of its place, it stays so through any command that doesn't push on from a limit.

@@ -14,7 +14,7 @@ import ./src/requests
 import ./src/saves { Save }
 import ./src/settings
 import ./src/stops { Trail }
-import ./src/tracker { Estimate, Portion, Tracker }
+import ./src/tracker { Estimate, Portion, Reversal, Tracker }
 import ./src/units
 
 pub type Position = units.Position
@@ -371,6 +371,14 @@ pub fn Compensator.next_move(edit self, edit request: Request) -> Move? fails Pr
     if (old @tracker).turn_agrees_with(slack)
         and requests.hindsight_of(old request).agrees_with(slack) {
       requests.hindsight_of(request).agrees_with(slack)
+    }
+  }
+
+  // The only slack that it takes in is that of the turn which its own latest move has made.
+  claim every place: Position {
+    if requests.hindsight_of(request).width_at(place) is some(width) {
+      requests.hindsight_of(old request).width_at(place) == width
+        or ((old request).has_begun() and @tracker.reversal == Reversal { position: place, width })
     }
   }
 

@@ -59,22 +59,24 @@ pub fn compensates_needlessly(
 
 // The same goes for a run of commands one way, though none of them moved the load by more than the
 // noise. The run ends at a command that's long enough to show a jam, or at a turn by hand, which
-// is a reading that has fallen back from the furthest by more than the noise.
+// is a reading that has fallen back from the furthest by more than the noise. One whose commands
+// add up to a jam doesn't count.
 pub fn compensates_after_inching(
   edit compensator: Compensator,
   edit request: Request,
   direction: Direction,
   run: [(Distance, Reading)],
-) -> Bool {
+) -> ProofOnly<Bool> {
   claim not result
 
   settings = compensator.settings()
   start = compensator.position()
   var furthest = 0
+  spec var has_jammed = false
   for (size, reading) in run {
     spec so_far = direction.signed(compensator.position() - start)
 
-    invariant has_followed(compensator.tracked(), direction, so_far)
+    invariant has_jammed or has_followed(compensator.tracked(), direction, so_far)
     invariant so_far == 0 or not compensator.is_reading_due()
     invariant compensator.tracked().drift.toward(direction.opposite())
       <= max(furthest, settings.noise) - so_far
@@ -84,13 +86,17 @@ pub fn compensates_after_inching(
     if distance < furthest - settings.noise { break }
     furthest = max(furthest, distance)
     compensator.record(direction.signed(size), reading)
+    spec has_jammed = has_jammed or compensator.tracked().is_jammed
   }
 
-  next = compensator.next_move(edit request) catch _ { return false }
-  move = next else return false
-  direction.signed(compensator.position() - start) > settings.noise
-    and direction.signed(move.steps) > 0
-    and move.compensation > 0
+  next = compensator.next_move(edit request) catch _ { return proof_only(false) }
+  move = next else return proof_only(false)
+  proof_only(
+    direction.signed(compensator.position() - start) > settings.noise
+      and direction.signed(move.steps) > 0
+      and move.compensation > 0
+      and not has_jammed
+  )
 }
 
 // Whether the drive is known to be pushing the load this way, or the readings have crept this far.
@@ -255,6 +261,11 @@ pub fn reports_jam_early(
   var spare_up = allowance, spare_down = allowance
   var compensator = Compensator.new(settings, first)
   for (steps, reading) in history {
+    spec strain = compensator.tracked().idling.strain
+    spec spare = if strain.direction is :up { spare_up } else { spare_down }
+
+    invariant not compensator.is_reading_due()
+    invariant spare < 0 or spare + strain.total <= allowance
     invariant spare_up < 0 or spare_up + compensator.tracked().play.gap(:down).least <= allowance
     invariant spare_down < 0 or spare_down + compensator.tracked().play.gap(:up).least <= allowance
     invariant if compensator.tracked().is_jammed { spare_up < 0 or spare_down < 0 }

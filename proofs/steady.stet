@@ -29,6 +29,12 @@ fn Mechanism.suits(self, settings: Settings) -> Bool {
   settings.noise == 0 and @slack <= ceiling and @sticking <= ceiling
 }
 
+// Whether it follows the longest command that fits, from the middle of the travel. Otherwise it
+// can't be told from one that has seized.
+fn Mechanism.is_movable(self, settings: Settings) -> Bool {
+  @sticking < max((settings.high - settings.low - 1) / 2, 1)
+}
+
 // Whether any longest command is long enough that a move just over it can be cut in two that work.
 fn Mechanism.is_drivable(self, settings: Settings) -> Bool {
   not (settings.longest_command is some(longest) and longest <= 2 * @sticking)
@@ -37,6 +43,7 @@ fn Mechanism.is_drivable(self, settings: Settings) -> Bool {
 // The tracker's bounds on the place within the slack, and on sticking, have the truth between them.
 spec fn holds_truth(tracker: Tracker, mechanism: Mechanism) -> Bool {
   mechanism.suits(tracker.settings)
+    and mechanism.is_movable(tracker.settings)
     and tracker.reading == mechanism.read()
     and not tracker.is_jammed
     and tracker.crept == 0
@@ -45,9 +52,11 @@ spec fn holds_truth(tracker: Tracker, mechanism: Mechanism) -> Bool {
     and explains_idling(tracker, mechanism)
 }
 
-// Any pieces that the load has sat through went into the slack.
+// Any pieces, or commands that filled the travel, that the load has sat through went into the
+// slack.
 spec fn explains_idling(tracker: Tracker, mechanism: Mechanism) -> Bool {
   tracker.idling.ignored == 0
+    and tracker.idling.strain.total <= mechanism.gap(tracker.idling.strain.direction.opposite())
     and if tracker.idling.push is some(push) {
       back = push.direction.opposite()
       push.before.widest == tracker.play.widest
@@ -74,7 +83,7 @@ spec fn bounds_sticking(tracker: Tracker, mechanism: Mechanism) -> Bool {
 pub fn tracks_truly(settings: Settings, start: Mechanism, commands: [Steps]) -> ProofOnly<Bool> {
   claim result
 
-  if not start.suits(settings) { return proof_only(true) }
+  if not start.suits(settings) or not start.is_movable(settings) { return proof_only(true) }
   var compensator = Compensator.new(settings, start.read()), mechanism = start
   for steps in commands {
     invariant holds_truth(compensator.tracked(), mechanism) and not compensator.is_reading_due()
@@ -198,6 +207,7 @@ pub fn misses_when_learned_partway(
   claim not result
 
   if not start.suits(settings) or not start.is_drivable(settings) { return proof_only(false) }
+  if not start.is_movable(settings) { return proof_only(false) }
   var compensator = Compensator.new(settings, start.read()), mechanism = start
   var current: Request? = none
   for Turn { target, approach, steps, .. } in turns {

@@ -96,6 +96,8 @@ pub spec fn planned_with(request: Request, tracker: Tracker) -> Tracker {
 }
 
 fn for_correction(request: Request, tracker: Tracker) -> Tracker {
+  claim result.width_here() == request.hindsight.applied_to(tracker).width_here()
+
   var revised = request.hindsight.applied_to(tracker)
 
   // It's by the real limits that a command is long enough to show a jam.
