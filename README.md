@@ -181,7 +181,7 @@ These hold for any settings, commands and readings, however wrong the estimate o
 
 These hold for a steady mechanism with one width of slack, exact readings, `noise` at 0 and no end stop in its way, whose slack and sticking are within `max_lost_motion`. Apart from the one about end stops, they need the smallest move to be under half the travel, and any longest command not to be too low.
 - Whatever is sent, the truth is between the bounds of `threshold()`, and between the tracked bounds on the place within the slack. It's never called jammed.†
-- It's never told `:end_stop`. This one also holds with `noise` set, however the readings flicker within it, and whatever you forget or give. It isn't proved across a restart or a `resync`.
+- It's never told `:end_stop`. For this it only has to be steady since the request began, so it holds after any wear, stale save or `resync`. It also holds with `noise` set, however the readings flicker within it, whatever you forget or give, and beyond `max_lost_motion`.
 - Once it's learned, and the commands since the load last moved leave no doubt of its place, it stays so through any command that doesn't push on from a limit.
 - The move that should arrive, or its last piece, then gets just the slack that's really open, and lands, even in a request that began before it was learned.† The exception is a move from a chosen side that sticks. That this only happens where a limit leaves too short a run, and that a request gets to its arrival within its first attempt, are only tested.
 

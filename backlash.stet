@@ -627,3 +627,5 @@ internal spec fn Compensator.may_own(self, request: Request) -> Bool {
 }
 
 internal spec fn Compensator.has_stalled(self) -> Bool { @trail.stall is not none }
+
+internal spec fn Compensator.trailed(self) -> Trail { @trail }

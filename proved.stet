@@ -1,7 +1,9 @@
 // A rule about several calls is proved of a function that makes them. Users can't import this file.
-part proofs/corrections, proofs/forgetting, proofs/restarts, proofs/steady
+part proofs/corrections, proofs/forgetting, proofs/restarts, proofs/steady, proofs/wear
 
+import ./src/losses { Command, Loss, Losses, Stroke }
 import ./src/requests
+import ./src/stops { StopSearch, Trail }
 import ./src/tracker { Tracker }
 import ./backlash {
   Approach, Compensator, Direction, Distance, Length, Position, Reading, Request, Settings, Steps,

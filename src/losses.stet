@@ -9,13 +9,13 @@ import ./units { Direction, Distance, Position, Steps, direction_of }
 pub data Command { steps: Steps, from: Position, to: Position }
 
 // Bounds on how many steps turned the drive without moving the load.
-data Loss { least: Int, most: Int }
+pub data Loss { least: Int, most: Int }
 
 // How much of the slack is in the way.
-type Ahead = nothing | all | unknown
+pub type Ahead = nothing | all | unknown
 
 // The commands one way since the load last moved, or since one went the other way.
-data Stroke {
+pub data Stroke {
   direction: Direction,
   start: Position,
   ahead: Ahead,
@@ -24,14 +24,14 @@ data Stroke {
   turned: Distance = 0,
 } where turned <= sent
 
-data Turn { position: Position, loss: Loss }
+pub data Turn { position: Position, loss: Loss }
 
 pub type Losses {
-  stroke: Stroke? = none,
-  shortest_worked: Distance? = none,
+  pub readonly stroke: Stroke? = none,
+  pub readonly shortest_worked: Distance? = none,
   // The first time that the load turned around at each reading.
-  turns: List<Turn> = [],
-  latest_turn: Loss? = none,
+  pub readonly turns: List<Turn> = [],
+  pub readonly latest_turn: Loss? = none,
 }
 
 pub fn Losses.new() -> Losses { Losses {} }

@@ -170,6 +170,8 @@ pub spec fn begun_with(request: Request, move: Move?) -> Move? {
 
 pub spec fn hindsight_of(request: Request) -> Hindsight { request.hindsight }
 
+pub spec fn stop_search_of(request: Request) -> StopSearch { request.stop_search }
+
 pub spec fn has_found_stop(request: Request) -> Bool { request.stop_search.is_found }
 
 pub spec fn suspects_stop(request: Request) -> Bool {

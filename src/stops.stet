@@ -101,6 +101,10 @@ pub data Suspect {
 
 pub fn StopSearch.new() -> StopSearch { StopSearch {} }
 
+pub spec fn StopSearch.blames_nothing(self) -> Bool {
+  not @is_found and every suspect in @suspects { not suspect.is_slack_ruled_out }
+}
+
 pub fn StopSearch.note(edit self, trail: Trail, target: Position, settings: Settings) {
   claim if old @is_found { @is_found }
   claim if (old @suspects).is_empty() {
@@ -126,6 +130,8 @@ fn StopSearch.weigh(edit self, trail: Trail, target: Position, settings: Setting
   }
 
   for edit suspect in @suspects {
+    invariant if unexplained is none and (old self).blames_nothing() { @blames_nothing() }
+
     if trail.run is some(run) and run.is_like(suspect.stall, settings.noise) {
       is_short = run.distance_to(target) > settings.tolerance
       if is_short and suspect.runs < runs_needed { suspect.runs += 1 }
