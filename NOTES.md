@@ -1,12 +1,13 @@
 # Notes
 
 ## Open questions
-None.
+- Rule 16 has one exception. With noise set, runs that start within the noise of each other are taken to meet the same slack. If it changes sharply just there, a worn mechanism can be told `:end_stop`, as in 2 of about 290,000 drawn requests. Flicker hides where a run starts, so the rule seems to need that. Is it acceptable?
+- Should a switch inside the limits be remembered from one request to the next? It isn't, so that first attempts and plans are as they were. A new request may therefore run into it once more.
 
 ## Rules that must always hold
 1. Every move fits inside the travel limits with the noise to spare, even an overshoot, and even if what was learned is wrong.
 2. A move gets no compensation when the slack is already taken up in its direction, except in a one-sided plan's overshoot when nothing is known of the place within the slack.
-3. Running into an end stop never changes what has been learned.
+3. Running into an end stop never changes what has been learned, unless it's one with no switch that isn't found, as README.md lists.
 4. A request always ends, after no more corrections than I allowed.
 5. If I'm told that it landed, it's within my tolerance, and it came from the side that I chose.
 6. Once it has learned a steady mechanism, it lands without corrections, on any target that the mechanism can reach from my side, unless my longest command is lower than README.md says it can go. It has learned one when `slack_at` and `slack_ahead` give its slack and the place within it, and the bounds of `threshold()` are a step apart.
@@ -63,7 +64,7 @@ None.
 - Movement against the command, or without one, is taken for a turn by hand: the place within the slack is forgotten, and the estimates are kept. That includes movement that only adds up to more than the noise over several readings.
 - A mechanism that starts outside the limits is only moved back toward them.
 - A plan is refused only for what's so now. A problem that it only foresees ends it early.
-- A plan lists all of a move's pieces, or none if the whole move might not fit.
+- A plan lists none of a move's pieces if the whole move might not fit. It lists only some of a move that it foresees being given up.
 - A plan that was sent without readings is reported by `resync`, which forgets the place within the slack.
 - Nothing is known of that place after a cold start, a turn by hand or a jam either, nor after a restore that doesn't keep it. A one-sided plan stops supposing once a command has been recorded, unless that was known to stick.
 - A travel that's mostly slack, sticking and noise needn't always land.

@@ -50,7 +50,7 @@ That prints `at 300, with 12 steps of slack`. demo/main.stet is a longer program
 | `max_lost_motion` | A quarter of the travel | Sitting still for more steps than this, plus twice the noise, is a jam. |
 | `longest_command` | None | The most steps that your driver accepts in one command. |
 
-A request that doesn't land fails with `:outside_limits`, `:no_room`, `:end_stop`, `:jammed`, `:out_of_corrections` or `:reading_due`, and keeps what it learned, unless it found an end stop with no switch. Finding a slack of thousands of steps can use up the default corrections, so allow more for such a mechanism, or ask again. So can finding a jam, unless `max_lost_motion` is set well below a long travel. Now and then a request runs out of them beside a limit or a sharp change of slack, and lands if you ask again. It may never land if slack, sticking and noise take up much of the travel.
+A request that doesn't land fails with `:outside_limits`, `:no_room`, `:end_stop`, `:jammed`, `:out_of_corrections` or `:reading_due`, and keeps what it learned, unless it found an end stop with no switch. Finding a slack of thousands of steps can use up the default corrections, so allow more for such a mechanism, or ask again. So can finding a jam, unless `max_lost_motion` is set well below a long travel. Now and then a request runs out of them beside a limit or a sharp change of slack, and usually lands if you ask again. It may never land if slack, sticking and noise take up much of the travel.
 
 **A jam** is reported whatever `max_lost_motion` is, given enough corrections. If its own moves don't show one, a request keeps pushing the way that has most room, as far as fits, until those commands add up to more than both that setting and the travel. So a setting of many times the travel takes many commands. A mechanism that ignores the longest command that fits counts as jammed too.
 
@@ -79,10 +79,6 @@ These two rules can't catch everything:
 
 A steady mechanism is *learned* when `slack_at` and `slack_ahead` give its slack and the place within it, and the bounds of `threshold()` are a step apart. Ordinary requests soon teach the slack, but those bounds only close as you ask for short moves. Until they have, a move whose length is between them may stick, and cost corrections.
 
-## Known limits
-Asking again doesn't cure these. REVIEWS.md has inputs for them.
-- With both `noise` and a longest command set, a one-sided request can rarely go round for ever, unless the mechanism is learned.
-
 ## A longest command
 With `longest_command` set, no move that's handed out, sent or listed in a plan is longer, with its compensation included. A longer one goes out as the fewest pieces that will do. Report each like any move, and the rest is worked out from its reading. Only the last piece has the move's purpose, and the others have `:more_to_come`. A piece's `compensation` is how many of its own steps are meant for the slack. Your own commands may be of any length.
 
@@ -92,9 +88,9 @@ The last two pieces share their steps, so that neither is a scrap that sticks. W
 
 - The pieces count as one of an attempt's five moves, however many there are.
 - A move is given up, with no last piece, if a reading leaves too little of it or no room for it, or the load sits through all that was left. It still counts as one, and the request goes on from there.
-- Pieces that do nothing add up, so a jam is still reported, and so is an end stop. A stop with no switch can be called a jam a little sooner, if a piece that's pushed into it is shorter than any move that has worked.
+- Pieces that do nothing add up, so a jam is still reported, and so are most end stops. A stop with no switch can be called a jam a little sooner, if a piece that's pushed into it is shorter than any move that has worked.
 - Keep `max_lost_motion` well above the slack. If the two are within twice the noise, flicker can very rarely pass for a jam.
-- A plan lists every piece, at 16 bytes each, so use `move_to` or `next_move` for a move of many millions of them.
+- A plan lists its pieces one by one, at 16 bytes each, so use `move_to` or `next_move` for a move of many millions of them.
 
 ## Restarting
 Storing the line is your job. **Save between requests,** since an end stop can't take back what a line already holds.
@@ -132,8 +128,18 @@ The restored compensator has each region's latest reversals, any figures that yo
 
 A figure fails with `:unsuited` by the same rule as a restore, and then changes nothing.
 
+## Known limits
+These are beside what the rules above can't catch. REVIEWS.md has inputs for them.
+- With both `noise` and a longest command set, a one-sided request can rarely go round for ever, unless the mechanism is learned.
+- Sending plan after plan may never land a mechanism that isn't learned, even if you record every move. Use a request, whose corrections go by what it has run into.
+- With a longest command, a plan can stop partway through a move's pieces if the slack has widened.
+- Beside a limit, a request can need more corrections than the default however often you ask, if the mechanism has stiffened or its pieces rock inside the slack.
+- An end stop with no switch can be missed if it's nearer to the target than the smallest move, or because of a longest command. It then spoils the estimates.
+- With flicker, lost commands can very rarely pass for an end stop.
+- Finding a jam in pieces takes `max_lost_motion` steps, which can be millions of commands on a long travel.
+
 ## What's proved
-These hold for any settings, commands and readings, however wrong the estimate or a figure is, and however stale a save. They don't promise that a request lands, and REVIEWS.md has some that never do. Two marks narrow a proof:
+These hold for any settings, commands and readings, however wrong the estimate or a figure is, and however stale a save. They don't promise that a request lands, and the known limits give some that never do. Two marks narrow a proof:
 - † From a cold start, with no `resync`, and nothing forgotten or given.
 - ‡ For whole moves and your own commands, but not for the pieces that a request hands out.
 
@@ -150,8 +156,8 @@ These hold for any settings, commands and readings, however wrong the estimate o
 - Right after the load has followed a command, a move in the same direction gets no compensation. The same goes for a run of short commands whose readings add up to more than the noise, unless it has shown a jam.‡ At other times it gets no more than the commands and readings leave possible. In turning around that can be far more than `slack_ahead`, up to `max_lost_motion` plus twice the noise.
 - Unless it's only making room, a move gets at least what the estimate says is open, or all the steps of a piece that's too short for that. A later piece needn't, once the readings have crept its way. A correction goes by what its own request has run into, where that differs.
 - A correction only departs from the estimated slack at a reading where its request has turned the load around, and then goes by no more than the steps lost in such a turn.† It avoids a length that other requests would try only if a command at least that long did nothing, in the last move of one of its attempts. Both are proved for a request with no other commands or readings among its moves.
-- The rest of a whole move's steps are limited by its purpose. An arrival ends within the tolerance, and a take-up goes halfway, or as far as fits. An overshoot, or a move that makes room, goes no further than a run-up needs, or halfway to a limit. The slack only comes into a run-up near a limit.
-- A plan's first move keeps to those upper bounds too, except that the bound by purpose isn't proved if it's cut. A later one gets no compensation if the move before it should visibly move the load the same way. The lengths of the later ones are only proved as a total.
+- The rest of a whole move's steps are limited by its purpose. An arrival ends within the tolerance, and a take-up goes halfway, or as far as fits. An overshoot, or a move that makes room, goes no further than a run-up needs, or halfway to a limit. The slack only comes into a run-up near a limit. A correction may go by narrower limits, and that those are switches which it has met is only tested.
+- A plan's first move keeps to those upper bounds too, except that the bound by purpose isn't proved if it's cut. What a one-sided plan supposes of the slack is only tested. A later one gets no compensation if the move before it should visibly move the load the same way. The lengths of the later ones are only proved as a total.
 
 **Landing**
 - `next_move` says that a request has landed, `move_to` succeeds, and a plan is empty, only when the reading is within the tolerance and the load came from the chosen side.
@@ -179,7 +185,7 @@ These hold for any settings, commands and readings, however wrong the estimate o
 - `plan` refuses whatever `request` does. Beyond that it fails only for a pressed switch or `:no_room` as above, or because a reading is due.
 - No call in the table panics, given arguments that fit their types and fewer than 2^64 forgettings, and `move_to` always ends. What's said of `move_to` is proved for a `drive` that gives any readings or fails at any point, and does nothing else.
 
-These hold for a steady mechanism with one width of slack, exact readings, `noise` at 0 and no end stop in its way, whose slack and sticking are within `max_lost_motion`. Apart from the one about end stops, they need the smallest move to be under half the travel, and any longest command not to be too low.
+These hold for a steady mechanism with one width of slack, exact readings, `noise` at 0 and no end stop in its way, whose slack and sticking are within `max_lost_motion`. Apart from the one about end stops, they need the smallest move to be 1 or under half the travel, and any longest command not to be too low.
 - Whatever is sent, the truth is between the bounds of `threshold()`, and between the tracked bounds on the place within the slack. It's never called jammed.†
 - It's never told `:end_stop`. For this it only has to be steady since the request began, so it holds after any wear, stale save or `resync`. It also holds with `noise` set, however the readings flicker within it, whatever you forget or give, and beyond `max_lost_motion`.
 - Once it's learned, and the commands since the load last moved leave no doubt of its place, it stays so through any command that doesn't push on from a limit.
@@ -191,11 +197,13 @@ The tests use a simulated actuator, and no real hardware.
 - A learned mechanism lands with no corrections on every target that it can reach, also with `noise` set and a different slack in each region. With readings that flicker, it's only tested to land.
 - Once just the slack is learned, a request away from the limits takes a correction only if a move sticks at a length that wasn't known to, and no length sticks more than twice.
 - Requests land from a cold start, and from any start near a limit, unless the longest run from that limit, with its slack and the tolerance, is shorter than the smallest move.
-- Given 40 corrections, requests land where the slack changes within a region, or where the slack or the sticking has changed since it was learned.
+- Given 40 corrections, requests land where the slack changes within a region, or where the slack or the sticking has changed since it was learned. For new sticking, that's tested with `noise` set too.
+- A worn mechanism whose slack differs along the travel isn't told `:end_stop`, with `noise` at 0.
+- Given 40 corrections, a cold request near a switch inside the limits lands, apart from the first known limit. It meets the switch twice at most, unless it approaches from that side.
 - From near a limit, a learned mechanism lands on a target at or beside it, and backs away only for a run-up.
-- A learned mechanism that's sent each plan lands, by the same moves as `move_to`.
-- A learned mechanism's pieces add up to just the moves that it gets with no longest command, in requests and in plans. With one that isn't too low, requests also land from a cold start, through flicker, and after the mechanism has changed or a figure was wrong, and jams and end stops are reported.
-- A jam is reported, in the middle of the travel or at a limit, and leaves a learned mechanism's estimates as they were.
+- A learned mechanism that's sent each plan lands, by the same moves as `move_to`. From one side and clear of the limits, it ends on its targets without readings too.
+- A learned mechanism's pieces add up to just the moves that it gets with no longest command, in requests and in plans. With one that isn't too low, requests also land from a cold start, through flicker, and after the mechanism has changed or a figure was wrong, and jams and end stops are reported, apart from the known limits.
+- A jam is reported, in the middle of the travel or at a limit, whatever `max_lost_motion` is, and leaves a learned mechanism's estimates as they were.
 - A request finds an end stop with no switch just when a slow model of the rule does, and by `next_move` too it has then learned nothing.
 - Shorter requests take no detour after one spell, and a mechanism that has stiffened is believed after two.
 - A sample line is refused wherever it's cut, and whichever character is changed. A CRC-32 sees to the second, and is no defense against forgery.
