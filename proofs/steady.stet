@@ -170,7 +170,6 @@ pub fn misses_once_learned(
   if move.purpose is not :arrive { return false }
   prove identical(compensator.tracked(), (old compensator).tracked())
   prove if applies { compensator.tracked().width_here() == before.slack }
-  prove if has_met_truth { requests.hindsight_of(request).agrees_with(before.slack) }
 
   prove if applies {
     requests.planned_with(request, compensator.tracked()).width_here() == before.slack

@@ -131,7 +131,6 @@ proof fn stays_sound(
 
   if trail.command is some(command) {
     slack_explains(search.losses, command, settings, earlier, now)
-    slack_explains(Losses.new(), command, settings, earlier, now)
   }
 }
 

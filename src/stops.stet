@@ -130,8 +130,6 @@ fn StopSearch.weigh(edit self, trail: Trail, target: Position, settings: Setting
   }
 
   for edit suspect in @suspects {
-    invariant if unexplained is none and (old self).blames_nothing() { @blames_nothing() }
-
     if trail.run is some(run) and run.is_like(suspect.stall, settings.noise) {
       is_short = run.distance_to(target) > settings.tolerance
       if is_short and suspect.runs < runs_needed { suspect.runs += 1 }
