@@ -64,7 +64,7 @@ Slack takes the same steps from every run that starts at the same reading, and n
 
 These two rules can't catch everything:
 - An end stop isn't found if the push into it is of a length that has never worked, as after a cold start or `forget_sticking`, or is within twice the noise. Nor is it if the request runs out of corrections first, and finding one usually takes six to nine, or more if the readings flicker. The stop then passes for slack and sticking.
-- Nor is it found while slack could explain its runs. That's so if no two start at the same reading, if those that do lose the same steps to within twice the noise, or if all that's lost is a piece that may have stuck.
+- Nor is it found while slack could explain its runs. That's so if no two start at the same reading, if those that do lose the same steps to within twice the noise, if all that's lost is a piece that may have stuck, or if you send your own commands or `resync` between them.
 - With `noise` set, a sharp change of slack within the noise of where the runs start can very rarely pass for an end stop, on a mechanism that has also stiffened.
 - A request may say `:jammed` first. It does if the target is more than `max_lost_motion` behind the stop, and can if its overshoot heads into the stop.
 - A stop that's only hit by your own commands, or by a request that lands all the same, can pass for slack and sticking too.
