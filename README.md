@@ -129,7 +129,7 @@ The restored compensator has each region's latest reversals, any figures that yo
 A figure fails with `:unsuited` by the same rule as a restore, and then changes nothing.
 
 ## Known limits
-These are beside what the rules above can't catch. REVIEWS.md has inputs for them.
+These are beside what the rules above can't catch.
 - With both `noise` and a longest command set, a one-sided request can rarely go round for ever, unless the mechanism is learned.
 - Sending plan after plan may never land a mechanism that isn't learned, even if you record every move. Use a request, whose corrections go by what it has run into.
 - With a longest command, a plan can stop partway through a move's pieces if the slack has widened.
