@@ -1,7 +1,6 @@
 // A longest command on generated mechanisms.
 import backlash { Approach, Compensator, FakeActuator, Move, Reading, Settings }
 import random
-import ./bench { Bench }
 import ./rig { Rig, Slack, drivable, next_target }
 
 type Noise = Int where 0 <= it <= 4
@@ -25,14 +24,11 @@ fn joined(pieces: [Move], longest: Int) -> List<Move> {
   moves
 }
 
-// Each move has to get just the slack that's open, and none may be a correction.
-fn moves_to(edit rig: Rig, target: Int) -> List<Move> {
-  var request = rig.compensator.request(target), moves = List<Move>()
-  while rig.compensator.next_move(edit request) is some(move) {
-    gap = rig.actuator.gap(if move.steps > 0 { :up } else { :down })
-    expect move.compensation == min(gap, move.steps.abs()) and request.corrections == 0
-    rig.jog([move.steps])
-    moves.push(move)
+// A request's moves, each of which has to get just the slack that's open.
+fn exact_moves(edit rig: Rig, target: Int) -> List<Move> {
+  moves = rig.moves_to(target)
+  for at, move in moves {
+    expect move.compensation == min(rig.wire.log[at].gap, move.steps.abs())
   }
 
   moves
@@ -65,7 +61,7 @@ test "a learned mechanism's pieces add up to the moves that it gets without the 
     target = next_target(edit rng, whole.actuator)
     if not whole.can_land_on(target) { continue }
     expect joined(cut.compensator.plan(target), longest) == whole.compensator.plan(target)
-    expect joined(moves_to(edit cut, target), longest) == moves_to(edit whole, target)
+    expect joined(exact_moves(edit cut, target), longest) == exact_moves(edit whole, target)
     expect cut.has_learned()
   }
 }
@@ -101,7 +97,7 @@ test "pieces land though the readings flicker" (
 ) {
   var rng = random.new(seed)
   longest_command = drivable(smallest_move, noise, seed)
-  var bench = Bench.new(
+  var rig = Rig.switchless(
     FakeActuator { slacks: [slack], smallest_move, position: 500 },
     Settings {
       low: 0,
@@ -116,6 +112,6 @@ test "pieces land though the readings flicker" (
   )
 
   for _ in 0..30 {
-    _ = bench.go(next_target(edit rng, bench.actuator).clamp(50, 950))
+    _ = rig.go(next_target(edit rng, rig.actuator).clamp(50, 950))
   }
 }

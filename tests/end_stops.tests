@@ -1,61 +1,61 @@
 // An end stop that no switch reports.
 import backlash { Approach, Compensator, Direction, FakeActuator, Reading, Settings }
 import random
-import ./bench { Bench, Sent }
-import ./rig { Slack, next_target, none_and_drivable }
+import ./rig { Rig, Slack, next_target, none_and_drivable }
+import ./wire { Sent }
 
 type Noise = Int where 0 <= it <= 4
 type SmallestMove = Int where 1 <= it <= 20
 
-fn stopped_at_700() -> Bench {
-  var bench = Bench.trained()
-  bench.actuator.high = 700
-  bench
+fn stopped_at_700() -> Rig {
+  var rig = Rig.trained()
+  rig.actuator.high = 700
+  rig
 }
 
 test "an end stop with no switch is reported, and spoils nothing" {
-  var bench = stopped_at_700()
-  expect bench.go(750) fails :end_stop
-  expect bench.log.count(sent => sent.from < 700 and sent.to == 700) <= 3
-  expect bench.has_true_estimates()
-  expect bench.go(650) == [-70]
-  expect bench.go(660) == [30]
-  expect bench.go(662) == [2]
+  var rig = stopped_at_700()
+  expect rig.go(750) fails :end_stop
+  expect rig.wire.log.count(sent => sent.from < 700 and sent.to == 700) <= 3
+  expect rig.has_true_estimates()
+  expect rig.go(650) == [-70]
+  expect rig.go(660) == [30]
+  expect rig.go(662) == [2]
 }
 
 test "an end stop isn't remembered" {
-  var bench = stopped_at_700()
+  var rig = stopped_at_700()
   for _ in 0..2 {
-    expect bench.go(750) fails :end_stop
-    expect bench.has_true_estimates()
+    expect rig.go(750) fails :end_stop
+    expect rig.has_true_estimates()
   }
 
-  bench.actuator.high = 1000
-  _ = bench.go(750)
-  expect bench.actuator.position == 750
+  rig.actuator.high = 1000
+  _ = rig.go(750)
+  expect rig.actuator.position == 750
 }
 
 test "a valve that seats short of its limit is at an end stop" {
-  var bench = Bench.trained()
-  bench.actuator.low = 5
-  expect bench.go(0) fails :end_stop
-  expect bench.has_true_estimates()
-  expect bench.go(50) == [65]
-  expect bench.go(40) == [-30]
-  expect bench.go(38) == [-2]
+  var rig = Rig.trained()
+  rig.actuator.low = 5
+  expect rig.go(0) fails :end_stop
+  expect rig.has_true_estimates()
+  expect rig.go(50) == [65]
+  expect rig.go(40) == [-30]
+  expect rig.go(38) == [-2]
 }
 
 test "an end stop is found by move_to, and on the last correction that's allowed" {
   for max_corrections in 0..=10 {
-    var bench = Bench.new(
+    var rig = Rig.switchless(
       FakeActuator { high: 700, slacks: [20], position: 500 },
       Settings { low: 0, high: 1000, max_corrections },
     )
 
-    bench.jog([100, -200, 100, 1])
+    rig.jog([100, -200, 100, 1])
     var runs = 0
-    edit actuator = bench.actuator
-    _ = bench.compensator.move_to(750, steps => {
+    edit actuator = rig.actuator
+    _ = rig.compensator.move_to(750, steps => {
       if steps > 0 and actuator.position < 700 { runs += 1 }
       Reading { position: actuator.move(steps).position }
     }) catch problem {
@@ -68,63 +68,63 @@ test "an end stop is found by move_to, and on the last correction that's allowed
 
 test "an end stop is found on the longest travel" {
   end = 1_000_000_000_000_000
-  var bench = Bench.new(
+  var rig = Rig.switchless(
     FakeActuator { low: -end, high: end / 2, slacks: [end / 100], position: 0 },
     Settings { low: -end, high: end, regions: 1000 },
   )
 
-  bench.jog([1, -end / 10])
-  expect bench.go(end / 2 + end / 10) fails :end_stop
-  expect bench.compensator.slack_at(0) == end / 100
+  rig.jog([1, -end / 10])
+  expect rig.go(end / 2 + end / 10) fails :end_stop
+  expect rig.compensator.slack_at(0) == end / 100
 }
 
 test "a request that has found an end stop sends nothing more, and takes back nothing more" {
-  var bench = stopped_at_700()
-  var request = bench.compensator.request(750)
-  while (bench.compensator.next_move(edit request) catch :end_stop { none }) is some(move) {
-    bench.jog([move.steps, 0, 0])
+  var rig = stopped_at_700()
+  var request = rig.compensator.request(750)
+  while (rig.compensator.next_move(edit request) catch :end_stop { none }) is some(move) {
+    rig.jog([move.steps, 0, 0])
   }
 
-  expect bench.has_true_estimates()
-  bench.actuator.slacks = [30]
-  bench.jog([-50, 50, -50])
-  expect bench.compensator.next_move(edit request) fails :end_stop
-  expect bench.compensator.slack_at(700) == 30
+  expect rig.has_true_estimates()
+  rig.actuator.slacks = [30]
+  rig.jog([-50, 50, -50])
+  expect rig.compensator.next_move(edit request) fails :end_stop
+  expect rig.compensator.slack_at(700) == 30
 }
 
 test "asking a request that's out of corrections doesn't count its last run again" {
-  var bench = Bench.new(
+  var rig = Rig.switchless(
     FakeActuator { high: 700, slacks: [20], position: 500 },
     Settings { low: 0, high: 1000, max_corrections: each(0..6) },
   )
 
-  bench.jog([100, -200, 100, 1])
-  var request = bench.compensator.request(750)
+  rig.jog([100, -200, 100, 1])
+  var request = rig.compensator.request(750)
   for _ in 0..20 {
-    next = bench.compensator.next_move(edit request) catch :out_of_corrections { continue }
-    if next is some(move) { bench.jog([move.steps]) }
+    next = rig.compensator.next_move(edit request) catch :out_of_corrections { continue }
+    if next is some(move) { rig.jog([move.steps]) }
   }
 
-  expect bench.compensator.next_move(edit request) fails :out_of_corrections
+  expect rig.compensator.next_move(edit request) fails :out_of_corrections
 }
 
 test "pushes into an end stop don't count as a spell afterward" {
-  var bench = stopped_at_700()
-  expect bench.go(750) fails :end_stop
-  bench.jog([-300])
-  bench.to_lose = 2
-  _ = bench.go(400)
-  expect bench.has_true_estimates()
+  var rig = stopped_at_700()
+  expect rig.go(750) fails :end_stop
+  rig.jog([-300])
+  rig.wire.to_lose = 2
+  _ = rig.go(400)
+  expect rig.has_true_estimates()
 }
 
 test "the search starts again if the load is seen past the place between two moves" {
-  var bench = stopped_at_700(), runs = 0
-  var request = bench.compensator.request(750)
+  var rig = stopped_at_700(), runs = 0
+  var request = rig.compensator.request(750)
   is_by_hand = each(false, true)
-  while (bench.compensator.next_move(edit request) catch _ { none }) is some(move) {
-    bench.jog([move.steps])
-    if bench.log.last() is some(sent) and sent.from < 700 and sent.to == 700 { runs += 1 }
-    if runs == 2 and move.steps < 0 { visit(edit bench.compensator, 701, is_by_hand) }
+  while (rig.compensator.next_move(edit request) catch _ { none }) is some(move) {
+    rig.jog([move.steps])
+    if rig.wire.log.last() is some(sent) and sent.from < 700 and sent.to == 700 { runs += 1 }
+    if runs == 2 and move.steps < 0 { visit(edit rig.compensator, 701, is_by_hand) }
   }
 
   expect runs > 3
@@ -143,7 +143,8 @@ fn visit(edit compensator: Compensator, far: Int, is_by_hand: Bool) {
 }
 
 // The rule in README.md. Returns how many of a request's moves it took to show an end stop.
-fn moves_to_end_stop(log: [Sent], target: Int, settings: Settings) -> Int? {
+// `worked` has the shortest length that `threshold()` had ever said works, before each of them.
+fn moves_to_end_stop(log: [Sent], worked: [Int], target: Int, settings: Settings) -> Int? {
   Settings { noise, tolerance, .. } = settings
 
   // A push that stalls while another is suspected adds to the same evidence.
@@ -151,7 +152,8 @@ fn moves_to_end_stop(log: [Sent], target: Int, settings: Settings) -> Int? {
   for at, push in log {
     way = push.steps.sign()
     if way != (target - push.to).sign() or (push.to - push.from).abs() > noise { continue }
-    if not (push.was_taken_up and push.had_worked and push.steps.abs() > 2 * noise) { continue }
+    had_worked = push.steps.abs() >= worked[at]
+    if not (push.was_taken_up and had_worked and push.steps.abs() > 2 * noise) { continue }
     var since = at + 1, runs = 0, is_slack_ruled_out = false
     while is_explained.has(since - 1) { since -= 1 }
     for index in at + 1..log.size {
@@ -226,23 +228,36 @@ fn slack_explains_last(log: [Sent], settings: Settings) -> Bool {
   lost.least <= settings.travel() / 4 or lost.least <= (turns.last() else lost).most
 }
 
+fn shortest_working(rig: Rig) -> Int {
+  rig.compensator.threshold().smallest_effective else Int.max_value()
+}
+
 // Carries out a request, which has to end with `:end_stop` just when the rule says.
-fn expect_rule(edit bench: Bench, target: Int) {
-  before = bench.learned()
-  shortest_before = bench.shortest_worked
-  bench.log.clear()
-  var request = bench.compensator.request(target) catch _ { return }
-  var is_stopped = false
-  bench.finish(edit request) catch problem { is_stopped = problem is :end_stop }
-  needed = moves_to_end_stop(bench.log, target, bench.compensator.settings())
-  expect needed == if is_stopped { bench.log.size } else { none }
+fn expect_rule(edit rig: Rig, edit shortest_worked: Int, target: Int) {
+  before = rig.estimates()
+  rig.wire.log.clear()
+  var request = rig.compensator.request(target) catch _ { return }
+  var worked: List<Int> = [shortest_worked], is_stopped = false
+  loop {
+    has_sent = rig.advance(edit request) catch problem {
+      is_stopped = problem is :end_stop
+      break
+    }
+
+    if not has_sent { break }
+    shortest_worked = min(shortest_worked, shortest_working(rig))
+    worked.push(shortest_worked)
+  }
+
+  needed = moves_to_end_stop(rig.wire.log, worked, target, rig.compensator.settings())
+  expect needed == if is_stopped { rig.wire.log.size } else { none }
   if not is_stopped { return }
 
-  expect bench.compensator.next_move(edit request) fails :end_stop
-  expect bench.learned() == before
+  expect rig.compensator.next_move(edit request) fails :end_stop
+  expect rig.estimates() == before
 
   // Which lengths have worked is part of what's taken back.
-  bench.shortest_worked = shortest_before
+  shortest_worked = worked[0]
 }
 
 test "a request finds an end stop just when the rule says, and then has learned nothing" (
@@ -256,7 +271,7 @@ test "a request finds an end stop just when the rule says, and then has learned 
   set_time_limit(120s)
   longest_command = none_and_drivable(smallest_move, noise, seed)
   var rng = random.new(seed)
-  var trained = Bench.new(
+  var trained = Rig.switchless(
     FakeActuator { slacks: slacks.map(slack => Int(slack)), smallest_move, position: 500 },
     Settings {
       low: 0,
@@ -272,14 +287,14 @@ test "a request finds an end stop just when the rule says, and then has learned 
 
   trained.jog([100, -200, 100, smallest_move, smallest_move + noise])
   for _ in 0..10 {
-    var bench = copy trained
-    bench.actuator.low = rng.below(300)
-    bench.actuator.high = 1000 - rng.below(300)
+    var rig = copy trained, shortest_worked = shortest_working(trained)
+    rig.actuator.low = rng.below(300)
+    rig.actuator.high = 1000 - rng.below(300)
     for _ in 0..4 {
-      stop = if rng.below(2) == 0 { bench.actuator.low } else { bench.actuator.high }
+      stop = if rng.below(2) == 0 { rig.actuator.low } else { rig.actuator.high }
       reach = [12, 100][rng.below(2)]
-      bench.to_lose = rng.below(3)
-      expect_rule(edit bench, stop - reach + rng.below(2 * reach + 1))
+      rig.wire.to_lose = rng.below(3)
+      expect_rule(edit rig, edit shortest_worked, stop - reach + rng.below(2 * reach + 1))
     }
   }
 }
@@ -291,17 +306,17 @@ test "an end stop near either limit is found within the default corrections" (
   seed: u32,
 ) {
   var rng = random.new(seed)
-  var bench = Bench.new(FakeActuator { slacks: [slack], smallest_move, position: 500 })
-  bench.jog([100, -200, 100, smallest_move])
-  before = bench.learned()
+  var rig = Rig.switchless(FakeActuator { slacks: [slack], smallest_move, position: 500 })
+  rig.jog([100, -200, 100, smallest_move])
+  before = rig.estimates()
   for _ in 0..10 {
     inside = smallest_move + rng.below(60)
-    bench.actuator.low = inside
-    bench.actuator.high = 1000 - inside
+    rig.actuator.low = inside
+    rig.actuator.high = 1000 - inside
     behind = smallest_move + rng.below(inside - smallest_move + 1)
-    expect bench.go(500 + limit.signed(500 - inside + behind)) fails :end_stop
-    expect bench.learned() == before
-    bench.jog([limit.signed(-400)])
+    expect rig.go(500 + limit.signed(500 - inside + behind)) fails :end_stop
+    expect rig.estimates() == before
+    rig.jog([limit.signed(-400)])
   }
 }
 
@@ -315,7 +330,7 @@ test "a steady mechanism with nothing in its way is never told of an end stop" (
 ) {
   longest_command = none_and_drivable(1, 0, seed)  // This one may be too low.
   var rng = random.new(seed)
-  var bench = Bench.new(
+  var rig = Rig.switchless(
     FakeActuator { slacks: slacks.map(slack => Int(slack)), smallest_move, position: 500 },
     Settings {
       low: 0,
@@ -330,9 +345,7 @@ test "a steady mechanism with nothing in its way is never told of an end stop" (
   )
 
   for _ in 0..100 {
-    if rng.below(4) == 0 { bench.jog(List.filled(5, rng.below(13) - 6)) }
-    _ = bench.go(next_target(edit rng, bench.actuator)) catch problem {
-      expect problem != :end_stop
-    }
+    if rng.below(4) == 0 { rig.jog(List.filled(5, rng.below(13) - 6)) }
+    _ = rig.go(next_target(edit rng, rig.actuator)) catch problem { expect problem != :end_stop }
   }
 }

@@ -1,96 +1,96 @@
 // Forgetting while a request is under way.
 import backlash { FakeActuator, Request }
-import ./bench { Bench }
+import ./rig { Rig }
 
 test "an end stop puts the slack back to how forgetting left it" {
-  var bench = Bench.trained()
-  bench.actuator.high = 700
-  var request = bench.compensator.request(750)
-  for _ in 0..each(1..=8) { expect bench.advance(edit request) }
+  var rig = Rig.trained()
+  rig.actuator.high = 700
+  var request = rig.compensator.request(750)
+  for _ in 0..each(1..=8) { expect rig.advance(edit request) }
   width: Int? = each(25, none)
-  bench.compensator.forget_slack(width)
-  expect bench.finish(edit request) fails :end_stop
-  expect bench.has_slack(width) and bench.has_bounds(0, 1)
+  rig.compensator.forget_slack(width)
+  expect rig.finish(edit request) fails :end_stop
+  expect rig.has_slack(width) and rig.has_bounds(0, 1)
 }
 
 test "an end stop puts the sticking back to how forgetting left it" {
-  var bench = Bench.trained()
-  bench.actuator.high = 700
-  var request = bench.compensator.request(750)
-  for _ in 0..each(2..=8) { expect bench.advance(edit request) }
+  var rig = Rig.trained()
+  rig.actuator.high = 700
+  var request = rig.compensator.request(750)
+  for _ in 0..each(2..=8) { expect rig.advance(edit request) }
   smallest_move = each(1, 5)
-  bench.compensator.forget_sticking(smallest_move)
-  expect bench.finish(edit request) fails :end_stop
-  expect bench.has_slack(20) and bench.has_bounds(smallest_move - 1, none)
+  rig.compensator.forget_sticking(smallest_move)
+  expect rig.finish(edit request) fails :end_stop
+  expect rig.has_slack(20) and rig.has_bounds(smallest_move - 1, none)
 }
 
 test "if the sticking is forgotten before the push, its length hasn't worked, so no stop is found" {
-  var bench = Bench.trained()
-  bench.actuator.high = 700
-  var request = bench.compensator.request(750)
-  expect bench.advance(edit request) and bench.actuator.position == 700
-  bench.compensator.forget_sticking()
-  expect bench.finish(edit request) fails :out_of_corrections
+  var rig = Rig.trained()
+  rig.actuator.high = 700
+  var request = rig.compensator.request(750)
+  expect rig.advance(edit request) and rig.actuator.position == 700
+  rig.compensator.forget_sticking()
+  expect rig.finish(edit request) fails :out_of_corrections
 }
 
 test "each request that was under way goes back to the latest forgetting, and a later one doesn't" {
-  var bench = Bench.trained()
-  bench.actuator.high = 700
-  var first = bench.compensator.request(750), second = bench.compensator.request(740)
-  expect bench.advance(edit first)
-  bench.compensator.forget_slack(30)
-  expect bench.advance(edit second)
-  bench.compensator.forget_slack(25)
-  expect bench.finish(edit first) fails :end_stop
-  expect bench.has_slack(25)
-  expect bench.finish(edit second) fails :end_stop
-  expect bench.has_slack(25)
+  var rig = Rig.trained()
+  rig.actuator.high = 700
+  var first = rig.compensator.request(750), second = rig.compensator.request(740)
+  expect rig.advance(edit first)
+  rig.compensator.forget_slack(30)
+  expect rig.advance(edit second)
+  rig.compensator.forget_slack(25)
+  expect rig.finish(edit first) fails :end_stop
+  expect rig.has_slack(25)
+  expect rig.finish(edit second) fails :end_stop
+  expect rig.has_slack(25)
 
-  bench.jog([-100])
-  expect bench.go(750) fails :end_stop
-  expect bench.has_slack(20)
+  rig.jog([-100])
+  expect rig.go(750) fails :end_stop
+  expect rig.has_slack(20)
 }
 
 // Has a request take in what the latest move ran into, without sending its next.
-fn look_back(edit bench: Bench, edit request: Request) {
-  _ = bench.compensator.next_move(edit request)
-  bench.jog([0])
+fn look_back(edit rig: Rig, edit request: Request) {
+  _ = rig.compensator.next_move(edit request)
+  rig.jog([0])
 }
 
 test "a correction doesn't go by a slack that its request met before it was forgotten" {
-  var bench = Bench.trained()
-  bench.actuator.slacks = [40]
-  var request = bench.compensator.request(500)
-  expect bench.advance(edit request)
-  if each(false, true) { look_back(edit bench, edit request) }
+  var rig = Rig.trained()
+  rig.actuator.slacks = [40]
+  var request = rig.compensator.request(500)
+  expect rig.advance(edit request)
+  if each(false, true) { look_back(edit rig, edit request) }
 
-  bench.actuator = FakeActuator { ..bench.actuator, slacks: [5], backed_off: 5 }
-  bench.compensator.forget_slack()
-  look_back(edit bench, edit request)
+  rig.actuator = FakeActuator { ..rig.actuator, slacks: [5], backed_off: 5 }
+  rig.compensator.forget_slack()
+  look_back(edit rig, edit request)
 
   // It's back where it turned and lost 40 steps.
-  bench.jog([35])
-  expect bench.actuator.position == 550
-  expect bench.compensator.next_move(edit request)?.compensation == 5
+  rig.jog([35])
+  expect rig.actuator.position == 550
+  expect rig.compensator.next_move(edit request)?.compensation == 5
 }
 
 test "a correction doesn't lengthen its run-up for a move that stuck before that was forgotten" {
-  var bench = Bench.new(FakeActuator { slacks: [20], position: 500 })
-  bench.jog([100, -200, 100])
-  var request = bench.compensator.request(550, :from_below)
-  look_back(edit bench, edit request)
-  bench.jog([100])
+  var rig = Rig.switchless(FakeActuator { slacks: [20], position: 500 })
+  rig.jog([100, -200, 100])
+  var request = rig.compensator.request(550, :from_below)
+  look_back(edit rig, edit request)
+  rig.jog([100])
   if each(false, true) {
     // It has met the slack here, which can't then explain the move that's lost.
-    bench.jog([-100])
-    look_back(edit bench, edit request)
-    bench.jog([100])
+    rig.jog([-100])
+    look_back(edit rig, edit request)
+    rig.jog([100])
   }
 
-  bench.to_lose = 1
-  bench.jog([30])
-  if each(false, true) { look_back(edit bench, edit request) }
-  bench.compensator.forget_sticking()
-  expect bench.advance(edit request)
-  expect bench.actuator.position == 548
+  rig.wire.to_lose = 1
+  rig.jog([30])
+  if each(false, true) { look_back(edit rig, edit request) }
+  rig.compensator.forget_sticking()
+  expect rig.advance(edit request)
+  expect rig.actuator.position == 548
 }

@@ -1,7 +1,6 @@
 // A request only gives up for a reason that the mechanism has given it.
 import backlash { Approach, Compensator, FakeActuator, Reading, Settings, Threshold }
 import random
-import ./bench { Bench }
 import ./rig { Rig, Slack, next_target, none_and_drivable }
 
 type Noise = Int where 0 <= it <= 8
@@ -192,7 +191,7 @@ test "a mechanism that seizes is called jammed, whatever lost motion is allowed"
   for _ in 0..10 {
     max_lost_motion = 60 + rng.below([500, 1000, 3000][rng.below(3)])
     position = [500, rng.below(1001), rng.below(30), 1000 - rng.below(30)][rng.below(4)]
-    var bench = Bench.new(
+    var rig = Rig.switchless(
       FakeActuator { slacks: [slack], smallest_move, position },
       Settings {
         low: 0,
@@ -208,23 +207,23 @@ test "a mechanism that seizes is called jammed, whatever lost motion is allowed"
     )
 
     if rng.below(2) == 0 {
-      bench.jog([500 - position, -200, 200, smallest_move + 2 * noise, position - 500])
+      rig.jog([500 - position, -200, 200, smallest_move + 2 * noise, position - 500])
     }
 
-    target = next_target(edit rng, bench.actuator).clamp(noise + 1, 999 - noise)
-    if (target - bench.actuator.position).abs() <= 2 * noise { continue }
-    var before = bench.learned()
-    had_sat_still = bench.log.last() is some(sent) and (sent.to - sent.from).abs() <= noise
-    bench.to_lose = Int.max_value()
-    expect bench.go(target) fails :jammed
+    target = next_target(edit rng, rig.actuator).clamp(noise + 1, 999 - noise)
+    if (target - rig.actuator.position).abs() <= 2 * noise { continue }
+    var before = rig.estimates()
+    had_sat_still = rig.wire.log.last() is some(sent) and (sent.to - sent.from).abs() <= noise
+    rig.wire.to_lose = Int.max_value()
+    expect rig.go(target) fails :jammed
 
     // A command of my own that had just done nothing is taken for a part of the jam.
-    if had_sat_still and bench.learned() != before { before.threshold.largest_ignored = 0 }
-    expect bench.learned() == before
+    if had_sat_still and rig.estimates() != before { before.threshold.largest_ignored = 0 }
+    expect rig.estimates() == before
 
     // It isn't reported until more steps than are allowed have gone one way.
-    way = bench.log[bench.log.size - 1].steps.sign()
-    expect bench.log.sum(sent => max(way * sent.steps, 0)) > max_lost_motion - slack
+    way = rig.wire.log[rig.wire.log.size - 1].steps.sign()
+    expect rig.wire.log.sum(sent => max(way * sent.steps, 0)) > max_lost_motion - slack
   }
 }
 

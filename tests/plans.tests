@@ -75,19 +75,10 @@ fn send_blind(edit rig: Rig, target: Int) -> List<Int> {
   commands
 }
 
-// It approaches from below, has learned a slack of 20, and has come up to 550.
-fn came_up() -> Rig {
-  var rig = Rig.new(
-    FakeActuator { slacks: [20], position: 500 },
-    Settings { low: 0, high: 1000, approach: :from_below },
-  )
-
-  rig.jog([100, -220, 169, 1])
-  rig
-}
+const from_below = Settings { low: 0, high: 1000, approach: :from_below }
 
 test "one-sided plans that are sent without readings end on their targets" {
-  var rig = came_up()
+  var rig = Rig.jogged(from_below)
   expect send_blind(edit rig, 450) == [-122, 22] and rig.actuator.position == 450
   expect send_blind(edit rig, 450) == [-22, 22] and rig.actuator.position == 450
   expect send_blind(edit rig, 300) == [-172, 22] and rig.actuator.position == 300
@@ -95,21 +86,21 @@ test "one-sided plans that are sent without readings end on their targets" {
 }
 
 test "a plan falls short if the drive was backed off by hand, and the next makes that up" {
-  var rig = came_up()
+  var rig = Rig.jogged(from_below)
   rig.compensator.resync(rig.actuator.move(-20))
   expect send_blind(edit rig, 450) == [-122, 22] and rig.actuator.position == 430
   expect send_blind(edit rig, 450) == [20] and rig.actuator.position == 450
 }
 
 test "neither a request nor a plan for either side supposes a place within the slack" {
-  var rig = came_up()
+  var rig = Rig.jogged(from_below)
   rig.compensator.resync(rig.actuator.read())
   expect rig.compensator.plan(450, :either).map(move => Int(move.steps)) == [-100]
   expect rig.go(450).first() == -102
 }
 
 test "nor does a one-sided plan, once a command has shown something of that place" {
-  var rig = came_up()
+  var rig = Rig.jogged(from_below)
   rig.compensator.resync(rig.actuator.read())
   rig.jog([-30])
   expect send_blind(edit rig, 450) == [-92, 22] and rig.actuator.position == 450

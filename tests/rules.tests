@@ -20,13 +20,6 @@ type Event =
   | save
   | restore(is_untouched: Bool)
 
-// What the user can see of the estimate.
-fn learned(compensator: Compensator) -> (List<Int?>, Int, Int?) {
-  threshold = compensator.threshold()
-  widths = List<Int?>.filled_by(21, i => compensator.slack_at(i * 50))
-  (widths, threshold.largest_ignored, threshold.smallest_effective)
-}
-
 // The travel limits are 100 and 900, well inside the end stops, so that passing one would show.
 test "the rules hold while the mechanism changes under it" (
   approach: Approach,
@@ -66,11 +59,11 @@ test "the rules hold while the mechanism changes under it" (
           if is_engaged and came_by == direction { expect move.compensation == 0 }
 
           from = rig.actuator.position
-          before = learned(rig.compensator)
+          before = rig.estimates()
           rig.jog([move.steps])
           to = rig.actuator.position
           expect min(from, 100) <= to <= max(from, 900)
-          if not (100 < from < 900 and 100 < to < 900) { expect learned(rig.compensator) == before }
+          if not (100 < from < 900 and 100 < to < 900) { expect rig.estimates() == before }
 
           is_engaged = to != from
           if is_engaged { came_by = direction }
