@@ -1,11 +1,8 @@
 // A longest command on generated mechanisms.
 import backlash { Approach, Compensator, FakeActuator, Move, Reading, Settings }
 import random
-import ./rig { Rig, Slack, drivable, next_target }
-
-type Noise = Int where 0 <= it <= 4
-type SmallestMove = Int where 1 <= it <= 20
-type Overshoot = Int where 0 <= it <= 100
+import ./draws { Noise, Overshoot, Slack, SmallestMove, drivable, next_target }
+import ./rig { Rig }
 
 // Puts pieces back together, and checks that each move has as few as will do.
 fn joined(pieces: [Move], longest: Int) -> List<Move> {

@@ -1,9 +1,8 @@
 // A request that has missed doesn't go on missing in the same way.
 import backlash { Approach, FakeActuator, Problem, Reading, Settings }
 import random
-import ./rig { Rig, Slack, next_target, none_and_drivable }
-
-type SmallestMove = Int where 1 <= it <= 20
+import ./draws { Slack, SmallestMove, next_target, none_and_drivable }
+import ./rig { Rig }
 
 test "it lands beside a change of slack that's in the middle of a region" {
   var rig = Rig.new(

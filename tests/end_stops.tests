@@ -1,11 +1,9 @@
 // An end stop that no switch reports.
 import backlash { Approach, Compensator, Direction, FakeActuator, Reading, Settings }
 import random
-import ./rig { Rig, Slack, next_target, none_and_drivable }
+import ./draws { Noise, Slack, SmallestMove, next_target, none_and_drivable }
+import ./rig { Rig }
 import ./wire { Sent }
-
-type Noise = Int where 0 <= it <= 4
-type SmallestMove = Int where 1 <= it <= 20
 
 fn stopped_at_700() -> Rig {
   var rig = Rig.trained()

@@ -1,10 +1,9 @@
 // A request only gives up for a reason that the mechanism has given it.
 import backlash { Approach, Compensator, FakeActuator, Reading, Settings, Threshold }
 import random
-import ./rig { Rig, Slack, next_target, none_and_drivable }
+import ./draws { LoudNoise, Slack, SmallestMove, next_target, none_and_drivable }
+import ./rig { Rig }
 
-type Noise = Int where 0 <= it <= 8
-type SmallestMove = Int where 1 <= it <= 20
 type Polls = Int where 1 <= it <= 5
 
 test "a move that crosses the slack by less than the noise isn't a jam" {
@@ -19,7 +18,7 @@ test "a move that crosses the slack by less than the noise isn't a jam" {
 
 test "a mechanism that keeps within max_lost_motion is never called jammed" (
   approach: Approach,
-  noise: Noise,
+  noise: LoudNoise,
   slack: Slack,
   smallest_move: SmallestMove,
   seed: u32,
@@ -53,7 +52,7 @@ test "a mechanism that keeps within max_lost_motion is never called jammed" (
 
 test "a mechanism that seizes is called jammed, however its readings flicker" (
   approach: Approach,
-  noise: Noise,
+  noise: LoudNoise,
   slack: Slack,
   is_trained: Bool,
   seed: u32,
@@ -85,7 +84,7 @@ test "a jam is reported though the position is read again after each move" {
 
 test "a jam is reported however often the flickering position is read between moves" (
   approach: Approach,
-  noise: Noise,
+  noise: LoudNoise,
   polls: Polls,
   seed: u32,
 ) {
@@ -122,7 +121,7 @@ test "a learned mechanism is still learned after a jam has been reported and cle
   approach: Approach,
   slacks: [Slack; 4],
   smallest_move: SmallestMove,
-  noise: Noise,
+  noise: LoudNoise,
   seed: u32,
 ) {
   longest_command = none_and_drivable(smallest_move, noise, seed)
@@ -183,7 +182,7 @@ test "a mechanism that seizes is called jammed, whatever lost motion is allowed"
   approach: Approach,
   slack: Slack,
   smallest_move: SmallestMove,
-  noise: Noise,
+  noise: LoudNoise,
   seed: u32,
 ) {
   longest_command = none_and_drivable(smallest_move, noise, seed)

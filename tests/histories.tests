@@ -1,10 +1,8 @@
 // Restarts and figures on generated mechanisms.
 import backlash { Approach, FakeActuator, Reading, Settings }
 import random
-import ./rig { Rig, Slack, next_target, none_and_drivable }
-
-type Noise = Int where 0 <= it <= 4
-type SmallestMove = Int where 1 <= it <= 20
+import ./draws { Noise, Slack, SmallestMove, next_target, none_and_drivable }
+import ./rig { Rig }
 
 // Does one of the things that a user or a mechanism might.
 fn disturb(edit rig: Rig, seed: Int) {

@@ -1,9 +1,6 @@
 import backlash { Direction, FakeActuator, Span, Threshold }
+import ./draws { Command, Slack, SmallestMove }
 import ./rig { Rig }
-
-type Slack = Int where 0 <= it <= 60
-type SmallestMove = Int where 1 <= it <= 20
-type Command = Int where -1200 <= it <= 1200
 
 test "it learns a different slack in each region" {
   var rig = Rig.new(FakeActuator { slacks: [4, 9, 20, 35], position: 20 })

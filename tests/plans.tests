@@ -1,11 +1,10 @@
 // What a plan promises.
 import backlash { Approach, Compensator, Direction, FakeActuator, Move, Reading, Settings }
 import random
-import ./rig { Rig, Slack, next_target, none_and_drivable }
+import ./draws { LoudNoise, Slack, StiffSmallestMove, next_target, none_and_drivable }
+import ./rig { Rig }
 
-type Noise = Int where 0 <= it <= 8
-type Overshoot = Int where 0 <= it <= 50
-type SmallestMove = Int where 1 <= it <= 30
+type ShortOvershoot = Int where 0 <= it <= 50
 
 test "a plan isn't refused for a problem that it only foresees" {
   var compensator = Compensator.new(
@@ -22,9 +21,9 @@ test "a plan isn't refused for a problem that it only foresees" {
 test "a learned mechanism that's sent each plan lands, by the moves that a request would send" (
   approach: Approach,
   slacks: [Slack; 4],
-  smallest_move: SmallestMove,
-  noise: Noise,
-  spare_tolerance: Noise,
+  smallest_move: StiffSmallestMove,
+  noise: LoudNoise,
+  spare_tolerance: LoudNoise,
   seed: u32,
 ) {
   tolerance = noise + spare_tolerance
@@ -108,9 +107,9 @@ test "nor does a one-sided plan, once a command has shown something of that plac
 
 test "once a learned mechanism has landed from one side, each plan sent without readings does" (
   slacks: [Slack; 4],
-  smallest_move: SmallestMove,
-  noise: Noise,
-  overshoot: Overshoot,
+  smallest_move: StiffSmallestMove,
+  noise: LoudNoise,
+  overshoot: ShortOvershoot,
   seed: u32,
 ) {
   (approach, direction) = each((Approach.from_below, Direction.up), (:from_above, :down))

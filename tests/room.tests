@@ -1,5 +1,6 @@
 // When a request may be told that there's no room, and when it has to land.
 import backlash { Approach, Direction, FakeActuator, Move, Settings }
+import ./draws { LoudNoise, Slack, SmallestMove }
 import ./rig { Rig }
 
 fn valve(noise: Int = 2, tolerance: Int = 3, slack: Int = 20, smallest_move: Int = 1) -> Rig {
@@ -117,14 +118,10 @@ test "a run from a limit that sticks every time uses up the corrections" {
   expect rig.go(each(0, 1), :from_below) fails :out_of_corrections
 }
 
-type Noise = Int where 0 <= it <= 8
-type Slack = Int where 0 <= it <= 60
-type SmallestMove = Int where 1 <= it <= 20
-
 test "near a limit, a learned mechanism lands at once, and backs away only for a run-up" (
   limit: Direction,
-  noise: Noise,
-  spare_tolerance: Noise,
+  noise: LoudNoise,
+  spare_tolerance: LoudNoise,
   slack: Slack,
   smallest_move: SmallestMove,
   is_one_sided: Bool,
@@ -202,8 +199,8 @@ fn expect_room_from(starts: [Int], middle: FakeActuator, settings: Settings, tar
 }
 
 test "a target by a limit that's reached from the middle has room from nearer too" (
-  noise: Noise,
-  spare_tolerance: Noise,
+  noise: LoudNoise,
+  spare_tolerance: LoudNoise,
   slack: Slack,
   smallest_move: SmallestMove,
 ) {

@@ -1,13 +1,11 @@
 // The rules in NOTES.md, judged from outside by what the mechanism does.
 import backlash { Approach, Compensator, Direction, FakeActuator, Reading, Settings }
 import random
-import ./rig { Rig, none_and_drivable }
+import ./draws { Command, Slack, SmallestMove, none_and_drivable }
+import ./rig { Rig }
 
-type Slack = Int where 0 <= it <= 60
-type SmallestMove = Int where 1 <= it <= 20
 type Place = Int where 0 <= it <= 1000
-type Command = Int where -1200 <= it <= 1200
-type Figure = Int where 1 <= it <= 200
+type SmallFigure = Int where 1 <= it <= 200
 
 type Event =
   | go(Place)
@@ -15,8 +13,8 @@ type Event =
   | wear(Slack)
   | stiffen(SmallestMove)
   | nudge(Place)
-  | forget_slack(Figure?)
-  | forget_sticking(Figure)
+  | forget_slack(SmallFigure?)
+  | forget_sticking(SmallFigure)
   | save
   | restore(is_untouched: Bool)
 

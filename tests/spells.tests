@@ -1,10 +1,8 @@
 // Commands that are lost for a while, and a mechanism that has really stiffened.
 import backlash { Approach, FakeActuator, Settings }
 import random
-import ./rig { Rig, Slack, next_target, none_and_drivable }
-
-type Noise = Int where 0 <= it <= 4
-type SmallestMove = Int where 1 <= it <= 20
+import ./draws { Noise, Slack, SmallestMove, next_target, none_and_drivable }
+import ./rig { Rig }
 
 test "a spell of lost commands isn't taken for sticking" {
   var rig = Rig.trained()

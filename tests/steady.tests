@@ -1,13 +1,11 @@
 // When a steady mechanism counts as learned, and what a request can cost before and after that.
 import backlash { Approach, FakeActuator, Settings }
 import random
-import ./rig { Rig, Slack, next_target }
+import ./draws { LoudNoise, Overshoot, Slack, StiffSmallestMove, next_target }
+import ./rig { Rig }
 
-type Noise = Int where 0 <= it <= 8
 type WideSlack = Int where 0 <= it <= 120
-type SmallestMove = Int where 1 <= it <= 30
 type Narrow = Int where 1 <= it <= 8
-type Overshoot = Int where 0 <= it <= 100
 
 // `stuck` has the length of each command that was too short to have any effect.
 data Landing { corrections: Int, stuck: List<Int> }
@@ -52,7 +50,7 @@ test "a length between the threshold's bounds is tried, and costs a correction j
 test "after ordinary requests, only a length that wasn't known to stick costs a correction" (
   approach: Approach,
   slack: WideSlack,
-  smallest_move: SmallestMove,
+  smallest_move: StiffSmallestMove,
   seed: u32,
 ) {
   var rng = random.new(seed)
@@ -75,7 +73,7 @@ test "after ordinary requests, only a length that wasn't known to stick costs a 
 test "requests alone teach it a mechanism, and then none takes a correction" (
   approach: Approach,
   slack: WideSlack,
-  smallest_move: SmallestMove,
+  smallest_move: StiffSmallestMove,
   seed: u32,
 ) {
   var rng = random.new(seed)
@@ -93,9 +91,9 @@ test "requests alone teach it a mechanism, and then none takes a correction" (
 test "a learned mechanism whose slack varies along the travel takes no corrections" (
   approach: Approach,
   slacks: [Slack; 4],
-  smallest_move: SmallestMove,
-  noise: Noise,
-  spare_tolerance: Noise,
+  smallest_move: StiffSmallestMove,
+  noise: LoudNoise,
+  spare_tolerance: LoudNoise,
   overshoot: Overshoot,
   seed: u32,
 ) {

@@ -1,10 +1,8 @@
 // A switch that's inside the travel limits.
 import backlash { Approach, FakeActuator, Settings }
 import random
-import ./rig { Rig, Slack, none_and_drivable }
-
-type Noise = Int where 0 <= it <= 4
-type SmallestMove = Int where 1 <= it <= 20
+import ./draws { Noise, Slack, SmallestMove, none_and_drivable }
+import ./rig { Rig }
 
 // Carries out a request, and returns how many times it brought the load to a switch.
 fn hits_in_request(edit rig: Rig, target: Int, may_run_out: Bool = false) -> Int {

@@ -1,9 +1,9 @@
 // A mechanism that has worn since it was learned, and is steady again.
 import backlash { Approach, FakeActuator, Settings }
 import random
-import ./rig { Rig, Slack, none_and_drivable }
+import ./draws { Noise, Slack, none_and_drivable }
+import ./rig { Rig }
 
-type Noise = Int where 0 <= it <= 4
 type Wear = Int where 0 <= it <= 12
 
 const patient = Settings { low: 0, high: 1000, max_corrections: 40 }
