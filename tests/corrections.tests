@@ -135,37 +135,6 @@ test "corrections don't push ever harder into an obstruction" {
   panic("it can't land behind the obstruction")
 }
 
-test "it lands from one side though its run-up has begun to stick" {
-  var rig = Rig.learned([5, 5, 5, 5], 1, Settings { low: 0, high: 1000, approach: :from_below })
-  rig.actuator.smallest_move = 10
-  _ = rig.go(600)
-  expect rig.actuator.position == 600
-}
-
-test "however much a mechanism has stiffened, a request's corrections get there" (
-  approach: Approach,
-  slacks: [Slack; 4],
-  smallest_move: SmallestMove,
-  seed: u32,
-) {
-  longest_command = none_and_drivable(smallest_move, 0, seed)
-  var rng = random.new(seed)
-  var rig = Rig.learned(slacks, 1, Settings {
-    low: 0,
-    high: 1000,
-    approach,
-    max_corrections: 40,
-    longest_command,
-  })
-
-  rig.actuator.smallest_move = smallest_move
-  for _ in 0..20 {
-    target = next_target(edit rng, rig.actuator).clamp(smallest_move, 1000 - smallest_move)
-    _ = rig.go(target)
-    expect rig.actuator.position == target
-  }
-}
-
 test "pieces that rock inside the slack beside a limit get out of it" {
   var rig = Rig.new(
     FakeActuator { slacks: [80], position: 0, backed_off: 80 },

@@ -8,6 +8,7 @@ import ./draws { Slack }
 import ./wire { Wire }
 
 pub const usual = Settings { low: 0, high: 1000 }
+pub const patient = Settings { ..usual, max_corrections: 40 }
 
 pub data Rig { compensator: Compensator, wire: Wire, actuator: FakeActuator }
 
@@ -63,6 +64,21 @@ pub fn Rig.learned(slacks: [Slack; 4], smallest_move: Int, settings: Settings) -
   shortest = max(smallest_move, settings.noise + 1)
   rig.jog([shortest - 1, shortest])
   expect rig.has_learned()
+  rig
+}
+
+// A switchless mechanism with one width of slack, which has been learned, as has its smallest move.
+pub fn Rig.with_slack(slack: Int, smallest_move: Int, settings: Settings) -> Rig {
+  var rig = Rig.switchless(FakeActuator { slacks: [slack], smallest_move, position: 500 }, settings)
+  rig.jog([100, -200, 100, smallest_move - 1, smallest_move])
+  rig
+}
+
+// A switchless mechanism that doesn't stick yet. The last command teaches it that the shortest move
+// that can be seen works.
+pub fn Rig.before_wear(slack: Slack, settings: Settings, seed: u32) -> Rig {
+  var rig = Rig.switchless(FakeActuator { slacks: [slack], position: 500 }, settings, seed)
+  rig.jog([300, -600, 350, 2 * settings.noise + 1])
   rig
 }
 

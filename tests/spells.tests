@@ -1,4 +1,4 @@
-// Commands that are lost for a while, and a mechanism that has really stiffened.
+// Commands that are lost for a while, which mustn't be taken for sticking.
 import backlash { Approach, FakeActuator, Settings }
 import random
 import ./draws { Noise, Slack, SmallestMove, next_target, none_and_drivable }
@@ -34,25 +34,6 @@ test "a focuser that has lost two long commands doesn't stray for a short one" {
   expect rig.go(rig.actuator.position + 5) == [5]
 }
 
-test "a mechanism that has really stiffened is soon believed" {
-  var rig = Rig.trained(), corrected = 0
-  rig.actuator.smallest_move = 10
-  for target in 555..=600 by 5 {
-    if rig.land(target) > 0 { corrected += 1 }
-    expect rig.actuator.position == target
-  }
-
-  expect corrected <= 3
-  expect 5 <= rig.compensator.threshold().largest_ignored <= 9
-}
-
-// A switchless rig that knows its one width of slack and its smallest move.
-fn with_slack(slack: Int, smallest_move: Int, settings: Settings) -> Rig {
-  var rig = Rig.switchless(FakeActuator { slacks: [slack], smallest_move, position: 500 }, settings)
-  rig.jog([100, -200, 100, smallest_move - 1, smallest_move])
-  rig
-}
-
 test "wherever one spell of lost commands falls, the threshold stays as it was" (
   approach: Approach,
   slack: Slack,
@@ -68,7 +49,7 @@ test "wherever one spell of lost commands falls, the threshold stays as it was" 
     longest_command,
   }
 
-  trained = with_slack(slack, smallest_move, settings)
+  trained = Rig.with_slack(slack, smallest_move, settings)
   var rng = random.new(seed)
   for lost in 1..=6 {
     var rig = copy trained
@@ -89,7 +70,7 @@ test "a shorter request takes no detour for lost commands, though the load hasn'
   slack: Slack,
   smallest_move: SmallestMove,
 ) {
-  trained = with_slack(slack, smallest_move, Settings { low: 0, high: 1000, approach })
+  trained = Rig.with_slack(slack, smallest_move, Settings { low: 0, high: 1000, approach })
   for offset in -30..=30 {
     var lucky = copy trained, unlucky = copy trained
     unlucky.wire.to_lose = 2
@@ -100,50 +81,10 @@ test "a shorter request takes no detour for lost commands, though the load hasn'
   }
 }
 
-test "however much it has stiffened, requests land, and no length is ignored in three spells" (
-  approach: Approach,
-  slack: Slack,
-  smallest_move: SmallestMove,
-  length: SmallestMove,
-) {
-  settings = Settings { low: 0, high: 1000, approach, max_corrections: 20 }
-  var rig = with_slack(slack, 1, settings), spells = 0
-  rig.actuator.smallest_move = smallest_move
-  steps = if approach is :from_above { -length } else { length }
-  for _ in 0..10 {
-    _ = rig.go(rig.actuator.position + steps)
-    if rig.wire.log.any(
-      sent => sent.steps == steps and sent.was_taken_up and sent.to == sent.from
-    ) {
-      spells += 1
-    }
-
-    expect rig.compensator.threshold().largest_ignored < smallest_move
-  }
-
-  expect spells <= 2
-}
-
-test "after one spell, a correction avoids a run-up that its own request saw do nothing" {
-  var rig = with_slack(5, 1, Settings { low: 0, high: 1000, approach: :from_above })
-  rig.actuator.smallest_move = 10
-  _ = rig.go(506)
-  expect rig.land(511) == 1
-}
-
-test "with no corrections, asking again still gets past new sticking, or reports a jam" {
-  var rig = with_slack(20, 1, Settings { low: 0, high: 1000, max_corrections: 0 })
-  target = rig.actuator.position + 5
-  is_jammed = each(false, true)
-  rig.actuator.smallest_move = if is_jammed { 2000 } else { 10 }
-  for _ in 0..2 { expect rig.go(target) fails :out_of_corrections }
-  if is_jammed { expect rig.go(target) fails :jammed } else { expect rig.go(target) succeeds }
-}
-
 test "a new request only tries a length that's clear of those that the spell has tried" (
   noise: Noise,
 ) {
-  var rig = with_slack(20, 10, Settings { low: 0, high: 1000, noise })
+  var rig = Rig.with_slack(20, 10, Settings { low: 0, high: 1000, noise })
   (first, second) = each((40, 60), (60, 40))
   rig.wire.to_lose = 3
   rig.jog([first, second, 60])
@@ -151,16 +92,4 @@ test "a new request only tries a length that's clear of those that the spell has
     plan = rig.compensator.plan(rig.compensator.position() + length)
     expect (length, plan.first()?.steps == length) == (length, length < 40 - noise)
   }
-}
-
-test "a plan doesn't keep turning around by a move that did nothing during a spell" {
-  var rig = with_slack(20, 1, Settings { low: 0, high: 1000 })
-  rig.actuator.smallest_move = 30
-  rig.jog([5, 5])
-  target = rig.actuator.position - each(1..10)
-  for _ in 0..6 {
-    rig.jog(rig.compensator.plan(target).map(move => Int(move.steps)))
-  }
-
-  expect rig.actuator.position == target
 }
