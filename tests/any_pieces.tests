@@ -31,7 +31,7 @@ fn exact_moves(edit rig: Rig, target: Int) -> List<Move> {
   moves
 }
 
-test "a learned mechanism's pieces add up to the moves that it gets without the setting" (
+test "a learned mechanism's pieces add up to the moves that it gets with no longest command" (
   approach: Approach,
   slacks: [Slack; 4],
   smallest_move: SmallestMove,

@@ -29,7 +29,7 @@ test "compensation counts toward a piece's length, in a plan too" {
   expect rig.moves_to(370) == [piece(-100, 20), arrival(-100)]
 }
 
-test "an overshoot is cut too" {
+test "an overshoot that's too long is cut into pieces" {
   var rig = jogged()
   expect rig.moves_to(372, :from_below)
     == [piece(-100, 20), piece(-100, 0, :overshoot), arrival(22, 20)]
@@ -135,7 +135,7 @@ test "pieces that do nothing add up to a jam" {
   expect rig.wire.log.map(sent => sent.steps) == [100, 100, 100] and rig.has_true_estimates()
 }
 
-test "my own commands are recorded as they are without the setting" {
+test "my own commands are recorded the same with and without a longest command" {
   var limited = jogged(), unlimited = jogged(Settings { ..usual, longest_command: none })
   limited.wire.to_lose = 4
   unlimited.wire.to_lose = 4
@@ -220,7 +220,7 @@ test "a piece that moves the load by less than the noise doesn't widen the slack
   expect rig.has_true_estimates()
 }
 
-test "nor is it taken to have left the slack open" {
+test "a piece that moves the load by less than the noise isn't taken to have left the slack open" {
   var rig = jogged()
   rig.restart(Settings { ..usual, noise: 2, tolerance: 2, longest_command: 11 }, true)
   edit actuator = rig.actuator

@@ -98,14 +98,14 @@ test "neither a request nor a plan for either side supposes a place within the s
   expect rig.go(450).first() == -102
 }
 
-test "nor does a one-sided plan, once a command has shown something of that place" {
+test "a one-sided plan supposes no place within the slack once a command has shown something of it" {
   var rig = Rig.jogged(from_below)
   rig.compensator.resync(rig.actuator.read())
   rig.jog([-30])
   expect send_blind(edit rig, 450) == [-92, 22] and rig.actuator.position == 450
 }
 
-test "once a learned mechanism has landed from one side, each plan sent without readings does" (
+test "once a learned mechanism has landed from one side, each plan sent without readings lands" (
   slacks: [Slack; 4],
   smallest_move: StiffSmallestMove,
   noise: LoudNoise,

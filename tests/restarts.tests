@@ -138,7 +138,7 @@ test "a restore is unsuited if a new region's slack would be too wide" {
   expect rig.restart(Settings { ..narrow, high: 500 }) succeeds
 }
 
-test "so it is for a figure, or for sticking that was learned" {
+test "a restore is unsuited if a figure, or sticking that was learned, is beyond max_lost_motion" {
   var rig = Rig.trained()
   match each(0..3) {
     0 => rig.compensator.forget_slack(30)
@@ -164,7 +164,7 @@ test "one odd reversal, or one spell, doesn't make a restore unsuited" {
 }
 
 // They would count at the next movement, and the next save would be refused with the same settings.
-test "two spells that agree do" {
+test "two spells that agree on a length beyond max_lost_motion make a restore unsuited" {
   var rig = Rig.trained()
   for moves in [[100, 150], [110, 0]] {
     rig.wire.to_lose = 1
@@ -190,7 +190,7 @@ test "if the drive is untouched, slack that was taken up still is" {
   expect rig.go(target) == moves
 }
 
-test "my word is ignored if the reading has changed by more than the new noise" {
+test "is_untouched is ignored if the reading has changed by more than the new noise" {
   var rig = Rig.trained()
   noise = each(0, 2)
   change = each(-3..=3)
@@ -199,7 +199,7 @@ test "my word is ignored if the reading has changed by more than the new noise" 
   expect is_place_unknown(rig) == (change.abs() > noise)
 }
 
-test "my word is ignored if a reading was due, and none is due afterward" {
+test "is_untouched is ignored if a reading was due at the save, and none is due after a restore" {
   var rig = Rig.trained()
   var request = rig.compensator.request(600)
   _ = rig.compensator.next_move(edit request)

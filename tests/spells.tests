@@ -12,7 +12,7 @@ test "a spell of lost commands isn't taken for sticking" {
   expect rig.go(602) == [3]
 }
 
-test "nor is a second, if a short move has worked in between" {
+test "a second spell isn't taken for sticking if a short move has worked since the first" {
   var rig = Rig.trained()
   for target in [599, 651] {
     rig.wire.to_lose = 2

@@ -112,7 +112,7 @@ test "with noise set, a one-sided request lands though its run-up has begun to s
   expect (rig.actuator.position - 500).abs() <= 1 and rig.actuator.gap(:up) == 0
 }
 
-test "so it does if the run-up that works is too short to be seen" {
+test "with noise set, a one-sided request lands though the run-up that works is too short to see" {
   var rig = Rig.switchless(
     FakeActuator { slacks: [16], position: 500 },
     Settings { ..patient, approach: :from_above, noise: 3, tolerance: 3 },

@@ -31,7 +31,7 @@ test "a cold request from a home switch lands without running into it again and 
   expect hits_in_request(edit rig, 10) <= 2
 }
 
-test "so does one that meets the high switch on its way" {
+test "a cold request that meets the high switch on its way lands, and meets it twice at most" {
   var rig = Rig.new(
     FakeActuator { low: 10, high: 990, slacks: [6], smallest_move: 3, position: 988 },
     Settings { low: 0, high: 1000, approach: :from_below, tolerance: 3 },
@@ -40,7 +40,7 @@ test "so does one that meets the high switch on its way" {
   expect hits_in_request(edit rig, 980) <= 2
 }
 
-test "so does one with noise set, after a request that ended on the switch" {
+test "with noise set, a request that starts on a switch lands, and meets it twice at most" {
   var rig = Rig.new(
     FakeActuator { high: 700, slacks: [40], position: 500 },
     Settings { low: 0, high: 1000, approach: :from_below, noise: 2, tolerance: 2 },

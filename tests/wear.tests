@@ -67,7 +67,7 @@ test "however it has worn, a mechanism with nothing in its way is never told of 
   expect_no_end_stop(rig, seed)
 }
 
-test "nor is one whose slack differs along the travel" (
+test "a worn mechanism whose slack differs along the travel is never told of an end stop" (
   approach: Approach,
   slacks: [Slack; 23],
   stiffened: Wear,
