@@ -121,3 +121,8 @@ test "with exact readings, turning back within the slack doesn't undo a landing"
   rig.jog([-20])
   expect rig.go(500) == []
 }
+
+test "with an overshoot of 0, a run-up still starts a step before the target" {
+  var rig = Rig.jogged(Settings { low: 0, high: 1000, approach: :from_below, overshoot: 0 })
+  expect rig.go(450) == [-121, 21] and rig.wire.log[0].to == 449
+}

@@ -2,7 +2,7 @@
 import backlash { Approach, Compensator, FakeActuator, Reading, Settings, Threshold }
 import random
 import ./draws { LoudNoise, Slack, SmallestMove, next_target, none_and_drivable }
-import ./rig { Rig }
+import ./rig { Rig, patient }
 
 type Polls = Int where 1 <= it <= 5
 
@@ -247,4 +247,15 @@ test "slack that's wider than any command isn't a jam, if max_lost_motion allows
   target = each(100, 490)
   _ = rig.go(target)
   expect rig.actuator.position == target
+}
+
+test "a jam in pieces is reported with all of the travel allowed as lost motion, and spoils nothing" {
+  var rig = Rig.jogged(Settings { ..patient, max_lost_motion: 1000, longest_command: 100 })
+  before = rig.estimates()
+  rig.wire.to_lose = Int.max_value()
+  expect rig.go(950) fails :jammed
+  expect rig.wire.log.size == 15 and rig.estimates() == before
+
+  rig.wire.to_lose = 0
+  expect rig.go(600) == [50]
 }

@@ -133,3 +133,54 @@ test "once a learned mechanism has landed from one side, each plan sent without 
     expect not rig.compensator.plan(target).is_empty()
   }
 }
+
+test "after a restore, a one-sided plan supposes the place within the slack, and a request doesn't" {
+  var rig = Rig.jogged(from_below)
+  rig.restart()
+  expect rig.compensator.plan(450) == [
+    Move { purpose: :overshoot, steps: -122, compensation: 20 },
+    Move { purpose: :arrive, steps: 22, compensation: 20 },
+  ]
+
+  expect rig.moves_to(450).map(move => Int(move.steps)) == [-102, -20, 22]
+}
+
+test "a one-sided plan supposes the place within the slack at a cold start that's given its width" {
+  var rig = Rig.new(FakeActuator { slacks: [20], position: 500 }, from_below)
+  rig.compensator.forget_slack(20)
+  expect send_blind(edit rig, 450) == [-72, 22] and rig.actuator.position == 450
+}
+
+test "a one-sided plan supposes the place within the slack after a jam" {
+  var rig = Rig.jogged(from_below)
+  rig.wire.to_lose = Int.max_value()
+  expect rig.go(600) fails :jammed
+  expect send_blind(edit rig, 450) == [-122, 22] and rig.actuator.position == 450
+}
+
+test "a one-sided plan in pieces supposes the place within the slack after a resync" {
+  var rig = Rig.jogged(Settings { ..from_below, longest_command: 50 })
+  rig.compensator.resync(rig.actuator.read())
+  expect rig.compensator.plan(450) == [
+    Move { purpose: :more_to_come, steps: -50, compensation: 20 },
+    Move { purpose: :more_to_come, steps: -36, compensation: 0 },
+    Move { purpose: :overshoot, steps: -36, compensation: 0 },
+    Move { purpose: :arrive, steps: 22, compensation: 20 },
+  ]
+
+  _ = send_blind(edit rig, 450)
+  expect rig.actuator.position == 450
+}
+
+test "a plan is refused for a pressed switch, a side with no room, or a reading that's due" {
+  var rig = Rig.jogged()
+  rig.actuator.high = 700
+  _ = rig.go(700)
+  expect rig.compensator.plan(750) fails :end_stop
+  expect rig.compensator.plan(0, :from_below) fails :no_room
+  expect rig.compensator.plan(650) == [Move { purpose: :arrive, steps: -70, compensation: 20 }]
+
+  var request = rig.compensator.request(650)
+  _ = rig.compensator.next_move(edit request)
+  expect rig.compensator.plan(650) fails :reading_due
+}

@@ -94,3 +94,13 @@ test "a cold request near a switch lands, and meets it twice at most if it runs 
     expect hits <= 2 or approach == from_switch
   }
 }
+
+test "a switch isn't remembered between requests, and teaches nothing" {
+  var rig = Rig.jogged(Settings { low: 0, high: 1000, overshoot: 30 })
+  rig.actuator.high = 700
+  before = rig.estimates()
+  expect rig.go(690, :from_above) == [170, -30] and rig.wire.log[0].to == 700
+  expect rig.go(600) == [-90]
+  expect rig.go(690, :from_above) == [140, -30] and rig.wire.log[0].to == 700
+  expect rig.estimates() == before
+}
