@@ -1,45 +1,6 @@
 // What's proved of a steady mechanism with one width of slack, whose readings are exact.
 part of proved
 
-pub data Mechanism {
-  slack: Distance,
-  // A command of this length or less has no effect.
-  sticking: Distance,
-  position: Position,
-  // How far the drive has turned back from pushing the load up.
-  backed_off: Distance,
-} where backed_off <= slack
-
-fn Mechanism.gap(self, direction: Direction) -> Distance {
-  if direction is :up { @backed_off } else { @slack - @backed_off }
-}
-
-fn Mechanism.read(self) -> Reading { Reading { position: @position } }
-
-// Returns none if the load would go further than any reading can show.
-fn Mechanism.after(self, steps: Steps) -> Mechanism? {
-  if steps.abs() <= @sticking { return self }
-  backed_off = (@backed_off - steps).clamp(0, @slack)
-  position = try Position.of(@position + steps + backed_off - @backed_off)
-  Mechanism { ..self, position, backed_off }
-}
-
-fn Mechanism.suits(self, settings: Settings) -> Bool {
-  ceiling = settings.max_lost_motion else (settings.high - settings.low) / 4
-  settings.noise == 0 and @slack <= ceiling and @sticking <= ceiling
-}
-
-// Whether it follows the longest command that fits, from the middle of the travel. Otherwise it
-// can't be told from one that has seized.
-fn Mechanism.is_movable(self, settings: Settings) -> Bool {
-  @sticking < max((settings.high - settings.low - 1) / 2, 1)
-}
-
-// Whether any longest command is long enough that a move just over it can be cut in two that work.
-fn Mechanism.is_drivable(self, settings: Settings) -> Bool {
-  not (settings.longest_command is some(longest) and longest <= 2 * @sticking)
-}
-
 // The tracker's bounds on the place within the slack, and on sticking, have the truth between them.
 spec fn holds_truth(tracker: Tracker, mechanism: Mechanism) -> Bool {
   mechanism.suits(tracker.settings)
@@ -192,10 +153,6 @@ pub fn misses_once_learned(
   further is not none
 }
 
-// The user may begin a new request, and then asks for a move, but may send any command. The reading
-// after it is too high by `flicker`.
-pub data Turn { target: Position?, approach: Approach?, steps: Steps, flicker: Distance }
-
 // That goes for every correction, whatever its request had met before the mechanism was learned.
 // Nor do any pieces on the way add up to a jam.
 pub fn misses_when_learned_partway(
@@ -235,58 +192,4 @@ pub fn misses_when_learned_partway(
   spec is_learned = has_learned(compensator.tracked(), mechanism)
   has_missed = misses_once_learned(edit compensator, edit last, mechanism)
   proof_only(is_learned and has_missed)
-}
-
-// With nothing in its way it's never told of an end stop. This one holds for any noise too,
-// however the readings flicker within it, and whatever is forgotten or given.
-pub fn imagines_end_stop(
-  settings: Settings,
-  start: Mechanism,
-  first: Position,
-  turns: [(Forgetting, Turn)],
-) -> Bool {
-  claim not result
-
-  if not start.suits(Settings { ..settings, noise: 0 }) { return false }
-  if not (0 <= first - start.position <= settings.noise) { return false }
-  var compensator = Compensator.new(settings, Reading { position: first }), mechanism = start
-  var current: Request? = none
-  for (forgetting, Turn { target, approach, steps, flicker }) in turns {
-    invariant is_not_misled(compensator.tracked(), mechanism) and not compensator.has_stalled()
-    invariant if current is some(request) { not requests.suspects_stop(request) }
-
-    forget(edit compensator, forgetting)
-    if target is some(position) {
-      current = compensator.request(position, approach) catch _ { continue }
-    }
-
-    if edit current is some(request) {
-      _ = compensator.next_move(edit request) catch problem {
-        if problem is :end_stop { return true }
-      }
-    }
-
-    if flicker > settings.noise { break }
-    mechanism = mechanism.after(steps) else break
-    reading = Reading { position: Position.of(mechanism.position + flicker) else break }
-    compensator.record(steps, reading)
-  }
-
-  false
-}
-
-// What stays true of the tracker though the readings flicker.
-spec fn is_not_misled(tracker: Tracker, mechanism: Mechanism) -> Bool {
-  0 <= tracker.reading.position - mechanism.position <= tracker.settings.noise
-    and tracker.reading.end_stop is none
-    and not tracker.estimate.sticking.has_worked(mechanism.sticking)
-    and if tracker.settings.noise > 0 {
-      tracker.is_side_in_doubt or not (tracker.arrived_by is some(way) and mechanism.gap(way) > 0)
-    } else if tracker.is_play_assumed {
-      tracker.is_sticking_assumed
-    } else {
-      tracker.crept == 0
-        and bounds_place(tracker, mechanism)
-        and (tracker.is_sticking_assumed or bounds_sticking(tracker, mechanism))
-    }
 }

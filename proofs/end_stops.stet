@@ -1,4 +1,4 @@
-// What's proved of a mechanism that has changed, and is steady again with one width of slack.
+// A mechanism that's steady, or has changed and is steady again, is never told of an end stop.
 part of proved
 
 // Whatever the compensator believes, a request is never told of an end stop unless it already
@@ -60,10 +60,6 @@ pub fn imagines_end_stop_after_wear(
 }
 
 pub type Call = forget(Forgetting) | next_move | record(Steps, Position) | resync(Steps, Position)
-
-fn Mechanism.may_read(self, position: Position, noise: Distance) -> Bool {
-  0 <= position - @position <= noise
-}
 
 fn is_told_end_stop(edit compensator: Compensator, edit request: Request) -> Bool {
   spec before = requests.stop_search_of(old request)

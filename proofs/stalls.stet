@@ -1,0 +1,56 @@
+// No push on a steady mechanism looks like one into an end stop.
+part of proved
+
+// With nothing in its way it's never told of an end stop. This one holds for any noise too,
+// however the readings flicker within it, and whatever is forgotten or given.
+pub fn imagines_end_stop(
+  settings: Settings,
+  start: Mechanism,
+  first: Position,
+  turns: [(Forgetting, Turn)],
+) -> Bool {
+  claim not result
+
+  if not start.suits(Settings { ..settings, noise: 0 }) { return false }
+  if not (0 <= first - start.position <= settings.noise) { return false }
+  var compensator = Compensator.new(settings, Reading { position: first }), mechanism = start
+  var current: Request? = none
+  for (forgetting, Turn { target, approach, steps, flicker }) in turns {
+    invariant is_not_misled(compensator.tracked(), mechanism) and not compensator.has_stalled()
+    invariant if current is some(request) { not requests.suspects_stop(request) }
+
+    forget(edit compensator, forgetting)
+    if target is some(position) {
+      current = compensator.request(position, approach) catch _ { continue }
+    }
+
+    if edit current is some(request) {
+      _ = compensator.next_move(edit request) catch problem {
+        if problem is :end_stop { return true }
+      }
+    }
+
+    if flicker > settings.noise { break }
+    mechanism = mechanism.after(steps) else break
+    reading = Reading { position: Position.of(mechanism.position + flicker) else break }
+    compensator.record(steps, reading)
+  }
+
+  false
+}
+
+// What stays true of the tracker though the readings flicker.
+spec fn is_not_misled(tracker: Tracker, mechanism: Mechanism) -> Bool {
+  0 <= tracker.reading.position - mechanism.position <= tracker.settings.noise
+    and tracker.reading.end_stop is none
+    and not tracker.estimate.sticking.has_worked(mechanism.sticking)
+    and if tracker.settings.noise > 0 {
+      tracker.is_side_in_doubt or not (tracker.arrived_by is some(way) and mechanism.gap(way) > 0)
+    } else if tracker.is_play_assumed {
+      tracker.is_sticking_assumed
+    } else {
+      tracker.crept == 0
+        and bounds_place(tracker, mechanism)
+        and (tracker.is_sticking_assumed or bounds_sticking(tracker, mechanism))
+    }
+}
