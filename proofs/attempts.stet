@@ -1,39 +1,10 @@
 // A request ends, and counts its attempts truly.
 part of proved
 
-pub data Effort { moves: Int = 0, arrivals: Int = 0 }
-
-// However the mechanism answers, a request tries to land once and then once for each correction,
-// with at most five moves for each try. A move's pieces count as one.
-pub fn effort_of_request(
-  edit compensator: Compensator,
-  target: Position,
-  approach: Approach?,
-  answers: [Reading],
-) -> Effort {
-  spec attempts = 1 + (old compensator).settings().max_corrections
-
-  claim result.arrivals <= attempts and result.moves <= 5 * attempts
-
-  var effort = Effort {}
-  var request = compensator.request(target, approach) catch _ { return effort }
-  for reading in answers {
-    invariant effort.arrivals + request.arrivals_left() <= attempts
-    invariant effort.moves + request.moves_left() <= 5 * attempts
-
-    next = compensator.next_move(edit request) catch _ { break }
-    move = next else break
-    if move.purpose is not :more_to_come { effort.moves += 1 }
-    if move.purpose is :arrive { effort.arrivals += 1 }
-    compensator.record(move.steps, reading)
-  }
-
-  effort
-}
-
 // This counts a request's attempts from its moves alone: one ends with a move that should arrive,
 // or after five. The request counts the same, and runs out just when the last one allowed has
-// ended. A move in pieces counts at its last, or when it's given up.
+// ended. So however the mechanism answers, it makes one attempt, and at most one more for each
+// correction allowed. A move in pieces counts at its last, or when it's given up.
 pub fn miscounts_corrections(
   edit compensator: Compensator,
   target: Position,

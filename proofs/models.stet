@@ -58,4 +58,4 @@ fn forget(edit compensator: Compensator, forgetting: Forgetting) {
 
 // The user may begin a new request, and then asks for a move, but may send any command. The reading
 // after it is too high by `flicker`.
-pub data Turn { target: Position?, approach: Approach?, steps: Steps, flicker: Distance }
+pub data Round { target: Position?, approach: Approach?, steps: Steps, flicker: Distance }

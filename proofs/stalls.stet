@@ -1,21 +1,25 @@
 // No push on a steady mechanism looks like one into an end stop.
 part of proved
 
-// With nothing in its way it's never told of an end stop. This one holds for any noise too,
-// however the readings flicker within it, and whatever is forgotten or given.
+// From a cold start, a steady mechanism is never told of an end stop, and no request even suspects
+// one. That holds however the readings flicker within the noise, and whatever is forgotten or
+// given.
+//
+// The suspicion is what this adds to `imagines_end_stop_after_wear`. That one rests only on slack
+// explaining the runs, so it would still hold if `Trail` took the wrong pushes for stalls.
 pub fn imagines_end_stop(
   settings: Settings,
   start: Mechanism,
   first: Position,
-  turns: [(Forgetting, Turn)],
-) -> Bool {
+  rounds: [(Forgetting, Round)],
+) -> ProofOnly<Bool> {
   claim not result
 
-  if not start.suits(Settings { ..settings, noise: 0 }) { return false }
-  if not (0 <= first - start.position <= settings.noise) { return false }
+  if not start.suits(Settings { ..settings, noise: 0 }) { return proof_only(false) }
+  if not (0 <= first - start.position <= settings.noise) { return proof_only(false) }
   var compensator = Compensator.new(settings, Reading { position: first }), mechanism = start
   var current: Request? = none
-  for (forgetting, Turn { target, approach, steps, flicker }) in turns {
+  for (forgetting, Round { target, approach, steps, flicker }) in rounds {
     invariant is_not_misled(compensator.tracked(), mechanism) and not compensator.has_stalled()
     invariant if current is some(request) { not requests.suspects_stop(request) }
 
@@ -26,7 +30,7 @@ pub fn imagines_end_stop(
 
     if edit current is some(request) {
       _ = compensator.next_move(edit request) catch problem {
-        if problem is :end_stop { return true }
+        if problem is :end_stop { return proof_only(true) }
       }
     }
 
@@ -36,7 +40,7 @@ pub fn imagines_end_stop(
     compensator.record(steps, reading)
   }
 
-  false
+  proof_only(current is some(request) and requests.suspects_stop(request))
 }
 
 // What stays true of the tracker though the readings flicker.

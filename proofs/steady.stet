@@ -106,10 +106,6 @@ pub fn stays_learned(
   proof_only(has_learned(compensator.tracked(), after))
 }
 
-spec fn has_turned_truly(tracker: Tracker, mechanism: Mechanism) -> Bool {
-  tracker.turn_agrees_with(mechanism.slack)
-}
-
 // Once it's learned, a move that should arrive gets just the slack that's really open, and lands
 // unless it's from a chosen side and sticks.
 pub fn misses_once_learned(
@@ -120,7 +116,7 @@ pub fn misses_once_learned(
   spec is_first_attempt = (old request).moves_left() - requests.moves_under_way(old request)
     > 5 * ((old request).attempts_allowed() - 1)
   spec has_met_truth = requests.hindsight_of(old request).agrees_with(before.slack)
-    and has_turned_truly((old compensator).tracked(), before)
+    and (old compensator).tracked().turn_agrees_with(before.slack)
   spec applies =
     has_learned((old compensator).tracked(), before) and (is_first_attempt or has_met_truth)
 
@@ -158,7 +154,7 @@ pub fn misses_once_learned(
 pub fn misses_when_learned_partway(
   settings: Settings,
   start: Mechanism,
-  turns: [Turn],
+  rounds: [Round],
 ) -> ProofOnly<Bool> {
   claim not result
 
@@ -166,9 +162,9 @@ pub fn misses_when_learned_partway(
   if not start.is_movable(settings) { return proof_only(false) }
   var compensator = Compensator.new(settings, start.read()), mechanism = start
   var current: Request? = none
-  for Turn { target, approach, steps, .. } in turns {
+  for Round { target, approach, steps, .. } in rounds {
     invariant holds_truth(compensator.tracked(), mechanism) and not compensator.has_stalled()
-    invariant has_turned_truly(compensator.tracked(), mechanism)
+    invariant compensator.tracked().turn_agrees_with(mechanism.slack)
     invariant if current is some(request) {
       requests.hindsight_of(request).agrees_with(mechanism.slack)
         and not requests.suspects_stop(request)
