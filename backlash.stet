@@ -7,8 +7,10 @@
 pub module
 
 import ./src/forgotten { Forgotten, count_is_full }
+import ./src/moves
 import ./src/pieces
-import ./src/planner
+import ./src/plans
+import ./src/problems
 import ./src/purposes
 import ./src/requests
 import ./src/saves { Save }
@@ -27,10 +29,10 @@ pub type Settings = settings.Settings
 pub type Approach = settings.Approach
 pub type RegionCount = settings.RegionCount
 pub type Reading = tracker.Reading
-pub type Move = planner.Move
-pub type Purpose = planner.Purpose
+pub type Move = moves.Move
+pub type Purpose = moves.Purpose
 pub type Request = requests.Request
-pub type Problem = requests.Problem
+pub type Problem = problems.Problem
 
 // The smallest move that has any effect is more than the first of these, and at most the second.
 pub data Threshold { largest_ignored: Distance, smallest_effective: Distance? }
@@ -203,8 +205,8 @@ pub fn Compensator.plan(self, target: Position, approach: Approach? = none) -> L
   claim never panics
 
   // They fit even if all of the moves one way work in full, and those the other way do nothing.
-  claim if succeeds { @has_room_for(requests.rise(result), requests.fall(result)) }
-  claim if succeeds { requests.are_accepted(result, @tracker.settings) }
+  claim if succeeds { @has_room_for(moves.rise(result), moves.fall(result)) }
+  claim if succeeds { plans.are_accepted(result, @tracker.settings) }
 
   spec side = approach else @tracker.settings.approach
 
@@ -221,21 +223,21 @@ pub fn Compensator.plan(self, target: Position, approach: Approach? = none) -> L
   // without their compensation, end on the target, and the last comes from the chosen side.
   claim if succeeds { result.is_empty() == @has_landed(target, side) }
   claim if succeeds and result.last() is some(move) and move.purpose is :arrive {
-    (@position() + requests.net_advance(result) - target).abs() <= @tracker.settings.tolerance
-      and requests.ends_from(move, side, @tracker.settings)
+    (@position() + moves.net_advance(result) - target).abs() <= @tracker.settings.tolerance
+      and moves.ends_from(move, side, @tracker.settings)
   }
 
   // No move gets compensation for slack that's taken up now, or that the move before it takes up.
-  claim if succeeds and result.first() is some(move) { requests.may_lead(move, @tracker, target) }
+  claim if succeeds and result.first() is some(move) { plans.may_lead(move, @tracker, target) }
 
   claim if succeeds {
     every i in 1..result.size {
-      requests.may_follow(result[i - 1], result[i], @tracker.settings.noise)
+      moves.may_follow(result[i - 1], result[i], @tracker.settings.noise)
     }
   }
 
   if @is_reading_due() { fail :reading_due }
-  requests.forecast(@tracker, target, approach else @tracker.settings.approach)
+  plans.plan(@tracker, target, approach else @tracker.settings.approach)
 }
 
 // Begins a request, for a caller that sends the moves itself. An `approach` overrides the one in
@@ -302,13 +304,13 @@ pub fn Compensator.next_move(edit self, edit request: Request) -> Move? fails Pr
   claim if succeeds and result is some(move) and move.purpose is :arrive {
     advance = move.steps - move.steps.sign() * move.compensation
     (@position() + advance - request.target).abs() <= @tracker.settings.tolerance
-      and requests.comes_from(move, request.approach, 0)
+      and moves.comes_from(move, request.approach, 0)
   }
 
   // As a whole, it goes far enough to be seen.
   claim if succeeds and requests.begun_with(request, result) is some(whole) {
     whole.purpose is not :arrive
-      or requests.comes_from(whole, request.approach, @tracker.settings.noise)
+      or moves.comes_from(whole, request.approach, @tracker.settings.noise)
   }
 
   // Only a chosen side can make it begin an arrival that's known to stick.

@@ -2,8 +2,9 @@
 //
 // Planning afresh after each piece wouldn't do. An overshoot would turn back as soon as it had
 // passed the target, and a push that the load doesn't follow would never end.
-import ./planner { Move, Purpose }
-import ./purposes { heading }
+import ./moves { Move, Purpose, heading }
+import ./planner
+import ./purposes
 import ./settings { Settings }
 import ./tracker { Portion, Tracker }
 import ./units { Distance, Length, Position, direction_of }

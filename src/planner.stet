@@ -2,32 +2,11 @@
 //
 // No move relies on the estimate to stay inside the limits: each one would fit even if the slack
 // had vanished, and all of its steps moved the load.
+import ./moves { Move, Purpose, comes_from, heading }
 import ./purposes { is_accounted_for }
-import ./requests
 import ./settings { Approach, Settings }
 import ./tracker { Reading, Tracker }
 import ./units { Direction, Distance, Position, Steps, direction_of }
-
-pub type Purpose =
-  // Leaves a limit that's too near for the move that's wanted.
-  | make_room
-  // Takes up the slack and stops short, where going all the way at once could pass a limit.
-  | take_up
-  // Goes away from the target or past it, so that the last move is long enough and on the right
-  // side.
-  | overshoot
-  // Should end on the target.
-  | arrive
-  // A piece of a move that's longer than the longest command. Only the last has the move's purpose.
-  | more_to_come
-
-pub data Move {
-  purpose: Purpose,
-  // The command to send.
-  steps: Steps,
-  // How many of those steps are meant for the slack, and shouldn't move the load.
-  compensation: Distance,
-}
 
 pub fn has_landed(tracker: Tracker, target: Position, approach: Approach) -> Bool {
   is_from_side = tracker.arrived_by == approach.direction() and not tracker.is_side_in_doubt
@@ -38,8 +17,8 @@ pub fn has_landed(tracker: Tracker, target: Position, approach: Approach) -> Boo
 // Returns none if there's no way to reach the target inside the limits.
 pub fn next_move(tracker: Tracker, target: Position, approach: Approach) -> Move? {
   claim if result is some(move) {
-    0 < move.steps.abs() <= tracker.room(purposes.heading(move))
-      and move.compensation <= tracker.play.gap(purposes.heading(move)).most
+    0 < move.steps.abs() <= tracker.room(heading(move))
+      and move.compensation <= tracker.play.gap(heading(move)).most
   }
 
   claim if result is some(move) { is_accounted_for(move, tracker, target) }
@@ -48,7 +27,7 @@ pub fn next_move(tracker: Tracker, target: Position, approach: Approach) -> Move
   }
 
   claim if result is some(move) and move.purpose is :arrive {
-    requests.comes_from(move, approach, tracker.settings.noise)
+    comes_from(move, approach, tracker.settings.noise)
   }
 
   // Only a chosen side can make it try an arrival that's known to stick.

@@ -1,13 +1,9 @@
 // How far each kind of move may send the load, for the claims that no compensation is hidden in a
 // move's other steps. It calls none of the planner's helpers, so that one slip can't change both.
-import ./planner { Move }
+import ./moves { Move, heading }
 import ./settings { Settings }
 import ./tracker { Reading, Tracker }
 import ./units { Direction, Position }
-
-pub spec fn heading(move: Move) -> Direction {
-  if move.steps > 0 { :up } else { :down }
-}
 
 // Whether the compensation is within the gap that's expected. It may only be more once the load has
 // sat still for longer than the slack should be wide. An earlier piece may be too short for it.
