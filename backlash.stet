@@ -12,6 +12,7 @@ import ./src/pieces
 import ./src/plans
 import ./src/problems
 import ./src/purposes
+import ./src/readings
 import ./src/requests
 import ./src/saves { Save }
 import ./src/settings
@@ -28,7 +29,7 @@ pub type Span = units.Span
 pub type Settings = settings.Settings
 pub type Approach = settings.Approach
 pub type RegionCount = settings.RegionCount
-pub type Reading = tracker.Reading
+pub type Reading = readings.Reading
 pub type Move = moves.Move
 pub type Purpose = moves.Purpose
 pub type Request = requests.Request

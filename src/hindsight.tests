@@ -1,5 +1,5 @@
+import ./readings { Reading }
 import ./settings { Settings }
-import ./tracker { Reading }
 import ./units { Steps }
 
 // The longest length that a correction would avoid after `moves`, each of which ended an attempt.

@@ -4,8 +4,9 @@
 // had vanished, and all of its steps moved the load.
 import ./moves { Move, Purpose, comes_from, heading }
 import ./purposes { is_accounted_for }
+import ./readings { Reading }
 import ./settings { Approach, Settings }
-import ./tracker { Reading, Tracker }
+import ./tracker { Tracker }
 import ./units { Direction, Distance, Position, Steps, direction_of }
 
 pub fn has_landed(tracker: Tracker, target: Position, approach: Approach) -> Bool {

@@ -1,5 +1,5 @@
+import ./readings { Reading }
 import ./settings { Settings }
-import ./tracker { Reading }
 
 // The slack is known to be 20 wide, moves under 5 are known to stick, and the load has just come up
 // to this position.

@@ -4,9 +4,10 @@ import ./pieces
 import ./planner
 import ./problems { Problem, is_blocked, refusal }
 import ./purposes
+import ./readings { Reading }
 import ./requests
 import ./settings { Approach, Settings }
-import ./tracker { Reading, Tracker }
+import ./tracker { Tracker }
 import ./units { Position, direction_of }
 
 // The moves of a request's next attempt, supposing that each goes as expected. They stop short of

@@ -1,8 +1,9 @@
 // How far each kind of move may send the load, for the claims that no compensation is hidden in a
 // move's other steps. It calls none of the planner's helpers, so that one slip can't change both.
 import ./moves { Move, heading }
+import ./readings { Reading }
 import ./settings { Settings }
-import ./tracker { Reading, Tracker }
+import ./tracker { Tracker }
 import ./units { Direction, Position }
 
 // Whether the compensation is within the gap that's expected. It may only be more once the load has

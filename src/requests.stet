@@ -12,7 +12,7 @@ import ./settings { Approach, Settings }
 import ./sticking { Sticking }
 import ./stops { StopSearch, Trail }
 import ./switches { Switches }
-import ./tracker { Estimate, Portion, Reading, Tracker }
+import ./tracker { Estimate, Portion, Tracker }
 import ./units { Distance, Position, Span, direction_of }
 import ./widths { Widths }
 

@@ -1,5 +1,6 @@
+import ./readings { Reading }
 import ./settings { Settings }
-import ./tracker { Reading, Tracker }
+import ./tracker { Tracker }
 
 fn sample() -> Save {
   var tracker = Tracker.new(Settings { low: 0, high: 1000, regions: 1 }, Reading { position: 500 })

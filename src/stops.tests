@@ -1,4 +1,4 @@
-import ./tracker { Reading }
+import ./readings { Reading }
 
 // Whether these commands and readings show a request for `target` an end stop. The load has come up
 // to 700, moves of 3 have worked, and the noise is 2. It's tried upside down too.

@@ -1,7 +1,7 @@
 // Where a request has found the switches. Its corrections take them for the limits, since a turn
 // that ends against one measures nothing, and so would be repeated.
+import ./readings { Reading }
 import ./settings { Approach, Settings }
-import ./tracker { Reading }
 import ./units { Position }
 
 // The latest reading at which each was pressed.

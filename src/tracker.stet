@@ -2,19 +2,13 @@
 import ./drift { Drift }
 import ./idling { Idling }
 import ./play { Play }
+import ./readings { Reading }
 import ./saves { Contact, Save }
 import ./settings { Settings }
 import ./spells { Spells }
 import ./sticking { Sticking }
 import ./units { Direction, Distance, Length, Position, Span, Steps, direction_of }
 import ./widths { Widths }
-
-pub data Reading {
-  position: Position,
-  // The end of the travel whose switch is pressed, for a mechanism that can tell. A position at or
-  // past a travel limit is against an end stop whatever this says.
-  end_stop: Direction? = none,
-}
 
 // All that has been learned about the mechanism, as opposed to where it is now.
 pub data Estimate { widths: Widths, sticking: Sticking }
@@ -217,21 +211,7 @@ pub spec fn Tracker.has_same_bounds(self, other: Tracker) -> Bool {
     and @unanswered == other.unanswered
 }
 
-// How far the load can go in a direction without passing a limit, even if this reading is off by
-// all of the noise.
-pub fn Reading.room(self, settings: Settings, direction: Direction) -> Distance {
-  if @end_stop == direction { return 0 }
-  match direction {
-    :up => max(settings.high - @position - settings.noise, 0)
-    :down => max(@position - settings.low - settings.noise, 0)
-  }
-}
-
 pub fn Tracker.room(self, direction: Direction) -> Distance { @reading.room(@settings, direction) }
-
-fn Reading.is_against_stop(self, settings: Settings) -> Bool {
-  @room(settings, :up) == 0 or @room(settings, :down) == 0
-}
 
 // Takes a reading that no known command led to, so the drive may be anywhere in the slack.
 pub fn Tracker.resync(edit self, reading: Reading) {
