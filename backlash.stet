@@ -146,7 +146,7 @@ pub fn Compensator.move_to<E>(
   claim if send never failed _ and fails Problem(problem) {
     match problem {
       :out_of_corrections => arrivals_sent() + (send.calls.size - arrivals_sent()) / 5 >= attempts
-      :jammed => send called and @tracker.is_jammed
+      :jammed => send called and @tracker.standstill.is_jammed
       // An end stop with no switch leaves what was learned as it was.
       :end_stop =>
         @is_blocked(target) or (send called and identical(@tracker.estimate, old @tracker.estimate))
@@ -338,7 +338,7 @@ pub fn Compensator.next_move(edit self, edit request: Request) -> Move? fails Pr
     match problem {
       // A move that was under way has just been given up.
       :out_of_corrections => (old request).moves_left() == requests.moves_under_way(old request)
-      :jammed => @tracker.is_jammed and (old request).has_begun()
+      :jammed => @tracker.standstill.is_jammed and (old request).has_begun()
       :end_stop => @is_blocked(request.target) or requests.has_found_stop(request)
       :outside_limits => false
       else => @explains(problem, request.target, request.approach)
@@ -349,7 +349,7 @@ pub fn Compensator.next_move(edit self, edit request: Request) -> Move? fails Pr
   claim if succeeds and result is not none {
     not @is_blocked(request.target)
       and not requests.has_found_stop(request)
-      and not (@tracker.is_jammed and (old request).has_begun())
+      and not (@tracker.standstill.is_jammed and (old request).has_begun())
   }
 
   // It never gives up for want of room while there's travel left to use.
@@ -427,15 +427,15 @@ pub fn Compensator.record(edit self, steps: Steps, reading: Reading) {
   }
 
   // Only a command that did nothing shows a jam, and not one that a limit may have stopped.
-  claim if @tracker.is_jammed {
-    (steps != 0 or old @tracker.is_jammed)
+  claim if @tracker.standstill.is_jammed {
+    (steps != 0 or old @tracker.standstill.is_jammed)
       and moved.abs() <= noise
       and (old self).has_room_for(max(steps.sign(), 0), max(-steps.sign(), 0))
   }
 
   // Reading the same position again, with no command, changes nothing that's known.
   claim if steps == 0 and moved == 0 {
-    @tracker.is_jammed == old @tracker.is_jammed
+    @tracker.standstill.is_jammed == old @tracker.standstill.is_jammed
       and identical(@tracker.estimate, old @tracker.estimate)
       and identical(@tracker.play, old @tracker.play)
       and @tracker.arrived_by == old @tracker.arrived_by
@@ -453,7 +453,7 @@ pub fn Compensator.record(edit self, steps: Steps, reading: Reading) {
 pub fn Compensator.resync(edit self, reading: Reading) {
   claim never panics
   claim @tracker.reading == reading and identical(@tracker.estimate, old @tracker.estimate)
-  claim @tracker.arrived_by is none and not @tracker.is_jammed
+  claim @tracker.arrived_by is none and not @tracker.standstill.is_jammed
 
   @trail.note_resync(reading.position)
   @tracker.resync(reading)

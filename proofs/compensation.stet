@@ -49,7 +49,7 @@ pub fn compensates_after_inching(
     if distance < furthest - settings.noise { break }
     furthest = max(furthest, distance)
     compensator.record(direction.signed(size), reading)
-    spec has_jammed = has_jammed or compensator.tracked().is_jammed
+    spec has_jammed = has_jammed or compensator.tracked().standstill.is_jammed
   }
 
   next = compensator.next_move(edit request) catch _ { return proof_only(false) }

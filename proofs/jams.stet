@@ -18,14 +18,14 @@ pub fn reports_jam_early(
   var spare_up = allowance, spare_down = allowance
   var compensator = Compensator.new(settings, first)
   for (steps, reading) in history {
-    spec strain = compensator.tracked().idling.strain
+    spec strain = compensator.tracked().standstill.strain
     spec spare = if strain.direction is :up { spare_up } else { spare_down }
 
     invariant not compensator.is_reading_due()
     invariant spare < 0 or spare + strain.total <= allowance
     invariant spare_up < 0 or spare_up + compensator.tracked().play.gap(:down).least <= allowance
     invariant spare_down < 0 or spare_down + compensator.tracked().play.gap(:up).least <= allowance
-    invariant if compensator.tracked().is_jammed { spare_up < 0 or spare_down < 0 }
+    invariant if compensator.tracked().standstill.is_jammed { spare_up < 0 or spare_down < 0 }
 
     has_moved = (reading.position - compensator.position()).abs() > settings.noise
     spare_up = if has_moved { allowance } else { max(spare_up - max(steps, 0), -1) }

@@ -6,23 +6,25 @@ spec fn holds_truth(tracker: Tracker, mechanism: Mechanism) -> Bool {
   mechanism.suits(tracker.settings)
     and mechanism.is_movable(tracker.settings)
     and tracker.reading == mechanism.read()
-    and not tracker.is_jammed
+    and not tracker.standstill.is_jammed
     and tracker.crept == 0
     and bounds_place(tracker, mechanism)
     and bounds_sticking(tracker, mechanism)
-    and explains_idling(tracker, mechanism)
+    and explains_standstill(tracker, mechanism)
 }
 
 // Any pieces, or commands that filled the travel, that the load has sat through went into the
 // slack.
-spec fn explains_idling(tracker: Tracker, mechanism: Mechanism) -> Bool {
-  tracker.idling.ignored == 0
-    and tracker.idling.strain.total <= mechanism.gap(tracker.idling.strain.direction.opposite())
-    and if tracker.idling.push is some(push) {
-      back = push.direction.opposite()
-      push.before.widest == tracker.play.widest
-        and push.before.gap(back).least + push.total <= mechanism.gap(back)
-        and push.before.gap(push.direction).most - push.total >= mechanism.gap(push.direction)
+spec fn explains_standstill(tracker: Tracker, mechanism: Mechanism) -> Bool {
+  tracker.standstill.ignored == 0
+    and tracker.standstill.strain.total
+      <= mechanism.gap(tracker.standstill.strain.direction.opposite())
+    and if tracker.standstill.pieces is some(pieces) {
+      back = pieces.direction.opposite()
+      pieces.before.widest == tracker.play.widest
+        and pieces.before.gap(back).least + pieces.total <= mechanism.gap(back)
+        and pieces.before.gap(pieces.direction).most - pieces.total
+          >= mechanism.gap(pieces.direction)
     } else {
       true
     }
@@ -72,7 +74,7 @@ spec fn has_learned(tracker: Tracker, mechanism: Mechanism) -> Bool {
     and smallest == mechanism.sticking + 1
     and tracker.arrived_by is some(direction)
     and tracker.play.gap(direction).least == tracker.play.gap(direction).most
-    and -mechanism.gap(:up) <= tracker.unanswered <= mechanism.gap(:down)
+    and -mechanism.gap(:up) <= tracker.standstill.unanswered <= mechanism.gap(:down)
 }
 
 // The claims below would say nothing if no commands could lead there.

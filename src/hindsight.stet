@@ -2,12 +2,9 @@
 //
 // The estimate alone can't see to that. It has one width for a whole region, and takes nothing from
 // a move that starts at a limit.
-import ./settings { Settings }
+import ./jams { Patience }
 import ./tracker { Reversal, Tracker }
 import ./units { Distance, Position, Span }
-
-// Moves that keep getting longer soon add up to the travel. This is for short ones that don't.
-const idle_attempts_allowed = 20
 
 // One or two are usual while the slack is being learned.
 const unseen_turns_allowed = 2
@@ -19,13 +16,11 @@ pub type Hindsight {
   doubted: Distance = 0,
   // The longest of those that was too long for the slack that the request had met there. It's
   // avoided even if it has worked, since a stiffened run-up always passes for slack in the
-  // estimate. Once a jam is suggested, they all count.
+  // estimate. Once patience has run out they all count, so that each probe is longer than the last.
   stuck: Distance = 0,
   // With noise set, how many attempts have ended with a turn that the load wasn't seen to follow.
   unseen_turns: Size = 0,
-  // How many of the request's steps, and of its attempts, the load has sat through since it moved.
-  idle_steps: Size = 0,
-  idle_attempts: Size = 0,
+  pub readonly patience: Patience = Patience {},
 }
 
 pub fn Hindsight.new() -> Hindsight { Hindsight {} }
@@ -40,17 +35,7 @@ pub spec fn Hindsight.agrees_with(self, slack: Distance) -> Bool {
 
 // Takes in whether the load followed the request's latest command.
 pub fn Hindsight.note_command(edit self, tracker: Tracker) {
-  if tracker.ignored == 0 {
-    @idle_steps = 0
-    @idle_attempts = 0
-  } else if not @suggests_jam(tracker.settings) {
-    @idle_steps += tracker.ignored
-  }
-}
-
-// Whether it's time to stop heading for the target, and find out if the load can move at all.
-pub fn Hindsight.suggests_jam(self, settings: Settings) -> Bool {
-  @idle_steps > settings.travel() or @idle_attempts >= idle_attempts_allowed
+  @patience.note_command(tracker.ignored, tracker.settings)
 }
 
 // Takes in what the latest move ran into.
@@ -67,12 +52,12 @@ pub fn Hindsight.note(edit self, tracker: Tracker, has_ended_attempt: Bool) {
   }
 
   if not has_ended_attempt { return }
-  if tracker.is_side_in_doubt and @idle_attempts == 0 { @note_unseen_turn(tracker.ignored) }
-  if @suggests_jam(tracker.settings) {
-    @stuck = max(@stuck, tracker.ignored)
-  } else if tracker.ignored > 0 {
-    @idle_attempts += 1
+  if tracker.is_side_in_doubt and @patience.idle_attempts == 0 {
+    @note_unseen_turn(tracker.ignored)
   }
+
+  if @patience.has_run_out(tracker.settings) { @stuck = max(@stuck, tracker.ignored) }
+  @patience.note_attempt(tracker.ignored, tracker.settings)
 
   if tracker.may_stick(tracker.ignored) { @doubted = max(@doubted, tracker.ignored) }
 

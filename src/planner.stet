@@ -99,7 +99,10 @@ fn retry_from_limit(tracker: Tracker, target: Position, side: Direction) -> Move
   if tracker.room(side.opposite()) > 0 or advance < visible_move(tracker) { return none }
   extra = tracker.play.expected_gap(side, tracker.width_here()).most
   size = advance + extra
-  if not (0 < side.signed(tracker.unanswered) < size < tracker.room(side)) { return none }
+  if not (0 < side.signed(tracker.standstill.unanswered) < size < tracker.room(side)) {
+    return none
+  }
+
   Move { purpose: :arrive, steps: side.signed(size), compensation: extra }
 }
 
@@ -162,21 +165,18 @@ fn make_room(tracker: Tracker, cramped: Direction) -> Move? {
 // The last resort, when the moves that are wanted have outgrown the travel.
 fn head_for_middle(tracker: Tracker) -> Move? {
   direction: Direction = if tracker.room(:up) > tracker.room(:down) { :up } else { :down }
-  push(tracker, direction, tracker.room(direction) / 2)
+  as_far_as_fits(tracker, direction, tracker.room(direction) / 2)
 }
 
-// Moves toward the target may go back and forth, or stay short for want of room, and so never show
-// a jam. This one keeps going the way that has most room, even if flicker puts that in doubt.
-pub fn probe_for_jam(tracker: Tracker) -> Move? {
-  latest = tracker.idling.strain.direction
-  can_go_on = tracker.room(latest) + 2 * tracker.settings.noise >= tracker.room(latest.opposite())
-  direction = if can_go_on { latest } else { latest.opposite() }
-  push(tracker, direction, max(reliable_move(tracker) - compensation(tracker, direction), 1))
+// A move with no target, that's just long enough for the load to follow if it can.
+pub fn nudge(tracker: Tracker, direction: Direction) -> Move? {
+  advance = max(reliable_move(tracker) - compensation(tracker, direction), 1)
+  as_far_as_fits(tracker, direction, advance)
 }
 
 // Crosses as much of the slack and of an advance as fits. It stays off the limit if it can, so that
 // the reading teaches something.
-fn push(tracker: Tracker, direction: Direction, advance: Int) -> Move? {
+fn as_far_as_fits(tracker: Tracker, direction: Direction, advance: Int) -> Move? {
   room = tracker.room(direction)
   if room == 0 { return none }
   extra = min(compensation(tracker, direction), room - 1)
@@ -220,7 +220,7 @@ fn compensation(tracker: Tracker, direction: Direction) -> Distance {
 
   width = tracker.width_here()
   expected = tracker.play.expected_gap(direction, width)
-  unanswered = direction.signed(tracker.unanswered)
+  unanswered = direction.signed(tracker.standstill.unanswered)
 
   // In doubt, the first try adds the least, since falling short is the easier miss to correct.
   if unanswered <= 0 { return expected.least }
@@ -258,7 +258,8 @@ fn room_to_take_up(tracker: Tracker, direction: Direction, beyond: Distance) -> 
   claim if purposes.suspected_slack(tracker, direction) < beyond { result == 0 }
 
   // If moves are going unanswered, the slack may be much wider than any estimate.
-  searched = max(compensation(tracker, direction), 2 * direction.signed(tracker.unanswered))
+  searched =
+    max(compensation(tracker, direction), 2 * direction.signed(tracker.standstill.unanswered))
   slack = max(tracker.estimate.widths.widest(), searched)
   if slack == 0 or slack < beyond { return 0 }
   max(2 * reliable_move(tracker), slack + 1 + visible_move(tracker) - beyond)

@@ -13,7 +13,8 @@ pub spec fn covers_slack(move: Move, tracker: Tracker) -> Bool {
   expected = tracker.play.expected_gap(heading(move), width)
   is_all_for_slack = move.purpose is :more_to_come and move.compensation == move.steps.abs()
   (expected.least <= move.compensation or is_all_for_slack)
-    and (move.compensation <= expected.most or heading(move).signed(tracker.unanswered) > width)
+    and (move.compensation <= expected.most
+      or heading(move).signed(tracker.standstill.unanswered) > width)
 }
 
 // Whether every step that isn't reported as compensation is called for by the move's purpose.
@@ -75,7 +76,10 @@ pub spec fn run_up_to_limit(tracker: Tracker, direction: Direction, to_spare: In
 // The widest slack that any estimate, or any command that went unanswered, gives reason to expect.
 pub spec fn suspected_slack(tracker: Tracker, direction: Direction) -> Int {
   estimated = max(tracker.estimate.widths.widest(), tracker.width_here())
-  max(max(estimated, tracker.play.gap(direction).least), 2 * direction.signed(tracker.unanswered))
+  max(
+    max(estimated, tracker.play.gap(direction).least),
+    2 * direction.signed(tracker.standstill.unanswered),
+  )
 }
 
 // A length that shows above the noise, and that has worked or is well clear of any that didn't.

@@ -60,7 +60,7 @@ fn for_correction(request: Request, tracker: Tracker) -> Tracker {
   var revised = request.hindsight.applied_to(tracker)
 
   // It's by the real limits that a command is long enough to show a jam.
-  if request.hindsight.suggests_jam(tracker.settings) { return revised }
+  if request.hindsight.patience.has_run_out(tracker.settings) { return revised }
 
   // A target that such limits would refuse can only be reached, or ruled out, at the switch.
   narrowed = request.switches.narrow(tracker.settings, request.approach)
@@ -120,7 +120,7 @@ pub fn next_move(edit request: Request, tracker: Tracker) -> Move? fails Problem
   if request.has_made_move() { request.hindsight.note_command(tracker) }
   is_stopped = is_blocked(tracker, request.target) or request.stop_search.is_found
   if request.unfinished is some(unfinished) {
-    can_go_on = not is_stopped and not tracker.is_jammed
+    can_go_on = not is_stopped and not tracker.standstill.is_jammed
     if can_go_on and next_piece(edit request, unfinished, tracker) is some(piece) {
       return hand_out(edit request, piece)
     }
@@ -134,15 +134,16 @@ pub fn next_move(edit request: Request, tracker: Tracker) -> Move? fails Problem
 
   // A jam from before this request may have been cleared, so the first move is always tried.
   has_begun = request.has_made_move()
-  if tracker.is_jammed and has_begun { fail :jammed }
+  if tracker.standstill.is_jammed and has_begun { fail :jammed }
 
   has_ended_attempt = request.left_in_attempt == 0
   if has_begun { request.hindsight.note(tracker, has_ended_attempt) }
   is_correction = request.corrections > 0 or has_ended_attempt
   planned = if is_correction {
     revised = for_correction(request, tracker)
-    may_be_jammed = request.hindsight.suggests_jam(tracker.settings)
-    probe = if may_be_jammed { planner.probe_for_jam(revised) } else { none }
+    may_be_jammed = request.hindsight.patience.has_run_out(tracker.settings)
+    way = tracker.standstill.way_to_probe(tracker.reading, tracker.settings)
+    probe = if may_be_jammed { planner.nudge(revised, way) } else { none }
     probe else planner.next_move(revised, request.target, request.approach)
   } else {
     hopeful = if has_begun { none } else { hopeful_move(request, tracker) }

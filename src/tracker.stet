@@ -1,6 +1,6 @@
 // Follows the mechanism through each command and reading, and decides what they show.
 import ./drift { Drift }
-import ./idling { Idling }
+import ./jams { IdleCommand, Standstill }
 import ./play { Play }
 import ./readings { Reading }
 import ./saves { Contact, Save }
@@ -35,9 +35,7 @@ pub type Tracker {
   can_measure: Bool = false,
   // Whether a jam, or creeping back, has since lost count of the steps that opened the slack.
   pub readonly has_lost_count: Bool = false,
-  // The latest run of commands in one direction that the load hasn't followed, added up.
-  pub readonly unanswered: Steps = 0,
-  pub readonly idling: Idling = Idling {},
+  pub readonly standstill: Standstill = Standstill {},
   // How far the readings have gone with the latest run of commands, while that's within the noise.
   pub readonly crept: Steps = 0,
   pub readonly drift: Drift = Drift {},
@@ -45,8 +43,6 @@ pub type Tracker {
   pub readonly reversal: Reversal? = none,
   // The latest move's length if the load didn't follow it, or else 0.
   pub readonly ignored: Distance = 0,
-  // Whether the latest move did nothing, though neither slack nor sticking could explain that.
-  pub readonly is_jammed: Bool = false,
   // Whether the sticking rests on a figure of the user's, which may be too high.
   pub readonly is_sticking_assumed: Bool = false,
   // Whether `play` does too, since a command that was taken to stick may have turned the drive.
@@ -129,7 +125,9 @@ pub fn Tracker.slack_at(self, position: Position) -> Distance? {
 pub fn Tracker.width_here(self) -> Distance { @slack_at(@reading.position) else 0 }
 
 // The sticking to plan with, which is worse than the estimate while the load sits still.
-pub fn Tracker.sticking(self) -> Sticking { @idling.at_worst(@spells.at_worst(@estimate.sticking)) }
+pub fn Tracker.sticking(self) -> Sticking {
+  @standstill.at_worst(@spells.at_worst(@estimate.sticking))
+}
 
 pub fn Tracker.may_stick(self, size: Distance) -> Bool {
   not @sticking().is_known_to_work(size) or @spells.casts_doubt_on(size)
@@ -163,22 +161,21 @@ pub fn Tracker.suppose_limits(edit self, low: Position, high: Position) {
 // Has such a copy take the slack to be taken up this way, if nothing is known of the place within
 // it. A command that has gone unanswered is something, though it may have stuck.
 pub fn Tracker.suppose_contact(edit self, direction: Direction) {
-  is_unknown = @play == Play.unknown(@play.widest) and @unanswered == 0
+  is_unknown = @play == Play.unknown(@play.widest) and @standstill.unanswered == 0
   if is_unknown { @play = @play.after_pushing(direction) }
 }
 
 // Has such a copy take the current spell for a jam that has cleared.
 pub fn Tracker.suppose_cleared(edit self) {
   @spells.dismiss()
-  @unanswered = 0
-  @idling = Idling {}
+  @standstill = Standstill {}
 }
 
 // Goes back to an earlier estimate. One that has other regions isn't this mechanism's.
 pub fn Tracker.restore(edit self, take estimate: Estimate) {
   if estimate.widths.region_count() == @settings.regions { @estimate = estimate }
   @spells = Spells.new()
-  @idling = Idling {}
+  @standstill.forget_sticking()
 }
 
 pub fn Tracker.forget_slack(edit self, width: Distance?) {
@@ -191,12 +188,19 @@ pub fn Tracker.forget_sticking(edit self, smallest_move: Length) {
   @is_sticking_assumed = smallest_move > 1 or @is_play_assumed
   @spells = Spells.new()
   @ignored = 0
-  @idling = Idling {}
+  @standstill.forget_sticking()
 }
 
 pub spec fn Tracker.differs_only_in_learning(self, other: Tracker) -> Bool {
   @settings == other.settings
-    and identical(self, Tracker { ..other, estimate: @estimate, spells: @spells, idling: @idling })
+    and @standstill.unanswered == other.standstill.unanswered
+    and @standstill.is_jammed == other.standstill.is_jammed
+    and identical(self, Tracker {
+      ..other,
+      estimate: @estimate,
+      spells: @spells,
+      standstill: @standstill,
+    })
 }
 
 pub spec fn Tracker.turn_agrees_with(self, slack: Distance) -> Bool {
@@ -208,7 +212,7 @@ pub spec fn Tracker.has_same_bounds(self, other: Tracker) -> Bool {
   @settings == other.settings
     and @reading == other.reading
     and identical(@play, other.play)
-    and @unanswered == other.unanswered
+    and @standstill.unanswered == other.standstill.unanswered
 }
 
 pub fn Tracker.room(self, direction: Direction) -> Distance { @reading.room(@settings, direction) }
@@ -224,7 +228,7 @@ pub fn Tracker.resync(edit self, reading: Reading) {
   @drift = Drift {}
   @reversal = none
   @ignored = 0
-  @is_jammed = false
+  @standstill = Standstill {}
   @forget_play()
 }
 
@@ -242,8 +246,8 @@ pub fn Tracker.record(edit self, steps: Steps, reading: Reading, portion: Portio
   if size > 0 {
     @reversal = none
     @ignored = 0
-    @is_jammed = false
-    if portion is not :later_piece { @idling.push = none }
+    @standstill.is_jammed = false
+    if portion is not :later_piece { @standstill.pieces = none }
   }
 
   if moved > noise {
@@ -257,7 +261,7 @@ pub fn Tracker.record(edit self, steps: Steps, reading: Reading, portion: Portio
       }
     }
 
-    @note_push(direction)
+    @note_following(direction)
     @arrived_by = direction
     @is_side_in_doubt = false
     @can_measure = true
@@ -265,12 +269,7 @@ pub fn Tracker.record(edit self, steps: Steps, reading: Reading, portion: Portio
   } else {
     if size > 0 and noise > 0 and @arrived_by == direction.opposite() { @is_side_in_doubt = true }
     has_followed = @note_creep(steps, change)
-    if size > 0 and not has_followed {
-      is_strained = @is_full_length(direction, size, portion)
-      @idling.note_strain(direction, if is_strained { size } else { 0 })
-      if portion is not :whole { @note_idle_piece(direction, size) }
-      @note_standstill(direction, size, moved, is_clear)
-    }
+    if size > 0 and not has_followed { @note_standstill(steps, portion, moved, is_clear) }
   }
 
   if reading.is_against_stop(@settings) { @can_measure = false }
@@ -280,7 +279,7 @@ pub fn Tracker.record(edit self, steps: Steps, reading: Reading, portion: Portio
 // How many of the steps that seem to have gone into the slack were really movement within the
 // noise. A whole move is made long enough to be seen, but a piece may end just past the slack.
 fn Tracker.moved_unseen(self, direction: Direction) -> Distance {
-  if @idling.push is none { return 0 }
+  if @standstill.pieces is none { return 0 }
   direction.signed(@crept).clamp(0, @play.gap(direction.opposite()).least)
 }
 
@@ -322,7 +321,7 @@ fn Tracker.note_creep(edit self, steps: Steps, change: Steps) -> Bool {
     return false
   }
 
-  @note_push(direction)
+  @note_following(direction)
   @can_measure = false
   if @arrived_by != direction { @has_lost_count = true }
 
@@ -331,60 +330,62 @@ fn Tracker.note_creep(edit self, steps: Steps, change: Steps) -> Bool {
   true
 }
 
-// Whether no longer command could be given from here, so that the load is stuck if this one sticks.
-// The longest stays a step off the limit, and flicker can change which limit is the further.
-fn Tracker.is_full_length(self, direction: Direction, size: Distance, portion: Portion) -> Bool {
-  is_full_piece = portion is not :whole and @settings.is_full_share(size)
-  longest = max(@room(:up), @room(:down)) - 1 - 2 * @settings.noise
-  @room(direction) > 0 and (is_full_piece or size >= longest)
-}
-
-// A scrap ends the count, since it may just have stuck.
-fn Tracker.note_idle_piece(edit self, direction: Direction, size: Distance) {
-  if @settings.is_full_share(size) {
-    is_taken_to_stick = size <= @estimate.sticking.largest_ignored()
-    @idling.note_piece(direction, size, @play, @sticking(), is_taken_to_stick)
-  } else {
-    @idling.push = none
-  }
-}
-
-// The load didn't follow a move, because of slack, sticking, a jam or an end stop.
+// The load didn't follow a command, though the reading may have `moved` within the noise.
 fn Tracker.note_standstill(
   edit self,
-  direction: Direction,
-  size: Distance,
+  steps: Steps,
+  portion: Portion,
   moved: Steps,
   is_clear: Bool,
 ) {
-  @ignored = size
-  total_shows_jam = @idling.shows_jam(@settings, @spells.current is not none)
-
-  // A move that's known to stick didn't turn the drive, so it says nothing about the slack.
-  if size <= @estimate.sticking.largest_ignored() and not total_shows_jam {
-    if @is_sticking_assumed and not @play.is_taken_up(direction) { @is_play_assumed = true }
-    return
+  direction = direction_of(steps)
+  size = steps.abs()
+  command = IdleCommand {
+    direction,
+    size,
+    is_piece: portion is not :whole,
+    from: @reading,
+    play: @play,
+    is_known_to_stick: size <= @estimate.sticking.largest_ignored(),
+    is_in_spell: @spells.current is not none,
   }
 
-  // A change within the noise may be real, and then those steps didn't go into the slack.
-  so_far = max(direction.signed(@unanswered), 0)
-  @unanswered = direction.signed((so_far + size - moved).clamp(0, @settings.travel()))
-
+  @ignored = size
+  @standstill.add(command, @sticking(), @settings)
   turned = @sticking().turned_by(size)
-  crossed = @play.gap(direction.opposite()).least + turned.least
-
-  // A piece may end past the slack by as much as the readings can hide.
-  hidden = if @idling.push is none { 0 } else { 2 * @settings.noise }
-  if @room(direction) == 0 {
+  cause = @standstill.cause_of(command, turned, @settings)
+  if cause is not :known_sticking { @standstill.add_unanswered(command, moved, @settings) }
+  match cause {
+    // It didn't turn the drive, so it says nothing about the slack.
+    :known_sticking => {
+      if @is_sticking_assumed and not @play.is_taken_up(direction) { @is_play_assumed = true }
+    }
     // The end stop may have held the drive too, at any point in the move.
-    @play = @play.after_turning(direction, Span { least: 0, most: size })
-  } else if max(size, crossed) > @play.widest or total_shows_jam {
-    if is_clear { @estimate.sticking.note_jam() }
-    @spells.dismiss()
-    @is_jammed = true
-    @has_lost_count = true
-    @forget_play()
-  } else if size > @play.gap(direction).most + hidden {
+    :end_stop => @play = @play.after_turning(direction, Span { least: 0, most: size })
+    :jam => @note_jam(is_clear)
+    :slack_or_sticking => @note_lost_motion(direction, size, turned, is_clear)
+  }
+}
+
+fn Tracker.note_jam(edit self, is_clear: Bool) {
+  if is_clear { @estimate.sticking.note_jam() }
+  @spells.dismiss()
+  @standstill = Standstill { is_jammed: true }
+  @has_lost_count = true
+  @forget_play()
+}
+
+// A command only counts as ignored if the slack can't have swallowed it.
+fn Tracker.note_lost_motion(
+  edit self,
+  direction: Direction,
+  size: Distance,
+  turned: Span,
+  is_clear: Bool,
+) {
+  // A piece may end past the slack by as much as the readings can hide.
+  hidden = if @standstill.pieces is none { 0 } else { 2 * @settings.noise }
+  if size > @play.gap(direction).most + hidden {
     if is_clear { @note_ignored(size) }
   } else {
     expected = @play.expected_gap(direction, @width_here())
@@ -406,19 +407,16 @@ fn Tracker.note_doubt(edit self, size: Distance) {
   @spells.note_doubt(size)
 }
 
-fn Tracker.note_push(edit self, direction: Direction) {
+// The load has followed the drive in this direction.
+fn Tracker.note_following(edit self, direction: Direction) {
   @play = @play.after_pushing(direction)
   @is_play_assumed = false
-  @is_jammed = false
-  @unanswered = 0
+  @standstill = Standstill {}
   @crept = 0
-  @idling = Idling {}
 }
 
 fn Tracker.forget_play(edit self) {
   @play = Play.unknown(@play.widest)
   @is_play_assumed = false
   @can_measure = false
-  @unanswered = 0
-  @idling = Idling {}
 }

@@ -44,7 +44,7 @@ test "neither running into an end stop nor leaving it changes the estimate" {
   tracker.follow([(-22, 490)])
   learned = copy tracker.estimate
   tracker.follow([(700, 1000), (2, 1000), (400, 1000), (-30, 1000), (-30, 990)])
-  expect tracker.estimate == learned and not tracker.is_jammed
+  expect tracker.estimate == learned and not tracker.standstill.is_jammed
   tracker.follow([(14, 995)])
   expect tracker.slack_at(990) == 9
 }
@@ -80,11 +80,11 @@ test "a load that goes further than it was sent teaches nothing" {
 test "a jam is taken for neither slack nor sticking" {
   var tracker = going_up()
   tracker.follow([(4, 500), (-200, 500)])
-  expect not tracker.is_jammed
+  expect not tracker.standstill.is_jammed
   tracker.follow([(-51, 500)])
-  expect tracker.is_jammed
+  expect tracker.standstill.is_jammed
   tracker.follow([(-60, 450)])
-  expect tracker.estimate == going_up().estimate and not tracker.is_jammed
+  expect tracker.estimate == going_up().estimate and not tracker.standstill.is_jammed
 }
 
 fn Tracker.bounds(self) -> (Int, Int?) {
