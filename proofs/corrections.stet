@@ -63,7 +63,7 @@ pub fn goes_by_unmet_slack(
   }
 
   _ = compensator.next_move(edit request) catch _ { return proof_only(false) }
-  spec width = requests.planned_with(request, compensator.tracked()).width_here()
+  spec width = requests.planned_with(request, compensator.tracked()).width_here
   proof_only(
     compensator.position() == place
       and width != (compensator.slack_at(place) else 0)
@@ -109,7 +109,7 @@ pub fn avoids_untried_length(
   _ = compensator.next_move(edit request) catch _ { return proof_only(false) }
   prove requests.hindsight_of(request).longest_avoided() <= longest_idle
   spec real = compensator.tracked().sticking()
-  spec supposed = requests.planned_with(request, compensator.tracked()).sticking()
+  spec supposed = requests.planned_with(request, compensator.tracked()).sticking
   proof_only(
     supposed.largest_doubted() > max(real.largest_doubted(), longest_idle)
       or supposed.largest_ignored() != real.largest_ignored()

@@ -131,7 +131,7 @@ pub fn misses_once_learned(
   prove if applies { compensator.tracked().width_here() == before.slack }
 
   prove if applies {
-    requests.planned_with(request, compensator.tracked()).width_here() == before.slack
+    requests.planned_with(request, compensator.tracked()).width_here == before.slack
   }
 
   if move.compensation != before.gap(if move.steps > 0 { :up } else { :down }) { return true }

@@ -2,7 +2,8 @@
 //
 // The estimate alone can't see to that. It has one width for a whole region, and takes nothing from
 // a move that starts at a limit.
-import ./jams { Patience }
+import ./jams { Patience, Standstill }
+import ./sticking { Sticking }
 import ./tracker { Reversal, Tracker }
 import ./units { Distance, Position, Span }
 
@@ -80,27 +81,29 @@ pub fn Hindsight.forget_sticking(edit self) {
   @unseen_turns = 0
 }
 
-// A copy of the tracker to plan a correction with.
-pub fn Hindsight.applied_to(self, tracker: Tracker) -> Tracker {
-  claim result.has_same_bounds(tracker)
-  claim result.sticking().largest_ignored() == tracker.sticking().largest_ignored()
-  claim result.estimate.sticking.largest_ignored() == tracker.estimate.sticking.largest_ignored()
-  claim if @width_at(tracker.reading.position) is some(width) {
-    can_keep = tracker.sticking().is_exact() and width.has(tracker.width_here())
-    result.width_here() == if can_keep { tracker.width_here() } else { width.most }
+// The slack's width at the latest reading, if the request has turned the load around there.
+pub fn Hindsight.width_met(self, tracker: Tracker) -> Distance? {
+  width = try @widths.get(tracker.reading.position)
+
+  // A width that was only bounded is taken at its widest, so that the next turn measures it. Once
+  // the sticking is known any turn does that, so an estimate within the bounds stands.
+  estimated = tracker.width_here()
+  if tracker.sticking().is_exact() and width.has(estimated) { estimated } else { width.most }
+}
+
+// The tracker's sticking, with doubt cast on the lengths that the request may have seen stick.
+pub fn Hindsight.sticking_met(self, tracker: Tracker) -> Sticking {
+  var sticking = tracker.spells.at_worst(tracker.estimate.sticking)
+  if tracker.may_stick(@doubted) { avoid(edit sticking, @doubted, tracker.standstill) }
+  avoid(edit sticking, @stuck, tracker.standstill)
+  tracker.standstill.at_worst(sticking)
+}
+
+// A length that has worked is avoided too, unless ignored pieces already leave none trusted.
+fn avoid(edit sticking: Sticking, size: Distance, standstill: Standstill) {
+  if standstill.at_worst(sticking).is_known_to_work(size) {
+    sticking = sticking.stiffened(0, size)
   } else {
-    identical(result.estimate.widths, tracker.estimate.widths)
+    sticking.note_doubt(size)
   }
-
-  var revised = copy tracker
-  if @widths.get(tracker.reading.position) is some(width) {
-    // A width that was only bounded is taken at its widest, so that the next turn measures it. Once
-    // the sticking is known any turn does that, so an estimate within the bounds stands.
-    can_keep = tracker.sticking().is_exact() and width.has(tracker.width_here())
-    revised.suppose_width(if can_keep { tracker.width_here() } else { width.most })
-  }
-
-  if tracker.may_stick(@doubted) { revised.suppose_doubt(@doubted) }
-  revised.suppose_doubt(@stuck)
-  revised
 }

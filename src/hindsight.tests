@@ -14,7 +14,7 @@ fn avoided(moves: [(Steps, Position)], before: [(Steps, Position)] = [], noise: 
     hindsight.note(tracker, true)
   }
 
-  hindsight.applied_to(tracker).sticking().largest_doubted()
+  hindsight.sticking_met(tracker).largest_doubted()
 }
 
 test "a length that has worked isn't avoided for going into the slack, and hides no shorter one" {

@@ -3,10 +3,11 @@
 // Planning afresh after each piece wouldn't do. An overshoot would turn back as soon as it had
 // passed the target, and a push that the load doesn't follow would never end.
 import ./moves { Move, Purpose, heading }
+import ./outlook { Outlook }
 import ./planner
 import ./purposes
 import ./settings { Settings }
-import ./tracker { Portion, Tracker }
+import ./tracker { Portion }
 import ./units { Distance, Length, Position, direction_of }
 
 // A move that has more pieces to come.
@@ -26,52 +27,52 @@ pub data Unfinished {
 pub data Piece { move: Move, portion: Portion, unfinished: Unfinished? = none }
 
 // A move that fits is its own only piece.
-pub fn first(move: Move, tracker: Tracker) -> Piece {
+pub fn first(move: Move, outlook: Outlook) -> Piece {
   require move.purpose is not :more_to_come
-  require move.compensation <= move.steps.abs() <= tracker.room(direction_of(move.steps))
+  require move.compensation <= move.steps.abs() <= outlook.room(direction_of(move.steps))
 
-  claim begins(result, move, tracker)
+  claim begins(result, move, outlook)
 
   size = move.steps.abs()
-  if size <= (tracker.settings.longest_command else size) { return Piece { move, portion: :whole } }
+  if size <= (outlook.settings.longest_command else size) { return Piece { move, portion: :whole } }
 
   advance = size - move.compensation
   rest = Unfinished {
     whole: move,
-    end: tracker.reading.position + direction_of(move.steps).signed(advance),
+    end: outlook.reading.position + direction_of(move.steps).signed(advance),
     compensation: move.compensation,
     nearest: advance,
     steps_left: size,
   }
 
-  cut(rest, size, :first_piece, tracker)
+  cut(rest, size, :first_piece, outlook)
 }
 
 // Works out what's left from the latest reading. Returns none if the move has to be given up.
-pub fn next(unfinished: Unfinished, tracker: Tracker, target: Position) -> Piece? {
-  claim if result is some(piece) { continues(piece, unfinished, tracker) }
+pub fn next(unfinished: Unfinished, outlook: Outlook, target: Position) -> Piece? {
+  claim if result is some(piece) { continues(piece, unfinished, outlook) }
 
   direction = direction_of(unfinished.whole.steps)
-  Settings { noise, tolerance, .. } = tracker.settings
-  to_end = direction.signed(unfinished.end - tracker.reading.position)
+  Settings { noise, tolerance, .. } = outlook.settings
+  to_end = direction.signed(unfinished.end - outlook.reading.position)
   is_nearer = to_end < unfinished.nearest - noise
   if is_nearer and to_end <= noise { return none }
 
   var advance = max(to_end, 0)
   if unfinished.whole.purpose is :arrive {
     // It should still be long enough to see, if flicker has made the end look nearer.
-    to_target = direction.signed(target - tracker.reading.position)
+    to_target = direction.signed(target - outlook.reading.position)
     advance = min(max(to_end, noise + 1), to_target + tolerance)
     if advance < max(to_target - tolerance, 1) { return none }
   }
 
-  compensation = planner.compensation_left(tracker, direction, unfinished.compensation)
+  compensation = planner.compensation_left(outlook, direction, unfinished.compensation)
   size = advance + compensation
-  if not (0 < size <= tracker.room(direction)) { return none }
+  if not (0 < size <= outlook.room(direction)) { return none }
 
   // A full share is sent even if it's thought to stick, since a detour could only end in another.
-  is_scrap = not tracker.settings.is_full_share(size + noise)
-  if is_scrap and size <= tracker.estimate.sticking.largest_ignored() { return none }
+  is_scrap = not outlook.settings.is_full_share(size + noise)
+  if is_scrap and size <= outlook.known_to_stick { return none }
 
   var rest = Unfinished { ..unfinished, compensation }
   if is_nearer {
@@ -79,14 +80,14 @@ pub fn next(unfinished: Unfinished, tracker: Tracker, target: Position) -> Piece
     rest.steps_left = size
   }
 
-  if rest.steps_left == 0 { none } else { cut(rest, size, :later_piece, tracker) }
+  if rest.steps_left == 0 { none } else { cut(rest, size, :later_piece, outlook) }
 }
 
 // Takes the next piece from a move that has `size` steps to go.
-fn cut(rest: Unfinished, size: Length, portion: Portion, tracker: Tracker) -> Piece {
+fn cut(rest: Unfinished, size: Length, portion: Portion, outlook: Outlook) -> Piece {
   Unfinished { whole, compensation, steps_left, .. } = rest
   direction = direction_of(whole.steps)
-  longest = tracker.settings.longest_command else size
+  longest = outlook.settings.longest_command else size
   if size <= longest {
     return Piece { move: Move { ..whole, steps: direction.signed(size), compensation }, portion }
   }
@@ -95,9 +96,9 @@ fn cut(rest: Unfinished, size: Length, portion: Portion, tracker: Tracker) -> Pi
   var length = min(share(size, longest), max(share(steps_left, longest), longest.ceil_div(2)))
 
   // If just lengths that have never worked are being ignored, a longer one may show an end stop.
-  is_stalled = tracker.ignored > 0 and tracker.play.is_taken_up(direction)
-  would_stick = length <= tracker.estimate.sticking.largest_ignored()
-  if is_stalled and would_stick and tracker.spells.current is none { length = longest }
+  is_stalled = outlook.ignored > 0 and outlook.play.is_taken_up(direction)
+  would_stick = length <= outlook.known_to_stick
+  if is_stalled and would_stick and not outlook.is_in_spell { length = longest }
 
   for_slack = min(compensation, length)
   Piece {
@@ -127,40 +128,40 @@ pub spec fn is_accepted(steps: Int, purpose: Purpose, settings: Settings) -> Boo
 }
 
 // Whether it's the very move if that fits, or else a piece that adds up to it with what's left.
-pub spec fn begins(piece: Piece, whole: Move, tracker: Tracker) -> Bool {
+pub spec fn begins(piece: Piece, whole: Move, outlook: Outlook) -> Bool {
   size = whole.steps.abs()
-  longest = tracker.settings.longest_command else size
+  longest = outlook.settings.longest_command else size
   length = piece.move.steps.abs()
   if size <= longest { return piece == Piece { move: whole, portion: :whole } }
 
-  is_piece_of(piece, whole, tracker.settings)
+  is_piece_of(piece, whole, outlook.settings)
     and piece.portion is :first_piece
     and piece.unfinished is some(rest)
     and length + rest.steps_left == size
     and (length == longest or longest / 2 <= rest.steps_left <= length)
     and piece.move.compensation == min(whole.compensation, length)
     and piece.move.compensation + rest.compensation == whole.compensation
-    and heading(whole).signed(rest.end - tracker.reading.position) == size - whole.compensation
+    and heading(whole).signed(rest.end - outlook.reading.position) == size - whole.compensation
 }
 
 // Whether a later piece heads for its move's end, and crosses the slack that's surely open first.
 // Each one uses up steps, which are only renewed as the load gets nearer, so every move ends.
-pub spec fn continues(piece: Piece, before: Unfinished, tracker: Tracker) -> Bool {
+pub spec fn continues(piece: Piece, before: Unfinished, outlook: Outlook) -> Bool {
   Move { steps, compensation, .. } = piece.move
   direction = heading(piece.move)
   advance = steps.abs() - compensation
-  to_end = direction.signed(before.end - tracker.reading.position)
-  is_piece_of(piece, before.whole, tracker.settings)
+  to_end = direction.signed(before.end - outlook.reading.position)
+  is_piece_of(piece, before.whole, outlook.settings)
     and piece.portion is :later_piece
-    and (purposes.covers_slack(piece.move, tracker) or direction.signed(tracker.crept) > 0)
-    and advance <= max(to_end, tracker.settings.noise + 1)
+    and (purposes.covers_slack(piece.move, outlook) or direction.signed(outlook.crept) > 0)
+    and advance <= max(to_end, outlook.settings.noise + 1)
     and if piece.unfinished is some(rest) {
       rest.end == before.end
         and (rest.nearest, rest.steps_left) < (before.nearest, before.steps_left)
     } else {
       (piece.move.purpose is :arrive or advance == max(to_end, 0))
-        and (steps.abs() > tracker.estimate.sticking.largest_ignored()
-          or tracker.settings.is_full_share(steps.abs() + tracker.settings.noise))
+        and (steps.abs() > outlook.known_to_stick
+          or outlook.settings.is_full_share(steps.abs() + outlook.settings.noise))
     }
 }
 

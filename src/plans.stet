@@ -1,5 +1,6 @@
 // Lists moves ahead of their readings, by running a request on the readings that it expects.
 import ./moves { Move, comes_from, ends_from, fall, heading, may_follow, net_advance, rise }
+import ./outlook { Outlook, tracker_for_plan }
 import ./pieces
 import ./planner
 import ./problems { Problem, is_blocked, refusal }
@@ -18,7 +19,7 @@ pub fn plan(start: Tracker, target: Position, approach: Approach) -> List<Move> 
   }
 
   claim if succeeds {
-    result.is_empty() == planner.has_landed(start, target, approach)
+    result.is_empty() == start.has_landed(target, approach)
       and refusal(start.settings, target, approach) is none
       and not is_blocked(start, target)
   }
@@ -26,7 +27,7 @@ pub fn plan(start: Tracker, target: Position, approach: Approach) -> List<Move> 
   claim if fails Problem(problem) {
     refusal(start.settings, target, approach) == problem
       or (problem is :end_stop and is_blocked(start, target))
-      or (problem is :no_room and planner.is_stranded(start, target, approach))
+      or (problem is :no_room and planner.is_stranded(Outlook.plain(start), target, approach))
   }
 
   claim if succeeds { are_accepted(result, start.settings) }
@@ -41,10 +42,8 @@ pub fn plan(start: Tracker, target: Position, approach: Approach) -> List<Move> 
     every i in 1..result.size { may_follow(result[i - 1], result[i], start.settings.noise) }
   }
 
-  var tracker = copy start, request = requests.begin(start.settings, target, approach)
-
-  // Plans that are sent without readings leave the slack taken up from their own side.
-  if approach.direction() is some(side) { tracker.suppose_contact(side) }
+  var request = requests.begin(start.settings, target, approach)
+  var tracker = tracker_for_plan(start, approach)
   spec supposed = tracker
   var listed = List<Move>(), room_up = tracker.room(:up), room_down = tracker.room(:down)
   while requests.left_in_attempt(request) > 0 {
@@ -58,7 +57,7 @@ pub fn plan(start: Tracker, target: Position, approach: Approach) -> List<Move> 
     invariant listed.is_empty() or not is_blocked(start, target)
     invariant tracker.reading.position == start.reading.position + net_advance(listed)
     invariant if listed.first() is some(first) {
-      not planner.has_landed(start, target, approach) and may_lead(first, start, target)
+      not start.has_landed(target, approach) and may_lead(first, start, target)
     }
 
     invariant if listed.last() is some(last) and comes_from(last, :either, start.settings.noise) {
@@ -109,5 +108,6 @@ pub spec fn are_accepted(listed: [Move], settings: Settings) -> Bool {
 // Whether a plan's first move has no needless compensation, nor, if it's whole, any other steps.
 pub spec fn may_lead(move: Move, tracker: Tracker, target: Position) -> Bool {
   move.compensation <= tracker.play.gap(heading(move)).most
-    and (move.purpose is :more_to_come or purposes.is_accounted_for(move, tracker, target))
+    and (move.purpose is :more_to_come
+      or purposes.is_accounted_for(move, Outlook.plain(tracker), target))
 }

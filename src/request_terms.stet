@@ -12,9 +12,9 @@ pub spec fn Request.arrivals_left(self) -> Int {
   @max_corrections - @corrections + if @left_in_attempt > 0 { 1 } else { 0 }
 }
 
-// What a request's latest move was planned with. In its first attempt, that's just the tracker.
-pub spec fn planned_with(request: Request, tracker: Tracker) -> Tracker {
-  if request.corrections == 0 { tracker } else { for_correction(request, tracker) }
+// What the claims judge a request's latest move by. Its first attempt has to do without supposing.
+pub spec fn planned_with(request: Request, tracker: Tracker) -> Outlook {
+  if request.corrections == 0 { Outlook.plain(tracker) } else { for_correction(request, tracker) }
 }
 
 pub spec fn unfinished_of(request: Request) -> Unfinished? { request.unfinished }

@@ -4,6 +4,7 @@ part request_terms
 import ./forgotten { Forgotten }
 import ./hindsight { Hindsight }
 import ./moves { Move, keeps_to_side }
+import ./outlook { Outlook }
 import ./pieces { Piece, Unfinished }
 import ./planner
 import ./problems { Problem, is_blocked, is_in_reach, refusal }
@@ -54,21 +55,20 @@ pub fn Request.moves_left(self) -> Int {
   (@max_corrections - @corrections) * moves_per_attempt + @left_in_attempt
 }
 
-fn for_correction(request: Request, tracker: Tracker) -> Tracker {
-  claim result.width_here() == request.hindsight.applied_to(tracker).width_here()
+fn for_correction(request: Request, tracker: Tracker) -> Outlook {
+  from tracker
 
-  var revised = request.hindsight.applied_to(tracker)
+  claim result.width_here == Outlook.with_hindsight(tracker, request.hindsight).width_here
+
+  revised = Outlook.with_hindsight(tracker, request.hindsight)
 
   // It's by the real limits that a command is long enough to show a jam.
   if request.hindsight.patience.has_run_out(tracker.settings) { return revised }
 
   // A target that such limits would refuse can only be reached, or ruled out, at the switch.
-  narrowed = request.switches.narrow(tracker.settings, request.approach)
-  if narrowed is some(settings) and is_in_reach(settings, request.target, request.approach) {
-    revised.suppose_limits(settings.low, settings.high)
-  }
-
-  revised
+  narrowed = request.switches.narrow(tracker.settings, request.approach) else return revised
+  if not is_in_reach(narrowed, request.target, request.approach) { return revised }
+  revised.between_switches(narrowed)
 }
 
 fn Request.has_made_move(self) -> Bool {
@@ -129,7 +129,7 @@ pub fn next_move(edit request: Request, tracker: Tracker) -> Move? fails Problem
     request.left_in_attempt -= 1
   }
 
-  if planner.has_landed(tracker, request.target, request.approach) { return none }
+  if tracker.has_landed(request.target, request.approach) { return none }
   if is_stopped { fail :end_stop }
 
   // A jam from before this request may have been cleared, so the first move is always tried.
@@ -147,7 +147,7 @@ pub fn next_move(edit request: Request, tracker: Tracker) -> Move? fails Problem
     probe else planner.next_move(revised, request.target, request.approach)
   } else {
     hopeful = if has_begun { none } else { hopeful_move(request, tracker) }
-    hopeful else planner.next_move(tracker, request.target, request.approach)
+    hopeful else planner.next_move(Outlook.plain(tracker), request.target, request.approach)
   }
 
   move = planned else fail :no_room
@@ -157,12 +157,15 @@ pub fn next_move(edit request: Request, tracker: Tracker) -> Move? fails Problem
     request.left_in_attempt = moves_per_attempt
   }
 
-  hand_out(edit request, pieces.first(move, tracker))
+  hand_out(edit request, pieces.first(move, Outlook.plain(tracker)))
 }
 
 fn next_piece(edit request: Request, unfinished: Unfinished, tracker: Tracker) -> Piece? {
   request.hindsight.note(tracker, false)
-  if request.corrections == 0 { return pieces.next(unfinished, tracker, request.target) }
+  if request.corrections == 0 {
+    return pieces.next(unfinished, Outlook.plain(tracker), request.target)
+  }
+
   pieces.next(unfinished, for_correction(request, tracker), request.target)
 }
 
@@ -186,12 +189,12 @@ fn hand_out(edit request: Request, piece: Piece) -> Move {
 // A spell from before a request may have passed, so its first move takes no detour for one. Returns
 // none if the spell has ignored just such a move, or else asking again would repeat it for ever.
 fn hopeful_move(request: Request, tracker: Tracker) -> Move? {
-  claim if result is some(move) { purposes.is_accounted_for(move, tracker, request.target) }
+  claim if result is some(move) {
+    purposes.is_accounted_for(move, Outlook.plain(tracker), request.target)
+  }
 
   Span { least, most } = try tracker.spells.current?.tried
-  var cleared = copy tracker
-  cleared.suppose_cleared()
-  move = try planner.next_move(cleared, request.target, request.approach)
+  move = try planner.next_move(Outlook.hopeful(tracker), request.target, request.approach)
   noise = tracker.settings.noise
   if least - noise <= move.steps.abs() <= most + noise { none } else { move }
 }

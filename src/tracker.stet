@@ -4,7 +4,7 @@ import ./jams { IdleCommand, Standstill }
 import ./play { Play }
 import ./readings { Reading }
 import ./saves { Contact, Save }
-import ./settings { Settings }
+import ./settings { Approach, Settings }
 import ./spells { Spells }
 import ./sticking { Sticking }
 import ./units { Direction, Distance, Length, Position, Span, Steps, direction_of }
@@ -133,42 +133,17 @@ pub fn Tracker.may_stick(self, size: Distance) -> Bool {
   not @sticking().is_known_to_work(size) or @spells.casts_doubt_on(size)
 }
 
-// Overrides the estimate of the slack here, in a copy that's only for planning. A move that did
-// nothing is then no reason to measure it again.
-pub fn Tracker.suppose_width(edit self, width: Distance) {
-  @estimate.widths.set(@settings.region_of(@reading.position), width)
-  @ignored = 0
+pub fn Tracker.has_landed(self, target: Position, approach: Approach) -> Bool {
+  is_from_side = @arrived_by == approach.direction() and not @is_side_in_doubt
+  (target - @reading.position).abs() <= @settings.tolerance
+    and (approach is :either or is_from_side)
 }
 
-// Has such a copy keep clear of a length of move, even one that has worked.
-pub fn Tracker.suppose_doubt(edit self, size: Distance) {
-  if @sticking().is_known_to_work(size) {
-    @estimate.sticking = @estimate.sticking.stiffened(0, size)
-  }
+// Returns a tracker that goes on from another place within the slack.
+pub fn Tracker.with_play(take self, play: Play, is_play_assumed: Bool) -> Tracker {
+  require play.widest == @play.widest
 
-  @note_doubt(size)
-}
-
-// Gives such a copy other limits. The slack here, and what counts as a jam, stay as they are.
-pub fn Tracker.suppose_limits(edit self, low: Position, high: Position) {
-  require low < high
-
-  width = @width_here()
-  @settings = Settings { ..@settings, low, high, max_lost_motion: @settings.lost_motion_allowed() }
-  @estimate.widths.set(@settings.region_of(@reading.position), width)
-}
-
-// Has such a copy take the slack to be taken up this way, if nothing is known of the place within
-// it. A command that has gone unanswered is something, though it may have stuck.
-pub fn Tracker.suppose_contact(edit self, direction: Direction) {
-  is_unknown = @play == Play.unknown(@play.widest) and @standstill.unanswered == 0
-  if is_unknown { @play = @play.after_pushing(direction) }
-}
-
-// Has such a copy take the current spell for a jam that has cleared.
-pub fn Tracker.suppose_cleared(edit self) {
-  @spells.dismiss()
-  @standstill = Standstill {}
+  Tracker { ..self, play, is_play_assumed }
 }
 
 // Goes back to an earlier estimate. One that has other regions isn't this mechanism's.
