@@ -14,7 +14,8 @@ pub spec fn Request.arrivals_left(self) -> Int {
 
 // What the claims judge a request's latest move by. Its first attempt has to do without supposing.
 pub spec fn planned_with(request: Request, tracker: Tracker) -> Outlook {
-  if request.corrections == 0 { Outlook.plain(tracker) } else { for_correction(request, tracker) }
+  if request.corrections == 0 { return Outlook.plain(tracker) }
+  outlook_at(request.stage_after_miss(tracker.settings), request, tracker)
 }
 
 pub spec fn unfinished_of(request: Request) -> Unfinished? { request.unfinished }

@@ -55,22 +55,6 @@ pub fn Request.moves_left(self) -> Int {
   (@max_corrections - @corrections) * moves_per_attempt + @left_in_attempt
 }
 
-fn for_correction(request: Request, tracker: Tracker) -> Outlook {
-  from tracker
-
-  claim result.width_here == Outlook.with_hindsight(tracker, request.hindsight).width_here
-
-  revised = Outlook.with_hindsight(tracker, request.hindsight)
-
-  // It's by the real limits that a command is long enough to show a jam.
-  if request.hindsight.patience.has_run_out(tracker.settings) { return revised }
-
-  // A target that such limits would refuse can only be reached, or ruled out, at the switch.
-  narrowed = request.switches.narrow(tracker.settings, request.approach) else return revised
-  if not is_in_reach(narrowed, request.target, request.approach) { return revised }
-  revised.between_switches(narrowed)
-}
-
 fn Request.has_made_move(self) -> Bool {
   @corrections > 0 or @left_in_attempt < moves_per_attempt or @unfinished is not none
 }
@@ -115,60 +99,116 @@ pub fn steps_left(request: Request) -> Distance { request.unfinished?.steps_left
 
 pub fn latest_portion(request: Request) -> Portion { request.latest_portion }
 
+// Returns the next command to send, or none if the request has landed.
 pub fn next_move(edit request: Request, tracker: Tracker) -> Move? fails Problem {
   request.switches.note(tracker.reading)
   if request.has_made_move() { request.hindsight.note_command(tracker) }
-  is_stopped = is_blocked(tracker, request.target) or request.stop_search.is_found
-  if request.unfinished is some(unfinished) {
-    can_go_on = not is_stopped and not tracker.standstill.is_jammed
-    if can_go_on and next_piece(edit request, unfinished, tracker) is some(piece) {
-      return hand_out(edit request, piece)
-    }
-
-    request.unfinished = none
-    request.left_in_attempt -= 1
-  }
+  if next_piece(edit request, tracker) is some(piece) { return hand_out(edit request, piece) }
+  request.give_up_unfinished()
 
   if tracker.has_landed(request.target, request.approach) { return none }
-  if is_stopped { fail :end_stop }
+  if obstacle(request, tracker) is some(problem) { fail problem }
 
-  // A jam from before this request may have been cleared, so the first move is always tried.
-  has_begun = request.has_made_move()
-  if tracker.standstill.is_jammed and has_begun { fail :jammed }
+  if request.has_made_move() { request.hindsight.note(tracker, request.has_ended_attempt()) }
+  move = choose_move(request, tracker) else fail :no_room
+  if request.has_ended_attempt() { request.begin_correction() }
 
-  has_ended_attempt = request.left_in_attempt == 0
-  if has_begun { request.hindsight.note(tracker, has_ended_attempt) }
-  is_correction = request.corrections > 0 or has_ended_attempt
-  planned = if is_correction {
-    revised = for_correction(request, tracker)
-    may_be_jammed = request.hindsight.patience.has_run_out(tracker.settings)
-    way = tracker.standstill.way_to_probe(tracker.reading, tracker.settings)
-    probe = if may_be_jammed { planner.nudge(revised, way) } else { none }
-    probe else planner.next_move(revised, request.target, request.approach)
-  } else {
-    hopeful = if has_begun { none } else { hopeful_move(request, tracker) }
-    hopeful else planner.next_move(Outlook.plain(tracker), request.target, request.approach)
-  }
-
-  move = planned else fail :no_room
-  if has_ended_attempt {
-    if request.corrections == request.max_corrections { fail :out_of_corrections }
-    request.corrections += 1
-    request.left_in_attempt = moves_per_attempt
-  }
-
+  // However a move was chosen, its first piece is cut by what's known.
   hand_out(edit request, pieces.first(move, Outlook.plain(tracker)))
 }
 
-fn next_piece(edit request: Request, unfinished: Unfinished, tracker: Tracker) -> Piece? {
-  request.hindsight.note(tracker, false)
-  if request.corrections == 0 {
-    return pieces.next(unfinished, Outlook.plain(tracker), request.target)
-  }
+// What keeps a request from sending anything more, if anything does.
+fn obstacle(request: Request, tracker: Tracker) -> Problem? {
+  if is_blocked(tracker, request.target) or request.stop_search.is_found { return :end_stop }
 
-  pieces.next(unfinished, for_correction(request, tracker), request.target)
+  // A jam from before this request may have been cleared, so the first move is always tried.
+  if tracker.standstill.is_jammed and request.has_made_move() { :jammed } else { none }
 }
 
+// Returns none if no move is under way, or if it can't go on.
+fn next_piece(edit request: Request, tracker: Tracker) -> Piece? {
+  unfinished = try request.unfinished
+  if obstacle(request, tracker) is not none { return none }
+  request.hindsight.note(tracker, false)
+  outlook = outlook_at(request.stage(tracker.settings), request, tracker)
+  pieces.next(unfinished, outlook, request.target)
+}
+
+// How far a request has come, which decides how its next move is chosen, and with what outlook.
+type Stage = first_move | first_attempt | correction | jam_probe
+
+fn Request.stage(self, settings: Settings) -> Stage {
+  if @corrections > 0 or @has_ended_attempt() { return @stage_after_miss(settings) }
+  if @has_made_move() { :first_attempt } else { :first_move }
+}
+
+fn Request.stage_after_miss(self, settings: Settings) -> Stage {
+  if @hindsight.patience.has_run_out(settings) { :jam_probe } else { :correction }
+}
+
+fn outlook_at(stage: Stage, request: Request, tracker: Tracker) -> Outlook {
+  from tracker
+
+  claim if stage is :correction | :jam_probe {
+    result.width_here == Outlook.with_hindsight(tracker, request.hindsight).width_here
+  }
+
+  match stage {
+    :first_move | :first_attempt => Outlook.plain(tracker)
+    // It's by the real limits that a command is long enough to show a jam.
+    :jam_probe => Outlook.with_hindsight(tracker, request.hindsight)
+    :correction => {
+      outlook = Outlook.with_hindsight(tracker, request.hindsight)
+      narrowed = request.switches.narrow(tracker.settings, request.approach) else return outlook
+
+      // A target that such limits would refuse can only be reached, or ruled out, at the switch.
+      if not is_in_reach(narrowed, request.target, request.approach) { return outlook }
+      outlook.between_switches(narrowed)
+    }
+  }
+}
+
+// Returns a whole move, or none if there's no room for one.
+fn choose_move(request: Request, tracker: Tracker) -> Move? {
+  stage = request.stage(tracker.settings)
+  outlook = outlook_at(stage, request, tracker)
+  preferred = match stage {
+    :first_move => hopeful_move(request, tracker)
+    :jam_probe =>
+      planner.nudge(outlook, tracker.standstill.way_to_probe(tracker.reading, tracker.settings))
+    :first_attempt | :correction => none
+  }
+
+  preferred else planner.next_move(outlook, request.target, request.approach)
+}
+
+// A spell from before a request may have passed, so its first move takes no detour for one. Returns
+// none if the spell has ignored just such a move, or else asking again would repeat it for ever.
+fn hopeful_move(request: Request, tracker: Tracker) -> Move? {
+  claim if result is some(move) {
+    purposes.is_accounted_for(move, Outlook.plain(tracker), request.target)
+  }
+
+  Span { least, most } = try tracker.spells.current?.tried
+  move = try planner.next_move(Outlook.hopeful(tracker), request.target, request.approach)
+  noise = tracker.settings.noise
+  if least - noise <= move.steps.abs() <= most + noise { none } else { move }
+}
+
+fn Request.has_ended_attempt(self) -> Bool { @left_in_attempt == 0 }
+
+fn Request.begin_correction(edit self) fails Problem {
+  if @corrections == @max_corrections { fail :out_of_corrections }
+  @corrections += 1
+  @left_in_attempt = moves_per_attempt
+}
+
+// A move that's given up still counts as one of its attempt's.
+fn Request.give_up_unfinished(edit self) {
+  if @unfinished.take() is not none { @left_in_attempt -= 1 }
+}
+
+// A move is counted at its last piece.
 fn hand_out(edit request: Request, piece: Piece) -> Move {
   require request.left_in_attempt > 0
   proved require if piece.unfinished is some(rest) {
@@ -184,17 +224,4 @@ fn hand_out(edit request: Request, piece: Piece) -> Move {
   }
 
   piece.move
-}
-
-// A spell from before a request may have passed, so its first move takes no detour for one. Returns
-// none if the spell has ignored just such a move, or else asking again would repeat it for ever.
-fn hopeful_move(request: Request, tracker: Tracker) -> Move? {
-  claim if result is some(move) {
-    purposes.is_accounted_for(move, Outlook.plain(tracker), request.target)
-  }
-
-  Span { least, most } = try tracker.spells.current?.tried
-  move = try planner.next_move(Outlook.hopeful(tracker), request.target, request.approach)
-  noise = tracker.settings.noise
-  if least - noise <= move.steps.abs() <= most + noise { none } else { move }
 }
