@@ -80,7 +80,7 @@ pub fn Compensator.new(settings: Settings, reading: Reading) -> Compensator {
 pub fn Compensator.save(self) -> Text {
   claim never panics
 
-  @tracker.save(@is_reading_due()).line()
+  Save.of_tracker(@tracker, @is_reading_due()).line()
 }
 
 // Starts from where the mechanism is now, with what was learned before `save` gave this line. Any
@@ -106,7 +106,7 @@ pub fn Compensator.restore(
   }
 
   save = Save.read(line) else fail :damaged
-  resumed = Tracker.resume(settings, reading, save, is_untouched)
+  resumed = save.resume(settings, reading, is_untouched)
   Estimate { widths, sticking } = resumed.estimate
   longest_stuck = max(sticking.largest_ignored(), resumed.spells.longest_agreed())
   if max(widths.widest(), longest_stuck) > settings.lost_motion_limit() { fail :unsuited }

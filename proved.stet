@@ -6,6 +6,7 @@ part proofs/steady
 
 import ./src/losses { Command, Loss, Losses, Stroke }
 import ./src/requests
+import ./src/saves { Save }
 import ./src/stops { StopSearch, Trail }
 import ./src/tracker { Tracker }
 import ./backlash {

@@ -10,7 +10,7 @@ pub fn resumes_as_after_turn_by_hand(
 ) -> ProofOnly<Bool> {
   claim result
 
-  resumed = Tracker.resume(saved.settings, reading, saved.save(is_reading_due), false)
+  resumed = Save.of_tracker(saved, is_reading_due).resume(saved.settings, reading, false)
   saved.resync(reading)
   proof_only(identical(resumed, saved))
 }

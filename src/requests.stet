@@ -88,7 +88,7 @@ pub fn look_for_stop(edit request: Request, edit tracker: Tracker, trail: Trail)
 
   request.stop_search.note(trail, request.target, tracker.settings)
   if request.stop_search.is_found and request.first_estimate.take() is some(estimate) {
-    tracker.restore(estimate)
+    tracker.revert_estimate(estimate)
   }
 }
 

@@ -5,10 +5,12 @@
 import crc
 import json { Json }
 import unicode
+import ./play { Play }
+import ./readings { Reading }
 import ./settings { RegionCount, Settings }
 import ./spells { Spells }
-import ./tracker { Estimate }
-import ./units { Direction, Distance, Position }
+import ./tracker { Estimate, Tracker }
+import ./units { Direction, Distance, Position, Span }
 import ./widths { Widths }
 
 const heading = "backlash-v1:"
@@ -37,8 +39,57 @@ pub data Contact {
   is_assumed: Bool,
 }
 
+pub fn Save.of_tracker(tracker: Tracker, is_reading_due: Bool) -> Save {
+  contact = contact_of(tracker, :up) else contact_of(tracker, :down)
+  Save {
+    low: tracker.settings.low,
+    high: tracker.settings.high,
+    position: tracker.reading.position,
+    estimate: tracker.estimate,
+    spells: tracker.spells,
+    is_sticking_assumed: tracker.is_sticking_assumed,
+    contact: if is_reading_due { none } else { contact },
+  }
+}
+
+// Returns none unless the slack is taken up this way.
+fn contact_of(tracker: Tracker, direction: Direction) -> Contact? {
+  play = tracker.play
+  is_assumed = tracker.is_play_assumed
+  crossed = play.gap(direction.opposite()).least
+  has_followed =
+    crossed < play.widest or (tracker.arrived_by == direction and not tracker.has_lost_count)
+  if play.is_taken_up(direction) and has_followed {
+    return Contact { direction, crossed: none, is_assumed }
+  }
+
+  if crossed == 0 { return none }
+  if crossed < (tracker.slack_at(tracker.reading.position) else play.widest) { return none }
+  Contact { direction, crossed, is_assumed }
+}
+
+// Goes on from a save as after a turn by hand, which counts any spell if the load has moved. If it
+// hasn't, and the drive is untouched, slack that was taken up still is.
+pub fn Save.resume(self, settings: Settings, reading: Reading, is_untouched: Bool) -> Tracker {
+  estimate = Estimate { ..@estimate, widths: @widths_for(settings) }
+  saved_at = Reading { position: @position }
+  var tracker = Tracker.having_learned(settings, saved_at, estimate, @spells, @is_sticking_assumed)
+  tracker.resync(reading)
+
+  has_stayed = is_untouched and (reading.position - @position).abs() <= settings.noise
+  if not has_stayed { return tracker }
+  contact = @contact else return tracker
+  play = contact.applied_to(tracker.play)
+  tracker.with_play(play, contact.is_assumed)
+}
+
+fn Contact.applied_to(self, play: Play) -> Play {
+  steps = @crossed else return play.after_pushing(@direction)
+  play.after_turning(@direction, Span { least: steps, most: steps })
+}
+
 // The saved slack, in the regions that these settings have.
-pub fn Save.widths_for(self, settings: Settings) -> Widths {
+fn Save.widths_for(self, settings: Settings) -> Widths {
   claim result.region_count() == settings.regions
 
   saved = @estimate.widths

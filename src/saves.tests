@@ -8,7 +8,7 @@ fn sample() -> Save {
     tracker.record(steps, Reading { position })
   }
 
-  tracker.save(false)
+  Save.of_tracker(tracker, false)
 }
 
 test "a save is a line of printable ASCII that names its version, and reads back" (save: Save) {

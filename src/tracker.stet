@@ -3,7 +3,6 @@ import ./drift { Drift }
 import ./jams { IdleCommand, Standstill }
 import ./play { Play }
 import ./readings { Reading }
-import ./saves { Contact, Save }
 import ./settings { Approach, Settings }
 import ./spells { Spells }
 import ./sticking { Sticking }
@@ -61,60 +60,25 @@ pub fn Tracker.new(settings: Settings, reading: Reading) -> Tracker {
   }
 }
 
-pub fn Tracker.save(self, is_reading_due: Bool) -> Save {
-  Save {
-    low: @settings.low,
-    high: @settings.high,
-    position: @reading.position,
-    estimate: @estimate,
-    spells: @spells,
-    is_sticking_assumed: @is_sticking_assumed,
-    contact: if is_reading_due { none } else { @contact(:up) else @contact(:down) },
-  }
-}
-
-// Returns none unless the slack is taken up this way.
-fn Tracker.contact(self, direction: Direction) -> Contact? {
-  crossed = @play.gap(direction.opposite()).least
-  has_followed = crossed < @play.widest or (@arrived_by == direction and not @has_lost_count)
-  if @play.is_taken_up(direction) and has_followed {
-    return Contact { direction, crossed: none, is_assumed: @is_play_assumed }
-  }
-
-  if crossed == 0 or crossed < (@slack_at(@reading.position) else @play.widest) { return none }
-  Contact { direction, crossed, is_assumed: @is_play_assumed }
-}
-
-// Goes on from a save as after a turn by hand, which counts any spell if the load has moved. If it
-// hasn't, and the drive is untouched, slack that was taken up still is.
-pub fn Tracker.resume(
+// Starts with what was learned before, and nothing known of how the load came to its reading.
+pub fn Tracker.having_learned(
   settings: Settings,
   reading: Reading,
-  save: Save,
-  is_untouched: Bool,
+  take estimate: Estimate,
+  spells: Spells,
+  is_sticking_assumed: Bool,
 ) -> Tracker {
-  var tracker = Tracker {
-    settings,
-    estimate: Estimate { ..save.estimate, widths: save.widths_for(settings) },
-    reading: Reading { position: save.position },
-    play: Play.unknown(settings.lost_motion_limit()),
-    spells: save.spells,
-    is_sticking_assumed: save.is_sticking_assumed,
-  }
+  require estimate.widths.region_count() == settings.regions
 
-  tracker.resync(reading)
-  has_stayed = is_untouched and (reading.position - save.position).abs() <= settings.noise
-  if has_stayed and save.contact is some(contact) { tracker.note_contact(contact) }
-  tracker
+  play = Play.unknown(settings.lost_motion_limit())
+  Tracker { settings, estimate, reading, play, spells, is_sticking_assumed }
 }
 
-fn Tracker.note_contact(edit self, contact: Contact) {
-  @is_play_assumed = contact.is_assumed
-  @play = if contact.crossed is some(steps) {
-    @play.after_turning(contact.direction, Span { least: steps, most: steps })
-  } else {
-    @play.after_pushing(contact.direction)
-  }
+// Returns a tracker that goes on from another place within the slack.
+pub fn Tracker.with_play(take self, play: Play, is_play_assumed: Bool) -> Tracker {
+  require play.widest == @play.widest
+
+  Tracker { ..self, play, is_play_assumed }
 }
 
 pub fn Tracker.slack_at(self, position: Position) -> Distance? {
@@ -139,15 +103,8 @@ pub fn Tracker.has_landed(self, target: Position, approach: Approach) -> Bool {
     and (approach is :either or is_from_side)
 }
 
-// Returns a tracker that goes on from another place within the slack.
-pub fn Tracker.with_play(take self, play: Play, is_play_assumed: Bool) -> Tracker {
-  require play.widest == @play.widest
-
-  Tracker { ..self, play, is_play_assumed }
-}
-
 // Goes back to an earlier estimate. One that has other regions isn't this mechanism's.
-pub fn Tracker.restore(edit self, take estimate: Estimate) {
+pub fn Tracker.revert_estimate(edit self, take estimate: Estimate) {
   if estimate.widths.region_count() == @settings.regions { @estimate = estimate }
   @spells = Spells.new()
   @standstill.forget_sticking()
