@@ -70,7 +70,7 @@ pub type Compensator {
 pub fn Compensator.new(settings: Settings, reading: Reading) -> Compensator {
   claim never panics
   claim result.tracker.settings == settings and result.tracker.reading == reading
-  claim result.tracker.arrived_by is none
+  claim result.tracker.movement.direction is none
 
   Compensator { tracker: Tracker.new(settings, reading), trail: Trail.new(reading.position) }
 }
@@ -96,7 +96,7 @@ pub fn Compensator.restore(
   claim if succeeds {
     result.tracker.settings == settings
       and result.tracker.reading == reading
-      and result.tracker.arrived_by is none
+      and result.tracker.movement.direction is none
       and not result.is_reading_due()
   }
 
@@ -419,11 +419,11 @@ pub fn Compensator.record(edit self, steps: Steps, reading: Reading) {
   claim if steps.sign() * moved > noise { @tracker.play.gap(units.direction_of(steps)).most == 0 }
 
   // The side that it came from is that of its latest movement that wasn't noise.
-  claim if @tracker.arrived_by is some(direction) {
+  claim if @tracker.movement.direction is some(direction) {
     if moved.abs() > noise {
       (direction is :up) == (moved > 0)
     } else {
-      old @tracker.arrived_by == direction
+      old @tracker.movement.direction == direction
     }
   }
 
@@ -439,8 +439,8 @@ pub fn Compensator.record(edit self, steps: Steps, reading: Reading) {
     @tracker.standstill.is_jammed == old @tracker.standstill.is_jammed
       and identical(@tracker.estimate, old @tracker.estimate)
       and identical(@tracker.play, old @tracker.play)
-      and @tracker.arrived_by == old @tracker.arrived_by
-      and @tracker.is_side_in_doubt == old @tracker.is_side_in_doubt
+      and @tracker.movement.direction == old @tracker.movement.direction
+      and @tracker.movement.is_in_doubt == old @tracker.movement.is_in_doubt
   }
 
   @trail.note_move(@tracker, steps, reading.position)
@@ -454,7 +454,7 @@ pub fn Compensator.record(edit self, steps: Steps, reading: Reading) {
 pub fn Compensator.resync(edit self, reading: Reading) {
   claim never panics
   claim @tracker.reading == reading and identical(@tracker.estimate, old @tracker.estimate)
-  claim @tracker.arrived_by is none and not @tracker.standstill.is_jammed
+  claim @tracker.movement.direction is none and not @tracker.standstill.is_jammed
 
   @trail.note_resync(reading.position)
   @tracker.resync(reading)
@@ -594,7 +594,7 @@ spec fn Compensator.has_landed(self, target: Position, approach: Approach) -> Bo
 
 // proved.stet shows that this is only true if the load really did last move this way.
 internal spec fn Compensator.surely_came(self, direction: Direction) -> Bool {
-  @tracker.arrived_by == direction and not @tracker.is_side_in_doubt
+  @tracker.movement.direction == direction and not @tracker.movement.is_in_doubt
 }
 
 // Whether the settings allow a slack this wide, or a length this long to stick.
@@ -606,8 +606,8 @@ spec fn is_suited(lost: Int, settings: Settings) -> Bool {
 // Whether both have the same reading, place within the slack and side, and the same reading due.
 spec fn Compensator.is_placed_as(self, other: Compensator) -> Bool {
   @tracker.has_same_bounds(other.tracker)
-    and @tracker.arrived_by == other.tracker.arrived_by
-    and @tracker.is_side_in_doubt == other.tracker.is_side_in_doubt
+    and @tracker.movement.direction == other.tracker.movement.direction
+    and @tracker.movement.is_in_doubt == other.tracker.movement.is_in_doubt
     and @is_reading_due() == other.is_reading_due()
 }
 

@@ -29,7 +29,7 @@ pub fn goes_by_unmet_slack(
   for Answer { own_steps, reading } in answers {
     spec tracker = compensator.tracked()
 
-    invariant if tracker.arrived_by is some(way) and not tracker.has_lost_count {
+    invariant if tracker.movement.direction is some(way) and not tracker.movement.has_lost_count {
       came == way.signed(1) and tracker.play.gap(way).most <= sent_back
     }
 

@@ -54,7 +54,7 @@ pub fn lands_after_turn_by_hand(
   start = compensator.position()
   for (steps, reading) in history {
     invariant direction.signed(compensator.position() - start) <= compensator.settings().noise
-    invariant compensator.tracked().arrived_by is none
+    invariant compensator.tracked().movement.direction is none
       or direction.signed(compensator.position() - start)
         <= compensator.tracked().drift.toward(direction)
 

@@ -49,12 +49,13 @@ spec fn is_not_misled(tracker: Tracker, mechanism: Mechanism) -> Bool {
     and tracker.reading.end_stop is none
     and not tracker.estimate.sticking.has_worked(mechanism.sticking)
     and if tracker.settings.noise > 0 {
-      tracker.is_side_in_doubt or not (tracker.arrived_by is some(way) and mechanism.gap(way) > 0)
-    } else if tracker.is_play_assumed {
-      tracker.is_sticking_assumed
+      tracker.movement.is_in_doubt
+        or not (tracker.movement.direction is some(way) and mechanism.gap(way) > 0)
+    } else if tracker.assumed.play {
+      tracker.assumed.sticking
     } else {
       tracker.crept == 0
         and bounds_place(tracker, mechanism)
-        and (tracker.is_sticking_assumed or bounds_sticking(tracker, mechanism))
+        and (tracker.assumed.sticking or bounds_sticking(tracker, mechanism))
     }
 }

@@ -72,7 +72,7 @@ spec fn has_learned(tracker: Tracker, mechanism: Mechanism) -> Bool {
     and sticking.largest_ignored() == mechanism.sticking
     and sticking.smallest_effective is some(smallest)
     and smallest == mechanism.sticking + 1
-    and tracker.arrived_by is some(direction)
+    and tracker.movement.direction is some(direction)
     and tracker.play.gap(direction).least == tracker.play.gap(direction).most
     and -mechanism.gap(:up) <= tracker.standstill.unanswered <= mechanism.gap(:down)
 }

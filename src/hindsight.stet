@@ -53,7 +53,7 @@ pub fn Hindsight.note(edit self, tracker: Tracker, has_ended_attempt: Bool) {
   }
 
   if not has_ended_attempt { return }
-  if tracker.is_side_in_doubt and @patience.idle_attempts == 0 {
+  if tracker.movement.is_in_doubt and @patience.idle_attempts == 0 {
     @note_unseen_turn(tracker.ignored)
   }
 

@@ -97,7 +97,7 @@ pub fn tracker_for_plan(real: Tracker, approach: Approach) -> Tracker {
   side = approach.direction() else return real
   is_unknown = real.play == Play.unknown(real.play.widest) and real.standstill.unanswered == 0
   if is_unknown {
-    real.with_play(real.play.after_pushing(side), real.is_play_assumed)
+    real.with_play(real.play.after_following(side), real.assumed.play)
   } else {
     real
   }

@@ -27,7 +27,7 @@ pub fn Play.gap(self, direction: Direction) -> Span {
 pub fn Play.is_taken_up(self, direction: Direction) -> Bool { @gap(direction).most == 0 }
 
 // The load has just followed the drive in this direction.
-pub fn Play.after_pushing(self, direction: Direction) -> Play {
+pub fn Play.after_following(self, direction: Direction) -> Play {
   claim result.is_taken_up(direction)
 
   @with_gaps(direction, Span { least: 0, most: 0 }, Span { least: 0, most: @widest })

@@ -47,7 +47,7 @@ pub fn Save.of_tracker(tracker: Tracker, is_reading_due: Bool) -> Save {
     position: tracker.reading.position,
     estimate: tracker.estimate,
     spells: tracker.spells,
-    is_sticking_assumed: tracker.is_sticking_assumed,
+    is_sticking_assumed: tracker.assumed.sticking,
     contact: if is_reading_due { none } else { contact },
   }
 }
@@ -55,10 +55,10 @@ pub fn Save.of_tracker(tracker: Tracker, is_reading_due: Bool) -> Save {
 // Returns none unless the slack is taken up this way.
 fn contact_of(tracker: Tracker, direction: Direction) -> Contact? {
   play = tracker.play
-  is_assumed = tracker.is_play_assumed
+  is_assumed = tracker.assumed.play
   crossed = play.gap(direction.opposite()).least
-  has_followed =
-    crossed < play.widest or (tracker.arrived_by == direction and not tracker.has_lost_count)
+  has_followed = crossed < play.widest
+    or (tracker.movement.direction == direction and not tracker.movement.has_lost_count)
   if play.is_taken_up(direction) and has_followed {
     return Contact { direction, crossed: none, is_assumed }
   }
@@ -84,7 +84,7 @@ pub fn Save.resume(self, settings: Settings, reading: Reading, is_untouched: Boo
 }
 
 fn Contact.applied_to(self, play: Play) -> Play {
-  steps = @crossed else return play.after_pushing(@direction)
+  steps = @crossed else return play.after_following(@direction)
   play.after_turning(@direction, Span { least: steps, most: steps })
 }
 

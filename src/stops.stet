@@ -62,9 +62,9 @@ fn should_show(tracker: Tracker, steps: Steps) -> Bool {
 
   // Flicker can pass for sticking, so with noise any command the other way may have opened slack.
   is_taken_up = tracker.play.is_taken_up(direction)
-    and tracker.arrived_by == direction
-    and not tracker.is_side_in_doubt
-    and not tracker.is_play_assumed
+    and tracker.movement.direction == direction
+    and not tracker.movement.is_in_doubt
+    and not tracker.assumed.play
 
   is_taken_up
     and tracker.estimate.sticking.has_worked(steps.abs())

@@ -19,33 +19,46 @@ pub data Reversal { position: Position, width: Span }
 // How much of a move a command is. The user's own commands are whole.
 pub type Portion = whole | first_piece | later_piece
 
-pub type Tracker {
-  pub readonly settings: Settings,
-  pub readonly estimate: Estimate,
-  pub readonly reading: Reading,
-  pub readonly play: Play,
-  pub readonly spells: Spells = Spells.new(),
-  // The direction in which the load came to its position, unless something else put it there.
-  pub readonly arrived_by: Direction? = none,
-  // Whether a command since then may have pushed the load back, by too little to tell from noise.
-  pub readonly is_side_in_doubt: Bool = false,
+// How the load came to its position.
+pub data Movement {
+  // This is none if something else put it there.
+  direction: Direction? = none,
+  // Whether a command since then may have moved the load back, by too little to tell from noise.
+  is_in_doubt: Bool = false,
   // False if an end stop, a jam or creeping may have taken steps since then, which would pass for
   // slack.
   can_measure: Bool = false,
   // Whether a jam, or creeping back, has since lost count of the steps that opened the slack.
-  pub readonly has_lost_count: Bool = false,
+  has_lost_count: Bool = false,
+}
+
+// What rests on the user's figure for the smallest move, which may be too high. The place within
+// the slack does once a command that was taken to stick may have turned the drive.
+pub data Assumed { sticking: Bool = false, play: Bool = false }
+
+// It holds only what's known. What a move is planned with is an Outlook.
+pub type Tracker {
+  pub readonly settings: Settings,
+
+  // What has been learned.
+  pub readonly estimate: Estimate,
+  pub readonly spells: Spells = Spells.new(),
+  pub readonly assumed: Assumed = Assumed {},
+
+  // Where the load and the drive are, and how they came there.
+  pub readonly reading: Reading,
+  pub readonly play: Play,
+  pub readonly movement: Movement = Movement {},
   pub readonly standstill: Standstill = Standstill {},
-  // How far the readings have gone with the latest run of commands, while that's within the noise.
+
+  // How far the readings have gone within the noise, with the latest run of commands and without.
   pub readonly crept: Steps = 0,
   pub readonly drift: Drift = Drift {},
+
   // The reversal that the latest move completed, even if it began against an end stop.
   pub readonly reversal: Reversal? = none,
   // The latest move's length if the load didn't follow it, or else 0.
   pub readonly ignored: Distance = 0,
-  // Whether the sticking rests on a figure of the user's, which may be too high.
-  pub readonly is_sticking_assumed: Bool = false,
-  // Whether `play` does too, since a command that was taken to stick may have turned the drive.
-  pub readonly is_play_assumed: Bool = false,
 } where estimate.widths.region_count() == settings.regions
   claim @play.widest == @settings.lost_motion_limit()
   claim @crept.abs() <= @settings.noise
@@ -71,14 +84,16 @@ pub fn Tracker.having_learned(
   require estimate.widths.region_count() == settings.regions
 
   play = Play.unknown(settings.lost_motion_limit())
-  Tracker { settings, estimate, reading, play, spells, is_sticking_assumed }
+  assumed = Assumed { sticking: is_sticking_assumed }
+  Tracker { settings, estimate, spells, assumed, reading, play }
 }
 
 // Returns a tracker that goes on from another place within the slack.
 pub fn Tracker.with_play(take self, play: Play, is_play_assumed: Bool) -> Tracker {
   require play.widest == @play.widest
 
-  Tracker { ..self, play, is_play_assumed }
+  assumed = Assumed { ..@assumed, play: is_play_assumed }
+  Tracker { ..self, play, assumed }
 }
 
 pub fn Tracker.slack_at(self, position: Position) -> Distance? {
@@ -98,7 +113,7 @@ pub fn Tracker.may_stick(self, size: Distance) -> Bool {
 }
 
 pub fn Tracker.has_landed(self, target: Position, approach: Approach) -> Bool {
-  is_from_side = @arrived_by == approach.direction() and not @is_side_in_doubt
+  is_from_side = @movement.direction == approach.direction() and not @movement.is_in_doubt
   (target - @reading.position).abs() <= @settings.tolerance
     and (approach is :either or is_from_side)
 }
@@ -117,7 +132,7 @@ pub fn Tracker.forget_slack(edit self, width: Distance?) {
 
 pub fn Tracker.forget_sticking(edit self, smallest_move: Length) {
   @estimate.sticking = Sticking.new(smallest_move)
-  @is_sticking_assumed = smallest_move > 1 or @is_play_assumed
+  @assumed.sticking = smallest_move > 1 or @assumed.play
   @spells = Spells.new()
   @ignored = 0
   @standstill.forget_sticking()
@@ -153,9 +168,7 @@ pub fn Tracker.room(self, direction: Direction) -> Distance { @reading.room(@set
 pub fn Tracker.resync(edit self, reading: Reading) {
   if (reading.position - @reading.position).abs() > @settings.noise { _ = @spells.end(none) }
   @reading = reading
-  @arrived_by = none
-  @is_side_in_doubt = false
-  @has_lost_count = false
+  @movement = Movement {}
   @crept = 0
   @drift = Drift {}
   @reversal = none
@@ -194,17 +207,17 @@ pub fn Tracker.record(edit self, steps: Steps, reading: Reading, portion: Portio
     }
 
     @note_following(direction)
-    @arrived_by = direction
-    @is_side_in_doubt = false
-    @can_measure = true
-    @has_lost_count = false
+    @movement = Movement { direction, can_measure: true }
   } else {
-    if size > 0 and noise > 0 and @arrived_by == direction.opposite() { @is_side_in_doubt = true }
+    if size > 0 and noise > 0 and @movement.direction == direction.opposite() {
+      @movement.is_in_doubt = true
+    }
+
     has_followed = @note_creep(steps, change)
     if size > 0 and not has_followed { @note_standstill(steps, portion, moved, is_clear) }
   }
 
-  if reading.is_against_stop(@settings) { @can_measure = false }
+  if reading.is_against_stop(@settings) { @movement.can_measure = false }
   @reading = reading
 }
 
@@ -219,9 +232,12 @@ fn Tracker.moved_unseen(self, direction: Direction) -> Distance {
 fn Tracker.reversal_after(self, direction: Direction, lost: Steps) -> Reversal? {
   require lost + @play.gap(direction.opposite()).least >= 0
 
-  if @has_lost_count { return none }
+  if @movement.has_lost_count { return none }
   behind = @play.gap(direction.opposite())
-  if @arrived_by != direction.opposite() or lost + behind.most > @play.widest { return none }
+  if @movement.direction != direction.opposite() or lost + behind.most > @play.widest {
+    return none
+  }
+
   width = Span { least: lost + behind.least, most: lost + behind.most }
   Reversal { position: @reading.position, width }
 }
@@ -234,7 +250,7 @@ fn Tracker.learn_from_movement(edit self, direction: Direction, size: Distance, 
 
   // The slack was crossed by the lost steps, and by whatever earlier moves had opened behind them.
   behind = @play.gap(direction.opposite())
-  is_reversal = @can_measure and @arrived_by == direction.opposite()
+  is_reversal = @movement.can_measure and @movement.direction == direction.opposite()
   if is_reversal and lost + behind.least <= @play.widest {
     seen = Span { least: lost + behind.least, most: min(lost + behind.most, @play.widest) }
     turned_at = @reading.position - direction.signed(@moved_unseen(direction))
@@ -254,8 +270,8 @@ fn Tracker.note_creep(edit self, steps: Steps, change: Steps) -> Bool {
   }
 
   @note_following(direction)
-  @can_measure = false
-  if @arrived_by != direction { @has_lost_count = true }
+  @movement.can_measure = false
+  if @movement.direction != direction { @movement.has_lost_count = true }
 
   // There's no telling which of the moves worked, so any spell may have been a jam.
   @spells = Spells.new()
@@ -290,7 +306,7 @@ fn Tracker.note_standstill(
   match cause {
     // It didn't turn the drive, so it says nothing about the slack.
     :known_sticking => {
-      if @is_sticking_assumed and not @play.is_taken_up(direction) { @is_play_assumed = true }
+      if @assumed.sticking and not @play.is_taken_up(direction) { @assumed.play = true }
     }
     // The end stop may have held the drive too, at any point in the move.
     :end_stop => @play = @play.after_turning(direction, Span { least: 0, most: size })
@@ -303,7 +319,7 @@ fn Tracker.note_jam(edit self, is_clear: Bool) {
   if is_clear { @estimate.sticking.note_jam() }
   @spells.dismiss()
   @standstill = Standstill { is_jammed: true }
-  @has_lost_count = true
+  @movement.has_lost_count = true
   @forget_play()
 }
 
@@ -341,14 +357,14 @@ fn Tracker.note_doubt(edit self, size: Distance) {
 
 // The load has followed the drive in this direction.
 fn Tracker.note_following(edit self, direction: Direction) {
-  @play = @play.after_pushing(direction)
-  @is_play_assumed = false
+  @play = @play.after_following(direction)
+  @assumed.play = false
   @standstill = Standstill {}
   @crept = 0
 }
 
 fn Tracker.forget_play(edit self) {
   @play = Play.unknown(@play.widest)
-  @is_play_assumed = false
-  @can_measure = false
+  @assumed.play = false
+  @movement.can_measure = false
 }

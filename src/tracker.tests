@@ -61,7 +61,7 @@ test "a switch marks an end stop that's inside the limits" {
 test "a load that something else moved may be anywhere in the slack" {
   var tracker = going_up()
   tracker.follow([each((0, 503), (0, 497), (20, 480), (-20, 510))])
-  expect tracker.play == Play.unknown(250) and tracker.arrived_by is none
+  expect tracker.play == Play.unknown(250) and tracker.movement.direction is none
   expect tracker.estimate == going_up().estimate
 }
 
