@@ -8,7 +8,6 @@ pub module
 
 import ./src/forgotten { Forgotten, count_is_full }
 import ./src/moves
-import ./src/outlook { Outlook }
 import ./src/pieces
 import ./src/plans
 import ./src/problems
@@ -283,7 +282,7 @@ pub fn Compensator.next_move(edit self, edit request: Request) -> Move? fails Pr
   claim if succeeds and result is some(move) {
     piece = requests.as_piece(request, move)
     if requests.begun_with(request, result) is some(whole) {
-      pieces.begins(piece, whole, Outlook.plain(@tracker))
+      pieces.begins(piece, whole, @tracker)
     } else {
       requests.unfinished_of(old request) is some(rest)
         and pieces.continues(piece, rest, requests.planned_with(request, @tracker))

@@ -7,7 +7,7 @@ import ./outlook { Outlook }
 import ./planner
 import ./purposes
 import ./settings { Settings }
-import ./tracker { Portion }
+import ./tracker { Portion, Tracker }
 import ./units { Distance, Length, Position, direction_of }
 
 // A move that has more pieces to come.
@@ -27,25 +27,26 @@ pub data Unfinished {
 pub data Piece { move: Move, portion: Portion, unfinished: Unfinished? = none }
 
 // A move that fits is its own only piece.
-pub fn first(move: Move, outlook: Outlook) -> Piece {
+pub fn first(move: Move, tracker: Tracker) -> Piece {
   require move.purpose is not :more_to_come
-  require move.compensation <= move.steps.abs() <= outlook.room(direction_of(move.steps))
+  require move.compensation <= move.steps.abs() <= tracker.room(direction_of(move.steps))
 
-  claim begins(result, move, outlook)
+  claim begins(result, move, tracker)
 
   size = move.steps.abs()
-  if size <= (outlook.settings.longest_command else size) { return Piece { move, portion: :whole } }
+  if size <= (tracker.settings.longest_command else size) { return Piece { move, portion: :whole } }
 
   advance = size - move.compensation
   rest = Unfinished {
     whole: move,
-    end: outlook.reading.position + direction_of(move.steps).signed(advance),
+    end: tracker.reading.position + direction_of(move.steps).signed(advance),
     compensation: move.compensation,
     nearest: advance,
     steps_left: size,
   }
 
-  cut(rest, size, :first_piece, outlook)
+  // Whatever the move was planned with, its first piece is cut by what's known.
+  cut(rest, size, :first_piece, Outlook.plain(tracker))
 }
 
 // Works out what's left from the latest reading. Returns none if the move has to be given up.
@@ -128,20 +129,20 @@ pub spec fn is_accepted(steps: Int, purpose: Purpose, settings: Settings) -> Boo
 }
 
 // Whether it's the very move if that fits, or else a piece that adds up to it with what's left.
-pub spec fn begins(piece: Piece, whole: Move, outlook: Outlook) -> Bool {
+pub spec fn begins(piece: Piece, whole: Move, tracker: Tracker) -> Bool {
   size = whole.steps.abs()
-  longest = outlook.settings.longest_command else size
+  longest = tracker.settings.longest_command else size
   length = piece.move.steps.abs()
   if size <= longest { return piece == Piece { move: whole, portion: :whole } }
 
-  is_piece_of(piece, whole, outlook.settings)
+  is_piece_of(piece, whole, tracker.settings)
     and piece.portion is :first_piece
     and piece.unfinished is some(rest)
     and length + rest.steps_left == size
     and (length == longest or longest / 2 <= rest.steps_left <= length)
     and piece.move.compensation == min(whole.compensation, length)
     and piece.move.compensation + rest.compensation == whole.compensation
-    and heading(whole).signed(rest.end - outlook.reading.position) == size - whole.compensation
+    and heading(whole).signed(rest.end - tracker.reading.position) == size - whole.compensation
 }
 
 // Whether a later piece heads for its move's end, and crosses the slack that's surely open first.

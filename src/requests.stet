@@ -112,9 +112,7 @@ pub fn next_move(edit request: Request, tracker: Tracker) -> Move? fails Problem
   if request.has_made_move() { request.hindsight.note(tracker, request.has_ended_attempt()) }
   move = choose_move(request, tracker) else fail :no_room
   if request.has_ended_attempt() { request.begin_correction() }
-
-  // However a move was chosen, its first piece is cut by what's known.
-  hand_out(edit request, pieces.first(move, Outlook.plain(tracker)))
+  hand_out(edit request, pieces.first(move, tracker))
 }
 
 // What keeps a request from sending anything more, if anything does.
