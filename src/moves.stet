@@ -32,7 +32,7 @@ pub spec fn rise(moves: [Move]) -> Int { moves.sum(move => max(move.steps, 0)) }
 pub spec fn fall(moves: [Move]) -> Int { moves.sum(move => max(-move.steps, 0)) }
 
 // The change of position that a move makes if just its compensation goes into the slack.
-spec fn advance_of(move: Move) -> Int {
+pub spec fn advance_of(move: Move) -> Int {
   if move.steps > 0 { move.steps - move.compensation } else { move.steps + move.compensation }
 }
 

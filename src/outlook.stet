@@ -110,14 +110,7 @@ pub fn Outlook.widest_slack(self) -> Distance {
   claim result <= max(@widths.widest(), @width_here)
 
   if @region_of_turn is none and @region_between_switches is none { return @widths.widest() }
-
-  var widest = @width_here
-  for region in 0..@widths.region_count() {
-    is_replaced = @region_of_turn == region or @region_between_switches == region
-    if not is_replaced { widest = max(widest, @widths.measured_in(region) else 0) }
-  }
-
-  widest
+  max(@width_here, @widths.widest_outside(@region_of_turn, @region_between_switches))
 }
 
 // Whether the limits on a move, and on its compensation, are the tracker's own.

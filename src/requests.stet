@@ -3,7 +3,7 @@ part request_terms
 
 import ./forgotten { Forgotten }
 import ./hindsight { Hindsight }
-import ./moves { Move, keeps_to_side }
+import ./moves { Move, advance_of, comes_from, heading, keeps_to_side }
 import ./outlook { Outlook }
 import ./pieces { Piece, Unfinished }
 import ./planner
@@ -168,6 +168,29 @@ fn outlook_at(stage: Stage, request: Request, tracker: Tracker) -> Outlook {
 
 // Returns a whole move, or none if there's no room for one.
 fn choose_move(request: Request, tracker: Tracker) -> Move? {
+  spec is_first_attempt = request.corrections == 0 and request.left_in_attempt > 0
+
+  // Whatever was supposed, the move keeps to what's known.
+  claim if result is some(move) {
+    move.purpose is not :more_to_come
+      and 0 < move.steps.abs() <= tracker.room(heading(move))
+      and move.compensation <= min(move.steps.abs(), tracker.play.gap(heading(move)).most)
+  }
+
+  claim if result is some(move) and move.purpose is :arrive {
+    (tracker.reading.position + advance_of(move) - request.target).abs()
+        <= tracker.settings.tolerance
+      and comes_from(move, request.approach, tracker.settings.noise)
+  }
+
+  claim if is_first_attempt and result is some(move) {
+    purposes.is_accounted_for(move, Outlook.plain(tracker), request.target)
+  }
+
+  claim if is_first_attempt and result is none {
+    planner.is_stranded(Outlook.plain(tracker), request.target, request.approach)
+  }
+
   stage = request.stage(tracker.settings)
   outlook = outlook_at(stage, request, tracker)
   preferred = match stage {

@@ -72,6 +72,18 @@ pub fn Widths.widest(self) -> Distance {
   @regions.filter_map(region => region.median()).max() else @given else 0
 }
 
+// The largest width that has been measured in any region but these, or 0 if there's none.
+pub fn Widths.widest_outside(self, first: Size?, second: Size?) -> Distance {
+  claim result <= @widest()
+
+  var widest: Distance = 0
+  for at, region in @regions {
+    if first != at and second != at { widest = max(widest, region.median() else 0) }
+  }
+
+  widest
+}
+
 // A reversal showed that the width is within `seen`. That's a single number, unless the reversal
 // took several moves and some of them may have stuck.
 pub fn Widths.note_reversal(edit self, region: Size, seen: Span, noise: Distance = 0) {

@@ -36,3 +36,11 @@ test "moves that probably stuck don't widen the estimate" {
   for _ in 0..3 { widths.note_reversal(0, Span { least: 4, most: 20 }) }
   expect widths.estimate_for(0) == 4
 }
+
+test "the widest outside some regions leaves out just those, and any figure that was given" {
+  var widths = Widths.new(4, 50)
+  expect widths.widest_outside(0, none) == 0
+  for region in 0..3 { widths.measure(region, [30 - 10 * region]) }
+  expect widths.widest_outside(1, none) == 30 and widths.widest_outside(none, 0) == 20
+  expect widths.widest_outside(0, 1) == 10
+}
