@@ -23,11 +23,13 @@
 - Commands one way whose readings add up to more than the noise have taken up the slack, but don't measure it.
 - A change of reading within the noise isn't counted as steps that went into the slack, when deciding whether the slack is wider than estimated.
 - Where the place within the slack is in doubt, the first try adds the least compensation, and later tries triple the excess.
+- Unless it's only making room, a move gets at least the compensation that the estimate says is open. Its other steps are limited by its purpose: a take-up goes halfway or as far as fits, and an overshoot, or a move that makes room, goes no further than a run-up needs, or halfway to a limit.
 - With noise set, any command against the side that it came from may have pushed the load back unseen, so it has to come from that side again before it has landed.
 - Movement against the command, or without one, is taken for a turn by hand: the place within the slack is forgotten, and the estimates are kept. That includes movement that only adds up to more than the noise over several readings.
 
 ### Near the limits
 - A reading is against an end stop if it says so, or if it's past a limit or within `noise` of one.
+- A target inside the limits is refused just when its tolerance doesn't reach the noise margin, or the chosen side leaves no room for a run longer than the noise. After that, `:no_room` takes a pressed switch that leaves no room for such a run, or noise margins that fill the travel.
 - A mechanism that starts outside the limits is only moved back toward them.
 - A run-up is measured from where the run has to stop, which is short of a target in the noise margin or behind a pressed end stop.
 - Where a limit leaves the chosen side only a short run, that's tried even if it's expected to stick, and then goes as far past the target as the tolerance allows. So does a run from a limit after a shorter one did nothing. If the longest is known to stick, the mechanism leaves the limit to see whether the slack there is wider. If it always sticks, the request runs out of corrections.
@@ -53,21 +55,25 @@
 
 ### End stops with no switch
 - A push only suggests an end stop if the load was last seen to move that way. With noise set, no command may have gone the other way since, as flicker can hide what that did to the slack. Once I've given a smallest move, nor may one that was taken to stick, as my figure may be too high.
+- A run counts if it stops within the noise of the push, and the load hasn't passed that place in between.
+- Slack takes the same steps from every run that starts at the same reading, and none once the load is moving. Nor does it take more than `max_lost_motion`, unless backing away lost as much. All of that is judged within the noise, and a command may just have stuck if none that short has worked since the push.
 - Whether slack explains a shortfall is judged only by the commands since the push, and never by the estimate. A `resync`, or a command of my own between two moves, starts that afresh.
 - A request that finds an end stop also takes back what my own commands have taught since its first move.
 
 ### Pieces
 - A move is chosen as if there were no longest command, and then cut. What's left of it heads for where the whole move was to end, and goes on though the load is already within the tolerance.
+- A move is given up if a reading leaves too little of it to send or no room for it, or once the load has sat through as many steps as were left of it. It still counts as one of the five.
 - A piece of at least half the longest command is sent even if its length is thought to stick. Once one that has never worked does stick, with the slack taken up, the next is as long as it may be.
 
 ### Plans
-- A problem that a plan only foresees ends it early.
+- A plan is refused only for what's so now. A problem that it only foresees ends it early.
 - A plan lists none of a move's pieces if the whole move might not fit. It lists only some of a move that it foresees being given up.
 - Nothing is known of the place within the slack after a cold start, a turn by hand or a jam, nor after a restore that doesn't keep it. A one-sided plan stops supposing that place once a command has been recorded, unless that was known to stick.
 
 ### Forgetting and restoring
 - Forgetting a part also drops what any request that's under way has met of it, so its corrections don't go by that. The request keeps its count of corrections, and its evidence of an end stop.
 - A smallest move that I gave is dropped whole once a shorter move works, clear of the limits. Until then it outlasts any sticking that's learned and unlearned above it.
+- If the limits or `regions` differ at a restore, each new region starts with one reversal, which is the slack that was estimated at its middle. If none had been measured, no region gets one.
 - A restore is judged unsuited by what `slack_at` and `threshold()` would then report, and by any length that two spells agree on, though the second hasn't ended. One odd reversal, one spell, or a saved region that no new one draws on doesn't make it so.
 - My word that the drive is untouched keeps slack that `slack_ahead` gave as taken up at the save. A place partway across the slack isn't kept.
 - A line that names another version of the format is refused as damaged.

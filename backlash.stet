@@ -114,7 +114,7 @@ pub fn Compensator.restore(
 
 // Carries out a whole request. `drive` sends one command, waits for the mechanism to settle and
 // returns the reading. If it fails, call `resync` before the next request.
-// Its claim against panics is in proved.stet, since here it would be owed of every `drive` too.
+// Its claim against panics is in proofs/, since here it would be owed of every `drive` too.
 pub fn Compensator.move_to<E>(
   edit self,
   target: Position,
@@ -591,7 +591,7 @@ spec fn Compensator.has_landed(self, target: Position, approach: Approach) -> Bo
     and (approach is not :from_above or @surely_came(:down))
 }
 
-// proved.stet shows that this is only true if the load really did last move this way.
+// proofs/landing.stet shows that this is only true if the load really did last move this way.
 internal spec fn Compensator.surely_came(self, direction: Direction) -> Bool {
   @tracker.movement.direction == direction and not @tracker.movement.is_in_doubt
 }
@@ -620,7 +620,7 @@ spec fn is_last_reading(reading: Reading, first: Reading) -> Bool {
   (send never called and reading == first) or (last send returned latest and reading == latest)
 }
 
-// This lets proved.stet say what stays true from one call to the next.
+// This lets the proofs say what stays true from one call to the next.
 internal spec fn Compensator.tracked(self) -> Tracker { @tracker }
 
 // Whether a request could be this one's own, and so has seen no forgetting that it hasn't.

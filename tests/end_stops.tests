@@ -140,8 +140,8 @@ fn visit(edit compensator: Compensator, far: Int, is_by_hand: Bool) {
   }
 }
 
-// The rule in README.md. Returns how many of a request's moves it took to show an end stop.
-// `worked` has the shortest length that `threshold()` had ever said works, before each of them.
+// The rule in README.md and NOTES.md. Returns how many of a request's moves it took to show an end
+// stop. `worked` has the shortest length that `threshold()` had ever said works, before each move.
 fn moves_to_end_stop(log: [Sent], worked: [Int], target: Int, settings: Settings) -> Int? {
   Settings { noise, tolerance, .. } = settings
 
